@@ -1,0 +1,44 @@
+# Notes
+
+## Open questions for the owner
+
+- **Do used hours ever expire?** The brief doesn't say, so they never do by themselves. But then a
+  department that is new, or has long been quiet, goes first until it has caught up. So a manager can
+  start a new period, after which only jobs in progress and jobs finished since then count.
+- **What if a department's first request has no estimate?** "Top estimated request" is read as the
+  highest one that has an estimate. One without is passed over, and keeps its place in the list.
+- **What if a job runs over its estimate?** As the brief says, it counts at its estimate until it's
+  finished, however many hours are recorded. Its analyst can raise the estimate meanwhile.
+- **May leads read each other's requests?** No, since a title such as "Redundancy costs" can be a
+  secret. They see whose each job in the queue is and how large, which is enough to check the order.
+- **May a manager do an analyst's work?** Yes, since the team is small.
+
+## Rules that always hold
+
+Everyone has one role. "The team" is the analysts and the managers.
+
+| | May see | May do |
+|-|-|-|
+| A visitor | Nothing | Sign in, once a manager has invited them |
+| A lead | Their own department's requests. The queue, without other departments' words. Every department's share and hours | Add requests for their department, and comment on them. Reorder, edit or withdraw those that haven't started |
+| An analyst | Every request | Estimate, comment and take the next job. On their own jobs, record hours, finish, hand over or put back |
+| A manager | Every request, and everyone's email address | What an analyst may, on anyone's job. Decline a request. Set up departments, shares, periods and people |
+
+1. The next job is always the top estimated request of the waiting department with the lowest hours
+   per share. A tie goes to the older request. A department is waiting if it has an estimated request
+   that hasn't started.
+2. A job in progress counts at its estimate. A finished job counts at the hours recorded on it.
+3. Nobody, not even a manager, can start any job but the next one. No two people get the same job.
+4. Leads can reorder only their own department's unstarted requests, and nobody else can reorder any.
+5. Only a department's leads can add its requests, or edit or withdraw them, and only before they start.
+6. Only the team sets estimates.
+7. Only its analyst or a manager can change a job that has started.
+8. A job's hours are the sum of the hours recorded on it.
+9. Only a manager changes departments, shares, periods, or who leads what.
+10. No request is ever erased or moved to another department, one that's closed stays closed, and its
+    history is never rewritten.
+11. A lead never sees the title, details or comments of another department's request.
+
+## Other rules that people will notice
+
+- A share is a whole number from 1 to 100. Shares are weights, and needn't add up to anything.

@@ -8,6 +8,7 @@
 .logo { width: 1.5rem; height: 1.5rem }
 .top { align-items: start }
 .field { display: grid; gap: 0.375rem }
+.named { display: inline-flex; align-items: center; gap: 0.5rem }
 
 /* Signing in */
 .sign-in { width: 100%; max-width: 24rem; margin-inline: auto }

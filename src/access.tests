@@ -4,7 +4,7 @@ import server/two_worlds
 import ./account { signed_in }
 import ./departments { add_department }
 import ./main { play }
-import ./people { invited }
+import ./people { Post, invited, lead_of }
 
 // This finds each export by itself, and fails if a lead can see or change what's another
 // department's, or if anyone can use what's only for a higher role.
@@ -25,8 +25,12 @@ test "only a manager can tell what someone's email address is" with scenarios {
     _ = worlds.secretly_either(
       owner: manager,
       outsiders: [bo, anonymous()],
-      () => manager.post_call(Server.people.invite("Ann", "ann@example.com", :analyst)),
-      () => manager.post_call(Server.people.invite("Ann", "amy@example.com", :analyst)),
+      () => manager.post_call(Server.people.invite("Ann", "ann@example.com", Post {
+        role: :analyst,
+      })),
+      () => manager.post_call(Server.people.invite("Ann", "amy@example.com", Post {
+        role: :analyst,
+      })),
     )
   })
 }
@@ -36,8 +40,8 @@ const only_for_managers = "/_calls/people/* /_calls/departments/* except /_calls
 // This is called for each of two departments, on one server.
 fn set_up_department(name: Str) -> Customer {
   boss = signed_in("manager")
-  _ = add_department(boss, name, 1)
-  ((lead, _), (analyst, _)) = (invited(name, :lead), invited("analyst-{name}"))
+  department = add_department(boss, name, 1)
+  (lead, (analyst, _)) = (lead_of(department, name), invited("analyst-{name}"))
   ((signed_out, _), (leaver, leaver_id)) = (invited("old-{name}"), invited("left-{name}", :manager))
   expect signed_out.post("/_calls/sign_out", "").status() == 204
   Customer {

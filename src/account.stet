@@ -7,10 +7,15 @@ import ./state { database, State }
 
 pub fn name_of(db: State, user_id: Str) -> UserName { db.names.get(user_id) else "Someone" }
 
-pub data Me { name: UserName, role: Role }
+pub data Me { id: Text, name: UserName, role: Role, department_id: Int? }
 
 export query me(user: User, db: State) -> Me {
-  Me { name: name_of(db, user.id), role: roles.with_rank(user.role) }
+  Me {
+    id: user.id,
+    name: name_of(db, user.id),
+    role: roles.with_rank(user.role),
+    department_id: db.leads.get(user.id),
+  }
 }
 
 export mutation rename(user: User, edit db: State, name: Edit<UserName>) -> UserName {

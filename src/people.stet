@@ -3,6 +3,8 @@
 //
 // Nothing here sets a password or an address, since whoever can do that can sign in as anyone, and
 // read what's private to them. People choose their own passwords, by a link that's mailed to them.
+import calls { Edit }
+import fields
 import server/backend { After, Staff, Tx }
 import server/members
 import server/password_reset
@@ -25,42 +27,84 @@ pub fn add_first_manager() {
   )
 }
 
+// What someone does at the desk. A lead has a department, and nobody else does.
+pub data Post { role: Role, department_id: Int? = none }
+
+pub type Presence = active | invited | disabled
+
 pub data Person {
   key id: Text,
   name: Text,
   email: Text,
-  role: Role,
-  is_invited: Bool,
-  is_disabled: Bool,
+  post: Post,
+  department: Text,
+  presence: Presence,
   may_change: Bool,
 }
 
+pub Post is fields.Fields
+pub Person is fields.Fields
+
 export query list(staff: Staff) -> List<Person> {
-  database.members().list().items.map(member => Person {
-    id: member.id,
-    name: account.name_of(database.state(), member.id),
-    email: member.name,
-    role: roles.with_rank(member.role),
-    is_invited: member.invited,
-    is_disabled: member.disabled,
-    may_change: member.id != staff.id,
+  db = database.state()
+  database.members().list().items.map(member => {
+    post = post_of(db, member)
+    Person {
+      id: member.id,
+      name: account.name_of(db, member.id),
+      email: member.name,
+      post,
+      department: department_name(db, post) else "",
+      presence: if member.disabled {
+        :disabled
+      } else if member.invited {
+        :invited
+      } else {
+        :active
+      },
+      may_change: member.id != staff.id,
+    }
   })
+}
+
+fn post_of(db: State, member: members.Member) -> Post {
+  Post { role: roles.with_rank(member.role), department_id: db.leads.get(member.id) }
+}
+
+fn department_name(db: State, post: Post) -> Text? {
+  db.departments.get(try post.department_id)?.name
+}
+
+// Saves someone's role and their department together, and returns the post as it was saved.
+fn appoint(staff: Staff, edit db: State, edit tx: Tx, id: Str, post: Post) -> Post {
+  members.set_role(edit tx, id, post.role.rank(), members.as_staff(staff), database)
+  if post.role is not :lead {
+    db.leads.remove(id)
+    return Post { role: post.role }
+  }
+
+  if post.department_id is some(department_id) and db.departments.has(department_id) {
+    db.leads.put(id, department_id)
+    return post
+  }
+
+  fail calls.invalid("Choose the department that they lead.", field: "department_id")
 }
 
 // Adds a member, and mails them a link. Until they've used it, inviting them again sends a new one.
 // Checking the mail settings needs a port, which a transaction can't use. So this returns `After`,
 // and Invitation's `save` is the transaction.
-export mutation invite(_: Staff, name: UserName, email: Text, role: Role) -> After<Invitation, ()> {
+export mutation invite(_: Staff, name: UserName, email: Text, post: Post) -> After<Invitation, ()> {
   account_mail.check_can_send()
-  After(Invitation { name, email, role })
+  After(Invitation { name, email, post })
 }
 
-data Invitation { name: UserName, email: Text, role: Role }
+data Invitation { name: UserName, email: Text, post: Post }
 
 Invitation is backend.Change {
   fn save(self, staff: Staff, edit db: State, edit tx: Tx) {
     member = password_reset.invite(edit tx, @email, members.as_staff(staff), database)
-    members.set_role(edit tx, member.id, @role.rank(), members.as_staff(staff), database)
+    _ = appoint(staff, edit db, edit tx, member.id, @post)
     db.names.put(member.id, @name)
   }
 }
@@ -69,10 +113,22 @@ Invitation is backend.Change {
 export mutation withdraw(staff: Staff, edit db: State, edit tx: Tx, id: Text) {
   members.withdraw_invitation(edit tx, id, members.as_staff(staff), database)
   db.names.remove(id)
+  db.leads.remove(id)
 }
 
-export mutation set_role(staff: Staff, edit _db: State, edit tx: Tx, id: Text, role: Role) {
-  members.set_role(edit tx, id, role.rank(), members.as_staff(staff), database)
+export mutation set_post(
+  staff: Staff,
+  edit db: State,
+  edit tx: Tx,
+  id: Text,
+  change: Edit<Post>,
+) -> Post {
+  member = tx.members.get(id) else fail calls.not_found("That person no longer has an account.")
+  if id == staff.id {
+    fail calls.forbidden("Ask another manager to change your role.")
+  }
+
+  appoint(staff, edit db, edit tx, id, change.over(post_of(db, member)))
 }
 
 // For someone who has left. They're signed out and can't sign in, and their rows stay.

@@ -1,17 +1,22 @@
-import test_tabs { open_tab }
+import test_tabs { css }
 import server/scenarios { TestClient, anonymous, checkpoint }
 import ./account { mailed_code, signed_in }
+import ./departments { add_department }
 import ./main { play }
 import ./people
 import ./reset
 import ./roles { Role }
 
 // Returns someone whom the manager has invited, and their account's id.
-pub fn invited(name: Str, role: Role = :analyst) -> (TestClient, Text) {
+pub fn invited(name: Str, role: Role = :analyst, department_id: Int? = none) -> (TestClient, Text) {
   (manager, since) = (signed_in("manager"), checkpoint())
-  manager.send(Server.people.invite(name, "{name}@example.com", role))
+  manager.send(Server.people.invite(name, "{name}@example.com", Post { role, department_id }))
   anonymous().send(Server.reset.set_password(mailed_code(name, since), "a-password"))
   (signed_in(name), id_of(manager, name))
+}
+
+pub fn lead_of(department_id: Int, name: Str) -> TestClient {
+  invited(name, :lead, department_id).0
 }
 
 fn id_of(staff: TestClient, name: Str) -> Text {
@@ -19,30 +24,49 @@ fn id_of(staff: TestClient, name: Str) -> Text {
   copy (everyone.first_where(it => it.email == "{name}@example.com") else panic("not listed")).id
 }
 
-test "a manager invites another, demotes them, and disables them" with scenarios, test_tabs {
+test "a manager invites a lead, makes them an analyst, and disables them"
+    with scenarios, test_tabs {
   play(() => {
-    (office, since) = (signed_in("manager").open_tab("/account"), checkpoint())
-    office.click("People")
-    office.type("Their name", "ann")
+    manager = signed_in("manager")
+    (_, sales) = (add_department(manager, "Finance", 1), add_department(manager, "Sales", 1))
+    (office, since) = (manager.open_tab("/people"), checkpoint())
+    office.click("Invite someone")
+    office.type("Their name", "Ann")
     office.type("Their email", "ann@example.com")
-    office.type("Their role", "manager")
     office.click("Invite")
-    anonymous().send(Server.reset.set_password(mailed_code("ann", since), "a-password"))
+    expect office.is_visible("Choose the department that they lead.")
+    office.type("Their department", "Sales")
+    office.click("Invite")
+    expect office.texts(css("td.post")) == ["Lead of Sales", "Manager"]
+    expect office.texts(css("td.presence")) == ["Invited", "Active"]
 
+    anonymous().send(Server.reset.set_password(mailed_code("ann", since), "a-password"))
     ann = signed_in("ann")
-    expect ann.send(Server.people.list()).size == 2
-    office.click("Make ann@example.com analyst")
-    expect ann.send(Server.people.list()) fails e and e.kind is :forbidden
-    office.click("Disable ann@example.com")
-    expect ann.send(Server.people.list()) fails e and e.kind is :signed_out
+    expect ann.send(Server.account.me()).department_id == sales
+
+    office.click("Manage ann@example.com")
+    office.click("Change role")
+    office.type("Their role", "Analyst")
+    office.click("Save")
+    expect office.texts(css("td.post")) == ["Analyst", "Manager"]
+    expect ann.send(Server.account.me()).department_id is none
+
+    office.click("Manage ann@example.com")
+    office.click("Disable")
+    expect ann.send(Server.account.me()) fails e and e.kind is :signed_out
   })
 }
 
-test "only a manager can invite or disable someone" with scenarios {
+test "only a manager can invite someone, give them a role or disable them" with scenarios {
   play(() => {
-    ((ann, _), (_, bo_id)) = (invited("ann", each(:analyst, :lead)), invited("bo", :lead))
-    inviting = Server.people.invite("cy", "cy@example.com", :lead)
-    expect ann.send(inviting) fails e and e.kind is :forbidden
+    sales = add_department(signed_in("manager"), "Sales", 1)
+    ((ann, _), (_, bo_id)) =
+      (invited("ann", each(:analyst, :lead), sales), invited("bo", :lead, sales))
+    (lead, analyst) = (Post { role: :lead, department_id: sales }, Post { role: :analyst })
+    expect ann.send(Server.people.invite("cy", "cy@example.com", lead)) fails e
+      and e.kind is :forbidden
+    expect ann.send(Server.people.set_post(bo_id, Edit.of(lead, analyst))) fails e
+      and e.kind is :forbidden
     expect ann.send(Server.people.set_disabled(bo_id, true)) fails e and e.kind is :forbidden
   })
 }

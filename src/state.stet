@@ -11,6 +11,8 @@ pub type State {
   // By user id. Show these to others, and not email addresses.
   pub names: store.Table<Text, UserName> = store.Table(),
   pub departments: store.Table<Int, Department> = store.Table(),
+  // The department that each lead leads, by user id.
+  pub leads: store.Table<Text, Int> = store.Table(),
 }
 
 pub State is store.Tables
@@ -35,7 +37,7 @@ pub State is saved_state.Stored {
   // also has the prover show that no mutation can break that rule.
   fn rules(before: State, after: State, edit tx: saved_state.Tx) {
     // A new table won't compile until it's listed here, as a reminder to give it a rule.
-    State { names: _, departments: _ } = after
+    State { names: _, departments: _, leads: _ } = after
 
     kept_setup = tx.keeps_rule(
       "only a manager sets up the desk",

@@ -25,6 +25,7 @@ fn who_may(make_edit: fn(edit State)) -> List<Actor> {
 }
 
 test "only a manager sets up the desk" {
+  expect who_may(db => db.leads.put("fay", 2)) == [:meg]
   expect who_may(db => db.names.put("fay", "Fay")) == [:fay, :meg]
   expect who_may(db => {
     _ = db.departments.update(1, it => { it.share = 9 })

@@ -1,71 +1,82 @@
-// The staff's list of accounts. For anyone else the query is refused, and they get the error page.
+// The manager's list of accounts. For anyone else the query is refused, and they get the error
+// page.
+import avatar { Avatar }
+import icons { Icon }
+import extra/data_table
+import widgets/menus
+import ../../src/departments
 import ../../src/people { Person }
-import ../../src/roles { Role }
-import ./layout { Field, Shell }
+import ./layout { Shell }
+import ./people_forms { InviteDialog, PostEditor, role_title }
 
 view PeopleScreen() at "/people" in Shell {
   live everyone = await Server.people.list()
+  live choices = await Server.departments.list()
+  live columns = [
+    data_table.column("name", "Name"),
+    data_table.column("email", "Email"),
+    data_table.column("post.role", "Role", cell_class: "post", also_shows: ["department"]),
+    data_table.column("presence", "Account", cell_class: "presence"),
+    data_table.actions_column("Manage"),
+  ]
+  live table = data_table.table(@everyone, person => person.id, @columns, default_sort: "name")
+  var is_inviting = false
+  var editing: Text? = none
 
   <title>"People"</title>
-  <h1>"People"</h1>
-  <ul class="list">
-    for person in @everyone { <PersonRow person={person}/> }
-  </ul>
-  <h2>"Invite someone"</h2>
-  <form
-    class="card"
-    on.submit={
-      await Server.people.invite(form)
-      form.reset()
+  <header>
+    <hgroup>
+      <h1>"People"</h1>
+      <p>"Leads rank their department's requests, and analysts do the work."</p>
+    </hgroup>
+    <button class="primary" on.click={@is_inviting = true}>
+      <Icon name={icons.user_plus}/>"Invite someone"
+    </button>
+  </header>
+  <data_table.DataTable table={@table} label="People">
+    view cell(person, field) {
+      <PersonCell person={person} field={field} on.edit={@editing = person.id}/>
     }
-  >
-    <Field label="Their name" name="name" required autocomplete="off"/>
-    <Field label="Their email" name="email" type="email" required autocomplete="off"/>
-    <label>
-      "Their role"
-      <select name="role">
-        for role in Role.all key role {
-          <option value={role}>{role.name}</option>
-        }
-      </select>
-    </label>
-    <button class="primary">"Invite"</button>
-  </form>
+  </data_table.DataTable>
+  if @is_inviting {
+    <InviteDialog choices={@choices} on.close={@is_inviting = false}/>
+  }
+  if @everyone.first_where(it => it.id == @editing) is some(person) {
+    <PostEditor person={person} choices={@choices} on.close={@editing = none}/>
+  }
 }
 
-view PersonRow(person: Person) {
-  <li tabindex="-1">
-    <div>
-      "{person.name} ({person.email})"
-      <small>
-        {person.role.name}
-        if person.is_invited { ", invited" }
-      </small>
-    </div>
-    if person.may_change {
-      for role in Role.all.filter(it => it != person.role) key role {
-        <button
-          aria-label="Make {person.email} {role.name}"
-          on.click={await Server.people.set_role(person.id, role)}
-        >
-          "Make {role.name}"
-        </button>
-      }
-      verb = if person.is_disabled { "Enable" } else { "Disable" }
-      <button
-        aria-label="{verb} {person.email}"
-        on.click={await Server.people.set_disabled(person.id, not person.is_disabled)}
-      >
-        {verb}
-      </button>
-      if person.is_invited {
-        <button
-          aria-label="Delete {person.email}"
-          on.click={await Server.people.withdraw(person.id)}
-        >
-          "Delete"
-        </button>
-      }
+view PersonCell(person: Person, field: Str, on.edit) {
+  match field {
+    "name" => <span class="named"><Avatar name={person.name}/>{person.name}</span>
+    "email" => "{person.email}"
+    "post.role" => if person.post.role is :lead {
+      "Lead of {person.department}"
+    } else {
+      {role_title(person.post.role)}
     }
-  </li>
+    "presence" => match person.presence {
+      :active => <span class="status success">"Active"</span>
+      :invited => <span class="status warning">"Invited"</span>
+      :disabled => <span class="status">"Disabled"</span>
+    }
+    else => if person.may_change { <PersonMenu person={person} on.edit={on.edit()}/> }
+  }
+}
+
+view PersonMenu(person: Person, on.edit) {
+  live is_disabled = person.presence is :disabled
+
+  <menus.Menu class="ghost icon" aria-label="Manage {person.email}">
+    view label() { <Icon name={icons.ellipsis}/> }
+    <menus.MenuItem on.click={on.edit()}>"Change role"</menus.MenuItem>
+    <menus.MenuItem on.click={Server.people.set_disabled(person.id, not @is_disabled)}>
+      if @is_disabled { "Enable" } else { "Disable" }
+    </menus.MenuItem>
+    if person.presence is :invited {
+      <menus.MenuItem on.click={Server.people.withdraw(person.id)}>
+        "Withdraw invitation"
+      </menus.MenuItem>
+    }
+  </menus.Menu>
 }

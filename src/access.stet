@@ -2,16 +2,28 @@
 // test the user themselves.
 import calls
 import server/backend { User }
+import server/private_rows { Private }
 import ./roles { Role }
-import ./rows { Department }
+import ./rows { Brief, Department, Request, Stage }
 import ./state { State }
 
 // Someone who has a place at the desk. Only this module can make one.
-pub check Viewer { pub readonly id: Text, role: Role }
+pub check Viewer { pub readonly id: Text, role: Role, department_id: Int? }
 
-pub fn viewer(_db: State, user: User) -> Viewer {
-  Viewer { id: user.id, role: roles.with_rank(user.role) }
+pub fn viewer(db: State, user: User) -> Viewer {
+  role = roles.with_rank(user.role)
+  Viewer {
+    id: user.id,
+    role,
+    department_id: if role is :lead { db.leads.get(user.id) } else { none },
+  }
 }
+
+pub fn Viewer.is_on_team(self) -> Bool { @role is not :lead }
+
+pub fn Viewer.leads(self, department_id: Int) -> Bool { @department_id == department_id }
+
+fn Viewer.may_read(self, department_id: Int) -> Bool { @is_on_team() or @leads(department_id) }
 
 pub fn manager(db: State, user: User) -> Viewer {
   found = viewer(db, user)
@@ -26,4 +38,76 @@ pub fn departments(db: State, _viewer: Viewer) -> List<Department> { db.departme
 
 pub fn department(db: State, _viewer: Viewer, id: Int) -> Department {
   db.departments.get(id) else fail calls.not_found("There's no such department.")
+}
+
+// A department whose requests the viewer may read.
+pub fn open_department(db: State, viewer: Viewer, id: Int) -> Department {
+  if not viewer.may_read(id) { fail calls.forbidden("That's another department's list.") }
+  department(db, viewer, id)
+}
+
+pub fn own_department_id(viewer: Viewer) -> Int {
+  viewer.department_id else fail calls.forbidden("Only a department's lead can add a request.")
+}
+
+// ## Requests
+
+// Looks inside a private row. This is the only function that can, as main.stet claims.
+pub fn unseal<T>(viewer: Viewer, stored: Private<T>) -> read T? {
+  from stored
+
+  // The team reads every department's words, and a lead reads only their own.
+  claim (result is not none)
+    == (viewer.role is not :lead or (viewer.department_id is some(id) and stored.owner == "{id}"))
+
+  if viewer.is_on_team() { return stored.read(private_rows.read_as(stored.owner)) }
+  stored.read(private_rows.read_as(rows.owner(try viewer.department_id)))
+}
+
+// Returns none if the request is another department's.
+pub fn brief(db: State, viewer: Viewer, number: Int) -> Brief? {
+  stored = try db.briefs.get(number)
+  unseal(viewer, stored)
+}
+
+// Every request that the viewer may read, oldest first.
+pub fn requests(db: State, viewer: Viewer) -> List<Request> {
+  db.requests.all().values().filter(it => viewer.may_read(it.department_id))
+}
+
+pub type Action = read | rewrite | withdraw
+
+// Returns the request if the viewer may do this to it now. Otherwise the page shows why they may
+// not.
+pub fn request(db: State, viewer: Viewer, number: Int, action: Action) -> Request {
+  if db.requests.get(number) is some(saved) and viewer.may_read(saved.department_id) {
+    if saved.number != number { panic("a request is saved under its own number") }
+    if refusal(viewer, saved, action) is some(reason) { fail calls.forbidden(reason) }
+    return saved
+  }
+
+  fail calls.not_found("That request doesn't exist, or it's another department's.")
+}
+
+// The page draws its buttons from this, so it offers just what the server would allow.
+pub fn allowed(viewer: Viewer, saved: Request) -> List<Action> {
+  Action.all.filter(action => refusal(viewer, saved, action) is none)
+}
+
+fn refusal(viewer: Viewer, saved: Request, action: Action) -> Str? {
+  if role_refusal(action, viewer.role) is some(reason) { return reason }
+  stage_refusal(action, saved.stage)
+}
+
+// In both tables, the first row that matches wins.
+table role_refusal(action: Action, role: Role) -> Str? {
+  :read                 | _     => none
+  :rewrite or :withdraw | :lead => none
+  :rewrite or :withdraw | _     => "Only the department's lead can do that."
+}
+
+table stage_refusal(action: Action, stage: Stage) -> Str? {
+  :read | _          => none
+  _     | :waiting   => none
+  _     | :withdrawn => "That request has been withdrawn."
 }

@@ -1,7 +1,9 @@
+import calls { Edit }
 import server/access_test { Customer }
 import server/scenarios { anonymous }
 import server/two_worlds
 import ./account { signed_in }
+import ./cast { ask }
 import ./departments { add_department }
 import ./main { play }
 import ./people { Post, invited, lead_of }
@@ -41,7 +43,11 @@ const only_for_managers = "/_calls/people/* /_calls/departments/* except /_calls
 fn set_up_department(name: Str) -> Customer {
   boss = signed_in("manager")
   department = add_department(boss, name, 1)
-  (lead, (analyst, _)) = (lead_of(department, name), invited("analyst-{name}"))
+  lead = lead_of(department, name)
+  (analyst, analyst_id) = invited("analyst-{name}", :manager)
+  demotion = Edit.of(Post { role: :manager }, Post { role: :analyst })
+  _ = boss.send(Server.people.set_post(analyst_id, demotion))
+  _ = ask(lead, "A report for {name}")
   ((signed_out, _), (leaver, leaver_id)) = (invited("old-{name}"), invited("left-{name}", :manager))
   expect signed_out.post("/_calls/sign_out", "").status() == 204
   Customer {

@@ -2,13 +2,54 @@
 // They don't use access.stet, so that a slip there is caught here.
 import server/saved_state { Tx }
 import ./roles { Role }
+import ./rows
 import ./state { State }
 
 fn is_manager(tx: Tx) -> Bool { tx.role >= Role.manager.rank() }
+
+fn leads(db: State, tx: Tx, department_id: Int) -> Bool {
+  tx.role < Role.analyst.rank() and db.leads.get(tx.user_id) == department_id
+}
 
 pub fn only_managers_set_up(before: State, after: State, tx: Tx) -> Bool {
   is_manager(tx)
     or (after.names.all_changes(before.names, (id, _, _) => id == tx.user_id)
       and after.departments.all_changes(before.departments, (_, _, _) => false)
       and after.leads.all_changes(before.leads, (_, _, _) => false))
+}
+
+pub fn only_leads_ask(before: State, after: State, tx: Tx) -> Bool {
+  adds_and_withdraws = after.requests.all_changes(before.requests, (_, old_row, new_row) => {
+    now = new_row else return true
+    is_lead = leads(before, tx, now.department_id)
+    was = old_row else return is_lead and now.stage is :waiting
+    now.stage is not :withdrawn or (is_lead and was.stage is :waiting)
+  })
+
+  edits = after.briefs.all_changes(before.briefs, (number, _, _) => {
+    request = after.requests.get(number) else return false
+    request.stage is :waiting and leads(before, tx, request.department_id)
+  })
+
+  adds_and_withdraws and edits
+}
+
+pub fn requests_last(before: State, after: State) -> Bool {
+  after.requests.all_changes(before.requests, (_, old_row, new_row) => {
+    was = old_row else return true
+    now = new_row else return false
+    (now.number, now.department_id) == (was.number, was.department_id)
+      and (was.stage is :waiting or now.stage == was.stage)
+  }) and after.briefs.all_changes(before.briefs, (_, _, brief) => brief is not none)
+}
+
+pub fn words_have_right_owner(before: State, after: State) -> Bool {
+  after.briefs.all_changes(
+    before.briefs,
+    (number, _, brief) => brief?.owner == owner_of(after, number),
+  )
+}
+
+fn owner_of(db: State, number: Int) -> Text? {
+  rows.owner((try db.requests.get(number)).department_id)
 }

@@ -10,3 +10,27 @@ pub type DepartmentName = Text
 pub type Share = Int where 1 <= it <= 100, "Enter a whole number from 1 to 100."
 
 pub data Department { id: Int, name: DepartmentName, share: Share }
+
+pub type Title = Text
+  where not it.is_blank() and it.char_count() <= 120, "Say what you need, in up to 120 characters."
+
+pub type Details = Text where it.char_count() <= 5_000, "Keep this to 5,000 characters."
+
+// A request's words. They're saved apart from the Request, since other departments may not read
+// them.
+pub data Brief { title: Title, details: Details = "" }
+
+pub type Stage = waiting | withdrawn
+
+pub data Request {
+  number: Int,  // These count up from 1, so the older of two requests has the lower number.
+  department_id: Int,
+  rank: Int,  // In a department's list, the lowest rank is at the top.
+  asked_by: Text,
+  asked_at: Moment,
+  stage: Stage = :waiting,
+  stage_since: Moment,
+}
+
+// The owner of a department's private rows.
+pub fn owner(department_id: Int) -> Text { "{department_id}" }

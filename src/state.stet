@@ -1,11 +1,12 @@
 // What the server saves. Rows are held in memory, and each change is synced to a log on disk before
 // the reply is sent.
 import server/members
+import server/private_rows { Private }
 import server/saved_state
 import server/store
 import ./desk_rules
 import ./roles { Role }
-import ./rows { Department, UserName }
+import ./rows { Brief, Department, Request, UserName }
 
 pub type State {
   // By user id. Show these to others, and not email addresses.
@@ -13,6 +14,8 @@ pub type State {
   pub departments: store.Table<Int, Department> = store.Table(),
   // The department that each lead leads, by user id.
   pub leads: store.Table<Text, Int> = store.Table(),
+  pub requests: store.Table<Int, Request> = store.Table(),       // by number
+  pub briefs: store.Table<Int, Private<Brief>> = store.Table(),  // by the request's number
 }
 
 pub State is store.Tables
@@ -37,12 +40,32 @@ pub State is saved_state.Stored {
   // also has the prover show that no mutation can break that rule.
   fn rules(before: State, after: State, edit tx: saved_state.Tx) {
     // A new table won't compile until it's listed here, as a reminder to give it a rule.
-    State { names: _, departments: _, leads: _ } = after
+    State { names: _, departments: _, leads: _, requests: _, briefs: _ } = after
 
     kept_setup = tx.keeps_rule(
       "only a manager sets up the desk",
       desk_rules.only_managers_set_up(before, after, tx),
     )
     proved require kept_setup
+
+    kept_asking = tx.keeps_rule(
+      "only a department's lead adds, edits or withdraws its requests, and only before they start",
+      desk_rules.only_leads_ask(before, after, tx),
+    )
+    proved require kept_asking
+
+    kept_records = tx.keeps_rule(
+      "a request is never erased, moved or reopened",
+      desk_rules.requests_last(before, after),
+    )
+    proved require kept_records
+  }
+
+  fn invariants(before: State, after: State, edit checks: saved_state.Checks) {
+    // A brief with the wrong owner would be shown to the wrong department.
+    checks.guard_rule(
+      "a request's words belong to its department",
+      desk_rules.words_have_right_owner(before, after),
+    )
   }
 }

@@ -1,16 +1,46 @@
 // These tests break each rule in `State.rules` on purpose. The mutations never do, so nothing else
 // would notice if a rule were weakened or removed.
 
+// Fay leads Finance, and Sam leads Sales.
 table Actor | role: Role {
   fay       | :lead
+  sam       | :lead
   ana       | :analyst
   meg       | :manager
 }
 
+const finance = 1
+const sales = 2
+
+// Requests 1 and 2 are Finance's and 3 is Sales's, and they're all waiting. Finance has
+// withdrawn 4.
 fn sample_state() -> State {
   var db = State {}
-  db.departments.insert(1, Department { id: 1, name: "Finance", share: 1 })
+  db.departments.insert(finance, Department { id: finance, name: "Finance", share: 1 })
+  db.departments.insert(sales, Department { id: sales, name: "Sales", share: 1 })
+  db.leads.insert("fay", finance)
+  db.leads.insert("sam", sales)
+  for department_id in [finance, finance, sales, finance] { add_request(edit db, department_id) }
+  _ = db.requests.update(4, it => { it.stage = :withdrawn })
   db
+}
+
+fn add_request(edit db: State, department_id: Int) {
+  (number, now) = (db.requests.size() + 1, Moment.epoch())
+  db.requests.insert(number, Request {
+    number,
+    department_id,
+    rank: number,
+    asked_by: "",
+    asked_at: now,
+    stage_since: now,
+  })
+
+  db.briefs.insert(number, brief_for(department_id, "A report"))
+}
+
+fn brief_for(department_id: Int, title: Str) -> Private<Brief> {
+  Private(rows.owner(department_id), Brief { title })
 }
 
 // Returns everyone whom the rules would let make this edit to the sample.
@@ -24,10 +54,33 @@ fn who_may(make_edit: fn(edit State)) -> List<Actor> {
   })
 }
 
+fn who_may_change(number: Int, change: fn(edit Request)) -> List<Actor> {
+  who_may(db => { _ = db.requests.update(number, it => change(edit it)) })
+}
+
 test "only a manager sets up the desk" {
   expect who_may(db => db.leads.put("fay", 2)) == [:meg]
   expect who_may(db => db.names.put("fay", "Fay")) == [:fay, :meg]
   expect who_may(db => {
     _ = db.departments.update(1, it => { it.share = 9 })
   }) == [:meg]
+}
+
+test "only a department's lead adds, edits or withdraws its requests" {
+  expect who_may(db => add_request(edit db, sales)) == [:sam]
+  expect who_may(db => db.briefs.put(1, brief_for(finance, "New"))) == [:fay]
+  expect who_may(db => db.briefs.put(4, brief_for(finance, "New"))) == []
+  expect who_may_change(1, it => it.stage = :withdrawn) == [:fay]
+}
+
+test "a request is never erased, moved or reopened" {
+  expect who_may(db => db.requests.remove(1)) == []
+  expect who_may(db => db.briefs.remove(1)) == []
+  expect who_may_change(1, it => it.department_id = sales) == []
+  expect who_may_change(2, it => it.number = 0) == []
+  expect who_may_change(4, it => it.stage = :waiting) == []
+}
+
+test "a request's words belong to its department" {
+  expect who_may(db => db.briefs.put(1, brief_for(sales, "New"))) == []
 }

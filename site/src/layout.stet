@@ -46,6 +46,11 @@ pub view Shell(children: view()) in Layout {
 view Navigation(me: Me) {
   <nav>
     <a href="/" aria-current={current_if("")}><Icon name={icons.scale}/>"Shares"</a>
+    if me.department_id is some(id) {
+      <a href="/departments/{id}" aria-current={current_if("departments")}>
+        <Icon name={icons.list_ordered}/>"Our list"
+      </a>
+    }
     if me.role is :manager {
       <a href="/people" aria-current={current_if("people")}><Icon name={icons.users}/>"People"</a>
     }

@@ -1,0 +1,24 @@
+// The people and departments that most scenes begin with.
+import server/scenarios { TestClient }
+import ./account { signed_in }
+import ./departments { add_department }
+import ./lists { Wording }
+import ./people { invited, lead_of }
+
+// Fay leads Finance, which has a share of 2. Sam leads Sales, which has 1. Ana is an analyst.
+pub data Cast { manager: TestClient, ana: TestClient, fay: TestClient, sam: TestClient }
+
+pub const finance = 1
+pub const sales = 2
+
+pub fn cast() -> Cast {
+  manager = signed_in("manager")
+  fay = lead_of(add_department(manager, "Finance", 2), "fay")
+  sam = lead_of(add_department(manager, "Sales", 1), "sam")
+  Cast { manager, ana: invited("ana").0, fay, sam }
+}
+
+// Adds a request, and returns its number.
+pub fn ask(lead: TestClient, title: Str) -> ignorable Int {
+  lead.send(Server.lists.add(Wording { title }))
+}

@@ -1,0 +1,76 @@
+// A department's own list of requests, and what its lead does to it.
+import calls { Edit, Seen }
+import server/backend { Tx, User }
+import server/private_rows { Private }
+import ./access { Viewer }
+import ./rows { Brief, Details, Request, Title }
+import ./state { State }
+import ./summaries { Summary, Tag, summarize }
+
+pub data Wording { title: Title, details: Details = "" }
+
+// What a request said when someone made a decision about it.
+pub data AsRead { number: Int, wording: Wording }
+
+// `waiting` is in the lead's order.
+pub data DepartmentList { department: Tag, is_mine: Bool, waiting: List<Summary> }
+
+export query of_department(user: User, db: State, id: Int) -> DepartmentList {
+  viewer = access.viewer(db, user)
+  _ = access.open_department(db, viewer, id)
+  DepartmentList {
+    department: summaries.tag(db, id),
+    is_mine: viewer.leads(id),
+    waiting: waiting_in_order(db, viewer, id).map(it => summarize(db, viewer, it)),
+  }
+}
+
+fn waiting_in_order(db: State, viewer: Viewer, department_id: Int) -> List<Request> {
+  access.requests(db, viewer)
+    .filter(it => it.department_id == department_id and it.stage is :waiting)
+    .sorted_by(it => it.rank)
+}
+
+// Adds a request at the bottom of the lead's list, and returns its number.
+export mutation add(user: User, edit db: State, edit tx: Tx, wording: Wording) -> Int {
+  department_id = access.own_department_id(access.viewer(db, user))
+  number = db.requests.size() + 1  // No request is ever erased, so this is a new number.
+  request = Request {
+    number,
+    department_id,
+    rank: number,
+    asked_by: user.id,
+    asked_at: tx.now,
+    stage_since: tx.now,
+  }
+
+  db.requests.insert(number, request)
+  save_wording(edit db, request, wording)
+  number
+}
+
+export mutation rewrite(user: User, edit db: State, number: Int, change: Edit<Wording>) -> Wording {
+  viewer = access.viewer(db, user)
+  request = access.request(db, viewer, number, :rewrite)
+  wording = change.over(as_read(db, viewer, number).wording)
+  save_wording(edit db, request, wording)
+  wording
+}
+
+export mutation withdraw(user: User, edit db: State, edit tx: Tx, seen: Seen<AsRead>) {
+  (viewer, number) = (access.viewer(db, user), seen.value.number)
+  request = access.request(db, viewer, number, :withdraw)
+  seen.check_unchanged(as_read(db, viewer, number))
+  db.requests.put(number, Request { ..request, stage: :withdrawn, stage_since: tx.now })
+}
+
+fn save_wording(edit db: State, request: Request, wording: Wording) {
+  brief = Brief { title: wording.title, details: wording.details }
+  db.briefs.put(request.number, Private(rows.owner(request.department_id), brief))
+}
+
+// Call this only after `access.request` has let the viewer in.
+pub fn as_read(db: State, viewer: Viewer, number: Int) -> AsRead {
+  brief = access.brief(db, viewer, number) else panic("the viewer may read this request")
+  AsRead { number, wording: Wording { title: brief.title, details: brief.details } }
+}

@@ -1,0 +1,42 @@
+// How a request appears in any of the page's lists.
+import fields
+import ./access { Viewer }
+import ./rows { Request, Stage }
+import ./state { State }
+
+// A department as the page labels it. The id decides its color.
+pub data Tag { id: Int, name: Text }
+
+pub type Status = waiting | withdrawn
+
+pub data Summary {
+  key number: Int,
+  title: Text?,  // This is none if the viewer may not read it.
+  department: Tag,
+  status: Status,
+  asked_at: Moment,
+  status_since: Moment,
+}
+
+pub Tag is fields.Fields
+pub Summary is fields.Fields
+
+pub fn tag(db: State, id: Int) -> Tag {
+  Tag { id, name: db.departments.get(id)?.name else panic("departments are never removed") }
+}
+
+pub fn summarize(db: State, viewer: Viewer, request: Request) -> Summary {
+  Summary {
+    number: request.number,
+    title: access.brief(db, viewer, request.number)?.title,
+    department: tag(db, request.department_id),
+    status: status_of(request.stage),
+    asked_at: request.asked_at,
+    status_since: request.stage_since,
+  }
+}
+
+table status_of(stage: Stage) -> Status {
+  :waiting   => :waiting
+  :withdrawn => :withdrawn
+}

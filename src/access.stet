@@ -75,7 +75,7 @@ pub fn requests(db: State, viewer: Viewer) -> List<Request> {
   db.requests.all().values().filter(it => viewer.may_read(it.department_id))
 }
 
-pub type Action = read | rewrite | withdraw
+pub type Action = read | reorder | rewrite | withdraw
 
 // Returns the request if the viewer may do this to it now. Otherwise the page shows why they may
 // not.
@@ -101,9 +101,9 @@ fn refusal(viewer: Viewer, saved: Request, action: Action) -> Str? {
 
 // In both tables, the first row that matches wins.
 table role_refusal(action: Action, role: Role) -> Str? {
-  :read                 | _     => none
-  :rewrite or :withdraw | :lead => none
-  :rewrite or :withdraw | _     => "Only the department's lead can do that."
+  :read                             | _     => none
+  :reorder or :rewrite or :withdraw | :lead => none
+  :reorder or :rewrite or :withdraw | _     => "Only the department's lead can do that."
 }
 
 table stage_refusal(action: Action, stage: Stage) -> Str? {

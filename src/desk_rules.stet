@@ -34,6 +34,13 @@ pub fn only_leads_ask(before: State, after: State, tx: Tx) -> Bool {
   adds_and_withdraws and edits
 }
 
+pub fn only_leads_reorder(before: State, after: State, tx: Tx) -> Bool {
+  after.requests.all_changes(before.requests, (_, old_row, new_row) => {
+    (some(was), some(now)) = (old_row, new_row) else return true
+    now.rank == was.rank or (was.stage is :waiting and leads(before, tx, was.department_id))
+  })
+}
+
 pub fn requests_last(before: State, after: State) -> Bool {
   after.requests.all_changes(before.requests, (_, old_row, new_row) => {
     was = old_row else return true

@@ -2,6 +2,7 @@
 import calls { Edit, Seen }
 import server/backend { Tx, User }
 import server/private_rows { Private }
+import ../share/ranking
 import ./access { Viewer }
 import ./rows { Brief, Details, Request, Title }
 import ./state { State }
@@ -47,6 +48,22 @@ export mutation add(user: User, edit db: State, edit tx: Tx, wording: Wording) -
   db.requests.insert(number, request)
   save_wording(edit db, request, wording)
   number
+}
+
+// Puts a request just above another, or at the bottom if `above` is none. Naming a neighbor, and
+// not a position, keeps the move's meaning even if the list has changed since the lead saw it.
+export mutation move(user: User, edit db: State, number: Int, above: Int?) {
+  viewer = access.viewer(db, user)
+  moved = access.request(db, viewer, number, :reorder)
+  list = waiting_in_order(db, viewer, moved.department_id)
+  order = ranking.moved(list.map(it => it.number), number, above)
+    else fail calls.invalid("Your list has just changed. Please try that move again.")
+
+  // The requests trade ranks among themselves, so no two ever have the same one.
+  for place, listed in order {
+    request = access.request(db, viewer, listed, :reorder)
+    db.requests.put(listed, Request { ..request, rank: list[place].rank })
+  }
 }
 
 export mutation rewrite(user: User, edit db: State, number: Int, change: Edit<Wording>) -> Wording {

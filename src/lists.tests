@@ -82,3 +82,48 @@ test "a list is read by its lead and the team, and by nobody else" with scenario
     expect titles(anonymous()) fails e and e.kind is :signed_out
   })
 }
+
+test "a lead reorders their list by its buttons and by the keys" with scenarios, test_tabs {
+  play(() => {
+    fay = cast().fay
+    for title in ["Budget", "Audit", "Cash"] { ask(fay, title) }
+    tab = fay.open_tab("/departments/1")
+    tab.click("Move Cash to the top")
+    expect tab.texts(css(".ranked .title")) == ["Cash", "Budget", "Audit"]
+
+    tab.press_in("Move Budget", "space")
+    tab.press("down")
+    tab.press("space")
+    expect tab.texts(css(".ranked .title")) == ["Cash", "Audit", "Budget"]
+    ask(fay, "Tax")
+    expect titles(fay) == ["Cash", "Audit", "Budget", "Tax"]
+  })
+}
+
+test "a move shows at once, and goes back if it can't be saved" with scenarios, test_tabs {
+  play(() => {
+    fay = cast().fay
+    for title in ["Budget", "Audit"] { ask(fay, title) }
+    tab = fay.open_tab("/departments/1")
+    tab.set_network(:offline)
+    tab.click("Move Audit to the top")
+    expect tab.texts(css(".ranked .title")) == ["Audit", "Budget"]
+    wait(1m)
+    expect tab.texts(css(".ranked .title")) == ["Budget", "Audit"]
+  })
+}
+
+test "nobody else can reorder a list, and a lead can't reach into another" with scenarios {
+  play(() => {
+    Cast { manager, ana, fay, sam } = cast()
+    (pipeline, budget, audit) = (ask(sam, "Pipeline"), ask(fay, "Budget"), ask(fay, "Audit"))
+    expect sam.send(Server.lists.move(audit, budget)) fails e and e.kind is :not_found
+    for teammate in [manager, ana] {
+      expect teammate.send(Server.lists.move(audit, budget)) fails e
+        and e.message == "Only the department's lead can do that."
+    }
+
+    expect fay.send(Server.lists.move(audit, pipeline)) fails e and e.kind is :invalid
+    expect titles(fay) == ["Budget", "Audit"]
+  })
+}

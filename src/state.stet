@@ -54,6 +54,12 @@ pub State is saved_state.Stored {
     )
     proved require kept_asking
 
+    kept_order = tx.keeps_rule(
+      "leads reorder only their own unstarted requests, and nobody else reorders any",
+      desk_rules.only_leads_reorder(before, after, tx),
+    )
+    proved require kept_order
+
     kept_records = tx.keeps_rule(
       "a request is never erased, moved or reopened",
       desk_rules.requests_last(before, after),

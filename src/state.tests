@@ -84,3 +84,8 @@ test "a request is never erased, moved or reopened" {
 test "a request's words belong to its department" {
   expect who_may(db => db.briefs.put(1, brief_for(sales, "New"))) == []
 }
+
+test "leads reorder only their own unstarted requests" {
+  expect who_may_change(2, it => it.rank = 0) == [:fay]
+  expect who_may_change(4, it => it.rank = 0) == []
+}

@@ -1,0 +1,15 @@
+// What a move does to a list. The server saves it, and the page draws it until the server has.
+
+// Returns `order` with `number` just above `above`, or last if that's none. Returns none if `above`
+// isn't one of the other numbers in the list.
+pub fn moved(order: [Int], number: Int, above: Int?) -> List<Int>? {
+  var others = order.filter(it => it != number)
+  place = if above is some(neighbor) { try others.find(neighbor) } else { others.size }
+  others.insert(place, number)
+  others
+}
+
+expect moved([1, 2, 3], 3, 1) == some([3, 1, 2])
+expect moved([1, 2, 3], 1, 3) == some([2, 1, 3])
+expect moved([1, 2, 3], 1, none) == some([2, 3, 1])
+expect moved([1, 2, 3], 1, 9) is none

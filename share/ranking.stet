@@ -3,6 +3,12 @@
 // Returns `order` with `number` just above `above`, or last if that's none. Returns none if `above`
 // isn't one of the other numbers in the list.
 pub fn moved(order: [Int], number: Int, above: Int?) -> List<Int>? {
+  // No request is lost or repeated, and the others stay in their order.
+  claim if result is some(list) {
+    list.count(it => it == number) == 1
+      and list.filter(it => it != number) == order.filter(it => it != number)
+  }
+
   var others = order.filter(it => it != number)
   place = if above is some(neighbor) { try others.find(neighbor) } else { others.size }
   others.insert(place, number)

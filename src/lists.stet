@@ -2,6 +2,7 @@
 import calls { Edit, Seen }
 import server/backend { Tx, User }
 import server/private_rows { Private }
+import server/store
 import ../share/ranking
 import ./access { Viewer }
 import ./rows { Brief, Details, Request, Title }
@@ -60,9 +61,43 @@ export mutation move(user: User, edit db: State, number: Int, above: Int?) {
     else fail calls.invalid("Your list has just changed. Please try that move again.")
 
   // The requests trade ranks among themselves, so no two ever have the same one.
-  for place, listed in order {
-    request = access.request(db, viewer, listed, :reorder)
-    db.requests.put(listed, Request { ..request, rank: list[place].rank })
+  give_ranks(edit db.requests, moved.department_id, order, list.map(it => it.rank))
+}
+
+fn give_ranks(
+  edit requests: store.Table<Int, Request>,
+  department_id: Int,
+  order: [Int],
+  ranks: [Int],
+) {
+  claim only_ranks_differ(old requests, requests, department_id)
+
+  for place, number in order {
+    invariant only_ranks_differ(old requests, requests, department_id)
+
+    request = requests.get(number) else panic("it was just listed")
+    if request.department_id != department_id or request.stage is not :waiting {
+      panic("only the department's waiting requests were listed")
+    }
+
+    requests.put(number, Request { ..request, rank: ranks[place] })
+  }
+}
+
+// Nothing has changed but the ranks of this department's waiting requests.
+spec fn only_ranks_differ(
+  before: store.Table<Int, Request>,
+  after: store.Table<Int, Request>,
+  department_id: Int,
+) -> Bool {
+  every number: Int {
+    if before.row(number) is some(was)
+        and was.department_id == department_id
+        and was.stage is :waiting {
+      after.row(number) is some(now) and now == Request { ..was, rank: now.rank }
+    } else {
+      after.row(number) == before.row(number)
+    }
   }
 }
 

@@ -1,5 +1,6 @@
 // A lead's forms for saying what they need.
-import ../../src/lists
+import editing { Draft }
+import ../../src/lists { AsRead }
 import ./layout { Field, FormButtons, FormDialog }
 
 pub view NewRequestDialog(on.close) {
@@ -20,6 +21,25 @@ pub view NewRequestDialog(on.close) {
       </label>
       <p class="muted">"It joins the bottom of your list. Other departments can't read it."</p>
       <FormButtons submit="Add request" on.cancel={on.close()}/>
+    </form>
+  </FormDialog>
+}
+
+pub view WordingEditor(request: AsRead, on.close) {
+  var draft = Draft.of(request.wording)
+
+  <FormDialog title="Edit request #{request.number}" on.close={on.close()}>
+    <form
+      edits={edit @draft}
+      key={request.number}
+      on.submit={
+        await Server.lists.rewrite(request.number, form)
+        on.close()
+      }
+    >
+      <Field label="What do you need?" value={edit @draft.title} required autocomplete="off"/>
+      <label>"Details" <textarea value={edit @draft.details}></textarea></label>
+      <FormButtons submit="Save" on.cancel={on.close()}/>
     </form>
   </FormDialog>
 }

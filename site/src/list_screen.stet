@@ -5,6 +5,7 @@ import ../../share/ranking
 import ../../src/lists
 import ../../src/summaries { Summary }
 import ./brief_forms { NewRequestDialog }
+import ./labels { RequestTitle }
 import ./layout { Shell }
 
 view ListScreen(id: Int) at "/departments/{id}" in Shell {
@@ -66,5 +67,5 @@ fn with_moves(waiting: [Summary], moves: [(Int, Int?)]) -> List<Summary> {
 }
 
 view WaitingRow(request: Summary) {
-  <span class="title">{request.title else ""}</span>
+  <RequestTitle request={request}/>
 }

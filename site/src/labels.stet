@@ -1,0 +1,26 @@
+// The small pieces that stand for a department or a request, wherever one is mentioned.
+import icons { Icon }
+import ../../src/summaries { Status, Summary, Tag }
+
+// The classes tint-0 to tint-9, in style.css, each set the variable --tint to a department's color.
+pub fn tint(department_id: Int) -> Int { department_id.floor_mod(10) }
+
+pub view DepartmentTag(department: Tag) {
+  <span class="department tint-{tint(department.id)}">{department.name}</span>
+}
+
+// A link to the request, or just its number if it's another department's.
+pub view RequestTitle(request: Summary) {
+  if request.title is some(title) {
+    <a class="title" href="/requests/{request.number}">{title}</a>
+  } else {
+    <span class="title sealed"><Icon name={icons.lock}/>"Request #{request.number}"</span>
+  }
+}
+
+pub view StatusBadge(status: Status) {
+  match status {
+    :waiting => <span class="badge">"Waiting"</span>
+    :withdrawn => <span class="badge">"Withdrawn"</span>
+  }
+}

@@ -1,0 +1,44 @@
+// One request: what was asked, where it stands, and what this person may do to it.
+import locale
+import ../../src/requests { Detail }
+import ./labels { DepartmentTag, StatusBadge }
+import ./layout { Shell }
+import ./request_actions { RequestActions }
+
+view RequestScreen(number: Int) at "/requests/{number}" in Shell {
+  live detail = await Server.requests.one(number)
+  live wording = @detail.as_read.wording
+
+  <title>{@wording.title}</title>
+  <header>
+    <hgroup>
+      <h1>{@wording.title}</h1>
+      <p>
+        "Request #{number}, from {@detail.asked_by} on {locale.moment_date(@detail.summary.asked_at)}"
+      </p>
+    </hgroup>
+    <RequestActions detail={@detail}/>
+  </header>
+  <div class="with-aside">
+    <div class="stack">
+      if not @wording.details.is_blank() { <p class="card prose">{@wording.details}</p> }
+    </div>
+    <aside class="stack"><Facts detail={@detail}/></aside>
+  </div>
+}
+
+view Facts(detail: Detail) {
+  live request = detail.summary
+
+  <dl class="card facts">
+    <div><dt>"Status"</dt><dd><StatusBadge status={@request.status}/></dd></div>
+    <div>
+      <dt>"Department"</dt>
+      <dd>
+        <a href="/departments/{@request.department.id}">
+          <DepartmentTag department={@request.department}/>
+        </a>
+      </dd>
+    </div>
+  </dl>
+}

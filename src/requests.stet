@@ -1,0 +1,20 @@
+// One request in full.
+import server/backend { User }
+import ./access { Action }
+import ./account
+import ./lists { AsRead }
+import ./state { State }
+import ./summaries { Summary, summarize }
+
+pub data Detail { summary: Summary, as_read: AsRead, asked_by: Text, allowed: List<Action> }
+
+export query one(user: User, db: State, number: Int) -> Detail {
+  viewer = access.viewer(db, user)
+  request = access.request(db, viewer, number, :read)
+  Detail {
+    summary: summarize(db, viewer, request),
+    as_read: lists.as_read(db, viewer, number),
+    asked_by: account.name_of(db, request.asked_by),
+    allowed: access.allowed(viewer, request),
+  }
+}

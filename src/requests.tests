@@ -1,0 +1,30 @@
+import test_tabs { css }
+import server/scenarios
+import ./cast { Cast, ask, cast }
+import ./main { play }
+
+test "a lead opens a request, edits it and withdraws it" with scenarios, test_tabs {
+  play(() => {
+    fay = cast().fay
+    ask(fay, "Budget")
+    tab = fay.open_tab("/requests/1")
+    expect tab.is_visible("Request #1, from fay on Mar 1, 2027")
+    tab.click("Edit")
+    tab.type("Details", "By month, please.")
+    tab.click("Save")
+    expect tab.texts(css(".prose")) == ["By month, please."]
+
+    tab.click("Withdraw")
+    tab.click("Withdraw it")
+    expect tab.is_visible("Withdrawn") and tab.count(css(".actions button")) == 0
+  })
+}
+
+test "another department's request looks like one that doesn't exist" with scenarios, test_tabs {
+  play(() => {
+    Cast { fay, sam, .. } = cast()
+    ask(fay, "Redundancy costs")
+    tab = sam.open_tab(each("/requests/1", "/requests/2"))
+    expect tab.texts(css("h1")) == ["That request doesn't exist, or it's another department's."]
+  })
+}

@@ -42,3 +42,7 @@ Everyone has one role. "The team" is the analysts and the managers.
 ## Other rules that people will notice
 
 - A share is a whole number from 1 to 100. Shares are weights, and needn't add up to anything.
+- A lead leads one department, and a department can have several leads.
+- A new request joins the bottom of its department's list. There's no priority or deadline field.
+- Hours have up to two decimal places. One estimate or entry is over 0 and at most 1,000.
+- A request that's edited keeps its estimate and its place, and the team is asked to look at it again.

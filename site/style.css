@@ -41,6 +41,16 @@ a.title:hover { text-decoration: underline }
 .facts > div { display: flex; justify-content: space-between; align-items: baseline; gap: 1rem }
 .facts dt { color: var(--muted-foreground); font-weight: 400 }
 .facts dd { margin: 0; text-align: end }
+.grow { flex: 1 1 0; min-width: 0 }
+.meta { display: flex; flex-wrap: wrap; align-items: center; gap: 0.125rem 0.875rem; margin: 0.125rem 0 0; font-size: 0.875em; color: var(--muted-foreground) }
+
+/* An analyst's work */
+.inline-form { display: flex; flex-wrap: wrap; align-items: start; gap: 0.5rem }
+.inline-form > div { flex: 1 1 6rem; width: 6rem }
+.inline-form .form-error { flex-basis: 100% }
+.unsized > li { flex-wrap: wrap; align-items: start }
+.unsized .grow { flex-basis: 20rem }
+.unsized .prose { margin-top: 0.25rem; max-width: 44rem }
 
 /* Signing in */
 .sign-in { width: 100%; max-width: 24rem; margin-inline: auto }

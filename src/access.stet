@@ -25,6 +25,12 @@ pub fn Viewer.leads(self, department_id: Int) -> Bool { @department_id == depart
 
 fn Viewer.may_read(self, department_id: Int) -> Bool { @is_on_team() or @leads(department_id) }
 
+pub fn teammate(db: State, user: User) -> Viewer {
+  found = viewer(db, user)
+  if not found.is_on_team() { fail calls.forbidden("Only the reporting team can do that.") }
+  found
+}
+
 pub fn manager(db: State, user: User) -> Viewer {
   found = viewer(db, user)
   if found.role != :manager { fail calls.forbidden("Only a manager can do that.") }
@@ -75,7 +81,7 @@ pub fn requests(db: State, viewer: Viewer) -> List<Request> {
   db.requests.all().values().filter(it => viewer.may_read(it.department_id))
 }
 
-pub type Action = read | reorder | rewrite | withdraw
+pub type Action = read | reorder | rewrite | withdraw | estimate
 
 // Returns the request if the viewer may do this to it now. Otherwise the page shows why they may
 // not.
@@ -104,6 +110,8 @@ table role_refusal(action: Action, role: Role) -> Str? {
   :read                             | _     => none
   :reorder or :rewrite or :withdraw | :lead => none
   :reorder or :rewrite or :withdraw | _     => "Only the department's lead can do that."
+  _                                 | :lead => "Only the reporting team can do that."
+  :estimate                         | _     => none
 }
 
 table stage_refusal(action: Action, stage: Stage) -> Str? {

@@ -1,9 +1,13 @@
 // The people and departments that most scenes begin with.
+import calls { Seen }
 import server/scenarios { TestClient }
 import ./account { signed_in }
 import ./departments { add_department }
+import ./estimates
 import ./lists { Wording }
 import ./people { invited, lead_of }
+import ./requests
+import ./rows { Effort }
 
 // Fay leads Finance, which has a share of 2. Sam leads Sales, which has 1. Ana is an analyst.
 pub data Cast { manager: TestClient, ana: TestClient, fay: TestClient, sam: TestClient }
@@ -21,4 +25,9 @@ pub fn cast() -> Cast {
 // Adds a request, and returns its number.
 pub fn ask(lead: TestClient, title: Str) -> ignorable Int {
   lead.send(Server.lists.add(Wording { title }))
+}
+
+pub fn estimate(analyst: TestClient, number: Int, hours: Effort) {
+  seen = Seen.of(analyst.send(Server.requests.one(number)).as_read)
+  analyst.send(Server.estimates.set(seen, hours))
 }

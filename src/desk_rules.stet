@@ -7,8 +7,10 @@ import ./state { State }
 
 fn is_manager(tx: Tx) -> Bool { tx.role >= Role.manager.rank() }
 
+fn is_on_team(tx: Tx) -> Bool { tx.role >= Role.analyst.rank() }
+
 fn leads(db: State, tx: Tx, department_id: Int) -> Bool {
-  tx.role < Role.analyst.rank() and db.leads.get(tx.user_id) == department_id
+  not is_on_team(tx) and db.leads.get(tx.user_id) == department_id
 }
 
 pub fn only_managers_set_up(before: State, after: State, tx: Tx) -> Bool {
@@ -39,6 +41,11 @@ pub fn only_leads_reorder(before: State, after: State, tx: Tx) -> Bool {
     (some(was), some(now)) = (old_row, new_row) else return true
     now.rank == was.rank or (was.stage is :waiting and leads(before, tx, was.department_id))
   })
+}
+
+pub fn only_team_estimates(before: State, after: State, tx: Tx) -> Bool {
+  is_on_team(tx)
+    or after.requests.all_changes(before.requests, (_, was, now) => now?.estimate == was?.estimate)
 }
 
 pub fn requests_last(before: State, after: State) -> Bool {

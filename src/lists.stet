@@ -5,14 +5,14 @@ import server/private_rows { Private }
 import server/store
 import ../share/ranking
 import ./access { Viewer }
-import ./rows { Brief, Details, Request, Title }
+import ./rows { Brief, Details, Effort, Request, Title }
 import ./state { State }
 import ./summaries { Summary, Tag, summarize }
 
 pub data Wording { title: Title, details: Details = "" }
 
 // What a request said when someone made a decision about it.
-pub data AsRead { number: Int, wording: Wording }
+pub data AsRead { number: Int, wording: Wording, estimate: Effort? = none }
 
 // `waiting` is in the lead's order.
 pub data DepartmentList { department: Tag, is_mine: Bool, waiting: List<Summary> }
@@ -27,7 +27,7 @@ export query of_department(user: User, db: State, id: Int) -> DepartmentList {
   }
 }
 
-fn waiting_in_order(db: State, viewer: Viewer, department_id: Int) -> List<Request> {
+pub fn waiting_in_order(db: State, viewer: Viewer, department_id: Int) -> List<Request> {
   access.requests(db, viewer)
     .filter(it => it.department_id == department_id and it.stage is :waiting)
     .sorted_by(it => it.rank)
@@ -104,15 +104,19 @@ spec fn only_ranks_differ(
 export mutation rewrite(user: User, edit db: State, number: Int, change: Edit<Wording>) -> Wording {
   viewer = access.viewer(db, user)
   request = access.request(db, viewer, number, :rewrite)
-  wording = change.over(as_read(db, viewer, number).wording)
+  saved = as_read(db, viewer, request).wording
+  wording = change.over(saved)
+  if wording == saved { return wording }
+
   save_wording(edit db, request, wording)
+  db.requests.put(number, Request { ..request, is_estimate_stale: request.estimate is not none })
   wording
 }
 
 export mutation withdraw(user: User, edit db: State, edit tx: Tx, seen: Seen<AsRead>) {
   (viewer, number) = (access.viewer(db, user), seen.value.number)
   request = access.request(db, viewer, number, :withdraw)
-  seen.check_unchanged(as_read(db, viewer, number))
+  seen.check_unchanged(as_read(db, viewer, request))
   db.requests.put(number, Request { ..request, stage: :withdrawn, stage_since: tx.now })
 }
 
@@ -121,8 +125,9 @@ fn save_wording(edit db: State, request: Request, wording: Wording) {
   db.briefs.put(request.number, Private(rows.owner(request.department_id), brief))
 }
 
-// Call this only after `access.request` has let the viewer in.
-pub fn as_read(db: State, viewer: Viewer, number: Int) -> AsRead {
-  brief = access.brief(db, viewer, number) else panic("the viewer may read this request")
-  AsRead { number, wording: Wording { title: brief.title, details: brief.details } }
+// `request` has to be one that access.stet gave this viewer.
+pub fn as_read(db: State, viewer: Viewer, request: Request) -> AsRead {
+  Brief { title, details } =
+    access.brief(db, viewer, request.number) else panic("the viewer may read this request")
+  AsRead { number: request.number, wording: Wording { title, details }, estimate: request.estimate }
 }

@@ -13,7 +13,7 @@ export query one(user: User, db: State, number: Int) -> Detail {
   request = access.request(db, viewer, number, :read)
   Detail {
     summary: summarize(db, viewer, request),
-    as_read: lists.as_read(db, viewer, number),
+    as_read: lists.as_read(db, viewer, request),
     asked_by: account.name_of(db, request.asked_by),
     allowed: access.allowed(viewer, request),
   }

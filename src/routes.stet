@@ -4,6 +4,7 @@ import server/http
 import ./account
 import ./account_mail
 import ./departments
+import ./estimates
 import ./lists
 import ./people
 import ./requests
@@ -21,6 +22,7 @@ pub fn config() -> http.Config {
 pub fn add(edit router: backend.Router) {
   account.add_routes(edit router)
   departments.add_routes(edit router)
+  estimates.add_routes(edit router)
   lists.add_routes(edit router)
   people.add_routes(edit router)
   requests.add_routes(edit router)

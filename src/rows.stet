@@ -20,6 +20,11 @@ pub type Details = Text where it.char_count() <= 5_000, "Keep this to 5,000 char
 // them.
 pub data Brief { title: Title, details: Details = "" }
 
+pub type Hours = Decimal(2)
+
+// An estimate, or one spell of work. The upper limit is there to catch a slip of the finger.
+pub type Effort = Hours where 0 < it <= 1_000, "Enter more than 0 hours, and at most 1,000."
+
 pub type Stage = waiting | withdrawn
 
 pub data Request {
@@ -30,6 +35,8 @@ pub data Request {
   asked_at: Moment,
   stage: Stage = :waiting,
   stage_since: Moment,
+  estimate: Effort? = none,
+  is_estimate_stale: Bool = false,  // The lead has edited the request since it was estimated.
 }
 
 // The owner of a department's private rows.

@@ -60,6 +60,12 @@ pub State is saved_state.Stored {
     )
     proved require kept_order
 
+    kept_estimates = tx.keeps_rule(
+      "only the team sets estimates",
+      desk_rules.only_team_estimates(before, after, tx),
+    )
+    proved require kept_estimates
+
     kept_records = tx.keeps_rule(
       "a request is never erased, moved or reopened",
       desk_rules.requests_last(before, after),

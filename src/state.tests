@@ -89,3 +89,7 @@ test "leads reorder only their own unstarted requests" {
   expect who_may_change(2, it => it.rank = 0) == [:fay]
   expect who_may_change(4, it => it.rank = 0) == []
 }
+
+test "only the team sets estimates" {
+  expect who_may_change(1, it => it.estimate = 3) == [:ana, :meg]
+}

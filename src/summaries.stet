@@ -1,13 +1,13 @@
 // How a request appears in any of the page's lists.
 import fields
 import ./access { Viewer }
-import ./rows { Request, Stage }
+import ./rows { Effort, Request, Stage }
 import ./state { State }
 
 // A department as the page labels it. The id decides its color.
 pub data Tag { id: Int, name: Text }
 
-pub type Status = waiting | withdrawn
+pub type Status = unestimated | queued | withdrawn
 
 pub data Summary {
   key number: Int,
@@ -16,6 +16,7 @@ pub data Summary {
   status: Status,
   asked_at: Moment,
   status_since: Moment,
+  estimate: Effort?,
 }
 
 pub Tag is fields.Fields
@@ -30,13 +31,15 @@ pub fn summarize(db: State, viewer: Viewer, request: Request) -> Summary {
     number: request.number,
     title: access.brief(db, viewer, request.number)?.title,
     department: tag(db, request.department_id),
-    status: status_of(request.stage),
+    status: status_of(request.stage, has_estimate: request.estimate is not none),
     asked_at: request.asked_at,
     status_since: request.stage_since,
+    estimate: request.estimate,
   }
 }
 
-table status_of(stage: Stage) -> Status {
-  :waiting   => :waiting
-  :withdrawn => :withdrawn
+table status_of(stage: Stage, has_estimate: Bool) -> Status {
+  :waiting   | false => :unestimated
+  :waiting   | true  => :queued
+  :withdrawn | _     => :withdrawn
 }

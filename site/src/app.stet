@@ -9,6 +9,7 @@ import ./request_screen
 import ./reset_screens
 import ./shares_screen
 import ./sign_in { SignInForm }
+import ./work_screen
 
 const config = site.Config {}
 

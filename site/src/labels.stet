@@ -20,7 +20,8 @@ pub view RequestTitle(request: Summary) {
 
 pub view StatusBadge(status: Status) {
   match status {
-    :waiting => <span class="badge">"Waiting"</span>
+    :unestimated => <span class="badge warning">"Needs an estimate"</span>
+    :queued => <span class="badge">"In the queue"</span>
     :withdrawn => <span class="badge">"Withdrawn"</span>
   }
 }

@@ -7,6 +7,7 @@ import widgets/menus
 import widgets/toasts
 import widgets/tooltips
 import ../../src/account { Me }
+import ../../src/estimates
 import ./sign_in { SignInAgain }
 
 // Goes around every screen.
@@ -51,10 +52,23 @@ view Navigation(me: Me) {
         <Icon name={icons.list_ordered}/>"Our list"
       </a>
     }
+    if me.role is not :lead { <WorkLink/> }
     if me.role is :manager {
       <a href="/people" aria-current={current_if("people")}><Icon name={icons.users}/>"People"</a>
     }
   </nav>
+}
+
+view WorkLink() {
+  live unsized = Server.estimates.needed()
+
+  <a href="/work" aria-current={current_if("work")}>
+    <Icon name={icons.briefcase}/>
+    "My work"
+    if @unsized?.size is some(count) and count > 0 {
+      <span class="badge warning" data-tip="{count} to estimate">"{count}"</span>
+    }
+  </a>
 }
 
 fn current_if(section: Str) -> Literal? {

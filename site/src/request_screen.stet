@@ -1,9 +1,11 @@
 // One request: what was asked, where it stands, and what this person may do to it.
 import locale
 import ../../src/requests { Detail }
+import ./estimate_form { EstimateForm }
 import ./labels { DepartmentTag, StatusBadge }
 import ./layout { Shell }
 import ./request_actions { RequestActions }
+import ./words
 
 view RequestScreen(number: Int) at "/requests/{number}" in Shell {
   live detail = await Server.requests.one(number)
@@ -40,5 +42,10 @@ view Facts(detail: Detail) {
         </a>
       </dd>
     </div>
+    <div>
+      <dt>"Estimate"</dt>
+      <dd class="estimate">{@request.estimate.map(it => words.hours(it)) else "None yet"}</dd>
+    </div>
   </dl>
+  if detail.allowed.has(:estimate) { <EstimateForm request={detail.as_read}/> }
 }

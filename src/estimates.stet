@@ -1,0 +1,37 @@
+// The team's estimates. A request only joins the queue once it has one.
+import calls { Seen }
+import server/backend { User }
+import ./access
+import ./lists { AsRead }
+import ./rows { Effort, Request }
+import ./state { State }
+import ./summaries { Summary, summarize }
+
+// `list_place` is 1 for the request at the top of its department's list.
+pub data Unsized { summary: Summary, as_read: AsRead, list_place: Int }
+
+// Those that are highest in their lists come first, since they lose the most by being passed over.
+export query needed(user: User, db: State) -> List<Unsized> {
+  viewer = access.teammate(db, user)
+  var found = List<Unsized>()
+  for department in access.departments(db, viewer) {
+    for index, request in lists.waiting_in_order(db, viewer, department.id) {
+      if request.estimate is not none and not request.is_estimate_stale { continue }
+      found.push(Unsized {
+        summary: summarize(db, viewer, request),
+        as_read: lists.as_read(db, viewer, request),
+        list_place: index + 1,
+      })
+    }
+  }
+
+  found.sorted_by(it => (it.list_place, it.summary.number))
+}
+
+// `seen` keeps an analyst from estimating words that they haven't read.
+export mutation set(user: User, edit db: State, seen: Seen<AsRead>, hours: Effort) {
+  viewer = access.teammate(db, user)
+  request = access.request(db, viewer, seen.value.number, :estimate)
+  seen.check_unchanged(lists.as_read(db, viewer, request))
+  db.requests.put(request.number, Request { ..request, estimate: hours, is_estimate_stale: false })
+}

@@ -1,0 +1,62 @@
+import calls { Edit }
+import test_tabs { css }
+import server/scenarios
+import ./cast { Cast, ask, cast, estimate }
+import ./lists { Wording, as_worded }
+import ./main { play }
+
+test "an analyst estimates what's needed, starting with each department's top request"
+    with scenarios, test_tabs {
+  play(() => {
+    Cast { ana, fay, sam, .. } = cast()
+    for title in ["Budget", "Audit"] { ask(fay, title) }
+    ask(sam, "Pipeline")
+    tab = ana.open_tab("/work")
+    expect tab.texts(css(".unsized .title")) == ["Budget", "Pipeline", "Audit"]
+    expect tab.texts(css(".list-place"))
+      == ["1st on their list", "1st on their list", "2nd on their list"]
+    expect tab.texts(css("nav .badge")) == ["3"]
+
+    tab.type("Estimate for Budget", "0")
+    tab.click("Set estimate for Budget")
+    expect tab.is_visible("Enter more than 0 hours, and at most 1,000.")
+    tab.type("Estimate for Budget", "2.5")
+    tab.click("Set estimate for Budget")
+    expect tab.texts(css(".unsized .title")) == ["Pipeline", "Audit"]
+    tab.visit("/requests/1")
+    expect tab.texts(css("dd.estimate")) == ["2.5 h"]
+  })
+}
+
+test "a request that's edited keeps its estimate, and is listed for another look"
+    with scenarios, test_tabs {
+  play(() => {
+    Cast { ana, fay, .. } = cast()
+    (number, first) = (ask(fay, "Budget"), Wording { title: "Budget" })
+    estimate(ana, number, 2)
+    _ = fay.send(Server.lists.rewrite(number, Edit.of(first, first)))
+    expect ana.send(Server.estimates.needed()).is_empty()
+
+    _ = fay.send(Server.lists.rewrite(number, Edit.of(first, Wording { title: "Ten budgets" })))
+    expect ana.open_tab("/work").is_visible("Edited since it was put at 2 h")
+    estimate(ana, number, 2)
+    expect ana.send(Server.estimates.needed()).is_empty()
+  })
+}
+
+test "an estimate is refused from a lead, or from a screen that's out of date" with scenarios {
+  play(() => {
+    Cast { manager, ana, fay, .. } = cast()
+    number = ask(fay, "Budget")
+    estimating = Server.estimates.set(as_worded(number, "Budget"), 1)
+    expect fay.send(estimating) fails e and e.message == "Only the reporting team can do that."
+    if each(true, false) {
+      estimate(manager, number, 8)
+    } else {
+      change = Edit.of(Wording { title: "Budget" }, Wording { title: "Ten budgets" })
+      _ = fay.send(Server.lists.rewrite(number, change))
+    }
+
+    expect ana.send(estimating) fails e and e.code == "changed_elsewhere"
+  })
+}

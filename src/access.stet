@@ -115,7 +115,10 @@ table role_refusal(action: Action, role: Role) -> Str? {
 }
 
 table stage_refusal(action: Action, stage: Stage) -> Str? {
-  :read | _          => none
-  _     | :waiting   => none
-  _     | :withdrawn => "That request has been withdrawn."
+  :read     | _               => none
+  _         | :waiting        => none
+  :estimate | :started(_)     => none
+  _         | :started(_)     => "Work on that request has already started."
+  _         | :finished(_, _) => "That request has already been finished."
+  _         | :withdrawn      => "That request has been withdrawn."
 }

@@ -25,7 +25,11 @@ pub type Hours = Decimal(2)
 // An estimate, or one spell of work. The upper limit is there to catch a slip of the finger.
 pub type Effort = Hours where 0 < it <= 1_000, "Enter more than 0 hours, and at most 1,000."
 
-pub type Stage = waiting | withdrawn
+pub type Stage =
+  | waiting
+  | started(analyst_id: Text)
+  | finished(analyst_id: Text, period: Int)
+  | withdrawn
 
 pub data Request {
   number: Int,  // These count up from 1, so the older of two requests has the lower number.
@@ -37,6 +41,7 @@ pub data Request {
   stage_since: Moment,
   estimate: Effort? = none,
   is_estimate_stale: Bool = false,  // The lead has edited the request since it was estimated.
+  spent: Hours = 0,
 }
 
 // The owner of a department's private rows.

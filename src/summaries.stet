@@ -7,7 +7,7 @@ import ./state { State }
 // A department as the page labels it. The id decides its color.
 pub data Tag { id: Int, name: Text }
 
-pub type Status = unestimated | queued | withdrawn
+pub type Status = unestimated | queued | in_progress | finished | withdrawn
 
 pub data Summary {
   key number: Int,
@@ -39,7 +39,9 @@ pub fn summarize(db: State, viewer: Viewer, request: Request) -> Summary {
 }
 
 table status_of(stage: Stage, has_estimate: Bool) -> Status {
-  :waiting   | false => :unestimated
-  :waiting   | true  => :queued
-  :withdrawn | _     => :withdrawn
+  :waiting        | false => :unestimated
+  :waiting        | true  => :queued
+  :started(_)     | _     => :in_progress
+  :finished(_, _) | _     => :finished
+  :withdrawn      | _     => :withdrawn
 }

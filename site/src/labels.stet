@@ -22,6 +22,8 @@ pub view StatusBadge(status: Status) {
   match status {
     :unestimated => <span class="badge warning">"Needs an estimate"</span>
     :queued => <span class="badge">"In the queue"</span>
+    :in_progress => <span class="badge primary">"In progress"</span>
+    :finished => <span class="badge success">"Finished"</span>
     :withdrawn => <span class="badge">"Withdrawn"</span>
   }
 }

@@ -1,0 +1,59 @@
+// The brief's rule for the next job, written out for the prover. None of this runs, and it shares
+// no code with fair_queue.stet, which is proved to follow it.
+import ./fair_queue { Desk }
+import ./rows { Department, Request }
+
+// "The next job is always the top estimated request of the waiting department with the lowest hours
+// per share, with ties going to the older request."
+pub spec fn is_next(desk: Desk, job: Request) -> Bool {
+  desk.requests.has(job) and any chosen in desk.departments {
+    is_top(desk, chosen, job) and every other in desk.departments { wins(desk, chosen, job, other) }
+  }
+}
+
+pub spec fn wins(desk: Desk, chosen: Department, job: Request, other: Department) -> Bool {
+  own_load = hundredths_used(desk, chosen.id) * other.share
+  other_load = hundredths_used(desk, other.id) * chosen.share
+  every rival in desk.requests {
+    if is_top(desk, other, rival) {
+      own_load < other_load or (own_load == other_load and job.number <= rival.number)
+    }
+  }
+}
+
+// "Counting work in progress at its estimate."
+pub spec fn hundredths_used(desk: Desk, department_id: Int) -> Int {
+  desk.requests.sum(request => {
+    if request.department_id != department_id {
+      0
+    } else if request.stage is :started(_) and request.estimate is some(estimate) {
+      estimate.units
+    } else if request.stage is :finished(_, period) and period == desk.period {
+      request.spent.units
+    } else {
+      0
+    }
+  })
+}
+
+pub spec fn is_top(desk: Desk, department: Department, request: Request) -> Bool {
+  is_ready(department, request) and every other in desk.requests {
+    if is_ready(department, other) {
+      request.rank < other.rank or (request.rank == other.rank and request.number <= other.number)
+    }
+  }
+}
+
+pub spec fn is_ready(department: Department, request: Request) -> Bool {
+  request.department_id == department.id
+    and request.stage is :waiting
+    and request.estimate is not none
+}
+
+pub spec fn is_waiting(desk: Desk, department: Department) -> Bool {
+  any request in desk.requests { is_ready(department, request) }
+}
+
+pub spec fn is_anyone_waiting(desk: Desk) -> Bool {
+  any department in desk.departments { is_waiting(desk, department) }
+}

@@ -81,7 +81,7 @@ pub fn requests(db: State, viewer: Viewer) -> List<Request> {
   db.requests.all().values().filter(it => viewer.may_read(it.department_id))
 }
 
-pub type Action = read | reorder | rewrite | withdraw | estimate
+pub type Action = read | reorder | rewrite | withdraw | estimate | start
 
 // Returns the request if the viewer may do this to it now. Otherwise the page shows why they may
 // not.
@@ -95,7 +95,7 @@ pub fn request(db: State, viewer: Viewer, number: Int, action: Action) -> Reques
   fail calls.not_found("That request doesn't exist, or it's another department's.")
 }
 
-// The page draws its buttons from this, so it offers just what the server would allow.
+// The page draws its buttons from this. To be started, a request also has to be next in the queue.
 pub fn allowed(viewer: Viewer, saved: Request) -> List<Action> {
   Action.all.filter(action => refusal(viewer, saved, action) is none)
 }
@@ -111,7 +111,7 @@ table role_refusal(action: Action, role: Role) -> Str? {
   :reorder or :rewrite or :withdraw | :lead => none
   :reorder or :rewrite or :withdraw | _     => "Only the department's lead can do that."
   _                                 | :lead => "Only the reporting team can do that."
-  :estimate                         | _     => none
+  :estimate or :start               | _     => none
 }
 
 table stage_refusal(action: Action, stage: Stage) -> Str? {

@@ -8,6 +8,7 @@ import ./lists { Wording }
 import ./people { invited, lead_of }
 import ./requests
 import ./rows { Effort }
+import ./summaries { Summary }
 
 // Fay leads Finance, which has a share of 2. Sam leads Sales, which has 1. Ana is an analyst.
 pub data Cast { manager: TestClient, ana: TestClient, fay: TestClient, sam: TestClient }
@@ -30,4 +31,15 @@ pub fn ask(lead: TestClient, title: Str) -> ignorable Int {
 pub fn estimate(analyst: TestClient, number: Int, hours: Effort) {
   seen = Seen.of(analyst.send(Server.requests.one(number)).as_read)
   analyst.send(Server.estimates.set(seen, hours))
+}
+
+// Adds a request and has it estimated, which puts it in the queue. Returns its number.
+pub fn queue_up(lead: TestClient, analyst: TestClient, title: Str, hours: Effort) -> ignorable Int {
+  number = ask(lead, title)
+  estimate(analyst, number, hours)
+  number
+}
+
+pub fn summary(viewer: TestClient, number: Int) -> Summary {
+  viewer.send(Server.requests.one(number)).summary
 }

@@ -17,7 +17,8 @@ pub fn only_managers_set_up(before: State, after: State, tx: Tx) -> Bool {
   is_manager(tx)
     or (after.names.all_changes(before.names, (id, _, _) => id == tx.user_id)
       and after.departments.all_changes(before.departments, (_, _, _) => false)
-      and after.leads.all_changes(before.leads, (_, _, _) => false))
+      and after.leads.all_changes(before.leads, (_, _, _) => false)
+      and after.period == before.period)
 }
 
 pub fn only_leads_ask(before: State, after: State, tx: Tx) -> Bool {
@@ -48,12 +49,24 @@ pub fn only_team_estimates(before: State, after: State, tx: Tx) -> Bool {
     or after.requests.all_changes(before.requests, (_, was, now) => now?.estimate == was?.estimate)
 }
 
+pub fn only_next_job_starts(before: State, after: State, tx: Tx) -> Bool {
+  after.requests.all_changes(before.requests, (number, old_row, new_row) => {
+    (some(was), some(now)) = (old_row, new_row) else return true
+    match (was.stage, now.stage) {
+      (:waiting, :started(analyst_id)) =>
+        is_on_team(tx) and analyst_id == tx.user_id and before.desk().next_job()?.number == number
+      (:waiting, :finished(_, _)) => false
+      else => true
+    }
+  })
+}
+
 pub fn requests_last(before: State, after: State) -> Bool {
   after.requests.all_changes(before.requests, (_, old_row, new_row) => {
     was = old_row else return true
     now = new_row else return false
     (now.number, now.department_id) == (was.number, was.department_id)
-      and (was.stage is :waiting or now.stage == was.stage)
+      and (was.stage is :waiting | :started(_) or now.stage == was.stage)
   }) and after.briefs.all_changes(before.briefs, (_, _, brief) => brief is not none)
 }
 

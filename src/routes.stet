@@ -5,6 +5,7 @@ import ./account
 import ./account_mail
 import ./departments
 import ./estimates
+import ./jobs
 import ./lists
 import ./people
 import ./requests
@@ -23,6 +24,7 @@ pub fn add(edit router: backend.Router) {
   account.add_routes(edit router)
   departments.add_routes(edit router)
   estimates.add_routes(edit router)
+  jobs.add_routes(edit router)
   lists.add_routes(edit router)
   people.add_routes(edit router)
   requests.add_routes(edit router)

@@ -44,5 +44,15 @@ pub data Request {
   spent: Hours = 0,
 }
 
+pub fn Request.analyst_id(self) -> Text? {
+  match @stage {
+    :started(id) | :finished(id, _) => id
+    else => none
+  }
+}
+
+// A finished job counts only in the period that it was finished in. The first has no `began_at`.
+pub data Period { number: Int = 1, began_at: Moment? = none }
+
 // The owner of a department's private rows.
 pub fn owner(department_id: Int) -> Text { "{department_id}" }

@@ -5,8 +5,9 @@ import server/private_rows { Private }
 import server/saved_state
 import server/store
 import ./desk_rules
+import ./fair_queue { Desk }
 import ./roles { Role }
-import ./rows { Brief, Department, Request, UserName }
+import ./rows { Brief, Department, Period, Request, UserName }
 
 pub type State {
   // By user id. Show these to others, and not email addresses.
@@ -16,9 +17,18 @@ pub type State {
   pub leads: store.Table<Text, Int> = store.Table(),
   pub requests: store.Table<Int, Request> = store.Table(),       // by number
   pub briefs: store.Table<Int, Private<Brief>> = store.Table(),  // by the request's number
+  pub period: Period = Period {},
 }
 
 pub State is store.Tables
+
+pub fn State.desk(self) -> Desk {
+  Desk {
+    departments: @departments.all().values(),
+    requests: @requests.all().values(),
+    period: @period.number,
+  }
+}
 
 pub const database = saved_state.Database<State>.new()
 
@@ -40,7 +50,7 @@ pub State is saved_state.Stored {
   // also has the prover show that no mutation can break that rule.
   fn rules(before: State, after: State, edit tx: saved_state.Tx) {
     // A new table won't compile until it's listed here, as a reminder to give it a rule.
-    State { names: _, departments: _, leads: _, requests: _, briefs: _ } = after
+    State { names: _, departments: _, leads: _, requests: _, briefs: _, period: _ } = after
 
     kept_setup = tx.keeps_rule(
       "only a manager sets up the desk",
@@ -65,6 +75,12 @@ pub State is saved_state.Stored {
       desk_rules.only_team_estimates(before, after, tx),
     )
     proved require kept_estimates
+
+    kept_turns = tx.keeps_rule(
+      "only the next job is started, by a team member who takes it for themselves",
+      desk_rules.only_next_job_starts(before, after, tx),
+    )
+    proved require kept_turns
 
     kept_records = tx.keeps_rule(
       "a request is never erased, moved or reopened",

@@ -12,16 +12,25 @@ table Actor | role: Role {
 const finance = 1
 const sales = 2
 
-// Requests 1 and 2 are Finance's and 3 is Sales's, and they're all waiting. Finance has
-// withdrawn 4.
+// Finance's requests 1 and 2 are in the queue, and so is Sales's 3. Finance has withdrawn 4, and
+// Ana has started its 5 and finished its 6. So 3 is next.
 fn sample_state() -> State {
   var db = State {}
   db.departments.insert(finance, Department { id: finance, name: "Finance", share: 1 })
   db.departments.insert(sales, Department { id: sales, name: "Sales", share: 1 })
   db.leads.insert("fay", finance)
   db.leads.insert("sam", sales)
-  for department_id in [finance, finance, sales, finance] { add_request(edit db, department_id) }
+  for department_id in [finance, finance, sales, finance, finance, finance] {
+    add_request(edit db, department_id)
+  }
+
   _ = db.requests.update(4, it => { it.stage = :withdrawn })
+  _ = db.requests.update(5, it => { it.stage = :started("ana") })
+  _ = db.requests.update(6, it => { it.stage = :finished("ana", 1) })
+  for number in 1..=6 {
+    _ = db.requests.update(number, it => { it.estimate = 8 })
+  }
+
   db
 }
 
@@ -60,6 +69,7 @@ fn who_may_change(number: Int, change: fn(edit Request)) -> List<Actor> {
 
 test "only a manager sets up the desk" {
   expect who_may(db => db.leads.put("fay", 2)) == [:meg]
+  expect who_may(db => db.period.number = 2) == [:meg]
   expect who_may(db => db.names.put("fay", "Fay")) == [:fay, :meg]
   expect who_may(db => {
     _ = db.departments.update(1, it => { it.share = 9 })
@@ -69,8 +79,9 @@ test "only a manager sets up the desk" {
 test "only a department's lead adds, edits or withdraws its requests" {
   expect who_may(db => add_request(edit db, sales)) == [:sam]
   expect who_may(db => db.briefs.put(1, brief_for(finance, "New"))) == [:fay]
-  expect who_may(db => db.briefs.put(4, brief_for(finance, "New"))) == []
+  expect who_may(db => db.briefs.put(each(4, 5, 6), brief_for(finance, "New"))) == []
   expect who_may_change(1, it => it.stage = :withdrawn) == [:fay]
+  expect who_may_change(5, it => it.stage = :withdrawn) == []
 }
 
 test "a request is never erased, moved or reopened" {
@@ -78,7 +89,7 @@ test "a request is never erased, moved or reopened" {
   expect who_may(db => db.briefs.remove(1)) == []
   expect who_may_change(1, it => it.department_id = sales) == []
   expect who_may_change(2, it => it.number = 0) == []
-  expect who_may_change(4, it => it.stage = :waiting) == []
+  expect who_may_change(each(4, 6), it => it.stage = :waiting) == []
 }
 
 test "a request's words belong to its department" {
@@ -87,9 +98,16 @@ test "a request's words belong to its department" {
 
 test "leads reorder only their own unstarted requests" {
   expect who_may_change(2, it => it.rank = 0) == [:fay]
-  expect who_may_change(4, it => it.rank = 0) == []
+  expect who_may_change(each(4, 5, 6), it => it.rank = 0) == []
 }
 
 test "only the team sets estimates" {
   expect who_may_change(1, it => it.estimate = 3) == [:ana, :meg]
+}
+
+test "only the next job is started" {
+  expect who_may_change(3, it => it.stage = :started("ana")) == [:ana]
+  expect who_may_change(3, it => it.stage = :started("sam")) == []
+  expect who_may_change(1, it => it.stage = :started("meg")) == []
+  expect who_may_change(1, it => it.stage = :finished("meg", 1)) == []
 }

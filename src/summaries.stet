@@ -1,7 +1,8 @@
 // How a request appears in any of the page's lists.
 import fields
 import ./access { Viewer }
-import ./rows { Effort, Request, Stage }
+import ./account
+import ./rows { Effort, Hours, Request, Stage }
 import ./state { State }
 
 // A department as the page labels it. The id decides its color.
@@ -17,6 +18,8 @@ pub data Summary {
   asked_at: Moment,
   status_since: Moment,
   estimate: Effort?,
+  spent: Hours,
+  analyst: Text?,
 }
 
 pub Tag is fields.Fields
@@ -35,6 +38,8 @@ pub fn summarize(db: State, viewer: Viewer, request: Request) -> Summary {
     asked_at: request.asked_at,
     status_since: request.stage_since,
     estimate: request.estimate,
+    spent: request.spent,
+    analyst: request.analyst_id().map(id => Text(account.name_of(db, id))),
   }
 }
 

@@ -10,7 +10,7 @@
 - **What if a job runs over its estimate?** As the brief says, it counts at its estimate until it's
   finished, however many hours are recorded. Its analyst can raise the estimate meanwhile.
 - **May leads read each other's requests?** No, since a title such as "Redundancy costs" can be a
-  secret. They see whose each job in the queue is and how large, which is enough to check the order.
+  secret. They see each job's department, hours and analyst, which is enough to check the order.
 - **May a manager do an analyst's work?** Yes, since the team is small.
 
 ## Rules that always hold

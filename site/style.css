@@ -44,6 +44,39 @@ a.title:hover { text-decoration: underline }
 .grow { flex: 1 1 0; min-width: 0 }
 .meta { display: flex; flex-wrap: wrap; align-items: center; gap: 0.125rem 0.875rem; margin: 0.125rem 0 0; font-size: 0.875em; color: var(--muted-foreground) }
 
+/* The queue */
+aside h2 { font-size: 1rem }
+.eyebrow { margin: 0; font-size: 0.75rem; font-weight: 650; letter-spacing: 0.08em; text-transform: uppercase; color: var(--muted-foreground) }
+.next-job {
+  display: flex; flex-wrap: wrap; align-items: center; gap: 0.875rem 1.5rem;
+  border-color: color-mix(in oklab, var(--tint) 45%, var(--card));
+  background: color-mix(in oklab, var(--tint) 9%, var(--card));
+}
+.next-job .grow { flex-basis: 16rem }
+.next-job h2 { margin: 0.25rem 0; font-size: 1.4rem }
+.reason { flex-basis: 100%; margin: 0; padding-top: 0.75rem; border-top: 1px solid color-mix(in oklab, var(--tint) 25%, var(--card)) }
+.position {
+  flex: none; display: inline-grid; place-items: center; min-width: 1.75rem; height: 1.75rem;
+  border-radius: 0.45rem; font-size: 0.8125rem; font-weight: 650; font-variant-numeric: tabular-nums;
+  background: color-mix(in oklab, var(--tint) 25%, var(--card));
+}
+tr:has(.own) { --row-background: var(--muted) }
+
+/* Drawings */
+.ribbon { margin: 0 }
+.ribbon > div { display: flex; gap: 2px; height: 2.5rem; border-radius: var(--radius); overflow: hidden }
+.ribbon figcaption { margin-top: 0.5rem; font-size: 0.875em; color: var(--muted-foreground) }
+.strand { container-type: inline-size; flex-basis: 0; min-width: 5px; display: grid; place-items: center; font-size: 0.8125rem; color: white; background: var(--tint) }
+.strand.faint { color: var(--muted-foreground); background: color-mix(in oklab, var(--tint) 22%, var(--card)) }
+@container (width < 1rem) { .strand b { opacity: 0 } }
+.usage-row { display: flex; flex-wrap: wrap; align-items: baseline; gap: 0.25rem 0.5rem }
+.usage-row b { margin-inline-start: auto; font-weight: 600 }
+.bar { display: flex; flex-basis: 100%; height: 0.5rem; border-radius: 1rem; overflow: hidden; background: var(--muted) }
+.solid { background: var(--tint) }
+.striped { background: repeating-linear-gradient(135deg, var(--tint) 0 2px, color-mix(in oklab, var(--tint) 25%, var(--card)) 2px 5px) }
+.legend { --tint: var(--muted-foreground) }
+.legend i { display: inline-block; width: 0.9rem; height: 0.5rem; margin-inline-end: 0.35rem; border-radius: 2px }
+
 /* An analyst's work */
 .inline-form { display: flex; flex-wrap: wrap; align-items: start; gap: 0.5rem }
 .inline-form > div { flex: 1 1 6rem; width: 6rem }

@@ -3,6 +3,7 @@
 import calls
 import server/backend { User }
 import server/private_rows { Private }
+import ./fair_queue { Desk }
 import ./roles { Role }
 import ./rows { Brief, Department, Request, Stage }
 import ./state { State }
@@ -57,6 +58,9 @@ pub fn own_department_id(viewer: Viewer) -> Int {
 }
 
 // ## Requests
+
+// Everyone may see what the queue is worked out from, so that they can check it. It has no words.
+pub fn desk(db: State, _viewer: Viewer) -> Desk { db.desk() }
 
 // Looks inside a private row. This is the only function that can, as main.stet claims.
 pub fn unseal<T>(viewer: Viewer, stored: Private<T>) -> read T? {

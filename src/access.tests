@@ -14,6 +14,7 @@ test "each route keeps departments apart" with scenarios {
   set_time_limit(5m)
   access_test.run(play, set_up_department, [
     :shared("/_calls/reset/*"),
+    :shared_reply("/_calls/board/get"),
     :shared("/_calls/departments/list"),
   ])
 }

@@ -2,6 +2,7 @@
 import fields
 import ./access { Viewer }
 import ./account
+import ./places { Place }
 import ./rows { Effort, Hours, Request, Stage }
 import ./state { State }
 
@@ -20,6 +21,7 @@ pub data Summary {
   estimate: Effort?,
   spent: Hours,
   analyst: Text?,
+  place: Place?,
 }
 
 pub Tag is fields.Fields
@@ -29,7 +31,7 @@ pub fn tag(db: State, id: Int) -> Tag {
   Tag { id, name: db.departments.get(id)?.name else panic("departments are never removed") }
 }
 
-pub fn summarize(db: State, viewer: Viewer, request: Request) -> Summary {
+pub fn summarize(db: State, viewer: Viewer, request: Request, place: Place? = none) -> Summary {
   Summary {
     number: request.number,
     title: access.brief(db, viewer, request.number)?.title,
@@ -40,6 +42,7 @@ pub fn summarize(db: State, viewer: Viewer, request: Request) -> Summary {
     estimate: request.estimate,
     spent: request.spent,
     analyst: request.analyst_id().map(id => Text(account.name_of(db, id))),
+    place,
   }
 }
 

@@ -5,6 +5,7 @@ import ./layout { Layout }
 import ./account_screen
 import ./list_screen
 import ./people_screen
+import ./queue_screen
 import ./request_screen
 import ./reset_screens
 import ./shares_screen

@@ -1,6 +1,7 @@
 // The small pieces that stand for a department or a request, wherever one is mentioned.
 import icons { Icon }
 import ../../src/summaries { Status, Summary, Tag }
+import ./words
 
 // The classes tint-0 to tint-9, in style.css, each set the variable --tint to a department's color.
 pub fn tint(department_id: Int) -> Int { department_id.floor_mod(10) }
@@ -26,4 +27,21 @@ pub view StatusBadge(status: Status) {
     :finished => <span class="badge success">"Finished"</span>
     :withdrawn => <span class="badge">"Withdrawn"</span>
   }
+}
+
+pub view JobList(jobs: [Summary]) {
+  <div class="card stack jobs">
+    <h2>"In progress"</h2>
+    if jobs.is_empty() { <p class="muted">"Nothing is being worked on."</p> }
+    for job in jobs {
+      <div>
+        <RequestTitle request={job}/>
+        <p class="meta">
+          <DepartmentTag department={job.department}/>
+          <span>{job.analyst else ""}</span>
+          <span class="progress">"{words.hours(job.spent)} of {words.hours(job.estimate)}"</span>
+        </p>
+      </div>
+    }
+  </div>
 }

@@ -46,13 +46,14 @@ pub view Shell(children: view()) in Layout {
 
 view Navigation(me: Me) {
   <nav>
-    <a href="/" aria-current={current_if("")}><Icon name={icons.scale}/>"Shares"</a>
+    <a href="/" aria-current={current_if("")}><Icon name={icons.layers}/>"Queue"</a>
     if me.department_id is some(id) {
       <a href="/departments/{id}" aria-current={current_if("departments")}>
         <Icon name={icons.list_ordered}/>"Our list"
       </a>
     }
     if me.role is not :lead { <WorkLink/> }
+    <a href="/shares" aria-current={current_if("shares")}><Icon name={icons.scale}/>"Shares"</a>
     if me.role is :manager {
       <a href="/people" aria-current={current_if("people")}><Icon name={icons.users}/>"People"</a>
     }

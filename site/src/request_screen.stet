@@ -44,7 +44,7 @@ view Facts(detail: Detail) {
     </div>
     <div>
       <dt>"Estimate"</dt>
-      <dd class="estimate">{@request.estimate.map(it => words.hours(it)) else "None yet"}</dd>
+      <dd class="estimate">{words.hours(@request.estimate)}</dd>
     </div>
   </dl>
   if detail.allowed.has(:estimate) { <EstimateForm request={detail.as_read}/> }

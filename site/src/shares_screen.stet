@@ -6,7 +6,7 @@ import ../../src/departments
 import ./department_forms { DepartmentEditor, NewDepartmentDialog }
 import ./layout { Shell }
 
-view SharesScreen() at "/" in Shell {
+view SharesScreen() at "/shares" in Shell {
   live me = await Server.account.me()
   live listed = await Server.departments.list()
   live columns = [

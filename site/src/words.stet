@@ -1,7 +1,10 @@
 // How figures are written on the page.
 import ../../src/rows { Hours }
 
-pub fn hours(amount: Hours) -> Text { "{amount.text().without_trailing_zeros().with_commas()} h" }
+pub fn hours(amount: Hours?) -> Text {
+  known = amount else return "–"
+  "{known.text().without_trailing_zeros().with_commas()} h"
+}
 
 expect hours(0) == "0 h" and hours(2.5) == "2.5 h" and hours(1200) == "1,200 h"
 
@@ -16,3 +19,10 @@ table ordinal_suffix(last_two_digits: Int, last_digit: Int) -> Str {
 }
 
 expect [1, 2, 3, 4, 11, 21, 112].map(ordinal).join(" ") == "1st 2nd 3rd 4th 11th 21st 112th"
+
+// This rounds to the nearest whole number, and is 0 if there's no whole to be a part of.
+pub fn percent(part: Hours, whole: Hours) -> Int {
+  if whole <= 0 { 0 } else { (part.units * 100 + whole.units / 2) / whole.units }
+}
+
+expect percent(2, 3) == 67 and percent(0, 0) == 0

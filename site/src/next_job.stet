@@ -1,0 +1,59 @@
+// The job at the front of the queue, with the reason that it's there.
+import icons { Icon }
+import router
+import ../../src/board { Board }
+import ../../src/jobs
+import ../../src/standings { Standing }
+import ../../src/summaries { Summary }
+import ./labels { DepartmentTag, RequestTitle, tint }
+import ./words
+
+pub view NextJob(desk: Board, may_take: Bool) {
+  live unestimated = desk.standings.sum(it => it.unestimated)
+
+  if desk.queue.first() is some(job) {
+    <div class="card next-job tint-{tint(job.department.id)}">
+      <div class="grow">
+        <p class="eyebrow">"Up next"</p>
+        <h2><RequestTitle request={job}/></h2>
+        <p class="meta">
+          <DepartmentTag department={job.department}/>
+          <span>"Estimated at {words.hours(job.estimate)}"</span>
+        </p>
+      </div>
+      if may_take {
+        <button class="primary" disabled={take_job.running} on.click={take_job(job.number)}>
+          <Icon name={icons.play}/>"Take this job"
+        </button>
+      }
+      <p class="reason">{reason(job, desk.standings)}</p>
+    </div>
+  } else {
+    <div class="empty">
+      <strong>"The queue is empty."</strong>
+      if @unestimated > 0 {
+        <p>"{@unestimated.with_noun("request is", "requests are")} waiting for an estimate."</p>
+      }
+    </div>
+  }
+}
+
+action take_job(number: Int) {
+  skip if running
+
+  await Server.jobs.take_next(number)
+  router.push("/requests/{number}")
+}
+
+fn reason(job: Summary, standings: [Standing]) -> Text {
+  name = job.department.name
+  own = standings.first_where(it => it.department.id == job.department.id) else return ""
+  rival = standings.first_where(it => it.queued > 0 and it.department.id != job.department.id)
+    else return "{name} is the only department with an estimated request waiting."
+
+  if own.used * rival.share == rival.used * own.share {
+    "{name} and {rival.department.name} are level at {words.hours(own.per_share)} per share, so the older request goes first."
+  } else {
+    "Of the departments waiting, {name} has used the least: {words.hours(own.per_share)} per share, against {words.hours(rival.per_share)} for {rival.department.name}."
+  }
+}

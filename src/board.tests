@@ -1,0 +1,108 @@
+import test_tabs { css }
+import server/scenarios { becomes_true }
+import ./cast { Cast, ask, cast, queue_up, summary }
+import ./jobs
+import ./lists
+import ./main { play }
+
+// Finance has a share of 2 and 6 hours in progress, so it's at 3 hours per share, and Sales is
+// at 0. Pipeline takes Sales to 4, and Audit takes Finance to 4. Cash is older than Churn, so it
+// wins the tie.
+pub fn busy_desk() -> Cast {
+  people = cast()
+  Cast { ana, fay, sam, .. } = people
+  ana.send(Server.jobs.take_next(queue_up(fay, ana, "Budget", 6)))
+  ask(fay, "Tax")
+  queue_up(fay, ana, "Audit", 2)
+  queue_up(fay, ana, "Cash", 10)
+  queue_up(sam, ana, "Pipeline", 4)
+  queue_up(sam, ana, "Churn", 1.5)
+  people
+}
+
+test "an analyst sees the woven queue, why its first job is first, and takes it"
+    with scenarios, test_tabs {
+  play(() => {
+    tab = busy_desk().ana.open_tab("/")
+    expect tab.texts(css(".queue .title")) == ["Pipeline", "Audit", "Cash", "Churn"]
+    expect tab.texts(css(".queue .position")) == ["1", "2", "3", "4"]
+    expect tab.texts(css(".queue .department")) == ["Sales", "Finance", "Finance", "Sales"]
+    expect tab.texts(css("td.estimate")) == ["4 h", "2 h", "10 h", "1.5 h"]
+    expect tab.texts(css("td.ahead")) == ["6 h", "10 h", "12 h", "22 h"]
+    expect tab.texts(css(".jobs .title")) == ["Budget"]
+    expect tab.is_visible(
+      "Of the departments waiting, Sales has used the least: 0 h per share, against 3 h for Finance."
+    )
+
+    tab.click("Take this job")
+    expect tab.texts(css("h1")) == ["Pipeline"] and tab.is_visible("In progress")
+    tab.visit("/")
+    tab.click("Take this job")
+    tab.visit("/")
+    expect tab.texts(css(".next-job .title")) == ["Cash"]
+    expect tab.is_visible(
+      "Finance and Sales are level at 4 h per share, so the older request goes first."
+    )
+  })
+}
+
+test "the drawings are to scale" with scenarios, test_tabs {
+  play(() => {
+    ana = busy_desk().ana
+    ana.send(Server.jobs.take_next(5))
+    tab = ana.open_tab("/")
+    expect tab.is_visible("3 requests in the queue, 13.5 h in all")
+    expect tab.attribute(css(".strand.tint-1:nth-child(2)"), "style") == "flex-grow: 1000;"
+    expect tab.attribute(css(".strand.tint-2:nth-child(3)"), "style") == "flex-grow: 150;"
+    expect tab.texts(css(".usage .department")) == ["Finance", "Sales"]
+    expect tab.texts(css(".usage b")) == ["3 h", "4 h"]
+    expect tab.attribute(css(".usage .tint-1 .striped"), "style") == "width: 75%;"
+    expect tab.attribute(css(".usage .tint-1 .solid"), "style") == "width: 0%;"
+  })
+}
+
+test "a lead sees the same queue without others' titles, and it follows their moves"
+    with scenarios, test_tabs {
+  play(() => {
+    Cast { fay, sam, .. } = busy_desk()
+    tab = sam.open_tab("/")
+    expect tab.texts(css(".queue .title")) == ["Pipeline", "Request #3", "Request #4", "Churn"]
+    expect tab.texts(css(".strand:not(.faint)")) == ["1", "4"]
+    expect not tab.is_visible("Take this job")
+
+    // Cash now takes Finance to 8 hours per share, so Churn comes before Audit.
+    fay.send(Server.lists.move(4, 3))
+    expect becomes_true(
+      5s,
+      () => tab.texts(css(".queue .title")) == ["Pipeline", "Request #4", "Churn", "Request #3"],
+    )
+  })
+}
+
+test "of two analysts who see the same next job, the slower is told that it has gone"
+    with scenarios, test_tabs {
+  play(() => {
+    Cast { manager, ana, fay, .. } = busy_desk()
+    (slow, quick) = (ana.open_tab("/"), manager.open_tab("/"))
+    slow.set_network(:late_request(2s))
+    slow.click("Take this job")
+    quick.click("Take this job")
+    expect becomes_true(10s, () => slow.has_text(css("body"), "that job is no longer next"))
+    expect summary(fay, 3).status is :queued
+  })
+}
+
+test "an empty queue says what it's waiting for" with scenarios, test_tabs {
+  play(() => {
+    Cast { ana, fay, .. } = cast()
+    ask(fay, "Tax")
+    tab = ana.open_tab("/")
+    expect tab.is_visible("The queue is empty.")
+      and tab.is_visible("1 request is waiting for an estimate.")
+    queue_up(fay, ana, "Audit", 2)
+    expect becomes_true(
+      5s,
+      () => tab.is_visible("Finance is the only department with an estimated request waiting."),
+    )
+  })
+}

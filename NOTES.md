@@ -46,3 +46,6 @@ Everyone has one role. "The team" is the analysts and the managers.
 - A new request joins the bottom of its department's list. There's no priority or deadline field.
 - Hours have up to two decimal places. One estimate or entry is over 0 and at most 1,000.
 - A request that's edited keeps its estimate and its place, and the team is asked to look at it again.
+- An analyst can have several jobs at once. If the next job changes as they take it, they get none, and
+  are told.
+- A job can't be finished until some hours are recorded. They can be corrected afterwards.

@@ -78,6 +78,10 @@ tr:has(.own) { --row-background: var(--muted) }
 .legend i { display: inline-block; width: 0.9rem; height: 0.5rem; margin-inline-end: 0.35rem; border-radius: 2px }
 
 /* An analyst's work */
+.my-jobs { display: grid; grid-template-columns: repeat(auto-fill, minmax(min(100%, 24rem), 1fr)); gap: 1rem }
+.my-job h2 { font-size: 1.125rem }
+.my-job .bar { flex-basis: auto }
+.spread { justify-content: space-between; align-items: start }
 .inline-form { display: flex; flex-wrap: wrap; align-items: start; gap: 0.5rem }
 .inline-form > div { flex: 1 1 6rem; width: 6rem }
 .inline-form .form-error { flex-basis: 100% }

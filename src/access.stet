@@ -85,7 +85,7 @@ pub fn requests(db: State, viewer: Viewer) -> List<Request> {
   db.requests.all().values().filter(it => viewer.may_read(it.department_id))
 }
 
-pub type Action = read | reorder | rewrite | withdraw | estimate | start
+pub type Action = read | reorder | rewrite | withdraw | estimate | start | record_hours | finish
 
 // Returns the request if the viewer may do this to it now. Otherwise the page shows why they may
 // not.
@@ -105,24 +105,28 @@ pub fn allowed(viewer: Viewer, saved: Request) -> List<Action> {
 }
 
 fn refusal(viewer: Viewer, saved: Request, action: Action) -> Str? {
-  if role_refusal(action, viewer.role) is some(reason) { return reason }
+  is_anothers_job = saved.analyst_id() is some(analyst_id) and analyst_id != viewer.id
+  if role_refusal(action, viewer.role, is_anothers_job) is some(reason) { return reason }
   stage_refusal(action, saved.stage)
 }
 
 // In both tables, the first row that matches wins.
-table role_refusal(action: Action, role: Role) -> Str? {
-  :read                             | _     => none
-  :reorder or :rewrite or :withdraw | :lead => none
-  :reorder or :rewrite or :withdraw | _     => "Only the department's lead can do that."
-  _                                 | :lead => "Only the reporting team can do that."
-  :estimate or :start               | _     => none
+table role_refusal(action: Action, role: Role, is_anothers_job: Bool) -> Str? {
+  :read                             | _        | _    => none
+  :reorder or :rewrite or :withdraw | :lead    | _    => none
+  :reorder or :rewrite or :withdraw | _        | _    => "Only the department's lead can do that."
+  _                                 | :lead    | _    => "Only the reporting team can do that."
+  _                                 | :analyst | true => "That's another analyst's job."
+  _                                 | _        | _    => none
 }
 
 table stage_refusal(action: Action, stage: Stage) -> Str? {
-  :read     | _               => none
-  _         | :waiting        => none
-  :estimate | :started(_)     => none
-  _         | :started(_)     => "Work on that request has already started."
-  _         | :finished(_, _) => "That request has already been finished."
-  _         | :withdrawn      => "That request has been withdrawn."
+  :read                                 | _               => none
+  :record_hours or :finish              | :waiting        => "Nobody has taken that job yet."
+  _                                     | :waiting        => none
+  :estimate or :record_hours or :finish | :started(_)     => none
+  _                                     | :started(_)     => "Work on that request has already started."
+  :record_hours                         | :finished(_, _) => none
+  _                                     | :finished(_, _) => "That request has already been finished."
+  _                                     | :withdrawn      => "That request has been withdrawn."
 }

@@ -61,6 +61,24 @@ pub fn only_next_job_starts(before: State, after: State, tx: Tx) -> Bool {
   })
 }
 
+pub fn only_its_analyst_works(before: State, after: State, tx: Tx) -> Bool {
+  after.requests.all_old_rows(before.requests, was => {
+    analyst_id = was.analyst_id() else return true
+    is_manager(tx) or (is_on_team(tx) and analyst_id == tx.user_id)
+  })
+}
+
+pub fn hours_add_up(before: State, after: State) -> Bool {
+  after.time_entries.totals_match(
+    before.time_entries,
+    key: entry => entry.number,
+    amount: entry => entry.hours.units,
+    totals: after.requests,
+    totals_before: before.requests,
+    total: request => request.spent.units,
+  )
+}
+
 pub fn requests_last(before: State, after: State) -> Bool {
   after.requests.all_changes(before.requests, (_, old_row, new_row) => {
     was = old_row else return true

@@ -1,11 +1,16 @@
-import calls { Edit, Seen }
+import calls { Edit }
 import tasks
-import server/scenarios
+import server/scenarios { TestClient }
 import ./cast { Cast, ask, cast, queue_up, summary }
 import ./lists { Wording }
 import ./main { play }
 import ./people { invited }
 import ./requests
+
+pub fn progress(viewer: TestClient, number: Int) -> Seen<Progress> {
+  Summary { analyst, spent, .. } = summary(viewer, number)
+  Seen.of(Progress { number, analyst, spent })
+}
 
 test "only the next job can be taken, and only by the team" with scenarios {
   play(() => {

@@ -5,8 +5,15 @@ import ./account
 import ./lists { AsRead }
 import ./state { State }
 import ./summaries { Summary, summarize }
+import ./timesheet { Entry }
 
-pub data Detail { summary: Summary, as_read: AsRead, asked_by: Text, allowed: List<Action> }
+pub data Detail {
+  summary: Summary,
+  as_read: AsRead,
+  asked_by: Text,
+  entries: List<Entry>,
+  allowed: List<Action>,
+}
 
 export query one(user: User, db: State, number: Int) -> Detail {
   viewer = access.viewer(db, user)
@@ -15,6 +22,7 @@ export query one(user: User, db: State, number: Int) -> Detail {
     summary: summarize(db, viewer, request),
     as_read: lists.as_read(db, viewer, request),
     asked_by: account.name_of(db, request.asked_by),
+    entries: timesheet.entries_of(db, request),
     allowed: access.allowed(viewer, request),
   }
 }

@@ -51,6 +51,8 @@ pub fn Request.analyst_id(self) -> Text? {
   }
 }
 
+pub data TimeEntry { number: Int, recorded_by: Text, hours: Effort, at: Moment }
+
 // A finished job counts only in the period that it was finished in. The first has no `began_at`.
 pub data Period { number: Int = 1, began_at: Moment? = none }
 

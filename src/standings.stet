@@ -20,7 +20,9 @@ pub Standing is fields.Fields
 
 // The department that has used the least of its share comes first.
 pub fn of_desk(desk: Desk) -> List<Standing> {
-  desk.departments.map(it => standing(desk, it)).sorted_by(it => it.per_share)
+  var found = desk.departments.map(it => standing(desk, it))
+  found.sort_with((a, b) => a.used * b.share < b.used * a.share)
+  found
 }
 
 fn standing(desk: Desk, department: Department) -> Standing {

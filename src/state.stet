@@ -7,7 +7,7 @@ import server/store
 import ./desk_rules
 import ./fair_queue { Desk }
 import ./roles { Role }
-import ./rows { Brief, Department, Period, Request, UserName }
+import ./rows { Brief, Department, Period, Request, TimeEntry, UserName }
 
 pub type State {
   // By user id. Show these to others, and not email addresses.
@@ -17,6 +17,8 @@ pub type State {
   pub leads: store.Table<Text, Int> = store.Table(),
   pub requests: store.Table<Int, Request> = store.Table(),       // by number
   pub briefs: store.Table<Int, Private<Brief>> = store.Table(),  // by the request's number
+  // By the request's number, and then an id that sorts by time.
+  pub time_entries: store.Table<(Int, Text), TimeEntry> = store.Table(),
   pub period: Period = Period {},
 }
 
@@ -50,7 +52,15 @@ pub State is saved_state.Stored {
   // also has the prover show that no mutation can break that rule.
   fn rules(before: State, after: State, edit tx: saved_state.Tx) {
     // A new table won't compile until it's listed here, as a reminder to give it a rule.
-    State { names: _, departments: _, leads: _, requests: _, briefs: _, period: _ } = after
+    State {
+      names: _,
+      departments: _,
+      leads: _,
+      requests: _,
+      briefs: _,
+      time_entries: _,
+      period: _,
+    } = after
 
     kept_setup = tx.keeps_rule(
       "only a manager sets up the desk",
@@ -82,6 +92,12 @@ pub State is saved_state.Stored {
     )
     proved require kept_turns
 
+    kept_jobs = tx.keeps_rule(
+      "only its analyst or a manager changes a job",
+      desk_rules.only_its_analyst_works(before, after, tx),
+    )
+    proved require kept_jobs
+
     kept_records = tx.keeps_rule(
       "a request is never erased, moved or reopened",
       desk_rules.requests_last(before, after),
@@ -90,6 +106,12 @@ pub State is saved_state.Stored {
   }
 
   fn invariants(before: State, after: State, edit checks: saved_state.Checks) {
+    kept_totals = checks.keeps_rule(
+      "a job's hours are the sum of its entries",
+      desk_rules.hours_add_up(before, after),
+    )
+    proved require kept_totals
+
     // A brief with the wrong owner would be shown to the wrong department.
     checks.guard_rule(
       "a request's words belong to its department",

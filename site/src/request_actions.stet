@@ -6,6 +6,7 @@ import ../../src/access { Action }
 import ../../src/lists
 import ../../src/requests { Detail }
 import ./brief_forms { WordingEditor }
+import ./job_controls { FinishButton }
 
 pub view RequestActions(detail: Detail) {
   live decision = calls.deciding_on(detail.as_read)
@@ -33,6 +34,7 @@ pub view RequestActions(detail: Detail) {
         "Withdraw"
       </button>
     }
+    if detail.allowed.has(:finish) { <FinishButton job={detail.summary}/> }
   </div>
   if @chosen is some(:rewrite) {
     <WordingEditor request={detail.as_read} on.close={@chosen = none}/>

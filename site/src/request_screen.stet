@@ -2,6 +2,7 @@
 import locale
 import ../../src/requests { Detail }
 import ./estimate_form { EstimateForm }
+import ./job_controls { Timesheet }
 import ./labels { DepartmentTag, StatusBadge }
 import ./layout { Shell }
 import ./request_actions { RequestActions }
@@ -25,7 +26,10 @@ view RequestScreen(number: Int) at "/requests/{number}" in Shell {
     <div class="stack">
       if not @wording.details.is_blank() { <p class="card prose">{@wording.details}</p> }
     </div>
-    <aside class="stack"><Facts detail={@detail}/></aside>
+    <aside class="stack">
+      <Facts detail={@detail}/>
+      if @detail.summary.analyst is not none { <Timesheet detail={@detail}/> }
+    </aside>
   </div>
 }
 
@@ -46,6 +50,9 @@ view Facts(detail: Detail) {
       <dt>"Estimate"</dt>
       <dd class="estimate">{words.hours(@request.estimate)}</dd>
     </div>
+    if @request.analyst is some(analyst) {
+      <div><dt>"Analyst"</dt><dd class="analyst">{analyst}</dd></div>
+    }
   </dl>
   if detail.allowed.has(:estimate) { <EstimateForm request={detail.as_read}/> }
 }

@@ -1,15 +1,30 @@
-// An analyst's own screen.
+// An analyst's jobs, or the next one if they have none, and the requests that need an estimate.
+import ../../src/board
 import ../../src/estimates { Unsized }
+import ../../src/jobs
+import ../../src/rows { Hours }
+import ../../src/summaries { Summary }
 import ./estimate_form { EstimateForm }
-import ./labels { DepartmentTag, RequestTitle }
+import ./job_controls { FinishButton, HoursForm }
+import ./labels { DepartmentTag, RequestTitle, tint }
 import ./layout { Shell }
+import ./next_job { NextJob }
 import ./words
 
 view WorkScreen() at "/work" in Shell {
+  live my_jobs = await Server.jobs.mine()
+  live desk = await Server.board.get()
   live unsized = await Server.estimates.needed()
 
   <title>"My work"</title>
   <h1>"My work"</h1>
+  if @my_jobs.is_empty() {
+    <NextJob desk={@desk} may_take={true}/>
+  } else {
+    <div class="my-jobs">
+      for job in @my_jobs { <JobCard job={job}/> }
+    </div>
+  }
   <section>
     <hgroup>
       <h2>"To estimate"</h2>
@@ -20,6 +35,25 @@ view WorkScreen() at "/work" in Shell {
       for request in @unsized key request.summary.number { <UnsizedRow request={request}/> }
     </ul>
   </section>
+}
+
+view JobCard(job: Summary) {
+  live estimate: Hours = job.estimate else Hours(0)
+
+  <div class="card stack my-job tint-{tint(job.department.id)}">
+    <div>
+      <h2><RequestTitle request={job}/></h2>
+      <p class="meta">
+        <DepartmentTag department={job.department}/>
+        <span class="progress">"{words.hours(job.spent)} of {words.hours(job.estimate)}"</span>
+        if job.spent > @estimate { <span class="badge warning">"Over its estimate"</span> }
+      </p>
+    </div>
+    <div class="bar">
+      <span class="solid" style.width="{min(100, words.percent(job.spent, @estimate))}%"></span>
+    </div>
+    <div class="row spread"><HoursForm job={job}/><FinishButton job={job}/></div>
+  </div>
 }
 
 view UnsizedRow(request: Unsized) {

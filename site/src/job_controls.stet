@@ -1,0 +1,93 @@
+// Recording a job's hours and finishing it, which an analyst can do from two screens.
+import calls
+import icons { Icon }
+import locale
+import widgets/dialog
+import ../../src/jobs { Progress }
+import ../../src/requests { Detail }
+import ../../src/summaries { Summary }
+import ../../src/timesheet { Entry }
+import ./layout { FormButtons, FormDialog }
+import ./words
+
+pub view HoursForm(job: Summary) {
+  <form
+    class="inline-form"
+    on.submit={
+      await Server.timesheet.record(job.number, form)
+      form.reset()
+    }
+  >
+    <div>
+      <input
+        name="hours"
+        aria-label="Hours spent on {job.title else ""}"
+        placeholder="Hours"
+        inputmode="decimal"
+        autocomplete="off"
+        required
+      />
+    </div>
+    <button aria-label="Record hours on {job.title else ""}">"Record hours"</button>
+  </form>
+}
+
+pub view FinishButton(job: Summary) {
+  live decision = calls.deciding_on(progress_of(job))
+  var is_asking = false
+
+  <button class="primary" aria-label="Finish {job.title else ""}" on.click={@is_asking = true}>
+    <Icon name={icons.check}/>"Finish"
+  </button>
+  if @is_asking {
+    <FormDialog title="Finish this job?" on.close={@is_asking = false}>
+      <form on.submit={await Server.jobs.finish(@decision.seen)}>
+        <p>
+          "It will count as {words.hours(job.spent)} for {job.department.name}. It was estimated at {words.hours(job.estimate)}."
+        </p>
+        <FormButtons submit="Finish job" on.cancel={@is_asking = false}/>
+      </form>
+    </FormDialog>
+  }
+}
+
+pub fn progress_of(job: Summary) -> Progress {
+  Progress { number: job.number, analyst: job.analyst, spent: job.spent }
+}
+
+pub view Timesheet(detail: Detail) {
+  live may_record = detail.allowed.has(:record_hours)
+
+  <div class="card stack timesheet">
+    <h2>"{words.hours(detail.summary.spent)} recorded"</h2>
+    for entry in detail.entries {
+      <div class="row">
+        <b class="number">{words.hours(entry.hours)}</b>
+        <span class="muted grow">
+          "{entry.recorded_by}, {locale.moment_date(entry.at, :month_and_day)}"
+        </span>
+        if @may_record {
+          <RemoveButton number={detail.summary.number} entry={entry}/>
+        }
+      </div>
+    }
+    if @may_record { <HoursForm job={detail.summary}/> }
+  </div>
+}
+
+view RemoveButton(number: Int, entry: Entry) {
+  <button
+    class="ghost icon small"
+    aria-label="Remove {words.hours(entry.hours)}"
+    on.click={
+      if await dialog.confirm(
+        "Remove this entry of {words.hours(entry.hours)}?",
+        accept: "Remove it",
+      ) {
+        await Server.timesheet.remove(number, entry.id)
+      }
+    }
+  >
+    <Icon name={icons.x}/>
+  </button>
+}

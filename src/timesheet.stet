@@ -1,0 +1,38 @@
+// The hours that are recorded on a job. They can still be corrected once it's finished, since a
+// slip would otherwise hold its department back for the rest of the period.
+import calls
+import server/backend { Tx, User }
+import ./access
+import ./account
+import ./rows { Effort, Request, TimeEntry }
+import ./state { State }
+
+pub data Entry { key id: Text, recorded_by: Text, hours: Effort, at: Moment }
+
+pub fn entries_of(db: State, request: Request) -> List<Entry> {
+  db.time_entries.all().under(request.number).map(row => {
+    TimeEntry { recorded_by, hours, at, .. } = row.value()
+    Entry { id: row.key().1, recorded_by: account.name_of(db, recorded_by), hours, at }
+  })
+}
+
+export mutation record(user: User, edit db: State, edit tx: Tx, number: Int, hours: Effort) {
+  job = access.request(db, access.teammate(db, user), number, :record_hours)
+  db.time_entries.insert((number, tx.new_id()), TimeEntry {
+    number,
+    recorded_by: user.id,
+    hours,
+    at: tx.now,
+  })
+
+  db.requests.put(number, Request { ..job, spent: job.spent + hours })
+}
+
+// An entry is never edited, so its id is enough to say what the analyst saw.
+export mutation remove(user: User, edit db: State, number: Int, entry_id: Text) {
+  job = access.request(db, access.teammate(db, user), number, :record_hours)
+  entry = db.time_entries.get((number, entry_id))
+    else fail calls.not_found("Those hours have already been removed.")
+  db.time_entries.remove((number, entry_id))
+  db.requests.put(number, Request { ..job, spent: job.spent - entry.hours })
+}

@@ -1,0 +1,102 @@
+import test_tabs { css }
+import server/scenarios { TestClient, wait }
+import ./board { busy_desk }
+import ./cast { Cast, summary }
+import ./jobs { progress }
+import ./main { play }
+import ./people { invited }
+import ./requests
+
+const budget = 1  // In `busy_desk`, Ana has started this, at an estimate of 6 hours.
+
+fn queue_titles(viewer: TestClient) -> List<Text> {
+  viewer.send(Server.board.get()).queue.map(it => it.title else "")
+}
+
+test "a job counts at its estimate until it's finished, and then at its hours"
+    with scenarios, test_tabs {
+  play(() => {
+    Cast { manager, ana, .. } = busy_desk()
+    expect manager.send(Server.jobs.mine()).is_empty()
+    tab = ana.open_tab("/work")
+    tab.click("Finish Budget")
+    tab.click("Finish job")
+    expect tab.is_visible("Record the hours that it took before you finish it.")
+    tab.click("Cancel")
+    for hours in ["7.5", "4"] {
+      tab.type("Hours spent on Budget", hours)
+      tab.click("Record hours on Budget")
+    }
+
+    expect tab.texts(css(".my-job .progress")) == ["11.5 h of 6 h"]
+      and tab.is_visible("Over its estimate")
+    expect queue_titles(ana) == ["Pipeline", "Audit", "Cash", "Churn"]
+
+    tab.click("Finish Budget")
+    expect tab.is_visible("It will count as 11.5 h for Finance. It was estimated at 6 h.")
+    tab.click("Finish job")
+    expect tab.count(css(".my-job")) == 0
+    expect queue_titles(ana) == ["Pipeline", "Churn", "Audit", "Cash"]
+  })
+}
+
+test "a slip in a finished job's hours is corrected" with scenarios, test_tabs {
+  play(() => {
+    ana = busy_desk().ana
+    ana.send(Server.timesheet.record(budget, 80))
+    ana.send(Server.jobs.finish(progress(ana, budget)))
+    tab = ana.open_tab("/requests/1")
+    tab.type("Hours spent on Budget", "8")
+    tab.click("Record hours on Budget")
+    expect tab.texts(css(".timesheet b")) == ["80 h", "8 h"] and tab.is_visible("88 h recorded")
+    tab.click("Remove 80 h")
+    tab.click("Remove it")
+    expect tab.is_visible("8 h recorded")
+    tab.visit("/")
+    expect tab.texts(css(".usage b")) == ["0 h", "4 h"]
+  })
+}
+
+test "hours are recorded once, whatever the network does" with scenarios, test_tabs {
+  play(() => {
+    ana = busy_desk().ana
+    tab = ana.open_tab("/work")
+    tab.type("Hours spent on Budget", "2")
+    tab.set_network(each(:lost_reply(1), :repeat(5s)))
+    tab.click("Record hours on Budget")
+    wait(45s)
+    expect summary(ana, budget).spent == 2
+  })
+}
+
+test "only its analyst or a manager records a job's hours or finishes it" with scenarios {
+  play(() => {
+    Cast { manager, ana, fay, .. } = busy_desk()
+    manager.send(Server.timesheet.record(budget, 1))
+    removing = Server.timesheet.remove(budget, ana.send(Server.requests.one(budget)).entries[0].id)
+    for other in [fay, invited("bo").0] {
+      expect other.send(Server.timesheet.record(budget, 1)) fails e and e.kind is :forbidden
+      expect other.send(removing) fails e and e.kind is :forbidden
+      expect other.send(Server.jobs.finish(progress(ana, budget))) fails e and e.kind is :forbidden
+    }
+
+    ana.send(removing)
+    expect manager.send(removing) fails e and e.message == "Those hours have already been removed."
+    expect manager.send(Server.timesheet.record(2, 1)) fails e
+      and e.message == "Nobody has taken that job yet."
+  })
+}
+
+test "a job isn't finished twice, or at hours that its analyst didn't see" with scenarios {
+  play(() => {
+    Cast { manager, ana, .. } = busy_desk()
+    ana.send(Server.timesheet.record(budget, 1))
+    seen = progress(ana, budget)
+    manager.send(Server.timesheet.record(budget, 40))
+    expect ana.send(Server.jobs.finish(seen)) fails e and e.code == "changed_elsewhere"
+    finishing = Server.jobs.finish(progress(ana, budget))
+    manager.send(finishing)
+    expect summary(ana, budget).analyst == "ana"
+    expect ana.send(finishing) fails e and e.message == "That request has already been finished."
+  })
+}

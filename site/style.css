@@ -89,6 +89,14 @@ tr:has(.own) { --row-background: var(--muted) }
 .unsized .grow { flex-basis: 20rem }
 .unsized .prose { margin-top: 0.25rem; max-width: 44rem }
 
+/* History */
+.timeline { display: grid; gap: 1rem; margin: 0; padding: 0; list-style: none }
+.timeline > li { display: flex; align-items: start; gap: 0.75rem }
+.timeline .meta { min-height: 1.75rem }
+.timeline .deed { font-size: 1.1em; color: var(--foreground) }
+.note { width: fit-content; margin: 0.25rem 0 0; padding: 0.625rem 0.875rem; border-radius: var(--radius); background: var(--muted) }
+.excerpt { margin: 0.125rem 0 0; font-size: 0.875em; overflow: hidden; overflow-wrap: anywhere; display: -webkit-box; -webkit-box-orient: vertical; -webkit-line-clamp: 2 }
+
 /* Signing in */
 .sign-in { width: 100%; max-width: 24rem; margin-inline: auto }
 .signed-out { visibility: hidden }

@@ -54,7 +54,10 @@ fn set_up_department(name: Str) -> Customer {
   Customer {
     people: [lead],
     staff: [copy boss, copy analyst],
-    staff_only: [only_for_managers, "/_calls/estimates/* /_calls/jobs/* /_calls/timesheet/*"],
+    staff_only: [
+      only_for_managers,
+      "/_calls/estimates/* /_calls/jobs/* /_calls/timesheet/* /_calls/history/latest_anywhere",
+    ],
     refused: [(signed_out, "/_calls/account/me"), (analyst, only_for_managers)],
     leavers: [(leaver, boss.new_call(Server.people.set_disabled(leaver_id, true)))],
   }

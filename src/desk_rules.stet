@@ -85,7 +85,9 @@ pub fn requests_last(before: State, after: State) -> Bool {
     now = new_row else return false
     (now.number, now.department_id) == (was.number, was.department_id)
       and (was.stage is :waiting | :started(_) or now.stage == was.stage)
-  }) and after.briefs.all_changes(before.briefs, (_, _, brief) => brief is not none)
+  })
+    and after.briefs.all_changes(before.briefs, (_, _, brief) => brief is not none)
+    and after.history.all_old_rows(before.history, _ => false)
 }
 
 pub fn words_have_right_owner(before: State, after: State) -> Bool {
@@ -93,6 +95,10 @@ pub fn words_have_right_owner(before: State, after: State) -> Bool {
     before.briefs,
     (number, _, brief) => brief?.owner == owner_of(after, number),
   )
+    and after.history.all_changes(
+      before.history,
+      (event_key, _, event) => event?.owner == owner_of(after, event_key.1),
+    )
 }
 
 fn owner_of(db: State, number: Int) -> Text? {

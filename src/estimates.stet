@@ -1,7 +1,8 @@
 // The team's estimates. A request only joins the queue once it has one.
 import calls { Seen }
-import server/backend { User }
+import server/backend { Tx, User }
 import ./access
+import ./history
 import ./lists { AsRead }
 import ./rows { Effort, Request }
 import ./state { State }
@@ -29,9 +30,10 @@ export query needed(user: User, db: State) -> List<Unsized> {
 }
 
 // `seen` keeps an analyst from estimating words that they haven't read.
-export mutation set(user: User, edit db: State, seen: Seen<AsRead>, hours: Effort) {
+export mutation set(user: User, edit db: State, edit tx: Tx, seen: Seen<AsRead>, hours: Effort) {
   viewer = access.teammate(db, user)
   request = access.request(db, viewer, seen.value.number, :estimate)
   seen.check_unchanged(lists.as_read(db, viewer, request))
   db.requests.put(request.number, Request { ..request, estimate: hours, is_estimate_stale: false })
+  history.log(edit db, edit tx, request, :estimated(hours))
 }

@@ -2,7 +2,8 @@
 import calls { Seen }
 import server/backend { Tx, User }
 import ./access { Action }
-import ./rows { Hours, Request }
+import ./history
+import ./rows { Details, Hours, Request }
 import ./state { State }
 import ./summaries { Summary, summarize }
 
@@ -27,9 +28,16 @@ export mutation take_next(user: User, edit db: State, edit tx: Tx, number: Int) 
 
   job = access.request(db, viewer, number, :start)
   db.requests.put(number, Request { ..job, stage: :started(user.id), stage_since: tx.now })
+  history.log(edit db, edit tx, job, :started)
 }
 
-export mutation finish(user: User, edit db: State, edit tx: Tx, seen: Seen<Progress>) {
+export mutation finish(
+  user: User,
+  edit db: State,
+  edit tx: Tx,
+  seen: Seen<Progress>,
+  note: Details = "",
+) {
   job = unchanged_job(db, user, seen, :finish)
 
   // Otherwise the department would get the job for nothing.
@@ -43,6 +51,8 @@ export mutation finish(user: User, edit db: State, edit tx: Tx, seen: Seen<Progr
     stage: :finished(analyst_id, db.period.number),
     stage_since: tx.now,
   })
+
+  history.log(edit db, edit tx, job, :finished(job.spent), note: note)
 }
 
 fn unchanged_job(db: State, user: User, seen: Seen<Progress>, action: Action) -> Request {

@@ -5,6 +5,7 @@ import server/private_rows { Private }
 import server/store
 import ../share/ranking
 import ./access { Viewer }
+import ./history
 import ./rows { Brief, Details, Effort, Request, Title }
 import ./state { State }
 import ./summaries { Summary, Tag, summarize }
@@ -48,6 +49,7 @@ export mutation add(user: User, edit db: State, edit tx: Tx, wording: Wording) -
 
   db.requests.insert(number, request)
   save_wording(edit db, request, wording)
+  history.log(edit db, edit tx, request, :asked)
   number
 }
 
@@ -101,7 +103,13 @@ spec fn only_ranks_differ(
   }
 }
 
-export mutation rewrite(user: User, edit db: State, number: Int, change: Edit<Wording>) -> Wording {
+export mutation rewrite(
+  user: User,
+  edit db: State,
+  edit tx: Tx,
+  number: Int,
+  change: Edit<Wording>,
+) -> Wording {
   viewer = access.viewer(db, user)
   request = access.request(db, viewer, number, :rewrite)
   saved = as_read(db, viewer, request).wording
@@ -110,6 +118,7 @@ export mutation rewrite(user: User, edit db: State, number: Int, change: Edit<Wo
 
   save_wording(edit db, request, wording)
   db.requests.put(number, Request { ..request, is_estimate_stale: request.estimate is not none })
+  history.log(edit db, edit tx, request, :edited)
   wording
 }
 
@@ -118,6 +127,7 @@ export mutation withdraw(user: User, edit db: State, edit tx: Tx, seen: Seen<AsR
   request = access.request(db, viewer, number, :withdraw)
   seen.check_unchanged(as_read(db, viewer, request))
   db.requests.put(number, Request { ..request, stage: :withdrawn, stage_since: tx.now })
+  history.log(edit db, edit tx, request, :withdrew)
 }
 
 fn save_wording(edit db: State, request: Request, wording: Wording) {

@@ -6,6 +6,7 @@ import ./account_mail
 import ./board
 import ./departments
 import ./estimates
+import ./history
 import ./jobs
 import ./lists
 import ./people
@@ -27,6 +28,7 @@ pub fn add(edit router: backend.Router) {
   board.add_routes(edit router)
   departments.add_routes(edit router)
   estimates.add_routes(edit router)
+  history.add_routes(edit router)
   jobs.add_routes(edit router)
   lists.add_routes(edit router)
   people.add_routes(edit router)

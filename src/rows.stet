@@ -53,6 +53,23 @@ pub fn Request.analyst_id(self) -> Text? {
 
 pub data TimeEntry { number: Int, recorded_by: Text, hours: Effort, at: Moment }
 
+pub type Comment = Text
+  where not it.is_blank() and it.char_count() <= 5_000,
+    "Write something, in up to 5,000 characters."
+
+pub type Deed =
+  | asked
+  | edited
+  | commented
+  | estimated(Hours)
+  | started
+  | finished(Hours)
+  | corrected(Hours)
+  | withdrew
+
+// One line of a request's history.
+pub data Event { actor_id: Text, at: Moment, deed: Deed, note: Text }
+
 // A finished job counts only in the period that it was finished in. The first has no `began_at`.
 pub data Period { number: Int = 1, began_at: Moment? = none }
 

@@ -7,7 +7,7 @@ import server/store
 import ./desk_rules
 import ./fair_queue { Desk }
 import ./roles { Role }
-import ./rows { Brief, Department, Period, Request, TimeEntry, UserName }
+import ./rows { Brief, Department, Event, Period, Request, TimeEntry, UserName }
 
 pub type State {
   // By user id. Show these to others, and not email addresses.
@@ -19,10 +19,24 @@ pub type State {
   pub briefs: store.Table<Int, Private<Brief>> = store.Table(),  // by the request's number
   // By the request's number, and then an id that sorts by time.
   pub time_entries: store.Table<(Int, Text), TimeEntry> = store.Table(),
+  pub history: store.Table<EventKey, Private<Event>, store.InMemory, HistoryIndexes> =
+    store.Table(),
   pub period: Period = Period {},
 }
 
 pub State is store.Tables
+
+// An id that sorts by time, and then the request's number.
+pub type EventKey = (Text, Int)
+
+pub data HistoryIndexes { request: store.Index<Int>, owner: store.Index<Text> }
+
+pub HistoryIndexes is store.Indexes<EventKey, Private<Event>> {
+  fn add_keys(edit self, event_key: EventKey, event: Private<Event>) {
+    @request.add(event_key.1)
+    @owner.add(event.owner)
+  }
+}
 
 pub fn State.desk(self) -> Desk {
   Desk {
@@ -59,6 +73,7 @@ pub State is saved_state.Stored {
       requests: _,
       briefs: _,
       time_entries: _,
+      history: _,
       period: _,
     } = after
 
@@ -99,7 +114,7 @@ pub State is saved_state.Stored {
     proved require kept_jobs
 
     kept_records = tx.keeps_rule(
-      "a request is never erased, moved or reopened",
+      "a request is never erased, moved or reopened, and its history is never rewritten",
       desk_rules.requests_last(before, after),
     )
     proved require kept_records

@@ -6,6 +6,7 @@ table Actor | role: Role {
   fay       | :lead
   sam       | :lead
   ana       | :analyst
+  bo        | :analyst
   meg       | :manager
 }
 
@@ -31,6 +32,7 @@ fn sample_state() -> State {
     _ = db.requests.update(number, it => { it.estimate = 8 })
   }
 
+  db.history.insert(("first", 1), event_for(finance, "Hello"))
   db
 }
 
@@ -50,6 +52,15 @@ fn add_request(edit db: State, department_id: Int) {
 
 fn brief_for(department_id: Int, title: Str) -> Private<Brief> {
   Private(rows.owner(department_id), Brief { title })
+}
+
+fn event_for(department_id: Int, note: Str) -> Private<Event> {
+  Private(rows.owner(department_id), Event {
+    actor_id: "fay",
+    at: Moment.epoch(),
+    deed: :commented,
+    note,
+  })
 }
 
 // Returns everyone whom the rules would let make this edit to the sample.
@@ -94,6 +105,7 @@ test "a request is never erased, moved or reopened" {
 
 test "a request's words belong to its department" {
   expect who_may(db => db.briefs.put(1, brief_for(sales, "New"))) == []
+  expect who_may(db => db.history.put(("second", 1), event_for(sales, "Hello"))) == []
 }
 
 test "leads reorder only their own unstarted requests" {
@@ -102,7 +114,7 @@ test "leads reorder only their own unstarted requests" {
 }
 
 test "only the team sets estimates" {
-  expect who_may_change(1, it => it.estimate = 3) == [:ana, :meg]
+  expect who_may_change(1, it => it.estimate = 3) == [:ana, :bo, :meg]
 }
 
 test "only the next job is started" {
@@ -110,4 +122,20 @@ test "only the next job is started" {
   expect who_may_change(3, it => it.stage = :started("sam")) == []
   expect who_may_change(1, it => it.stage = :started("meg")) == []
   expect who_may_change(1, it => it.stage = :finished("meg", 1)) == []
+}
+
+test "history is never rewritten" {
+  expect who_may(db => db.history.put(("first", 1), event_for(finance, "Goodbye"))) == []
+  expect who_may(db => db.history.remove(("first", 1))) == []
+}
+
+test "only its analyst or a manager changes a job" {
+  expect who_may_change(5, it => it.stage = :finished("ana", 1)) == [:ana, :meg]
+  expect who_may_change(5, it => it.estimate = 1) == [:ana, :meg]
+}
+
+test "a job's hours are the sum of its entries" {
+  entry = TimeEntry { number: 5, recorded_by: "ana", hours: 2, at: Moment.epoch() }
+  expect who_may(db => db.time_entries.put((5, "first"), entry)) == []
+  expect who_may_change(5, it => it.spent = 2) == []
 }

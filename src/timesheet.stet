@@ -4,6 +4,7 @@ import calls
 import server/backend { Tx, User }
 import ./access
 import ./account
+import ./history
 import ./rows { Effort, Request, TimeEntry }
 import ./state { State }
 
@@ -26,13 +27,17 @@ export mutation record(user: User, edit db: State, edit tx: Tx, number: Int, hou
   })
 
   db.requests.put(number, Request { ..job, spent: job.spent + hours })
+  if job.stage is :finished(_, _) {
+    history.log(edit db, edit tx, job, :corrected(job.spent + hours))
+  }
 }
 
 // An entry is never edited, so its id is enough to say what the analyst saw.
-export mutation remove(user: User, edit db: State, number: Int, entry_id: Text) {
+export mutation remove(user: User, edit db: State, edit tx: Tx, number: Int, entry_id: Text) {
   job = access.request(db, access.teammate(db, user), number, :record_hours)
   entry = db.time_entries.get((number, entry_id))
     else fail calls.not_found("Those hours have already been removed.")
   db.time_entries.remove((number, entry_id))
   db.requests.put(number, Request { ..job, spent: job.spent - entry.hours })
+  history.log(edit db, edit tx, job, :corrected(job.spent - entry.hours))
 }

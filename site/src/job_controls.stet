@@ -41,10 +41,17 @@ pub view FinishButton(job: Summary) {
   </button>
   if @is_asking {
     <FormDialog title="Finish this job?" on.close={@is_asking = false}>
-      <form on.submit={await Server.jobs.finish(@decision.seen)}>
+      <form on.submit={await Server.jobs.finish(@decision.seen, form)}>
         <p>
           "It will count as {words.hours(job.spent)} for {job.department.name}. It was estimated at {words.hours(job.estimate)}."
         </p>
+        <label>
+          "Note for the lead"
+          <textarea
+            name="note"
+            placeholder="Where to find it, and anything to watch for"
+          ></textarea>
+        </label>
         <FormButtons submit="Finish job" on.cancel={@is_asking = false}/>
       </form>
     </FormDialog>

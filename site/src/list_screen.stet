@@ -2,14 +2,17 @@
 import icons { Icon }
 import extra/sortable { Sortable }
 import ../../share/ranking
+import ../../src/history
 import ../../src/lists
 import ../../src/summaries { Summary }
 import ./brief_forms { NewRequestDialog }
 import ./labels { RequestTitle }
 import ./layout { Shell }
+import ./timeline { Latest }
 
 view ListScreen(id: Int) at "/departments/{id}" in Shell {
   live list = await Server.lists.of_department(id)
+  live latest = await Server.history.latest_in(id)
   var is_adding = false
 
   <title>"{@list.department.name}'s list"</title>
@@ -29,6 +32,7 @@ view ListScreen(id: Int) at "/departments/{id}" in Shell {
       for request in @list.waiting { <li><WaitingRow request={request}/></li> }
     </ol>
   }
+  <Latest happenings={@latest}/>
   if @is_adding { <NewRequestDialog on.close={@is_adding = false}/> }
 }
 

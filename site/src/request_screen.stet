@@ -1,15 +1,18 @@
 // One request: what was asked, where it stands, and what this person may do to it.
 import locale
+import ../../src/history
 import ../../src/requests { Detail }
 import ./estimate_form { EstimateForm }
 import ./job_controls { Timesheet }
 import ./labels { DepartmentTag, StatusBadge }
 import ./layout { Shell }
 import ./request_actions { RequestActions }
+import ./timeline { Timeline }
 import ./words
 
 view RequestScreen(number: Int) at "/requests/{number}" in Shell {
   live detail = await Server.requests.one(number)
+  live happenings = await Server.history.of_request(number)
   live wording = @detail.as_read.wording
 
   <title>{@wording.title}</title>
@@ -25,6 +28,7 @@ view RequestScreen(number: Int) at "/requests/{number}" in Shell {
   <div class="with-aside">
     <div class="stack">
       if not @wording.details.is_blank() { <p class="card prose">{@wording.details}</p> }
+      <Timeline number={number} happenings={@happenings}/>
     </div>
     <aside class="stack">
       <Facts detail={@detail}/>

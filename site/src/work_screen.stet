@@ -1,6 +1,7 @@
 // An analyst's jobs, or the next one if they have none, and the requests that need an estimate.
 import ../../src/board
 import ../../src/estimates { Unsized }
+import ../../src/history
 import ../../src/jobs
 import ../../src/rows { Hours }
 import ../../src/summaries { Summary }
@@ -9,12 +10,14 @@ import ./job_controls { FinishButton, HoursForm }
 import ./labels { DepartmentTag, RequestTitle, tint }
 import ./layout { Shell }
 import ./next_job { NextJob }
+import ./timeline { Latest }
 import ./words
 
 view WorkScreen() at "/work" in Shell {
   live my_jobs = await Server.jobs.mine()
   live desk = await Server.board.get()
   live unsized = await Server.estimates.needed()
+  live latest = await Server.history.latest_anywhere()
 
   <title>"My work"</title>
   <h1>"My work"</h1>
@@ -25,16 +28,10 @@ view WorkScreen() at "/work" in Shell {
       for job in @my_jobs { <JobCard job={job}/> }
     </div>
   }
-  <section>
-    <hgroup>
-      <h2>"To estimate"</h2>
-      <p>"The queue passes over a request until it has an estimate."</p>
-    </hgroup>
-    if @unsized.is_empty() { <p class="empty">"Every request has an estimate."</p> }
-    <ul class="list unsized">
-      for request in @unsized key request.summary.number { <UnsizedRow request={request}/> }
-    </ul>
-  </section>
+  <div class="with-aside">
+    <ToEstimate unsized={@unsized}/>
+    <aside><Latest happenings={@latest}/></aside>
+  </div>
 }
 
 view JobCard(job: Summary) {
@@ -53,6 +50,22 @@ view JobCard(job: Summary) {
       <span class="solid" style.width="{min(100, words.percent(job.spent, @estimate))}%"></span>
     </div>
     <div class="row spread"><HoursForm job={job}/><FinishButton job={job}/></div>
+  </div>
+}
+
+view ToEstimate(unsized: [Unsized]) {
+  <div class="stack">
+    <hgroup>
+      <h2>"To estimate"</h2>
+      <p>"The queue passes over a request until it has an estimate."</p>
+    </hgroup>
+    if unsized.is_empty() {
+      <p class="empty">"Every request has an estimate."</p>
+    } else {
+      <ul class="list unsized">
+        for request in unsized key request.summary.number { <UnsizedRow request={request}/> }
+      </ul>
+    }
   </div>
 }
 

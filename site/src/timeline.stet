@@ -1,0 +1,70 @@
+// A request's history with its comments, and the short feed of what has happened lately.
+import avatar { Avatar }
+import widgets/relative_time { RelativeTime }
+import ../../src/history { Happening }
+import ../../src/rows { Deed }
+import ./words
+
+pub view Timeline(number: Int, happenings: [Happening]) {
+  <ol class="timeline">
+    for happening in happenings {
+      <li>
+        <Avatar name={happening.actor}/>
+        <div class="grow">
+          <DeedLine happening={happening}/>
+          if not happening.note.is_blank() { <p class="prose note">{happening.note}</p> }
+        </div>
+      </li>
+    }
+  </ol>
+  <form
+    on.submit={
+      await Server.history.comment(number, form)
+      form.reset()
+    }
+  >
+    <div>
+      <textarea
+        name="text"
+        aria-label="Your comment"
+        placeholder="Ask a question, or add a detail"
+        required
+      ></textarea>
+    </div>
+    <footer><button>"Comment"</button></footer>
+  </form>
+}
+
+pub view Latest(happenings: [Happening]) {
+  <div class="card stack latest">
+    <h2>"Latest"</h2>
+    if happenings.is_empty() { <p class="muted">"Nothing has happened yet."</p> }
+    for happening in happenings {
+      <div>
+        <a class="title" href="/requests/{happening.number}">{happening.title}</a>
+        <DeedLine happening={happening}/>
+        if not happening.note.is_blank() { <p class="excerpt">"“{happening.note}”"</p> }
+      </div>
+    }
+  </div>
+}
+
+view DeedLine(happening: Happening) {
+  <p class="meta">
+    <span class="deed">"{happening.actor} {describe(happening.deed)}"</span>
+    <RelativeTime at={happening.at} is_past={true}/>
+  </p>
+}
+
+fn describe(deed: Deed) -> Text {
+  match deed {
+    :asked => "asked for it"
+    :edited => "edited it"
+    :commented => "commented"
+    :estimated(hours) => "estimated {words.hours(hours)}"
+    :started => "started work"
+    :finished(hours) => "finished it in {words.hours(hours)}"
+    :corrected(hours) => "corrected its hours to {words.hours(hours)}"
+    :withdrew => "withdrew it"
+  }
+}

@@ -1,0 +1,63 @@
+// What has happened to each request, including what people have said about it.
+import server/backend { Tx, User }
+import server/private_rows { Private }
+import ./access { Viewer }
+import ./account
+import ./rows { Comment, Deed, Event, Request }
+import ./state { EventKey, State }
+
+pub data Happening {
+  key id: Text,
+  number: Int,
+  title: Text,
+  actor: Text,
+  at: Moment,
+  deed: Deed,
+  note: Text,
+}
+
+const latest_count = 6
+
+pub fn log(edit db: State, edit tx: Tx, request: Request, deed: Deed, note: Str = "") {
+  event = Event { actor_id: tx.user_id, at: tx.now, deed, note }
+  db.history.insert(
+    (tx.new_id(), request.number),
+    Private(rows.owner(request.department_id), event),
+  )
+}
+
+export mutation comment(user: User, edit db: State, edit tx: Tx, number: Int, text: Comment) {
+  request = access.request(db, access.viewer(db, user), number, :read)
+  log(edit db, edit tx, request, :commented, note: text)
+}
+
+// Oldest first.
+export query of_request(user: User, db: State, number: Int) -> List<Happening> {
+  viewer = access.viewer(db, user)
+  _ = access.request(db, viewer, number, :read)
+  db.history
+    .all_with_key(it => it.request, number)
+    .keys()
+    .filter_map(it => happening(db, viewer, it))
+}
+
+// Newest first.
+export query latest_in(user: User, db: State, department_id: Int) -> List<Happening> {
+  viewer = access.viewer(db, user)
+  owner = rows.owner(access.open_department(db, viewer, department_id).id)
+  newest = db.history.all_with_key(it => it.owner, owner).reversed().limit(latest_count)
+  newest.keys().filter_map(it => happening(db, viewer, it))
+}
+
+export query latest_anywhere(user: User, db: State) -> List<Happening> {
+  viewer = access.teammate(db, user)
+  db.history.all().reversed().limit(latest_count).keys().filter_map(it => happening(db, viewer, it))
+}
+
+fn happening(db: State, viewer: Viewer, event_key: EventKey) -> Happening? {
+  (id, number) = event_key
+  stored = try db.history.get(event_key)
+  Event { actor_id, at, deed, note } = try access.unseal(viewer, stored)
+  title = try access.brief(db, viewer, number)?.title
+  Happening { id, number, title, actor: account.name_of(db, actor_id), at, deed, note }
+}

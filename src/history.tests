@@ -1,0 +1,47 @@
+import test_tabs { css }
+import server/scenarios { becomes_true }
+import ./cast { Cast, ask, cast, finance, queue_up }
+import ./jobs { progress }
+import ./main { play }
+import ./timesheet
+
+test "a lead and an analyst talk over a request, and other leads can't" with scenarios, test_tabs {
+  play(() => {
+    Cast { ana, fay, sam, .. } = cast()
+    number = ask(fay, "Budget")
+    (analyst, lead) = (ana.open_tab("/requests/1"), fay.open_tab("/departments/1"))
+    analyst.type("Your comment", "Which year?")
+    analyst.click("Comment")
+    ask(sam, "Pipeline")
+    expect becomes_true(5s, () => lead.is_visible("“Which year?”"))
+    expect lead.texts(css(".latest .deed")) == ["ana commented", "fay asked for it"]
+    analyst.visit("/work")
+    expect analyst.texts(css(".latest .title")) == ["Pipeline", "Budget", "Budget"]
+
+    expect sam.send(Server.history.comment(number, "Hello")) fails e and e.kind is :not_found
+    expect sam.send(Server.history.of_request(number)) fails e and e.kind is :not_found
+    expect sam.send(Server.history.latest_in(finance)) fails e and e.kind is :forbidden
+  })
+}
+
+test "a request's history tells its whole story" with scenarios, test_tabs {
+  play(() => {
+    Cast { manager, ana, fay, .. } = cast()
+    number = queue_up(fay, ana, "Budget", 6)
+    ask(fay, "Audit")
+    ana.send(Server.jobs.take_next(number))
+    ana.send(Server.timesheet.record(number, 5))
+    ana.send(Server.jobs.finish(progress(ana, number), "It's in your inbox."))
+    manager.send(Server.timesheet.record(number, 0.5))
+
+    tab = fay.open_tab("/requests/1")
+    expect tab.texts(css(".deed")) == [
+      "fay asked for it",
+      "ana estimated 6 h",
+      "ana started work",
+      "ana finished it in 5 h",
+      "Manager corrected its hours to 5.5 h",
+    ]
+    expect tab.texts(css(".note")) == ["It's in your inbox."]
+  })
+}

@@ -49,3 +49,5 @@ Everyone has one role. "The team" is the analysts and the managers.
 - An analyst can have several jobs at once. If the next job changes as they take it, they get none, and
   are told.
 - A job can't be finished until some hours are recorded. They can be corrected afterwards.
+- A job can be put back only while it has no hours, and returns to its old place in its list.
+- An analyst who leaves keeps their jobs until a manager hands them over.

@@ -85,7 +85,18 @@ pub fn requests(db: State, viewer: Viewer) -> List<Request> {
   db.requests.all().values().filter(it => viewer.may_read(it.department_id))
 }
 
-pub type Action = read | reorder | rewrite | withdraw | estimate | start | record_hours | finish
+pub type Action =
+  | read
+  | reorder
+  | rewrite
+  | withdraw
+  | estimate
+  | start
+  | record_hours
+  | finish
+  | hand_over
+  | put_back
+  | decline
 
 // Returns the request if the viewer may do this to it now. Otherwise the page shows why they may
 // not.
@@ -107,26 +118,39 @@ pub fn allowed(viewer: Viewer, saved: Request) -> List<Action> {
 fn refusal(viewer: Viewer, saved: Request, action: Action) -> Str? {
   is_anothers_job = saved.analyst_id() is some(analyst_id) and analyst_id != viewer.id
   if role_refusal(action, viewer.role, is_anothers_job) is some(reason) { return reason }
-  stage_refusal(action, saved.stage)
+  stage_refusal(saved.stage, action.span())
 }
 
 // In both tables, the first row that matches wins.
 table role_refusal(action: Action, role: Role, is_anothers_job: Bool) -> Str? {
-  :read                             | _        | _    => none
-  :reorder or :rewrite or :withdraw | :lead    | _    => none
-  :reorder or :rewrite or :withdraw | _        | _    => "Only the department's lead can do that."
-  _                                 | :lead    | _    => "Only the reporting team can do that."
-  _                                 | :analyst | true => "That's another analyst's job."
-  _                                 | _        | _    => none
+  :read                             | _                 | _    => none
+  :reorder or :rewrite or :withdraw | :lead             | _    => none
+  :reorder or :rewrite or :withdraw | _                 | _    => "Only the department's lead can do that."
+  :decline                          | :lead or :analyst | _    => "Only a manager can do that."
+  _                                 | :lead             | _    => "Only the reporting team can do that."
+  _                                 | :analyst          | true => "That's another analyst's job."
+  _                                 | _                 | _    => none
 }
 
-table stage_refusal(action: Action, stage: Stage) -> Str? {
-  :read                                 | _               => none
-  :record_hours or :finish              | :waiting        => "Nobody has taken that job yet."
-  _                                     | :waiting        => none
-  :estimate or :record_hours or :finish | :started(_)     => none
-  _                                     | :started(_)     => "Work on that request has already started."
-  :record_hours                         | :finished(_, _) => none
-  _                                     | :finished(_, _) => "That request has already been finished."
-  _                                     | :withdrawn      => "That request has been withdrawn."
+table stage_refusal(stage: Stage, span: Span) -> Str? {
+  _               | :always                         => none
+  :waiting        | :before_work or :until_finished => none
+  :waiting        | _                               => "Nobody has taken that job yet."
+  :started(_)     | :before_work                    => "Work on that request has already started."
+  :started(_)     | _                               => none
+  :finished(_, _) | :once_started                   => none
+  :finished(_, _) | _                               => "That request has already been finished."
+  :withdrawn      | _                               => "That request has been withdrawn."
+  :declined       | _                               => "That request has been declined."
+}
+
+// The part of a request's life in which an action makes sense.
+type Span = always | before_work | until_finished | during_work | once_started
+
+table Action.span(self) -> Span {
+  :read                              => :always
+  :reorder or :rewrite or :withdraw or :decline or :start => :before_work
+  :estimate                          => :until_finished
+  :finish or :hand_over or :put_back => :during_work
+  :record_hours                      => :once_started
 }

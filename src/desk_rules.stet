@@ -68,6 +68,12 @@ pub fn only_its_analyst_works(before: State, after: State, tx: Tx) -> Bool {
   })
 }
 
+pub fn only_managers_decline(before: State, after: State, tx: Tx) -> Bool {
+  after.requests.all_changes(before.requests, (_, was, now) => {
+    now?.stage is not some(:declined) or (is_manager(tx) and was?.stage is some(:waiting))
+  })
+}
+
 pub fn hours_add_up(before: State, after: State) -> Bool {
   after.time_entries.totals_match(
     before.time_entries,

@@ -1,10 +1,13 @@
 // A job is a request that an analyst has taken. This is how one begins and ends.
 import calls { Seen }
 import server/backend { Tx, User }
+import server/members { Member }
 import ./access { Action }
+import ./account
 import ./history
+import ./roles
 import ./rows { Details, Hours, Request }
-import ./state { State }
+import ./state { State, database }
 import ./summaries { Summary, summarize }
 
 // A job as someone saw it when they made a decision about it.
@@ -53,6 +56,50 @@ export mutation finish(
   })
 
   history.log(edit db, edit tx, job, :finished(job.spent), note: note)
+}
+
+// Undoes taking a job. It goes back to the place in its department's list that it had.
+export mutation put_back(user: User, edit db: State, edit tx: Tx, seen: Seen<Progress>) {
+  job = unchanged_job(db, user, seen, :put_back)
+
+  // A waiting request counts for nothing, so these hours would be lost.
+  if job.spent > 0 {
+    fail calls.invalid("Hours have been recorded on this job, so finish it or hand it over.")
+  }
+
+  db.requests.put(job.number, Request { ..job, stage: :waiting, stage_since: tx.now })
+  history.log(edit db, edit tx, job, :put_back)
+}
+
+pub data Teammate { key id: Text, name: Text }
+
+export query teammates(user: User) -> List<Teammate> {
+  db = database.state()
+  _ = access.teammate(db, user)
+  database.members()
+    .list().items
+    .filter(can_work)
+    .map(it => Teammate { id: it.id, name: account.name_of(db, it.id) })
+}
+
+export mutation hand_over(
+  user: User,
+  edit db: State,
+  edit tx: Tx,
+  seen: Seen<Progress>,
+  analyst_id: Text,
+) {
+  job = unchanged_job(db, user, seen, :hand_over)
+  if not (tx.members.get(analyst_id) is some(member) and can_work(member)) {
+    fail calls.invalid("Choose someone who is on the team.", field: "analyst_id")
+  }
+
+  db.requests.put(job.number, Request { ..job, stage: :started(analyst_id) })
+  history.log(edit db, edit tx, job, :handed_over(account.name_of(db, analyst_id)))
+}
+
+fn can_work(member: Member) -> Bool {
+  roles.with_rank(member.role) is not :lead and not member.disabled and not member.invited
 }
 
 fn unchanged_job(db: State, user: User, seen: Seen<Progress>, action: Action) -> Request {

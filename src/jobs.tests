@@ -1,11 +1,14 @@
 import calls { Edit }
 import tasks
+import test_tabs { css }
 import server/scenarios { TestClient }
+import ./board
 import ./cast { Cast, ask, cast, queue_up, summary }
 import ./lists { Wording }
 import ./main { play }
 import ./people { invited }
 import ./requests
+import ./timesheet
 
 pub fn progress(viewer: TestClient, number: Int) -> Seen<Progress> {
   Summary { analyst, spent, .. } = summary(viewer, number)
@@ -68,5 +71,49 @@ test "a lead can't reorder, edit or withdraw a request once it has started" with
     expect fay.send(Server.lists.rewrite(budget, change)) fails e and e.message == too_late
     expect fay.send(Server.lists.withdraw(Seen.of(seen))) fails e and e.message == too_late
     expect fay.send(Server.lists.move(audit, budget)) fails e and e.message.contains("just changed")
+  })
+}
+
+test "a job that's put back has its old place, but not once it has hours"
+    with scenarios, test_tabs {
+  play(() => {
+    Cast { ana, fay, .. } = cast()
+    (budget, _) = (queue_up(fay, ana, "Budget", 4), queue_up(fay, ana, "Audit", 4))
+    ana.send(Server.jobs.take_next(budget))
+    ana.open_tab("/requests/1").click("Put back")
+    desk = ana.send(Server.board.get())
+    expect desk.queue.map(it => it.number) == [1, 2] and desk.standings.all(it => it.used == 0)
+
+    ana.send(Server.jobs.take_next(budget))
+    ana.send(Server.timesheet.record(budget, 1))
+    expect ana.send(Server.jobs.put_back(progress(ana, budget))) fails e
+      and e.message.contains("finish it or hand it over")
+  })
+}
+
+test "a manager hands the job of an analyst who has left to one who hasn't"
+    with scenarios, test_tabs {
+  play(() => {
+    Cast { manager, ana, fay, .. } = cast()
+    ((bo, bo_id), budget) = (invited("bo"), queue_up(fay, ana, "Budget", 4))
+    bo.send(Server.jobs.take_next(budget))
+    manager.send(Server.people.set_disabled(bo_id, true))
+
+    seen = progress(ana, budget)
+    (ana_id, fay_id) = (ana.send(Server.account.me()).id, fay.send(Server.account.me()).id)
+    expect ana.send(Server.jobs.put_back(seen)) fails e and e.kind is :forbidden
+    expect ana.send(Server.jobs.hand_over(seen, ana_id)) fails e
+      and e.message == "That's another analyst's job."
+    for id in [bo_id, fay_id, "nobody"] {
+      expect manager.send(Server.jobs.hand_over(seen, id)) fails e
+        and e.message == "Choose someone who is on the team."
+    }
+
+    tab = manager.open_tab("/requests/1")
+    tab.click("Hand over")
+    tab.type("Who takes it on?", "ana")
+    tab.click("Hand it over")
+    expect tab.texts(css("dd.analyst")) == ["ana"] and tab.is_visible("Manager handed it to ana")
+    expect ana.send(Server.jobs.mine()).size == 1
   })
 }

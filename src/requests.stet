@@ -1,8 +1,11 @@
-// One request in full.
-import server/backend { User }
+// One request in full, and a manager's way to turn it down.
+import calls { Seen }
+import server/backend { Tx, User }
 import ./access { Action }
 import ./account
+import ./history
 import ./lists { AsRead }
+import ./rows { Comment, Request }
 import ./state { State }
 import ./summaries { Summary, summarize }
 import ./timesheet { Entry }
@@ -25,4 +28,18 @@ export query one(user: User, db: State, number: Int) -> Detail {
     entries: timesheet.entries_of(db, request),
     allowed: access.allowed(viewer, request),
   }
+}
+
+export mutation decline(
+  user: User,
+  edit db: State,
+  edit tx: Tx,
+  seen: Seen<AsRead>,
+  reason: Comment,
+) {
+  viewer = access.manager(db, user)
+  request = access.request(db, viewer, seen.value.number, :decline)
+  seen.check_unchanged(lists.as_read(db, viewer, request))
+  db.requests.put(request.number, Request { ..request, stage: :declined, stage_since: tx.now })
+  history.log(edit db, edit tx, request, :declined, note: reason)
 }

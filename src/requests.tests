@@ -1,6 +1,7 @@
 import test_tabs { css }
 import server/scenarios
 import ./cast { Cast, ask, cast }
+import ./lists { as_worded }
 import ./main { play }
 
 test "a lead opens a request, edits it and withdraws it" with scenarios, test_tabs {
@@ -26,5 +27,21 @@ test "another department's request looks like one that doesn't exist" with scena
     ask(fay, "Redundancy costs")
     tab = sam.open_tab(each("/requests/1", "/requests/2"))
     expect tab.texts(css("h1")) == ["That request doesn't exist, or it's another department's."]
+  })
+}
+
+test "a manager declines a request with a reason, and nobody else can" with scenarios, test_tabs {
+  play(() => {
+    Cast { manager, ana, fay, .. } = cast()
+    declining = Server.requests.decline(as_worded(ask(fay, "Budget"), "Budget"), "No.")
+    expect ana.send(declining) fails e and e.message == "Only a manager can do that."
+    expect fay.send(declining) fails e and e.kind is :forbidden
+
+    office = manager.open_tab("/requests/1")
+    office.click("Decline")
+    office.type("Tell the lead why", "It's in the monthly pack.")
+    office.click("Decline it")
+    tab = fay.open_tab("/requests/1")
+    expect tab.is_visible("Declined") and tab.texts(css(".note")) == ["It's in the monthly pack."]
   })
 }

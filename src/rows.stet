@@ -30,6 +30,7 @@ pub type Stage =
   | started(analyst_id: Text)
   | finished(analyst_id: Text, period: Int)
   | withdrawn
+  | declined
 
 pub data Request {
   number: Int,  // These count up from 1, so the older of two requests has the lower number.
@@ -65,7 +66,10 @@ pub type Deed =
   | started
   | finished(Hours)
   | corrected(Hours)
+  | handed_over(to_name: Text)
+  | put_back
   | withdrew
+  | declined
 
 // One line of a request's history.
 pub data Event { actor_id: Text, at: Moment, deed: Deed, note: Text }

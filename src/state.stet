@@ -113,6 +113,12 @@ pub State is saved_state.Stored {
     )
     proved require kept_jobs
 
+    kept_declining = tx.keeps_rule(
+      "only a manager declines a request, and only before it starts",
+      desk_rules.only_managers_decline(before, after, tx),
+    )
+    proved require kept_declining
+
     kept_records = tx.keeps_rule(
       "a request is never erased, moved or reopened, and its history is never rewritten",
       desk_rules.requests_last(before, after),

@@ -139,3 +139,8 @@ test "a job's hours are the sum of its entries" {
   expect who_may(db => db.time_entries.put((5, "first"), entry)) == []
   expect who_may_change(5, it => it.spent = 2) == []
 }
+
+test "only a manager declines a request" {
+  expect who_may_change(1, it => it.stage = :declined) == [:meg]
+  expect who_may_change(5, it => it.stage = :declined) == []
+}

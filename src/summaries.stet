@@ -9,7 +9,7 @@ import ./state { State }
 // A department as the page labels it. The id decides its color.
 pub data Tag { id: Int, name: Text }
 
-pub type Status = unestimated | queued | in_progress | finished | withdrawn
+pub type Status = unestimated | queued | in_progress | finished | withdrawn | declined
 
 pub data Summary {
   key number: Int,
@@ -52,4 +52,5 @@ table status_of(stage: Stage, has_estimate: Bool) -> Status {
   :started(_)     | _     => :in_progress
   :finished(_, _) | _     => :finished
   :withdrawn      | _     => :withdrawn
+  :declined       | _     => :declined
 }

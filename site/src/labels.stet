@@ -26,6 +26,7 @@ pub view StatusBadge(status: Status) {
     :in_progress => <span class="badge primary">"In progress"</span>
     :finished => <span class="badge success">"Finished"</span>
     :withdrawn => <span class="badge">"Withdrawn"</span>
+    :declined => <span class="badge danger">"Declined"</span>
   }
 }
 

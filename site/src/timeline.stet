@@ -65,6 +65,9 @@ fn describe(deed: Deed) -> Text {
     :started => "started work"
     :finished(hours) => "finished it in {words.hours(hours)}"
     :corrected(hours) => "corrected its hours to {words.hours(hours)}"
+    :handed_over(name) => "handed it to {name}"
+    :put_back => "put it back in the queue"
     :withdrew => "withdrew it"
+    :declined => "declined it"
   }
 }

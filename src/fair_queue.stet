@@ -67,7 +67,7 @@ fn Desk.lane(self, department: Department) -> Lane {
 fn Lane.goes_before(self, other: Lane) -> Bool {
   top = @ready.first() else return false
   other_top = other.ready.first() else return true
-  (mine, theirs) = (@used.units * other.share, other.used.units * @share)
+  (mine, theirs) = (i128(@used.units) * other.share, i128(other.used.units) * @share)
   mine < theirs or (mine == theirs and top.number < other_top.number)
 }
 

@@ -37,6 +37,7 @@ export mutation remove(user: User, edit db: State, edit tx: Tx, number: Int, ent
   job = access.request(db, access.teammate(db, user), number, :record_hours)
   entry = db.time_entries.get((number, entry_id))
     else fail calls.not_found("Those hours have already been removed.")
+  if entry.number != number { panic("an entry is saved under its own job") }
   db.time_entries.remove((number, entry_id))
   db.requests.put(number, Request { ..job, spent: job.spent - entry.hours })
   history.log(edit db, edit tx, job, :corrected(job.spent - entry.hours))

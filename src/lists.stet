@@ -6,9 +6,11 @@ import server/store
 import ../share/ranking
 import ./access { Viewer }
 import ./history
+import ./places
 import ./rows { Brief, Details, Effort, Request, Title }
+import ./standings { Standing }
 import ./state { State }
-import ./summaries { Summary, Tag, summarize }
+import ./summaries { Summary, summarize }
 
 pub data Wording { title: Title, details: Details = "" }
 
@@ -16,15 +18,28 @@ pub data Wording { title: Title, details: Details = "" }
 pub data AsRead { number: Int, wording: Wording, estimate: Effort? = none }
 
 // `waiting` is in the lead's order.
-pub data DepartmentList { department: Tag, is_mine: Bool, waiting: List<Summary> }
+pub data DepartmentList {
+  standing: Standing,
+  is_mine: Bool,
+  waiting: List<Summary>,
+  in_progress: List<Summary>,
+  queue_size: Int,
+}
 
 export query of_department(user: User, db: State, id: Int) -> DepartmentList {
   viewer = access.viewer(db, user)
-  _ = access.open_department(db, viewer, id)
+  department = access.open_department(db, viewer, id)
+  desk = access.desk(db, viewer)
+  queued = places.of_desk(desk)
   DepartmentList {
-    department: summaries.tag(db, id),
+    standing: standings.of_department(desk, department),
     is_mine: viewer.leads(id),
-    waiting: waiting_in_order(db, viewer, id).map(it => summarize(db, viewer, it)),
+    waiting: waiting_in_order(db, viewer, id)
+      .map(it => summarize(db, viewer, it, place: queued.get(it.number))),
+    in_progress: desk.requests
+      .filter(it => it.department_id == id and it.stage is :started(_))
+      .map(it => summarize(db, viewer, it)),
+    queue_size: queued.size,
   }
 }
 

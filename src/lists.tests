@@ -1,5 +1,6 @@
 import test_tabs { css }
 import server/scenarios { TestClient, anonymous, kill, start, wait }
+import ./board { busy_desk }
 import ./cast { Cast, ask, cast, finance }
 import ./main { play }
 
@@ -125,5 +126,34 @@ test "nobody else can reorder a list, and a lead can't reach into another" with 
 
     expect fay.send(Server.lists.move(audit, pipeline)) fails e and e.kind is :invalid
     expect titles(fay) == ["Budget", "Audit"]
+  })
+}
+
+test "a lead sees where each request falls in the queue, before and after a move"
+    with scenarios, test_tabs {
+  play(() => {
+    tab = busy_desk().fay.open_tab("/departments/1")
+    expect tab.texts(css(".ranked .title")) == ["Tax", "Audit", "Cash"]
+    expect tab.texts(css(".ranked .badge"))
+      == ["Needs an estimate", "2nd in the queue", "3rd in the queue"]
+    expect tab.texts(css(".wait")) == ["10 h of work ahead", "12 h of work ahead"]
+    expect tab.texts(css(".stats dd"))
+      == ["2nd", "of 4 in the queue", "6 h", "6 h of it in progress", "3 h", "with a share of 2"]
+    expect tab.texts(css(".jobs .title")) == ["Budget"]
+
+    tab.click("Move Cash to the top")
+    expect tab.texts(css(".ranked .badge"))
+      == ["2nd in the queue", "Needs an estimate", "4th in the queue"]
+    tab.visit("/requests/3")
+    expect tab.texts(css("dd.place")) == ["4th"]
+      and tab.texts(css(".wait")) == ["21.5 h of work ahead"]
+  })
+}
+
+test "the team reads a list with nothing to change it by" with scenarios, test_tabs {
+  play(() => {
+    tab = busy_desk().manager.open_tab("/departments/2")
+    expect tab.texts(css(".ranked .badge")) == ["Up next", "4th in the queue"]
+    expect tab.is_visible("Nothing is being worked on.") and tab.count(css("main button")) == 0
   })
 }

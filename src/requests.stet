@@ -5,6 +5,7 @@ import ./access { Action }
 import ./account
 import ./history
 import ./lists { AsRead }
+import ./places
 import ./rows { Comment, Request }
 import ./state { State }
 import ./summaries { Summary, summarize }
@@ -21,8 +22,9 @@ pub data Detail {
 export query one(user: User, db: State, number: Int) -> Detail {
   viewer = access.viewer(db, user)
   request = access.request(db, viewer, number, :read)
+  place = places.of_desk(access.desk(db, viewer)).get(number)
   Detail {
-    summary: summarize(db, viewer, request),
+    summary: summarize(db, viewer, request, place: place),
     as_read: lists.as_read(db, viewer, request),
     asked_by: account.name_of(db, request.asked_by),
     entries: timesheet.entries_of(db, request),

@@ -20,12 +20,12 @@ pub Standing is fields.Fields
 
 // The department that has used the least of its share comes first.
 pub fn of_desk(desk: Desk) -> List<Standing> {
-  var found = desk.departments.map(it => standing(desk, it))
+  var found = desk.departments.map(it => of_department(desk, it))
   found.sort_with((a, b) => a.used * b.share < b.used * a.share)
   found
 }
 
-fn standing(desk: Desk, department: Department) -> Standing {
+pub fn of_department(desk: Desk, department: Department) -> Standing {
   own = desk.requests.filter(it => it.department_id == department.id)
   used = desk.hours_used(department.id)
   in_progress =

@@ -1,75 +1,81 @@
-// A department's list. Its lead puts it in order here, and the team can read it.
+// A department's list, with where each request falls in the queue. Its lead puts it in order here,
+// and the team can read it.
 import icons { Icon }
-import extra/sortable { Sortable }
-import ../../share/ranking
 import ../../src/history
-import ../../src/lists
-import ../../src/summaries { Summary }
+import ../../src/lists { DepartmentList }
 import ./brief_forms { NewRequestDialog }
-import ./labels { RequestTitle }
+import ./labels { JobList, tint }
 import ./layout { Shell }
+import ./ranked_list { OwnList, ReadOnlyList }
 import ./timeline { Latest }
+import ./words
 
 view ListScreen(id: Int) at "/departments/{id}" in Shell {
   live list = await Server.lists.of_department(id)
   live latest = await Server.history.latest_in(id)
+  live name = @list.standing.department.name
   var is_adding = false
 
-  <title>"{@list.department.name}'s list"</title>
+  <title>{@name}</title>
   <header>
-    <h1>{@list.department.name}</h1>
+    <hgroup>
+      <h1>{@name}</h1>
+      <p>
+        if @list.is_mine {
+          "Drag your requests into order. When it's your turn, the top one with an estimate goes next."
+        } else {
+          "Only this department's lead can change this order."
+        }
+      </p>
+    </hgroup>
     if @list.is_mine {
       <button class="primary" on.click={@is_adding = true}>
         <Icon name={icons.plus}/>"New request"
       </button>
     }
   </header>
-  if @list.waiting.is_empty() { <p class="empty">"Nothing is waiting."</p> }
-  if @list.is_mine {
-    <OwnList waiting={@list.waiting}/>
-  } else {
-    <ol class="ranked">
-      for request in @list.waiting { <li><WaitingRow request={request}/></li> }
-    </ol>
-  }
-  <Latest happenings={@latest}/>
+  <Outlook list={@list}/>
+  <div class="with-aside">
+    <div class="tint-{tint(id)}">
+      if @list.waiting.is_empty() {
+        <p class="empty">"Nothing is waiting."</p>
+      } else if @list.is_mine {
+        <OwnList waiting={@list.waiting}/>
+      } else {
+        <ReadOnlyList waiting={@list.waiting}/>
+      }
+    </div>
+    <aside class="stack">
+      <JobList jobs={@list.in_progress}/>
+      <Latest happenings={@latest}/>
+    </aside>
+  </div>
   if @is_adding { <NewRequestDialog on.close={@is_adding = false}/> }
 }
 
-view OwnList(waiting: List<Summary>) {
-  // Moves that are still being saved are drawn too, so a row stays where it was dropped.
-  live shown =
-    with_moves(waiting, Server.lists.move.pending.map(it => (it.args.number, it.args.above)))
+view Outlook(list: DepartmentList) {
+  live standing = list.standing
 
-  <Sortable
-    class="ranked"
-    items={@shown}
-    id={it => it.number}
-    name={it => it.title else ""}
-    label="Your requests, most important first"
-    on.move={Server.lists.move(value.id, value.before)}
-  >
-    view row(request) {
-      <WaitingRow request={request}/>
-      <button
-        class="ghost icon"
-        aria-label="Move {request.title else ""} to the top"
-        data-tip="Move to the top"
-        disabled={@shown.first()?.number == request.number}
-        on.click={Server.lists.move(request.number, @shown.first()?.number)}
-      >
-        <Icon name={icons.arrow_up_to_line}/>
-      </button>
-    }
-  </Sortable>
-}
-
-fn with_moves(waiting: [Summary], moves: [(Int, Int?)]) -> List<Summary> {
-  var order = waiting.map(it => it.number)
-  for (number, above) in moves { order = ranking.moved(order, number, above) else continue }
-  waiting.sorted_by(it => order.find(it.number) else 0)
-}
-
-view WaitingRow(request: Summary) {
-  <RequestTitle request={request}/>
+  <dl class="stats">
+    <div>
+      <dt>"Next turn"</dt>
+      if list.waiting.filter_map(it => it.place).first() is some(place) {
+        <dd>{words.ordinal(place.position)}</dd>
+        <dd>"of {list.queue_size} in the queue"</dd>
+      } else {
+        <dd>"None"</dd>
+        <dd>"Nothing is in the queue"</dd>
+      }
+    </div>
+    <div>
+      <dt>"Hours used"</dt>
+      <dd>{words.hours(@standing.used)}</dd>
+      <dd>"{words.hours(@standing.in_progress)} of it in progress"</dd>
+    </div>
+    <div>
+      <dt>"Hours per share"</dt>
+      <dd>{words.hours(@standing.per_share)}</dd>
+      <dd>"with a share of {@standing.share}"</dd>
+    </div>
+  </dl>
 }

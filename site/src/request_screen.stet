@@ -42,6 +42,10 @@ view Facts(detail: Detail) {
 
   <dl class="card facts">
     <div><dt>"Status"</dt><dd><StatusBadge status={@request.status}/></dd></div>
+    if @request.place is some(place) {
+      <div><dt>"Place"</dt><dd class="place">{words.ordinal(place.position)}</dd></div>
+      <div><dt>"Outlook"</dt><dd class="wait">{words.wait(place)}</dd></div>
+    }
     <div>
       <dt>"Department"</dt>
       <dd>

@@ -1,4 +1,5 @@
 // How figures are written on the page.
+import ../../src/places { Place }
 import ../../src/rows { Hours }
 
 pub fn hours(amount: Hours?) -> Text {
@@ -26,3 +27,8 @@ pub fn percent(part: Hours, whole: Hours) -> Int {
 }
 
 expect percent(2, 3) == 67 and percent(0, 0) == 0
+
+pub fn wait(place: Place) -> Text {
+  if place.position == 1 { return "Starts when an analyst is free" }
+  "{hours(place.hours_ahead)} of work ahead"
+}

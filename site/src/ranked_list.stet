@@ -1,0 +1,68 @@
+// A department's unstarted requests, in its lead's order.
+import icons { Icon }
+import extra/sortable { Sortable }
+import ../../share/ranking
+import ../../src/lists
+import ../../src/summaries { Summary }
+import ./labels { RequestTitle, StatusBadge }
+import ./words
+
+pub view OwnList(waiting: List<Summary>) {
+  // Moves that are still being saved are drawn too, so a row stays where it was dropped.
+  live moves = Server.lists.move.pending.map(it => (it.args.number, it.args.above))
+  live shown = with_moves(waiting, @moves)
+
+  <Sortable
+    class="ranked"
+    items={@shown}
+    id={it => it.number}
+    name={it => it.title else ""}
+    label="Your requests, most important first"
+    on.move={Server.lists.move(value.id, value.before)}
+  >
+    view row(request) {
+      <WaitingRow request={request}/>
+      <button
+        class="ghost icon"
+        aria-label="Move {request.title else ""} to the top"
+        data-tip="Move to the top"
+        disabled={@shown.first()?.number == request.number}
+        on.click={Server.lists.move(request.number, @shown.first()?.number)}
+      >
+        <Icon name={icons.arrow_up_to_line}/>
+      </button>
+    }
+  </Sortable>
+}
+
+fn with_moves(waiting: [Summary], moves: [(Int, Int?)]) -> List<Summary> {
+  var order = waiting.map(it => it.number)
+  for (number, above) in moves { order = ranking.moved(order, number, above) else continue }
+  waiting.sorted_by(it => order.find(it.number) else 0)
+}
+
+pub view ReadOnlyList(waiting: [Summary]) {
+  <ol class="ranked">
+    for request in waiting { <li><WaitingRow request={request}/></li> }
+  </ol>
+}
+
+view WaitingRow(request: Summary) {
+  <div class="waiting-row">
+    <div class="grow">
+      <RequestTitle request={request}/>
+      <p class="meta">
+        <span>"#{request.number}"</span>
+        if request.place is some(place) {
+          <span>"Estimated at {words.hours(request.estimate)}"</span>
+          <span class="wait">{words.wait(place)}</span>
+        }
+      </p>
+    </div>
+    match request.place?.position {
+      none => <StatusBadge status={request.status}/>
+      some(1) => <span class="badge success">"Up next"</span>
+      some(position) => <span class="badge place">"{words.ordinal(position)} in the queue"</span>
+    }
+  </div>
+}

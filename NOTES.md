@@ -51,3 +51,4 @@ Everyone has one role. "The team" is the analysts and the managers.
 - A job can't be finished until some hours are recorded. They can be corrected afterwards.
 - A job can be put back only while it has no hours, and returns to its old place in its list.
 - An analyst who leaves keeps their jobs until a manager hands them over.
+- A department is never removed. One with no open requests can be retired, and can then add none.

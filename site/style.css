@@ -82,6 +82,10 @@ tr:has(.own) { --row-background: var(--muted) }
 .bar { display: flex; flex-basis: 100%; height: 0.5rem; border-radius: 1rem; overflow: hidden; background: var(--muted) }
 .solid { background: var(--tint) }
 .striped { background: repeating-linear-gradient(135deg, var(--tint) 0 2px, color-mix(in oklab, var(--tint) 25%, var(--card)) 2px 5px) }
+.split-gauge { display: flex; flex-wrap: wrap; align-items: center; gap: 0.25rem 0.75rem; font-variant-numeric: tabular-nums }
+.split-gauge .bar { position: relative; flex: none; width: 9rem; overflow: visible }
+.split-gauge .solid { border-radius: 1rem }
+.split-gauge i { position: absolute; inset-block: -0.25rem; width: 2px; background: var(--foreground) }
 .legend { --tint: var(--muted-foreground) }
 .legend i { display: inline-block; width: 0.9rem; height: 0.5rem; margin-inline-end: 0.35rem; border-radius: 2px }
 

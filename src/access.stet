@@ -53,8 +53,14 @@ pub fn open_department(db: State, viewer: Viewer, id: Int) -> Department {
   department(db, viewer, id)
 }
 
-pub fn own_department_id(viewer: Viewer) -> Int {
-  viewer.department_id else fail calls.forbidden("Only a department's lead can add a request.")
+// The department that the viewer may add a request for.
+pub fn own_department_id(db: State, viewer: Viewer) -> Int {
+  id = viewer.department_id else fail calls.forbidden("Only a department's lead can add a request.")
+  if department(db, viewer, id).is_retired {
+    fail calls.forbidden("Your department has been retired, so it can't add requests.")
+  }
+
+  id
 }
 
 // ## Requests

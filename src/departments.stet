@@ -1,6 +1,5 @@
 // The departments, and the share that the manager gives each.
 import calls { Edit }
-import fields
 import unicode
 import server/backend { User }
 import ./access
@@ -8,10 +7,7 @@ import ./rows { Department, DepartmentName, Share }
 import ./state { State }
 
 pub data Terms { name: DepartmentName, share: Share }
-pub data Listed { key id: Int, terms: Terms }
-
-pub Terms is fields.Fields
-pub Listed is fields.Fields
+pub data Listed { key id: Int, terms: Terms, is_retired: Bool }
 
 fn terms_of(department: Department) -> Terms {
   Terms { name: department.name, share: department.share }
@@ -19,7 +15,8 @@ fn terms_of(department: Department) -> Terms {
 
 export query list(user: User, db: State) -> List<Listed> {
   viewer = access.viewer(db, user)
-  access.departments(db, viewer).map(it => Listed { id: it.id, terms: terms_of(it) })
+  access.departments(db, viewer)
+    .map(it => Listed { id: it.id, terms: terms_of(it), is_retired: it.is_retired })
 }
 
 export mutation add(user: User, edit db: State, terms: Terms) -> Int {
@@ -36,6 +33,18 @@ export mutation update(user: User, edit db: State, id: Int, change: Edit<Terms>)
   check_name_is_free(db, id, terms.name)
   db.departments.put(id, Department { ..saved, name: terms.name, share: terms.share })
   terms
+}
+
+export mutation set_retired(user: User, edit db: State, id: Int, is_retired: Bool) {
+  viewer = access.manager(db, user)
+  saved = access.department(db, viewer, id)
+  has_open_requests = access.requests(db, viewer)
+    .any(it => it.department_id == id and it.stage is :waiting | :started(_))
+  if is_retired and has_open_requests {
+    fail calls.invalid("{saved.name} still has open requests. Finish or decline them first.")
+  }
+
+  db.departments.put(id, Department { ..saved, is_retired })
 }
 
 fn check_name_is_free(db: State, id: Int, name: Str) {

@@ -1,6 +1,10 @@
 import test_tabs { css }
-import server/scenarios { TestClient }
+import server/scenarios { TestClient, wait }
 import ./account { signed_in }
+import ./board { busy_desk }
+import ./cast { Cast, ask, cast, queue_up }
+import ./jobs { finish_in }
+import ./lists { as_worded }
 import ./main { play }
 import ./people { invited }
 
@@ -20,7 +24,8 @@ test "a manager adds a department and changes its share" with scenarios, test_ta
     tab.click("Add")
     expect tab.texts(css("td.share")) == ["3"]
 
-    tab.click("Edit Finance")
+    tab.click("Manage Finance")
+    tab.click("Change name or share")
     tab.type("Share", "5")
     tab.click("Save")
     expect tab.texts(css("td.share")) == ["5"]
@@ -46,5 +51,54 @@ test "a share isn't changed by an analyst, or from a screen that's out of date" 
     expect analyst.send(raising) fails e and e.message == "Only a manager can do that."
     _ = manager.send(Server.departments.update(id, Edit.of(was, Terms { ..was, share: 2 })))
     expect manager.send(raising) fails e and e.code == "changed_elsewhere"
+  })
+}
+
+test "the shares screen sets each share beside the hours used" with scenarios, test_tabs {
+  play(() => {
+    Cast { ana, sam, .. } = busy_desk()
+    finish_in(ana, 1, 7)
+    ana.send(Server.jobs.take_next(5))
+    ana.send(Server.jobs.take_next(3))
+    queue_up(sam, ana, "Leads", 1)
+    tab = sam.open_tab("/shares")
+    expect tab.texts(css("td .department")) == ["Finance", "Sales"]
+    expect tab.texts(css("td.finished")) == ["7 h", "0 h"]
+    expect tab.texts(css("td.in-progress")) == ["2 h", "4 h"]
+    expect tab.texts(css("td.per-share")) == ["4.5 h", "4 h"]
+    expect tab.texts(css("td.queued")) == ["1", "2"]
+    expect tab.texts(css("td.split-cell")) == ["69% used, 67% due", "31% used, 33% due"]
+    expect tab.attribute(css(".split-gauge.tint-2 .solid"), "style") == "width: 31%;"
+    expect tab.attribute(css(".split-gauge.tint-2 i"), "style") == "inset-inline-start: 33%;"
+    expect not tab.is_visible("Manage Sales") and not tab.is_visible("Add department")
+  })
+}
+
+test "a new share reorders the queue at once" with scenarios {
+  play(() => {
+    (manager, was) = (busy_desk().manager, Terms { name: "Sales", share: 1 })
+    _ = manager.send(Server.departments.update(2, Edit.of(was, Terms { ..was, share: 2 })))
+    expect manager.send(Server.board.get()).queue.map(it => it.number) == [5, 6, 3, 4]
+  })
+}
+
+test "a department is retired only once nothing is open, and can be brought back"
+    with scenarios, test_tabs {
+  play(() => {
+    Cast { manager, sam, .. } = cast()
+    number = ask(sam, "Pipeline")
+    tab = manager.open_tab("/shares")
+    tab.click("Manage Sales")
+    tab.click("Retire")
+    expect tab.has_text(css("body"), "Sales still has open requests.")
+
+    sam.send(Server.lists.withdraw(as_worded(number, "Pipeline")))
+    wait(2s)
+    tab.click("Manage Sales")
+    tab.click("Retire")
+    expect tab.texts(css("td.split-cell")) == ["0% used, 100% due"]
+    expect ask(sam, "Churn") fails e and e.message.contains("has been retired")
+    tab.click("Bring back Sales")
+    expect ask(sam, "Churn") == 2
   })
 }

@@ -8,11 +8,17 @@ import ./lists { Wording }
 import ./main { play }
 import ./people { invited }
 import ./requests
+import ./rows { Effort }
 import ./timesheet
 
 pub fn progress(viewer: TestClient, number: Int) -> Seen<Progress> {
   Summary { analyst, spent, .. } = summary(viewer, number)
   Seen.of(Progress { number, analyst, spent })
+}
+
+pub fn finish_in(analyst: TestClient, number: Int, hours: Effort) {
+  analyst.send(Server.timesheet.record(number, hours))
+  analyst.send(Server.jobs.finish(progress(analyst, number)))
 }
 
 test "only the next job can be taken, and only by the team" with scenarios {

@@ -51,7 +51,7 @@ pub fn waiting_in_order(db: State, viewer: Viewer, department_id: Int) -> List<R
 
 // Adds a request at the bottom of the lead's list, and returns its number.
 export mutation add(user: User, edit db: State, edit tx: Tx, wording: Wording) -> Int {
-  department_id = access.own_department_id(access.viewer(db, user))
+  department_id = access.own_department_id(db, access.viewer(db, user))
   number = db.requests.size() + 1  // No request is ever erased, so this is a new number.
   request = Request {
     number,

@@ -9,7 +9,8 @@ pub type DepartmentName = Text
 // A weight. A department with twice the share gets twice the hours, while both have work waiting.
 pub type Share = Int where 1 <= it <= 100, "Enter a whole number from 1 to 100."
 
-pub data Department { id: Int, name: DepartmentName, share: Share }
+// A retired department keeps its past requests, but has no open ones and can't add any.
+pub data Department { id: Int, name: DepartmentName, share: Share, is_retired: Bool = false }
 
 pub type Title = Text
   where not it.is_blank() and it.char_count() <= 120, "Say what you need, in up to 120 characters."

@@ -20,7 +20,7 @@ pub Standing is fields.Fields
 
 // The department that has used the least of its share comes first.
 pub fn of_desk(desk: Desk) -> List<Standing> {
-  var found = desk.departments.map(it => of_department(desk, it))
+  var found = desk.departments.filter(it => not it.is_retired).map(it => of_department(desk, it))
   found.sort_with((a, b) => a.used * b.share < b.used * a.share)
   found
 }

@@ -71,7 +71,11 @@ view DepartmentOptions(choices: [Listed]) {
   <option value="">
     if choices.is_empty() { "Add a department under Shares first" } else { "Choose one" }
   </option>
-  for choice in choices { <option value="{choice.id}">{choice.terms.name}</option> }
+  for choice in choices {
+    <option value="{choice.id}">
+      {choice.terms.name} if choice.is_retired { " (retired)" }
+    </option>
+  }
 }
 
 view ManagerWarning() {

@@ -1,49 +1,49 @@
-// Each department's share. Everyone can read this screen, and a manager changes the shares on it.
+// Each department's share, beside what it has used. Everyone can read this screen, and a manager
+// changes the shares on it.
 import icons { Icon }
-import extra/data_table
 import ../../src/account
-import ../../src/departments
+import ../../src/board
+import ../../src/departments { Listed }
 import ./department_forms { DepartmentEditor, NewDepartmentDialog }
 import ./layout { Shell }
+import ./shares_table { SharesTable }
 
 view SharesScreen() at "/shares" in Shell {
   live me = await Server.account.me()
+  live desk = await Server.board.get()
   live listed = await Server.departments.list()
-  live columns = [
-    data_table.column("terms.name", "Department"),
-    data_table.column("terms.share", "Share", cell_class: "share"),
-    data_table.actions_column("Edit"),
-  ]
-  live table = data_table.table(@listed, it => "{it.id}", @columns)
+  live is_manager = @me.role is :manager
   var is_adding = false
   var editing: Int? = none
 
   <title>"Shares"</title>
   <header>
-    <h1>"Shares"</h1>
-    if @me.role is :manager {
+    <hgroup>
+      <h1>"Shares"</h1>
+      <p>"How the team's hours are meant to be split, and how they have been."</p>
+    </hgroup>
+    if @is_manager {
       <button class="primary" on.click={@is_adding = true}>
         <Icon name={icons.plus}/>"Add department"
       </button>
     }
   </header>
-  <data_table.Table table={@table} label="Departments" empty="There are no departments yet.">
-    view cell(department, field) {
-      if field != "actions" {
-        {@table.cell_text(department, field)}
-      } else if @me.role is :manager {
-        <button
-          class="ghost icon"
-          aria-label="Edit {department.terms.name}"
-          on.click={@editing = department.id}
-        >
-          <Icon name={icons.pencil}/>
-        </button>
-      }
-    }
-  </data_table.Table>
+  <SharesTable standings={@desk.standings} me={@me} on.edit={@editing = value}/>
+  if @is_manager { <Retired retired={@listed.filter(it => it.is_retired)}/> }
   if @is_adding { <NewDepartmentDialog on.close={@is_adding = false}/> }
   if @listed.first_where(it => it.id == @editing) is some(chosen) {
     <DepartmentEditor id={chosen.id} terms={chosen.terms} on.close={@editing = none}/>
   }
+}
+
+view Retired(retired: [Listed]) {
+  if retired.is_empty() { return }
+  <div class="row">
+    <span class="muted">"Retired departments"</span>
+    for department in retired {
+      <button class="small" on.click={await Server.departments.set_retired(department.id, false)}>
+        "Bring back {department.terms.name}"
+      </button>
+    }
+  </div>
 }

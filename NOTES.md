@@ -52,3 +52,5 @@ Everyone has one role. "The team" is the analysts and the managers.
 - A job can be put back only while it has no hours, and returns to its old place in its list.
 - An analyst who leaves keeps their jobs until a manager hands them over.
 - A department is never removed. One with no open requests can be retired, and can then add none.
+- A job counts whole in the period that it's finished in, even if its hours are corrected later.
+- A wait in days is the work ahead at the team's weekly hours, over a five-day week, rounded up.

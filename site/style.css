@@ -45,7 +45,7 @@ a.title:hover { text-decoration: underline }
 .meta { display: flex; flex-wrap: wrap; align-items: center; gap: 0.125rem 0.875rem; margin: 0.125rem 0 0; font-size: 0.875em; color: var(--muted-foreground) }
 
 /* The queue */
-aside h2 { font-size: 1rem }
+aside h2, .planning h2 { font-size: 1rem }
 .eyebrow { margin: 0; font-size: 0.75rem; font-weight: 650; letter-spacing: 0.08em; text-transform: uppercase; color: var(--muted-foreground) }
 .next-job {
   display: flex; flex-wrap: wrap; align-items: center; gap: 0.875rem 1.5rem;

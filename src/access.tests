@@ -38,8 +38,10 @@ test "only a manager can tell what someone's email address is" with scenarios {
   })
 }
 
-const only_for_managers =
-  "/_calls/people/* /_calls/requests/decline /_calls/departments/* except /_calls/departments/list"
+const only_for_managers = """
+  /_calls/people/* /_calls/requests/decline /_calls/departments/* /_calls/planning/*
+  except /_calls/departments/list /_calls/planning/get
+  """
 
 // This is called for each of two departments, on one server.
 fn set_up_department(name: Str) -> Customer {

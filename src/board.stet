@@ -12,7 +12,7 @@ pub data Board { queue: List<Summary>, in_progress: List<Summary>, standings: Li
 export query get(user: User, db: State) -> Board {
   viewer = access.viewer(db, user)
   desk = access.desk(db, viewer)
-  queued = places.of_desk(desk)
+  queued = places.of_desk(desk, db.weekly_hours)
   Board {
     queue: desk.requests
       .filter_map(it => summarize(db, viewer, it, place: try queued.get(it.number)))

@@ -18,7 +18,8 @@ pub fn only_managers_set_up(before: State, after: State, tx: Tx) -> Bool {
     or (after.names.all_changes(before.names, (id, _, _) => id == tx.user_id)
       and after.departments.all_changes(before.departments, (_, _, _) => false)
       and after.leads.all_changes(before.leads, (_, _, _) => false)
-      and after.period == before.period)
+      and after.period == before.period
+      and after.weekly_hours == before.weekly_hours)
 }
 
 pub fn only_leads_ask(before: State, after: State, tx: Tx) -> Bool {

@@ -30,7 +30,7 @@ export query of_department(user: User, db: State, id: Int) -> DepartmentList {
   viewer = access.viewer(db, user)
   department = access.open_department(db, viewer, id)
   desk = access.desk(db, viewer)
-  queued = places.of_desk(desk)
+  queued = places.of_desk(desk, db.weekly_hours)
   DepartmentList {
     standing: standings.of_department(desk, department),
     is_mine: viewer.leads(id),

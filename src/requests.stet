@@ -22,7 +22,7 @@ pub data Detail {
 export query one(user: User, db: State, number: Int) -> Detail {
   viewer = access.viewer(db, user)
   request = access.request(db, viewer, number, :read)
-  place = places.of_desk(access.desk(db, viewer)).get(number)
+  place = places.of_desk(access.desk(db, viewer), db.weekly_hours).get(number)
   Detail {
     summary: summarize(db, viewer, request, place: place),
     as_read: lists.as_read(db, viewer, request),

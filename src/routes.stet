@@ -10,6 +10,7 @@ import ./history
 import ./jobs
 import ./lists
 import ./people
+import ./planning
 import ./requests
 import ./reset
 import ./state { database }
@@ -32,6 +33,7 @@ pub fn add(edit router: backend.Router) {
   jobs.add_routes(edit router)
   lists.add_routes(edit router)
   people.add_routes(edit router)
+  planning.add_routes(edit router)
   requests.add_routes(edit router)
   reset.add_routes(edit router)
   timesheet.add_routes(edit router)

@@ -78,5 +78,7 @@ pub data Event { actor_id: Text, at: Moment, deed: Deed, note: Text }
 // A finished job counts only in the period that it was finished in. The first has no `began_at`.
 pub data Period { number: Int = 1, began_at: Moment? = none }
 
+pub type WeeklyHours = Int where 1 <= it <= 10_000, "Enter a whole number from 1 to 10,000."
+
 // The owner of a department's private rows.
 pub fn owner(department_id: Int) -> Text { "{department_id}" }

@@ -7,7 +7,7 @@ import server/store
 import ./desk_rules
 import ./fair_queue { Desk }
 import ./roles { Role }
-import ./rows { Brief, Department, Event, Period, Request, TimeEntry, UserName }
+import ./rows { Brief, Department, Event, Period, Request, TimeEntry, UserName, WeeklyHours }
 
 pub type State {
   // By user id. Show these to others, and not email addresses.
@@ -22,6 +22,7 @@ pub type State {
   pub history: store.Table<EventKey, Private<Event>, store.InMemory, HistoryIndexes> =
     store.Table(),
   pub period: Period = Period {},
+  pub weekly_hours: WeeklyHours? = none,  // what the whole team spends on requests
 }
 
 pub State is store.Tables
@@ -75,6 +76,7 @@ pub State is saved_state.Stored {
       time_entries: _,
       history: _,
       period: _,
+      weekly_hours: _,
     } = after
 
     kept_setup = tx.keeps_rule(

@@ -4,14 +4,17 @@ import icons { Icon }
 import ../../src/account
 import ../../src/board
 import ../../src/departments { Listed }
+import ../../src/planning
 import ./department_forms { DepartmentEditor, NewDepartmentDialog }
 import ./layout { Shell }
+import ./planning_cards { PaceCard, PeriodCard }
 import ./shares_table { SharesTable }
 
 view SharesScreen() at "/shares" in Shell {
   live me = await Server.account.me()
   live desk = await Server.board.get()
   live listed = await Server.departments.list()
+  live plan = await Server.planning.get()
   live is_manager = @me.role is :manager
   var is_adding = false
   var editing: Int? = none
@@ -30,6 +33,10 @@ view SharesScreen() at "/shares" in Shell {
   </header>
   <SharesTable standings={@desk.standings} me={@me} on.edit={@editing = value}/>
   if @is_manager { <Retired retired={@listed.filter(it => it.is_retired)}/> }
+  <div class="columns planning">
+    <PeriodCard plan={@plan} may_restart={@is_manager}/>
+    if @is_manager { <PaceCard pace={@plan.pace}/> }
+  </div>
   if @is_adding { <NewDepartmentDialog on.close={@is_adding = false}/> }
   if @listed.first_where(it => it.id == @editing) is some(chosen) {
     <DepartmentEditor id={chosen.id} terms={chosen.terms} on.close={@editing = none}/>

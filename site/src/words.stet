@@ -30,5 +30,6 @@ expect percent(2, 3) == 67 and percent(0, 0) == 0
 
 pub fn wait(place: Place) -> Text {
   if place.position == 1 { return "Starts when an analyst is free" }
-  "{hours(place.hours_ahead)} of work ahead"
+  days = place.working_days else return "{hours(place.hours_ahead)} of work ahead"
+  "Starts in about {days.with_noun("working day", "working days")}"
 }

@@ -1,4 +1,4 @@
-// One request in full, and a manager's way to turn it down.
+// Reading requests, whether open or closed, and a manager's way to turn one down.
 import calls { Seen }
 import server/backend { Tx, User }
 import ./access { Action }
@@ -17,6 +17,11 @@ pub data Detail {
   asked_by: Text,
   entries: List<Entry>,
   allowed: List<Action>,
+}
+
+export query all(user: User, db: State) -> List<Summary> {
+  viewer = access.viewer(db, user)
+  access.requests(db, viewer).map(it => summarize(db, viewer, it))
 }
 
 export query one(user: User, db: State, number: Int) -> Detail {

@@ -1,6 +1,8 @@
 import test_tabs { css }
 import server/scenarios
+import ./board { busy_desk }
 import ./cast { Cast, ask, cast }
+import ./jobs { finish_in }
 import ./lists { as_worded }
 import ./main { play }
 
@@ -43,5 +45,19 @@ test "a manager declines a request with a reason, and nobody else can" with scen
     office.click("Decline it")
     tab = fay.open_tab("/requests/1")
     expect tab.is_visible("Declined") and tab.texts(css(".note")) == ["It's in the monthly pack."]
+  })
+}
+
+test "the team searches every request, and a lead just their own" with scenarios, test_tabs {
+  play(() => {
+    Cast { ana, sam, .. } = busy_desk()
+    finish_in(ana, 1, 7.25)
+    expect sam.open_tab("/requests").texts(css("td .title")) == ["Churn", "Pipeline"]
+
+    tab = ana.open_tab("/requests")
+    expect tab.texts(css("td .title")) == ["Churn", "Pipeline", "Cash", "Audit", "Tax", "Budget"]
+    tab.type(css("input[type=search]"), "budg")
+    expect tab.texts(css("td .badge")) == ["Finished"]
+    expect tab.texts(css("td.estimate")) == ["6 h"] and tab.texts(css("td.spent")) == ["7.25 h"]
   })
 }

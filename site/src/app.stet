@@ -1,6 +1,7 @@
 // The page. Each screen is a view with an address, in one of the files that's imported here.
 import calls { CallError }
 import site
+import ./archive_screen
 import ./layout { Layout }
 import ./account_screen
 import ./list_screen

@@ -19,15 +19,25 @@ pub view RequestTitle(request: Summary) {
   }
 }
 
+pub table status_label(status: Status) -> Str {
+  :unestimated => "Needs an estimate"
+  :queued      => "In the queue"
+  :in_progress => "In progress"
+  :finished    => "Finished"
+  :withdrawn   => "Withdrawn"
+  :declined    => "Declined"
+}
+
 pub view StatusBadge(status: Status) {
-  match status {
-    :unestimated => <span class="badge warning">"Needs an estimate"</span>
-    :queued => <span class="badge">"In the queue"</span>
-    :in_progress => <span class="badge primary">"In progress"</span>
-    :finished => <span class="badge success">"Finished"</span>
-    :withdrawn => <span class="badge">"Withdrawn"</span>
-    :declined => <span class="badge danger">"Declined"</span>
-  }
+  <span
+    class="badge"
+    class.warning={status is :unestimated}
+    class.primary={status is :in_progress}
+    class.success={status is :finished}
+    class.danger={status is :declined}
+  >
+    {status_label(status)}
+  </span>
 }
 
 pub view JobList(jobs: [Summary]) {

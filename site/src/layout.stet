@@ -53,6 +53,9 @@ view Navigation(me: Me) {
       </a>
     }
     if me.role is not :lead { <WorkLink/> }
+    <a href="/requests" aria-current={current_if("requests")}>
+      <Icon name={icons.search}/>"Requests"
+    </a>
     <a href="/shares" aria-current={current_if("shares")}><Icon name={icons.scale}/>"Shares"</a>
     if me.role is :manager {
       <a href="/people" aria-current={current_if("people")}><Icon name={icons.users}/>"People"</a>

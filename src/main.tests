@@ -1,6 +1,8 @@
 // Scenes run the real main on a simulated network, disk and clock.
-import server/scenarios
+import server/scenarios { kill, start }
 import ./account { signed_in }  // so that stet eval has it
+import ./board
+import ./showcase { showcase }
 
 // Starts the server and runs a scene.
 pub fn play(scene: fn()) {
@@ -13,4 +15,15 @@ pub fn play(scene: fn()) {
   ]
 
   scenarios.run(main, settings: settings, scene)
+}
+
+test "a busy desk is just as it was after the server is killed" with scenarios {
+  play(() => {
+    ana = showcase().ana
+    before = ana.send(Server.board.get())
+    expect before.queue.size == 8 and before.in_progress.size == 2
+    kill()
+    start([])
+    expect ana.send(Server.board.get()) == before
+  })
 }

@@ -6,9 +6,10 @@ import ./access { Action }
 import ./account
 import ./history
 import ./roles
-import ./rows { Details, Hours, Request }
+import ./rows { Details, Effort, Hours, Request }
 import ./state { State, database }
 import ./summaries { Summary, summarize }
+import ./timesheet
 
 // A job as someone saw it when they made a decision about it.
 pub data Progress { number: Int, analyst: Text?, spent: Hours }
@@ -40,8 +41,10 @@ export mutation finish(
   edit tx: Tx,
   seen: Seen<Progress>,
   note: Details = "",
+  last_hours: Effort? = none,
 ) {
-  job = unchanged_job(db, user, seen, :finish)
+  var job = unchanged_job(db, user, seen, :finish)
+  if last_hours is some(hours) { job = timesheet.add_entry(edit db, edit tx, job, hours) }
 
   // Otherwise the department would get the job for nothing.
   if job.spent == 0 {

@@ -19,17 +19,17 @@ pub fn entries_of(db: State, request: Request) -> List<Entry> {
 
 export mutation record(user: User, edit db: State, edit tx: Tx, number: Int, hours: Effort) {
   job = access.request(db, access.teammate(db, user), number, :record_hours)
-  db.time_entries.insert((number, tx.new_id()), TimeEntry {
-    number,
-    recorded_by: user.id,
-    hours,
-    at: tx.now,
-  })
+  spent = add_entry(edit db, edit tx, job, hours).spent
+  if job.stage is :finished(_, _) { history.log(edit db, edit tx, job, :corrected(spent)) }
+}
 
-  db.requests.put(number, Request { ..job, spent: job.spent + hours })
-  if job.stage is :finished(_, _) {
-    history.log(edit db, edit tx, job, :corrected(job.spent + hours))
-  }
+// Returns the job with its new total.
+pub fn add_entry(edit db: State, edit tx: Tx, job: Request, hours: Effort) -> Request {
+  entry = TimeEntry { number: job.number, recorded_by: tx.user_id, hours, at: tx.now }
+  db.time_entries.insert((job.number, tx.new_id()), entry)
+  updated = Request { ..job, spent: job.spent + hours }
+  db.requests.put(job.number, updated)
+  updated
 }
 
 // An entry is never edited, so its id is enough to say what the analyst saw.

@@ -33,7 +33,9 @@ test "a job counts at its estimate until it's finished, and then at its hours"
     expect queue_titles(ana) == ["Pipeline", "Audit", "Cash", "Churn"]
 
     tab.click("Finish Budget")
-    expect tab.is_visible("It will count as 11.5 h for Finance. It was estimated at 6 h.")
+    expect tab.is_visible(
+      "Its recorded hours, 11.5 h so far, will count for Finance in place of the 6 h estimate."
+    )
     tab.click("Finish job")
     expect tab.count(css(".my-job")) == 0
     expect queue_titles(ana) == ["Pipeline", "Churn", "Audit", "Cash"]
@@ -98,5 +100,19 @@ test "a job isn't finished twice, or at hours that its analyst didn't see" with 
     manager.send(finishing)
     expect summary(ana, budget).analyst == "ana"
     expect ana.send(finishing) fails e and e.message == "That request has already been finished."
+  })
+}
+
+test "a job's last hours are recorded as it's finished" with scenarios, test_tabs {
+  play(() => {
+    ana = busy_desk().ana
+    ana.send(Server.timesheet.record(budget, 2))
+    tab = ana.open_tab("/requests/1")
+    tab.click("Finish Budget")
+    tab.type("Any hours still to record", "1.25")
+    tab.type("Note for the lead", "It's in your inbox.")
+    tab.click("Finish job")
+    expect tab.texts(css(".timesheet b")) == ["2 h", "1.25 h"]
+    expect tab.is_visible("ana finished it in 3.25 h") and tab.is_visible("It's in your inbox.")
   })
 }

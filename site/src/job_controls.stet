@@ -7,7 +7,7 @@ import ../../src/jobs { Progress }
 import ../../src/requests { Detail }
 import ../../src/summaries { Summary }
 import ../../src/timesheet { Entry }
-import ./layout { FormButtons, FormDialog }
+import ./layout { Field, FormButtons, FormDialog }
 import ./words
 
 pub view HoursForm(job: Summary) {
@@ -43,8 +43,14 @@ pub view FinishButton(job: Summary) {
     <FormDialog title="Finish this job?" on.close={@is_asking = false}>
       <form on.submit={await Server.jobs.finish(@decision.seen, form)}>
         <p>
-          "It will count as {words.hours(job.spent)} for {job.department.name}. It was estimated at {words.hours(job.estimate)}."
+          "Its recorded hours, {words.hours(job.spent)} so far, will count for {job.department.name} in place of the {words.hours(job.estimate)} estimate."
         </p>
+        <Field
+          label="Any hours still to record"
+          name="last_hours"
+          inputmode="decimal"
+          autocomplete="off"
+        />
         <label>
           "Note for the lead"
           <textarea

@@ -14,7 +14,8 @@ pub fn add_department(manager: TestClient, name: Str, share: Share) -> Int {
 
 test "a manager adds a department and changes its share" with scenarios, test_tabs {
   play(() => {
-    tab = signed_in("manager").open_tab("/shares")
+    tab = signed_in("manager").open_tab("/")
+    tab.click("Add each department")
     tab.click("Add department")
     tab.type("Name", "Finance")
     tab.type("Share", "0")

@@ -10,7 +10,7 @@ import ./queue_screen
 import ./request_screen
 import ./reset_screens
 import ./shares_screen
-import ./sign_in { SignInForm }
+import ./welcome { Welcome }
 import ./work_screen
 
 const config = site.Config {}
@@ -20,7 +20,7 @@ const config = site.Config {}
 view ErrorPage(error: CallError) at else in Layout {
   // If a session has just ended, the layout is already offering a sign-in.
   if error.kind is :signed_out and not Server.session_ended {
-    <main class="flow narrow"><SignInForm/></main>
+    <Welcome/>
   } else {
     <main class="flow narrow">
       <h1>{error.message}</h1>

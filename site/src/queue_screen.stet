@@ -1,13 +1,14 @@
 // The first screen: the one queue that the departments' lists are woven into.
 import extra/data_table
-import ../../src/account
-import ../../src/board
+import ../../src/account { Me }
+import ../../src/board { Board }
 import ../../src/summaries { Summary }
 import ./charts { Ribbon, UsageBars }
 import ./labels { DepartmentTag, JobList, RequestTitle, tint }
 import ./layout { Shell }
 import ./next_job { NextJob }
 import ./words
+import ./welcome
 
 view QueueScreen() at "/" in Shell {
   live me = await Server.account.me()
@@ -25,17 +26,25 @@ view QueueScreen() at "/" in Shell {
       <a class="button primary" href="/departments/{id}">"Add or rank requests"</a>
     }
   </header>
+  if @desk.standings.is_empty() and @me.role is :manager {
+    <welcome.FirstSteps/>
+  } else {
+    <Overview desk={@desk} me={@me}/>
+  }
+}
+
+view Overview(desk: Board, me: Me) {
   <div class="with-aside">
     <div class="stack">
-      <NextJob desk={@desk} may_take={@me.role is not :lead}/>
-      if not @desk.queue.is_empty() {
-        <Ribbon queue={@desk.queue} own_id={@me.department_id}/>
-        <QueueTable queue={@desk.queue} own_id={@me.department_id}/>
+      <NextJob desk={desk} may_take={me.role is not :lead}/>
+      if not desk.queue.is_empty() {
+        <Ribbon queue={desk.queue} own_id={me.department_id}/>
+        <QueueTable queue={desk.queue} own_id={me.department_id}/>
       }
     </div>
     <aside class="stack">
-      <UsageBars standings={@desk.standings}/>
-      <JobList jobs={@desk.in_progress}/>
+      <UsageBars standings={desk.standings}/>
+      <JobList jobs={desk.in_progress}/>
     </aside>
   </div>
 }
@@ -69,7 +78,7 @@ view QueueTable(queue: List<Summary>, own_id: Int?) {
     </data_table.Table>
     if queue.size > 10 { <data_table.Footer table={@table}/> }
     <small class="muted">
-      "This is the order if nothing changes. New requests, estimates and recorded hours can move it."
+      "This is the order if nothing changes. New requests, new estimates and finished jobs can move it."
     </small>
   </div>
 }

@@ -5,12 +5,14 @@
 
 :root { --radius: 0.625rem }
 
+main.flow > :is(.with-aside, .planning) { margin-top: 2rem }
+nav .badge { color: var(--primary-text); background: color-mix(in oklab, var(--primary-text) 14%, var(--card)) }
 .logo { width: 1.5rem; height: 1.5rem }
 .top { align-items: start }
 .field { display: grid; gap: 0.375rem }
 .named { display: inline-flex; align-items: center; gap: 0.5rem }
 
-.prose { white-space: pre-wrap; overflow-wrap: anywhere }
+.prose { max-width: none; white-space: pre-wrap; overflow-wrap: anywhere }
 h1 { overflow-wrap: anywhere }
 
 .with-aside { display: grid; grid-template-columns: minmax(0, 1fr); gap: 1.5rem 2rem; align-items: start }
@@ -19,13 +21,13 @@ h1 { overflow-wrap: anywhere }
 
 /* Departments */
 .tint-1 { --tint: #4f6bed }
-.tint-2 { --tint: #e8833a }
+.tint-2 { --tint: #dd7425 }
 .tint-3 { --tint: #1a9e8f }
 .tint-4 { --tint: #d6538d }
 .tint-5 { --tint: #9061d9 }
-.tint-6 { --tint: #c9a116 }
-.tint-7 { --tint: #33a5dc }
-.tint-8 { --tint: #6ba539 }
+.tint-6 { --tint: #b08a0a }
+.tint-7 { --tint: #1f96cf }
+.tint-8 { --tint: #5f9a2d }
 .tint-9 { --tint: #d9534a }
 .tint-0 { --tint: #8a7666 }
 .department { display: inline-flex; align-items: center; gap: 0.45em; color: var(--foreground) }
@@ -54,7 +56,7 @@ aside h2, .planning h2 { font-size: 1rem }
 }
 .next-job .grow { flex-basis: 16rem }
 .next-job h2 { margin: 0.25rem 0; font-size: 1.4rem }
-.reason { flex-basis: 100%; margin: 0; padding-top: 0.75rem; border-top: 1px solid color-mix(in oklab, var(--tint) 25%, var(--card)) }
+.reason { max-width: none; flex-basis: 100%; margin: 0; padding-top: 0.75rem; border-top: 1px solid color-mix(in oklab, var(--tint) 25%, var(--card)) }
 .position {
   flex: none; display: inline-grid; place-items: center; min-width: 1.75rem; height: 1.75rem;
   border-radius: 0.45rem; font-size: 0.8125rem; font-weight: 650; font-variant-numeric: tabular-nums;
@@ -90,14 +92,13 @@ tr:has(.own) { --row-background: var(--muted) }
 .legend i { display: inline-block; width: 0.9rem; height: 0.5rem; margin-inline-end: 0.35rem; border-radius: 2px }
 
 /* An analyst's work */
-.my-jobs { display: grid; grid-template-columns: repeat(auto-fill, minmax(min(100%, 24rem), 1fr)); gap: 1rem }
 .my-job h2 { font-size: 1.125rem }
 .my-job .bar { flex-basis: auto }
 .spread { justify-content: space-between; align-items: start }
 .inline-form { display: flex; flex-wrap: wrap; align-items: start; gap: 0.5rem }
 .inline-form > div { flex: 1 1 6rem; width: 6rem }
 .inline-form .form-error { flex-basis: 100% }
-.unsized > li { flex-wrap: wrap; align-items: start }
+.unsized > li { padding-block: 1rem; flex-wrap: wrap; align-items: start }
 .unsized .grow { flex-basis: 20rem }
 .unsized .prose { margin-top: 0.25rem; max-width: 44rem }
 

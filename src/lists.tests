@@ -144,6 +144,7 @@ test "a lead sees where each request falls in the queue, before and after a move
     tab.click("Move Cash to the top")
     expect tab.texts(css(".ranked .badge"))
       == ["2nd in the queue", "Needs an estimate", "4th in the queue"]
+    expect tab.texts(css(".strand:not(.faint)")) == ["2", "4"]
     tab.visit("/requests/3")
     expect tab.texts(css("dd.place")) == ["4th"]
       and tab.texts(css(".wait")) == ["21.5 h of work ahead"]

@@ -94,7 +94,7 @@ view AccountMenu(name: Str) {
 pub view Logo() {
   <svg class="logo" viewBox="0 0 24 24" aria-hidden="true">
     <rect x="2" y="3" width="20" height="5" rx="2.5" fill="#4f6bed"/>
-    <rect x="2" y="9.5" width="13" height="5" rx="2.5" fill="#e8833a"/>
+    <rect x="2" y="9.5" width="13" height="5" rx="2.5" fill="#dd7425"/>
     <rect x="2" y="16" width="17" height="5" rx="2.5" fill="#1a9e8f"/>
   </svg>
 }

@@ -1,9 +1,11 @@
 // A department's list, with where each request falls in the queue. Its lead puts it in order here,
 // and the team can read it.
 import icons { Icon }
+import ../../src/board
 import ../../src/history
 import ../../src/lists { DepartmentList }
 import ./brief_forms { NewRequestDialog }
+import ./charts { Ribbon }
 import ./labels { JobList, tint }
 import ./layout { Shell }
 import ./ranked_list { OwnList, ReadOnlyList }
@@ -12,6 +14,7 @@ import ./words
 
 view ListScreen(id: Int) at "/departments/{id}" in Shell {
   live list = await Server.lists.of_department(id)
+  live desk = await Server.board.get()
   live latest = await Server.history.latest_in(id)
   live name = @list.standing.department.name
   var is_adding = false
@@ -36,7 +39,8 @@ view ListScreen(id: Int) at "/departments/{id}" in Shell {
   </header>
   <Outlook list={@list}/>
   <div class="with-aside">
-    <div class="tint-{tint(id)}">
+    <div class="stack tint-{tint(id)}">
+      if not @desk.queue.is_empty() { <Ribbon queue={@desk.queue} own_id={id}/> }
       if @list.waiting.is_empty() {
         <p class="empty">"Nothing is waiting."</p>
       } else if @list.is_mine {
@@ -67,7 +71,7 @@ view Outlook(list: DepartmentList) {
         <dd>"Nothing is in the queue"</dd>
       }
     </div>
-    <div>
+    <div class="wide-only">
       <dt>"Hours used"</dt>
       <dd>{words.hours(@standing.used)}</dd>
       <dd>"{words.hours(@standing.in_progress)} of it in progress"</dd>

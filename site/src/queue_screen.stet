@@ -8,7 +8,7 @@ import ./labels { DepartmentTag, JobList, RequestTitle, tint }
 import ./layout { Shell }
 import ./next_job { NextJob }
 import ./words
-import ./welcome
+import ./welcome { FirstSteps }
 
 view QueueScreen() at "/" in Shell {
   live me = await Server.account.me()
@@ -27,7 +27,7 @@ view QueueScreen() at "/" in Shell {
     }
   </header>
   if @desk.standings.is_empty() and @me.role is :manager {
-    <welcome.FirstSteps/>
+    <FirstSteps/>
   } else {
     <Overview desk={@desk} me={@me}/>
   }

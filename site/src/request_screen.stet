@@ -31,7 +31,10 @@ view RequestScreen(number: Int) at "/requests/{number}" in Shell {
       <Timeline number={number} happenings={@happenings}/>
     </div>
     <aside class="stack">
-      <Facts detail={@detail}/>
+      <div class="card stack">
+        <Facts detail={@detail}/>
+        if @detail.allowed.has(:estimate) { <EstimateForm request={@detail.as_read}/> }
+      </div>
       if @detail.summary.analyst is not none { <Timesheet detail={@detail}/> }
     </aside>
   </div>
@@ -40,7 +43,7 @@ view RequestScreen(number: Int) at "/requests/{number}" in Shell {
 view Facts(detail: Detail) {
   live request = detail.summary
 
-  <dl class="card facts">
+  <dl class="facts">
     <div><dt>"Status"</dt><dd><StatusBadge status={@request.status}/></dd></div>
     if @request.place is some(place) {
       <div><dt>"Place"</dt><dd class="place">{words.ordinal(place.position)}</dd></div>
@@ -62,5 +65,4 @@ view Facts(detail: Detail) {
       <div><dt>"Analyst"</dt><dd class="analyst">{analyst}</dd></div>
     }
   </dl>
-  if detail.allowed.has(:estimate) { <EstimateForm request={detail.as_read}/> }
 }

@@ -18,7 +18,7 @@ pub view SignInForm() {
       // This loads a new page, so that SignInAgain doesn't stay over it.
       <a href="/forgot-password" rel="external">"Forgot your password?"</a>
     </form>
-    <small class="muted">"No account yet? Ask the reporting team's manager to invite you."</small>
+    <small class="muted">"No account yet? Ask the team's manager."</small>
   </div>
 }
 

@@ -31,7 +31,7 @@ pub view Timeline(number: Int, happenings: [Happening]) {
         required
       ></textarea>
     </div>
-    <footer><button>"Comment"</button></footer>
+    <div><button>"Comment"</button></div>
   </form>
 }
 

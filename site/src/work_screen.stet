@@ -21,15 +21,12 @@ view WorkScreen() at "/work" in Shell {
 
   <title>"My work"</title>
   <h1>"My work"</h1>
-  if @my_jobs.is_empty() {
-    <NextJob desk={@desk} may_take={true}/>
-  } else {
-    <div class="my-jobs">
-      for job in @my_jobs { <JobCard job={job}/> }
-    </div>
-  }
   <div class="with-aside">
-    <ToEstimate unsized={@unsized}/>
+    <div class="stack">
+      if @my_jobs.is_empty() { <NextJob desk={@desk} may_take={true}/> }
+      for job in @my_jobs { <JobCard job={job}/> }
+      <ToEstimate unsized={@unsized}/>
+    </div>
     <aside><Latest happenings={@latest}/></aside>
   </div>
 }
@@ -54,7 +51,7 @@ view JobCard(job: Summary) {
 }
 
 view ToEstimate(unsized: [Unsized]) {
-  <div class="stack">
+  <div class="card stack">
     <hgroup>
       <h2>"To estimate"</h2>
       <p>"The queue passes over a request until it has an estimate."</p>

@@ -34,7 +34,7 @@ pub type Presence = active | invited | disabled
 
 pub data Person {
   key id: Text,
-  name: Text,
+  name: UserName,
   email: Text,
   post: Post,
   department: Text,

@@ -1,5 +1,5 @@
 import test_tabs { css }
-import server/scenarios { TestClient, anonymous, checkpoint }
+import server/scenarios { TestClient, anonymous, checkpoint, wait }
 import ./account { mailed_code, signed_in }
 import ./departments { add_department }
 import ./main { play }
@@ -77,5 +77,27 @@ test "a manager can disable another, even the first, but not themselves" with sc
     ann.send(Server.people.set_disabled(id_of(ann, "manager"), true))
     expect first.send(Server.people.list()) fails e and e.kind is :signed_out
     expect ann.send(Server.people.set_disabled(ann_id, true)) fails e and e.kind is :forbidden
+  })
+}
+
+test "an invitation that has expired is sent again, but not to someone who has joined"
+    with scenarios, test_tabs {
+  play(() => {
+    first = checkpoint()
+    signed_in("manager")
+      .send(Server.people.invite("Ann", "ann@example.com", Post { role: :analyst }))
+    old_code = mailed_code("ann", first)
+    wait(200h)
+    expect anonymous().send(Server.reset.set_password(old_code, "a-password")) fails _
+
+    (manager, second) = (signed_in("manager"), checkpoint())
+    office = manager.open_tab("/people")
+    office.click("Manage ann@example.com")
+    office.click("Send a new link")
+    anonymous().send(Server.reset.set_password(mailed_code("ann", second), "a-password"))
+
+    promoting = Server.people.invite("Ann", "ann@example.com", Post { role: :manager })
+    expect manager.send(promoting) fails e and e.message.contains("already has an account")
+    expect signed_in("ann").send(Server.account.me()).role is :analyst
   })
 }

@@ -4,6 +4,7 @@ import avatar { Avatar }
 import icons { Icon }
 import extra/data_table
 import widgets/menus
+import widgets/toasts
 import ../../src/departments
 import ../../src/people { Person }
 import ./layout { Shell }
@@ -74,9 +75,17 @@ view PersonMenu(person: Person, on.edit) {
       if @is_disabled { "Enable" } else { "Disable" }
     </menus.MenuItem>
     if person.presence is :invited {
+      <menus.MenuItem on.click={invite_again(person)}>"Send a new link"</menus.MenuItem>
       <menus.MenuItem on.click={Server.people.withdraw(person.id)}>
         "Withdraw invitation"
       </menus.MenuItem>
     }
   </menus.Menu>
+}
+
+action invite_again(person: Person) {
+  queue if running
+
+  await Server.people.invite(person.name, person.email, person.post)
+  toasts.show("A new link is on its way.", kind: :success)
 }

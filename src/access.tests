@@ -1,10 +1,14 @@
 import calls { Edit }
 import server/access_test { Customer }
-import server/scenarios { anonymous }
+import server/request_search
+import server/scenarios { Reply, TestClient, anonymous }
 import server/two_worlds
 import ./account { signed_in }
-import ./cast { ask }
+import ./cast { Cast, ask, cast, estimate, queue_up }
 import ./departments { add_department }
+import ./history
+import ./jobs { finish_in, progress }
+import ./lists { Wording }
 import ./main { play }
 import ./people { Post, invited, lead_of }
 
@@ -14,29 +18,69 @@ test "each route keeps departments apart" with scenarios {
   set_time_limit(5m)
   access_test.run(play, set_up_department, [
     :shared("/_calls/reset/*"),
-    :shared_reply("/_calls/board/get"),
-    :shared("/_calls/departments/list"),
+    :shared("/_calls/departments/list /_calls/planning/get"),
+    // A place in the queue is meant to depend on other departments. A test below shows that these
+    // routes give away none of their words.
+    :shared_reply("/_calls/board/get /_calls/lists/of_department"),
   ])
 }
 
-// This plays a scene twice, changing only a secret, and fails if any route then sends an outsider
-// something different.
-test "only a manager can tell what someone's email address is" with scenarios {
+// This sends generated calls as each kind of person, and fails if one breaks a rule or panics.
+test "no call breaks a rule" (seed: request_search.Seed) with scenarios {
+  set_time_limit(5m)
+  request_search.run(play, seed, set_up_department, requests: 200)
+}
+
+// The next two play a scene twice, changing only a secret, and fail if any route then sends an
+// outsider something different.
+test "a lead learns nothing of another department's titles, details or comments" with scenarios {
   set_time_limit(5m)
   two_worlds.run(play, worlds => {
-    (manager, (bo, _)) = (signed_in("manager"), invited("bo"))
+    Cast { ana, fay, sam, .. } = cast()
     _ = worlds.secretly_either(
-      owner: manager,
-      outsiders: [bo, anonymous()],
-      () => manager.post_call(Server.people.invite("Ann", "ann@example.com", Post {
-        role: :analyst,
-      })),
-      () => manager.post_call(Server.people.invite("Ann", "amy@example.com", Post {
-        role: :analyst,
-      })),
+      owner: fay,
+      outsiders: [sam, anonymous()],
+      () => write_about(fay, "Redundancies"),
+      () => write_about(fay, "A merger"),
+    )
+    for number in 1..=2 { estimate(ana, number, 4) }
+    ana.send(Server.jobs.take_next(1))
+
+    own = queue_up(sam, ana, "Pipeline", 4)
+    sam.send(Server.lists.move(own, none))
+    sam.send(Server.history.comment(own, "Hello"))
+    _ = sam.send(
+      Server.lists.rewrite(own, Edit.of(Wording { title: "Pipeline" }, Wording { title: "Churn" }))
     )
   })
 }
+
+fn write_about(lead: TestClient, secret: Str) -> Reply {
+  for _ in 1..=2 {
+    _ = lead.send(Server.lists.add(Wording { title: secret, details: secret }))
+  }
+
+  lead.post_call(Server.history.comment(1, secret))
+}
+
+test "only a manager can tell what someone's email address is" with scenarios {
+  set_time_limit(5m)
+  two_worlds.run(play, worlds => {
+    Cast { manager, ana, fay, .. } = cast()
+    post = Post { role: :analyst }
+    _ = worlds.secretly_either(
+      owner: manager,
+      outsiders: [ana, fay, anonymous()],
+      () => manager.post_call(Server.people.invite("Ann", "ann@example.com", post)),
+      () => manager.post_call(Server.people.invite("Ann", "amy@example.com", post)),
+    )
+    ana.send(Server.jobs.take_next(queue_up(fay, ana, "Budget", 4)))
+  })
+}
+
+const only_for_team = """
+  /_calls/estimates/* /_calls/jobs/* /_calls/timesheet/* /_calls/history/latest_anywhere
+  """
 
 const only_for_managers = """
   /_calls/people/* /_calls/requests/decline /_calls/departments/* /_calls/planning/*
@@ -47,21 +91,39 @@ const only_for_managers = """
 fn set_up_department(name: Str) -> Customer {
   boss = signed_in("manager")
   department = add_department(boss, name, 1)
-  lead = lead_of(department, name)
-  (analyst, analyst_id) = invited("analyst-{name}", :manager)
-  demotion = Edit.of(Post { role: :manager }, Post { role: :analyst })
-  _ = boss.send(Server.people.set_post(analyst_id, demotion))
-  _ = ask(lead, "A report for {name}")
-  ((signed_out, _), (leaver, leaver_id)) = (invited("old-{name}"), invited("left-{name}", :manager))
+  (lead, (analyst, _)) = (lead_of(department, name), invited("analyst-{name}"))
+  ((signed_out, old_id), (leaver, leaver_id)) =
+    (invited("old-{name}"), invited("left-{name}", :lead, department))
   expect signed_out.post("/_calls/sign_out", "").status() == 204
+
+  work_through(analyst, queue_up(lead, analyst, "A first job for {name}", 2))
+
+  // One more request is in progress, and two are waiting.
+  job = queue_up(lead, analyst, "A job for {name}", 2)
+  analyst.send(Server.jobs.take_next(job))
+  (draft, _) = (ask(lead, "A draft for {name}"), queue_up(lead, analyst, "A chart for {name}", 2))
+  change =
+    Edit.of(Wording { title: "A draft for {name}" }, Wording { title: "A report for {name}" })
+  _ = lead.send(Server.lists.rewrite(draft, change))
+
+  transfer = Edit.of(Post { role: :analyst }, Post { role: :lead, department_id: department })
+  _ = boss.send(Server.people.set_post(old_id, transfer))
   Customer {
     people: [lead],
     staff: [copy boss, copy analyst],
-    staff_only: [
-      only_for_managers,
-      "/_calls/estimates/* /_calls/jobs/* /_calls/timesheet/* /_calls/history/latest_anywhere",
-    ],
+    staff_only: [only_for_managers, only_for_team],
     refused: [(signed_out, "/_calls/account/me"), (analyst, only_for_managers)],
     leavers: [(leaver, boss.new_call(Server.people.set_disabled(leaver_id, true)))],
   }
+}
+
+// Takes a job through every step, which gives the tests an example of each call.
+fn work_through(analyst: TestClient, number: Int) {
+  analyst.send(Server.jobs.take_next(number))
+  analyst.send(Server.jobs.put_back(progress(analyst, number)))
+  analyst.send(Server.jobs.take_next(number))
+  analyst.send(
+    Server.jobs.hand_over(progress(analyst, number), analyst.send(Server.account.me()).id)
+  )
+  finish_in(analyst, number, 1)
 }

@@ -14,7 +14,6 @@ import ./summaries { Summary }
 pub data Cast { manager: TestClient, ana: TestClient, fay: TestClient, sam: TestClient }
 
 pub const finance = 1
-pub const sales = 2
 
 pub fn cast() -> Cast {
   manager = signed_in("manager")

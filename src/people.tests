@@ -1,7 +1,9 @@
 import test_tabs { css }
 import server/scenarios { TestClient, anonymous, checkpoint, wait }
 import ./account { mailed_code, signed_in }
+import ./cast { Cast, ask, cast, summary }
 import ./departments { add_department }
+import ./lists
 import ./main { play }
 import ./people
 import ./reset
@@ -99,5 +101,18 @@ test "an invitation that has expired is sent again, but not to someone who has j
     promoting = Server.people.invite("Ann", "ann@example.com", Post { role: :manager })
     expect manager.send(promoting) fails e and e.message.contains("already has an account")
     expect signed_in("ann").send(Server.account.me()).role is :analyst
+  })
+}
+
+test "a lead who moves to another department loses the old one at once" with scenarios {
+  play(() => {
+    Cast { manager, fay, .. } = cast()
+    number = ask(fay, "Budget")
+    transfer =
+      Edit.of(Post { role: :lead, department_id: 1 }, Post { role: :lead, department_id: 2 })
+    _ = manager.send(Server.people.set_post(id_of(manager, "fay"), transfer))
+    expect fay.send(Server.lists.move(number, none)) fails e and e.kind is :not_found
+    expect summary(fay, number) fails e and e.kind is :not_found
+    expect summary(fay, ask(fay, "Pipeline")).department.name == "Sales"
   })
 }

@@ -97,6 +97,11 @@ pub fn requests_last(before: State, after: State) -> Bool {
     and after.history.all_old_rows(before.history, _ => false)
 }
 
+pub fn departments_exist(before: State, after: State) -> Bool {
+  after.requests.all_new_values(before.requests, it => it.department_id, id => after.departments.has(id))
+    and after.departments.all_changes(before.departments, (id, _, now) => now?.id == id)
+}
+
 pub fn words_have_right_owner(before: State, after: State) -> Bool {
   after.briefs.all_changes(
     before.briefs,

@@ -40,6 +40,19 @@ pub HistoryIndexes is store.Indexes<EventKey, Private<Event>> {
 }
 
 pub fn State.desk(self) -> Desk {
+  // The rules and the mutations both call this, so only these claims would notice if it left out a
+  // row.
+  claim every number: Int {
+    if @requests.row(number) is some(saved) { result.requests.has(saved) }
+  }
+
+  claim every id: Int {
+    if @departments.row(id) is some(saved) { result.departments.has(saved) }
+  }
+
+  claim result.requests.size == @requests.size() and result.departments.size == @departments.size()
+  claim result.period == @period.number
+
   Desk {
     departments: @departments.all().values(),
     requests: @requests.all().values(),
@@ -134,6 +147,9 @@ pub State is saved_state.Stored {
       desk_rules.hours_add_up(before, after),
     )
     proved require kept_totals
+
+    // Otherwise the queue would never reach it.
+    checks.guard_rule("every request has a department", desk_rules.departments_exist(before, after))
 
     // A brief with the wrong owner would be shown to the wrong department.
     checks.guard_rule(

@@ -144,3 +144,5 @@ test "only a manager declines a request" {
   expect who_may_change(1, it => it.stage = :declined) == [:meg]
   expect who_may_change(5, it => it.stage = :declined) == []
 }
+
+test "every request has a department" { expect who_may(db => db.departments.remove(sales)) == [] }

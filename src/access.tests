@@ -10,7 +10,7 @@ import ./history
 import ./jobs { finish_in, progress }
 import ./lists { Wording }
 import ./main { play }
-import ./people { Post, invited, lead_of }
+import ./people { Post, id_of, invited, lead_of }
 
 // This finds each export by itself, and fails if a lead can see or change what's another
 // department's, or if anyone can use what's only for a higher role.
@@ -106,6 +106,8 @@ fn set_up_department(name: Str) -> Customer {
     Edit.of(Wording { title: "A draft for {name}" }, Wording { title: "A report for {name}" })
   _ = lead.send(Server.lists.rewrite(draft, change))
 
+  boss.send(Server.people.invite("New", "new-{name}@example.com", Post { role: :analyst }))
+  boss.send(Server.people.withdraw(id_of(boss, "new-{name}")))
   transfer = Edit.of(Post { role: :analyst }, Post { role: :lead, department_id: department })
   _ = boss.send(Server.people.set_post(old_id, transfer))
   Customer {

@@ -98,8 +98,11 @@ pub fn requests_last(before: State, after: State) -> Bool {
 }
 
 pub fn departments_exist(before: State, after: State) -> Bool {
-  after.requests.all_new_values(before.requests, it => it.department_id, id => after.departments.has(id))
-    and after.departments.all_changes(before.departments, (id, _, now) => now?.id == id)
+  after.requests.all_new_values(
+    before.requests,
+    it => it.department_id,
+    id => after.departments.has(id),
+  ) and after.departments.all_changes(before.departments, (id, _, now) => now?.id == id)
 }
 
 pub fn words_have_right_owner(before: State, after: State) -> Bool {

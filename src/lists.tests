@@ -158,3 +158,12 @@ test "the team reads a list with nothing to change it by" with scenarios, test_t
     expect tab.is_visible("Nothing is being worked on.") and tab.count(css("main button")) == 0
   })
 }
+
+test "a lead drags a request to the top" with scenarios, test_tabs {
+  play(() => {
+    fay = cast().fay
+    for title in ["Budget", "Audit", "Cash"] { ask(fay, title) }
+    fay.open_tab("/departments/1").drag("Move Cash", "Move Budget")
+    expect titles(fay) == ["Cash", "Budget", "Audit"]
+  })
+}

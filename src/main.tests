@@ -1,5 +1,6 @@
 // Scenes run the real main on a simulated network, disk and clock.
-import server/scenarios { kill, start }
+import test_tabs { open_tab }
+import server/scenarios { anonymous, kill, start }
 import ./account { signed_in }  // so that stet eval has it
 import ./board
 import ./showcase { showcase }
@@ -25,5 +26,13 @@ test "a busy desk is just as it was after the server is killed" with scenarios {
     kill()
     start([])
     expect ana.send(Server.board.get()) == before
+  })
+}
+
+test "the server starts with no settings, and shows a visitor only the way in"
+    with scenarios, test_tabs {
+  scenarios.run(main, () => {
+    expect open_tab("/").is_visible("Sign in")
+    expect anonymous().send(Server.board.get()) fails e and e.kind is :signed_out
   })
 }

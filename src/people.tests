@@ -21,7 +21,7 @@ pub fn lead_of(department_id: Int, name: Str) -> TestClient {
   invited(name, :lead, department_id).0
 }
 
-fn id_of(staff: TestClient, name: Str) -> Text {
+pub fn id_of(staff: TestClient, name: Str) -> Text {
   everyone = staff.send(Server.people.list())
   copy (everyone.first_where(it => it.email == "{name}@example.com") else panic("not listed")).id
 }

@@ -1,9 +1,10 @@
 import test_tabs { css }
 import server/scenarios { becomes_true }
 import ./cast { Cast, ask, cast, queue_up, summary }
-import ./jobs
+import ./jobs { finish_in }
 import ./lists
 import ./main { play }
+import ./timesheet
 
 // Finance has a share of 2 and 6 hours in progress, so it's at 3 hours per share, and Sales is
 // at 0. Pipeline takes Sales to 4, and Audit takes Finance to 4. Cash is older than Churn, so it
@@ -55,6 +56,7 @@ test "the drawings are to scale" with scenarios, test_tabs {
     expect tab.attribute(css(".strand.tint-1:nth-child(2)"), "style") == "flex-grow: 1000;"
     expect tab.attribute(css(".strand.tint-2:nth-child(3)"), "style") == "flex-grow: 150;"
     expect tab.texts(css(".usage .department")) == ["Finance", "Sales"]
+    expect not tab.is_visible("not waiting")
     expect tab.texts(css(".usage b")) == ["3 h", "4 h"]
     expect tab.attribute(css(".usage .tint-1 .striped"), "style") == "width: 75%;"
     expect tab.attribute(css(".usage .tint-1 .solid"), "style") == "width: 0%;"
@@ -104,5 +106,25 @@ test "an empty queue says what it's waiting for" with scenarios, test_tabs {
       5s,
       () => tab.is_visible("Finance is the only department with an estimated request waiting."),
     )
+  })
+}
+
+test "the bars show finished hours, a job's progress, and who isn't waiting"
+    with scenarios, test_tabs {
+  play(() => {
+    ana = busy_desk().ana
+    finish_in(ana, 1, 22)
+    for number in [5, 6] { ana.send(Server.jobs.take_next(number)) }
+    finish_in(ana, 6, 1.5)
+    ana.send(Server.timesheet.record(5, 1))
+
+    // Finance is at 11 hours per share. Sales has finished 1.5, and has 4 in progress.
+    tab = ana.open_tab("/")
+    expect tab.attribute(css(".usage .tint-1 .solid"), "style") == "width: 100%;"
+    expect tab.attribute(css(".usage .tint-2 .solid"), "style") == "width: 14%;"
+    expect tab.attribute(css(".usage .tint-2 .striped"), "style") == "width: 36%;"
+    expect tab.texts(css(".usage .tint-2 small")) == ["not waiting"]
+    tab.visit("/work")
+    expect tab.attribute(css(".my-job .solid"), "style") == "width: 25%;"
   })
 }

@@ -123,3 +123,15 @@ test "a manager hands the job of an analyst who has left to one who hasn't"
     expect ana.send(Server.jobs.mine()).size == 1
   })
 }
+
+test "a job that's put back keeps its place through a move that was made meanwhile" with scenarios {
+  play(() => {
+    Cast { ana, fay, .. } = cast()
+    (tax, budget, audit) = (ask(fay, "Tax"), queue_up(fay, ana, "Budget", 4), ask(fay, "Audit"))
+    ana.send(Server.jobs.take_next(budget))
+    fay.send(Server.lists.move(audit, tax))
+    ana.send(Server.jobs.put_back(progress(ana, budget)))
+    expect fay.send(Server.lists.of_department(1)).waiting.map(it => it.number)
+      == [audit, budget, tax]
+  })
+}

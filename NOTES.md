@@ -34,7 +34,7 @@ Everyone has one role. "The team" is the analysts and the managers.
 6. Only the team sets estimates.
 7. Only its analyst or a manager can change a job that has started.
 8. A job's hours are the sum of the hours recorded on it.
-9. Only a manager changes departments, shares, periods, or who leads what.
+9. Only a manager declines a request, or changes departments, shares, periods or who leads what.
 10. No request is ever erased or moved to another department, one that's closed stays closed, and its
     history is never rewritten.
 11. A lead never sees the title, details or comments of another department's request.

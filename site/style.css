@@ -99,6 +99,7 @@ tr:has(.own) { --row-background: var(--muted) }
 .inline-form > div { flex: 1 1 6rem; width: 6rem }
 .inline-form .form-error { flex-basis: 100% }
 .unsized > li { padding-block: 1rem; flex-wrap: wrap; align-items: start }
+.unsized .inline-form, .my-job .inline-form { flex: 0 1 15rem }
 .unsized .grow { flex-basis: 20rem }
 .unsized .prose { margin-top: 0.25rem; max-width: 44rem }
 

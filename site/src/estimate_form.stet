@@ -16,7 +16,7 @@ pub view EstimateForm(request: AsRead) {
       <input
         name="hours"
         aria-label="Estimate for {request.wording.title}"
-        placeholder="Hours"
+        placeholder={if request.estimate is none { "Hours" } else { "New estimate" }}
         inputmode="decimal"
         autocomplete="off"
         required

@@ -15,14 +15,14 @@ That needs Node 22.15 or later. Open http://127.0.0.1:8081 and sign in with thos
 
 - **The next job** is the top estimated request of the waiting department with the lowest hours per share, counting work in progress at its estimate, and a tie goes to the request with the lower number. There always is one while a department is waiting. src/fairness.stet states this, and it covers every saved request. That numbers follow age is only tested.
 - **No call to the server can** do any of these. Each is also checked at every save.
-  - Start any job but the next one, or start one for a lead.
+  - Start any job but the next one, or let a lead start one.
   - Change a request's rank, unless it hasn't started and the caller leads its department.
   - Add, edit or withdraw a request, except on those same terms.
-  - Set an estimate for a lead, or decline a request for anyone but a manager.
-  - Change a started job's stage, estimate or total hours, except for its analyst or a manager.
+  - Let a lead set an estimate, or anyone but a manager decline a request.
+  - Change a started job's stage, estimate or total hours, unless the caller is its analyst or a manager.
   - Leave a job's hours different from the sum of its entries.
-  - Change a department, a share, the period, the pace or who leads what, except for a manager.
-  - Erase a request, move it to another department, reopen it or rewrite its history.
+  - Change a department, a share, the period, the pace or who leads what, unless the caller is a manager.
+  - Erase a request, move it to another department, reopen a closed one or rewrite its history.
 - **Only one function can read a request's saved words,** and it opens them just for the team and for leads of the department that they're filed under. Filing them under the right one is checked at every save. Finding the caller's department is only tested.
 
 The proofs take Stet's libraries, such as its store and sign-in, on trust.

@@ -4,9 +4,9 @@ A service desk for a reporting team that answers a whole company. Each departmen
 
 ## Starting it
 
-    ADMIN_EMAIL=you@example.com ADMIN_PASSWORD=a-long-password stet run --watch
+    ADMIN_EMAIL=you@example.com ADMIN_PASSWORD=a-long-password stet run
 
-That needs Node 22.15 or later. Open http://127.0.0.1:8081 and sign in with those details, as the manager. Add the departments, and then invite their leads and your analysts. `stet run` prints each invitation's link in place of mailing it. With no settings the server still starts, but has no accounts. Any manager can demote or disable any other.
+That needs Node 22.15 or later. Open http://127.0.0.1:8080 and sign in with those details, as the manager. Add the departments, and then invite their leads and your analysts. `stet run` prints each invitation's link in place of mailing it. With no settings the server still starts, but has no accounts. Any manager can demote or disable any other.
 
     stet prove              # proves the claims
     stet test --scripts     # runs the tests, some of which need Chromium and Python 3

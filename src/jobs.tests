@@ -135,3 +135,17 @@ test "a job that's put back keeps its place through a move that was made meanwhi
       == [audit, budget, tax]
   })
 }
+
+test "no lead can finish, hand over or put back a job" with scenarios {
+  play(() => {
+    Cast { ana, fay, sam, .. } = cast()
+    budget = queue_up(fay, ana, "Budget", 4)
+    ana.send(Server.jobs.take_next(budget))
+    (seen, ana_id) = (progress(ana, budget), ana.send(Server.account.me()).id)
+    for lead in [fay, sam] {
+      expect lead.send(Server.jobs.finish(seen, "", 1)) fails e and e.kind is :forbidden
+      expect lead.send(Server.jobs.hand_over(seen, ana_id)) fails e and e.kind is :forbidden
+      expect lead.send(Server.jobs.put_back(seen)) fails e and e.kind is :forbidden
+    }
+  })
+}

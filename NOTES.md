@@ -33,7 +33,8 @@ Everyone has one role. "The team" is the analysts and the managers.
 5. Only a department's leads can add its requests, or edit or withdraw them, and only before they start.
 6. Only the team sets estimates.
 7. Only its analyst or a manager can change a job that has started.
-8. A job's hours are the sum of the hours recorded on it.
+8. A job's hours are the sum of the hours recorded on it. It can't be finished with none, or be left
+   with none afterwards.
 9. Only a manager declines a request, or changes departments, shares, periods or who leads what.
 10. No request is ever erased or moved to another department, one that's closed stays closed, and its
     history is never rewritten.
@@ -48,7 +49,7 @@ Everyone has one role. "The team" is the analysts and the managers.
 - A request that's edited keeps its estimate and its place, and the team is asked to look at it again.
 - An analyst can have several jobs at once. If the next job changes as they take it, they get none, and
   are told.
-- A job can't be finished until some hours are recorded. They can be corrected afterwards.
+- A finished job's hours can be corrected. To replace its only entry, record the new one first.
 - A job can be put back only while it has no hours, and returns to its old place in its list.
 - An analyst who leaves keeps their jobs until a manager hands them over.
 - A department is never removed. One with no open requests can be retired, and can then add none.

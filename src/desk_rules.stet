@@ -75,6 +75,16 @@ pub fn only_managers_decline(before: State, after: State, tx: Tx) -> Bool {
   })
 }
 
+// This isn't an invariant, since an earlier release could save such a job, and the server has to
+// start on its data.
+pub fn no_job_is_free(before: State, after: State) -> Bool {
+  after.requests.all_new_values(
+    before.requests,
+    it => it.stage is :finished(_, _) and it.spent <= 0,
+    is_free => not is_free,
+  )
+}
+
 pub fn hours_add_up(before: State, after: State) -> Bool {
   after.time_entries.totals_match(
     before.time_entries,

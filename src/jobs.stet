@@ -47,7 +47,7 @@ export mutation finish(
   if last_hours is some(hours) { job = timesheet.add_entry(edit db, edit tx, job, hours) }
 
   // Otherwise the department would get the job for nothing.
-  if job.spent == 0 {
+  if job.spent <= 0 {
     fail calls.invalid("Record the hours that it took before you finish it.")
   }
 

@@ -128,6 +128,12 @@ pub State is saved_state.Stored {
     )
     proved require kept_jobs
 
+    kept_cost = tx.keeps_rule(
+      "a finished job is never left with no hours",
+      desk_rules.no_job_is_free(before, after),
+    )
+    proved require kept_cost
+
     kept_declining = tx.keeps_rule(
       "only a manager declines a request, and only before it starts",
       desk_rules.only_managers_decline(before, after, tx),

@@ -14,24 +14,27 @@ const finance = 1
 const sales = 2
 
 // Finance's requests 1 and 2 are in the queue, and so is Sales's 3. Finance has withdrawn 4, and
-// Ana has started its 5 and finished its 6. So 3 is next.
+// Ana has started its 5, finished its 6 in 8 hours, and is 2 hours into its 7. So 3 is next.
 fn sample_state() -> State {
   var db = State {}
   db.departments.insert(finance, Department { id: finance, name: "Finance", share: 1 })
   db.departments.insert(sales, Department { id: sales, name: "Sales", share: 1 })
   db.leads.insert("fay", finance)
   db.leads.insert("sam", sales)
-  for department_id in [finance, finance, sales, finance, finance, finance] {
+  for department_id in [finance, finance, sales, finance, finance, finance, finance] {
     add_request(edit db, department_id)
   }
 
   _ = db.requests.update(4, it => { it.stage = :withdrawn })
   _ = db.requests.update(5, it => { it.stage = :started("ana") })
   _ = db.requests.update(6, it => { it.stage = :finished("ana", 1) })
-  for number in 1..=6 {
+  _ = db.requests.update(7, it => { it.stage = :started("ana") })
+  for number in 1..=7 {
     _ = db.requests.update(number, it => { it.estimate = 8 })
   }
 
+  record(edit db, (6, "first"), "ana", 8)
+  record(edit db, (7, "first"), "ana", 2)
   db.history.insert(("first", 1), event_for(finance, "Hello"))
   db
 }
@@ -48,6 +51,19 @@ fn add_request(edit db: State, department_id: Int) {
   })
 
   db.briefs.insert(number, brief_for(department_id, "A report"))
+}
+
+// These two keep the job's total right.
+fn record(edit db: State, entry_key: (Int, Text), recorded_by: Str, hours: rows.Effort) {
+  number = entry_key.0
+  db.time_entries.insert(entry_key, TimeEntry { number, recorded_by, hours, at: Moment.epoch() })
+  _ = db.requests.update(number, it => { it.spent += hours })
+}
+
+fn remove_entry(edit db: State, entry_key: (Int, Text)) {
+  entry = db.time_entries.get(entry_key) else panic("the test names an entry that's there")
+  db.time_entries.remove(entry_key)
+  _ = db.requests.update(entry.number, it => { it.spent -= entry.hours })
 }
 
 fn brief_for(department_id: Int, title: Str) -> Private<Brief> {
@@ -130,7 +146,7 @@ test "history is never rewritten" {
 }
 
 test "only its analyst or a manager changes a job" {
-  expect who_may_change(5, it => it.stage = :finished("ana", 1)) == [:ana, :meg]
+  expect who_may_change(7, it => it.stage = :finished("ana", 1)) == [:ana, :meg]
   expect who_may_change(5, it => it.estimate = 1) == [:ana, :meg]
 }
 
@@ -138,6 +154,11 @@ test "a job's hours are the sum of its entries" {
   entry = TimeEntry { number: 5, recorded_by: "ana", hours: 2, at: Moment.epoch() }
   expect who_may(db => db.time_entries.put((5, "first"), entry)) == []
   expect who_may_change(5, it => it.spent = 2) == []
+}
+
+test "a finished job is never left with no hours" {
+  expect who_may_change(5, it => it.stage = :finished("ana", 1)) == []
+  expect who_may(db => remove_entry(edit db, (6, "first"))) == []
 }
 
 test "only a manager declines a request" {

@@ -38,6 +38,12 @@ export mutation remove(user: User, edit db: State, edit tx: Tx, number: Int, ent
   entry = db.time_entries.get((number, entry_id))
     else fail calls.not_found("Those hours have already been removed.")
   if entry.number != number { panic("an entry is saved under its own job") }
+
+  // Otherwise the department would get the job for nothing.
+  if job.stage is :finished(_, _) and job.spent <= entry.hours {
+    fail calls.invalid("A finished job has to keep some hours. Record the right ones first.")
+  }
+
   db.time_entries.remove((number, entry_id))
   db.requests.put(number, Request { ..job, spent: job.spent - entry.hours })
   history.log(edit db, edit tx, job, :corrected(job.spent - entry.hours))

@@ -2,7 +2,7 @@ import test_tabs { css }
 import server/scenarios { TestClient, wait }
 import ./board { busy_desk }
 import ./cast { Cast, summary }
-import ./jobs { progress }
+import ./jobs { finish_in, progress }
 import ./main { play }
 import ./people { invited }
 import ./requests
@@ -114,5 +114,25 @@ test "a job's last hours are recorded as it's finished" with scenarios, test_tab
     tab.click("Finish job")
     expect tab.texts(css(".timesheet b")) == ["2 h", "1.25 h"]
     expect tab.is_visible("ana finished it in 3.25 h") and tab.is_visible("It's in your inbox.")
+  })
+}
+
+test "a finished job's only entry can't be removed until another is recorded"
+    with scenarios, test_tabs {
+  play(() => {
+    Cast { manager, ana, .. } = busy_desk()
+    finish_in(ana, budget, 8)
+    removing = Server.timesheet.remove(budget, ana.send(Server.requests.one(budget)).entries[0].id)
+    expect manager.send(removing) fails e and e.kind is :invalid
+
+    tab = ana.open_tab("/requests/1")
+    tab.click("Remove 8 h")
+    tab.click("Remove it")
+    expect tab.has_text(css("body"), "A finished job has to keep some hours.")
+    expect summary(ana, budget).spent == 8
+
+    ana.send(Server.timesheet.record(budget, 0.01))
+    ana.send(removing)
+    expect summary(ana, budget).spent == 0.01
   })
 }

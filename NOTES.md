@@ -27,12 +27,15 @@ Everyone has one role. "The team" is the analysts and the managers.
 1. The next job is always the top estimated request of the waiting department with the lowest hours
    per share. A tie goes to the older request. A department is waiting if it has an estimated request
    that hasn't started.
-2. A job in progress counts at its estimate. A finished job counts at the hours recorded on it.
+2. A job in progress counts at its estimate. A finished job counts at the hours recorded on it, in
+   the period that it was finished in. An estimate is never cleared, and a period never comes back.
 3. Nobody, not even a manager, can start any job but the next one. No two people get the same job.
 4. Leads can reorder only their own department's unstarted requests, and nobody else can reorder any.
 5. Only a department's leads can add its requests, or edit or withdraw them, and only before they start.
 6. Only the team sets estimates.
-7. Only its analyst or a manager can change a job that has started.
+7. Only its analyst or a manager can change a job that has started, or record hours on it, which
+   they do in their own name. A request that hasn't started has no hours, so a job that has some can't
+   be put back.
 8. A job's hours are the sum of the hours recorded on it. It can't be finished with none, or be left
    with none afterwards.
 9. Only a manager declines a request, or changes departments, shares, periods or who leads what.
@@ -50,7 +53,7 @@ Everyone has one role. "The team" is the analysts and the managers.
 - An analyst can have several jobs at once. If the next job changes as they take it, they get none, and
   are told.
 - A finished job's hours can be corrected. To replace its only entry, record the new one first.
-- A job can be put back only while it has no hours, and returns to its old place in its list.
+- A job that's put back returns to its old place in its list.
 - An analyst who leaves keeps their jobs until a manager hands them over.
 - A department is never removed. One with no open requests can be retired, and can then add none.
 - A job counts whole in the period that it's finished in, even if its hours are corrected later.

@@ -2,7 +2,7 @@
 // They don't use access.stet, so that a slip there is caught here.
 import server/saved_state { Tx }
 import ./roles { Role }
-import ./rows
+import ./rows { Request }
 import ./state { State }
 
 fn is_manager(tx: Tx) -> Bool { tx.role >= Role.manager.rank() }
@@ -11,6 +11,12 @@ fn is_on_team(tx: Tx) -> Bool { tx.role >= Role.analyst.rank() }
 
 fn leads(db: State, tx: Tx, department_id: Int) -> Bool {
   not is_on_team(tx) and db.leads.get(tx.user_id) == department_id
+}
+
+// The request has started, and the caller is its analyst or a manager.
+fn works_on(tx: Tx, request: Request) -> Bool {
+  analyst_id = request.analyst_id() else return false
+  is_manager(tx) or (is_on_team(tx) and analyst_id == tx.user_id)
 }
 
 pub fn only_managers_set_up(before: State, after: State, tx: Tx) -> Bool {
@@ -63,16 +69,31 @@ pub fn only_next_job_starts(before: State, after: State, tx: Tx) -> Bool {
 }
 
 pub fn only_its_analyst_works(before: State, after: State, tx: Tx) -> Bool {
-  after.requests.all_old_rows(before.requests, was => {
-    analyst_id = was.analyst_id() else return true
-    is_manager(tx) or (is_on_team(tx) and analyst_id == tx.user_id)
-  })
+  after.requests.all_old_rows(before.requests, was => was.analyst_id() is none or works_on(tx, was))
 }
 
 pub fn only_managers_decline(before: State, after: State, tx: Tx) -> Bool {
   after.requests.all_changes(before.requests, (_, was, now) => {
     now?.stage is not some(:declined) or (is_manager(tx) and was?.stage is some(:waiting))
   })
+}
+
+// These are the ways in which a job that has started could drop out of its department's count.
+pub fn jobs_stay_counted(before: State, after: State) -> Bool {
+  after.requests.all_changes(before.requests, (_, old_row, new_row) => {
+    (some(was), some(now)) = (old_row, new_row) else return true
+    if was.estimate is not none and now.estimate is none { return false }
+    match (was.stage, now.stage) {
+      (:started(_), :finished(_, period)) => period == after.period.number
+      (:started(_), :waiting) => was.spent == 0
+      else => true
+    }
+  })
+}
+
+// Going back would count an old period's jobs again, in place of this one's.
+pub fn periods_go_forward(before: State, after: State) -> Bool {
+  after.period == before.period or after.period.number > before.period.number
 }
 
 // This isn't an invariant, since an earlier release could save such a job, and the server has to
@@ -82,6 +103,27 @@ pub fn no_job_is_free(before: State, after: State) -> Bool {
     before.requests,
     it => it.stage is :finished(_, _) and it.spent <= 0,
     is_free => not is_free,
+  )
+}
+
+// The rules on requests don't see a change to the entries that leaves their total alone.
+pub fn only_its_analyst_records(before: State, after: State, tx: Tx) -> Bool {
+  after.time_entries.all_changes(before.time_entries, (entry_key, old_row, new_row) => {
+    job = before.requests.get(entry_key.0) else return false
+    if not works_on(tx, job) { return false }
+    entry = new_row else return true
+    old_row is none
+      and entry.number == entry_key.0
+      and entry.recorded_by == tx.user_id
+      and entry.at == tx.now
+  })
+}
+
+pub fn only_jobs_have_hours(before: State, after: State) -> Bool {
+  after.requests.all_new_values(
+    before.requests,
+    it => it.analyst_id() is none and it.spent != 0,
+    has_stray_hours => not has_stray_hours,
   )
 }
 

@@ -66,7 +66,7 @@ export mutation put_back(user: User, edit db: State, edit tx: Tx, seen: Seen<Pro
   job = unchanged_job(db, user, seen, :put_back)
 
   // A waiting request counts for nothing, so these hours would be lost.
-  if job.spent > 0 {
+  if job.spent != 0 {
     fail calls.invalid("Hours have been recorded on this job, so finish it or hand it over.")
   }
 

@@ -128,6 +128,22 @@ pub State is saved_state.Stored {
     )
     proved require kept_jobs
 
+    kept_entries = tx.keeps_rule(
+      "only its analyst or a manager adds or removes a job's entries, and nobody forges or edits one",
+      desk_rules.only_its_analyst_records(before, after, tx),
+    )
+    proved require kept_entries
+
+    kept_count = tx.keeps_rule(
+      "a job never drops out of its department's count",
+      desk_rules.jobs_stay_counted(before, after),
+    )
+    proved require kept_count
+
+    kept_periods =
+      tx.keeps_rule("periods only go forward", desk_rules.periods_go_forward(before, after))
+    proved require kept_periods
+
     kept_cost = tx.keeps_rule(
       "a finished job is never left with no hours",
       desk_rules.no_job_is_free(before, after),
@@ -153,6 +169,12 @@ pub State is saved_state.Stored {
       desk_rules.hours_add_up(before, after),
     )
     proved require kept_totals
+
+    kept_unstarted = checks.keeps_rule(
+      "a request that hasn't started has no hours",
+      desk_rules.only_jobs_have_hours(before, after),
+    )
+    proved require kept_unstarted
 
     // Otherwise the queue would never reach it.
     checks.guard_rule("every request has a department", desk_rules.departments_exist(before, after))

@@ -156,6 +156,66 @@ test "a job's hours are the sum of its entries" {
   expect who_may_change(5, it => it.spent = 2) == []
 }
 
+test "only its analyst or a manager records a job's hours, and in their own name" {
+  number = each(5, 6)
+  expect who_may(db => record(edit db, (number, "new"), "ana", 1)) == [:ana]
+  expect who_may(db => record(edit db, (number, "new"), "meg", 1)) == [:meg]
+  expect who_may(db => record(edit db, (number, "new"), "bo", 1)) == []
+  expect who_may(db => remove_entry(edit db, (7, "first"))) == [:ana, :meg]
+}
+
+test "nobody records hours on a request that hasn't started" (actor: Actor) {
+  number = each(1, 4)
+  expect who_may(db => record(edit db, (number, "new"), actor.name, 1)) == []
+}
+
+test "an entry isn't edited, backdated, misfiled or swapped for a stranger's" {
+  expect who_may(db => {
+    _ = db.time_entries.update((7, "first"), it => { it.recorded_by = "meg" })
+  }) == []
+
+  expect who_may(db => {
+    record(edit db, (7, "new"), "ana", 1)
+    _ = db.time_entries.update((7, "new"), it => { it.at -= 1h })
+  }) == []
+
+  expect who_may(db => {
+    db.time_entries.put((5, "new"), db.time_entries.get((7, "first")) else panic("it's there"))
+    db.time_entries.remove((7, "first"))
+  }) == []
+
+  expect who_may(db => {
+    remove_entry(edit db, (7, "first"))
+    record(edit db, (7, "new"), "sam", 2)
+  }) == []
+}
+
+test "a job is finished only into the current period" {
+  period = each(0, 2)
+  expect who_may_change(7, it => it.stage = :finished("ana", period)) == []
+}
+
+test "an estimate is never cleared" {
+  number = each(1, 5, 7)
+  expect who_may_change(number, it => it.estimate = none) == []
+}
+
+test "a job is put back only with no hours" {
+  expect who_may_change(5, it => it.stage = :waiting) == [:ana, :meg]
+  expect who_may_change(7, it => it.stage = :waiting) == []
+  expect who_may(db => {
+    remove_entry(edit db, (7, "first"))
+    _ = db.requests.update(7, it => { it.stage = :waiting })
+  }) == []
+
+  expect who_may(db => {
+    record(edit db, (5, "new"), "ana", 1)
+    _ = db.requests.update(5, it => { it.stage = :waiting })
+  }) == []
+}
+
+test "periods only go forward" { expect who_may(db => db.period.number = 0) == [] }
+
 test "a finished job is never left with no hours" {
   expect who_may_change(5, it => it.stage = :finished("ana", 1)) == []
   expect who_may(db => remove_entry(edit db, (6, "first"))) == []

@@ -26,11 +26,13 @@ Everyone has one role. "The team" is the analysts and the managers.
 
 1. The next job is always the top estimated request of the waiting department with the lowest hours
    per share. A tie goes to the older request. A department is waiting if it has an estimated request
-   that hasn't started.
+   that hasn't started. The older request is the one that was saved first, whatever the clock said, and
+   it always has the lower number.
 2. A job in progress counts at its estimate. A finished job counts at the hours recorded on it, in
    the period that it was finished in. An estimate is never cleared, and a period never comes back.
 3. Nobody, not even a manager, can start any job but the next one. No two people get the same job.
 4. Leads can reorder only their own department's unstarted requests, and nobody else can reorder any.
+   A new request joins the bottom of its list, and no two requests ever have the same rank.
 5. Only a department's leads can add its requests, or edit or withdraw them, and only before they start.
 6. Only the team sets estimates.
 7. Only its analyst or a manager can change a job that has started, or record hours on it, which
@@ -47,7 +49,7 @@ Everyone has one role. "The team" is the analysts and the managers.
 
 - A share is a whole number from 1 to 100. Shares are weights, and needn't add up to anything.
 - A lead leads one department, and a department can have several leads.
-- A new request joins the bottom of its department's list. There's no priority or deadline field.
+- There's no priority or deadline field.
 - Hours have up to two decimal places. One estimate or entry is over 0 and at most 1,000.
 - A request that's edited keeps its estimate and its place, and the team is asked to look at it again.
 - An analyst can have several jobs at once. If the next job changes as they take it, they get none, and

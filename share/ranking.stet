@@ -7,6 +7,7 @@ pub fn moved(order: [Int], number: Int, above: Int?) -> List<Int>? {
   claim if result is some(list) {
     list.count(it => it == number) == 1
       and list.filter(it => it != number) == order.filter(it => it != number)
+      and every it in order { list.has(it) }
   }
 
   var others = order.filter(it => it != number)

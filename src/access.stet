@@ -4,6 +4,7 @@ import calls
 import server/backend { User }
 import server/private_rows { Private }
 import ./fair_queue { Desk }
+import ./numbering
 import ./roles { Role }
 import ./rows { Brief, Department, Request, Stage }
 import ./state { State }
@@ -88,7 +89,14 @@ pub fn brief(db: State, viewer: Viewer, number: Int) -> Brief? {
 
 // Every request that the viewer may read, oldest first.
 pub fn requests(db: State, viewer: Viewer) -> List<Request> {
-  db.requests.all().values().filter(it => viewer.may_read(it.department_id))
+  claim if numbering.is_sound(db.requests) { numbering.lists_rows(result, db.requests) }
+
+  saved = db.requests.all().values()
+  prove if numbering.is_sound(db.requests) { numbering.lists_rows(saved, db.requests) } by {
+    prove every i, it in saved { it.number == db.requests.entries()[i].0 }
+  }
+
+  saved.filter(it => viewer.may_read(it.department_id))
 }
 
 pub type Action =

@@ -1,9 +1,10 @@
 // The tests behind `State.rules`. Each compares the State before a change with the State after it.
 // They don't use access.stet, so that a slip there is caught here.
 import server/saved_state { Tx }
+import ./numbering
 import ./roles { Role }
 import ./rows { Request }
-import ./state { State }
+import ./state { Requests, State }
 
 fn is_manager(tx: Tx) -> Bool { tx.role >= Role.manager.rank() }
 
@@ -42,6 +43,51 @@ pub fn only_leads_ask(before: State, after: State, tx: Tx) -> Bool {
   })
 
   adds_and_withdraws and edits
+}
+
+pub fn new_requests_go_last(before: State, after: State, tx: Tx) -> Bool {
+  after.requests.all_changes(before.requests, (number, old_row, new_row) => {
+    (none, some(added)) = (old_row, new_row) else return true
+    number > before.requests.size()
+      and (added.number, added.rank) == (number, number)
+      and added.asked_by == tx.user_id
+      and added.asked_at == tx.now
+  })
+}
+
+// Only a move, or a start, has to read the whole table.
+pub fn numbers_and_ranks_are_sound(before: Requests, after: Requests) -> Bool {
+  is_undisturbed = after.all_changes(before, (number, old_row, new_row) => {
+    now = new_row else return false
+    if now.number != number { return false }
+    was = old_row else return now.rank == number and before.size() < number <= after.size()
+    now.rank == was.rank
+  })
+
+  (is_undisturbed and after.size() >= before.size()) or has_sound_rows(after)
+}
+
+fn has_sound_rows(requests: Requests) -> Bool {
+  claim if result { numbering.is_sound(requests) }
+
+  numbers = requests.all().keys()
+  var holders = Map<Int, Int>()  // the request that has each rank
+  for done, number in numbers {
+    invariant every i in 0..done {
+      requests.row(numbers[i]) is some(seen)
+        and seen.number == numbers[i]
+        and 1 <= seen.number <= requests.size()
+        and 1 <= seen.rank <= requests.size()
+        and holders.get(seen.rank) == seen.number
+    }
+
+    saved = requests.get(number) else panic("it was just listed")
+    if saved.number != number or holders.has(saved.rank) { return false }
+    if not (1 <= number <= requests.size() and 1 <= saved.rank <= requests.size()) { return false }
+    holders[saved.rank] = number
+  }
+
+  true
 }
 
 pub fn only_leads_reorder(before: State, after: State, tx: Tx) -> Bool {
@@ -143,6 +189,8 @@ pub fn requests_last(before: State, after: State) -> Bool {
     was = old_row else return true
     now = new_row else return false
     (now.number, now.department_id) == (was.number, was.department_id)
+      and now.asked_by == was.asked_by
+      and now.asked_at == was.asked_at
       and (was.stage is :waiting | :started(_) or now.stage == was.stage)
   })
     and after.briefs.all_changes(before.briefs, (_, _, brief) => brief is not none)

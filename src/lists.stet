@@ -2,14 +2,14 @@
 import calls { Edit, Seen }
 import server/backend { Tx, User }
 import server/private_rows { Private }
-import server/store
 import ../share/ranking
 import ./access { Viewer }
 import ./history
+import ./numbering
 import ./places
 import ./rows { Brief, Details, Effort, Request, Title }
 import ./standings { Standing }
-import ./state { State }
+import ./state { Requests, State }
 import ./summaries { Summary, summarize }
 
 pub data Wording { title: Title, details: Details = "" }
@@ -44,6 +44,8 @@ export query of_department(user: User, db: State, id: Int) -> DepartmentList {
 }
 
 pub fn waiting_in_order(db: State, viewer: Viewer, department_id: Int) -> List<Request> {
+  claim if numbering.is_sound(db.requests) { numbering.lists_rows(result, db.requests) }
+
   access.requests(db, viewer)
     .filter(it => it.department_id == department_id and it.stage is :waiting)
     .sorted_by(it => it.rank)
@@ -78,43 +80,29 @@ export mutation move(user: User, edit db: State, number: Int, above: Int?) {
     else fail calls.invalid("Your list has just changed. Please try that move again.")
 
   // The requests trade ranks among themselves, so no two ever have the same one.
-  give_ranks(edit db.requests, moved.department_id, order, list.map(it => it.rank))
+  give_ranks(edit db.requests, moved.department_id, order, list)
+  prove if numbering.is_sound(old db.requests) { numbering.is_sound(db.requests) } by {
+    numbering.trading_ranks_is_sound(old db.requests, db.requests, moved.department_id, order, list)
+  }
 }
 
-fn give_ranks(
-  edit requests: store.Table<Int, Request>,
-  department_id: Int,
-  order: [Int],
-  ranks: [Int],
-) {
-  claim only_ranks_differ(old requests, requests, department_id)
+// Each request in `order` takes the rank of the one that has its place in `list`.
+fn give_ranks(edit requests: Requests, department_id: Int, order: [Int], list: [Request]) {
+  claim numbering.only_ranks_differ(old requests, requests, department_id)
+  claim requests.size() == (old requests).size()
+  claim numbering.has_given(old requests, requests, order, list, order.size)
 
   for place, number in order {
-    invariant only_ranks_differ(old requests, requests, department_id)
+    invariant numbering.only_ranks_differ(old requests, requests, department_id)
+    invariant requests.size() == (old requests).size()
+    invariant numbering.has_given(old requests, requests, order, list, place)
 
     request = requests.get(number) else panic("it was just listed")
     if request.department_id != department_id or request.stage is not :waiting {
       panic("only the department's waiting requests were listed")
     }
 
-    requests.put(number, Request { ..request, rank: ranks[place] })
-  }
-}
-
-// Nothing has changed but the ranks of this department's waiting requests.
-spec fn only_ranks_differ(
-  before: store.Table<Int, Request>,
-  after: store.Table<Int, Request>,
-  department_id: Int,
-) -> Bool {
-  every number: Int {
-    if before.row(number) is some(was)
-        and was.department_id == department_id
-        and was.stage is :waiting {
-      after.row(number) is some(now) and now == Request { ..was, rank: now.rank }
-    } else {
-      after.row(number) == before.row(number)
-    }
+    requests.put(number, Request { ..request, rank: list[place].rank })
   }
 }
 

@@ -6,6 +6,7 @@ import server/saved_state
 import server/store
 import ./desk_rules
 import ./fair_queue { Desk }
+import ./numbering
 import ./roles { Role }
 import ./rows { Brief, Department, Event, Period, Request, TimeEntry, UserName, WeeklyHours }
 
@@ -26,6 +27,10 @@ pub type State {
 }
 
 pub State is store.Tables
+
+pub type Requests = store.Table<Int, Request>
+
+pub proof fn new_desk_is_sound() { claim numbering.is_sound(State {}.requests) }
 
 // An id that sorts by time, and then the request's number.
 pub type EventKey = (Text, Int)
@@ -104,6 +109,12 @@ pub State is saved_state.Stored {
     )
     proved require kept_asking
 
+    kept_arrivals = tx.keeps_rule(
+      "a new request takes the next number and the last rank, and says who asked and when",
+      desk_rules.new_requests_go_last(before, after, tx),
+    )
+    proved require kept_arrivals
+
     kept_order = tx.keeps_rule(
       "leads reorder only their own unstarted requests, and nobody else reorders any",
       desk_rules.only_leads_reorder(before, after, tx),
@@ -161,6 +172,14 @@ pub State is saved_state.Stored {
       desk_rules.requests_last(before, after),
     )
     proved require kept_records
+
+    // No call upsets the numbers or the ranks. Only a test skips a proof, as package.stet says.
+    if not tx.skips_proof {
+      proved require if numbering.is_sound(before.requests) {
+        numbering.is_sound(after.requests)
+          and numbering.newcomers_go_last(before.requests, after.requests)
+      }
+    }
   }
 
   fn invariants(before: State, after: State, edit checks: saved_state.Checks) {
@@ -175,6 +194,15 @@ pub State is saved_state.Stored {
       desk_rules.only_jobs_have_hours(before, after),
     )
     proved require kept_unstarted
+
+    // The proofs that rest on `is_sound` need it to be true of the rows that the server starts on.
+    checks.guard_rule(
+      "requests are numbered from 1, and each has a rank of its own",
+      desk_rules.numbers_and_ranks_are_sound(before.requests, after.requests),
+    )
+    proved require if numbering.is_sound(before.requests) and checks.have_passed() {
+      numbering.is_sound(after.requests)
+    }
 
     // Otherwise the queue would never reach it.
     checks.guard_rule("every request has a department", desk_rules.departments_exist(before, after))

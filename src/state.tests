@@ -40,12 +40,16 @@ fn sample_state() -> State {
 }
 
 fn add_request(edit db: State, department_id: Int) {
-  (number, now) = (db.requests.size() + 1, Moment.epoch())
+  add_request_as(edit db, department_id, db.requests.size() + 1)
+}
+
+fn add_request_as(edit db: State, department_id: Int, number: Int) {
+  now = Moment.epoch()
   db.requests.insert(number, Request {
     number,
     department_id,
     rank: number,
-    asked_by: "",
+    asked_by: if department_id == finance { "fay" } else { "sam" },
     asked_at: now,
     stage_since: now,
   })
@@ -111,6 +115,37 @@ test "only a department's lead adds, edits or withdraws its requests" {
   expect who_may_change(5, it => it.stage = :withdrawn) == []
 }
 
+// Returns everyone who may add a request for Sales that's been tampered with like this.
+fn who_may_add(change: fn(edit Request)) -> List<Actor> {
+  who_may(db => {
+    add_request(edit db, sales)
+    _ = db.requests.update(8, it => change(edit it))
+  })
+}
+
+test "a new request takes the next number" {
+  number = each(-1, 0, 9)
+  expect who_may_add(it => it.number = number) == []
+  expect who_may(db => add_request_as(edit db, sales, number)) == []
+}
+
+test "a new request takes the last rank" {
+  rank = each(0, 3, 9)
+  expect who_may_add(it => it.rank = rank) == []
+}
+
+test "a request says who really asked, and when" {
+  expect who_may_add(it => it.asked_at -= 1h) == []
+  expect who_may_add(it => it.asked_by = "fay") == []
+  expect who_may_change(1, it => it.asked_at -= 1h) == []
+  expect who_may_change(1, it => it.asked_by = "sam") == []
+}
+
+test "no two requests have the same rank, or one that a later request would get" {
+  rank = each(1, 3, 5, 8)
+  expect who_may_change(2, it => it.rank = rank) == []
+}
+
 test "a request is never erased, moved or reopened" {
   expect who_may(db => db.requests.remove(1)) == []
   expect who_may(db => db.briefs.remove(1)) == []
@@ -124,8 +159,17 @@ test "a request's words belong to its department" {
   expect who_may(db => db.history.put(("second", 1), event_for(sales, "Hello"))) == []
 }
 
+// In the sample, each request's rank is its number.
+fn who_may_swap(one: Int, other: Int) -> List<Actor> {
+  who_may(db => {
+    _ = db.requests.update(one, it => { it.rank = other })
+    _ = db.requests.update(other, it => { it.rank = one })
+  })
+}
+
 test "leads reorder only their own unstarted requests" {
-  expect who_may_change(2, it => it.rank = 0) == [:fay]
+  expect who_may_swap(1, 2) == [:fay]
+  expect who_may_swap(1, each(3, 4, 5, 6)) == []
   expect who_may_change(each(4, 5, 6), it => it.rank = 0) == []
 }
 

@@ -3,7 +3,7 @@
 import server/saved_state { Tx }
 import ./numbering
 import ./roles { Role }
-import ./rows { Request }
+import ./rows { Event, Request }
 import ./state { Requests, State }
 
 fn is_manager(tx: Tx) -> Bool { tx.role >= Role.manager.rank() }
@@ -195,6 +195,29 @@ pub fn requests_last(before: State, after: State) -> Bool {
   })
     and after.briefs.all_changes(before.briefs, (_, _, brief) => brief is not none)
     and after.history.all_old_rows(before.history, _ => false)
+}
+
+pub fn is_true_line(before: State, after: State, tx: Tx, number: Int, event: Event) -> Bool {
+  now = after.requests.get(number) else return false
+  if event.actor_id != tx.user_id or event.at != tx.now { return false }
+  if not (is_on_team(tx) or leads(before, tx, now.department_id)) { return false }
+
+  was = before.requests.get(number) else return event.deed is :asked
+  match (event.deed, was.stage, now.stage) {
+    (:commented, _, _) => true
+    (:edited, :waiting, :waiting) => not is_on_team(tx)
+    (:estimated(hours), :waiting, :waiting) => is_on_team(tx) and now.estimate == hours
+    (:estimated(hours), :started(_), :started(_)) => works_on(tx, was) and now.estimate == hours
+    (:corrected(hours), _, _) => now.spent == hours and was.spent != hours
+    (:handed_over(name), :started(_), :started(id)) =>
+      works_on(tx, was) and name == (after.names.get(id) else "Someone")
+    (:finished(hours), :started(_), :finished(_, _)) => now.spent == hours
+    (:started, :waiting, :started(_))
+      | (:put_back, :started(_), :waiting)
+      | (:withdrew, :waiting, :withdrawn)
+      | (:declined, :waiting, :declined) => true
+    else => false
+  }
 }
 
 pub fn departments_exist(before: State, after: State) -> Bool {

@@ -17,8 +17,9 @@ import ./people
 import ./routes
 import ./state { database }
 
-// Only access.unseal can look inside a request's words. This doesn't cover a copy of them.
-claim never uses private_rows.read_as except [access.unseal]
+// Only access.unseal can hand out a request's words. The rules read a new line of history, but just
+// to accept or refuse it. This doesn't cover a copy of the words.
+claim never uses private_rows.read_as except [access.unseal, state.State.rules]
 
 fn main() {
   system.private_file_modes()  // so that this machine's other users can't read what it saves

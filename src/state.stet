@@ -173,6 +173,20 @@ pub State is saved_state.Stored {
     )
     proved require kept_records
 
+    // This is the one rule that looks inside private rows. It does so here, and not in a helper
+    // that a query could call.
+    has_true_lines = after.history.all_changes(before.history, (event_key, _, new_row) => {
+      stored = new_row else return true
+      event = stored.read(private_rows.read_as(stored.owner)) else return false
+      desk_rules.is_true_line(before, after, tx, event_key.1, event)
+    })
+
+    kept_truth = tx.keeps_rule(
+      "a line of history is in the caller's name, on a request that they may read, and is true",
+      has_true_lines,
+    )
+    proved require kept_truth
+
     // No call upsets the numbers or the ranks. Only a test skips a proof, as package.stet says.
     if not tx.skips_proof {
       proved require if numbering.is_sound(before.requests) {

@@ -1,5 +1,6 @@
 // These tests break each rule in `State.rules` on purpose. The mutations never do, so nothing else
 // would notice if a rule were weakened or removed.
+import ./rows { Deed }
 
 // Fay leads Finance, and Sam leads Sales.
 table Actor | role: Role {
@@ -187,6 +188,39 @@ test "only the next job is started" {
 test "history is never rewritten" {
   expect who_may(db => db.history.put(("first", 1), event_for(finance, "Goodbye"))) == []
   expect who_may(db => db.history.remove(("first", 1))) == []
+}
+
+// Adds a line to a request's history.
+fn log(edit db: State, number: Int, actor: Actor, deed: Deed, at: Moment = Moment.epoch()) {
+  request = db.requests.get(number) else panic("the test names a request that's there")
+  event = Event { actor_id: actor.name, at, deed, note: "" }
+  db.history.insert(("new", number), Private(rows.owner(request.department_id), event))
+}
+
+test "a line of history is in the caller's own name, on a request that they may read" {
+  for actor in [Actor.fay, :ana, :bo, :meg] {
+    expect who_may(db => log(edit db, 1, actor, :commented)) == [actor]
+  }
+
+  expect who_may(db => log(edit db, 1, :sam, :commented)) == []
+  expect who_may(db => log(edit db, 1, :fay, :commented, at: Moment.epoch() - 1h)) == []
+}
+
+test "a line of history doesn't tell of something that didn't happen" {
+  deeds: List<Deed> = [
+    :asked, :estimated(3), :started, :finished(8), :corrected(8), :handed_over("Bo"), :put_back,
+    :withdrew, :declined,
+  ]
+
+  number = each(1, 4, 5, 6)
+  for deed in deeds {
+    for actor in [Actor.fay, :meg] {
+      expect who_may(db => log(edit db, number, actor, deed)) == []
+    }
+  }
+
+  expect who_may(db => log(edit db, number, :meg, :edited)) == []
+  expect who_may(db => log(edit db, number, :fay, :estimated(8))) == []
 }
 
 test "only its analyst or a manager changes a job" {

@@ -43,6 +43,7 @@ Everyone has one role. "The team" is the analysts and the managers.
 9. Only a manager declines a request, or changes departments, shares, periods or who leads what.
 10. No request is ever erased or moved to another department, one that's closed stays closed, and its
     history is never rewritten. Each line of that is true, and in the name of whoever added it.
+    Every change to a request's words, estimate, stage or analyst adds a line, as does correcting its hours.
 11. A lead never sees the title, details or comments of another department's request.
 
 ## Other rules that people will notice

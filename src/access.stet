@@ -91,12 +91,7 @@ pub fn brief(db: State, viewer: Viewer, number: Int) -> Brief? {
 pub fn requests(db: State, viewer: Viewer) -> List<Request> {
   claim if numbering.is_sound(db.requests) { numbering.lists_rows(result, db.requests) }
 
-  saved = db.requests.all().values()
-  prove if numbering.is_sound(db.requests) { numbering.lists_rows(saved, db.requests) } by {
-    prove every i, it in saved { it.number == db.requests.entries()[i].0 }
-  }
-
-  saved.filter(it => viewer.may_read(it.department_id))
+  db.all_requests().filter(it => viewer.may_read(it.department_id))
 }
 
 pub type Action =

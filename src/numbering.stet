@@ -46,11 +46,7 @@ pub spec fn lists_rows(list: [Request], requests: Requests) -> Bool {
 // ## What a move does
 
 // Nothing has changed but the ranks of this department's waiting requests.
-pub spec fn only_ranks_differ(
-  before: Requests,
-  after: Requests,
-  department_id: Int,
-) -> Bool {
+pub spec fn only_ranks_differ(before: Requests, after: Requests, department_id: Int) -> Bool {
   every number: Int {
     if before.row(number) is some(was)
         and was.department_id == department_id
@@ -64,7 +60,13 @@ pub spec fn only_ranks_differ(
 
 // The first `count` requests in `order` have the ranks of those in `list`, and the rest are as they
 // were.
-pub spec fn has_given(before: Requests, after: Requests, order: [Int], list: [Request], count: Int) -> Bool {
+pub spec fn has_given(
+  before: Requests,
+  after: Requests,
+  order: [Int],
+  list: [Request],
+  count: Int,
+) -> Bool {
   every number: Int {
     has_new_rank = any i in 0..count {
       order.get(i) == number and i < list.size and after.row(number)?.rank == list[i].rank
@@ -75,7 +77,13 @@ pub spec fn has_given(before: Requests, after: Requests, order: [Int], list: [Re
   }
 }
 
-pub proof fn trading_ranks_is_sound(before: Requests, after: Requests, department_id: Int, order: [Int], list: [Request]) {
+pub proof fn trading_ranks_is_sound(
+  before: Requests,
+  after: Requests,
+  department_id: Int,
+  order: [Int],
+  list: [Request],
+) {
   require is_sound(before), lists_rows(list, before), every it in list { order.has(it.number) }
   require after.size() == before.size(), only_ranks_differ(before, after, department_id)
   require has_given(before, after, order, list, order.size)

@@ -6,6 +6,7 @@ import server/saved_state
 import server/store
 import ./desk_rules
 import ./fair_queue { Desk }
+import ./harms
 import ./numbering
 import ./roles { Role }
 import ./rows { Brief, Department, Event, Period, Request, TimeEntry, UserName, WeeklyHours }
@@ -44,6 +45,15 @@ pub HistoryIndexes is store.Indexes<EventKey, Private<Event>> {
   }
 }
 
+// Oldest first.
+pub fn State.all_requests(self) -> List<Request> {
+  claim if numbering.is_sound(@requests) { numbering.lists_rows(result, @requests) } by {
+    prove every i, it in result { it.number == @requests.entries()[i].0 }
+  }
+
+  @requests.all().values()
+}
+
 pub fn State.desk(self) -> Desk {
   // The rules and the mutations both call this, so only these claims would notice if it left out a
   // row.
@@ -57,10 +67,11 @@ pub fn State.desk(self) -> Desk {
 
   claim result.requests.size == @requests.size() and result.departments.size == @departments.size()
   claim result.period == @period.number
+  claim if numbering.is_sound(@requests) { numbering.lists_rows(result.requests, @requests) }
 
   Desk {
     departments: @departments.all().values(),
-    requests: @requests.all().values(),
+    requests: @all_requests(),
     period: @period.number,
   }
 }
@@ -187,12 +198,18 @@ pub State is saved_state.Stored {
     )
     proved require kept_truth
 
-    // No call upsets the numbers or the ranks. Only a test skips a proof, as package.stet says.
+    // These are proved, and never run. Only a test skips a proof, as package.stet says.
     if not tx.skips_proof {
       proved require if numbering.is_sound(before.requests) {
         numbering.is_sound(after.requests)
           and numbering.newcomers_go_last(before.requests, after.requests)
       }
+
+      proved require if numbering.is_sound(before.requests) {
+        harms.no_work_goes_uncounted(before, after)
+      }
+
+      proved require harms.nothing_goes_untold(before, after)
     }
   }
 

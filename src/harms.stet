@@ -1,0 +1,63 @@
+// Two wrongs to a department, worded from its side and not from the rules'. None of this runs:
+// state.stet has it proved that no call does either.
+import server/private_rows
+import ./rows { Deed, Request }
+import ./state { State }
+
+// A department never gets work for nothing. If a call leaves an open request started, finished or
+// with hours on it, then it counts for something in this period.
+pub spec fn no_work_goes_uncounted(before: State, after: State) -> Bool {
+  every number: Int {
+    if before.requests.row(number) is some(was)
+        and after.requests.row(number) is some(now)
+        and was.stage is :waiting | :started(_)
+        and is_paid_for(was, before.period.number) {
+      is_paid_for(now, after.period.number)
+    }
+  }
+}
+
+spec fn is_paid_for(request: Request, period: Int) -> Bool {
+  match request.stage {
+    :started(_) => request.estimate is not none
+    :finished(_, finished_in) => finished_in == period and request.spent > 0
+    else => request.spent == 0
+  }
+}
+
+// Nothing is done to a request behind its lead's back. Each of these changes adds its own line to
+// the request's history.
+pub spec fn nothing_goes_untold(before: State, after: State) -> Bool {
+  every number: Int {
+    if before.requests.row(number) is some(was) and after.requests.row(number) is some(now) {
+      are_hours_corrected =
+        now.spent < was.spent or (was.stage is :finished(_, _) and now.spent != was.spent)
+      is_reworded = not identical(after.briefs.row(number), before.briefs.row(number))
+      (now.stage == was.stage or tells(before, after, number, :stage))
+        and (now.estimate == was.estimate or tells(before, after, number, :estimate))
+        and (not are_hours_corrected or tells(before, after, number, :hours))
+        and (not is_reworded or tells(before, after, number, :words))
+    }
+  }
+}
+
+type Topic = stage | estimate | hours | words | other
+
+spec fn tells(before: State, after: State, number: Int, topic: Topic) -> Bool {
+  any id: Text {
+    before.history.row((id, number)) is none
+      and after.history.row((id, number)) is some(stored)
+      and stored.read(private_rows.read_as(stored.owner)) is some(event)
+      and topic_of(event.deed) == topic
+  }
+}
+
+spec fn topic_of(deed: Deed) -> Topic {
+  match deed {
+    :started | :finished(_) | :handed_over(_) | :put_back | :withdrew | :declined => :stage
+    :estimated(_) => :estimate
+    :corrected(_) => :hours
+    :edited => :words
+    :asked | :commented => :other
+  }
+}

@@ -13,6 +13,11 @@ import ./state { State }
 pub check Viewer { pub readonly id: Text, role: Role, department_id: Int? }
 
 pub fn viewer(db: State, user: User) -> Viewer {
+  claim result.id == user.id
+  claim (result.role is :lead) == (user.role < Role.analyst.rank())
+  claim (result.role is :manager) == (user.role >= Role.manager.rank())
+  claim result.department_id == if result.role is :lead { db.leads.row(user.id) } else { none }
+
   role = roles.with_rank(user.role)
   Viewer {
     id: user.id,

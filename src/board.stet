@@ -15,7 +15,8 @@ export query get(user: User, db: State) -> Board {
   queued = places.of_desk(desk, db.weekly_hours)
   Board {
     queue: desk.requests
-      .filter_map(it => summarize(db, viewer, it, place: try queued.get(it.number)))
+      .filter(it => queued.has(it.number))
+      .map(it => summarize(db, viewer, it, place: queued.get(it.number)))
       .sorted_by(it => it.place?.position else 0),
     in_progress: desk.requests
       .filter(it => it.stage is :started(_))

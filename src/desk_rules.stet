@@ -225,7 +225,10 @@ pub fn departments_exist(before: State, after: State) -> Bool {
     before.requests,
     it => it.department_id,
     id => after.departments.has(id),
-  ) and after.departments.all_changes(before.departments, (id, _, now) => now?.id == id)
+  )
+    and after.departments.all_changes(before.departments, (id, was, now) => {
+      now?.id == (was?.id else id)
+    })
 }
 
 pub fn words_have_right_owner(before: State, after: State) -> Bool {

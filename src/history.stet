@@ -35,10 +35,7 @@ export mutation comment(user: User, edit db: State, edit tx: Tx, number: Int, te
 export query of_request(user: User, db: State, number: Int) -> List<Happening> {
   viewer = access.viewer(db, user)
   _ = access.request(db, viewer, number, :read)
-  db.history
-    .all_with_key(it => it.request, number)
-    .keys()
-    .filter_map(it => happening(db, viewer, it))
+  happenings(db, viewer, db.history.all_with_key(it => it.request, number).keys())
 }
 
 // Newest first.
@@ -46,12 +43,17 @@ export query latest_in(user: User, db: State, department_id: Int) -> List<Happen
   viewer = access.viewer(db, user)
   owner = rows.owner(access.open_department(db, viewer, department_id).id)
   newest = db.history.all_with_key(it => it.owner, owner).reversed().limit(latest_count)
-  newest.keys().filter_map(it => happening(db, viewer, it))
+  happenings(db, viewer, newest.keys())
 }
 
 export query latest_anywhere(user: User, db: State) -> List<Happening> {
   viewer = access.teammate(db, user)
-  db.history.all().reversed().limit(latest_count).keys().filter_map(it => happening(db, viewer, it))
+  happenings(db, viewer, db.history.all().reversed().limit(latest_count).keys())
+}
+
+// The proof in privacy.stet can follow a read of private rows in `map`, but not in `filter_map`.
+fn happenings(db: State, viewer: Viewer, event_keys: [EventKey]) -> List<Happening> {
+  event_keys.map(it => happening(db, viewer, it)).filter_map(it => it)
 }
 
 fn happening(db: State, viewer: Viewer, event_key: EventKey) -> Happening? {

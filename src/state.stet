@@ -31,7 +31,23 @@ pub State is store.Tables
 
 pub type Requests = store.Table<Int, Request>
 
-pub proof fn new_desk_is_sound() { claim numbering.is_sound(State {}.requests) }
+// What other proofs may take for granted. A start checks it, and no call can make it false.
+pub spec fn State.is_valid(self) -> Bool { numbering.is_sound(@requests) and @is_well_filed() }
+
+// Each department is saved under its own id, and each request belongs to one of them.
+spec fn State.is_well_filed(self) -> Bool {
+  are_departments_filed = every id: Int {
+    if @departments.row(id) is some(saved) { saved.id == id }
+  }
+
+  are_requests_filed = every number: Int {
+    if @requests.row(number) is some(saved) { @departments.row(saved.department_id) is not none }
+  }
+
+  are_departments_filed and are_requests_filed
+}
+
+pub proof fn new_state_is_valid() { claim State {}.is_valid() }
 
 // An id that sorts by time, and then the request's number.
 pub type EventKey = (Text, Int)
@@ -200,15 +216,12 @@ pub State is saved_state.Stored {
 
     // These are proved, and never run. Only a test skips a proof, as package.stet says.
     if not tx.skips_proof {
-      proved require if numbering.is_sound(before.requests) {
-        numbering.is_sound(after.requests)
-          and numbering.newcomers_go_last(before.requests, after.requests)
+      proved require if before.is_valid() { after.is_valid() }
+      proved require if before.is_valid() {
+        numbering.newcomers_go_last(before.requests, after.requests)
       }
 
-      proved require if numbering.is_sound(before.requests) {
-        harms.no_work_goes_uncounted(before, after)
-      }
-
+      proved require if before.is_valid() { harms.no_work_goes_uncounted(before, after) }
       proved require harms.nothing_goes_untold(before, after)
     }
   }
@@ -226,22 +239,30 @@ pub State is saved_state.Stored {
     )
     proved require kept_unstarted
 
-    // The proofs that rest on `is_sound` need it to be true of the rows that the server starts on.
+    // `rules` has this proved of every call, as part of `is_valid`.
     checks.guard_rule(
       "requests are numbered from 1, and each has a rank of its own",
       desk_rules.numbers_and_ranks_are_sound(before.requests, after.requests),
     )
-    proved require if numbering.is_sound(before.requests) and checks.have_passed() {
-      numbering.is_sound(after.requests)
-    }
 
     // Otherwise the queue would never reach it.
-    checks.guard_rule("every request has a department", desk_rules.departments_exist(before, after))
+    kept_departments = checks.keeps_rule(
+      "every request has a department",
+      desk_rules.departments_exist(before, after),
+    )
+    proved require kept_departments
 
     // A brief with the wrong owner would be shown to the wrong department.
-    checks.guard_rule(
+    kept_owners = checks.keeps_rule(
       "a request's words belong to its department",
       desk_rules.words_have_right_owner(before, after),
     )
+    proved require kept_owners
+
+    // A start goes from an empty State to the saved rows, so it only succeeds if they're valid.
+    proved require if before.is_well_filed() and checks.have_passed() { after.is_well_filed() }
+    proved require if numbering.is_sound(before.requests) and checks.have_passed() {
+      numbering.is_sound(after.requests)
+    }
   }
 }

@@ -1,0 +1,130 @@
+// Proves which department a caller may read, by calling the queries themselves. Nothing calls this
+// code. Add a proof here for each new query that reads a request.
+import server/backend { User }
+import server/private_rows { Private }
+import ./board
+import ./estimates
+import ./history
+import ./jobs
+import ./lists
+import ./requests
+import ./roles { Role }
+import ./rows { Brief }
+import ./state { State }
+
+// These two don't use access.stet, or a slip there would change the rule along with the code.
+fn is_on_team(user: User) -> Bool { user.role >= Role.analyst.rank() }
+
+fn may_read(db: State, user: User, department_id: Int) -> Bool {
+  is_on_team(user) or db.leads.get(user.id) == department_id
+}
+
+type Outcome<T, E> = replied(T) | refused(E)
+
+fn outcome<T, E>(call: fn() -> T fails E) -> Outcome<T, E> {
+  :replied(call() catch refusal { return :refused(refusal) })
+}
+
+// ## Who gets a reply, and who is refused
+
+pub fn request_opens_just_for_its_readers(db: State, user: User, number: Int) -> Bool
+    fails nothing {
+  claim result
+
+  is_reader = db.requests.get(number) is some(saved) and may_read(db, user, saved.department_id)
+  (outcome(() => requests.one(user, db, number)) is :replied(_)) == is_reader
+    and (outcome(() => history.of_request(user, db, number)) is :replied(_)) == is_reader
+}
+
+pub fn list_opens_just_for_its_readers(db: State, user: User, id: Int) -> Bool fails nothing {
+  claim result
+
+  is_reader = db.departments.has(id) and may_read(db, user, id)
+  (outcome(() => lists.of_department(user, db, id)) is :replied(_)) == is_reader
+    and (outcome(() => history.latest_in(user, db, id)) is :replied(_)) == is_reader
+}
+
+pub fn work_lists_open_just_for_the_team(db: State, user: User) -> Bool fails nothing {
+  claim result
+
+  (outcome(() => estimates.needed(user, db)) is :replied(_)) == is_on_team(user)
+    and (outcome(() => jobs.mine(user, db)) is :replied(_)) == is_on_team(user)
+    and (outcome(() => history.latest_anywhere(user, db)) is :replied(_)) == is_on_team(user)
+}
+
+pub fn archive_has_just_the_readable_requests(db: State, user: User) -> Bool fails nothing {
+  claim result
+
+  outcome(() => requests.all(user, db)) is :replied(listed)
+    and listed.all(it => may_read(db, user, it.department.id))
+    and listed.size == db.requests.all().values().count(it => may_read(db, user, it.department_id))
+}
+
+// ## Another department's title and details make no difference to any reply or refusal
+
+pub data Rewording { number: Int, brief: Brief }
+
+pub type Fact = ProofOnly<Bool>
+
+pub fn board_hides_words(db: State, user: User, change: Rewording) -> Fact fails nothing {
+  claim result
+
+  goes_unseen(db, user, change, it => board.get(user, it))
+}
+
+pub fn archive_hides_words(db: State, user: User, change: Rewording) -> Fact fails nothing {
+  claim result
+
+  goes_unseen(db, user, change, it => requests.all(user, it))
+}
+
+pub fn list_hides_words(db: State, user: User, change: Rewording, id: Int) -> Fact fails nothing {
+  claim result
+
+  goes_unseen(db, user, change, it => lists.of_department(user, it, id))
+}
+
+pub fn request_hides_words(db: State, user: User, change: Rewording, number: Int) -> Fact
+    fails nothing {
+  claim result
+
+  goes_unseen(db, user, change, it => requests.one(user, it, number))
+}
+
+pub fn history_hides_words(db: State, user: User, change: Rewording, number: Int) -> Fact
+    fails nothing {
+  claim result
+
+  goes_unseen(db, user, change, it => history.of_request(user, it, number))
+}
+
+pub fn latest_hides_words(db: State, user: User, change: Rewording, id: Int) -> Fact fails nothing {
+  claim result
+
+  goes_unseen(db, user, change, it => history.latest_in(user, it, id))
+}
+
+fn goes_unseen<T, E>(
+  db: State,
+  user: User,
+  change: Rewording,
+  ask: fn(State) -> T fails E,
+) -> Fact {
+  other = secretly_reworded(db, user, change) else return proof_only(true)
+  before = outcome(() => ask(db))
+  after = outcome(() => ask(other))
+  proof_only(identical(before, after))
+}
+
+// Returns none unless the request is one that the user may not read.
+fn secretly_reworded(db: State, user: User, change: Rewording) -> State? {
+  department_id = (try db.requests.get(change.number)).department_id
+  if may_read(db, user, department_id) { return none }
+
+  // `State.invariants` has it proved that words are filed under their own department.
+  if db.briefs.get(change.number)?.owner != "{department_id}" { return none }
+
+  var other = copy db
+  other.briefs.put(change.number, Private("{department_id}", change.brief))
+  other
+}

@@ -1,5 +1,7 @@
 // Weaves the departments' lists into one queue. These are plain functions of a Desk, and
 // fairness.stet says in other words what they have to do.
+part proofs/weaving
+
 import ./fairness
 import ./rows { Department, Hours, Request, Share }
 
@@ -19,8 +21,30 @@ pub fn Desk.next_job(self) -> Request? {
 // Returns every estimated, unstarted request, in the order that they'd be taken if nothing changed.
 pub fn Desk.queue(self) -> List<Request> {
   claim result.first() == @next_job()
+  claim if fairness.has_no_repeats(self) { fairness.is_queue(self, result) }
 
-  weave(@lanes())
+  var lanes = @lanes(), woven = List<Request>()
+  proof lanes_start_right(self, lanes)
+  while whose_turn(lanes) is some(turn) {
+    invariant if woven.is_empty() {
+      identical(lanes, @lanes())
+    } else {
+      woven.first() == @next_job()
+    }
+
+    invariant if fairness.has_no_repeats(self) { is_partly_woven(self, woven, lanes) }
+
+    spec earlier = lanes
+
+    // Each job that's taken counts at its estimate, just as it will once it's in progress.
+    job = lanes[turn].ready.remove(0)
+    lanes[turn].used += job.estimate else panic("a lane has only estimated requests")
+    proof weaving_goes_on(self, woven, earlier, lanes, turn)
+    woven.push(job)
+  }
+
+  proof weaving_ends(self, woven, lanes)
+  woven
 }
 
 pub fn Desk.hours_used(self, department_id: Int) -> Hours {
@@ -49,6 +73,7 @@ fn Desk.lanes(self) -> List<Lane> { @departments.map(department => @lane(departm
 
 fn Desk.lane(self, department: Department) -> Lane {
   claim result.share == department.share
+  claim if fairness.has_no_repeats(self) { is_lane_of(self, department, result) }
   claim result.used.units == fairness.hundredths_used(self, department.id)
   claim if result.ready.first() is some(top) {
     @requests.has(top) and fairness.is_top(self, department, top)
@@ -93,23 +118,3 @@ fn whose_turn(lanes: [Lane]) -> Size? {
 }
 
 fn front(lanes: [Lane]) -> Request? { lanes[try whose_turn(lanes)].ready[0] }
-
-// Each job that's taken counts at its estimate, just as it will once it's in progress.
-fn weave(take lanes: List<Lane>) -> List<Request> {
-  claim result.first() == front(old lanes)
-
-  var woven = List<Request>()
-  while whose_turn(lanes) is some(turn) {
-    invariant if woven.is_empty() {
-      identical(lanes, old lanes)
-    } else {
-      woven.first() == front(old lanes)
-    }
-
-    job = lanes[turn].ready.remove(0)
-    lanes[turn].used += job.estimate else panic("a lane has only estimated requests")
-    woven.push(job)
-  }
-
-  woven
-}

@@ -11,6 +11,36 @@ pub spec fn is_next(desk: Desk, job: Request) -> Bool {
   }
 }
 
+// "The app weaves the lists into one queue." Each job in it is the next one once those ahead of it
+// have been taken, and after the last, nobody is waiting.
+pub spec fn is_queue(desk: Desk, queue: [Request]) -> Bool {
+  are_in_turn(desk, queue) and not is_anyone_waiting(after_taking(desk, queue))
+}
+
+pub spec fn are_in_turn(desk: Desk, jobs: [Request]) -> Bool {
+  every place, job in jobs { is_next(after_taking(desk, jobs[..place]), job) }
+}
+
+pub spec fn after_taking(desk: Desk, jobs: [Request]) -> Desk {
+  last = jobs.last() else return desk
+  with_started(after_taking(desk, jobs[..jobs.size - 1]), last.number)
+}
+
+pub spec fn with_started(desk: Desk, number: Int) -> Desk {
+  requests = desk.requests.map(it => if it.number == number {
+    Request { ..it, stage: :started("anyone") }
+  } else {
+    it
+  })
+
+  Desk { ..desk, requests }
+}
+
+// No department or request is listed twice.
+pub spec fn has_no_repeats(desk: Desk) -> Bool {
+  desk.departments.all_distinct(it => it.id) and desk.requests.all_distinct(it => it.number)
+}
+
 pub spec fn wins(desk: Desk, chosen: Department, job: Request, other: Department) -> Bool {
   own_load = hundredths_used(desk, chosen.id) * other.share
   other_load = hundredths_used(desk, other.id) * chosen.share

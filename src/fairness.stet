@@ -87,3 +87,52 @@ pub spec fn is_waiting(desk: Desk, department: Department) -> Bool {
 pub spec fn is_anyone_waiting(desk: Desk) -> Bool {
   any department in desk.departments { is_waiting(desk, department) }
 }
+
+// Whatever the rule is, no estimated request is left out of the queue or comes twice, and none is
+// ahead of one that its lead put above it.
+pub proof fn queue_keeps_each_list(desk: Desk, queue: [Request]) {
+  require has_no_repeats(desk), is_queue(desk, queue)
+  claim every department in desk.departments {
+    every request in desk.requests { not is_ready(department, request) or queue.has(request) }
+  }
+
+  claim every j, later in queue {
+    every i in 0..j {
+      queue[i].number != later.number
+        and (queue[i].department_id != later.department_id or queue[i].rank <= later.rank)
+    }
+  }
+
+  who_still_waits(desk, queue)
+  prove every j, later in queue {
+    desk.requests.has(later)
+      and later.stage is :waiting
+      and later.estimate is not none
+      and every i in 0..j { queue[i].number != later.number }
+  } by {
+    who_still_waits(desk, queue[..j])
+  }
+
+  prove every i, earlier in queue {
+    every j in i + 1..queue.size {
+      earlier.department_id != queue[j].department_id or earlier.rank <= queue[j].rank
+    }
+  } by {
+    who_still_waits(desk, queue[..i])
+  }
+}
+
+proof fn who_still_waits(desk: Desk, jobs: [Request]) {
+  spec later = after_taking(desk, jobs)
+  claim identical(later.departments, desk.departments)
+  claim later.requests.size == desk.requests.size
+  claim every i, request in desk.requests {
+    if any job in jobs { job.number == request.number } {
+      later.requests[i].stage is not :waiting
+    } else {
+      identical(later.requests[i], request)
+    }
+  }
+
+  if jobs.size > 0 { who_still_waits(desk, jobs[..jobs.size - 1]) }
+}

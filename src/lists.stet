@@ -27,6 +27,10 @@ pub data DepartmentList {
 }
 
 export query of_department(user: User, db: State, id: Int) -> DepartmentList {
+  claim if succeeds {
+    every it in result.waiting { it.has_right_place(db) }
+  }
+
   viewer = access.viewer(db, user)
   department = access.open_department(db, viewer, id)
   desk = access.desk(db, viewer)

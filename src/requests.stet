@@ -25,6 +25,10 @@ export query all(user: User, db: State) -> List<Summary> {
 }
 
 export query one(user: User, db: State, number: Int) -> Detail {
+  claim if succeeds {
+    result.summary.number == number and result.summary.has_right_place(db)
+  }
+
   viewer = access.viewer(db, user)
   request = access.request(db, viewer, number, :read)
   place = places.of_desk(access.desk(db, viewer), db.weekly_hours).get(number)

@@ -6,6 +6,7 @@ import server/saved_state
 import server/store
 import ./desk_rules
 import ./fair_queue { Desk }
+import ./fairness
 import ./harms
 import ./numbering
 import ./roles { Role }
@@ -84,11 +85,21 @@ pub fn State.desk(self) -> Desk {
   claim result.requests.size == @requests.size() and result.departments.size == @departments.size()
   claim result.period == @period.number
   claim if numbering.is_sound(@requests) { numbering.lists_rows(result.requests, @requests) }
+  claim if @is_valid() { fairness.has_no_repeats(result) } by {
+    prove every i, it in result.departments { it.id == @departments.entries()[i].0 }
+  }
 
   Desk {
     departments: @departments.all().values(),
     requests: @all_requests(),
     period: @period.number,
+  }
+}
+
+pub proof fn saved_queue_is_fair(db: State) {
+  require db.is_valid()
+  claim if db.desk() returns desk {
+    if desk.queue() returns queue { fairness.is_queue(desk, queue) }
   }
 }
 

@@ -52,3 +52,7 @@ table status_of(stage: Stage, has_estimate: Bool) -> Status {
   :withdrawn      | _     => :withdrawn
   :declined       | _     => :declined
 }
+
+pub spec fn Summary.has_right_place(self, db: State) -> Bool {
+  places.is_right(@place, @number, db.desk(), db.weekly_hours)
+}

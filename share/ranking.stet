@@ -10,6 +10,13 @@ pub fn moved(order: [Int], number: Int, above: Int?) -> List<Int>? {
       and every it in order { list.has(it) }
   }
 
+  claim (result is none) == (above is some(other) and (other == number or not order.has(other)))
+
+  // It lands where it was dropped.
+  claim if result is some(list) {
+    any i in 0..list.size { list[i] == number and list.get(i + 1) == above }
+  }
+
   var others = order.filter(it => it != number)
   place = if above is some(neighbor) { try others.find(neighbor) } else { others.size }
   others.insert(place, number)

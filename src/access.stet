@@ -115,6 +115,12 @@ pub type Action =
 // Returns the request if the viewer may do this to it now. Otherwise the page shows why they may
 // not.
 pub fn request(db: State, viewer: Viewer, number: Int, action: Action) -> Request {
+  // So no action tells a lead anything of another department's request.
+  claim if succeeds {
+    db.requests.row(number) == result
+      and (viewer.role is not :lead or viewer.department_id == result.department_id)
+  }
+
   if db.requests.get(number) is some(saved) and viewer.may_read(saved.department_id) {
     if saved.number != number { panic("a request is saved under its own number") }
     if refusal(viewer, saved, action) is some(reason) { fail calls.forbidden(reason) }

@@ -31,6 +31,8 @@ export query needed(user: User, db: State) -> List<Unsized> {
 
 // `seen` keeps an analyst from estimating words that they haven't read.
 export mutation set(user: User, edit db: State, edit tx: Tx, seen: Seen<AsRead>, hours: Effort) {
+  claim if succeeds { db.requests.row(seen.value.number)?.estimate == hours }
+
   viewer = access.teammate(db, user)
   request = access.request(db, viewer, seen.value.number, :estimate)
   seen.check_unchanged(lists.as_read(db, viewer, request))

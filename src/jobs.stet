@@ -4,6 +4,7 @@ import server/backend { Tx, User }
 import server/members { Member }
 import ./access { Action }
 import ./account
+import ./entitled
 import ./history
 import ./roles
 import ./rows { Details, Effort, Hours, Request }
@@ -24,6 +25,12 @@ export query mine(user: User, db: State) -> List<Summary> {
 // `number` doesn't choose the job. It's the one that the analyst was shown, so that they're never
 // given another by surprise.
 export mutation take_next(user: User, edit db: State, edit tx: Tx, number: Int) {
+  claim if (old db).is_valid() {
+    succeeds == (entitled.is_on_team(user) and (old db).desk().next_job()?.number == number)
+  }
+
+  claim if succeeds { db.requests.row(number)?.stage == some(:started(user.id)) }
+
   viewer = access.teammate(db, user)
   next = db.desk().next_job() else fail calls.invalid("There's no job left to take.")
   if next.number != number {
@@ -43,6 +50,12 @@ export mutation finish(
   note: Details = "",
   last_hours: Effort? = none,
 ) {
+  claim if (old db).requests.row(seen.value.number) is some(was) and succeeds {
+    db.requests.row(seen.value.number) is some(now)
+      and now.stage is :finished(_, _)
+      and now.spent.units == was.spent.units + (last_hours?.units else 0)
+  }
+
   var job = unchanged_job(db, user, seen, :finish)
   if last_hours is some(hours) { job = timesheet.add_entry(edit db, edit tx, job, hours) }
 

@@ -4,6 +4,7 @@ import server/backend { Tx, User }
 import server/private_rows { Private }
 import ../share/ranking
 import ./access { Viewer }
+import ./entitled
 import ./history
 import ./numbering
 import ./places
@@ -49,6 +50,11 @@ export query of_department(user: User, db: State, id: Int) -> DepartmentList {
 
 pub fn waiting_in_order(db: State, viewer: Viewer, department_id: Int) -> List<Request> {
   claim if numbering.is_sound(db.requests) { numbering.lists_rows(result, db.requests) }
+  claim every number: Int {
+    if db.requests.row(number) is some(saved) and viewer.leads(department_id) {
+      result.has(saved) == (saved.department_id == department_id and saved.stage is :waiting)
+    }
+  }
 
   access.requests(db, viewer)
     .filter(it => it.department_id == department_id and it.stage is :waiting)
@@ -57,6 +63,11 @@ pub fn waiting_in_order(db: State, viewer: Viewer, department_id: Int) -> List<R
 
 // Adds a request at the bottom of the lead's list, and returns its number.
 export mutation add(user: User, edit db: State, edit tx: Tx, wording: Wording) -> Int {
+  claim succeeds == entitled.to_add(old db, user)
+  claim if succeeds {
+    (old db).requests.row(result) is none and entitled.to_reorder(db, user, result)
+  }
+
   department_id = access.own_department_id(db, access.viewer(db, user))
   number = db.requests.size() + 1  // No request is ever erased, so this is a new number.
   request = Request {
@@ -77,10 +88,17 @@ export mutation add(user: User, edit db: State, edit tx: Tx, wording: Wording) -
 // Puts a request just above another, or at the bottom if `above` is none. Naming a neighbor, and
 // not a position, keeps the move's meaning even if the list has changed since the lead saw it.
 export mutation move(user: User, edit db: State, number: Int, above: Int?) {
+  spec is_allowed = entitled.to_reorder(old db, user, number)
+    and (above is none
+      or (above is some(other) and other != number and entitled.to_reorder(old db, user, other)))
+  claim if (old db).is_valid() { succeeds == is_allowed }
+
   viewer = access.viewer(db, user)
   moved = access.request(db, viewer, number, :reorder)
   list = waiting_in_order(db, viewer, moved.department_id)
-  order = ranking.moved(list.map(it => it.number), number, above)
+  numbers = list.map(it => it.number)
+  prove every it in list { numbers.has(it.number) }
+  order = ranking.moved(numbers, number, above)
     else fail calls.invalid("Your list has just changed. Please try that move again.")
 
   // The requests trade ranks among themselves, so no two ever have the same one.

@@ -4,6 +4,7 @@ import calls
 import server/backend { Tx, User }
 import ./access
 import ./account
+import ./entitled
 import ./history
 import ./rows { Effort, Request, TimeEntry }
 import ./state { State }
@@ -18,6 +19,11 @@ pub fn entries_of(db: State, request: Request) -> List<Entry> {
 }
 
 export mutation record(user: User, edit db: State, edit tx: Tx, number: Int, hours: Effort) {
+  claim succeeds == ((old db).requests.row(number) is some(was) and entitled.to_work_on(user, was))
+  claim if succeeds and (old db).requests.row(number) is some(was) {
+    db.requests.row(number) is some(now) and now.spent.units == was.spent.units + hours.units
+  }
+
   job = access.request(db, access.teammate(db, user), number, :record_hours)
   spent = add_entry(edit db, edit tx, job, hours).spent
   if job.stage is :finished(_, _) { history.log(edit db, edit tx, job, :corrected(spent)) }

@@ -1,0 +1,30 @@
+// Who NOTES.md says may do what. A server that refused every call would keep all of `State.rules`,
+// so the main mutations claim in these terms just when they succeed. None of this runs.
+import server/backend { User }
+import ./roles { Role }
+import ./rows { Request }
+import ./state { State }
+
+pub spec fn is_on_team(user: User) -> Bool { user.role >= Role.analyst.rank() }
+
+pub spec fn department_of(db: State, user: User) -> Int? {
+  if is_on_team(user) { none } else { db.leads.row(user.id) }
+}
+
+pub spec fn to_add(db: State, user: User) -> Bool {
+  department_of(db, user) is some(id) and db.departments.row(id)?.is_retired == false
+}
+
+pub spec fn to_reorder(db: State, user: User, number: Int) -> Bool {
+  db.requests.row(number) is some(request)
+    and request.stage is :waiting
+    and department_of(db, user) == request.department_id
+}
+
+pub spec fn to_work_on(user: User, job: Request) -> Bool {
+  match job.stage {
+    :started(analyst_id) | :finished(analyst_id, _) =>
+      user.role >= Role.manager.rank() or (is_on_team(user) and analyst_id == user.id)
+    else => false
+  }
+}

@@ -85,9 +85,10 @@ fn event_for(department_id: Int, note: Str) -> Private<Event> {
 }
 
 // Returns everyone whom the rules would let make this edit to the sample.
-fn who_may(make_edit: fn(edit State)) -> List<Actor> {
+fn who_may(make_edit: fn(edit State)) -> List<Actor> { who_may_in(sample_state(), make_edit) }
+
+fn who_may_in(before: State, make_edit: fn(edit State)) -> List<Actor> {
   Actor.all.filter(actor => {
-    before = sample_state()
     var after = copy before, tx = saved_state.fake_tx(actor.name, Moment.epoch(), actor.role.rank())
     make_edit(edit after)
     saved_state.run_rules(before, after, edit tx)
@@ -102,6 +103,7 @@ fn who_may_change(number: Int, change: fn(edit Request)) -> List<Actor> {
 test "only a manager sets up the desk" {
   expect who_may(db => db.leads.put("fay", 2)) == [:meg]
   expect who_may(db => db.period.number = 2) == [:meg]
+  expect who_may(db => db.weekly_hours = 40) == [:meg]
   expect who_may(db => db.names.put("fay", "Fay")) == [:fay, :meg]
   expect who_may(db => {
     _ = db.departments.update(1, it => { it.share = 9 })
@@ -133,6 +135,15 @@ test "a new request takes the next number" {
 test "a new request takes the last rank" {
   rank = each(0, 3, 9)
   expect who_may_add(it => it.rank = rank) == []
+  expect who_may(db => {
+    add_request(edit db, sales)
+    swap_ranks(edit db, 3, 8)
+  }) == []
+}
+
+test "a new request is waiting, and has no estimate" {
+  expect who_may_add(it => it.stage = :started("sam")) == []
+  expect who_may_add(it => it.estimate = 1) == []
 }
 
 test "a request says who really asked, and when" {
@@ -161,16 +172,14 @@ test "a request's words belong to its department" {
 }
 
 // In the sample, each request's rank is its number.
-fn who_may_swap(one: Int, other: Int) -> List<Actor> {
-  who_may(db => {
-    _ = db.requests.update(one, it => { it.rank = other })
-    _ = db.requests.update(other, it => { it.rank = one })
-  })
+fn swap_ranks(edit db: State, one: Int, other: Int) {
+  _ = db.requests.update(one, it => { it.rank = other })
+  _ = db.requests.update(other, it => { it.rank = one })
 }
 
 test "leads reorder only their own unstarted requests" {
-  expect who_may_swap(1, 2) == [:fay]
-  expect who_may_swap(1, each(3, 4, 5, 6)) == []
+  expect who_may(db => swap_ranks(edit db, 1, 2)) == [:fay]
+  expect who_may(db => swap_ranks(edit db, 1, each(3, 4, 5, 6))) == []
   expect who_may_change(each(4, 5, 6), it => it.rank = 0) == []
 }
 
@@ -221,6 +230,20 @@ test "a line of history doesn't tell of something that didn't happen" {
 
   expect who_may(db => log(edit db, number, :meg, :edited)) == []
   expect who_may(db => log(edit db, number, :fay, :estimated(8))) == []
+}
+
+test "a line of history agrees with the change that adds it" {
+  (deed, askers) = each((Deed.asked, 1), (Deed.started, 0))
+  expect who_may(db => {
+    add_request(edit db, sales)
+    log(edit db, 8, :sam, deed)
+  }).size == askers
+
+  (hours, finishers) = each((rows.Hours(2), 1), (rows.Hours(8), 0))
+  expect who_may(db => {
+    _ = db.requests.update(7, it => { it.stage = :finished("ana", 1) })
+    log(edit db, 7, :ana, :finished(hours))
+  }).size == finishers
 }
 
 test "only its analyst or a manager changes a job" {
@@ -299,9 +322,21 @@ test "a finished job is never left with no hours" {
   expect who_may(db => remove_entry(edit db, (6, "first"))) == []
 }
 
+test "a job that an earlier release left with no hours can be given some" {
+  var earlier = sample_state()
+  remove_entry(edit earlier, (6, "first"))
+  expect who_may_in(earlier, db => record(edit db, (6, "new"), "ana", 8)) == [:ana]
+}
+
 test "only a manager declines a request" {
   expect who_may_change(1, it => it.stage = :declined) == [:meg]
   expect who_may_change(5, it => it.stage = :declined) == []
 }
 
-test "every request has a department" { expect who_may(db => db.departments.remove(sales)) == [] }
+test "every request has a department" {
+  expect who_may(db => db.departments.remove(sales)) == []
+
+  var misled = sample_state()
+  misled.leads.put("sam", 9)
+  expect who_may_in(misled, db => add_request(edit db, 9)) == []
+}

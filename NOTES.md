@@ -9,6 +9,9 @@
   highest one that has an estimate. One without is passed over, and keeps its place in the list.
 - **What if a job runs over its estimate?** As the brief says, it counts at its estimate until it's
   finished, however many hours are recorded. Its analyst can raise the estimate meanwhile.
+- **Is there a least that a finished job should cost?** Only that it's over 0, so the team can still
+  correct one down to 0.01 hours, which its history shows. A finished job that an earlier release
+  left with no hours counts for nothing until its analyst or a manager records some.
 - **May leads read each other's requests?** No, since a title such as "Redundancy costs" can be a
   secret. They see each job's department, hours and analyst, which is enough to check the order.
 - **May a manager do an analyst's work?** Yes, since the team is small.
@@ -43,7 +46,8 @@ Everyone has one role. "The team" is the analysts and the managers.
 9. Only a manager declines a request, or changes departments, shares, periods or who leads what.
 10. No request is ever erased or moved to another department, one that's closed stays closed, and its
     history is never rewritten. Each line of that is true, and in the name of whoever added it.
-    Every change to a request's words, estimate, stage or analyst adds a line, as does correcting its hours.
+    Every change to a request's words, estimate, stage or analyst adds a line, as does correcting its
+    hours.
 11. A lead never sees the title, details or comments of another department's request.
 
 ## Other rules that people will notice

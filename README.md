@@ -13,25 +13,43 @@ That needs Node 22.15 or later. Open http://127.0.0.1:8080 and sign in with thos
 
 ## What's proved
 
-- **The next job** is the top estimated request of the waiting department with the lowest hours per share, counting work in progress at its estimate, and a tie goes to the request with the lower number. There always is one while a department is waiting. src/fairness.stet states this, and it covers every saved request. That numbers follow age is only tested.
+- **The next job** is the top estimated request of the waiting department with the lowest hours per share, counting work in progress at its estimate, and a tie goes to the request that was saved first. There always is one while a department is waiting. src/fairness.stet states this, and it covers every saved request.
+- **The whole queue** is the order in which taking the next job, again and again, would start them all. Every estimated request that's waiting is in it once, and each department's are in its lead's order.
+- **A place in the queue,** as the server sends it for the queue, a department's list or one request, has the right position, hours ahead and working days (src/places.stet).
 - **No call to the server can** do any of these. Each is also checked at every save.
   - Start any job but the next one, or let a lead start one.
   - Change a request's rank, unless it hasn't started and the caller leads its department.
   - Add, edit or withdraw a request, except on those same terms.
+  - Give a new request a lower number or rank than an older one, give two requests the same rank, or misstate who asked and when.
   - Let a lead set an estimate, or anyone but a manager decline a request.
-  - Change a started job's stage, estimate or total hours, unless the caller is its analyst or a manager.
+  - Change a started job's stage, estimate or entries, unless the caller is its analyst or a manager.
+  - Record hours in someone else's name, or on a request that hasn't started.
   - Leave a job's hours different from the sum of its entries.
+  - Clear an estimate, put back a job that has hours, finish one into any period but the current one, or go back to an earlier period.
+  - Finish a job with no hours, or remove all of a finished job's hours.
   - Change a department, a share, the period, the pace or who leads what, unless the caller is a manager.
-  - Erase a request, move it to another department, reopen a closed one or rewrite its history.
-- **Only one function can read a request's saved words,** and it opens them just for the team and for leads of the department that they're filed under. Filing them under the right one is checked at every save. Finding the caller's department is only tested.
+  - Erase a request, move it to another department, reopen a closed one, or edit or remove a line of its history.
+  - Add a line of history in someone else's name, with another time, or to a request that the caller may not read. Nor can the line give a stage, an estimate or hours that the request doesn't have.
+  - Save a request for a department that doesn't exist, or file its words under another department.
+- **Nothing is done behind a lead's back.** A call that changes a request's words, estimate, stage or analyst, removes hours or corrects a finished job's, adds a line of that kind to its history (src/harms.stet). This one isn't also checked at a save.
+- **A request, its history and its department's list open just for the team and that department's leads** (src/privacy.stet). Changing another department's title or details makes no difference to what a lead gets from the queries that read requests, not even to a refusal.
+- **Only one function can hand out a request's saved words,** including its comments, and it does so just for those same people. `State.rules` also reads a new line of history, to accept or refuse it.
+- **A valid call isn't refused** if it adds or moves a request, takes the next job or records hours (src/entitled.stet). Taking a job gives it to the caller, and estimating, recording and finishing save the hours that were sent.
 
-The proofs take Stet's libraries, such as its store and sign-in, on trust.
+### Where the proofs stop
+
+- They take Stet's libraries, such as its store and sign-in, on trust, and so the caller's id and role too.
+- They say nothing of a call that panics, which saves nothing, or that a library turns away, as when the disk is full.
+- Those about the queue and about moves rest on the saved numbers, ranks and departments being in order. It's proved that no call upsets them, and the server checks rows that another release saved before it starts.
+- The rules about calls don't cover what an earlier release saved, such as a finished job with no hours.
+- src/privacy.stet covers the queries that it names, so a new query needs a proof there. It doesn't cover how long a reply takes.
 
 ## What's only tested
 
-- The queue after its first job, and the hours and days that a request will wait. The order is compared with taking the next job again and again, and with a separate model over 2,000 requests.
-- That the calls which are allowed do what was asked, such as that a move lands where it was dropped.
-- That no reply gives a lead another department's words, or anyone but a manager an email address.
+- That the other valid calls are accepted, and the rest of what an allowed call does. A move's new order is proved, but saving it as that order is only tested.
+- That a department's list shows all of its waiting requests in order, and the figures that stand beside each share.
+- That another department's comments make no difference to a lead's replies, that no mutation copies its words elsewhere, and that only a manager is sent an email address.
+- That a job is handed only to someone on the team, and that a department with open requests can't be retired.
 - Races, lost replies, crashes, screens that are out of date, and accounts.
 - Everything on the page.
 
@@ -41,6 +59,7 @@ The team is trusted with its estimates and hours, which move the queue, and with
 
 - src/rows.stet and src/state.stet have the saved data, and src/desk_rules.stet the rules for changing it.
 - src/fair_queue.stet weaves the queue, and src/access.stet says who may see and do what. The files listed in src/routes.stet export what the page calls.
+- src/fairness.stet, numbering.stet, harms.stet, entitled.stet and privacy.stet say what's proved, and never run. src/proofs/ has the steps of the queue's proof, and `stet prove` keeps its longer searches in proofs/.
 - site/ is the page, which starts in site/src/app.stet. src/showcase.tests fills a desk for screenshots.
 
 The page uses Stet's look, data_table, sortable, dialog, menus, toasts, tooltips, relative_time, avatar and icons. It leaves out combobox, since a select holds a company's departments or a small team; tabs, since each screen has its own address; and shortcuts, since no action is frequent enough to need a key.

@@ -30,10 +30,10 @@ pub fn only_managers_set_up(before: State, after: State, tx: Tx) -> Bool {
 }
 
 pub fn only_leads_ask(before: State, after: State, tx: Tx) -> Bool {
-  adds_and_withdraws = after.requests.all_changes(before.requests, (_, old_row, new_row) => {
+  adds_and_withdraws = after.requests.all_changes(before.requests, (number, old_row, new_row) => {
     now = new_row else return true
     is_lead = leads(before, tx, now.department_id)
-    was = old_row else return is_lead and now.stage is :waiting
+    was = old_row else return is_lead and now.stage is :waiting and after.briefs.has(number)
     now.stage is not :withdrawn or (is_lead and was.stage is :waiting)
   })
 

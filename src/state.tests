@@ -141,7 +141,12 @@ test "a new request takes the last rank" {
   }) == []
 }
 
-test "a new request is waiting, and has no estimate" {
+test "a new request is waiting, and has words but no estimate" {
+  expect who_may(db => {
+    add_request(edit db, sales)
+    db.briefs.remove(8)
+  }) == []
+
   expect who_may_add(it => it.stage = :started("sam")) == []
   expect who_may_add(it => it.estimate = 1) == []
 }

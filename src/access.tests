@@ -11,6 +11,8 @@ import ./jobs { finish_in, progress }
 import ./lists { Wording }
 import ./main { play }
 import ./people { Post, id_of, invited, lead_of }
+import ./timesheet
+import ./requests
 
 // This finds each export by itself, and fails if a lead can see or change what's another
 // department's, or if anyone can use what's only for a higher role.
@@ -128,4 +130,9 @@ fn work_through(analyst: TestClient, number: Int) {
     Server.jobs.hand_over(progress(analyst, number), analyst.send(Server.account.me()).id)
   )
   finish_in(analyst, number, 1)
+
+  // This leaves two entries, since a finished job's only one can't be removed.
+  for _ in 1..=2 { analyst.send(Server.timesheet.record(number, 1)) }
+  entry_id = analyst.send(Server.requests.one(number)).entries[0].id
+  analyst.send(Server.timesheet.remove(number, entry_id))
 }

@@ -73,10 +73,10 @@ test "hours are recorded once, whatever the network does" with scenarios, test_t
 
 test "only its analyst or a manager records a job's hours or finishes it" with scenarios {
   play(() => {
-    Cast { manager, ana, fay, .. } = busy_desk()
+    Cast { manager, ana, fay, sam } = busy_desk()
     manager.send(Server.timesheet.record(budget, 1))
     removing = Server.timesheet.remove(budget, ana.send(Server.requests.one(budget)).entries[0].id)
-    for other in [fay, invited("bo").0] {
+    for other in [fay, sam, invited("bo").0] {
       expect other.send(Server.timesheet.record(budget, 1)) fails e and e.kind is :forbidden
       expect other.send(removing) fails e and e.kind is :forbidden
       expect other.send(Server.jobs.finish(progress(ana, budget))) fails e and e.kind is :forbidden

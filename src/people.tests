@@ -116,3 +116,19 @@ test "a lead who moves to another department loses the old one at once" with sce
     expect summary(fay, ask(fay, "Pipeline")).department.name == "Sales"
   })
 }
+
+test "a new link that's asked for just as the invitation is withdrawn doesn't bring it back"
+    with scenarios, test_tabs {
+  play(() => {
+    (manager, (meg, _)) = (signed_in("manager"), invited("meg", :manager))
+    manager.send(Server.people.invite("Ann", "ann@example.com", Post { role: :manager }))
+    office = manager.open_tab("/people")
+    office.click("Manage ann@example.com")
+    office.set_network(:late_request(5s))
+    office.click("Send a new link")
+    meg.send(Server.people.withdraw(id_of(meg, "ann")))
+    wait(7s)
+    expect meg.send(Server.people.list()).map(it => it.name) == ["Manager", "meg"]
+    expect office.has_text(css("body"), "That person no longer has an account.")
+  })
+}

@@ -132,3 +132,39 @@ test "a new link that's asked for just as the invitation is withdrawn doesn't br
     expect office.has_text(css("body"), "That person no longer has an account.")
   })
 }
+
+type Rethink = withdraw | demote | move_to_finance | correct_name | disable
+
+test "no late press on someone's row undoes what another manager has decided about them"
+    with scenarios, test_tabs {
+  set_time_limit(120s)
+  play(() => {
+    (manager, (meg, _)) = (signed_in("manager"), invited("meg", :manager))
+    in_finance = Post { role: :lead, department_id: add_department(meg, "Finance", 1) }
+    (first, analyst) = (Post { role: :manager }, Post { role: :analyst })
+    manager.send(Server.people.invite("Ann", "ann@example.com", first))
+    (office, id) = (manager.open_tab("/people"), id_of(meg, "ann"))
+
+    office.click("Manage ann@example.com")
+    office.set_network(:late_request(5s))
+    button = each("Send a new link", "Disable", "Change role")
+    office.click(button)
+    if button == "Change role" { office.click("Save") }
+
+    match each(Rethink.all) {
+      :withdraw => meg.send(Server.people.withdraw(id))
+      :demote => _ = meg.send(Server.people.set_post(id, Edit.of(first, analyst)))
+      :move_to_finance => _ = meg.send(Server.people.set_post(id, Edit.of(first, in_finance)))
+      :correct_name => meg.send(Server.people.invite("Anne", "ann@example.com", first))
+      :disable => meg.send(Server.people.set_disabled(id, true))
+    }
+
+    var expected = meg.send(Server.people.list())
+    for edit person in expected {
+      if person.id == id and button == "Disable" { person.presence = :disabled }
+    }
+
+    wait(7s)
+    expect meg.send(Server.people.list()) == expected
+  })
+}

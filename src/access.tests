@@ -109,6 +109,7 @@ fn set_up_department(name: Str) -> Customer {
   _ = lead.send(Server.lists.rewrite(draft, change))
 
   boss.send(Server.people.invite("New", "new-{name}@example.com", Post { role: :analyst }))
+  boss.send(Server.people.send_new_link(id_of(boss, "new-{name}")))
   boss.send(Server.people.withdraw(id_of(boss, "new-{name}")))
   transfer = Edit.of(Post { role: :analyst }, Post { role: :lead, department_id: department })
   _ = boss.send(Server.people.set_post(old_id, transfer))

@@ -109,6 +109,26 @@ Invitation is backend.Change {
   }
 }
 
+// This takes just an id, so that a screen that's out of date can't bring back an old role, or an
+// invitation that has been withdrawn.
+export mutation send_new_link(_: Staff, id: Text) -> After<NewLink, ()> {
+  account_mail.check_can_send()
+  After(NewLink { id })
+}
+
+data NewLink { id: Text }
+
+NewLink is backend.Change {
+  fn save(self, staff: Staff, edit _db: State, edit tx: Tx) {
+    email = copy member_with(tx, @id).name
+    _ = password_reset.invite(edit tx, email, members.as_staff(staff), database)
+  }
+}
+
+fn member_with(tx: Tx, id: Str) -> members.Member {
+  tx.members.get(id) else fail calls.not_found("That person no longer has an account.")
+}
+
 // Removes someone who hasn't accepted, which ends their link and frees their address.
 export mutation withdraw(staff: Staff, edit db: State, edit tx: Tx, id: Text) {
   members.withdraw_invitation(edit tx, id, members.as_staff(staff), database)
@@ -123,7 +143,7 @@ export mutation set_post(
   id: Text,
   change: Edit<Post>,
 ) -> Post {
-  member = tx.members.get(id) else fail calls.not_found("That person no longer has an account.")
+  member = member_with(tx, id)
   if id == staff.id {
     fail calls.forbidden("Ask another manager to change your role.")
   }

@@ -100,6 +100,8 @@ test "an invitation that has expired is sent again, but not to someone who has j
 
     promoting = Server.people.invite("Ann", "ann@example.com", Post { role: :manager })
     expect manager.send(promoting) fails e and e.message.contains("already has an account")
+    expect manager.send(Server.people.send_new_link(id_of(manager, "ann"))) fails e
+      and e.message.contains("already has an account")
     expect signed_in("ann").send(Server.account.me()).role is :analyst
   })
 }

@@ -75,7 +75,7 @@ view PersonMenu(person: Person, on.edit) {
       if @is_disabled { "Enable" } else { "Disable" }
     </menus.MenuItem>
     if person.presence is :invited {
-      <menus.MenuItem on.click={invite_again(person)}>"Send a new link"</menus.MenuItem>
+      <menus.MenuItem on.click={send_new_link(person.id)}>"Send a new link"</menus.MenuItem>
       <menus.MenuItem on.click={Server.people.withdraw(person.id)}>
         "Withdraw invitation"
       </menus.MenuItem>
@@ -83,9 +83,9 @@ view PersonMenu(person: Person, on.edit) {
   </menus.Menu>
 }
 
-action invite_again(person: Person) {
+action send_new_link(id: Text) {
   queue if running
 
-  await Server.people.invite(person.name, person.email, person.post)
+  await Server.people.send_new_link(id)
   toasts.show("A new link is on its way.", kind: :success)
 }

@@ -149,3 +149,15 @@ test "no lead can finish, hand over or put back a job" with scenarios {
     }
   })
 }
+
+test "a late decision about one analyst's job doesn't take it from a namesake" with scenarios {
+  play(() => {
+    Cast { manager, ana, fay, .. } = cast()
+    ((bo, bo_id), budget) = (invited("bo"), queue_up(fay, ana, "Budget", 4))
+    _ = bo.send(Server.account.rename(Edit.of("bo", "ana")))
+    ana.send(Server.jobs.take_next(budget))
+    seen = progress(manager, budget)
+    ana.send(Server.jobs.hand_over(seen, bo_id))
+    expect manager.send(Server.jobs.put_back(seen)) fails e and e.code == "changed_elsewhere"
+  })
+}

@@ -1,5 +1,5 @@
-// Two wrongs to a department, worded from its side and not from the rules'. None of this runs:
-// state.stet has it proved that no call does either.
+// Wrongs to the desk's users, worded from their side and not from the rules'. None of this runs:
+// state.stet has it proved that no call does any of them.
 import server/private_rows
 import ./rows { Deed, Request }
 import ./state { State }
@@ -22,6 +22,16 @@ spec fn is_paid_for(request: Request, period: Int) -> Bool {
     :started(_) => request.estimate is not none
     :finished(_, finished_in) => finished_in == period and request.spent > 0
     else => request.spent == 0
+  }
+}
+
+// A decision that arrives late can tell that the request has moved on, even if it has come back to
+// the same stage and analyst, since each such change leaves its time.
+pub spec fn no_stage_goes_undated(before: State, after: State, at: Moment) -> Bool {
+  every number: Int {
+    if before.requests.row(number) is some(was) and after.requests.row(number) is some(now) {
+      now.stage_since == at or (now.stage == was.stage and now.stage_since == was.stage_since)
+    }
   }
 }
 

@@ -161,3 +161,39 @@ test "a late decision about one analyst's job doesn't take it from a namesake" w
     expect manager.send(Server.jobs.put_back(seen)) fails e and e.code == "changed_elsewhere"
   })
 }
+
+type Detour = to_colleague | to_colleague_and_back | retaken | taken_by_colleague
+
+test "no decision about a job stands once it has changed hands, even if it came back"
+    with scenarios {
+  set_time_limit(120s)
+  play(() => {
+    Cast { manager, ana, fay, .. } = cast()
+    ((bo, bo_id), ana_id) = (invited("bo"), ana.send(Server.account.me()).id)
+    budget = queue_up(fay, ana, "Budget", 4)
+    ana.send(Server.jobs.take_next(budget))
+    seen = progress(manager, budget)
+
+    detour = each(Detour.all)
+    if detour is :retaken | :taken_by_colleague {
+      ana.send(Server.jobs.put_back(seen))
+    } else {
+      ana.send(Server.jobs.hand_over(seen, bo_id))
+    }
+
+    match detour {
+      :to_colleague => {}
+      :to_colleague_and_back => bo.send(Server.jobs.hand_over(progress(bo, budget), ana_id))
+      :retaken => ana.send(Server.jobs.take_next(budget))
+      :taken_by_colleague => bo.send(Server.jobs.take_next(budget))
+    }
+
+    for late in [
+      Server.jobs.put_back(seen),
+      Server.jobs.hand_over(seen, bo_id),
+      Server.jobs.finish(seen, "", 1),
+    ] {
+      expect manager.send(late) fails e and e.code == "changed_elsewhere"
+    }
+  })
+}

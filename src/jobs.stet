@@ -12,8 +12,9 @@ import ./state { State, database }
 import ./summaries { Summary, summarize }
 import ./timesheet
 
-// A job as someone saw it when they made a decision about it.
-pub data Progress { number: Int, analyst: Text?, spent: Hours }
+// A job as someone saw it when they made a decision about it. Two analysts can have one name, and a
+// job can come back to the same one, so it's `stage_since` that shows a change of hands.
+pub data Progress { number: Int, analyst: Text?, stage_since: Moment, spent: Hours }
 
 export query mine(user: User, db: State) -> List<Summary> {
   viewer = access.teammate(db, user)
@@ -110,7 +111,7 @@ export mutation hand_over(
     fail calls.invalid("Choose someone who is on the team.", field: "analyst_id")
   }
 
-  db.requests.put(job.number, Request { ..job, stage: :started(analyst_id) })
+  db.requests.put(job.number, Request { ..job, stage: :started(analyst_id), stage_since: tx.now })
   history.log(edit db, edit tx, job, :handed_over(account.name_of(db, analyst_id)))
 }
 
@@ -121,7 +122,7 @@ fn can_work(member: Member) -> Bool {
 fn unchanged_job(db: State, user: User, seen: Seen<Progress>, action: Action) -> Request {
   viewer = access.teammate(db, user)
   job = access.request(db, viewer, seen.value.number, action)
-  Summary { number, analyst, spent, .. } = summarize(db, viewer, job)
-  seen.check_unchanged(Progress { number, analyst, spent })
+  Summary { number, analyst, stage_since, spent, .. } = summarize(db, viewer, job)
+  seen.check_unchanged(Progress { number, analyst, stage_since, spent })
   job
 }

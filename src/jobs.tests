@@ -12,8 +12,8 @@ import ./rows { Effort }
 import ./timesheet
 
 pub fn progress(viewer: TestClient, number: Int) -> Seen<Progress> {
-  Summary { analyst, spent, .. } = summary(viewer, number)
-  Seen.of(Progress { number, analyst, spent })
+  Summary { analyst, stage_since, spent, .. } = summary(viewer, number)
+  Seen.of(Progress { number, analyst, stage_since, spent })
 }
 
 pub fn finish_in(analyst: TestClient, number: Int, hours: Effort) {

@@ -40,7 +40,7 @@ pub data Request {
   asked_by: Text,
   asked_at: Moment,
   stage: Stage = :waiting,
-  stage_since: Moment,
+  stage_since: Moment,  // A new analyst makes a new stage.
   estimate: Effort? = none,
   is_estimate_stale: Bool = false,  // The lead has edited the request since it was estimated.
   spent: Hours = 0,

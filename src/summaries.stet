@@ -17,6 +17,7 @@ pub data Summary {
   department: Tag,
   status: Status,
   asked_at: Moment,
+  stage_since: Moment,
   estimate: Effort?,
   spent: Hours,
   analyst: Text?,
@@ -37,6 +38,7 @@ pub fn summarize(db: State, viewer: Viewer, request: Request, place: Place? = no
     department: tag(db, request.department_id),
     status: status_of(request.stage, has_estimate: request.estimate is not none),
     asked_at: request.asked_at,
+    stage_since: request.stage_since,
     estimate: request.estimate,
     spent: request.spent,
     analyst: request.analyst_id().map(id => Text(account.name_of(db, id))),

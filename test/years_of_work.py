@@ -84,7 +84,8 @@ def ask(manager, department):
 
 def finish(manager, department, number, estimate):
     hours = random.randint(1, 9)
-    seen = {"number": number, "analyst": "Manager", "spent": 0}
+    job = manager.call("requests/one", number=number)["summary"]
+    seen = {field: job[field] for field in ["number", "analyst", "stage_since", "spent"]}
     manager.call("jobs/finish", seen=seen, last_hours=hours)
     department.used += hours - estimate
 

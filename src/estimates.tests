@@ -1,7 +1,7 @@
 import calls { Edit }
 import test_tabs { css }
 import server/scenarios
-import ./cast { Cast, ask, cast, estimate }
+import ./cast { Cast, ask, cast, estimate, queue_up }
 import ./lists { Wording, as_worded }
 import ./main { play }
 
@@ -58,5 +58,20 @@ test "an estimate is refused from a lead, or from a screen that's out of date" w
     }
 
     expect ana.send(estimating) fails e and e.code == "changed_elsewhere"
+  })
+}
+
+test "an analyst who takes an edited request is still asked to look at its estimate"
+    with scenarios, test_tabs {
+  play(() => {
+    Cast { ana, fay, .. } = cast()
+    change = Edit.of(Wording { title: "Budget" }, Wording { title: "Ten budgets" })
+    _ = fay.send(Server.lists.rewrite(queue_up(fay, ana, "Budget", 2), change))
+    tab = ana.open_tab("/")
+    tab.click("Take this job")
+    expect tab.is_visible("Edited since it was put at 2 h")
+    tab.type("Estimate for Ten budgets", "20")
+    tab.click("Set estimate for Ten budgets")
+    expect not tab.has_text(css("main"), "Edited since")
   })
 }

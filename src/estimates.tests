@@ -1,9 +1,11 @@
 import calls { Edit }
-import test_tabs { css }
+import test_tabs { BrowserTab, css }
 import server/scenarios
 import ./cast { Cast, ask, cast, estimate, queue_up }
+import ./jobs { finish_in, progress }
 import ./lists { Wording, as_worded }
 import ./main { play }
+import ./account
 
 test "an analyst estimates what's needed, starting with each department's top request"
     with scenarios, test_tabs {
@@ -74,4 +76,39 @@ test "an analyst who takes an edited request is still asked to look at its estim
     tab.click("Set estimate for Ten budgets")
     expect not tab.has_text(css("main"), "Edited since")
   })
+}
+
+test "wherever an edited job is taken or worked on, it's marked until it's estimated or finished"
+    with scenarios, test_tabs {
+  set_time_limit(120s)
+  play(() => {
+    Cast { manager, ana, fay, .. } = cast()
+    (number, tab) = (queue_up(fay, ana, "Budget", 2), ana.open_tab("/"))
+    expect marked_screens(tab).is_empty()
+    change = Edit.of(Wording { title: "Budget" }, Wording { title: "Budget", details: "Ten." })
+    _ = fay.send(Server.lists.rewrite(number, change))
+    everywhere: List<Text> = ["/", "/work", "/requests/1"]
+    expect marked_screens(tab) == everywhere
+
+    ana.send(Server.jobs.take_next(number))
+    expect marked_screens(tab) == everywhere
+    ana.send(Server.jobs.put_back(progress(ana, number)))
+    expect marked_screens(tab) == everywhere
+    manager.send(Server.jobs.take_next(number))
+    manager.send(Server.jobs.hand_over(progress(ana, number), ana.send(Server.account.me()).id))
+    expect marked_screens(tab) == everywhere
+
+    if each(true, false) { estimate(ana, number, 2) } else { finish_in(ana, number, 20) }
+    expect marked_screens(tab).is_empty()
+  })
+}
+
+fn marked_screens(tab: BrowserTab) -> List<Text> {
+  var marked = List<Text>()
+  for address in ["/", "/work", "/requests/1"] {
+    tab.visit(address)
+    if tab.has_text(css("main"), "Edited since it was put at 2 h") { marked.push(address) }
+  }
+
+  marked
 }

@@ -25,6 +25,20 @@ spec fn is_paid_for(request: Request, period: Int) -> Bool {
   }
 }
 
+// A lead can't get new work at an old price unnoticed. An estimate that's older than the request's
+// words is marked, and only estimating it again takes the mark off.
+pub spec fn no_old_estimate_looks_fresh(before: State, after: State) -> Bool {
+  every number: Int {
+    if before.requests.row(number) is some(was) and after.requests.row(number) is some(now) {
+      is_reworded = not identical(after.briefs.row(number), before.briefs.row(number))
+      is_old = was.is_estimate_stale or is_reworded
+      if is_old and was.estimate is not none {
+        now.is_estimate_stale or tells(before, after, number, :estimate)
+      }
+    }
+  }
+}
+
 // A decision that arrives late can tell that the request has moved on, even if it has come back to
 // the same stage and analyst, since each such change leaves its time.
 pub spec fn no_stage_goes_undated(before: State, after: State, at: Moment) -> Bool {

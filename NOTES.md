@@ -57,6 +57,7 @@ Everyone has one role. "The team" is the analysts and the managers.
 - There's no priority or deadline field.
 - Hours have up to two decimal places. One estimate or entry is over 0 and at most 1,000.
 - A request that's edited keeps its estimate and its place, and the team is asked to look at it again.
+  It stays marked for them, even once it's taken, until it's estimated again or closed.
 - An analyst can have several jobs at once. If the next job changes as they take it, they get none, and
   are told.
 - A finished job's hours can be corrected. To replace its only entry, record the new one first.

@@ -82,13 +82,14 @@ test "wherever an edited job is taken or worked on, it's marked until it's estim
     with scenarios, test_tabs {
   set_time_limit(120s)
   play(() => {
-    Cast { manager, ana, fay, .. } = cast()
+    Cast { manager, ana, fay, sam } = cast()
     (number, tab) = (queue_up(fay, ana, "Budget", 2), ana.open_tab("/"))
     expect marked_screens(tab).is_empty()
     change = Edit.of(Wording { title: "Budget" }, Wording { title: "Budget", details: "Ten." })
     _ = fay.send(Server.lists.rewrite(number, change))
     everywhere: List<Text> = ["/", "/work", "/requests/1"]
     expect marked_screens(tab) == everywhere
+    expect marked_screens(sam.open_tab("/")).is_empty()
 
     ana.send(Server.jobs.take_next(number))
     expect marked_screens(tab) == everywhere

@@ -19,6 +19,7 @@ pub data Summary {
   asked_at: Moment,
   stage_since: Moment,
   estimate: Effort?,
+  needs_another_look: Bool,  // It's open, and was edited since its estimate. Only the team is told.
   spent: Hours,
   analyst: Text?,
   place: Place?,
@@ -32,6 +33,7 @@ pub fn tag(db: State, id: Int) -> Tag {
 }
 
 pub fn summarize(db: State, viewer: Viewer, request: Request, place: Place? = none) -> Summary {
+  is_open = request.stage is :waiting | :started(_)
   Summary {
     number: request.number,
     title: access.brief(db, viewer, request.number)?.title,
@@ -40,6 +42,7 @@ pub fn summarize(db: State, viewer: Viewer, request: Request, place: Place? = no
     asked_at: request.asked_at,
     stage_since: request.stage_since,
     estimate: request.estimate,
+    needs_another_look: request.is_estimate_stale and is_open and viewer.is_on_team(),
     spent: request.spent,
     analyst: request.analyst_id().map(id => Text(account.name_of(db, id))),
     place,

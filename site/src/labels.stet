@@ -40,6 +40,12 @@ pub view StatusBadge(status: Status) {
   </span>
 }
 
+pub view EditedBadge(request: Summary) {
+  if request.needs_another_look {
+    <span class="badge warning">"Edited since it was put at {words.hours(request.estimate)}"</span>
+  }
+}
+
 pub view JobList(jobs: [Summary]) {
   <div class="card stack jobs">
     <h2>"In progress"</h2>
@@ -51,6 +57,7 @@ pub view JobList(jobs: [Summary]) {
           <DepartmentTag department={job.department}/>
           <span>{job.analyst else ""}</span>
           <span class="progress">"{words.hours(job.spent)} of {words.hours(job.estimate)}"</span>
+          <EditedBadge request={job}/>
         </p>
       </div>
     }

@@ -5,7 +5,7 @@ import ../../src/board { Board }
 import ../../src/jobs
 import ../../src/standings { Standing }
 import ../../src/summaries { Summary }
-import ./labels { DepartmentTag, RequestTitle, tint }
+import ./labels { DepartmentTag, EditedBadge, RequestTitle, tint }
 import ./words
 
 pub view NextJob(desk: Board, may_take: Bool) {
@@ -19,6 +19,7 @@ pub view NextJob(desk: Board, may_take: Bool) {
         <p class="meta">
           <DepartmentTag department={job.department}/>
           <span>"Estimated at {words.hours(job.estimate)}"</span>
+          <EditedBadge request={job}/>
         </p>
       </div>
       if may_take {

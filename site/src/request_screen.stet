@@ -4,7 +4,7 @@ import ../../src/history
 import ../../src/requests { Detail }
 import ./estimate_form { EstimateForm }
 import ./job_controls { Timesheet }
-import ./labels { DepartmentTag, StatusBadge }
+import ./labels { DepartmentTag, EditedBadge, StatusBadge }
 import ./layout { Shell }
 import ./request_actions { RequestActions }
 import ./timeline { Timeline }
@@ -33,6 +33,7 @@ view RequestScreen(number: Int) at "/requests/{number}" in Shell {
     <aside class="stack">
       <div class="card stack">
         <Facts detail={@detail}/>
+        <EditedBadge request={@detail.summary}/>
         if @detail.allowed.has(:estimate) { <EstimateForm request={@detail.as_read}/> }
       </div>
       if @detail.summary.analyst is not none { <Timesheet detail={@detail}/> }

@@ -7,7 +7,7 @@ import ../../src/rows { Hours }
 import ../../src/summaries { Summary }
 import ./estimate_form { EstimateForm }
 import ./job_controls { FinishButton, HoursForm }
-import ./labels { DepartmentTag, RequestTitle, tint }
+import ./labels { DepartmentTag, EditedBadge, RequestTitle, tint }
 import ./layout { Shell }
 import ./next_job { NextJob }
 import ./timeline { Latest }
@@ -41,6 +41,7 @@ view JobCard(job: Summary) {
         <DepartmentTag department={job.department}/>
         <span class="progress">"{words.hours(job.spent)} of {words.hours(job.estimate)}"</span>
         if job.spent > @estimate { <span class="badge warning">"Over its estimate"</span> }
+        <EditedBadge request={job}/>
       </p>
     </div>
     <div class="bar">
@@ -73,9 +74,7 @@ view UnsizedRow(request: Unsized) {
       <p class="meta">
         <DepartmentTag department={request.summary.department}/>
         <span class="list-place">"{words.ordinal(request.list_place)} on their list"</span>
-        if request.summary.estimate is some(earlier) {
-          <span class="badge warning">"Edited since it was put at {words.hours(earlier)}"</span>
-        }
+        <EditedBadge request={request.summary}/>
       </p>
       <p class="prose muted">{request.as_read.wording.details}</p>
     </div>

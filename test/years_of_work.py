@@ -4,39 +4,14 @@
 A plain model of the brief, in exact fractions, chooses each job. The server refuses any job but the
 one that it thinks is next, so the two have to agree every time.
 """
-import http.client
-import json
-import os
 import random
-import re
-import subprocess
-import tempfile
 import time
 from fractions import Fraction
 
-PASSWORD = "a-long-password"
+from support.served import Person, add_department, running_server
+
 SHARES = [1, 2, 3, 3, 7]
 REQUESTS = 2000
-
-
-class Person:
-    def __init__(self, name, invitation=None):
-        self.cookie = ""
-        if invitation:
-            self.call("reset/set_password", code=invitation, password=PASSWORD)
-        self.call("account/sign_in", email=f"{name}@example.com", password=PASSWORD)
-
-    def call(self, route, **arguments):
-        connection = http.client.HTTPConnection("127.0.0.1", int(os.environ["PORT"]), timeout=30)
-        headers = {"content-type": "application/json", "cookie": self.cookie}
-        connection.request("POST", f"/_calls/{route}", json.dumps(arguments), headers)
-        reply = connection.getresponse()
-        body = reply.read()
-        connection.close()
-        assert reply.status == 200, (route, arguments, body)
-        if cookies := reply.headers.get_all("set-cookie"):
-            self.cookie = "; ".join(cookie.split(";")[0] for cookie in cookies)
-        return json.loads(body)
 
 
 class Department:
@@ -52,24 +27,6 @@ def take_from_model(departments):
     number, estimate = chosen.waiting.pop(0)
     chosen.used += estimate
     return chosen, number, estimate
-
-
-def wait_for(log, pattern, index=0):
-    for _ in range(600):
-        with open(log) as file:
-            found = re.findall(pattern, file.read())
-        if len(found) > index:
-            return found[index]
-        time.sleep(0.1)
-    raise TimeoutError(f"the server never logged {pattern}")
-
-
-def add_department(manager, log, index, share):
-    name = f"lead{index}"
-    department_id = manager.call("departments/add", terms={"name": name, "share": share})
-    post = {"role": "lead", "department_id": department_id}
-    manager.call("people/invite", name=name, email=f"{name}@example.com", post=post)
-    return Department(share, Person(name, wait_for(log, r"/reset#([\w-]+)", index)))
 
 
 def ask(manager, department):
@@ -92,7 +49,10 @@ def finish(manager, department, number, estimate):
 
 def work(log):
     manager = Person("manager")
-    departments = [add_department(manager, log, *each) for each in enumerate(SHARES)]
+    departments = [
+        Department(share, add_department(manager, log, index, share))
+        for index, share in enumerate(SHARES)
+    ]
     in_progress = []
     for _ in range(REQUESTS):
         ask(manager, random.choice(departments))
@@ -109,23 +69,6 @@ def work(log):
     assert queue == [take_from_model(departments)[1] for _ in range(left)]
 
 
-def main():
-    random.seed(1)
-    with tempfile.TemporaryDirectory() as folder, open(f"{folder}/log", "w") as log:
-        settings = {
-            "DATA": f"{folder}/data",
-            "SMTP": "log",
-            "ADMIN_EMAIL": "manager@example.com",
-            "ADMIN_PASSWORD": PASSWORD,
-        }
-        program = [os.environ["PROGRAM"]]
-        server = subprocess.Popen(program, env=os.environ | settings, stdout=log, stderr=log)
-        try:
-            wait_for(log.name, "listening on")
-            work(log.name)
-        finally:
-            server.terminate()
-            server.wait()
-
-
-main()
+random.seed(1)
+with running_server() as server_log:
+    work(server_log)

@@ -1,11 +1,20 @@
 #!/usr/bin/env python3
-"""One lead writes a great deal, and the screens that others depend on have to stay small."""
+"""One lead writes a great deal, and the screens that others depend on have to stay small.
+
+This finds each query by itself. A reply may grow by a short row for each request, but not by its
+details or its comments.
+"""
 import json
+import re
+from pathlib import Path
 
 from support.served import Person, add_department, running_server
 
+SOURCE = Path(__file__).parent.parent / "src"
 LONGEST = "\x01" * 5000  # JSON takes six bytes for each of these.
 BATCH = 200
+MOST_BYTES_A_ROW = 500
+MOST_BYTES_A_REPLY = 2_000_000
 
 
 def write_batch(lead):
@@ -14,11 +23,28 @@ def write_batch(lead):
         lead.call("history/comment", number=1, text=LONGEST)
 
 
+def reply_sizes(manager):
+    sizes = {}
+    for file in SOURCE.glob("*.stet"):
+        for name, parameters in re.findall(r"export query (\w+)\(([^)]*)\)", file.read_text()):
+            route = f"{file.stem}/{name}"
+            arguments = dict.fromkeys(re.findall(r"(\w+): Int", parameters), 1)
+            sizes[route] = len(json.dumps(manager.call(route, **arguments)))
+    return sizes
+
+
 with running_server() as log:
     manager = Person("manager")
-    write_batch(add_department(manager, log, 0, 1))
-    sizes = [
-        len(json.dumps(manager.call("estimates/needed"))),
-        len(json.dumps(manager.call("history/of_request", number=1))),
-    ]
-    assert max(sizes) < 2_000_000, sizes
+    lead = add_department(manager, log, 0, 1)
+    write_batch(lead)
+    before = reply_sizes(manager)
+    write_batch(lead)
+    after = reply_sizes(manager)
+
+assert {"estimates/needed", "history/of_request"} <= after.keys()
+swollen = {
+    route: (before[route], size)
+    for route, size in after.items()
+    if size > min(before[route] + BATCH * MOST_BYTES_A_ROW, MOST_BYTES_A_REPLY)
+}
+assert not swollen, swollen

@@ -66,3 +66,4 @@ Everyone has one role. "The team" is the analysts and the managers.
 - A department is never removed. One with no open requests can be retired, and can then add none.
 - A job counts whole in the period that it's finished in, even if its hours are corrected later.
 - A wait in days is the work ahead at the team's weekly hours, over a five-day week, rounded up.
+- A request's history and the list to estimate come 50 to a page. A history opens at its latest page.

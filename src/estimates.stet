@@ -4,6 +4,7 @@ import server/backend { Tx, User }
 import ./access
 import ./history
 import ./lists { AsRead }
+import ./paging { Page }
 import ./rows { Effort, Request }
 import ./state { State }
 import ./summaries { Summary, summarize }
@@ -12,21 +13,29 @@ import ./summaries { Summary, summarize }
 pub data Unsized { summary: Summary, as_read: AsRead, list_place: Int }
 
 // Those that are highest in their lists come first, since they lose the most by being passed over.
-export query needed(user: User, db: State) -> List<Unsized> {
+export query needed(user: User, db: State, page: Int = 1) -> Page<Unsized> {
   viewer = access.teammate(db, user)
-  var found = List<Unsized>()
+  var found = List<(Int, Request)>()
   for department in access.departments(db, viewer) {
     for index, request in lists.waiting_in_order(db, viewer, department.id) {
-      if request.estimate is not none and not request.is_estimate_stale { continue }
-      found.push(Unsized {
-        summary: summarize(db, viewer, request),
-        as_read: lists.as_read(db, viewer, request),
-        list_place: index + 1,
-      })
+      if needs_estimate(request) { found.push((index + 1, request)) }
     }
   }
 
-  found.sorted_by(it => (it.list_place, it.summary.number))
+  shown = paging.page_of(found.sorted_by(((place, request)) => (place, request.number)), page)
+  shown.with_items(shown.items.map(((list_place, request)) => Unsized {
+    summary: summarize(db, viewer, request),
+    as_read: lists.as_read(db, viewer, request),
+    list_place,
+  }))
+}
+
+export query count_needed(user: User, db: State) -> Int {
+  access.requests(db, access.teammate(db, user)).count(needs_estimate)
+}
+
+fn needs_estimate(request: Request) -> Bool {
+  request.stage is :waiting and (request.estimate is none or request.is_estimate_stale)
 }
 
 // `seen` keeps an analyst from estimating words that they haven't read.

@@ -37,12 +37,12 @@ test "a request that's edited keeps its estimate, and is listed for another look
     (number, first) = (ask(fay, "Budget"), Wording { title: "Budget" })
     estimate(ana, number, 2)
     _ = fay.send(Server.lists.rewrite(number, Edit.of(first, first)))
-    expect ana.send(Server.estimates.needed()).is_empty()
+    expect ana.send(Server.estimates.needed()).items.is_empty()
 
     _ = fay.send(Server.lists.rewrite(number, Edit.of(first, Wording { title: "Ten budgets" })))
     expect ana.open_tab("/work").is_visible("Edited since it was put at 2 h")
     estimate(ana, number, 2)
-    expect ana.send(Server.estimates.needed()).is_empty()
+    expect ana.send(Server.estimates.needed()).items.is_empty()
   })
 }
 
@@ -112,4 +112,23 @@ fn marked_screens(tab: BrowserTab) -> List<Text> {
   }
 
   marked
+}
+
+test "a long list to estimate comes in pages, and doesn't bury another department's"
+    with scenarios, test_tabs {
+  play(() => {
+    Cast { ana, fay, sam, .. } = cast()
+    for n in 1..=50 { ask(fay, "Report {n}") }
+    ask(sam, "Pipeline")
+    tab = ana.open_tab("/work")
+    expect tab.texts(css("nav .badge")) == ["51"] and tab.count(css(".unsized li")) == 50
+    expect tab.texts(css(".unsized .title"))[1] == "Pipeline"
+    tab.click("Next page")
+    expect tab.texts(css(".unsized .title")) == ["Report 50"]
+
+    tab.type("Estimate for Report 50", "1")
+    tab.click("Set estimate for Report 50")
+    expect tab.texts(css("nav .badge")) == ["50"] and tab.count(css(".unsized li")) == 50
+    expect not tab.is_visible("Next page")
+  })
 }

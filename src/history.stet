@@ -3,6 +3,7 @@ import server/backend { Tx, User }
 import server/private_rows { Private }
 import ./access { Viewer }
 import ./account
+import ./paging { Page }
 import ./rows { Comment, Deed, Event, Request }
 import ./state { EventKey, State }
 
@@ -31,11 +32,13 @@ export mutation comment(user: User, edit db: State, edit tx: Tx, number: Int, te
   log(edit db, edit tx, request, :commented, note: text)
 }
 
-// Oldest first.
-export query of_request(user: User, db: State, number: Int) -> List<Happening> {
+// Oldest first. With no `page`, this gives the last.
+export query of_request(user: User, db: State, number: Int, page: Int? = none) -> Page<Happening> {
   viewer = access.viewer(db, user)
   _ = access.request(db, viewer, number, :read)
-  happenings(db, viewer, db.history.all_with_key(it => it.request, number).keys())
+  event_keys = db.history.all_with_key(it => it.request, number).keys()
+  shown = paging.page_of(event_keys, page else Int.max_value())
+  shown.with_items(happenings(db, viewer, shown.items))
 }
 
 // Newest first.

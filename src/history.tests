@@ -45,3 +45,20 @@ test "a request's history tells its whole story" with scenarios, test_tabs {
     expect tab.texts(css(".note")) == ["It's in your inbox."]
   })
 }
+
+test "a long history opens at its latest page, and a new comment returns there"
+    with scenarios, test_tabs {
+  play(() => {
+    fay = cast().fay
+    number = ask(fay, "Budget")
+    for n in 1..=50 { fay.send(Server.history.comment(number, "Note {n}")) }
+    tab = fay.open_tab("/requests/1")
+    expect tab.texts(css(".note")) == ["Note 50"]
+
+    tab.type("Your comment", "One more")
+    tab.click("Previous page")
+    expect tab.texts(css(".note")) == List.filled_by(49, i => "Note {i + 1}")
+    tab.click("Comment")
+    expect tab.texts(css(".note")) == ["Note 50", "One more"]
+  })
+}

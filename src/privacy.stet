@@ -27,13 +27,14 @@ fn outcome<T, E>(call: fn() -> T fails E) -> Outcome<T, E> {
 
 // ## Who gets a reply, and who is refused
 
-pub fn request_opens_just_for_its_readers(db: State, user: User, number: Int) -> Bool
+pub fn request_opens_just_for_its_readers(db: State, user: User, number: Int, page: Int?) -> Bool
     fails nothing {
   claim result
 
   is_reader = db.requests.get(number) is some(saved) and may_read(db, user, saved.department_id)
   (outcome(() => requests.one(user, db, number)) is :replied(_)) == is_reader
-    and (outcome(() => history.of_request(user, db, number)) is :replied(_)) == is_reader
+    and (outcome(() => history.of_request(user, db, number, page: page)) is :replied(_))
+      == is_reader
 }
 
 pub fn list_opens_just_for_its_readers(db: State, user: User, id: Int) -> Bool fails nothing {
@@ -44,10 +45,11 @@ pub fn list_opens_just_for_its_readers(db: State, user: User, id: Int) -> Bool f
     and (outcome(() => history.latest_in(user, db, id)) is :replied(_)) == is_reader
 }
 
-pub fn work_lists_open_just_for_the_team(db: State, user: User) -> Bool fails nothing {
+pub fn work_lists_open_just_for_the_team(db: State, user: User, page: Int) -> Bool fails nothing {
   claim result
 
-  (outcome(() => estimates.needed(user, db)) is :replied(_)) == is_on_team(user)
+  (outcome(() => estimates.needed(user, db, page: page)) is :replied(_)) == is_on_team(user)
+    and (outcome(() => estimates.count_needed(user, db)) is :replied(_)) == is_on_team(user)
     and (outcome(() => jobs.mine(user, db)) is :replied(_)) == is_on_team(user)
     and (outcome(() => history.latest_anywhere(user, db)) is :replied(_)) == is_on_team(user)
 }
@@ -91,11 +93,16 @@ pub fn request_hides_words(db: State, user: User, change: Rewording, number: Int
   goes_unseen(db, user, change, it => requests.one(user, it, number))
 }
 
-pub fn history_hides_words(db: State, user: User, change: Rewording, number: Int) -> Fact
-    fails nothing {
+pub fn history_hides_words(
+  db: State,
+  user: User,
+  change: Rewording,
+  number: Int,
+  page: Int?,
+) -> Fact fails nothing {
   claim result
 
-  goes_unseen(db, user, change, it => history.of_request(user, it, number))
+  goes_unseen(db, user, change, it => history.of_request(user, it, number, page: page))
 }
 
 pub fn latest_hides_words(db: State, user: User, change: Rewording, id: Int) -> Fact fails nothing {

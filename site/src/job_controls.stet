@@ -65,7 +65,12 @@ pub view FinishButton(job: Summary) {
 }
 
 pub fn progress_of(job: Summary) -> Progress {
-  Progress { number: job.number, analyst: job.analyst, stage_since: job.stage_since, spent: job.spent }
+  Progress {
+    number: job.number,
+    analyst: job.analyst,
+    stage_since: job.stage_since,
+    spent: job.spent,
+  }
 }
 
 pub view Timesheet(detail: Detail) {

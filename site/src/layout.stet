@@ -2,6 +2,7 @@
 import avatar { Avatar }
 import icons { Icon }
 import router
+import extra/data_table/pagination { Pagination }
 import widgets/dialog
 import widgets/menus
 import widgets/toasts
@@ -64,12 +65,12 @@ view Navigation(me: Me) {
 }
 
 view WorkLink() {
-  live unsized = Server.estimates.needed()
+  live unsized = Server.estimates.count_needed()
 
   <a href="/work" aria-current={current_if("work")}>
     <Icon name={icons.briefcase}/>
     "My work"
-    if @unsized?.size is some(count) and count > 0 {
+    if @unsized is some(count) and count > 0 {
       <span class="badge warning" data-tip="{count} to estimate">"{count}"</span>
     }
   </a>
@@ -106,6 +107,13 @@ pub view Field(label: Str, hint: Str = "", ...input) {
     <label>{label} <input .../></label>
     if not hint.is_empty() { <small class="muted">{hint}</small> }
   </div>
+}
+
+// The buttons for a list that the server sends in pages, if it has more than one.
+pub view Pager(label: Str, page: Size, page_count: Size, on.change: Int) {
+  if page_count > 1 {
+    <Pagination label={label} page={page} page_count={page_count} on.change={on.change(value)}/>
+  }
 }
 
 // A dialog with a heading, for one form.

@@ -10,9 +10,9 @@ import ./request_actions { RequestActions }
 import ./timeline { Timeline }
 import ./words
 
-view RequestScreen(number: Int) at "/requests/{number}" in Shell {
+view RequestScreen(number: Int, edit page: Int? = none) at "/requests/{number}" in Shell {
   live detail = await Server.requests.one(number)
-  live happenings = await Server.history.of_request(number)
+  live happenings = await Server.history.of_request(number, @page)
   live wording = @detail.as_read.wording
 
   <title>{@wording.title}</title>
@@ -28,7 +28,7 @@ view RequestScreen(number: Int) at "/requests/{number}" in Shell {
   <div class="with-aside">
     <div class="stack">
       if not @wording.details.is_blank() { <p class="card prose">{@wording.details}</p> }
-      <Timeline number={number} happenings={@happenings}/>
+      <Timeline number={number} happenings={@happenings} page={edit @page}/>
     </div>
     <aside class="stack">
       <div class="card stack">

@@ -2,12 +2,21 @@
 import avatar { Avatar }
 import widgets/relative_time { RelativeTime }
 import ../../src/history { Happening }
+import ../../src/paging { Page }
 import ../../src/rows { Deed }
+import ./layout { Pager }
 import ./words
 
-pub view Timeline(number: Int, happenings: [Happening]) {
+// `page` is none for the latest lines.
+pub view Timeline(number: Int, happenings: Page<Happening>, edit page: Int?) {
+  <Pager
+    label="History"
+    page={happenings.number}
+    page_count={happenings.page_count}
+    on.change={@page = value}
+  />
   <ol class="timeline">
-    for happening in happenings {
+    for happening in happenings.items {
       <li>
         <Avatar name={happening.actor}/>
         <div class="grow">
@@ -21,6 +30,7 @@ pub view Timeline(number: Int, happenings: [Happening]) {
     on.submit={
       await Server.history.comment(number, form)
       form.reset()
+      @page = none
     }
   >
     <div>

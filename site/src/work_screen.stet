@@ -3,20 +3,21 @@ import ../../src/board
 import ../../src/estimates { Unsized }
 import ../../src/history
 import ../../src/jobs
+import ../../src/paging { Page }
 import ../../src/rows { Hours }
 import ../../src/summaries { Summary }
 import ./estimate_form { EstimateForm }
 import ./job_controls { FinishButton, HoursForm }
 import ./labels { DepartmentTag, EditedBadge, RequestTitle, tint }
-import ./layout { Shell }
+import ./layout { Pager, Shell }
 import ./next_job { NextJob }
 import ./timeline { Latest }
 import ./words
 
-view WorkScreen() at "/work" in Shell {
+view WorkScreen(edit page: Int = 1) at "/work" in Shell {
   live my_jobs = await Server.jobs.mine()
   live desk = await Server.board.get()
-  live unsized = await Server.estimates.needed()
+  live unsized = await Server.estimates.needed(@page)
   live latest = await Server.history.latest_anywhere()
 
   <title>"My work"</title>
@@ -25,7 +26,7 @@ view WorkScreen() at "/work" in Shell {
     <div class="stack">
       if @my_jobs.is_empty() { <NextJob desk={@desk} may_take={true}/> }
       for job in @my_jobs { <JobCard job={job}/> }
-      <ToEstimate unsized={@unsized}/>
+      <ToEstimate unsized={@unsized} on.turn={@page = value}/>
     </div>
     <aside><Latest happenings={@latest}/></aside>
   </div>
@@ -51,18 +52,24 @@ view JobCard(job: Summary) {
   </div>
 }
 
-view ToEstimate(unsized: [Unsized]) {
+view ToEstimate(unsized: Page<Unsized>, on.turn: Int) {
   <div class="card stack">
     <hgroup>
       <h2>"To estimate"</h2>
       <p>"The queue passes over a request until it has an estimate."</p>
     </hgroup>
-    if unsized.is_empty() {
+    if unsized.items.is_empty() {
       <p class="empty">"Every request has an estimate."</p>
     } else {
       <ul class="list unsized">
-        for request in unsized key request.summary.number { <UnsizedRow request={request}/> }
+        for request in unsized.items key request.summary.number { <UnsizedRow request={request}/> }
       </ul>
+      <Pager
+        label="Requests to estimate"
+        page={unsized.number}
+        page_count={unsized.page_count}
+        on.change={on.turn(value)}
+      />
     }
   </div>
 }

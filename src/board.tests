@@ -4,6 +4,7 @@ import ./cast { Cast, ask, cast, queue_up, summary }
 import ./jobs { finish_in }
 import ./lists
 import ./main { play }
+import ./rows { Effort }
 import ./timesheet
 
 // Finance has a share of 2 and 6 hours in progress, so it's at 3 hours per share, and Sales is
@@ -127,4 +128,21 @@ test "the bars show finished hours, a job's progress, and who isn't waiting"
     tab.visit("/work")
     expect tab.attribute(css(".my-job .solid"), "style") == "width: 25%;"
   })
+}
+
+test "a close call is explained by figures that differ" with scenarios, test_tabs {
+  play(() => {
+    expect reason_after(1.99, 1) == [
+      "Of the departments waiting, Finance has used the least: 1.99 h on a share of 2, against 1 h on a share of 1 for Sales.",
+    ]
+  })
+}
+
+// Both departments are waiting, and have these hours in progress.
+fn reason_after(finance_hours: Effort, sales_hours: Effort) -> List<Text> {
+  Cast { ana, fay, sam, .. } = cast()
+  ana.send(Server.jobs.take_next(queue_up(fay, ana, "Budget", finance_hours)))
+  ana.send(Server.jobs.take_next(queue_up(sam, ana, "Pipeline", sales_hours)))
+  for lead in [sam, fay] { queue_up(lead, ana, "Another", 1) }
+  sam.open_tab("/").texts(css(".reason"))
 }

@@ -4,7 +4,7 @@ import ./cast { Cast, ask, cast, queue_up, summary }
 import ./jobs { finish_in }
 import ./lists
 import ./main { play }
-import ./rows { Effort }
+import ./rows { Effort, Hours }
 import ./timesheet
 
 // Finance has a share of 2 and 6 hours in progress, so it's at 3 hours per share, and Sales is
@@ -145,4 +145,20 @@ fn reason_after(finance_hours: Effort, sales_hours: Effort) -> List<Text> {
   ana.send(Server.jobs.take_next(queue_up(sam, ana, "Pipeline", sales_hours)))
   for lead in [sam, fay] { queue_up(lead, ana, "Another", 1) }
   sam.open_tab("/").texts(css(".reason"))
+}
+
+test "the reason tells of a tie just when there is one, and otherwise shows a difference"
+    with scenarios, test_tabs {
+  set_time_limit(120s)
+  play(() => {
+    (finance, sales) = (Hours.units(each(198..=203)), Hours.units(each(100, 101)))
+    said = reason_after(finance, sales)[0]
+    if finance == sales * 2 {
+      expect said.contains("are level")
+    } else {
+      figures = (said.cut_text(": ").1 else panic("it gives figures")).cut_text(" for ").0
+      (first, some(second)) = figures.cut_text(", against ") else panic("it gives two")
+      expect first.replace(" per share", "") != second
+    }
+  })
 }

@@ -54,7 +54,14 @@ fn reason(job: Summary, standings: [Standing]) -> Text {
 
   if own.used * rival.share == rival.used * own.share {
     "{name} and {rival.department.name} are level at {words.hours(own.per_share)} per share, so the older request goes first."
+  } else if own.per_share == rival.per_share {
+    // Rounding hides the difference, so this gives the exact figures.
+    "Of the departments waiting, {name} has used the least: {usage(own)}, against {usage(rival)} for {rival.department.name}."
   } else {
     "Of the departments waiting, {name} has used the least: {words.hours(own.per_share)} per share, against {words.hours(rival.per_share)} for {rival.department.name}."
   }
+}
+
+fn usage(standing: Standing) -> Text {
+  "{words.hours(standing.used)} on a share of {standing.share}"
 }

@@ -35,6 +35,7 @@ That needs Node 22.15 or later. Open http://127.0.0.1:8080 and sign in with thos
 - **A request, its history and its department's list open just for the team and that department's leads** (src/privacy.stet). Changing another department's title or details makes no difference to what a lead gets from the queries that read requests, not even to a refusal.
 - **Only one function can hand out a request's saved words,** including its comments, and it does so just for those same people. `State.rules` also reads a new line of history, to accept or refuse it.
 - **A valid call isn't refused** if it adds or moves a request, takes the next job or records hours (src/entitled.stet). Taking a job gives it to the caller, and estimating, recording and finishing save the hours that were sent.
+- **A move is saved as it was dropped,** and the rest of the list keeps its order (src/numbering.stet).
 
 ### Where the proofs stop
 
@@ -46,7 +47,7 @@ That needs Node 22.15 or later. Open http://127.0.0.1:8080 and sign in with thos
 
 ## What's only tested
 
-- That the other valid calls are accepted, and the rest of what an allowed call does. A move's new order is proved, but saving it as that order is only tested.
+- That the other valid calls are accepted, and the rest of what an allowed call does.
 - That a department's list shows all of its waiting requests in order, and the figures that stand beside each share.
 - That another department's comments make no difference to a lead's replies, that no mutation copies its words elsewhere, and that only a manager is sent an email address.
 - That a job is handed only to someone on the team, and that a department with open requests can't be retired.

@@ -17,10 +17,28 @@ pub fn moved(order: [Int], number: Int, above: Int?) -> List<Int>? {
     any i in 0..list.size { list[i] == number and list.get(i + 1) == above }
   }
 
+  claim if result is some(list) and order.all_distinct(it => it) {
+    keeps_others_in_order(order, list, number)
+  }
+
   var others = order.filter(it => it != number)
   place = if above is some(neighbor) { try others.find(neighbor) } else { others.size }
   others.insert(place, number)
   others
+}
+
+pub spec fn keeps_others_in_order(before: [Int], after: [Int], number: Int) -> Bool {
+  after.all_distinct(it => it) and every i, one in before {
+    every j, other in before {
+      every p in 0..after.size {
+        every q in 0..after.size {
+          if after[p] == one and after[q] == other and one != number and other != number {
+            (i < j) == (p < q)
+          }
+        }
+      }
+    }
+  }
 }
 
 expect moved([1, 2, 3], 3, 1) == some([3, 1, 2])

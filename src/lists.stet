@@ -50,6 +50,7 @@ export query of_department(user: User, db: State, id: Int) -> DepartmentList {
 
 pub fn waiting_in_order(db: State, viewer: Viewer, department_id: Int) -> List<Request> {
   claim if numbering.is_sound(db.requests) { numbering.lists_rows(result, db.requests) }
+  claim result.is_sorted_by(it => it.rank)
   claim every number: Int {
     if db.requests.row(number) is some(saved) and viewer.leads(department_id) {
       result.has(saved) == (saved.department_id == department_id and saved.stage is :waiting)
@@ -92,6 +93,9 @@ export mutation move(user: User, edit db: State, number: Int, above: Int?) {
     and (above is none
       or (above is some(other) and other != number and entitled.to_reorder(old db, user, other)))
   claim if (old db).is_valid() { succeeds == is_allowed }
+  claim if (old db).is_valid() and succeeds {
+    numbering.is_moved(old db.requests, db.requests, number, above)
+  }
 
   viewer = access.viewer(db, user)
   moved = access.request(db, viewer, number, :reorder)
@@ -105,6 +109,12 @@ export mutation move(user: User, edit db: State, number: Int, above: Int?) {
   give_ranks(edit db.requests, moved.department_id, order, list)
   prove if numbering.is_sound(old db.requests) { numbering.is_sound(db.requests) } by {
     numbering.trading_ranks_is_sound(old db.requests, db.requests, moved.department_id, order, list)
+  }
+
+  prove if numbering.is_sound(old db.requests) {
+    numbering.is_moved(old db.requests, db.requests, number, above)
+  } by {
+    numbering.trading_ranks_moves(old db.requests, db.requests, number, above, numbers, order, list)
   }
 }
 

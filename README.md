@@ -16,6 +16,7 @@ That needs Node 22.15 or later. Open http://127.0.0.1:8080 and sign in with thos
 - **The next job** is the top estimated request of the waiting department with the lowest hours per share, counting work in progress at its estimate, and a tie goes to the request that was saved first. There always is one while a department is waiting. src/fairness.stet states this, and it covers every saved request.
 - **The whole queue** is the order in which taking the next job, again and again, would start them all. Every estimated request that's waiting is in it once, and each department's are in its lead's order.
 - **A place in the queue,** as the server sends it for the queue, a department's list or one request, has the right position, hours ahead and working days (src/places.stet).
+- **A department's list,** as the server sends it, has just its waiting requests, in the order that the queue goes by.
 - **No call to the server can** do any of these. Each is also checked at every save.
   - Start any job but the next one, or let a lead start one.
   - Change a request's rank, unless it hasn't started and the caller leads its department.
@@ -36,6 +37,9 @@ That needs Node 22.15 or later. Open http://127.0.0.1:8080 and sign in with thos
 - **Only one function can hand out a request's saved words,** including its comments, and it does so just for those same people. `State.rules` also reads a new line of history, to accept or refuse it.
 - **A valid call isn't refused** if it adds or moves a request, takes the next job or records hours (src/entitled.stet). Taking a job gives it to the caller, and estimating, recording and finishing save the hours that were sent.
 - **A move is saved as it was dropped,** and the rest of the list keeps its order (src/numbering.stet).
+- **The words of a new or edited request, and a department's share, are saved as they were sent.**
+- **A job that's handed over** goes to the person who was chosen, who is on the team, has joined and isn't disabled.
+- **No call** leaves an estimate unmarked once the request's words have changed, gives a retired department an open request or retires one that has any, or changes a request's stage or analyst without saving when (src/harms.stet). These aren't also checked at a save.
 
 ### Where the proofs stop
 
@@ -48,9 +52,9 @@ That needs Node 22.15 or later. Open http://127.0.0.1:8080 and sign in with thos
 ## What's only tested
 
 - That the other valid calls are accepted, and the rest of what an allowed call does.
-- That a department's list shows all of its waiting requests in order, and the figures that stand beside each share.
+- The figures that stand beside each share, what's in the list to estimate, and that the team is shown an edited request's mark.
+- That no reply grows with the details and comments that people have written.
 - That another department's comments make no difference to a lead's replies, that no mutation copies its words elsewhere, and that only a manager is sent an email address.
-- That a job is handed only to someone on the team, and that a department with open requests can't be retired.
 - Races, lost replies, crashes, screens that are out of date, and accounts.
 - Everything on the page.
 

@@ -20,6 +20,8 @@ export query list(user: User, db: State) -> List<Listed> {
 }
 
 export mutation add(user: User, edit db: State, terms: Terms) -> Int {
+  claim if succeeds { db.departments.row(result)?.share == terms.share }
+
   _ = access.manager(db, user)
   id = db.departments.size() + 1  // No department is ever removed, so this is a new id.
   check_name_is_free(db, id, terms.name)
@@ -28,6 +30,12 @@ export mutation add(user: User, edit db: State, terms: Terms) -> Int {
 }
 
 export mutation update(user: User, edit db: State, id: Int, change: Edit<Terms>) -> Terms {
+  claim if succeeds {
+    (old db).departments.row(id) is some(was)
+      and change.over(terms_of(was)) returns typed
+      and db.departments.row(id)?.share == typed.share
+  }
+
   saved = access.department(db, access.manager(db, user), id)
   terms = change.over(terms_of(saved))
   check_name_is_free(db, id, terms.name)

@@ -25,6 +25,15 @@ spec fn is_paid_for(request: Request, period: Int) -> Bool {
   }
 }
 
+// A retired department is left off the Shares screen, so it mustn't have work that's still open.
+pub spec fn no_work_is_retired(db: State) -> Bool {
+  every number: Int {
+    if db.requests.row(number) is some(saved) and saved.stage is :waiting | :started(_) {
+      db.departments.row(saved.department_id)?.is_retired == false
+    }
+  }
+}
+
 // A lead can't get new work at an old price unnoticed. An estimate that's older than the request's
 // words is marked, and only estimating it again takes the mark off.
 pub spec fn no_old_estimate_looks_fresh(before: State, after: State) -> Bool {

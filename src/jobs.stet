@@ -106,6 +106,16 @@ export mutation hand_over(
   seen: Seen<Progress>,
   analyst_id: Text,
 ) {
+  claim if succeeds {
+    db.requests.row(seen.value.number)?.stage == some(:started(analyst_id))
+  }
+
+  claim if succeeds {
+    (old tx).members.get(analyst_id) is some(member)
+      and member.role >= roles.Role.analyst.rank()
+      and not (member.disabled or member.invited)
+  }
+
   job = unchanged_job(db, user, seen, :hand_over)
   if not (tx.members.get(analyst_id) is some(member) and can_work(member)) {
     fail calls.invalid("Choose someone who is on the team.", field: "analyst_id")

@@ -32,6 +32,20 @@ export query of_department(user: User, db: State, id: Int) -> DepartmentList {
     every it in result.waiting { it.has_right_place(db) }
   }
 
+  // It has just the department's waiting requests, in the order that the queue goes by.
+  claim if db.is_valid() and succeeds {
+    every number: Int {
+      if db.requests.row(number) is some(saved) {
+        (any it in result.waiting { it.number == number })
+          == (saved.department_id == id and saved.stage is :waiting)
+      }
+    }
+  }
+
+  claim if db.is_valid() and succeeds {
+    result.waiting.is_sorted_by(it => db.requests.row(it.number)?.rank else 0)
+  }
+
   viewer = access.viewer(db, user)
   department = access.open_department(db, viewer, id)
   desk = access.desk(db, viewer)
@@ -52,7 +66,8 @@ pub fn waiting_in_order(db: State, viewer: Viewer, department_id: Int) -> List<R
   claim if numbering.is_sound(db.requests) { numbering.lists_rows(result, db.requests) }
   claim result.is_sorted_by(it => it.rank)
   claim every number: Int {
-    if db.requests.row(number) is some(saved) and viewer.leads(department_id) {
+    if db.requests.row(number) is some(saved)
+        and (viewer.is_on_team() or viewer.leads(department_id)) {
       result.has(saved) == (saved.department_id == department_id and saved.stage is :waiting)
     }
   }
@@ -68,6 +83,8 @@ export mutation add(user: User, edit db: State, edit tx: Tx, wording: Wording) -
   claim if succeeds {
     (old db).requests.row(result) is none and entitled.to_reorder(db, user, result)
   }
+
+  claim if succeeds { saved_wording(db, result) == wording }
 
   department_id = access.own_department_id(db, access.viewer(db, user))
   number = db.requests.size() + 1  // No request is ever erased, so this is a new number.
@@ -145,6 +162,12 @@ export mutation rewrite(
   number: Int,
   change: Edit<Wording>,
 ) -> Wording {
+  claim if succeeds {
+    saved_wording(old db, number) is some(was)
+      and change.over(was) returns typed
+      and saved_wording(db, number) == typed
+  }
+
   viewer = access.viewer(db, user)
   request = access.request(db, viewer, number, :rewrite)
   saved = as_read(db, viewer, request).wording
@@ -168,6 +191,12 @@ export mutation withdraw(user: User, edit db: State, edit tx: Tx, seen: Seen<AsR
 fn save_wording(edit db: State, request: Request, wording: Wording) {
   brief = Brief { title: wording.title, details: wording.details }
   db.briefs.put(request.number, Private(rows.owner(request.department_id), brief))
+}
+
+spec fn saved_wording(db: State, number: Int) -> Wording? {
+  stored = try db.briefs.row(number)
+  brief = try stored.read(private_rows.read_as(stored.owner))
+  Wording { title: brief.title, details: brief.details }
 }
 
 // `request` has to be one that access.stet gave this viewer.

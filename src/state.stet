@@ -233,6 +233,10 @@ pub State is saved_state.Stored {
       }
 
       proved require if before.is_valid() { harms.no_work_goes_uncounted(before, after) }
+      proved require if before.is_valid() and harms.no_work_is_retired(before) {
+        harms.no_work_is_retired(after)
+      }
+
       proved require harms.nothing_goes_untold(before, after)
       proved require harms.no_old_estimate_looks_fresh(before, after)
       proved require harms.no_stage_goes_undated(before, after, tx.now)

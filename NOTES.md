@@ -2,13 +2,31 @@
 
 ## Open questions for the owner
 
+Please settle the first five before a release. Each is a harm that today's rules allow.
+
+- **May people choose any name?** They may, even a colleague's. So a lead who takes the manager's name
+  can write a comment that looks like the manager's, and old lines show the new name too. Only the
+  People screen tells them apart. Names could be unique, or be set only by a manager.
+- **May an analyst hold several jobs, and put them back?** They may. So they can take three and put
+  back the first two, which starts the third out of turn. They can also remove a job's hours and then
+  put it back, so that the work counts for nothing. Each step shows in that request's history.
+  Putting back could be kept for managers.
+- **Should an edit cost a request its estimate?** It doesn't. So a lead can turn an old one-hour
+  request into a large one, which stays in the queue and counts as one hour until the team acts on its
+  mark or finishes it. Clearing the estimate would stop that, but a typo's fix would then lose a turn.
+- **Do hours count if they're added to a job from an earlier period?** They don't, however many there
+  are, so more work on an old job is free. They could count in the period that they're recorded in.
+- **Should there be a limit on what one person adds?** There's none. A lead with a script can add
+  10,000 requests in seconds, which are never erased and have to be declined one at a time. Enough
+  requests or comments would fill the server's memory. Until there's a limit, disable the account.
 - **Do used hours ever expire?** The brief doesn't say, so they never do by themselves. But then a
   department that is new, or has long been quiet, goes first until it has caught up. So a manager can
   start a new period, after which only jobs in progress and jobs finished since then count.
 - **What if a department's first request has no estimate?** "Top estimated request" is read as the
   highest one that has an estimate. One without is passed over, and keeps its place in the list.
 - **What if a job runs over its estimate?** As the brief says, it counts at its estimate until it's
-  finished, however many hours are recorded. Its analyst can raise the estimate meanwhile.
+  finished, however many hours are recorded. Its analyst can raise the estimate meanwhile, or lower
+  it, so a job with 40 hours on it can count as 0.01. It could count at whichever is more.
 - **Is there a least that a finished job should cost?** Only that it's over 0, so the team can still
   correct one down to 0.01 hours, which its history shows. A finished job that an earlier release
   left with no hours counts for nothing until its analyst or a manager records some.
@@ -45,7 +63,7 @@ Everyone has one role. "The team" is the analysts and the managers.
    with none afterwards.
 9. Only a manager declines a request, or changes departments, shares, periods or who leads what.
 10. No request is ever erased or moved to another department, one that's closed stays closed, and its
-    history is never rewritten. Each line of that is true, and in the name of whoever added it.
+    history is never rewritten. Each line of that is true, and under the account that added it.
     Every change to a request's words, estimate, stage or analyst adds a line, as does correcting its
     hours.
 11. A lead never sees the title, details or comments of another department's request.
@@ -61,6 +79,7 @@ Everyone has one role. "The team" is the analysts and the managers.
 - An analyst can have several jobs at once. If the next job changes as they take it, they get none, and
   are told.
 - A finished job's hours can be corrected. To replace its only entry, record the new one first.
+- Finishing, handing over or putting back is refused if the job has changed hands since it was shown.
 - A job that's put back returns to its old place in its list.
 - An analyst who leaves keeps their jobs until a manager hands them over.
 - A department is never removed. One with no open requests can be retired, and can then add none.

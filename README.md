@@ -24,13 +24,13 @@ That needs Node 22.15 or later. Open http://127.0.0.1:8080 and sign in with thos
   - Give a new request a lower number or rank than an older one, give two requests the same rank, or misstate who asked and when.
   - Let a lead set an estimate, or anyone but a manager decline a request.
   - Change a started job's stage, estimate or entries, unless the caller is its analyst or a manager.
-  - Record hours in someone else's name, or on a request that hasn't started.
+  - Record hours under someone else's account, or on a request that hasn't started.
   - Leave a job's hours different from the sum of its entries.
   - Clear an estimate, put back a job that has hours, finish one into any period but the current one, or go back to an earlier period.
   - Finish a job with no hours, or remove all of a finished job's hours.
   - Change a department, a share, the period, the pace or who leads what, unless the caller is a manager.
   - Erase a request, move it to another department, reopen a closed one, or edit or remove a line of its history.
-  - Add a line of history in someone else's name, with another time, or to a request that the caller may not read. Nor can the line give a stage, an estimate or hours that the request doesn't have.
+  - Add a line of history under someone else's account, with another time, or to a request that the caller may not read. Nor can the line give a stage, an estimate or hours that the request doesn't have.
   - Save a request for a department that doesn't exist, or file its words under another department.
 - **Nothing is done behind a lead's back.** A call that changes a request's words, estimate, stage or analyst, removes hours or corrects a finished job's, adds a line of that kind to its history (src/harms.stet). This one isn't also checked at a save.
 - **A request, its history and its department's list open just for the team and that department's leads** (src/privacy.stet). Changing another department's title or details makes no difference to what a lead gets from the queries that read requests, not even to a refusal.
@@ -44,6 +44,8 @@ That needs Node 22.15 or later. Open http://127.0.0.1:8080 and sign in with thos
 ### Where the proofs stop
 
 - They take Stet's libraries, such as its store and sign-in, on trust, and so the caller's id and role too.
+- They go by accounts. The name that's shown beside a line or an entry is whatever that person now calls themselves.
+- Each rule is about one call. Several allowed calls can add up to a job that starts out of turn, or to work that isn't counted, as the top of NOTES.md describes.
 - They say nothing of a call that panics, which saves nothing, or that a library turns away, as when the disk is full.
 - Those about the queue and about moves rest on the saved numbers, ranks and departments being in order. It's proved that no call upsets them, and the server checks rows that another release saved before it starts.
 - The rules about calls don't cover what an earlier release saved, such as a finished job with no hours.
@@ -53,7 +55,7 @@ That needs Node 22.15 or later. Open http://127.0.0.1:8080 and sign in with thos
 
 - That the other valid calls are accepted, and the rest of what an allowed call does.
 - The figures that stand beside each share, what's in the list to estimate, and that the team is shown an edited request's mark.
-- That no reply grows with the details and comments that people have written.
+- That a reply holds at most a page of details or comments.
 - That another department's comments make no difference to a lead's replies, that no mutation copies its words elsewhere, and that only a manager is sent an email address.
 - Races, lost replies, crashes, screens that are out of date, and accounts.
 - Everything on the page.

@@ -116,6 +116,7 @@ export mutation move(user: User, edit db: State, number: Int, above: Int?) {
 
   viewer = access.viewer(db, user)
   moved = access.request(db, viewer, number, :reorder)
+  prove entitled.to_reorder(db, user, number)
   list = waiting_in_order(db, viewer, moved.department_id)
   numbers = list.map(it => it.number)
   prove every it in list { numbers.has(it.number) }

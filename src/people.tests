@@ -70,6 +70,7 @@ test "only a manager can invite someone, give them a role or disable them" with 
     expect ann.send(Server.people.set_post(bo_id, Edit.of(lead, analyst))) fails e
       and e.kind is :forbidden
     expect ann.send(Server.people.set_disabled(bo_id, true)) fails e and e.kind is :forbidden
+    expect ann.send(Server.people.send_new_link(bo_id)) fails e and e.kind is :forbidden
   })
 }
 

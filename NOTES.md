@@ -2,7 +2,7 @@
 
 ## Open questions for the owner
 
-Please settle the first five before a release. Each is a harm that today's rules allow.
+Each of these is a harm that today's rules allow, and TICKET.md settles it.
 
 - **May people choose any name?** They may, even a colleague's. So a lead who takes the manager's name
   can write a comment that looks like the manager's, and old lines show the new name too. Only the
@@ -16,23 +16,6 @@ Please settle the first five before a release. Each is a harm that today's rules
   mark or finishes it. Clearing the estimate would stop that, but a typo's fix would then lose a turn.
 - **Do hours count if they're added to a job from an earlier period?** They don't, however many there
   are, so more work on an old job is free. They could count in the period that they're recorded in.
-- **Should there be a limit on what one person adds?** There's none. A lead with a script can add
-  10,000 requests in seconds, which are never erased and have to be declined one at a time. Enough
-  requests or comments would fill the server's memory. Until there's a limit, disable the account.
-- **Do used hours ever expire?** The brief doesn't say, so they never do by themselves. But then a
-  department that is new, or has long been quiet, goes first until it has caught up. So a manager can
-  start a new period, after which only jobs in progress and jobs finished since then count.
-- **What if a department's first request has no estimate?** "Top estimated request" is read as the
-  highest one that has an estimate. One without is passed over, and keeps its place in the list.
-- **What if a job runs over its estimate?** As the brief says, it counts at its estimate until it's
-  finished, however many hours are recorded. Its analyst can raise the estimate meanwhile, or lower
-  it, so a job with 40 hours on it can count as 0.01. It could count at whichever is more.
-- **Is there a least that a finished job should cost?** Only that it's over 0, so the team can still
-  correct one down to 0.01 hours, which its history shows. A finished job that an earlier release
-  left with no hours counts for nothing until its analyst or a manager records some.
-- **May leads read each other's requests?** No, since a title such as "Redundancy costs" can be a
-  secret. They see each job's department, hours and analyst, which is enough to check the order.
-- **May a manager do an analyst's work?** Yes, since the team is small.
 
 ## Rules that always hold
 
@@ -73,6 +56,14 @@ Everyone has one role. "The team" is the analysts and the managers.
 - A share is a whole number from 1 to 100. Shares are weights, and needn't add up to anything.
 - A lead leads one department, and a department can have several leads.
 - There's no priority or deadline field.
+- There's no limit on what one person adds.
+- Managers may do an analyst's work.
+- Of another department's job, a lead sees the department, the hours and the analyst.
+- A request with no estimate is passed over, and keeps its place in its list.
+- A job that runs over its estimate counts at that estimate until it's finished.
+- A finished job may cost anything over 0. One that an earlier release left with no hours counts for
+  nothing until some are recorded.
+- Used hours expire only when a manager starts a new period.
 - Hours have up to two decimal places. One estimate or entry is over 0 and at most 1,000.
 - A request that's edited keeps its estimate and its place, and the team is asked to look at it again.
   It stays marked for them, even once it's taken, until it's estimated again or closed.

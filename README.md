@@ -8,6 +8,8 @@ A service desk for a reporting team that answers a whole company. Each departmen
 
 That needs Node 22.15 or later. Open http://127.0.0.1:8080 and sign in with those details, as the manager. Add the departments, and then invite their leads and your analysts. `stet run` prints each invitation's link in place of mailing it. With no settings the server still starts, but has no accounts. Any manager can demote or disable any other.
 
+There's no limit on how many requests or comments one person adds, and enough of them would fill the server's memory. Everyone is invited, and a manager can disable them.
+
     stet prove              # proves the claims
     stet test --scripts     # runs the tests, some of which need Chromium and Python 3
 

@@ -1,23 +1,24 @@
 // The people and departments that most scenes begin with.
-import calls { Seen }
+import calls { Edit, Seen }
 import server/scenarios { TestClient }
 import ./account { signed_in }
+import ./board
 import ./departments { add_department }
 import ./estimates
 import ./lists { Wording }
 import ./people { invited, lead_of }
 import ./requests
-import ./rows { Effort }
+import ./rows { Effort, Hours, Share }
 import ./summaries { Summary }
 
-// Fay leads Finance, which has a share of 2. Sam leads Sales, which has 1. Ana is an analyst.
+// Fay leads Finance. Sam leads Sales, which has a share of 1. Ana is an analyst.
 pub data Cast { manager: TestClient, ana: TestClient, fay: TestClient, sam: TestClient }
 
 pub const finance = 1
 
-pub fn cast() -> Cast {
+pub fn cast(finance_share: Share = 2) -> Cast {
   manager = signed_in("manager")
-  fay = lead_of(add_department(manager, "Finance", 2), "fay")
+  fay = lead_of(add_department(manager, "Finance", finance_share), "fay")
   sam = lead_of(add_department(manager, "Sales", 1), "sam")
   Cast { manager, ana: invited("ana").0, fay, sam }
 }
@@ -41,4 +42,17 @@ pub fn queue_up(lead: TestClient, analyst: TestClient, title: Str, hours: Effort
 
 pub fn summary(viewer: TestClient, number: Int) -> Summary {
   viewer.send(Server.requests.one(number)).summary
+}
+
+pub fn reword(lead: TestClient, number: Int, wording: Wording) {
+  saved = lead.send(Server.requests.one(number)).as_read.wording
+  _ = lead.send(Server.lists.rewrite(number, Edit.of(saved, wording)))
+}
+
+pub fn queue_numbers(viewer: TestClient) -> List<Int> {
+  viewer.send(Server.board.get()).queue.map(it => it.number)
+}
+
+pub fn hours_used(viewer: TestClient, department_id: Int) -> Hours {
+  viewer.send(Server.lists.of_department(department_id)).standing.used
 }

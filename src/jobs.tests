@@ -3,7 +3,9 @@ import tasks
 import test_tabs { css }
 import server/scenarios { TestClient }
 import ./board
-import ./cast { Cast, ask, cast, queue_up, summary }
+import ./cast {
+  Cast, ask, cast, estimate, finance, hours_used, queue_numbers, queue_up, reword, summary,
+}
 import ./lists { Wording }
 import ./main { play }
 import ./people { invited }
@@ -35,6 +37,27 @@ test "only the next job can be taken, and only by the team" with scenarios {
     ana.send(Server.jobs.take_next(budget))
     manager.send(Server.jobs.take_next(pipeline))
     expect summary(fay, budget).analyst == "ana" and summary(sam, pipeline).analyst == "Manager"
+  })
+}
+
+test "a rewritten request keeps its place, and holds up the queue until it's estimated again"
+    with scenarios {
+  play(() => {
+    Cast { manager, ana, fay, sam } = cast(finance_share: 1)
+    queue_up(fay, ana, "Budget", 1)
+    for lead in [sam, fay, sam] { queue_up(lead, ana, "A report", 8) }
+    reword(fay, 1, Wording { title: "A whole warehouse" })
+    for teammate in [ana, manager] {
+      expect teammate.send(Server.jobs.take_next(1)) fails e
+        and e.message.contains("edited since it was estimated")
+      expect teammate.send(Server.jobs.take_next(2)) fails e
+        and e.message.contains("no longer next")
+    }
+
+    expect queue_numbers(ana) == [1, 2, 3, 4] and summary(ana, 1).estimate == 1
+    estimate(ana, 1, 60)
+    ana.send(Server.jobs.take_next(1))
+    expect hours_used(ana, finance) == 60 and queue_numbers(ana) == [2, 4, 3]
   })
 }
 

@@ -114,6 +114,15 @@ pub fn only_next_job_starts(before: State, after: State, tx: Tx) -> Bool {
   })
 }
 
+// harms.stet has it proved that an estimate is marked for as long as it's older than the words.
+pub fn jobs_start_on_fresh_estimates(before: State, after: State) -> Bool {
+  after.requests.all_changes(before.requests, (_, old_row, new_row) => {
+    (some(was), some(now)) = (old_row, new_row) else return true
+    is_starting = was.analyst_id() is none and now.analyst_id() is not none
+    not (is_starting and was.is_estimate_stale)
+  })
+}
+
 pub fn only_its_analyst_works(before: State, after: State, tx: Tx) -> Bool {
   after.requests.all_old_rows(before.requests, was => was.analyst_id() is none or works_on(tx, was))
 }

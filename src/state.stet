@@ -171,6 +171,12 @@ pub State is saved_state.Stored {
     )
     proved require kept_turns
 
+    kept_fresh = tx.keeps_rule(
+      "no job starts on an estimate that's older than its words",
+      desk_rules.jobs_start_on_fresh_estimates(before, after),
+    )
+    proved require kept_fresh
+
     kept_jobs = tx.keeps_rule(
       "only its analyst or a manager changes a job",
       desk_rules.only_its_analyst_works(before, after, tx),

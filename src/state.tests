@@ -199,6 +199,18 @@ test "only the next job is started" {
   expect who_may_change(1, it => it.stage = :finished("meg", 1)) == []
 }
 
+test "no job starts on an estimate that's older than its words" {
+  var edited = sample_state()
+  _ = edited.requests.update(3, it => { it.is_estimate_stale = true })
+  (taker, keeps_mark) = (each(Actor.ana, Actor.meg), each(true, false))
+  expect who_may_in(edited, db => {
+    _ = db.requests.update(3, it => {
+      it.stage = :started(taker.name)
+      it.is_estimate_stale = keeps_mark
+    })
+  }) == []
+}
+
 test "history is never rewritten" {
   expect who_may(db => db.history.put(("first", 1), event_for(finance, "Goodbye"))) == []
   expect who_may(db => db.history.remove(("first", 1))) == []

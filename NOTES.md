@@ -11,9 +11,6 @@ Each of these is a harm that today's rules allow, and TICKET.md settles it.
   back the first two, which starts the third out of turn. They can also remove a job's hours and then
   put it back, so that the work counts for nothing. Each step shows in that request's history.
   Putting back could be kept for managers.
-- **Should an edit cost a request its estimate?** It doesn't. So a lead can turn an old one-hour
-  request into a large one, which stays in the queue and counts as one hour until the team acts on its
-  mark or finishes it. Clearing the estimate would stop that, but a typo's fix would then lose a turn.
 - **Do hours count if they're added to a job from an earlier period?** They don't, however many there
   are, so more work on an old job is free. They could count in the period that they're recorded in.
 
@@ -50,6 +47,7 @@ Everyone has one role. "The team" is the analysts and the managers.
     Every change to a request's words, estimate, stage or analyst adds a line, as does correcting its
     hours.
 11. A lead never sees the title, details or comments of another department's request.
+12. No job starts on an estimate that was made before its words last changed.
 
 ## Other rules that people will notice
 
@@ -65,8 +63,10 @@ Everyone has one role. "The team" is the analysts and the managers.
   nothing until some are recorded.
 - Used hours expire only when a manager starts a new period.
 - Hours have up to two decimal places. One estimate or entry is over 0 and at most 1,000.
-- A request that's edited keeps its estimate and its place, and the team is asked to look at it again.
-  It stays marked for them, even once it's taken, until it's estimated again or closed.
+- A request that's edited keeps its estimate and its place, and is marked for the team. It can be next,
+  but can't be taken or skipped until it's estimated again, and the same figure will do. Wherever the
+  next job is taken, the team can read its words and estimate it.
+- A job that an earlier release started with that mark keeps it until it's estimated again or closed.
 - An analyst can have several jobs at once. If the next job changes as they take it, they get none, and
   are told.
 - A finished job's hours can be corrected. To replace its only entry, record the new one first.

@@ -21,6 +21,7 @@ There's no limit on how many requests or comments one person adds, and enough of
 - **A department's list,** as the server sends it, has just its waiting requests, in the order that the queue goes by.
 - **No call to the server can** do any of these. Each is also checked at every save.
   - Start any job but the next one, or let a lead start one.
+  - Start a job that's marked as edited since its estimate.
   - Change a request's rank, unless it hasn't started and the caller leads its department.
   - Add, edit or withdraw a request, except on those same terms.
   - Give a new request a lower number or rank than an older one, give two requests the same rank, or misstate who asked and when.
@@ -70,6 +71,7 @@ The team is trusted with its estimates and hours, which move the queue, and with
 - src/fair_queue.stet weaves the queue, and src/access.stet says who may see and do what. The files listed in src/routes.stet export what the page calls.
 - src/fairness.stet, numbering.stet, harms.stet, entitled.stet and privacy.stet say what's proved, and never run. src/proofs/ has the steps of the queue's proof, and `stet prove` keeps its longer searches in proofs/.
 - site/ is the page, which starts in site/src/app.stet. src/showcase.tests fills a desk for screenshots.
+- test/old_desk/ has files that an earlier release saved, and src/old_desk.tests starts a scene on them.
 
 The page uses Stet's look, data_table, sortable, dialog, menus, toasts, tooltips, relative_time, avatar and icons. It leaves out combobox, since a select holds a company's departments or a small team; tabs, since each screen has its own address; and shortcuts, since no action is frequent enough to need a key.
 

@@ -56,6 +56,8 @@ aside h2, .planning h2 { font-size: 1rem }
 }
 .next-job .grow { flex-basis: 16rem }
 .next-job h2 { margin: 0.25rem 0; font-size: 1.4rem }
+.estimate-again { flex-basis: 100%; min-width: 0 }
+.estimate-again .inline-form { max-width: 20rem }
 .reason { max-width: none; flex-basis: 100%; margin: 0; padding-top: 0.75rem; border-top: 1px solid color-mix(in oklab, var(--tint) 25%, var(--card)) }
 .position {
   flex: none; display: inline-grid; place-items: center; min-width: 1.75rem; height: 1.75rem;

@@ -21,6 +21,12 @@ pub spec fn to_reorder(db: State, user: User, number: Int) -> Bool {
     and department_of(db, user) == request.department_id
 }
 
+pub spec fn to_take(db: State, user: User, number: Int) -> Bool {
+  is_on_team(user)
+    and db.desk().next_job()?.number == number
+    and db.requests.row(number)?.is_estimate_stale == false
+}
+
 pub spec fn to_work_on(user: User, job: Request) -> Bool {
   match job.stage {
     :started(analyst_id) | :finished(analyst_id, _) =>

@@ -1,11 +1,14 @@
 import calls { Edit }
 import test_tabs { BrowserTab, css }
-import server/scenarios
-import ./cast { Cast, ask, cast, estimate, queue_up }
-import ./jobs { finish_in, progress }
+import server/scenarios { wait }
+import ./account { signed_in }
+import ./cast { Cast, ask, cast, estimate, finance, hours_used, queue_up, reword, summary }
+import ./jobs { progress }
 import ./lists { Wording, as_worded }
 import ./main { play }
-import ./account
+import ./old_desk { play_on_old_desk }
+import ./requests
+import ./timesheet
 
 test "an analyst estimates what's needed, starting with each department's top request"
     with scenarios, test_tabs {
@@ -63,52 +66,98 @@ test "an estimate is refused from a lead, or from a screen that's out of date" w
   })
 }
 
-test "an analyst who takes an edited request is still asked to look at its estimate"
+test "an analyst whose next job is edited as she takes it reads it, confirms its hours and takes it"
     with scenarios, test_tabs {
   play(() => {
     Cast { ana, fay, .. } = cast()
-    change = Edit.of(Wording { title: "Budget" }, Wording { title: "Ten budgets" })
-    _ = fay.send(Server.lists.rewrite(queue_up(fay, ana, "Budget", 2), change))
-    tab = ana.open_tab("/")
+    (number, tab) = (queue_up(fay, ana, "Budget", 2), ana.open_tab(each("/", "/work")))
+    tab.set_network(:late_request(5s))
     tab.click("Take this job")
-    expect tab.is_visible("Edited since it was put at 2 h")
-    tab.type("Estimate for Ten budgets", "20")
-    tab.click("Set estimate for Ten budgets")
+    reword(fay, number, Wording { title: "Budget", details: "By month." })
+    wait(7s)
+    expect tab.has_text(css("body"), "That request has been edited since it was estimated.")
+    expect ana.send(Server.jobs.mine()).is_empty() and not tab.is_visible("Take this job")
+    expect tab.texts(css(".next-job .prose")) == ["By month."]
+
+    tab.type("Estimate for the next job", "2")
+    tab.click("Set estimate for the next job")
+    tab.click("Take this job")
+    expect tab.texts(css("dd.analyst")) == ["ana"] and tab.texts(css("dd.estimate")) == ["2 h"]
     expect not tab.has_text(css("main"), "Edited since")
   })
 }
 
-test "wherever an edited job is taken or worked on, it's marked until it's estimated or finished"
+test "the next job isn't estimated on words that changed as the figure was typed"
     with scenarios, test_tabs {
-  set_time_limit(120s)
   play(() => {
-    Cast { manager, ana, fay, sam } = cast()
-    (number, tab) = (queue_up(fay, ana, "Budget", 2), ana.open_tab("/"))
-    expect marked_screens(tab).is_empty()
-    change = Edit.of(Wording { title: "Budget" }, Wording { title: "Budget", details: "Ten." })
-    _ = fay.send(Server.lists.rewrite(number, change))
-    everywhere: List<Text> = ["/", "/work", "/requests/1"]
-    expect marked_screens(tab) == everywhere
-    expect marked_screens(sam.open_tab("/")).is_empty()
-
-    ana.send(Server.jobs.take_next(number))
-    expect marked_screens(tab) == everywhere
-    ana.send(Server.jobs.put_back(progress(ana, number)))
-    expect marked_screens(tab) == everywhere
-    manager.send(Server.jobs.take_next(number))
-    manager.send(Server.jobs.hand_over(progress(ana, number), ana.send(Server.account.me()).id))
-    expect marked_screens(tab) == everywhere
-
-    if each(true, false) { estimate(ana, number, 2) } else { finish_in(ana, number, 20) }
-    expect marked_screens(tab).is_empty()
+    Cast { ana, fay, .. } = cast()
+    reword(fay, queue_up(fay, ana, "Budget", 2), Wording { title: "Budget", details: "By month." })
+    expect fay.open_tab("/").count(css(".next-job form")) == 0
+    tab = ana.open_tab("/")
+    tab.type("Estimate for the next job", "2")
+    reword(fay, 1, Wording { title: "Budget", details: "And a warehouse." })
+    wait(each(0s, 5s))
+    tab.click("Set estimate for the next job")
+    expect summary(ana, 1).needs_another_look
+    expect tab.texts(css(".next-job .prose")) == ["And a warehouse."]
   })
 }
 
-fn marked_screens(tab: BrowserTab) -> List<Text> {
+test "wherever an edited request is taken, it's marked for the team until it's estimated"
+    with scenarios, test_tabs {
+  set_time_limit(120s)
+  play(() => {
+    Cast { ana, fay, sam, .. } = cast()
+    (number, tab) = (queue_up(fay, ana, "Budget", 2), ana.open_tab("/"))
+    expect marked_screens(tab, "2 h").is_empty()
+    reword(fay, number, Wording { title: "Budget", details: "Ten." })
+    expect marked_screens(tab, "2 h") == everywhere
+    expect marked_screens(sam.open_tab("/"), "2 h").is_empty()
+    estimate(ana, number, 2)
+    expect marked_screens(tab, "2 h").is_empty()
+  })
+}
+
+test "a job that was taken with the mark keeps it until it's estimated or finished"
+    with scenarios, test_tabs {
+  set_time_limit(120s)
+  play_on_old_desk(() => {
+    (manager, ana) = (signed_in("manager"), signed_in("ana"))
+    expect marked_screens(ana.open_tab("/"), "0.01 h") == everywhere
+    ana.send(Server.jobs.hand_over(progress(ana, 1), manager.send(Server.account.me()).id))
+    tab = manager.open_tab("/")
+    expect marked_screens(tab, "0.01 h") == everywhere
+
+    if each(true, false) {
+      tab.type("Estimate for Ten budgets", "50")
+      tab.click("Set estimate for Ten budgets")
+      expect hours_used(ana, finance) == 50 and marked_screens(tab, "50 h").is_empty()
+    } else {
+      manager.send(Server.jobs.finish(progress(manager, 1)))
+      expect hours_used(ana, finance) == 40 and marked_screens(tab, "0.01 h").is_empty()
+    }
+  })
+}
+
+test "a job that was taken with the mark, and is put back, can't be taken again as it is"
+    with scenarios, test_tabs {
+  play_on_old_desk(() => {
+    manager = signed_in("manager")
+    manager.send(Server.timesheet.remove(1, manager.send(Server.requests.one(1)).entries[0].id))
+    manager.send(Server.jobs.put_back(progress(manager, 1)))
+    expect marked_screens(manager.open_tab("/"), "0.01 h") == everywhere
+    expect manager.send(Server.jobs.take_next(1)) fails e
+      and e.message.contains("edited since it was estimated")
+  })
+}
+
+const everywhere: List<Text> = ["/", "/work", "/requests/1"]
+
+fn marked_screens(tab: BrowserTab, hours: Str) -> List<Text> {
   var marked = List<Text>()
-  for address in ["/", "/work", "/requests/1"] {
+  for address in everywhere {
     tab.visit(address)
-    if tab.has_text(css("main"), "Edited since it was put at 2 h") { marked.push(address) }
+    if tab.has_text(css("main"), "Edited since it was put at {hours}") { marked.push(address) }
   }
 
   marked

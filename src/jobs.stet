@@ -26,9 +26,7 @@ export query mine(user: User, db: State) -> List<Summary> {
 // `number` doesn't choose the job. It's the one that the analyst was shown, so that they're never
 // given another by surprise.
 export mutation take_next(user: User, edit db: State, edit tx: Tx, number: Int) {
-  claim if (old db).is_valid() {
-    succeeds == (entitled.is_on_team(user) and (old db).desk().next_job()?.number == number)
-  }
+  claim if (old db).is_valid() { succeeds == entitled.to_take(old db, user, number) }
 
   claim if succeeds { db.requests.row(number)?.stage == some(:started(user.id)) }
 
@@ -39,6 +37,12 @@ export mutation take_next(user: User, edit db: State, edit tx: Tx, number: Int) 
   }
 
   job = access.request(db, viewer, number, :start)
+  if job.is_estimate_stale {
+    fail calls.invalid(
+      "That request has been edited since it was estimated. Estimate it again first."
+    )
+  }
+
   db.requests.put(number, Request { ..job, stage: :started(user.id), stage_since: tx.now })
   history.log(edit db, edit tx, job, :started)
 }

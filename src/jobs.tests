@@ -75,6 +75,25 @@ test "of four analysts who reach for a job at once, just one gets it" with scena
   })
 }
 
+test "of an edit and a take that arrive at once, just one goes through" with scenarios {
+  play(() => {
+    Cast { ana, fay, .. } = cast()
+    budget = queue_up(fay, ana, "Budget", 1)
+    change = Edit.of(Wording { title: "Budget" }, Wording { title: "A warehouse" })
+    racing = [
+      ana.new_call(Server.jobs.take_next(budget)),
+      fay.new_call(Server.lists.rewrite(budget, change)),
+    ]
+    simulate(only: [], () => {
+      replies = tasks.map_index(racing.size, i => racing[i].send())
+      expect replies.count(reply => reply.status() == 200) == 1
+    })
+
+    job = summary(ana, budget)
+    expect (job.status is :in_progress) == (job.title == "Budget")
+  })
+}
+
 test "a job is taken once, even if the server crashes or its disk fails" with scenarios {
   set_time_limit(120s)
   play(() => {

@@ -6,7 +6,10 @@ import ./board
 import ./showcase { showcase }
 
 // Starts the server and runs a scene.
-pub fn play(scene: fn()) {
+pub fn play(scene: fn()) { play_on([], scene) }
+
+// The same, with these files already on the disk.
+pub fn play_on(files: [(Str, [u8])], scene: fn()) {
   settings: [Str] = [
     "ADMIN_EMAIL=manager@example.com",
     "ADMIN_PASSWORD=a-password",
@@ -15,7 +18,7 @@ pub fn play(scene: fn()) {
     "SITE_URL=https://app.example",
   ]
 
-  scenarios.run(main, settings: settings, scene)
+  scenarios.run(main, settings: settings, files: files, scene)
 }
 
 test "a busy desk is just as it was after the server is killed" with scenarios {

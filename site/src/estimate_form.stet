@@ -2,7 +2,9 @@ import calls
 import ../../src/estimates
 import ../../src/lists { AsRead }
 
-pub view EstimateForm(request: AsRead) {
+// `subject` is what a screen reader calls the request.
+pub view EstimateForm(request: AsRead, subject: Str? = none) {
+  live name = subject else request.wording.title
   live decision = calls.deciding_on(request)
 
   <form
@@ -15,13 +17,13 @@ pub view EstimateForm(request: AsRead) {
     <div>
       <input
         name="hours"
-        aria-label="Estimate for {request.wording.title}"
+        aria-label="Estimate for {@name}"
         placeholder={if request.estimate is none { "Hours" } else { "New estimate" }}
         inputmode="decimal"
         autocomplete="off"
         required
       />
     </div>
-    <button aria-label="Set estimate for {request.wording.title}">"Set estimate"</button>
+    <button aria-label="Set estimate for {@name}">"Set estimate"</button>
   </form>
 }

@@ -3,8 +3,10 @@ import icons { Icon }
 import router
 import ../../src/board { Board }
 import ../../src/jobs
+import ../../src/requests
 import ../../src/standings { Standing }
 import ../../src/summaries { Summary }
+import ./estimate_form { EstimateForm }
 import ./labels { DepartmentTag, EditedBadge, RequestTitle, tint }
 import ./words
 
@@ -22,7 +24,9 @@ pub view NextJob(desk: Board, may_take: Bool) {
           <EditedBadge request={job}/>
         </p>
       </div>
-      if may_take {
+      if may_take and job.needs_another_look {
+        <EstimateAgain number={job.number} key={job.number}/>
+      } else if may_take {
         <button class="primary" disabled={take_job.running} on.click={take_job(job.number)}>
           <Icon name={icons.play}/>"Take this job"
         </button>
@@ -37,6 +41,21 @@ pub view NextJob(desk: Board, may_take: Bool) {
       }
     </div>
   }
+}
+
+// The queue has no details in it, so this fetches the one request's.
+view EstimateAgain(number: Int) {
+  live detail = Server.requests.one(number)
+
+  <div class="stack estimate-again">
+    if @detail?.as_read is some(request) {
+      if not request.wording.details.is_blank() { <p class="prose">{request.wording.details}</p> }
+      <p class="muted">
+        "No job can be taken until this one is estimated again. The same figure will do."
+      </p>
+      <EstimateForm request={request} subject="the next job"/>
+    }
+  </div>
 }
 
 action take_job(number: Int) {

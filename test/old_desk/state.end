@@ -1,0 +1,2 @@
+
+577816038 12308 25 2 5479

@@ -1,0 +1,1 @@
+Æ«!µGx”¹.6Ç‘ESí‡%tˆıK$ı&Ea›Êgî’

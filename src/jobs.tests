@@ -122,6 +122,22 @@ test "a lead can't reorder, edit or withdraw a request once it has started" with
   })
 }
 
+test "an analyst who holds three jobs can't put one back, and a manager can"
+    with scenarios, test_tabs {
+  play(() => {
+    Cast { manager, ana, fay, sam } = cast(finance_share: 1)
+    for lead in [fay, sam, fay] { queue_up(lead, ana, "A report", 8) }
+    for number in 1..=3 { ana.send(Server.jobs.take_next(number)) }
+    expect ana.send(Server.jobs.put_back(progress(ana, 1))) fails e
+      and e.message == "Only a manager can do that."
+    expect ana.open_tab("/requests/1").texts(css(".actions button")) == ["Hand over", "Finish"]
+    expect hours_used(ana, finance) == 16
+
+    manager.open_tab("/requests/1").click("Put back")
+    expect hours_used(ana, finance) == 8 and queue_numbers(ana) == [1]
+  })
+}
+
 test "a job that's put back has its old place, but not once it has hours"
     with scenarios, test_tabs {
   play(() => {

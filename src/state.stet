@@ -183,6 +183,12 @@ pub State is saved_state.Stored {
     )
     proved require kept_jobs
 
+    kept_taken = tx.keeps_rule(
+      "only a manager puts a job back",
+      desk_rules.only_managers_put_back(before, after, tx),
+    )
+    proved require kept_taken
+
     kept_entries = tx.keeps_rule(
       "only its analyst or a manager adds or removes a job's entries, and nobody forges or edits one",
       desk_rules.only_its_analyst_records(before, after, tx),

@@ -318,8 +318,8 @@ test "an estimate is never cleared" {
   expect who_may_change(number, it => it.estimate = none) == []
 }
 
-test "a job is put back only with no hours" {
-  expect who_may_change(5, it => it.stage = :waiting) == [:ana, :meg]
+test "a job is put back only by a manager, and only with no hours" {
+  expect who_may_change(5, it => it.stage = :waiting) == [:meg]
   expect who_may_change(7, it => it.stage = :waiting) == []
   expect who_may(db => {
     remove_entry(edit db, (7, "first"))

@@ -7,10 +7,6 @@ Each of these is a harm that today's rules allow, and TICKET.md settles it.
 - **May people choose any name?** They may, even a colleague's. So a lead who takes the manager's name
   can write a comment that looks like the manager's, and old lines show the new name too. Only the
   People screen tells them apart. Names could be unique, or be set only by a manager.
-- **May an analyst hold several jobs, and put them back?** They may. So they can take three and put
-  back the first two, which starts the third out of turn. They can also remove a job's hours and then
-  put it back, so that the work counts for nothing. Each step shows in that request's history.
-  Putting back could be kept for managers.
 - **Do hours count if they're added to a job from an earlier period?** They don't, however many there
   are, so more work on an old job is free. They could count in the period that they're recorded in.
 
@@ -22,8 +18,8 @@ Everyone has one role. "The team" is the analysts and the managers.
 |-|-|-|
 | A visitor | Nothing | Sign in, once a manager has invited them |
 | A lead | Their own department's requests. The queue, without other departments' words. Every department's share and hours | Add requests for their department, and comment on them. Reorder, edit or withdraw those that haven't started |
-| An analyst | Every request | Estimate, comment and take the next job. On their own jobs, record hours, finish, hand over or put back |
-| A manager | Every request, and everyone's email address | What an analyst may, on anyone's job. Decline a request. Set up departments, shares, periods and people |
+| An analyst | Every request | Estimate, comment and take the next job. On their own jobs, record hours, finish or hand over |
+| A manager | Every request, and everyone's email address | What an analyst may, on anyone's job. Put a job back. Decline a request. Set up departments, shares, periods and people |
 
 1. The next job is always the top estimated request of the waiting department with the lowest hours
    per share. A tie goes to the older request. A department is waiting if it has an estimated request
@@ -41,7 +37,8 @@ Everyone has one role. "The team" is the analysts and the managers.
    be put back.
 8. A job's hours are the sum of the hours recorded on it. It can't be finished with none, or be left
    with none afterwards.
-9. Only a manager declines a request, or changes departments, shares, periods or who leads what.
+9. Only a manager puts a job back, declines a request, or changes departments, shares, periods or who
+   leads what.
 10. No request is ever erased or moved to another department, one that's closed stays closed, and its
     history is never rewritten. Each line of that is true, and under the account that added it.
     Every change to a request's words, estimate, stage or analyst adds a line, as does correcting its

@@ -25,7 +25,7 @@ There's no limit on how many requests or comments one person adds, and enough of
   - Change a request's rank, unless it hasn't started and the caller leads its department.
   - Add, edit or withdraw a request, except on those same terms.
   - Give a new request a lower number or rank than an older one, give two requests the same rank, or misstate who asked and when.
-  - Let a lead set an estimate, or anyone but a manager decline a request.
+  - Let a lead set an estimate, or anyone but a manager decline a request or put a job back.
   - Change a started job's stage, estimate or entries, unless the caller is its analyst or a manager.
   - Record hours under someone else's account, or on a request that hasn't started.
   - Leave a job's hours different from the sum of its entries.
@@ -63,7 +63,7 @@ There's no limit on how many requests or comments one person adds, and enough of
 - Races, lost replies, crashes, screens that are out of date, and accounts.
 - Everything on the page.
 
-The team is trusted with its estimates and hours, which move the queue, and with putting a job back. The department's lead can see each of those on the request.
+The team is trusted with its estimates and hours, which move the queue, and managers with putting a job back. The department's lead can see each of those on the request.
 
 ## Where things are
 

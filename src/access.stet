@@ -146,7 +146,7 @@ table role_refusal(action: Action, role: Role, is_anothers_job: Bool) -> Str? {
   :read                             | _                 | _    => none
   :reorder or :rewrite or :withdraw | :lead             | _    => none
   :reorder or :rewrite or :withdraw | _                 | _    => "Only the department's lead can do that."
-  :decline                          | :lead or :analyst | _    => "Only a manager can do that."
+  :decline or :put_back             | :lead or :analyst | _    => "Only a manager can do that."
   _                                 | :lead             | _    => "Only the reporting team can do that."
   _                                 | :analyst          | true => "That's another analyst's job."
   _                                 | _                 | _    => none

@@ -86,6 +86,7 @@ const only_for_team = """
 
 const only_for_managers = """
   /_calls/people/* /_calls/requests/decline /_calls/departments/* /_calls/planning/*
+  /_calls/jobs/put_back
   except /_calls/departments/list /_calls/planning/get
   """
 
@@ -98,7 +99,7 @@ fn set_up_department(name: Str) -> Customer {
     (invited("old-{name}"), invited("left-{name}", :lead, department))
   expect signed_out.post("/_calls/sign_out", "").status() == 204
 
-  work_through(analyst, queue_up(lead, analyst, "A first job for {name}", 2))
+  work_through(boss, analyst, queue_up(lead, analyst, "A first job for {name}", 2))
 
   // One more request is in progress, and two are waiting.
   job = queue_up(lead, analyst, "A job for {name}", 2)
@@ -123,9 +124,9 @@ fn set_up_department(name: Str) -> Customer {
 }
 
 // Takes a job through every step, which gives the tests an example of each call.
-fn work_through(analyst: TestClient, number: Int) {
+fn work_through(boss: TestClient, analyst: TestClient, number: Int) {
   analyst.send(Server.jobs.take_next(number))
-  analyst.send(Server.jobs.put_back(progress(analyst, number)))
+  boss.send(Server.jobs.put_back(progress(analyst, number)))
   analyst.send(Server.jobs.take_next(number))
   analyst.send(
     Server.jobs.hand_over(progress(analyst, number), analyst.send(Server.account.me()).id)

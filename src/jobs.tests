@@ -141,16 +141,16 @@ test "an analyst who holds three jobs can't put one back, and a manager can"
 test "a job that's put back has its old place, but not once it has hours"
     with scenarios, test_tabs {
   play(() => {
-    Cast { ana, fay, .. } = cast()
+    Cast { manager, ana, fay, .. } = cast()
     (budget, _) = (queue_up(fay, ana, "Budget", 4), queue_up(fay, ana, "Audit", 4))
     ana.send(Server.jobs.take_next(budget))
-    ana.open_tab("/requests/1").click("Put back")
+    manager.open_tab("/requests/1").click("Put back")
     desk = ana.send(Server.board.get())
     expect desk.queue.map(it => it.number) == [1, 2] and desk.standings.all(it => it.used == 0)
 
     ana.send(Server.jobs.take_next(budget))
     ana.send(Server.timesheet.record(budget, 1))
-    expect ana.send(Server.jobs.put_back(progress(ana, budget))) fails e
+    expect manager.send(Server.jobs.put_back(progress(ana, budget))) fails e
       and e.message.contains("finish it or hand it over")
   })
 }
@@ -184,11 +184,11 @@ test "a manager hands the job of an analyst who has left to one who hasn't"
 
 test "a job that's put back keeps its place through a move that was made meanwhile" with scenarios {
   play(() => {
-    Cast { ana, fay, .. } = cast()
+    Cast { manager, ana, fay, .. } = cast()
     (tax, budget, audit) = (ask(fay, "Tax"), queue_up(fay, ana, "Budget", 4), ask(fay, "Audit"))
     ana.send(Server.jobs.take_next(budget))
     fay.send(Server.lists.move(audit, tax))
-    ana.send(Server.jobs.put_back(progress(ana, budget)))
+    manager.send(Server.jobs.put_back(progress(ana, budget)))
     expect fay.send(Server.lists.of_department(1)).waiting.map(it => it.number)
       == [audit, budget, tax]
   })
@@ -234,7 +234,7 @@ test "no decision about a job stands once it has changed hands, even if it came 
 
     detour = each(Detour.all)
     if detour is :retaken | :taken_by_colleague {
-      ana.send(Server.jobs.put_back(seen))
+      manager.send(Server.jobs.put_back(seen))
     } else {
       ana.send(Server.jobs.hand_over(seen, bo_id))
     }

@@ -15,6 +15,7 @@ import ./summaries { Summary }
 pub data Cast { manager: TestClient, ana: TestClient, fay: TestClient, sam: TestClient }
 
 pub const finance = 1
+pub const sales = 2
 
 pub fn cast(finance_share: Share = 2) -> Cast {
   manager = signed_in("manager")

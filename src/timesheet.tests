@@ -1,10 +1,12 @@
+import calls { Seen }
 import test_tabs { css }
 import server/scenarios { TestClient, wait }
 import ./board { busy_desk }
-import ./cast { Cast, summary }
+import ./cast { Cast, cast, finance, hours_used, queue_up, sales, summary }
 import ./jobs { finish_in, progress }
 import ./main { play }
 import ./people { invited }
+import ./planning
 import ./requests
 
 const budget = 1  // In `busy_desk`, Ana has started this, at an estimate of 6 hours.
@@ -134,5 +136,33 @@ test "a finished job's only entry can't be removed until another is recorded"
     ana.send(Server.timesheet.record(budget, 0.01))
     ana.send(removing)
     expect summary(ana, budget).spent == 0.01
+  })
+}
+
+test "a new period makes a finished job's hours final, but not those of one in progress"
+    with scenarios {
+  play(() => {
+    Cast { manager, ana, fay, sam } = cast(finance_share: 1)
+    for lead in [fay, sam] {
+      ana.send(Server.jobs.take_next(queue_up(lead, ana, "A report", 8)))
+    }
+
+    ana.send(Server.timesheet.record(1, 5))
+    finish_in(ana, 1, 3)
+    ana.send(Server.timesheet.record(1, 2))
+    ana.send(Server.timesheet.record(2, 4))
+    expect hours_used(ana, finance) == 10
+
+    manager.send(Server.planning.start_period(Seen.of(1)))
+    entries = ana.send(Server.requests.one(1)).entries
+    for teammate in [ana, manager] {
+      for late in [Server.timesheet.record(1, 500), Server.timesheet.remove(1, entries[1].id)] {
+        expect teammate.send(late) fails e and e.message.contains("its hours are final")
+      }
+    }
+
+    expect summary(ana, 1).spent == 10 and ana.send(Server.requests.one(1)).entries == entries
+    finish_in(ana, 2, 2)
+    expect hours_used(ana, finance) == 0 and hours_used(ana, sales) == 6
   })
 }

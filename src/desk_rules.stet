@@ -160,6 +160,14 @@ pub fn periods_go_forward(before: State, after: State) -> Bool {
   after.period == before.period or after.period.number > before.period.number
 }
 
+// `hours_add_up` then keeps the job's total from changing too.
+pub fn past_hours_are_final(before: State, after: State) -> Bool {
+  after.time_entries.all_changes(before.time_entries, (entry_key, _, _) => {
+    some(:finished(_, period)) = before.requests.get(entry_key.0)?.stage else return true
+    period >= before.period.number
+  })
+}
+
 // This isn't an invariant, since an earlier release could save such a job, and the server has to
 // start on its data.
 pub fn no_job_is_free(before: State, after: State) -> Bool {

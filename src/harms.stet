@@ -25,6 +25,18 @@ spec fn is_paid_for(request: Request, period: Int) -> Bool {
   }
 }
 
+// Nor does it get more work on a closed request. Hours only change where this period's count has
+// them, or where a period's count will once the job is finished.
+pub spec fn no_hours_miss_the_count(before: State, after: State) -> Bool {
+  every number: Int {
+    if before.requests.row(number) is some(was) and after.requests.row(number) is some(now) {
+      now.spent == was.spent
+        or now.stage is :started(_)
+        or (now.stage is :finished(_, period) and period == after.period.number)
+    }
+  }
+}
+
 // A retired department is left off the Shares screen, so it mustn't have work that's still open.
 pub spec fn no_work_is_retired(db: State) -> Bool {
   every number: Int {

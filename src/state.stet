@@ -205,6 +205,12 @@ pub State is saved_state.Stored {
       tx.keeps_rule("periods only go forward", desk_rules.periods_go_forward(before, after))
     proved require kept_periods
 
+    kept_past = tx.keeps_rule(
+      "the hours of a job that was finished in an earlier period never change",
+      desk_rules.past_hours_are_final(before, after),
+    )
+    proved require kept_past
+
     kept_cost = tx.keeps_rule(
       "a finished job is never left with no hours",
       desk_rules.no_job_is_free(before, after),
@@ -249,6 +255,7 @@ pub State is saved_state.Stored {
         harms.no_work_is_retired(after)
       }
 
+      proved require harms.no_hours_miss_the_count(before, after)
       proved require harms.nothing_goes_untold(before, after)
       proved require harms.no_old_estimate_looks_fresh(before, after)
       proved require harms.no_stage_goes_undated(before, after, tx.now)

@@ -334,6 +334,21 @@ test "a job is put back only by a manager, and only with no hours" {
 
 test "periods only go forward" { expect who_may(db => db.period.number = 0) == [] }
 
+test "the hours of a job that was finished in an earlier period never change" {
+  var later = sample_state()
+  record(edit later, (6, "second"), "ana", 1)
+  later.period.number = each(2, 9)
+  actor = each(Actor.ana, Actor.meg)
+  expect who_may_in(later, db => record(edit db, (6, "new"), actor.name, 1)) == []
+  expect who_may_in(later, db => remove_entry(edit db, (6, "second"))) == []
+  expect who_may_in(later, db => {
+    remove_entry(edit db, (6, "second"))
+    record(edit db, (6, "new"), actor.name, 1)
+  }) == []
+
+  expect who_may_in(later, db => record(edit db, (7, "new"), actor.name, 1)) == [actor]
+}
+
 test "a finished job is never left with no hours" {
   expect who_may_change(5, it => it.stage = :finished("ana", 1)) == []
   expect who_may(db => remove_entry(edit db, (6, "first"))) == []

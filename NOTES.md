@@ -7,8 +7,6 @@ Each of these is a harm that today's rules allow, and TICKET.md settles it.
 - **May people choose any name?** They may, even a colleague's. So a lead who takes the manager's name
   can write a comment that looks like the manager's, and old lines show the new name too. Only the
   People screen tells them apart. Names could be unique, or be set only by a manager.
-- **Do hours count if they're added to a job from an earlier period?** They don't, however many there
-  are, so more work on an old job is free. They could count in the period that they're recorded in.
 
 ## Rules that always hold
 
@@ -45,6 +43,7 @@ Everyone has one role. "The team" is the analysts and the managers.
     hours.
 11. A lead never sees the title, details or comments of another department's request.
 12. No job starts on an estimate that was made before its words last changed.
+13. The hours of a job that was finished in an earlier period never change.
 
 ## Other rules that people will notice
 
@@ -57,7 +56,7 @@ Everyone has one role. "The team" is the analysts and the managers.
 - A request with no estimate is passed over, and keeps its place in its list.
 - A job that runs over its estimate counts at that estimate until it's finished.
 - A finished job may cost anything over 0. One that an earlier release left with no hours counts for
-  nothing until some are recorded.
+  nothing, unless some are recorded before its period ends.
 - Used hours expire only when a manager starts a new period.
 - Hours have up to two decimal places. One estimate or entry is over 0 and at most 1,000.
 - A request that's edited keeps its estimate and its place, and is marked for the team. It can be next,
@@ -66,11 +65,12 @@ Everyone has one role. "The team" is the analysts and the managers.
 - A job that an earlier release started with that mark keeps it until it's estimated again or closed.
 - An analyst can have several jobs at once. If the next job changes as they take it, they get none, and
   are told.
-- A finished job's hours can be corrected. To replace its only entry, record the new one first.
+- A finished job's hours can be corrected until its period ends. To replace its only entry, record the
+  new one first. After that, its page tells the team and its leads that more work needs a new request.
 - Finishing, handing over or putting back is refused if the job has changed hands since it was shown.
 - A job that's put back returns to its old place in its list.
 - An analyst who leaves keeps their jobs until a manager hands them over.
 - A department is never removed. One with no open requests can be retired, and can then add none.
-- A job counts whole in the period that it's finished in, even if its hours are corrected later.
+- A job counts whole in the period that it's finished in, even if it began in an earlier one.
 - A wait in days is the work ahead at the team's weekly hours, over a five-day week, rounded up.
 - A request's history and the list to estimate come 50 to a page. A history opens at its latest page.

@@ -31,6 +31,7 @@ There's no limit on how many requests or comments one person adds, and enough of
   - Leave a job's hours different from the sum of its entries.
   - Clear an estimate, put back a job that has hours, finish one into any period but the current one, or go back to an earlier period.
   - Finish a job with no hours, or remove all of a finished job's hours.
+  - Add or remove hours on a job that was finished in an earlier period.
   - Change a department, a share, the period, the pace or who leads what, unless the caller is a manager.
   - Erase a request, move it to another department, reopen a closed one, or edit or remove a line of its history.
   - Add a line of history under someone else's account, with another time, or to a request that the caller may not read. Nor can the line give a stage, an estimate or hours that the request doesn't have.
@@ -42,7 +43,7 @@ There's no limit on how many requests or comments one person adds, and enough of
 - **A move is saved as it was dropped,** and the rest of the list keeps its order (src/numbering.stet).
 - **The words of a new or edited request, and a department's share, are saved as they were sent.**
 - **A job that's handed over** goes to the person who was chosen, who is on the team, has joined and isn't disabled.
-- **No call** leaves an estimate unmarked once the request's words have changed, gives a retired department an open request or retires one that has any, or changes a request's stage or analyst without saving when (src/harms.stet). These aren't also checked at a save.
+- **No call** leaves an estimate unmarked once the request's words have changed, changes hours that no period will count, gives a retired department an open request or retires one that has any, or changes a request's stage or analyst without saving when (src/harms.stet). These aren't also checked at a save.
 
 ### Where the proofs stop
 

@@ -123,7 +123,7 @@ pub fn request(db: State, viewer: Viewer, number: Int, action: Action) -> Reques
 
   if db.requests.get(number) is some(saved) and viewer.may_read(saved.department_id) {
     if saved.number != number { panic("a request is saved under its own number") }
-    if refusal(viewer, saved, action) is some(reason) { fail calls.forbidden(reason) }
+    if refusal(db, viewer, saved, action) is some(reason) { fail calls.forbidden(reason) }
     return saved
   }
 
@@ -131,13 +131,22 @@ pub fn request(db: State, viewer: Viewer, number: Int, action: Action) -> Reques
 }
 
 // The page draws its buttons from this. To be started, a request also has to be next in the queue.
-pub fn allowed(viewer: Viewer, saved: Request) -> List<Action> {
-  Action.all.filter(action => refusal(viewer, saved, action) is none)
+pub fn allowed(db: State, viewer: Viewer, saved: Request) -> List<Action> {
+  Action.all.filter(action => refusal(db, viewer, saved, action) is none)
 }
 
-fn refusal(viewer: Viewer, saved: Request, action: Action) -> Str? {
+// No later period would count a change to such a job's hours.
+pub fn has_final_hours(db: State, saved: Request) -> Bool {
+  saved.stage is :finished(_, period) and period != db.period.number
+}
+
+fn refusal(db: State, viewer: Viewer, saved: Request, action: Action) -> Str? {
   is_anothers_job = saved.analyst_id() is some(analyst_id) and analyst_id != viewer.id
   if role_refusal(action, viewer.role, is_anothers_job) is some(reason) { return reason }
+  if action is :record_hours and has_final_hours(db, saved) {
+    return "That job's period has ended, so its hours are final. More work needs a new request."
+  }
+
   stage_refusal(saved.stage, action.span())
 }
 

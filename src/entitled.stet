@@ -2,7 +2,6 @@
 // so the main mutations claim in these terms just when they succeed. None of this runs.
 import server/backend { User }
 import ./roles { Role }
-import ./rows { Request }
 import ./state { State }
 
 pub spec fn is_on_team(user: User) -> Bool { user.role >= Role.analyst.rank() }
@@ -27,10 +26,15 @@ pub spec fn to_take(db: State, user: User, number: Int) -> Bool {
     and db.requests.row(number)?.is_estimate_stale == false
 }
 
-pub spec fn to_work_on(user: User, job: Request) -> Bool {
-  match job.stage {
-    :started(analyst_id) | :finished(analyst_id, _) =>
-      user.role >= Role.manager.rank() or (is_on_team(user) and analyst_id == user.id)
+pub spec fn to_record(db: State, user: User, number: Int) -> Bool {
+  match db.requests.row(number)?.stage {
+    some(:started(analyst_id)) => to_work_for(user, analyst_id)
+    some(:finished(analyst_id, period)) =>
+      to_work_for(user, analyst_id) and period == db.period.number
     else => false
   }
+}
+
+spec fn to_work_for(user: User, analyst_id: Str) -> Bool {
+  user.role >= Role.manager.rank() or (is_on_team(user) and analyst_id == user.id)
 }

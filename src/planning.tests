@@ -24,7 +24,7 @@ test "a new period forgets finished jobs, and keeps those in progress" with scen
       and e.message == "A new period has already been started."
 
     finish_in(ana, 5, 3)
-    ana.send(Server.timesheet.record(1, 10))
+    expect ana.send(Server.timesheet.record(1, 10)) fails e and e.kind is :forbidden
     kill()
     start([])
     expect manager.open_tab("/shares").texts(css("td.finished")) == ["0 h", "3 h"]

@@ -16,6 +16,7 @@ pub data Detail {
   as_read: AsRead,
   asked_by: Text,
   entries: List<Entry>,
+  has_final_hours: Bool,
   allowed: List<Action>,
 }
 
@@ -37,7 +38,8 @@ export query one(user: User, db: State, number: Int) -> Detail {
     as_read: lists.as_read(db, viewer, request),
     asked_by: account.name_of(db, request.asked_by),
     entries: timesheet.entries_of(db, request),
-    allowed: access.allowed(viewer, request),
+    has_final_hours: access.has_final_hours(db, request),
+    allowed: access.allowed(db, viewer, request),
   }
 }
 

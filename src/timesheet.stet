@@ -1,5 +1,5 @@
-// The hours that are recorded on a job. They can still be corrected once it's finished, since a
-// slip would otherwise hold its department back for the rest of the period.
+// The hours that are recorded on a job. Once it's finished they can be corrected until the period
+// ends, since a slip would otherwise hold its department back until then.
 import calls
 import server/backend { Tx, User }
 import ./access
@@ -19,7 +19,7 @@ pub fn entries_of(db: State, request: Request) -> List<Entry> {
 }
 
 export mutation record(user: User, edit db: State, edit tx: Tx, number: Int, hours: Effort) {
-  claim succeeds == ((old db).requests.row(number) is some(was) and entitled.to_work_on(user, was))
+  claim succeeds == entitled.to_record(old db, user, number)
   claim if succeeds and (old db).requests.row(number) is some(was) {
     db.requests.row(number) is some(now) and now.spent.units == was.spent.units + hours.units
   }

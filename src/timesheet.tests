@@ -1,4 +1,5 @@
 import calls { Seen }
+import tasks
 import test_tabs { css }
 import server/scenarios { TestClient, wait }
 import ./board { busy_desk }
@@ -164,5 +165,43 @@ test "a new period makes a finished job's hours final, but not those of one in p
     expect summary(ana, 1).spent == 10 and ana.send(Server.requests.one(1)).entries == entries
     finish_in(ana, 2, 2)
     expect hours_used(ana, finance) == 0 and hours_used(ana, sales) == 6
+  })
+}
+
+test "a job's page says that its hours are final, in place of the controls"
+    with scenarios, test_tabs {
+  play(() => {
+    Cast { manager, ana, fay, .. } = busy_desk()
+    finish_in(ana, budget, 8)
+    tab = ana.open_tab("/requests/1")
+    expect tab.count(css(".timesheet button")) == 2 and tab.count(css(".timesheet p")) == 0
+
+    manager.send(Server.planning.start_period(Seen.of(1)))
+    for viewer in [ana, manager, fay] {
+      later = viewer.open_tab("/requests/1")
+      expect later.texts(css(".timesheet b")) == ["8 h"]
+      expect later.count(css(".timesheet button, .timesheet input")) == 0
+      expect later.is_visible(
+        "This job was finished in an earlier period, so its hours are final. More work needs a new request."
+      )
+    }
+  })
+}
+
+test "hours that arrive as the period ends are saved before it, or not at all" with scenarios {
+  play(() => {
+    Cast { manager, ana, .. } = busy_desk()
+    finish_in(ana, budget, 8)
+    simulate(only: [], () => {
+      expected = tasks.map_index(2, i => if i == 0 {
+        manager.send(Server.planning.start_period(Seen.of(1)))
+        summary(manager, budget).spent
+      } else {
+        is_saved = ana.post_call(Server.timesheet.record(budget, 500)).status() == 200
+        rows.Hours(if is_saved { 508 } else { 8 })
+      })
+
+      expect expected.all(it => it == summary(ana, budget).spent)
+    })
   })
 }

@@ -90,6 +90,11 @@ pub view Timesheet(detail: Detail) {
       </div>
     }
     if @may_record { <HoursForm job={detail.summary}/> }
+    if detail.has_final_hours {
+      <p class="muted">
+        "This job was finished in an earlier period, so its hours are final. More work needs a new request."
+      </p>
+    }
   </div>
 }
 

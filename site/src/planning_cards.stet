@@ -21,7 +21,7 @@ pub view PeriodCard(plan: Plan, may_restart: Bool) {
         <button
           on.click={
             warning =
-              "Finished jobs will stop counting, so the queue may change. This can't be undone."
+              "Finished jobs will stop counting, so the queue may change, and their hours will be final. This can't be undone."
             if await dialog.confirm(
               "Start a new period?",
               detail: warning,

@@ -66,6 +66,28 @@ test "an estimate is refused from a lead, or from a screen that's out of date" w
   })
 }
 
+test "an estimate can't be less than the hours recorded, though the hours may then pass it"
+    with scenarios, test_tabs {
+  play(() => {
+    Cast { manager, ana, fay, .. } = cast(finance_share: 1)
+    ana.send(Server.jobs.take_next(queue_up(fay, ana, "Budget", 50)))
+    ana.send(Server.timesheet.record(1, 40))
+    too_low = "An estimate can't be less than the 40 h already recorded."
+    for teammate in [ana, manager] {
+      expect estimate(teammate, 1, 0.01) fails e and e.message == too_low
+    }
+
+    tab = ana.open_tab("/requests/1")
+    tab.type("Estimate for Budget", "39.99")
+    tab.click("Set estimate for Budget")
+    expect tab.is_visible(too_low) and hours_used(ana, finance) == 50
+    tab.type("Estimate for Budget", "40")
+    tab.click("Set estimate for Budget")
+    ana.send(Server.timesheet.record(1, 5))
+    expect summary(ana, 1).spent == 45 and hours_used(ana, finance) == 40
+  })
+}
+
 test "an analyst whose next job is edited as she takes it reads it, confirms its hours and takes it"
     with scenarios, test_tabs {
   play(() => {

@@ -102,6 +102,14 @@ pub fn only_team_estimates(before: State, after: State, tx: Tx) -> Bool {
     or after.requests.all_changes(before.requests, (_, was, now) => now?.estimate == was?.estimate)
 }
 
+// Hours may run past an estimate, so this tests just one that has changed.
+pub fn new_estimates_cover_hours(before: State, after: State) -> Bool {
+  after.requests.all_changes(before.requests, (_, was, new_row) => {
+    now = new_row else return true
+    now.estimate == was?.estimate or (now.estimate is some(hours) and hours >= now.spent)
+  })
+}
+
 pub fn only_next_job_starts(before: State, after: State, tx: Tx) -> Bool {
   after.requests.all_changes(before.requests, (number, old_row, new_row) => {
     (some(was), some(now)) = (old_row, new_row) else return true

@@ -165,6 +165,12 @@ pub State is saved_state.Stored {
     )
     proved require kept_estimates
 
+    kept_floor = tx.keeps_rule(
+      "a new estimate is at least the hours that are already recorded",
+      desk_rules.new_estimates_cover_hours(before, after),
+    )
+    proved require kept_floor
+
     kept_turns = tx.keeps_rule(
       "only the next job is started, by a team member who takes it for themselves",
       desk_rules.only_next_job_starts(before, after, tx),

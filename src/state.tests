@@ -192,6 +192,12 @@ test "only the team sets estimates" {
   expect who_may_change(1, it => it.estimate = 3) == [:ana, :bo, :meg]
 }
 
+test "a new estimate is at least the hours that are already recorded" {
+  expect who_may_change(7, it => it.estimate = 1.99) == []
+  expect who_may_change(7, it => it.estimate = 2) == [:ana, :meg]
+  expect who_may(db => record(edit db, (7, "new"), "ana", 100)) == [:ana]
+}
+
 test "only the next job is started" {
   expect who_may_change(3, it => it.stage = :started("ana")) == [:ana]
   expect who_may_change(3, it => it.stage = :started("sam")) == []

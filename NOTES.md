@@ -55,6 +55,7 @@ Everyone has one role. "The team" is the analysts and the managers.
 - Of another department's job, a lead sees the department, the hours and the analyst.
 - A request with no estimate is passed over, and keeps its place in its list.
 - A job that runs over its estimate counts at that estimate until it's finished.
+- A new estimate can't be less than the hours already recorded, even if it's the same figure.
 - A finished job may cost anything over 0. One that an earlier release left with no hours counts for
   nothing, unless some are recorded before its period ends.
 - Used hours expire only when a manager starts a new period.

@@ -27,6 +27,7 @@ There's no limit on how many requests or comments one person adds, and enough of
   - Give a new request a lower number or rank than an older one, give two requests the same rank, or misstate who asked and when.
   - Let a lead set an estimate, or anyone but a manager decline a request or put a job back.
   - Change a started job's stage, estimate or entries, unless the caller is its analyst or a manager.
+  - Change an estimate to less than the hours that are recorded.
   - Record hours under someone else's account, or on a request that hasn't started.
   - Leave a job's hours different from the sum of its entries.
   - Clear an estimate, put back a job that has hours, finish one into any period but the current one, or go back to an earlier period.

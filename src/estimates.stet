@@ -40,11 +40,24 @@ fn needs_estimate(request: Request) -> Bool {
 
 // `seen` keeps an analyst from estimating words that they haven't read.
 export mutation set(user: User, edit db: State, edit tx: Tx, seen: Seen<AsRead>, hours: Effort) {
-  claim if succeeds { db.requests.row(seen.value.number)?.estimate == hours }
+  claim if succeeds {
+    db.requests.row(seen.value.number) is some(now)
+      and now.estimate == hours
+      and hours >= now.spent
+      and not now.is_estimate_stale
+  }
 
   viewer = access.teammate(db, user)
   request = access.request(db, viewer, seen.value.number, :estimate)
   seen.check_unchanged(lists.as_read(db, viewer, request))
+  if hours < request.spent {
+    spent = request.spent.text().without_trailing_zeros().with_commas()
+    fail calls.invalid(
+      "An estimate can't be less than the {spent} h already recorded.",
+      field: "hours",
+    )
+  }
+
   db.requests.put(request.number, Request { ..request, estimate: hours, is_estimate_stale: false })
   history.log(edit db, edit tx, request, :estimated(hours))
 }

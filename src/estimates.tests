@@ -85,6 +85,7 @@ test "an estimate can't be less than the hours recorded, though the hours may th
     tab.click("Set estimate for Budget")
     ana.send(Server.timesheet.record(1, 5))
     expect summary(ana, 1).spent == 45 and hours_used(ana, finance) == 40
+    expect estimate(ana, 1, 40) fails e and e.message.contains("the 45 h already")
   })
 }
 

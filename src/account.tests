@@ -1,6 +1,7 @@
 // Scenes get their users from `signed_in`, and from people.tests.
 import test_tabs { BrowserTab, open_tab }
 import server/scenarios { Checkpoint, TestClient, anonymous, as_user, becomes_true, last_as_reply }
+import ./cast { Cast, cast }
 import ./main { play }
 import ./people { invited }
 
@@ -46,5 +47,16 @@ test "someone changes the name that others see" with scenarios, test_tabs {
     tab.type("Your name", "Maya Okafor")
     tab.click("Change name")
     expect manager.send(Server.people.list())[0].name == "Maya Okafor"
+  })
+}
+
+test "a lead or an analyst can't change their name" with scenarios {
+  play(() => {
+    Cast { ana, fay, .. } = cast()
+    for (person, name) in [(ana, "ana"), (fay, "fay")] {
+      expect person.send(Server.account.rename(Edit.of(name, "Manager"))) fails e
+        and e.message == "Only a manager can do that."
+      expect person.send(Server.account.me()).name == name
+    }
   })
 }

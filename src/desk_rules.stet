@@ -22,7 +22,7 @@ fn works_on(tx: Tx, request: Request) -> Bool {
 
 pub fn only_managers_set_up(before: State, after: State, tx: Tx) -> Bool {
   is_manager(tx)
-    or (after.names.all_changes(before.names, (id, _, _) => id == tx.user_id)
+    or (after.names.all_changes(before.names, (_, _, _) => false)
       and after.departments.all_changes(before.departments, (_, _, _) => false)
       and after.leads.all_changes(before.leads, (_, _, _) => false)
       and after.period == before.period

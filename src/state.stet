@@ -136,7 +136,7 @@ pub State is saved_state.Stored {
     } = after
 
     kept_setup = tx.keeps_rule(
-      "only a manager sets up the desk",
+      "only a manager sets up the desk, or changes a name",
       desk_rules.only_managers_set_up(before, after, tx),
     )
     proved require kept_setup

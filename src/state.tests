@@ -104,10 +104,18 @@ test "only a manager sets up the desk" {
   expect who_may(db => db.leads.put("fay", 2)) == [:meg]
   expect who_may(db => db.period.number = 2) == [:meg]
   expect who_may(db => db.weekly_hours = 40) == [:meg]
-  expect who_may(db => db.names.put("fay", "Fay")) == [:fay, :meg]
   expect who_may(db => {
     _ = db.departments.update(1, it => { it.share = 9 })
   }) == [:meg]
+}
+
+test "only a manager gives, changes or removes a name" (named: Actor) {
+  expect who_may(db => db.names.put(named.name, "Manager")) == [:meg]
+
+  var before = sample_state()
+  before.names.put(named.name, "A name")
+  expect who_may_in(before, db => db.names.put(named.name, "Manager")) == [:meg]
+  expect who_may_in(before, db => db.names.remove(named.name)) == [:meg]
 }
 
 test "only a department's lead adds, edits or withdraws its requests" {

@@ -2,11 +2,11 @@
 
 ## Open questions for the owner
 
-Each of these is a harm that today's rules allow, and TICKET.md settles it.
-
-- **May people choose any name?** They may, even a colleague's. So a lead who takes the manager's name
-  can write a comment that looks like the manager's, and old lines show the new name too. Only the
-  People screen tells them apart. Names could be unique, or be set only by a manager.
+- **Should a job be able to count for less than its hours by other steps?** It still can. Its analyst
+  can lower the estimate before recording any hours, or remove them, lower it and record them again.
+  The history shows the estimate and each removal, and the job counts in full once it's finished.
+- **What if a running job has over 1,000 hours?** No estimate is then both within its limit and at
+  least those hours, so the job keeps the one that it has until it's finished.
 
 ## Rules that always hold
 
@@ -17,7 +17,7 @@ Everyone has one role. "The team" is the analysts and the managers.
 | A visitor | Nothing | Sign in, once a manager has invited them |
 | A lead | Their own department's requests. The queue, without other departments' words. Every department's share and hours | Add requests for their department, and comment on them. Reorder, edit or withdraw those that haven't started |
 | An analyst | Every request | Estimate, comment and take the next job. On their own jobs, record hours, finish or hand over |
-| A manager | Every request, and everyone's email address | What an analyst may, on anyone's job. Put a job back. Decline a request. Set up departments, shares, periods and people |
+| A manager | Every request, and everyone's email address | What an analyst may, on anyone's job. Put a job back. Decline a request. Set up departments, shares, periods and people. Change anyone's name |
 
 1. The next job is always the top estimated request of the waiting department with the lowest hours
    per share. A tie goes to the older request. A department is waiting if it has an estimated request
@@ -35,8 +35,8 @@ Everyone has one role. "The team" is the analysts and the managers.
    be put back.
 8. A job's hours are the sum of the hours recorded on it. It can't be finished with none, or be left
    with none afterwards.
-9. Only a manager puts a job back, declines a request, or changes departments, shares, periods or who
-   leads what.
+9. Only a manager puts a job back, declines a request, or changes a name, departments, shares,
+   periods or who leads what.
 10. No request is ever erased or moved to another department, one that's closed stays closed, and its
     history is never rewritten. Each line of that is true, and under the account that added it.
     Every change to a request's words, estimate, stage or analyst adds a line, as does correcting its
@@ -49,6 +49,10 @@ Everyone has one role. "The team" is the analysts and the managers.
 
 - A share is a whole number from 1 to 100. Shares are weights, and needn't add up to anything.
 - A lead leads one department, and a department can have several leads.
+- A manager changes their own name on their account's screen, and anyone else's on the People screen.
+  That changes nothing else about the account. Everyone else sees their name, and is told who can
+  change it. Two people may share a name, and those that people chose for themselves stay.
+- A history shows each line's author by their present name. "Handed it to" keeps the name at the time.
 - There's no priority or deadline field.
 - There's no limit on what one person adds.
 - Managers may do an analyst's work.

@@ -33,7 +33,7 @@ There's no limit on how many requests or comments one person adds, and enough of
   - Clear an estimate, put back a job that has hours, finish one into any period but the current one, or go back to an earlier period.
   - Finish a job with no hours, or remove all of a finished job's hours.
   - Add or remove hours on a job that was finished in an earlier period.
-  - Change a department, a share, the period, the pace or who leads what, unless the caller is a manager.
+  - Change a name, a department, a share, the period, the pace or who leads what, unless the caller is a manager.
   - Erase a request, move it to another department, reopen a closed one, or edit or remove a line of its history.
   - Add a line of history under someone else's account, with another time, or to a request that the caller may not read. Nor can the line give a stage, an estimate or hours that the request doesn't have.
   - Save a request for a department that doesn't exist, or file its words under another department.
@@ -42,14 +42,14 @@ There's no limit on how many requests or comments one person adds, and enough of
 - **Only one function can hand out a request's saved words,** including its comments, and it does so just for those same people. `State.rules` also reads a new line of history, to accept or refuse it.
 - **A valid call isn't refused** if it adds or moves a request, takes the next job or records hours (src/entitled.stet). Taking a job gives it to the caller, and estimating, recording and finishing save the hours that were sent.
 - **A move is saved as it was dropped,** and the rest of the list keeps its order (src/numbering.stet).
-- **The words of a new or edited request, and a department's share, are saved as they were sent.**
+- **The words of a new or edited request, a department's share and a changed name are saved as they were sent.**
 - **A job that's handed over** goes to the person who was chosen, who is on the team, has joined and isn't disabled.
 - **No call** leaves an estimate unmarked once the request's words have changed, changes hours that no period will count, gives a retired department an open request or retires one that has any, or changes a request's stage or analyst without saving when (src/harms.stet). These aren't also checked at a save.
 
 ### Where the proofs stop
 
 - They take Stet's libraries, such as its store and sign-in, on trust, and so the caller's id and role too.
-- They go by accounts. The name that's shown beside a line or an entry is whatever that person now calls themselves.
+- They go by accounts. The name that's shown beside a line or an entry is that person's present one, which a colleague may share.
 - Each rule is about one call. Several allowed calls can add up to a job that starts out of turn, or to work that isn't counted, as the top of NOTES.md describes.
 - They say nothing of a call that panics, which saves nothing, or that a library turns away, as when the disk is full.
 - Those about the queue and about moves rest on the saved numbers, ranks and departments being in order. It's proved that no call upsets them, and the server checks rows that another release saved before it starts.

@@ -86,7 +86,7 @@ const only_for_team = """
 
 const only_for_managers = """
   /_calls/people/* /_calls/requests/decline /_calls/departments/* /_calls/planning/*
-  /_calls/jobs/put_back
+  /_calls/jobs/put_back /_calls/account/rename
   except /_calls/departments/list /_calls/planning/get
   """
 
@@ -114,6 +114,7 @@ fn set_up_department(name: Str) -> Customer {
   boss.send(Server.people.withdraw(id_of(boss, "new-{name}")))
   transfer = Edit.of(Post { role: :analyst }, Post { role: :lead, department_id: department })
   _ = boss.send(Server.people.set_post(old_id, transfer))
+  _ = boss.send(Server.people.rename(old_id, Edit.of("old-{name}", "Former {name}")))
   Customer {
     people: [lead],
     staff: [copy boss, copy analyst],

@@ -1,6 +1,7 @@
 // Signing in, and a user's own account. Nobody joins by themselves: a manager invites them.
 import calls { Edit }
 import server/backend { Password, Session, User }
+import ./access
 import ./roles { Role }
 import ./rows { UserName }
 import ./state { database, State }
@@ -19,8 +20,20 @@ export query me(user: User, db: State) -> Me {
 }
 
 export mutation rename(user: User, edit db: State, name: Edit<UserName>) -> UserName {
-  new_name = name.over(name_of(db, user.id))
-  db.names.put(user.id, new_name)
+  change_name(edit db, access.manager(db, user).id, name)
+}
+
+// Returns the name as it was saved.
+pub fn change_name(edit db: State, user_id: Text, name: Edit<UserName>) -> UserName {
+  claim if succeeds {
+    name.over(name_of(old db, user_id)) returns typed and db.names.row(user_id) == typed
+  }
+
+  claim identical(db, State { ..old db, names: db.names })
+  claim every id: Text { id == user_id or db.names.row(id) == (old db).names.row(id) }
+
+  new_name = name.over(name_of(db, user_id))
+  db.names.put(user_id, new_name)
   new_name
 }
 

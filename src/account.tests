@@ -1,5 +1,5 @@
 // Scenes get their users from `signed_in`, and from people.tests.
-import test_tabs { BrowserTab, open_tab }
+import test_tabs { BrowserTab, css, open_tab }
 import server/scenarios { Checkpoint, TestClient, anonymous, as_user, becomes_true, last_as_reply }
 import ./cast { Cast, cast }
 import ./main { play }
@@ -40,7 +40,7 @@ test "signing in takes the right password, which its owner can change" with scen
   })
 }
 
-test "someone changes the name that others see" with scenarios, test_tabs {
+test "a manager changes their own name" with scenarios, test_tabs {
   play(() => {
     manager = signed_in("manager")
     tab = manager.open_tab("/account")
@@ -50,13 +50,16 @@ test "someone changes the name that others see" with scenarios, test_tabs {
   })
 }
 
-test "a lead or an analyst can't change their name" with scenarios {
+test "a lead or an analyst can't change their name, and is told who can" with scenarios, test_tabs {
   play(() => {
     Cast { ana, fay, .. } = cast()
     for (person, name) in [(ana, "ana"), (fay, "fay")] {
       expect person.send(Server.account.rename(Edit.of(name, "Manager"))) fails e
         and e.message == "Only a manager can do that."
       expect person.send(Server.account.me()).name == name
+      tab = person.open_tab("/account")
+      expect tab.texts(css("main dd")) == [name] and not tab.is_visible("Change name")
+      expect tab.is_visible("Only a manager can change your name.")
     }
   })
 }

@@ -212,7 +212,7 @@ test "a late decision about one analyst's job doesn't take it from a namesake" w
   play(() => {
     Cast { manager, ana, fay, .. } = cast()
     ((bo, bo_id), budget) = (invited("bo"), queue_up(fay, ana, "Budget", 4))
-    _ = bo.send(Server.account.rename(Edit.of("bo", "ana")))
+    _ = manager.send(Server.people.rename(bo_id, Edit.of("bo", "ana")))
     ana.send(Server.jobs.take_next(budget))
     seen = progress(manager, budget)
     ana.send(Server.jobs.hand_over(seen, bo_id))

@@ -5,9 +5,10 @@
 // read what's private to them. People choose their own passwords, by a link that's mailed to them.
 import calls { Edit }
 import fields
-import server/backend { After, Staff, Tx }
+import server/backend { After, Staff, Tx, User }
 import server/members
 import server/password_reset
+import ./access
 import ./account
 import ./account_mail
 import ./roles
@@ -23,7 +24,11 @@ pub fn add_first_manager() {
     "ADMIN_PASSWORD",
     database,
     Role.manager.rank(),
-    (draft, manager) => { draft.state.names.insert(manager.id, "Manager") },
+    (draft, manager) => {
+      // The library says so, but the proof that only a manager gives a name can't see it.
+      if draft.tx.role < Role.manager.rank() { panic("this change is the new manager's own") }
+      draft.state.names.insert(manager.id, "Manager")
+    },
   )
 }
 
@@ -134,6 +139,19 @@ export mutation withdraw(staff: Staff, edit db: State, edit tx: Tx, id: Text) {
   members.withdraw_invitation(edit tx, id, members.as_staff(staff), database)
   db.names.remove(id)
   db.leads.remove(id)
+}
+
+// This doesn't take `Staff`, whose refusal wouldn't say who can change a name.
+export mutation rename(
+  user: User,
+  edit db: State,
+  edit tx: Tx,
+  id: Text,
+  name: Edit<UserName>,
+) -> UserName {
+  _ = access.manager(db, user)
+  _ = member_with(tx, id)
+  account.change_name(edit db, id, name)
 }
 
 export mutation set_post(

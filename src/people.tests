@@ -1,8 +1,9 @@
 import test_tabs { css }
 import server/scenarios { TestClient, anonymous, checkpoint, wait }
 import ./account { mailed_code, signed_in }
-import ./cast { Cast, ask, cast, summary }
+import ./cast { Cast, ask, cast, finance, summary }
 import ./departments { add_department }
+import ./history
 import ./lists
 import ./main { play }
 import ./people
@@ -71,6 +72,49 @@ test "only a manager can invite someone, give them a role or disable them" with 
       and e.kind is :forbidden
     expect ann.send(Server.people.set_disabled(bo_id, true)) fails e and e.kind is :forbidden
     expect ann.send(Server.people.send_new_link(bo_id)) fails e and e.kind is :forbidden
+  })
+}
+
+test "a manager renames a lead, whose account is otherwise as it was" with scenarios, test_tabs {
+  play(() => {
+    Cast { manager, ana, fay, .. } = cast()
+    fay.send(Server.history.comment(ask(fay, "Budget"), "Soon, please."))
+    var expected = manager.send(Server.people.list())
+    for person in expected {
+      for other in [fay, ana] {
+        expect other.send(Server.people.rename(person.id, Edit.of(person.name, "Boss"))) fails e
+          and e.kind is :forbidden
+          and e.message == "Only a manager can do that."
+      }
+    }
+
+    office = manager.open_tab("/people")
+    office.click("Manage fay@example.com")
+    office.click("Change name")
+    office.type("Their name", "Fay Lindqvist")
+    office.click("Save")
+    for edit person in expected {
+      if person.name == "fay" { person.name = "Fay Lindqvist" }
+    }
+
+    expect manager.send(Server.people.list()) == expected
+    expect office.has_text(css("table"), "Fay Lindqvist")
+    expect fay.send(Server.account.me()).department_id == finance
+    expect fay.open_tab("/requests/1").texts(css(".deed"))
+      == ["Fay Lindqvist asked for it", "Fay Lindqvist commented"]
+  })
+}
+
+test "a late rename doesn't undo another, or name someone who has gone" with scenarios {
+  play(() => {
+    manager = signed_in("manager")
+    manager.send(Server.people.invite("Ann", "ann@example.com", Post { role: :analyst }))
+    id = id_of(manager, "ann")
+    late = Server.people.rename(id, Edit.of("Ann", "Annie"))
+    _ = manager.send(Server.people.rename(id, Edit.of("Ann", "Anne")))
+    expect manager.send(late) fails e and e.code == "changed_elsewhere"
+    manager.send(Server.people.withdraw(id))
+    expect manager.send(late) fails e and e.message == "That person no longer has an account."
   })
 }
 
@@ -150,9 +194,9 @@ test "no late press on someone's row undoes what another manager has decided abo
 
     office.click("Manage ann@example.com")
     office.set_network(:late_request(5s))
-    button = each("Send a new link", "Disable", "Change role")
+    button = each("Send a new link", "Disable", "Change role", "Change name")
     office.click(button)
-    if button == "Change role" { office.click("Save") }
+    if button.starts_with("Change") { office.click("Save") }
 
     match each(Rethink.all) {
       :withdraw => meg.send(Server.people.withdraw(id))

@@ -76,8 +76,8 @@ pub fn showcase() -> Cast {
 
 fn hire(full_name: Str, role: Role, department_id: Int?) -> TestClient {
   short_name = full_name.cut(' ').0.lower_ascii()
-  (person, _) = invited(short_name, role, department_id)
-  _ = person.send(Server.account.rename(Edit.of(short_name, full_name)))
+  (person, id) = invited(short_name, role, department_id)
+  _ = signed_in("manager").send(Server.people.rename(id, Edit.of(short_name, full_name)))
   person
 }
 

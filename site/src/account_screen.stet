@@ -11,7 +11,14 @@ view AccountScreen() at "/account" in Shell {
   <title>"Your account"</title>
   <h1>"Your account"</h1>
   <div class="columns top">
-    <NameForm name={@me.name}/>
+    if @me.role is :manager {
+      <NameForm name={@me.name}/>
+    } else {
+      <div class="card stack">
+        <dl class="facts"><div><dt>"Your name"</dt><dd class="prose">{@me.name}</dd></div></dl>
+        <p class="muted">"Only a manager can change your name."</p>
+      </div>
+    }
     <PasswordForm/>
   </div>
 }

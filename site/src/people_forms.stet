@@ -1,4 +1,4 @@
-// The manager's forms for inviting someone and for changing their role.
+// The manager's forms for inviting someone and for changing their name or role.
 import editing { Draft }
 import widgets/toasts
 import ../../src/departments { Listed }
@@ -34,6 +34,24 @@ pub view InviteDialog(choices: [Listed], on.close) {
       }
       if @role is :manager { <ManagerWarning/> }
       <FormButtons submit="Invite" on.cancel={on.close()}/>
+    </form>
+  </FormDialog>
+}
+
+pub view NameEditor(person: Person, on.close) {
+  var draft = Draft.of(person.name)
+
+  <FormDialog title="Change {person.name}'s name" on.close={on.close()}>
+    <form
+      edits={edit @draft}
+      key={person.id}
+      on.submit={
+        await Server.people.rename(person.id, form)
+        on.close()
+      }
+    >
+      <Field label="Their name" value={edit @draft} required autocomplete="off"/>
+      <FormButtons submit="Save" on.cancel={on.close()}/>
     </form>
   </FormDialog>
 }

@@ -8,7 +8,7 @@ import widgets/toasts
 import ../../src/departments
 import ../../src/people { Person }
 import ./layout { Shell }
-import ./people_forms { InviteDialog, PostEditor, role_title }
+import ./people_forms { InviteDialog, NameEditor, PostEditor, role_title }
 
 view PeopleScreen() at "/people" in Shell {
   live everyone = await Server.people.list()
@@ -23,6 +23,7 @@ view PeopleScreen() at "/people" in Shell {
   live table = data_table.table(@everyone, person => person.id, @columns, default_sort: "name")
   var is_inviting = false
   var editing: Text? = none
+  var renaming: Text? = none
 
   <title>"People"</title>
   <header>
@@ -36,7 +37,7 @@ view PeopleScreen() at "/people" in Shell {
   </header>
   <data_table.DataTable table={@table} label="People">
     view cell(person, field) {
-      <PersonCell person={person} field={field} on.edit={@editing = person.id}/>
+      <PersonCell person={person} field={field} on.edit={@editing = person.id} on.rename={@renaming = person.id}/>
     }
   </data_table.DataTable>
   if @is_inviting {
@@ -45,9 +46,12 @@ view PeopleScreen() at "/people" in Shell {
   if @everyone.first_where(it => it.id == @editing) is some(person) {
     <PostEditor person={person} choices={@choices} on.close={@editing = none}/>
   }
+  if @everyone.first_where(it => it.id == @renaming) is some(person) {
+    <NameEditor person={person} on.close={@renaming = none}/>
+  }
 }
 
-view PersonCell(person: Person, field: Str, on.edit) {
+view PersonCell(person: Person, field: Str, on.edit, on.rename) {
   match field {
     "name" => <span class="named"><Avatar name={person.name}/>{person.name}</span>
     "email" => "{person.email}"
@@ -61,15 +65,16 @@ view PersonCell(person: Person, field: Str, on.edit) {
       :invited => <span class="status warning">"Invited"</span>
       :disabled => <span class="status">"Disabled"</span>
     }
-    else => if person.may_change { <PersonMenu person={person} on.edit={on.edit()}/> }
+    else => if person.may_change { <PersonMenu person={person} on.edit={on.edit()} on.rename={on.rename()}/> }
   }
 }
 
-view PersonMenu(person: Person, on.edit) {
+view PersonMenu(person: Person, on.edit, on.rename) {
   live is_disabled = person.presence is :disabled
 
   <menus.Menu class="ghost icon" aria-label="Manage {person.email}">
     view label() { <Icon name={icons.ellipsis}/> }
+    <menus.MenuItem on.click={on.rename()}>"Change name"</menus.MenuItem>
     <menus.MenuItem on.click={on.edit()}>"Change role"</menus.MenuItem>
     <menus.MenuItem on.click={Server.people.set_disabled(person.id, not @is_disabled)}>
       if @is_disabled { "Enable" } else { "Disable" }

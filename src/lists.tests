@@ -1,7 +1,7 @@
 import test_tabs { css }
 import server/scenarios { TestClient, anonymous, kill, start, wait }
 import ./board { busy_desk }
-import ./cast { Cast, ask, cast, finance }
+import ./cast { Cast, ask, cast, finance, reword }
 import ./main { play }
 
 fn titles(viewer: TestClient) -> List<Text> {
@@ -29,6 +29,26 @@ test "a lead's new requests go to the bottom of their list" with scenarios, test
     }
 
     expect tab.texts(css(".ranked .title")) == ["Budget", "Audit"]
+  })
+}
+
+test "a title with nothing visible is refused, in a new request and in an edit" with scenarios {
+  play(() => {
+    fay = cast().fay
+    ask(fay, "Budget")
+    as_blank = "Say what you need, in up to 120 characters."
+    for title in ["\u{0}", "\u{200e}", "\u{0} \u{200e}"] {
+      expect ask(fay, title) fails e and e.message == as_blank
+      expect reword(fay, 1, Wording { title }) fails e and e.message == as_blank
+    }
+
+    expect titles(fay) == ["Budget"]
+    for title in ["Q3", "売上"] {
+      ask(fay, title)
+      reword(fay, 1, Wording { title })
+    }
+
+    expect titles(fay) == ["売上", "Q3", "売上"]
   })
 }
 

@@ -3,6 +3,7 @@
 import server/private_rows
 import ./rows { Deed, Request }
 import ./state { State }
+import ./visibility
 
 // A department never gets work for nothing. If a call leaves an open request started, finished or
 // with hours on it, then it counts for something in this period.
@@ -58,6 +59,21 @@ pub spec fn no_old_estimate_looks_fresh(before: State, after: State) -> Bool {
       }
     }
   }
+}
+
+// Nobody is given a request that they can't see in a list. An earlier release could save such a
+// title, so this is about those that change.
+pub spec fn no_title_turns_invisible(before: State, after: State) -> Bool {
+  every number: Int {
+    if title_of(after, number) is some(title) {
+      title_of(before, number) == title or visibility.is_visible(title)
+    }
+  }
+}
+
+spec fn title_of(db: State, number: Int) -> Text? {
+  stored = try db.briefs.row(number)
+  stored.read(private_rows.read_as(stored.owner))?.title
 }
 
 // A decision that arrives late can tell that the request has moved on, even if it has come back to

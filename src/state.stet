@@ -264,6 +264,7 @@ pub State is saved_state.Stored {
       proved require harms.no_hours_miss_the_count(before, after)
       proved require harms.nothing_goes_untold(before, after)
       proved require harms.no_old_estimate_looks_fresh(before, after)
+      proved require harms.no_title_turns_invisible(before, after)
       proved require harms.no_stage_goes_undated(before, after, tx.now)
     }
   }

@@ -137,11 +137,10 @@ pub fn only_its_analyst_works(before: State, after: State, tx: Tx) -> Bool {
 
 // Otherwise an analyst could reach any job, by taking those ahead of it and letting them go.
 pub fn only_managers_put_back(before: State, after: State, tx: Tx) -> Bool {
-  is_manager(tx)
-    or after.requests.all_changes(before.requests, (_, old_row, new_row) => {
-      (some(was), some(now)) = (old_row, new_row) else return true
-      was.analyst_id() is none or now.analyst_id() is not none
-    })
+  is_manager(tx) or after.requests.all_changes(before.requests, (_, old_row, new_row) => {
+    (some(was), some(now)) = (old_row, new_row) else return true
+    was.analyst_id() is none or now.analyst_id() is not none
+  })
 }
 
 pub fn only_managers_decline(before: State, after: State, tx: Tx) -> Bool {

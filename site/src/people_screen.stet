@@ -37,7 +37,12 @@ view PeopleScreen() at "/people" in Shell {
   </header>
   <data_table.DataTable table={@table} label="People">
     view cell(person, field) {
-      <PersonCell person={person} field={field} on.edit={@editing = person.id} on.rename={@renaming = person.id}/>
+      <PersonCell
+        person={person}
+        field={field}
+        on.edit={@editing = person.id}
+        on.rename={@renaming = person.id}
+      />
     }
   </data_table.DataTable>
   if @is_inviting {
@@ -65,7 +70,9 @@ view PersonCell(person: Person, field: Str, on.edit, on.rename) {
       :invited => <span class="status warning">"Invited"</span>
       :disabled => <span class="status">"Disabled"</span>
     }
-    else => if person.may_change { <PersonMenu person={person} on.edit={on.edit()} on.rename={on.rename()}/> }
+    else => if person.may_change {
+      <PersonMenu person={person} on.edit={on.edit()} on.rename={on.rename()}/>
+    }
   }
 }
 

@@ -20,8 +20,7 @@ pub view PeriodCard(plan: Plan, may_restart: Bool) {
       <div>
         <button
           on.click={
-            warning =
-              "Finished jobs will stop counting, so the queue may change, and their hours will be final. This can't be undone."
+            warning = "Finished jobs will stop counting, so the queue may change, and their hours will be final. This can't be undone."
             if await dialog.confirm(
               "Start a new period?",
               detail: warning,

@@ -56,7 +56,9 @@ view ToEstimate(unsized: Page<Unsized>, on.turn: Int) {
   <div class="card stack">
     <hgroup>
       <h2>"To estimate"</h2>
-      <p>"The queue passes over a request until it has an estimate, but waits for an edited one."</p>
+      <p>
+        "The queue passes over a request until it has an estimate, but waits for an edited one."
+      </p>
     </hgroup>
     if unsized.items.is_empty() {
       <p class="empty">"Every request has an estimate."</p>

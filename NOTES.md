@@ -7,6 +7,8 @@
   The history shows the estimate and each removal, and the job counts in full once it's finished.
 - **What if a running job has over 1,000 hours?** No estimate is then both within its limit and at
   least those hours, so the job keeps the one that it has until it's finished.
+- **Should names and comments need something visible too?** Only titles do. A comment, a reason for
+  declining, or a name that a manager gives a person or a department can still be just U+200E.
 
 ## Rules that always hold
 
@@ -53,6 +55,8 @@ Everyone has one role. "The team" is the analysts and the managers.
   That changes nothing else about the account. Everyone else sees their name, and is told who can
   change it. Two people may share a name, and those that people chose for themselves stay.
 - A history shows each line's author by their present name. "Handed it to" keeps the name at the time.
+- A new or edited title with nothing visible is refused, as a blank one is. One that's already saved is
+  listed by its number, and doesn't stop its details from being edited.
 - There's no priority or deadline field.
 - There's no limit on what one person adds.
 - Managers may do an analyst's work.

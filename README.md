@@ -10,6 +10,8 @@ That needs Node 22.15 or later. Open http://127.0.0.1:8080 and sign in with thos
 
 There's no limit on how many requests or comments one person adds, and enough of them would fill the server's memory. Everyone is invited, and a manager can disable them.
 
+A new or edited title needs a letter, number, punctuation mark or symbol that Unicode doesn't list as ignorable. That goes by Unicode 17's tables, and not by what a font draws. So a symbol that's drawn blank, such as the empty Braille pattern U+2800, still passes, and a title of just accents, private-use characters or newer ones doesn't.
+
     stet prove              # proves the claims
     stet test --scripts     # runs the tests, some of which need Chromium and Python 3
 
@@ -44,7 +46,7 @@ There's no limit on how many requests or comments one person adds, and enough of
 - **A move is saved as it was dropped,** and the rest of the list keeps its order (src/numbering.stet).
 - **The words of a new or edited request, a department's share and a changed name are saved as they were sent.**
 - **A job that's handed over** goes to the person who was chosen, who is on the team, has joined and isn't disabled.
-- **No call** leaves an estimate unmarked once the request's words have changed, changes hours that no period will count, gives a retired department an open request or retires one that has any, or changes a request's stage or analyst without saving when (src/harms.stet). These aren't also checked at a save.
+- **No call** leaves an estimate unmarked once the request's words have changed, changes hours that no period will count, saves a new title that fails the test in src/visibility.stet, gives a retired department an open request or retires one that has any, or changes a request's stage or analyst without saving when (src/harms.stet). These aren't also checked at a save.
 
 ### Where the proofs stop
 
@@ -60,6 +62,7 @@ There's no limit on how many requests or comments one person adds, and enough of
 
 - That the other valid calls are accepted, and the rest of what an allowed call does.
 - The figures that stand beside each share, what's in the list to estimate, and that the team is shown an edited request's mark.
+- Which characters make a title visible.
 - That a reply holds at most a page of details or comments.
 - That another department's comments make no difference to a lead's replies, that no mutation copies its words elsewhere, and that only a manager is sent an email address.
 - Races, lost replies, crashes, screens that are out of date, and accounts.

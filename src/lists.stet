@@ -12,6 +12,7 @@ import ./rows { Brief, Details, Effort, Request, Title }
 import ./standings { Standing }
 import ./state { Requests, State }
 import ./summaries { Summary, summarize }
+import ./visibility { is_visible }
 
 pub data Wording { title: Title, details: Details = "" }
 
@@ -79,7 +80,7 @@ pub fn waiting_in_order(db: State, viewer: Viewer, department_id: Int) -> List<R
 
 // Adds a request at the bottom of the lead's list, and returns its number.
 export mutation add(user: User, edit db: State, edit tx: Tx, wording: Wording) -> Int {
-  claim succeeds == entitled.to_add(old db, user)
+  claim succeeds == (entitled.to_add(old db, user) and is_visible(wording.title))
   claim if succeeds {
     (old db).requests.row(result) is none and entitled.to_reorder(db, user, result)
   }
@@ -87,6 +88,7 @@ export mutation add(user: User, edit db: State, edit tx: Tx, wording: Wording) -
   claim if succeeds { saved_wording(db, result) == wording }
 
   department_id = access.own_department_id(db, access.viewer(db, user))
+  check_title(wording.title)
   number = db.requests.size() + 1  // No request is ever erased, so this is a new number.
   request = Request {
     number,
@@ -174,6 +176,7 @@ export mutation rewrite(
   saved = as_read(db, viewer, request).wording
   wording = change.over(saved)
   if wording == saved { return wording }
+  if wording.title != saved.title { check_title(wording.title) }
 
   save_wording(edit db, request, wording)
   db.requests.put(number, Request { ..request, is_estimate_stale: request.estimate is not none })
@@ -187,6 +190,13 @@ export mutation withdraw(user: User, edit db: State, edit tx: Tx, seen: Seen<AsR
   seen.check_unchanged(as_read(db, viewer, request))
   db.requests.put(number, Request { ..request, stage: :withdrawn, stage_since: tx.now })
   history.log(edit db, edit tx, request, :withdrew)
+}
+
+// This isn't part of the type Title, since an earlier release saved titles that would fail it.
+fn check_title(title: Str) {
+  if not is_visible(title) {
+    fail calls.invalid("Say what you need, in up to 120 characters.", field: "title")
+  }
 }
 
 fn save_wording(edit db: State, request: Request, wording: Wording) {

@@ -1,8 +1,10 @@
 import test_tabs { css }
 import server/scenarios { TestClient, anonymous, kill, start, wait }
+import ./account { signed_in }
 import ./board { busy_desk }
 import ./cast { Cast, ask, cast, finance, reword }
 import ./main { play }
+import ./old_desk { play_on_old_desk }
 
 fn titles(viewer: TestClient) -> List<Text> {
   viewer.send(Server.lists.of_department(finance)).waiting.map(it => it.title else "hidden")
@@ -21,9 +23,12 @@ test "a lead's new requests go to the bottom of their list" with scenarios, test
     expect tab.is_visible("Nothing is waiting.")
     for title in ["Budget", "Audit"] {
       tab.click("New request")
-      tab.type("What do you need?", " ")
-      tab.click("Add request")
-      expect tab.is_visible("Say what you need, in up to 120 characters.")
+      for unseen in [" ", "\u{200e}"] {
+        tab.type("What do you need?", unseen)
+        tab.click("Add request")
+        expect tab.has_text(css("dialog .field"), "Say what you need, in up to 120 characters.")
+      }
+
       tab.type("What do you need?", title)
       tab.click("Add request")
     }
@@ -49,6 +54,22 @@ test "a title with nothing visible is refused, in a new request and in an edit" 
     }
 
     expect titles(fay) == ["売上", "Q3", "売上"]
+  })
+}
+
+test "a saved title with nothing visible can be kept or replaced, but not by another like it"
+    with scenarios, test_tabs {
+  play_on_old_desk(() => {
+    fay = signed_in("fay")
+    reword(fay, 2, Wording { title: "\u{200e}", details: "By month." })
+    tab = fay.open_tab("/requests/2")
+    tab.click("Edit")
+    tab.type("What do you need?", "\u{200f}")
+    tab.click("Save")
+    expect tab.has_text(css("dialog .field"), "Say what you need, in up to 120 characters.")
+    tab.type("What do you need?", "Audit")
+    tab.click("Save")
+    expect titles(fay) == ["Audit"]
   })
 }
 

@@ -5,6 +5,7 @@ import ./account
 import ./places { Place }
 import ./rows { Effort, Hours, Request, Stage }
 import ./state { State }
+import ./visibility
 
 // A department as the page labels it. The id decides its color.
 pub data Tag { id: Int, name: Text }
@@ -13,7 +14,8 @@ pub type Status = unestimated | queued | in_progress | finished | withdrawn | de
 
 pub data Summary {
   key number: Int,
-  title: Text?,  // This is none if the viewer may not read it.
+  title: Text?,       // This is none if the viewer may not read it.
+  is_untitled: Bool,  // An earlier release could save a title that has nothing visible.
   department: Tag,
   status: Status,
   asked_at: Moment,
@@ -34,9 +36,11 @@ pub fn tag(db: State, id: Int) -> Tag {
 
 pub fn summarize(db: State, viewer: Viewer, request: Request, place: Place? = none) -> Summary {
   is_open = request.stage is :waiting | :started(_)
+  title = access.brief(db, viewer, request.number)?.title
   Summary {
     number: request.number,
-    title: access.brief(db, viewer, request.number)?.title,
+    title,
+    is_untitled: title is some(text) and not visibility.is_visible(text),
     department: tag(db, request.department_id),
     status: status_of(request.stage, has_estimate: request.estimate is not none),
     asked_at: request.asked_at,

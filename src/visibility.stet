@@ -18,6 +18,9 @@ test "one character of any script, or a sign, makes a title visible" {
   }
 }
 
+// README.md gives these as the limits of the rule.
+expect is_visible("\u{2800}") and not is_visible("\u{301}\u{e000}")
+
 test "no space, control, formatting or ignorable character does" {
   for property in ["White_Space", "Cc", "Cf", "Default_Ignorable_Code_Point"] {
     ranges = unicode.property_ranges(property) else panic("Unicode has this property")

@@ -13,7 +13,9 @@ pub view DepartmentTag(department: Tag) {
 // A link to the request, or just its number if it's another department's.
 pub view RequestTitle(request: Summary) {
   if request.title is some(title) {
-    <a class="title" href="/requests/{request.number}">{title}</a>
+    <a class="title" href="/requests/{request.number}">
+      if request.is_untitled { "Request #{request.number}" } else { {title} }
+    </a>
   } else {
     <span class="title sealed"><Icon name={icons.lock}/>"Request #{request.number}"</span>
   }

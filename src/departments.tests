@@ -2,7 +2,7 @@ import test_tabs { css }
 import server/scenarios { TestClient, wait }
 import ./account { signed_in }
 import ./board { busy_desk }
-import ./cast { Cast, ask, cast, queue_up }
+import ./cast { Cast, ask, cast, queue_up, sales }
 import ./jobs { finish_in }
 import ./lists { as_worded }
 import ./main { play }
@@ -36,11 +36,11 @@ test "a manager adds a department and changes its share" with scenarios, test_ta
 test "two departments can't have one name, however it's spelled" with scenarios {
   play(() => {
     manager = signed_in("manager")
-    (_, sales) = (add_department(manager, "Finance", 1), add_department(manager, "Sales", 1))
+    (_, second) = (add_department(manager, "Finance", 1), add_department(manager, "Sales", 1))
     taken = "There's already a department called Finance."
     expect add_department(manager, " FINANCE ", 2) fails e and e.message == taken
     renaming = Edit.of(Terms { name: "Sales", share: 1 }, Terms { name: "finance", share: 1 })
-    expect manager.send(Server.departments.update(sales, renaming)) fails e and e.message == taken
+    expect manager.send(Server.departments.update(second, renaming)) fails e and e.message == taken
   })
 }
 
@@ -103,3 +103,14 @@ test "a department is retired only once nothing is open, and can be brought back
     expect ask(sam, "Churn") == 2
   })
 }
+
+test "a retired department's lead is told so, in place of New request" with scenarios, test_tabs {
+  play(() => {
+    Cast { manager, sam, .. } = cast()
+    manager.send(Server.departments.set_retired(sales, true))
+    tab = sam.open_tab("/departments/2")
+    expect not tab.is_visible("New request") and tab.is_visible(retired_notice)
+  })
+}
+
+const retired_notice = "Your department has been retired, so it can't add requests."

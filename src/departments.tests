@@ -4,7 +4,7 @@ import ./account { signed_in }
 import ./board { busy_desk }
 import ./cast { Cast, ask, cast, queue_up, sales }
 import ./jobs { finish_in }
-import ./lists { as_worded }
+import ./lists { Wording, as_worded }
 import ./main { play }
 import ./people { invited }
 
@@ -114,3 +114,27 @@ test "a retired department's lead is told so, in place of New request" with scen
 }
 
 const retired_notice = "Your department has been retired, so it can't add requests."
+
+test "a lead's screens offer to add a request just while one would be accepted, and else say why not"
+    with scenarios, test_tabs {
+  set_time_limit(120s)
+  play(() => {
+    Cast { manager, fay, sam, .. } = cast()
+    is_retired = each(true, false)
+    for step in [true, is_retired] { manager.send(Server.departments.set_retired(sales, step)) }
+    for lead in [sam, fay] {
+      tab = lead.open_tab("/")
+      var offering = List<Text>(), explaining = List<Text>()
+      for screen in tab.texts(css(".shell > header nav a")) {
+        tab.click(css(".shell > header nav a", text: screen))
+        buttons = tab.texts(css("main button, main .button"))
+        if buttons.any(it => it.contains("Add") or it.contains("New")) { offering.push(screen) }
+        if tab.is_visible(retired_notice) { explaining.push(screen) }
+      }
+
+      is_accepted = lead.post_call(Server.lists.add(Wording { title: "Churn" })).status() == 200
+      (shown, hidden) = if is_accepted { (offering, explaining) } else { (explaining, offering) }
+      expect hidden == [] and shown == ["Queue", "Our list"]
+    }
+  })
+}

@@ -80,6 +80,7 @@ Everyone has one role. "The team" is the analysts and the managers.
 - A job that's put back returns to its old place in its list.
 - An analyst who leaves keeps their jobs until a manager hands them over.
 - A department is never removed. One with no open requests can be retired, and can then add none.
+  Its leads are told so, in place of each offer to add one.
 - A job counts whole in the period that it's finished in, even if it began in an earlier one.
 - A wait in days is the work ahead at the team's weekly hours, over a five-day week, rounded up.
 - A request's history and the list to estimate come 50 to a page. A history opens at its latest page.

@@ -69,6 +69,11 @@ pub fn own_department_id(db: State, viewer: Viewer) -> Int {
   id
 }
 
+pub fn may_add(db: State, viewer: Viewer) -> Bool {
+  _ = own_department_id(db, viewer) catch _ { return false }
+  true
+}
+
 // ## Requests
 
 // Everyone may see what the queue is worked out from, so that they can check it. It has no words.

@@ -2,20 +2,24 @@
 import calls { Edit }
 import server/backend { Password, Session, User }
 import ./access
+import ./entitled
 import ./roles { Role }
 import ./rows { UserName }
 import ./state { database, State }
 
 pub fn name_of(db: State, user_id: Str) -> UserName { db.names.get(user_id) else "Someone" }
 
-pub data Me { id: Text, name: UserName, role: Role, department_id: Int? }
+pub data Me { id: Text, name: UserName, role: Role, department_id: Int?, may_add: Bool }
 
 export query me(user: User, db: State) -> Me {
+  claim succeeds and result.may_add == entitled.to_add(db, user)
+
   Me {
     id: user.id,
     name: name_of(db, user.id),
     role: roles.with_rank(user.role),
     department_id: db.leads.get(user.id),
+    may_add: access.may_add(db, access.viewer(db, user)),
   }
 }
 

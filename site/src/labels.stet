@@ -48,6 +48,10 @@ pub view EditedBadge(request: Summary) {
   }
 }
 
+pub view RetiredNotice() {
+  <p class="alert">"Your department has been retired, so it can't add requests."</p>
+}
+
 pub view JobList(jobs: [Summary]) {
   <div class="card stack jobs">
     <h2>"In progress"</h2>

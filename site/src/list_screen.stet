@@ -1,18 +1,20 @@
 // A department's list, with where each request falls in the queue. Its lead puts it in order here,
 // and the team can read it.
 import icons { Icon }
+import ../../src/account
 import ../../src/board
 import ../../src/history
 import ../../src/lists { DepartmentList }
 import ./brief_forms { NewRequestDialog }
 import ./charts { Ribbon }
-import ./labels { JobList, tint }
+import ./labels { JobList, RetiredNotice, tint }
 import ./layout { Shell }
 import ./ranked_list { OwnList, ReadOnlyList }
 import ./timeline { Latest }
 import ./words
 
 view ListScreen(id: Int) at "/departments/{id}" in Shell {
+  live me = await Server.account.me()
   live list = await Server.lists.of_department(id)
   live desk = await Server.board.get()
   live latest = await Server.history.latest_in(id)
@@ -31,10 +33,12 @@ view ListScreen(id: Int) at "/departments/{id}" in Shell {
         }
       </p>
     </hgroup>
-    if @list.is_mine {
+    if @list.is_mine and @me.may_add {
       <button class="primary" on.click={@is_adding = true}>
         <Icon name={icons.plus}/>"New request"
       </button>
+    } else if @list.is_mine {
+      <RetiredNotice/>
     }
   </header>
   <Outlook list={@list}/>

@@ -4,7 +4,7 @@ import ../../src/account { Me }
 import ../../src/board { Board }
 import ../../src/summaries { Summary }
 import ./charts { Ribbon, UsageBars }
-import ./labels { DepartmentTag, JobList, RequestTitle, tint }
+import ./labels { DepartmentTag, JobList, RequestTitle, RetiredNotice, tint }
 import ./layout { Shell }
 import ./next_job { NextJob }
 import ./words
@@ -23,7 +23,11 @@ view QueueScreen() at "/" in Shell {
       </p>
     </hgroup>
     if @me.department_id is some(id) {
-      <a class="button primary" href="/departments/{id}">"Add or rank requests"</a>
+      if @me.may_add {
+        <a class="button primary" href="/departments/{id}">"Add or rank requests"</a>
+      } else {
+        <RetiredNotice/>
+      }
     }
   </header>
   if @desk.standings.is_empty() and @me.role is :manager {

@@ -5,6 +5,7 @@ import server/members { Member }
 import ./access { Action }
 import ./account
 import ./entitled
+import ./harms
 import ./history
 import ./roles
 import ./rows { Details, Effort, Hours, Request }
@@ -45,6 +46,7 @@ export mutation take_next(user: User, edit db: State, edit tx: Tx, number: Int) 
 
   db.requests.put(number, Request { ..job, stage: :started(user.id), stage_since: tx.now })
   history.log(edit db, edit tx, job, :started)
+  prove harms.nothing_goes_untold(old db, db)
 }
 
 export mutation finish(

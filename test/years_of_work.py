@@ -12,6 +12,7 @@ from support.served import Person, add_department, running_server
 
 SHARES = [1, 2, 3, 3, 7]
 REQUESTS = 2000
+REQUESTS_A_PERIOD = 700
 
 
 class Department:
@@ -39,6 +40,27 @@ def ask(manager, department):
     department.waiting.insert(place, (number, estimate))
 
 
+def take(manager, department, number, estimate):
+    if random.random() < 0.2:  # Its lead rewrites it at the last moment.
+        seen = manager.call("requests/one", number=number)["as_read"]
+        wording = {"title": "\u200e" * 119 + "売", "details": "📈" * 5000}
+        change = {"was": seen["wording"], "now": wording}
+        department.lead.call("lists/rewrite", number=number, change=change)
+        refusal = manager.call("jobs/take_next", status=400, number=number)
+        assert "edited since it was estimated" in refusal["message"]
+        manager.call("estimates/set", seen=seen | {"wording": wording}, hours=estimate)
+    manager.call("jobs/take_next", number=number)
+
+
+def start_period(manager, departments, in_progress):
+    manager.call("planning/start_period", ending=manager.call("planning/get")["period"])
+    for department in departments:
+        department.used = sum(estimate for owner, _, estimate in in_progress if owner is department)
+    for job in manager.call("requests/all"):
+        if job["status"] == "finished":
+            manager.call("timesheet/record", status=403, number=job["number"], hours=1000)
+
+
 def finish(manager, department, number, estimate):
     hours = random.randint(1, 9)
     job = manager.call("requests/one", number=number)["summary"]
@@ -54,11 +76,13 @@ def work(log):
         for index, share in enumerate(SHARES)
     ]
     in_progress = []
-    for _ in range(REQUESTS):
+    for count in range(1, REQUESTS + 1):
+        if count % REQUESTS_A_PERIOD == 0:
+            start_period(manager, departments, in_progress)
         ask(manager, random.choice(departments))
         if random.random() < 0.8:
             in_progress.append(take_from_model(departments))
-            manager.call("jobs/take_next", number=in_progress[-1][1])
+            take(manager, *in_progress[-1])
         if len(in_progress) > 3:
             finish(manager, *in_progress.pop(0))
 

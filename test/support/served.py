@@ -18,14 +18,14 @@ class Person:
             self.call("reset/set_password", code=invitation, password=PASSWORD)
         self.call("account/sign_in", email=f"{name}@example.com", password=PASSWORD)
 
-    def call(self, route, **arguments):
+    def call(self, route, status=200, **arguments):
         connection = http.client.HTTPConnection("127.0.0.1", int(os.environ["PORT"]), timeout=30)
         headers = {"content-type": "application/json", "cookie": self.cookie}
         connection.request("POST", f"/_calls/{route}", json.dumps(arguments), headers)
         reply = connection.getresponse()
         body = reply.read()
         connection.close()
-        assert reply.status == 200, (route, arguments, body)
+        assert reply.status == status, (route, arguments, body)
         if cookies := reply.headers.get_all("set-cookie"):
             self.cookie = "; ".join(cookie.split(";")[0] for cookie in cookies)
         return json.loads(body)

@@ -24,15 +24,15 @@ export query me(user: User, db: State) -> Me {
 }
 
 export mutation rename(user: User, edit db: State, name: Edit<UserName>) -> UserName {
+  claim if succeeds {
+    name.over(name_of(old db, user.id)) returns typed and db.names.row(user.id) == typed
+  }
+
   change_name(edit db, access.manager(db, user).id, name)
 }
 
 // Returns the name as it was saved.
 pub fn change_name(edit db: State, user_id: Text, name: Edit<UserName>) -> UserName {
-  claim if succeeds {
-    name.over(name_of(old db, user_id)) returns typed and db.names.row(user_id) == typed
-  }
-
   claim identical(db, State { ..old db, names: db.names })
   claim every id: Text { id == user_id or db.names.row(id) == (old db).names.row(id) }
 

@@ -149,6 +149,10 @@ export mutation rename(
   id: Text,
   name: Edit<UserName>,
 ) -> UserName {
+  claim if succeeds {
+    name.over(account.name_of(old db, id)) returns typed and db.names.row(id) == typed
+  }
+
   _ = access.manager(db, user)
   _ = member_with(tx, id)
   account.change_name(edit db, id, name)

@@ -2,7 +2,9 @@
 
 ## Open questions for the owner
 
-- **Should a job be able to count for less than its hours by other steps?** It still can. Its analyst
+- **May a lead hold up the whole queue?** They can, by editing the next request each time that it's
+  estimated, since nobody may skip it. A manager can then decline it, or disable the account.
+- **Should a running job still be able to count for almost nothing?** It can, since its analyst
   can lower the estimate before recording any hours, or remove them, lower it and record them again.
   The history shows the estimate and each removal, and the job counts in full once it's finished.
 - **What if a running job has over 1,000 hours?** No estimate is then both within its limit and at
@@ -75,7 +77,7 @@ Everyone has one role. "The team" is the analysts and the managers.
 - An analyst can have several jobs at once. If the next job changes as they take it, they get none, and
   are told.
 - A finished job's hours can be corrected until its period ends. To replace its only entry, record the
-  new one first. After that, its page tells the team and its leads that more work needs a new request.
+  new one first. Once they're final, its page says so, and that more work needs a new request.
 - Finishing, handing over or putting back is refused if the job has changed hands since it was shown.
 - A job that's put back returns to its old place in its list.
 - An analyst who leaves keeps their jobs until a manager hands them over.

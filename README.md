@@ -8,12 +8,14 @@ A service desk for a reporting team that answers a whole company. Each departmen
 
 That needs Node 22.15 or later. Open http://127.0.0.1:8080 and sign in with those details, as the manager. Add the departments, and then invite their leads and your analysts. `stet run` prints each invitation's link in place of mailing it. With no settings the server still starts, but has no accounts. Any manager can demote or disable any other.
 
+    stet prove              # proves the claims
+    stet test --scripts     # runs the tests, some of which need Chromium and Python 3
+
+## Limits
+
 There's no limit on how many requests or comments one person adds, and enough of them would fill the server's memory. Everyone is invited, and a manager can disable them.
 
 A new or edited title needs a letter, number, punctuation mark or symbol that Unicode doesn't list as ignorable. That goes by Unicode 17's tables, and not by what a font draws. So a symbol that's drawn blank, such as the empty Braille pattern U+2800, still passes, and a title of just accents, private-use characters or newer ones doesn't.
-
-    stet prove              # proves the claims
-    stet test --scripts     # runs the tests, some of which need Chromium and Python 3
 
 ## What's proved
 
@@ -42,17 +44,18 @@ A new or edited title needs a letter, number, punctuation mark or symbol that Un
 - **Nothing is done behind a lead's back.** A call that changes a request's words, estimate, stage or analyst, removes hours or corrects a finished job's, adds a line of that kind to its history (src/harms.stet). This one isn't also checked at a save.
 - **A request, its history and its department's list open just for the team and that department's leads** (src/privacy.stet). Changing another department's title or details makes no difference to what a lead gets from the queries that read requests, not even to a refusal.
 - **Only one function can hand out a request's saved words,** including its comments, and it does so just for those same people. `State.rules` also reads a new line of history, to accept or refuse it.
-- **A valid call isn't refused** if it adds or moves a request, takes the next job or records hours (src/entitled.stet). Taking a job gives it to the caller, and estimating, recording and finishing save the hours that were sent.
+- **A valid call isn't refused** if it adds or moves a request, takes the next job when that isn't marked as edited, or records hours that aren't final (src/entitled.stet). Taking a job gives it to the caller, and estimating, recording and finishing save the hours that were sent.
 - **A move is saved as it was dropped,** and the rest of the list keeps its order (src/numbering.stet).
 - **The words of a new or edited request, a department's share and a changed name are saved as they were sent.**
 - **A job that's handed over** goes to the person who was chosen, who is on the team, has joined and isn't disabled.
-- **No call** leaves an estimate unmarked once the request's words have changed, changes hours that no period will count, saves a new title that fails the test in src/visibility.stet, gives a retired department an open request or retires one that has any, or changes a request's stage or analyst without saving when (src/harms.stet). These aren't also checked at a save.
+- **No job starts on an estimate that's older than its words.** A call that changes the words marks the estimate, only estimating it again takes the mark off, and no marked job starts.
+- **No call** changes hours that no period will count, saves a new title that fails the test in src/visibility.stet, gives a retired department an open request or retires one that has any, or changes a request's stage or analyst without saving when (src/harms.stet). These aren't also checked at a save.
 
 ### Where the proofs stop
 
 - They take Stet's libraries, such as its store and sign-in, on trust, and so the caller's id and role too.
 - They go by accounts. The name that's shown beside a line or an entry is that person's present one, which a colleague may share.
-- Each rule is about one call. Several allowed calls can add up to a job that starts out of turn, or to work that isn't counted, as the top of NOTES.md describes.
+- Each rule is about one call. Several allowed calls can add up to a running job that counts for less than its hours, as the top of NOTES.md describes. A manager can still start a job out of turn, by taking those ahead of it and putting them back.
 - They say nothing of a call that panics, which saves nothing, or that a library turns away, as when the disk is full.
 - Those about the queue and about moves rest on the saved numbers, ranks and departments being in order. It's proved that no call upsets them, and the server checks rows that another release saved before it starts.
 - The rules about calls don't cover what an earlier release saved, such as a finished job with no hours.

@@ -2,15 +2,7 @@
 
 ## Open questions for the owner
 
-- **May a lead hold up the whole queue?** They can, by editing the next request each time that it's
-  estimated, since nobody may skip it. A manager can then decline it, or disable the account.
-- **Should a running job still be able to count for almost nothing?** It can, since its analyst
-  can lower the estimate before recording any hours, or remove them, lower it and record them again.
-  The history shows the estimate and each removal, and the job counts in full once it's finished.
-- **What if a running job has over 1,000 hours?** No estimate is then both within its limit and at
-  least those hours, so the job keeps the one that it has until it's finished.
-- **Should names and comments need something visible too?** Only titles do. A comment, a reason for
-  declining, or a name that a manager gives a person or a department can still be just U+200E.
+None.
 
 ## Rules that always hold
 
@@ -19,16 +11,17 @@ Everyone has one role. "The team" is the analysts and the managers.
 | | May see | May do |
 |-|-|-|
 | A visitor | Nothing | Sign in, once a manager has invited them |
-| A lead | Their own department's requests. The queue, without other departments' words. Every department's share and hours | Add requests for their department, and comment on them. Reorder, edit or withdraw those that haven't started |
-| An analyst | Every request | Estimate, comment and take the next job. On their own jobs, record hours, finish or hand over |
-| A manager | Every request, and everyone's email address | What an analyst may, on anyone's job. Put a job back. Decline a request. Set up departments, shares, periods and people. Change anyone's name |
+| A lead | Their own department's requests. The queue, without other departments' words. Every department's share and hours | Add requests for their department, and comment on them. Reorder, edit, withdraw or hold those that haven't started. End any of their holds |
+| An analyst | Every request | Estimate, comment and take the next job. Hold a request that has no estimate. On their own jobs, record hours, finish, hand over, hold or end a hold |
+| A manager | Every request, and everyone's email address | What an analyst may, on anyone's job. Put a job back, or call it off. Decline a request. Hold any open request, or end its hold. Set up departments, shares, periods and people. Change anyone's name |
 
 1. The next job is always the top estimated request of the waiting department with the lowest hours
    per share. A tie goes to the older request. A department is waiting if it has an estimated request
    that hasn't started. The older request is the one that was saved first, whatever the clock said, and
-   it always has the lower number.
-2. A job in progress counts at its estimate. A finished job counts at the hours recorded on it, in
-   the period that it was finished in. An estimate is never cleared, and a period never comes back.
+   it always has the lower number. A request on hold is in no list, so it's left out of all this.
+2. A job in progress counts at its estimate, even on hold. One that's finished or called off counts at
+   exactly the hours recorded on it, in the period that it was closed in. An estimate is never cleared,
+   and a period never comes back.
 3. Nobody, not even a manager, can start any job but the next one. No two people get the same job.
 4. Leads can reorder only their own department's unstarted requests, and nobody else can reorder any.
    A new request joins the bottom of its list, and no two requests ever have the same rank.
@@ -36,18 +29,25 @@ Everyone has one role. "The team" is the analysts and the managers.
 6. Only the team sets estimates.
 7. Only its analyst or a manager can change a job that has started, or record hours on it, which
    they do in their own name. A request that hasn't started has no hours, so a job that has some can't
-   be put back.
-8. A job's hours are the sum of the hours recorded on it. It can't be finished with none, or be left
-   with none afterwards.
-9. Only a manager puts a job back, declines a request, or changes a name, departments, shares,
-   periods or who leads what.
+   be put back. The one exception is that its department's leads can end its hold.
+8. A job's hours are the sum of the hours recorded on it. It can't be finished or called off with
+   none, or be left with none afterwards.
+9. Only a manager puts a job back, calls one off, declines a request, or changes a name, departments,
+   shares, periods or who leads what.
 10. No request is ever erased or moved to another department, one that's closed stays closed, and its
     history is never rewritten. Each line of that is true, and under the account that added it.
-    Every change to a request's words, estimate, stage or analyst adds a line, as does correcting its
-    hours.
-11. A lead never sees the title, details or comments of another department's request.
+    Every change to a request's words, estimate, stage, analyst or hold adds a line, as does
+    correcting its hours.
+11. A lead never sees the title, details or comments of another department's request, nor the words
+    of its holds, their answers or its calling off.
 12. No job starts on an estimate that was made before its words last changed.
-13. The hours of a job that was finished in an earlier period never change.
+13. The hours of a job that was finished or called off in an earlier period never change.
+14. Nothing on hold is ever started or finished. Nor is an unstarted request moved or estimated while
+    it's on hold.
+15. Only an open request is on hold, and it has one hold at a time. Only those in the table start or end
+    one. Closing the request ends it too, and nothing else does.
+16. Starting or ending a hold never changes any department's used hours, and when an analyst does it,
+    the queue's order stays the same. Calling off a held job does change them, as rule 2 says.
 
 ## Other rules that people will notice
 
@@ -58,14 +58,19 @@ Everyone has one role. "The team" is the analysts and the managers.
   change it. Two people may share a name, and those that people chose for themselves stay.
 - A history shows each line's author by their present name. "Handed it to" keeps the name at the time.
 - A new or edited title with nothing visible is refused, as a blank one is. One that's already saved is
-  listed by its number, and doesn't stop its details from being edited.
+  listed by its number, and doesn't stop its details from being edited. Only titles need something
+  visible, so any other text just mustn't be blank.
 - There's no priority or deadline field.
 - There's no limit on what one person adds.
 - Managers may do an analyst's work.
-- Of another department's job, a lead sees the department, the hours and the analyst.
+- Of another department's job, a lead sees the department, the hours, the analyst and whether it's on
+  hold.
 - A request with no estimate is passed over, and keeps its place in its list.
 - A job that runs over its estimate counts at that estimate until it's finished.
-- A new estimate can't be less than the hours already recorded, even if it's the same figure.
+- A new estimate can't be less than the hours already recorded, even if it's the same figure. So a
+  job that's past 1,000 hours keeps the estimate that it has.
+- The team is trusted with a running job's estimate. Its analyst can lower it before recording hours, or
+  remove them first. The history shows each step, and the job counts in full once it's closed.
 - A finished job may cost anything over 0. One that an earlier release left with no hours counts for
   nothing, unless some are recorded before its period ends.
 - Used hours expire only when a manager starts a new period.
@@ -73,16 +78,43 @@ Everyone has one role. "The team" is the analysts and the managers.
 - A request that's edited keeps its estimate and its place, and is marked for the team. It can be next,
   but can't be taken or skipped until it's estimated again, and the same figure will do. Wherever the
   next job is taken, the team can read its words and estimate it.
+- A lead who keeps editing the next request holds up the queue, and a manager deals with that. They can
+  hold or decline the request, or disable the account.
 - A job that an earlier release started with that mark keeps it until it's estimated again or closed.
 - An analyst can have several jobs at once. If the next job changes as they take it, they get none, and
   are told.
 - A finished job's hours can be corrected until its period ends. To replace its only entry, record the
   new one first. Once they're final, its page says so, and that more work needs a new request.
 - Finishing, handing over or putting back is refused if the job has changed hands since it was shown.
-- A job that's put back returns to its old place in its list.
+- A job that's put back returns to its old place in its list, and so does a request when its hold ends.
 - An analyst who leaves keeps their jobs until a manager hands them over.
 - A department is never removed. One with no open requests can be retired, and can then add none.
   Its leads are told so, in place of each offer to add one.
 - A job counts whole in the period that it's finished in, even if it began in an earlier one.
 - A wait in days is the work ahead at the team's weekly hours, over a five-day week, rounded up.
-- A request's history and the list to estimate come 50 to a page. A history opens at its latest page.
+- A request's history, the list to estimate and the lists of holds come 50 to a page. A history opens at
+  its latest page.
+
+### Holds
+
+- A hold needs a question or reason, and may be ended with an answer. Each has up to 5,000 characters.
+- A request on hold has the status "On hold", whether or not it has started. It's still open, so its
+  department can't be retired.
+- An unstarted one leaves its department's list, the queue, the list to estimate and their counts. It can
+  be commented on, edited, withdrawn or declined, and keeps its age for ties.
+- A job on hold is still listed as in progress, but what's left of it isn't in anyone's work ahead. Its
+  hours, estimate and analyst can change, and it can be put back, all of which leave it on hold.
+- An analyst can't end a hold on an unstarted request, even one that they started.
+- When closing a request ends its hold, the closing is the only line that's added to its history.
+- An answer is for the hold that it was typed under, and is refused once that has ended. It stays on the
+  screen, beside its question, until it's discarded.
+- Holds are listed longest held first: a department's on its list, with their count in its leads'
+  navigation, and the whole desk's on the team's queue screen. Whoever may end one can answer it there.
+- My work lists an analyst's held jobs apart, and offers the next job if they have no others.
+
+### Calling off
+
+- It needs a reason, and a job in progress that has hours. One with none is put back and declined instead.
+- It's refused if the job has changed hands, or its total hours have changed, since it was shown.
+- The job's status is "Called off". Its hours count, are corrected and become final as a finished job's
+  do, and are among the "Finished" hours beside each share.

@@ -54,6 +54,14 @@ pub fn queue_numbers(viewer: TestClient) -> List<Int> {
   viewer.send(Server.board.get()).queue.map(it => it.number)
 }
 
+// The work that's ahead of each request in the queue, as in "16 h, 2 days".
+pub fn waits(viewer: TestClient) -> List<Text> {
+  viewer.send(Server.board.get()).queue.filter_map(it => it.place).map(place => {
+    days = place.working_days else panic("the scene sets the team's pace")
+    "{place.hours_ahead.text().without_trailing_zeros()} h, {days} days"
+  })
+}
+
 pub fn hours_used(viewer: TestClient, department_id: Int) -> Hours {
   viewer.send(Server.lists.of_department(department_id)).standing.used
 }

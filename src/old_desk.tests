@@ -1,17 +1,26 @@
-// A desk that the release at commit 7af6503 saved, with rows that no call can make now.
-// - Ana's job 1, "Ten budgets", has the edited mark, 40 hours and an estimate of 0.01.
-// - Request 2 is waiting, and its title is just U+200E.
-// - Fay leads Finance, and has named herself "Manager".
+// Desks that earlier releases saved.
 import test_tabs { css }
 import server/scenarios { anonymous, checkpoint }
 import ./account { mailed_code, signed_in }
-import ./cast { finance, hours_used }
+import ./cast { finance, hours_used, queue_numbers, sales, waits }
 import ./main { play_on }
 import ./reset
+import ./requests
 
-const saved_files = embed "../test/old_desk/"
+// The release at commit 7af6503 saved this, with rows that no call can make now.
+// - Ana's job 1, "Ten budgets", has the edited mark, 40 hours and an estimate of 0.01.
+// - Request 2 is waiting, and its title is just U+200E.
+// - Fay leads Finance, and has named herself "Manager".
+const old_desk = embed "../test/old_desk/"
 
-pub fn play_on_old_desk(scene: fn()) {
+// The release at commit 193aad6 saved this. Both shares are 1, and the pace is 40 hours a week.
+// - Ana finished Finance's 1 in 5 hours, and has started Sales's 2 (16 hours) but recorded none.
+// - Finance's list is 5 (12 hours), 3 (8 hours) and 6 (no estimate). Sales's is 4 (4 hours).
+const desk_before_holds = embed "../test/desk_before_holds/"
+
+pub fn play_on_old_desk(scene: fn()) { play_on_saved(old_desk, scene) }
+
+fn play_on_saved(saved_files: [(Str, [u8])], scene: fn()) {
   paths = saved_files.map(((name, _)) => "data/{name}")
   play_on(List.filled_by(paths.size, i => (paths[i][..], saved_files[i].1)), () => {
     // A scene can't check a real password hash, so each of them chooses their password again.
@@ -41,5 +50,16 @@ test "the old desk starts, its request can be withdrawn, and its job can be fini
     work.visit("/requests")
     expect work.texts(css("td .badge")) == ["Withdrawn", "Finished"]
     expect hours_used(fay, finance) == 40
+  })
+}
+
+test "a desk from before holds opens with the same queue, waits and used hours" with scenarios {
+  play_on_saved(desk_before_holds, () => {
+    ana = signed_in("ana")
+    expect queue_numbers(ana) == [5, 4, 3]
+    expect waits(ana) == ["16 h, 2 days", "28 h, 4 days", "32 h, 4 days"]
+    expect hours_used(ana, finance) == 5 and hours_used(ana, sales) == 16
+    expect ana.send(Server.requests.all()).map(it => it.status)
+      == [:finished, :in_progress, :queued, :queued, :queued, :unestimated]
   })
 }

@@ -1,0 +1,2 @@
+
+2112528957 16926 40 2 5479

@@ -116,6 +116,7 @@ pub type Action =
   | hand_over
   | put_back
   | decline
+  | call_off
 
 // Returns the request if the viewer may do this to it now. Otherwise the page shows why they may
 // not.
@@ -142,7 +143,7 @@ pub fn allowed(db: State, viewer: Viewer, saved: Request) -> List<Action> {
 
 // No later period would count a change to such a job's hours.
 pub fn has_final_hours(db: State, saved: Request) -> Bool {
-  saved.stage is :finished(_, period) and period != db.period.number
+  saved.closing_period() is some(period) and period != db.period.number
 }
 
 fn refusal(db: State, viewer: Viewer, saved: Request, action: Action) -> Str? {
@@ -157,34 +158,36 @@ fn refusal(db: State, viewer: Viewer, saved: Request, action: Action) -> Str? {
 
 // In both tables, the first row that matches wins.
 table role_refusal(action: Action, role: Role, is_anothers_job: Bool) -> Str? {
-  :read                             | _                 | _    => none
-  :reorder or :rewrite or :withdraw | :lead             | _    => none
-  :reorder or :rewrite or :withdraw | _                 | _    => "Only the department's lead can do that."
-  :decline or :put_back             | :lead or :analyst | _    => "Only a manager can do that."
-  _                                 | :lead             | _    => "Only the reporting team can do that."
-  _                                 | :analyst          | true => "That's another analyst's job."
-  _                                 | _                 | _    => none
+  :read                              | _                 | _    => none
+  :reorder or :rewrite or :withdraw  | :lead             | _    => none
+  :reorder or :rewrite or :withdraw  | _                 | _    => "Only the department's lead can do that."
+  :decline or :put_back or :call_off | :lead or :analyst | _    => "Only a manager can do that."
+  _                                  | :lead             | _    => "Only the reporting team can do that."
+  _                                  | :analyst          | true => "That's another analyst's job."
+  _                                  | _                 | _    => none
 }
 
 table stage_refusal(stage: Stage, span: Span) -> Str? {
-  _               | :always                         => none
-  :waiting        | :before_work or :until_finished => none
-  :waiting        | _                               => "Nobody has taken that job yet."
-  :started(_)     | :before_work                    => "Work on that request has already started."
-  :started(_)     | _                               => none
-  :finished(_, _) | :once_started                   => none
-  :finished(_, _) | _                               => "That request has already been finished."
-  :withdrawn      | _                               => "That request has been withdrawn."
-  :declined       | _                               => "That request has been declined."
+  _                 | :always                         => none
+  :waiting          | :before_work or :until_finished => none
+  :waiting          | _                               => "Nobody has taken that job yet."
+  :started(_)       | :before_work                    => "Work on that request has already started."
+  :started(_)       | _                               => none
+  :finished(_, _)   | :once_started                   => none
+  :finished(_, _)   | _                               => "That request has already been finished."
+  :called_off(_, _) | :once_started                   => none
+  :called_off(_, _) | _                               => "That job has been called off."
+  :withdrawn        | _                               => "That request has been withdrawn."
+  :declined         | _                               => "That request has been declined."
 }
 
 // The part of a request's life in which an action makes sense.
 type Span = always | before_work | until_finished | during_work | once_started
 
 table Action.span(self) -> Span {
-  :read                              => :always
+  :read         => :always
   :reorder or :rewrite or :withdraw or :decline or :start => :before_work
-  :estimate                          => :until_finished
-  :finish or :hand_over or :put_back => :during_work
-  :record_hours                      => :once_started
+  :estimate     => :until_finished
+  :finish or :hand_over or :put_back or :call_off => :during_work
+  :record_hours => :once_started
 }

@@ -86,7 +86,7 @@ const only_for_team = """
 
 const only_for_managers = """
   /_calls/people/* /_calls/requests/decline /_calls/departments/* /_calls/planning/*
-  /_calls/jobs/put_back /_calls/account/rename
+  /_calls/jobs/put_back /_calls/jobs/call_off /_calls/account/rename
   except /_calls/departments/list /_calls/planning/get
   """
 
@@ -100,6 +100,11 @@ fn set_up_department(name: Str) -> Customer {
   expect signed_out.post("/_calls/sign_out", "").status() == 204
 
   work_through(boss, analyst, queue_up(lead, analyst, "A first job for {name}", 2))
+
+  dropped = queue_up(lead, analyst, "A dropped job for {name}", 2)
+  analyst.send(Server.jobs.take_next(dropped))
+  analyst.send(Server.timesheet.record(dropped, 1))
+  boss.send(Server.jobs.call_off(progress(boss, dropped), "Not for {name} after all"))
 
   // One more request is in progress, and two are waiting.
   job = queue_up(lead, analyst, "A job for {name}", 2)

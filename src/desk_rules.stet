@@ -116,7 +116,7 @@ pub fn only_next_job_starts(before: State, after: State, tx: Tx) -> Bool {
     match (was.stage, now.stage) {
       (:waiting, :started(analyst_id)) =>
         is_on_team(tx) and analyst_id == tx.user_id and before.desk().next_job()?.number == number
-      (:waiting, :finished(_, _)) => false
+      (:waiting, :finished(_, _) | :called_off(_, _)) => false
       else => true
     }
   })
@@ -149,13 +149,19 @@ pub fn only_managers_decline(before: State, after: State, tx: Tx) -> Bool {
   })
 }
 
+pub fn only_managers_call_off(before: State, after: State, tx: Tx) -> Bool {
+  is_manager(tx) or after.requests.all_changes(before.requests, (_, was, now) => {
+    now?.stage is not some(:called_off(_, _)) or now?.stage == was?.stage
+  })
+}
+
 // These are the ways in which a job that has started could drop out of its department's count.
 pub fn jobs_stay_counted(before: State, after: State) -> Bool {
   after.requests.all_changes(before.requests, (_, old_row, new_row) => {
     (some(was), some(now)) = (old_row, new_row) else return true
     if was.estimate is not none and now.estimate is none { return false }
     match (was.stage, now.stage) {
-      (:started(_), :finished(_, period)) => period == after.period.number
+      (:started(_), :finished(_, period) | :called_off(_, period)) => period == after.period.number
       (:started(_), :waiting) => was.spent == 0
       else => true
     }
@@ -170,7 +176,7 @@ pub fn periods_go_forward(before: State, after: State) -> Bool {
 // `hours_add_up` then keeps the job's total from changing too.
 pub fn past_hours_are_final(before: State, after: State) -> Bool {
   after.time_entries.all_changes(before.time_entries, (entry_key, _, _) => {
-    some(:finished(_, period)) = before.requests.get(entry_key.0)?.stage else return true
+    period = before.requests.get(entry_key.0)?.closing_period() else return true
     period >= before.period.number
   })
 }
@@ -180,7 +186,7 @@ pub fn past_hours_are_final(before: State, after: State) -> Bool {
 pub fn no_job_is_free(before: State, after: State) -> Bool {
   after.requests.all_new_values(
     before.requests,
-    it => it.stage is :finished(_, _) and it.spent <= 0,
+    it => it.closing_period() is not none and it.spent <= 0,
     is_free => not is_free,
   )
 }
@@ -245,6 +251,7 @@ pub fn is_true_line(before: State, after: State, tx: Tx, number: Int, event: Eve
     (:handed_over(name), :started(_), :started(id)) =>
       works_on(tx, was) and name == (after.names.get(id) else "Someone")
     (:finished(hours), :started(_), :finished(_, _)) => now.spent == hours
+    (:called_off(hours), :started(_), :called_off(_, _)) => now.spent == hours
     (:started, :waiting, :started(_))
       | (:put_back, :started(_), :waiting)
       | (:withdrew, :waiting, :withdrawn)

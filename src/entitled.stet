@@ -29,7 +29,7 @@ pub spec fn to_take(db: State, user: User, number: Int) -> Bool {
 pub spec fn to_record(db: State, user: User, number: Int) -> Bool {
   match db.requests.row(number)?.stage {
     some(:started(analyst_id)) => to_work_for(user, analyst_id)
-    some(:finished(analyst_id, period)) =>
+    some(:finished(analyst_id, period) | :called_off(analyst_id, period)) =>
       to_work_for(user, analyst_id) and period == db.period.number
     else => false
   }

@@ -61,7 +61,7 @@ pub fn Desk.hours_used(self, department_id: Int) -> Hours {
 pub fn counted_hours(request: Request, period: Int) -> Hours {
   match request.stage {
     :started(_) => request.estimate else 0
-    :finished(_, finished_in) if finished_in == period => request.spent
+    :finished(_, closed_in) | :called_off(_, closed_in) if closed_in == period => request.spent
     else => 0
   }
 }

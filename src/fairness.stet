@@ -60,6 +60,8 @@ pub spec fn hundredths_used(desk: Desk, department_id: Int) -> Int {
       estimate.units
     } else if request.stage is :finished(_, period) and period == desk.period {
       request.spent.units
+    } else if request.stage is :called_off(_, period) and period == desk.period {
+      request.spent.units
     } else {
       0
     }

@@ -5,8 +5,8 @@ import ./rows { Deed, Request }
 import ./state { State }
 import ./visibility
 
-// A department never gets work for nothing. If a call leaves an open request started, finished or
-// with hours on it, then it counts for something in this period.
+// A department never gets work for nothing. If a call leaves an open request started, finished,
+// called off or with hours on it, then it counts for something in this period.
 pub spec fn no_work_goes_uncounted(before: State, after: State) -> Bool {
   every number: Int {
     if before.requests.row(number) is some(was)
@@ -21,7 +21,7 @@ pub spec fn no_work_goes_uncounted(before: State, after: State) -> Bool {
 spec fn is_paid_for(request: Request, period: Int) -> Bool {
   match request.stage {
     :started(_) => request.estimate is not none
-    :finished(_, finished_in) => finished_in == period and request.spent > 0
+    :finished(_, closed_in) | :called_off(_, closed_in) => closed_in == period and request.spent > 0
     else => request.spent == 0
   }
 }
@@ -34,6 +34,7 @@ pub spec fn no_hours_miss_the_count(before: State, after: State) -> Bool {
       now.spent == was.spent
         or now.stage is :started(_)
         or (now.stage is :finished(_, period) and period == after.period.number)
+        or (now.stage is :called_off(_, period) and period == after.period.number)
     }
   }
 }
@@ -91,8 +92,8 @@ pub spec fn no_stage_goes_undated(before: State, after: State, at: Moment) -> Bo
 pub spec fn nothing_goes_untold(before: State, after: State) -> Bool {
   every number: Int {
     if before.requests.row(number) is some(was) and after.requests.row(number) is some(now) {
-      are_hours_corrected =
-        now.spent < was.spent or (was.stage is :finished(_, _) and now.spent != was.spent)
+      was_closed = was.stage is :finished(_, _) | :called_off(_, _)
+      are_hours_corrected = now.spent < was.spent or (was_closed and now.spent != was.spent)
       is_reworded = not identical(after.briefs.row(number), before.briefs.row(number))
       (now.stage == was.stage or tells(before, after, number, :stage))
         and (now.estimate == was.estimate or tells(before, after, number, :estimate))
@@ -116,6 +117,7 @@ spec fn tells(before: State, after: State, number: Int, topic: Topic) -> Bool {
 spec fn topic_of(deed: Deed) -> Topic {
   match deed {
     :started | :finished(_) | :handed_over(_) | :put_back | :withdrew | :declined => :stage
+    :called_off(_) => :stage
     :estimated(_) => :estimate
     :corrected(_) => :hours
     :edited => :words

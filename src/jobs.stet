@@ -8,7 +8,7 @@ import ./entitled
 import ./harms
 import ./history
 import ./roles
-import ./rows { Details, Effort, Hours, Request }
+import ./rows { Comment, Details, Effort, Hours, Request }
 import ./state { State, database }
 import ./summaries { Summary, summarize }
 import ./timesheet
@@ -81,13 +81,39 @@ export mutation finish(
   history.log(edit db, edit tx, job, :finished(job.spent), note: note)
 }
 
+// Closes a job that's no longer wanted. Its department pays for the hours that were spent on it.
+export mutation call_off(
+  user: User,
+  edit db: State,
+  edit tx: Tx,
+  seen: Seen<Progress>,
+  reason: Comment,
+) {
+  _ = access.manager(db, user)
+  job = unchanged_job(db, user, seen, :call_off)
+  if job.spent <= 0 {
+    fail calls.invalid("No hours have been recorded on this job, so put it back and decline it.")
+  }
+
+  analyst_id = job.analyst_id() else panic("a job that can be called off has an analyst")
+  db.requests.put(job.number, Request {
+    ..job,
+    stage: :called_off(analyst_id, db.period.number),
+    stage_since: tx.now,
+  })
+
+  history.log(edit db, edit tx, job, :called_off(job.spent), note: reason)
+}
+
 // Undoes taking a job. It goes back to the place in its department's list that it had.
 export mutation put_back(user: User, edit db: State, edit tx: Tx, seen: Seen<Progress>) {
   job = unchanged_job(db, user, seen, :put_back)
 
   // A waiting request counts for nothing, so these hours would be lost.
   if job.spent != 0 {
-    fail calls.invalid("Hours have been recorded on this job, so finish it or hand it over.")
+    fail calls.invalid(
+      "Hours have been recorded on this job, so finish it or hand it over, or else call it off."
+    )
   }
 
   db.requests.put(job.number, Request { ..job, stage: :waiting, stage_since: tx.now })

@@ -12,6 +12,7 @@ import ./people { invited }
 import ./requests
 import ./rows { Effort }
 import ./timesheet
+import ./departments
 
 pub fn progress(viewer: TestClient, number: Int) -> Seen<Progress> {
   Summary { analyst, stage_since, spent, .. } = summary(viewer, number)
@@ -250,8 +251,78 @@ test "no decision about a job stands once it has changed hands, even if it came 
       Server.jobs.put_back(seen),
       Server.jobs.hand_over(seen, bo_id),
       Server.jobs.finish(seen, "", 1),
+      Server.jobs.call_off(seen, "Project dropped"),
     ] {
       expect manager.send(late) fails e and e.code == "changed_elsewhere"
+    }
+  })
+}
+
+test "a manager calls off a job, with a reason, once it has hours" with scenarios, test_tabs {
+  play(() => {
+    Cast { manager, ana, fay, .. } = cast()
+    ana.send(Server.jobs.take_next(queue_up(fay, ana, "Budget", 40)))
+    office = manager.open_tab("/requests/1")
+    office.click("Call off")
+    office.type("Tell the lead why", "Project dropped")
+    office.click("Call it off")
+    expect office.is_visible(
+      "No hours have been recorded on this job, so put it back and decline it."
+    )
+
+    ana.send(Server.timesheet.record(1, 6))
+    office.click("Cancel")
+    office.reload()
+    office.click("Call off")
+    office.type("Tell the lead why", " ")
+    office.click("Call it off")
+    expect office.is_visible("Write something, in up to 5,000 characters.")
+    office.type("Tell the lead why", "Project dropped")
+    office.click("Call it off")
+    expect office.texts(css(".facts .badge")) == ["Called off"]
+    expect office.count(css(".actions button")) == 0
+
+    tab = fay.open_tab("/requests/1")
+    expect tab.is_visible("Manager called it off after 6 h")
+    expect tab.texts(css(".note")) == ["Project dropped"]
+      and tab.texts(css("dd.analyst")) == ["ana"]
+    tab.visit("/departments/1")
+    expect tab.texts(css(".latest .excerpt")) == ["“Project dropped”"]
+    expect tab.is_visible("Nothing is being worked on.") and hours_used(fay, finance) == 6
+    tab.visit("/requests")
+    expect tab.texts(css("td .badge")) == ["Called off"]
+    manager.send(Server.departments.set_retired(finance, true))
+  })
+}
+
+test "only a manager calls off a job, only in progress, and only with the hours that they saw"
+    with scenarios {
+  play(() => {
+    Cast { manager, ana, fay, sam } = cast()
+    budget = queue_up(fay, ana, "Budget", 40)
+    expect manager.send(Server.jobs.call_off(progress(ana, budget), "No")) fails e
+      and e.message == "Nobody has taken that job yet."
+
+    ana.send(Server.jobs.take_next(budget))
+    ana.send(Server.timesheet.record(budget, 6))
+    calling_off = Server.jobs.call_off(progress(ana, budget), "No")
+    for other in [ana, fay, sam] {
+      expect other.send(calling_off) fails e and e.message == "Only a manager can do that."
+    }
+
+    ana.send(Server.timesheet.record(budget, 1))
+    expect manager.send(calling_off) fails e and e.code == "changed_elsewhere"
+    expect hours_used(fay, finance) == 40
+
+    manager.send(Server.jobs.call_off(progress(ana, budget), "No"))
+    seen = progress(ana, budget)
+    for late in [
+      Server.jobs.call_off(seen, "No"),
+      Server.jobs.finish(seen),
+      Server.jobs.put_back(seen),
+      Server.jobs.hand_over(seen, ana.send(Server.account.me()).id),
+    ] {
+      expect manager.send(late) fails e and e.message == "That job has been called off."
     }
   })
 }

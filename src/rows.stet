@@ -32,6 +32,7 @@ pub type Stage =
   | finished(analyst_id: Text, period: Int)
   | withdrawn
   | declined
+  | called_off(analyst_id: Text, period: Int)
 
 pub data Request {
   number: Int,  // These count up from 1, so the older of two requests has the lower number.
@@ -48,7 +49,15 @@ pub data Request {
 
 pub fn Request.analyst_id(self) -> Text? {
   match @stage {
-    :started(id) | :finished(id, _) => id
+    :started(id) | :finished(id, _) | :called_off(id, _) => id
+    else => none
+  }
+}
+
+// The period that a job was finished or called off in. Its hours are treated alike either way.
+pub fn Request.closing_period(self) -> Int? {
+  match @stage {
+    :finished(_, period) | :called_off(_, period) => period
     else => none
   }
 }
@@ -71,11 +80,12 @@ pub type Deed =
   | put_back
   | withdrew
   | declined
+  | called_off(Hours)
 
 // One line of a request's history.
 pub data Event { actor_id: Text, at: Moment, deed: Deed, note: Text }
 
-// A finished job counts only in the period that it was finished in. The first has no `began_at`.
+// A closed job counts only in the period that it was closed in. The first has no `began_at`.
 pub data Period { number: Int = 1, began_at: Moment? = none }
 
 pub type WeeklyHours = Int where 1 <= it <= 10_000, "Enter a whole number from 1 to 10,000."

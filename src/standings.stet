@@ -4,7 +4,8 @@ import ./fair_queue { Desk }
 import ./rows { Department, Hours }
 import ./summaries { Tag }
 
-// `used` is `finished` plus `in_progress`. `per_share` is rounded, so it's only for showing.
+// `used` is `finished`, which includes jobs that were called off, plus `in_progress`. `per_share`
+// is rounded, so it's only for showing.
 pub data Standing {
   department: Tag,
   share: Int,

@@ -212,13 +212,13 @@ pub State is saved_state.Stored {
     proved require kept_periods
 
     kept_past = tx.keeps_rule(
-      "the hours of a job that was finished in an earlier period never change",
+      "the hours of a job that was closed in an earlier period never change",
       desk_rules.past_hours_are_final(before, after),
     )
     proved require kept_past
 
     kept_cost = tx.keeps_rule(
-      "a finished job is never left with no hours",
+      "a job that's finished or called off is never left with no hours",
       desk_rules.no_job_is_free(before, after),
     )
     proved require kept_cost
@@ -228,6 +228,12 @@ pub State is saved_state.Stored {
       desk_rules.only_managers_decline(before, after, tx),
     )
     proved require kept_declining
+
+    kept_calling_off = tx.keeps_rule(
+      "only a manager calls off a job",
+      desk_rules.only_managers_call_off(before, after, tx),
+    )
+    proved require kept_calling_off
 
     kept_records = tx.keeps_rule(
       "a request is never erased, moved or reopened, and its history is never rewritten",

@@ -249,7 +249,7 @@ test "a line of history is in the caller's own name, on a request that they may 
 test "a line of history doesn't tell of something that didn't happen" {
   deeds: List<Deed> = [
     :asked, :estimated(3), :started, :finished(8), :corrected(8), :handed_over("Bo"), :put_back,
-    :withdrew, :declined,
+    :withdrew, :declined, :called_off(8),
   ]
 
   number = each(1, 4, 5, 6)
@@ -377,6 +377,26 @@ test "a job that an earlier release left with no hours can be given some" {
 test "only a manager declines a request" {
   expect who_may_change(1, it => it.stage = :declined) == [:meg]
   expect who_may_change(5, it => it.stage = :declined) == []
+}
+
+test "only a manager calls off a job, and only one in progress that has hours, into this period" {
+  expect who_may_change(7, it => it.stage = :called_off("ana", 1)) == [:meg]
+  expect who_may_change(each(1, 3, 4, 5, 6), it => it.stage = :called_off("ana", 1)) == []
+  expect who_may_change(7, it => it.stage = :called_off("ana", each(0, 2))) == []
+}
+
+test "a called-off job stays closed, keeps some hours, and has them final after its period" {
+  var before = sample_state()
+  _ = before.requests.update(7, it => { it.stage = :called_off("ana", 1) })
+  stage = each(rows.Stage.started("ana"), rows.Stage.finished("ana", 1))
+  expect who_may_in(before, db => {
+    _ = db.requests.update(7, it => { it.stage = stage })
+  }) == []
+
+  expect who_may_in(before, db => remove_entry(edit db, (7, "first"))) == []
+  expect who_may_in(before, db => record(edit db, (7, "new"), "ana", 1)) == [:ana]
+  before.period.number = 2
+  expect who_may_in(before, db => record(edit db, (7, "new"), "ana", 1)) == []
 }
 
 test "every request has a department" {

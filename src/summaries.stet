@@ -10,7 +10,7 @@ import ./visibility
 // A department as the page labels it. The id decides its color.
 pub data Tag { id: Int, name: Text }
 
-pub type Status = unestimated | queued | in_progress | finished | withdrawn | declined
+pub type Status = unestimated | queued | in_progress | finished | called_off | withdrawn | declined
 
 pub data Summary {
   key number: Int,
@@ -58,6 +58,7 @@ table status_of(stage: Stage, has_estimate: Bool) -> Status {
   :waiting        | true  => :queued
   :started(_)     | _     => :in_progress
   :finished(_, _) | _     => :finished
+  :called_off(_, _) | _ => :called_off
   :withdrawn      | _     => :withdrawn
   :declined       | _     => :declined
 }

@@ -1,5 +1,5 @@
-// The hours that are recorded on a job. Once it's finished they can be corrected until the period
-// ends, since a slip would otherwise hold its department back until then.
+// The hours that are recorded on a job. Once it's finished or called off they can be corrected
+// until the period ends, since a slip would otherwise hold its department back until then.
 import calls
 import server/backend { Tx, User }
 import ./access
@@ -26,7 +26,7 @@ export mutation record(user: User, edit db: State, edit tx: Tx, number: Int, hou
 
   job = access.request(db, access.teammate(db, user), number, :record_hours)
   spent = add_entry(edit db, edit tx, job, hours).spent
-  if job.stage is :finished(_, _) { history.log(edit db, edit tx, job, :corrected(spent)) }
+  if job.closing_period() is not none { history.log(edit db, edit tx, job, :corrected(spent)) }
 }
 
 // Returns the job with its new total.
@@ -46,8 +46,9 @@ export mutation remove(user: User, edit db: State, edit tx: Tx, number: Int, ent
   if entry.number != number { panic("an entry is saved under its own job") }
 
   // Otherwise the department would get the job for nothing.
-  if job.stage is :finished(_, _) and job.spent <= entry.hours {
-    fail calls.invalid("A finished job has to keep some hours. Record the right ones first.")
+  if job.closing_period() is not none and job.spent <= entry.hours {
+    subject = if job.stage is :called_off(_, _) { "A called-off job" } else { "A finished job" }
+    fail calls.invalid("{subject} has to keep some hours. Record the right ones first.")
   }
 
   db.time_entries.remove((number, entry_id))

@@ -205,3 +205,33 @@ test "hours that arrive as the period ends are saved before it, or not at all" w
     })
   })
 }
+
+test "a called-off job's hours are corrected, and become final, as a finished job's do"
+    with scenarios, test_tabs {
+  play(() => {
+    Cast { manager, ana, .. } = busy_desk()
+    ana.send(Server.timesheet.record(budget, 2))
+    manager.send(Server.jobs.call_off(progress(ana, budget), "Project dropped"))
+    removing = Server.timesheet.remove(budget, ana.send(Server.requests.one(budget)).entries[0].id)
+    expect ana.send(removing) fails e
+      and e.message == "A called-off job has to keep some hours. Record the right ones first."
+    expect invited("bo").0.send(Server.timesheet.record(budget, 1)) fails e
+      and e.message == "That's another analyst's job."
+
+    ana.send(Server.timesheet.record(budget, 1))
+    ana.send(removing)
+    expect hours_used(ana, finance) == 1
+
+    manager.send(Server.planning.start_period(Seen.of(1)))
+    expect hours_used(ana, finance) == 0
+    expect manager.send(Server.timesheet.record(budget, 1)) fails e
+      and e.message.contains("its hours are final")
+
+    tab = ana.open_tab("/requests/1")
+    expect tab.texts(css(".deed"))[4..]
+      == ["ana corrected its hours to 3 h", "ana corrected its hours to 1 h"]
+    expect tab.is_visible(
+      "This job was called off in an earlier period, so its hours are final. More work needs a new request."
+    )
+  })
+}

@@ -91,8 +91,9 @@ pub view Timesheet(detail: Detail) {
     }
     if @may_record { <HoursForm job={detail.summary}/> }
     if detail.has_final_hours {
+      ending = if detail.summary.status is :called_off { "called off" } else { "finished" }
       <p class="muted">
-        "This job was finished in an earlier period, so its hours are final. More work needs a new request."
+        "This job was {ending} in an earlier period, so its hours are final. More work needs a new request."
       </p>
     }
   </div>

@@ -26,6 +26,7 @@ pub table status_label(status: Status) -> Str {
   :queued      => "In the queue"
   :in_progress => "In progress"
   :finished    => "Finished"
+  :called_off  => "Called off"
   :withdrawn   => "Withdrawn"
   :declined    => "Declined"
 }
@@ -36,7 +37,7 @@ pub view StatusBadge(status: Status) {
     class.warning={status is :unestimated}
     class.primary={status is :in_progress}
     class.success={status is :finished}
-    class.danger={status is :declined}
+    class.danger={status is :declined | :called_off}
   >
     {status_label(status)}
   </span>

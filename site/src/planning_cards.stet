@@ -14,13 +14,13 @@ pub view PeriodCard(plan: Plan, may_restart: Bool) {
   <div class="card stack">
     <h2>"Counting since {@since}"</h2>
     <p>
-      "A job counts at its estimate while it's in progress, and at its recorded hours once it's finished. A department's total is divided by its share, and the lowest goes next."
+      "A job counts at its estimate while it's in progress, and at its recorded hours once it's finished or called off. A department's total is divided by its share, and the lowest goes next."
     </p>
     if may_restart {
       <div>
         <button
           on.click={
-            warning = "Finished jobs will stop counting, so the queue may change, and their hours will be final. This can't be undone."
+            warning = "Finished and called-off jobs will stop counting, so the queue may change, and their hours will be final. This can't be undone."
             if await dialog.confirm(
               "Start a new period?",
               detail: warning,

@@ -10,6 +10,7 @@ import ../../src/rows { Comment }
 import ./brief_forms { WordingEditor }
 import ./job_controls { FinishButton, progress_of }
 import ./layout { FormButtons, FormDialog }
+import ./words
 
 pub view RequestActions(detail: Detail) {
   live decision = calls.deciding_on(detail.as_read)
@@ -44,6 +45,9 @@ pub view RequestActions(detail: Detail) {
     if detail.allowed.has(:put_back) and detail.summary.spent == 0 {
       <button class="ghost" on.click={await Server.jobs.put_back(@job.seen)}>"Put back"</button>
     }
+    if detail.allowed.has(:call_off) {
+      <button class="ghost" on.click={@chosen = :call_off}>"Call off"</button>
+    }
     if detail.allowed.has(:hand_over) {
       <button on.click={@chosen = :hand_over}>"Hand over"</button>
     }
@@ -51,8 +55,17 @@ pub view RequestActions(detail: Detail) {
   </div>
   match @chosen {
     some(:rewrite) => <WordingEditor request={detail.as_read} on.close={@chosen = none}/>
-    some(:decline) => <DeclineDialog
-      on.decline={await Server.requests.decline(@decision.seen, value)}
+    some(:decline) => <ReasonDialog
+      title="Decline this request?"
+      submit="Decline it"
+      on.send={await Server.requests.decline(@decision.seen, value)}
+      on.close={@chosen = none}
+    />
+    some(:call_off) => <ReasonDialog
+      title="Call off this job?"
+      effect="It's closed for good, and its recorded hours, {words.hours(detail.summary.spent)}, count for {detail.summary.department.name} in place of its estimate."
+      submit="Call it off"
+      on.send={await Server.jobs.call_off(@job.seen, value)}
       on.close={@chosen = none}
     />
     some(:hand_over) => <HandOverDialog
@@ -63,18 +76,19 @@ pub view RequestActions(detail: Detail) {
   }
 }
 
-view DeclineDialog(on.decline: Comment, on.close) {
-  fn send(reason: Comment) { await on.decline(reason) }
+view ReasonDialog(title: Str, effect: Str = "", submit: Str, on.send: Comment, on.close) {
+  fn send(reason: Comment) { await on.send(reason) }
 
-  <FormDialog title="Decline this request?" on.close={on.close()}>
+  <FormDialog title={title} on.close={on.close()}>
     <form
       on.submit={
         await send(form)
         on.close()
       }
     >
+      if not effect.is_empty() { <p>{effect}</p> }
       <div><label>"Tell the lead why" <textarea name="reason" required></textarea></label></div>
-      <FormButtons submit="Decline it" on.cancel={on.close()}/>
+      <FormButtons submit={submit} on.cancel={on.close()}/>
     </form>
   </FormDialog>
 }

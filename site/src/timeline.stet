@@ -79,5 +79,6 @@ fn describe(deed: Deed) -> Text {
     :put_back => "put it back in the queue"
     :withdrew => "withdrew it"
     :declined => "declined it"
+    :called_off(hours) => "called it off after {words.hours(hours)}"
   }
 }

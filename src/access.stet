@@ -117,6 +117,8 @@ pub type Action =
   | put_back
   | decline
   | call_off
+  | hold
+  | end_hold
 
 // Returns the request if the viewer may do this to it now. Otherwise the page shows why they may
 // not.
@@ -153,14 +155,16 @@ fn refusal(db: State, viewer: Viewer, saved: Request, action: Action) -> Str? {
     return "That job's period has ended, so its hours are final. More work needs a new request."
   }
 
-  stage_refusal(saved.stage, action.span())
+  if stage_refusal(saved.stage, action.span()) is some(reason) { return reason }
+  hold_refusal(action, viewer.role, saved.stage, saved.estimate is not none, saved.is_on_hold())
 }
 
-// In both tables, the first row that matches wins.
+// In each table, the first row that matches wins.
 table role_refusal(action: Action, role: Role, is_anothers_job: Bool) -> Str? {
   :read                              | _                 | _    => none
   :reorder or :rewrite or :withdraw  | :lead             | _    => none
   :reorder or :rewrite or :withdraw  | _                 | _    => "Only the department's lead can do that."
+  :hold or :end_hold                 | :lead             | _    => none
   :decline or :put_back or :call_off | :lead or :analyst | _    => "Only a manager can do that."
   _                                  | :lead             | _    => "Only the reporting team can do that."
   _                                  | :analyst          | true => "That's another analyst's job."
@@ -181,13 +185,30 @@ table stage_refusal(stage: Stage, span: Span) -> Str? {
   :declined         | _                               => "That request has been declined."
 }
 
+table hold_refusal(
+  action: Action,
+  role: Role,
+  stage: Stage,
+  has_estimate: Bool,
+  is_held: Bool,
+) -> Str? {
+  :hold                           | _        | _           | _    | true  => "That request is already on hold."
+  :hold                           | :lead    | :started(_) | _    | _     => "Work has started, so only its analyst or a manager can put it on hold."
+  :hold                           | :analyst | :waiting    | true | _     => "It has an estimate, so only its lead or a manager can put it on hold."
+  :end_hold                       | _        | _           | _    | false => "That request isn't on hold any more."
+  :end_hold                       | :analyst | :waiting    | _    | _     => "Only the department's lead or a manager can end that hold."
+  :reorder or :estimate or :start | _        | :waiting    | _    | true  => "That request is on hold."
+  :finish                         | _        | _           | _    | true  => "That job is on hold, so it can't be finished."
+  _                               | _        | _           | _    | _     => none
+}
+
 // The part of a request's life in which an action makes sense.
 type Span = always | before_work | until_finished | during_work | once_started
 
 table Action.span(self) -> Span {
-  :read         => :always
+  :read                           => :always
   :reorder or :rewrite or :withdraw or :decline or :start => :before_work
-  :estimate     => :until_finished
+  :estimate or :hold or :end_hold => :until_finished
   :finish or :hand_over or :put_back or :call_off => :during_work
-  :record_hours => :once_started
+  :record_hours                   => :once_started
 }

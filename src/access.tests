@@ -7,6 +7,7 @@ import ./account { signed_in }
 import ./cast { Cast, ask, cast, estimate, queue_up }
 import ./departments { add_department }
 import ./history
+import ./holds { end_hold, hold }
 import ./jobs { finish_in, progress }
 import ./lists { Wording }
 import ./main { play }
@@ -113,6 +114,12 @@ fn set_up_department(name: Str) -> Customer {
   change =
     Edit.of(Wording { title: "A draft for {name}" }, Wording { title: "A report for {name}" })
   _ = lead.send(Server.lists.rewrite(draft, change))
+
+  // And one is on hold, for the second time.
+  stalled = ask(lead, "A stalled report for {name}")
+  hold(lead, stalled, "Is it for {name}?")
+  end_hold(lead, stalled, "It's for {name}")
+  hold(lead, stalled, "Which part of {name}?")
 
   boss.send(Server.people.invite("New", "new-{name}@example.com", Post { role: :analyst }))
   boss.send(Server.people.send_new_link(id_of(boss, "new-{name}")))

@@ -132,7 +132,12 @@ pub fn jobs_start_on_fresh_estimates(before: State, after: State) -> Bool {
 }
 
 pub fn only_its_analyst_works(before: State, after: State, tx: Tx) -> Bool {
-  after.requests.all_old_rows(before.requests, was => was.analyst_id() is none or works_on(tx, was))
+  after.requests.all_changes(before.requests, (_, old_row, now) => {
+    was = old_row else return true
+    is_answered_by_lead = leads(before, tx, was.department_id)
+      and now == Request { ..was, hold_id: none }
+    was.analyst_id() is none or works_on(tx, was) or is_answered_by_lead
+  })
 }
 
 // Otherwise an analyst could reach any job, by taking those ahead of it and letting them go.
@@ -244,6 +249,8 @@ pub fn is_true_line(before: State, after: State, tx: Tx, number: Int, event: Eve
   was = before.requests.get(number) else return event.deed is :asked
   match (event.deed, was.stage, now.stage) {
     (:commented, _, _) => true
+    (:held, _, _) => was.hold_id is none and now.hold_id is not none
+    (:ended_hold, _, _) => was.hold_id is not none and now.hold_id is none
     (:edited, :waiting, :waiting) => not is_on_team(tx)
     (:estimated(hours), :waiting, :waiting) => is_on_team(tx) and now.estimate == hours
     (:estimated(hours), :started(_), :started(_)) => works_on(tx, was) and now.estimate == hours

@@ -17,6 +17,7 @@ pub spec fn to_add(db: State, user: User) -> Bool {
 pub spec fn to_reorder(db: State, user: User, number: Int) -> Bool {
   db.requests.row(number) is some(request)
     and request.stage is :waiting
+    and request.hold_id is none
     and department_of(db, user) == request.department_id
 }
 

@@ -35,7 +35,7 @@ export query count_needed(user: User, db: State) -> Int {
 }
 
 fn needs_estimate(request: Request) -> Bool {
-  request.stage is :waiting and (request.estimate is none or request.is_estimate_stale)
+  request.is_listed() and (request.estimate is none or request.is_estimate_stale)
 }
 
 // `seen` keeps an analyst from estimating words that they haven't read.

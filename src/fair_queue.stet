@@ -18,7 +18,8 @@ pub fn Desk.next_job(self) -> Request? {
   front(@lanes())
 }
 
-// Returns every estimated, unstarted request, in the order that they'd be taken if nothing changed.
+// Returns every estimated request in the lists, in the order that they'd be taken if nothing
+// changed.
 pub fn Desk.queue(self) -> List<Request> {
   claim result.first() == @next_job()
   claim if fairness.has_no_repeats(self) { fairness.is_queue(self, result) }
@@ -66,7 +67,7 @@ pub fn counted_hours(request: Request, period: Int) -> Hours {
   }
 }
 
-// One department's part in the queue. `ready` has its estimated, unstarted requests, top first.
+// One department's part in the queue. `ready` has the estimated requests in its list, top first.
 data Lane { share: Share, used: Hours, ready: List<Request> }
 
 fn Desk.lanes(self) -> List<Lane> { @departments.map(department => @lane(department)) }
@@ -82,7 +83,7 @@ fn Desk.lane(self, department: Department) -> Lane {
   }
 
   var ready = @requests.filter(
-    it => it.department_id == department.id and it.stage is :waiting and it.estimate is not none
+    it => it.department_id == department.id and it.is_listed() and it.estimate is not none
   )
   ready.sort_by(it => (it.rank, it.number))
   Lane { share: department.share, used: @hours_used(department.id), ready }

@@ -76,9 +76,11 @@ pub spec fn is_top(desk: Desk, department: Department, request: Request) -> Bool
   }
 }
 
+// "An unstarted request on hold leaves its department's list, and so the queue."
 pub spec fn is_ready(department: Department, request: Request) -> Bool {
   request.department_id == department.id
     and request.stage is :waiting
+    and request.hold_id is none
     and request.estimate is not none
 }
 

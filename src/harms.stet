@@ -92,6 +92,7 @@ pub spec fn no_stage_goes_undated(before: State, after: State, at: Moment) -> Bo
 pub spec fn nothing_goes_untold(before: State, after: State) -> Bool {
   every number: Int {
     if before.requests.row(number) is some(was) and after.requests.row(number) is some(now) {
+      is_closed = was.stage is :waiting | :started(_) and now.stage is not :waiting | :started(_)
       was_closed = was.stage is :finished(_, _) | :called_off(_, _)
       are_hours_corrected = now.spent < was.spent or (was_closed and now.spent != was.spent)
       is_reworded = not identical(after.briefs.row(number), before.briefs.row(number))
@@ -99,11 +100,12 @@ pub spec fn nothing_goes_untold(before: State, after: State) -> Bool {
         and (now.estimate == was.estimate or tells(before, after, number, :estimate))
         and (not are_hours_corrected or tells(before, after, number, :hours))
         and (not is_reworded or tells(before, after, number, :words))
+        and (now.hold_id == was.hold_id or is_closed or tells(before, after, number, :hold))
     }
   }
 }
 
-type Topic = stage | estimate | hours | words | other
+type Topic = stage | estimate | hours | words | hold | other
 
 spec fn tells(before: State, after: State, number: Int, topic: Topic) -> Bool {
   any id: Text {
@@ -121,6 +123,7 @@ spec fn topic_of(deed: Deed) -> Topic {
     :estimated(_) => :estimate
     :corrected(_) => :hours
     :edited => :words
+    :held | :ended_hold => :hold
     :asked | :commented => :other
   }
 }

@@ -19,12 +19,18 @@ pub data Happening {
 
 const latest_count = 6
 
-pub fn log(edit db: State, edit tx: Tx, request: Request, deed: Deed, note: Str = "") {
+// Returns the new line's id.
+pub fn log(
+  edit db: State,
+  edit tx: Tx,
+  request: Request,
+  deed: Deed,
+  note: Str = "",
+) -> ignorable Text {
   event = Event { actor_id: tx.user_id, at: tx.now, deed, note }
-  db.history.insert(
-    (tx.new_id(), request.number),
-    Private(rows.owner(request.department_id), event),
-  )
+  id = tx.new_id()
+  db.history.insert((id, request.number), Private(rows.owner(request.department_id), event))
+  id
 }
 
 export mutation comment(user: User, edit db: State, edit tx: Tx, number: Int, text: Comment) {

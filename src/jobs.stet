@@ -32,6 +32,10 @@ export mutation take_next(user: User, edit db: State, edit tx: Tx, number: Int) 
   claim if succeeds { db.requests.row(number)?.stage == some(:started(user.id)) }
 
   viewer = access.teammate(db, user)
+  if db.requests.get(number)?.is_on_hold() == true {
+    fail calls.invalid("That request is on hold, so it can't be taken.")
+  }
+
   next = db.desk().next_job() else fail calls.invalid("There's no job left to take.")
   if next.number != number {
     fail calls.invalid("The queue has just changed, and that job is no longer next.")
@@ -100,6 +104,7 @@ export mutation call_off(
     ..job,
     stage: :called_off(analyst_id, db.period.number),
     stage_since: tx.now,
+    hold_id: none,
   })
 
   history.log(edit db, edit tx, job, :called_off(job.spent), note: reason)

@@ -19,7 +19,7 @@ pub data Wording { title: Title, details: Details = "" }
 // What a request said when someone made a decision about it.
 pub data AsRead { number: Int, wording: Wording, estimate: Effort? = none }
 
-// `waiting` is in the lead's order.
+// `waiting` is in the lead's order, and has nothing that's on hold.
 pub data DepartmentList {
   standing: Standing,
   is_mine: Bool,
@@ -33,12 +33,13 @@ export query of_department(user: User, db: State, id: Int) -> DepartmentList {
     every it in result.waiting { it.has_right_place(db) }
   }
 
-  // It has just the department's waiting requests, in the order that the queue goes by.
+  // It has just the department's waiting requests that aren't on hold, in the order that the queue
+  // goes by.
   claim if db.is_valid() and succeeds {
     every number: Int {
       if db.requests.row(number) is some(saved) {
         (any it in result.waiting { it.number == number })
-          == (saved.department_id == id and saved.stage is :waiting)
+          == (saved.department_id == id and saved.stage is :waiting and saved.hold_id is none)
       }
     }
   }
@@ -69,12 +70,12 @@ pub fn waiting_in_order(db: State, viewer: Viewer, department_id: Int) -> List<R
   claim every number: Int {
     if db.requests.row(number) is some(saved)
         and (viewer.is_on_team() or viewer.leads(department_id)) {
-      result.has(saved) == (saved.department_id == department_id and saved.stage is :waiting)
+      result.has(saved) == (saved.department_id == department_id and saved.is_listed())
     }
   }
 
   access.requests(db, viewer)
-    .filter(it => it.department_id == department_id and it.stage is :waiting)
+    .filter(it => it.department_id == department_id and it.is_listed())
     .sorted_by(it => it.rank)
 }
 
@@ -150,7 +151,7 @@ fn give_ranks(edit requests: Requests, department_id: Int, order: [Int], list: [
     invariant numbering.has_given(old requests, requests, order, list, place)
 
     request = requests.get(number) else panic("it was just listed")
-    if request.department_id != department_id or request.stage is not :waiting {
+    if request.department_id != department_id or not request.is_listed() {
       panic("only the department's waiting requests were listed")
     }
 
@@ -188,7 +189,13 @@ export mutation withdraw(user: User, edit db: State, edit tx: Tx, seen: Seen<AsR
   (viewer, number) = (access.viewer(db, user), seen.value.number)
   request = access.request(db, viewer, number, :withdraw)
   seen.check_unchanged(as_read(db, viewer, request))
-  db.requests.put(number, Request { ..request, stage: :withdrawn, stage_since: tx.now })
+  db.requests.put(number, Request {
+    ..request,
+    stage: :withdrawn,
+    stage_since: tx.now,
+    hold_id: none,
+  })
+
   history.log(edit db, edit tx, request, :withdrew)
 }
 

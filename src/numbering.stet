@@ -65,11 +65,12 @@ pub spec fn is_moved(before: Requests, after: Requests, number: Int, above: Int?
   has_landed and are_others_in_order
 }
 
-// `other` is another request that's waiting in the same department.
+// `other` is another request in the same department's list.
 spec fn is_beside(requests: Requests, number: Int, other: Int) -> Bool {
   other != number
     and requests.row(other) is some(saved)
     and saved.stage is :waiting
+    and saved.hold_id is none
     and requests.row(number)?.department_id == saved.department_id
 }
 
@@ -79,12 +80,13 @@ spec fn is_above(requests: Requests, one: Int, other: Int) -> Bool {
     and upper.rank < lower.rank
 }
 
-// Nothing has changed but the ranks of this department's waiting requests.
+// Nothing has changed but the ranks of the requests in this department's list.
 pub spec fn only_ranks_differ(before: Requests, after: Requests, department_id: Int) -> Bool {
   every number: Int {
     if before.row(number) is some(was)
         and was.department_id == department_id
-        and was.stage is :waiting {
+        and was.stage is :waiting
+        and was.hold_id is none {
       after.row(number) is some(now) and now == Request { ..was, rank: now.rank }
     } else {
       after.row(number) == before.row(number)

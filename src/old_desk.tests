@@ -3,9 +3,12 @@ import test_tabs { css }
 import server/scenarios { anonymous, checkpoint }
 import ./account { mailed_code, signed_in }
 import ./cast { finance, hours_used, queue_numbers, sales, waits }
+import ./holds { hold }
+import ./jobs { progress }
 import ./main { play_on }
 import ./reset
 import ./requests
+import ./timesheet
 
 // The release at commit 7af6503 saved this, with rows that no call can make now.
 // - Ana's job 1, "Ten budgets", has the edited mark, 40 hours and an estimate of 0.01.
@@ -61,5 +64,19 @@ test "a desk from before holds opens with the same queue, waits and used hours" 
     expect hours_used(ana, finance) == 5 and hours_used(ana, sales) == 16
     expect ana.send(Server.requests.all()).map(it => it.status)
       == [:finished, :in_progress, :queued, :queued, :queued, :unestimated]
+  })
+}
+
+test "its running job can be held, and then called off once it has hours" with scenarios {
+  play_on_saved(desk_before_holds, () => {
+    (manager, ana) = (signed_in("manager"), signed_in("ana"))
+    hold(ana, 2)
+    expect waits(ana) == ["0 h, 0 days", "12 h, 2 days", "16 h, 2 days"]
+    expect manager.send(Server.jobs.call_off(progress(ana, 2), "No data")) fails e
+      and e.message.contains("put it back and decline it")
+
+    ana.send(Server.timesheet.record(2, 3))
+    manager.send(Server.jobs.call_off(progress(ana, 2), "No data"))
+    expect hours_used(ana, sales) == 3 and queue_numbers(ana) == [4, 5, 3]
   })
 }

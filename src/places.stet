@@ -3,8 +3,9 @@ import fields
 import ./fair_queue { Desk }
 import ./rows { Hours, Request, WeeklyHours }
 
-// `position` is 1 for the next job. `hours_ahead` includes what's left of the jobs in progress.
-// `working_days` is how long that will take, if the manager has given the team's pace.
+// `position` is 1 for the next job. `hours_ahead` includes what's left of the jobs in progress that
+// aren't on hold. `working_days` is how long that will take, if the manager has given the team's
+// pace.
 pub data Place { position: Int, hours_ahead: Hours, working_days: Int? }
 
 pub Place is fields.Fields
@@ -17,7 +18,8 @@ pub fn of_desk(desk: Desk, weekly_hours: WeeklyHours?) -> Map<Int, Place> {
 
   queue = desk.queue()
   var found = Map<Int, Place>()
-  var hours_ahead = desk.requests.filter(it => it.stage is :started(_)).sum(hours_left)
+  var hours_ahead =
+    desk.requests.filter(it => it.stage is :started(_) and not it.is_on_hold()).sum(hours_left)
   for index, request in queue {
     invariant hours_ahead.units == hundredths_ahead(desk, queue[..index])
     invariant every i in 0..index { found.has(queue[i].number) }
@@ -76,7 +78,7 @@ spec fn has_right_days(place: Place, pace: WeeklyHours?) -> Bool {
 }
 
 spec fn hundredths_ahead(desk: Desk, earlier: [Request]) -> Int {
-  desk.requests.filter(it => it.stage is :started(_)).sum(hundredths_left)
+  desk.requests.filter(it => it.stage is :started(_) and it.hold_id is none).sum(hundredths_left)
     + earlier.sum(hundredths_left)
 }
 

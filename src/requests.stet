@@ -4,6 +4,7 @@ import server/backend { Tx, User }
 import ./access { Action }
 import ./account
 import ./history
+import ./holds { Hold }
 import ./lists { AsRead }
 import ./places
 import ./rows { Comment, Request }
@@ -15,6 +16,7 @@ pub data Detail {
   summary: Summary,
   as_read: AsRead,
   asked_by: Text,
+  hold: Hold?,
   entries: List<Entry>,
   has_final_hours: Bool,
   allowed: List<Action>,
@@ -37,6 +39,7 @@ export query one(user: User, db: State, number: Int) -> Detail {
     summary: summarize(db, viewer, request, place: place),
     as_read: lists.as_read(db, viewer, request),
     asked_by: account.name_of(db, request.asked_by),
+    hold: holds.hold_on(db, viewer, request),
     entries: timesheet.entries_of(db, request),
     has_final_hours: access.has_final_hours(db, request),
     allowed: access.allowed(db, viewer, request),
@@ -53,6 +56,12 @@ export mutation decline(
   viewer = access.manager(db, user)
   request = access.request(db, viewer, seen.value.number, :decline)
   seen.check_unchanged(lists.as_read(db, viewer, request))
-  db.requests.put(request.number, Request { ..request, stage: :declined, stage_since: tx.now })
+  db.requests.put(request.number, Request {
+    ..request,
+    stage: :declined,
+    stage_since: tx.now,
+    hold_id: none,
+  })
+
   history.log(edit db, edit tx, request, :declined, note: reason)
 }

@@ -7,6 +7,7 @@ import ./board
 import ./departments
 import ./estimates
 import ./history
+import ./holds
 import ./jobs
 import ./lists
 import ./people
@@ -30,6 +31,7 @@ pub fn add(edit router: backend.Router) {
   departments.add_routes(edit router)
   estimates.add_routes(edit router)
   history.add_routes(edit router)
+  holds.add_routes(edit router)
   jobs.add_routes(edit router)
   lists.add_routes(edit router)
   people.add_routes(edit router)

@@ -45,7 +45,14 @@ pub data Request {
   estimate: Effort? = none,
   is_estimate_stale: Bool = false,  // The lead has edited the request since it was estimated.
   spent: Hours = 0,
+  // While it's on hold, this is the id of the line of history that has the question.
+  hold_id: Text? = none,
 }
+
+pub fn Request.is_on_hold(self) -> Bool { @hold_id is not none }
+
+// Whether it's in its department's list. One that's out of it keeps its rank, for when it returns.
+pub fn Request.is_listed(self) -> Bool { @stage is :waiting and not @is_on_hold() }
 
 pub fn Request.analyst_id(self) -> Text? {
   match @stage {
@@ -81,6 +88,8 @@ pub type Deed =
   | withdrew
   | declined
   | called_off(Hours)
+  | held
+  | ended_hold
 
 // One line of a request's history.
 pub data Event { actor_id: Text, at: Moment, deed: Deed, note: Text }

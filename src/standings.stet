@@ -38,7 +38,7 @@ pub fn of_department(desk: Desk, department: Department) -> Standing {
     in_progress,
     used,
     per_share: used.div(department.share, :half_up),
-    queued: own.count(it => it.stage is :waiting and it.estimate is not none),
-    unestimated: own.count(it => it.stage is :waiting and it.estimate is none),
+    queued: own.count(it => it.is_listed() and it.estimate is not none),
+    unestimated: own.count(it => it.is_listed() and it.estimate is none),
   }
 }

@@ -184,7 +184,7 @@ pub State is saved_state.Stored {
     proved require kept_fresh
 
     kept_jobs = tx.keeps_rule(
-      "only its analyst or a manager changes a job",
+      "only its analyst or a manager changes a job, except that its lead may end its hold",
       desk_rules.only_its_analyst_works(before, after, tx),
     )
     proved require kept_jobs

@@ -10,7 +10,15 @@ import ./visibility
 // A department as the page labels it. The id decides its color.
 pub data Tag { id: Int, name: Text }
 
-pub type Status = unestimated | queued | in_progress | finished | called_off | withdrawn | declined
+pub type Status =
+  | unestimated
+  | queued
+  | in_progress
+  | on_hold
+  | finished
+  | called_off
+  | withdrawn
+  | declined
 
 pub data Summary {
   key number: Int,
@@ -42,7 +50,7 @@ pub fn summarize(db: State, viewer: Viewer, request: Request, place: Place? = no
     title,
     is_untitled: title is some(text) and not visibility.is_visible(text),
     department: tag(db, request.department_id),
-    status: status_of(request.stage, has_estimate: request.estimate is not none),
+    status: status_of(request.stage, request.estimate is not none, request.is_on_hold()),
     asked_at: request.asked_at,
     stage_since: request.stage_since,
     estimate: request.estimate,
@@ -53,14 +61,15 @@ pub fn summarize(db: State, viewer: Viewer, request: Request, place: Place? = no
   }
 }
 
-table status_of(stage: Stage, has_estimate: Bool) -> Status {
-  :waiting        | false => :unestimated
-  :waiting        | true  => :queued
-  :started(_)     | _     => :in_progress
-  :finished(_, _) | _     => :finished
-  :called_off(_, _) | _ => :called_off
-  :withdrawn      | _     => :withdrawn
-  :declined       | _     => :declined
+table status_of(stage: Stage, has_estimate: Bool, is_held: Bool) -> Status {
+  _                 | _     | true => :on_hold
+  :waiting          | false | _    => :unestimated
+  :waiting          | true  | _    => :queued
+  :started(_)       | _     | _    => :in_progress
+  :finished(_, _)   | _     | _    => :finished
+  :called_off(_, _) | _     | _    => :called_off
+  :withdrawn        | _     | _    => :withdrawn
+  :declined         | _     | _    => :declined
 }
 
 pub spec fn Summary.has_right_place(self, db: State) -> Bool {

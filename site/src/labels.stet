@@ -25,6 +25,7 @@ pub table status_label(status: Status) -> Str {
   :unestimated => "Needs an estimate"
   :queued      => "In the queue"
   :in_progress => "In progress"
+  :on_hold     => "On hold"
   :finished    => "Finished"
   :called_off  => "Called off"
   :withdrawn   => "Withdrawn"
@@ -34,7 +35,7 @@ pub table status_label(status: Status) -> Str {
 pub view StatusBadge(status: Status) {
   <span
     class="badge"
-    class.warning={status is :unestimated}
+    class.warning={status is :unestimated | :on_hold}
     class.primary={status is :in_progress}
     class.success={status is :finished}
     class.danger={status is :declined | :called_off}

@@ -79,6 +79,8 @@ fn describe(deed: Deed) -> Text {
     :put_back => "put it back in the queue"
     :withdrew => "withdrew it"
     :declined => "declined it"
+    :held => "put it on hold"
+    :ended_hold => "ended the hold"
     :called_off(hours) => "called it off after {words.hours(hours)}"
   }
 }

@@ -4,7 +4,7 @@ import server/saved_state { Tx }
 import ./numbering
 import ./roles { Role }
 import ./rows { Event, Request }
-import ./state { Requests, State }
+import ./state { EventKey, Requests, State }
 
 fn is_manager(tx: Tx) -> Bool { tx.role >= Role.manager.rank() }
 
@@ -160,6 +160,53 @@ pub fn only_managers_call_off(before: State, after: State, tx: Tx) -> Bool {
   })
 }
 
+// A request has one hold at a time, and closing it is the only other change that can end one.
+pub fn only_those_entitled_hold(before: State, after: State, tx: Tx) -> Bool {
+  after.requests.all_changes(before.requests, (_, old_row, new_row) => {
+    now = new_row else return true
+    was = old_row else return now.hold_id is none
+    if now.hold_id == was.hold_id { return true }
+    if now.stage is :withdrawn | :declined | :called_off(_, _) { return now.hold_id is none }
+    if now != (Request { ..was, hold_id: now.hold_id }) { return false }
+
+    is_lead = leads(before, tx, was.department_id)
+    match (was.hold_id, now.hold_id, was.stage) {
+      (none, _, :waiting) => is_manager(tx) or is_lead or (is_on_team(tx) and was.estimate is none)
+      (none, _, _) => works_on(tx, was)
+      (_, none, _) => is_manager(tx) or is_lead or works_on(tx, was)
+      else => false
+    }
+  })
+}
+
+// `is_true_line` sees to it that the line is the one that tells of the hold.
+pub fn holds_have_their_lines(before: State, after: State) -> Bool {
+  after.requests.all_changes(before.requests, (number, was, now) => {
+    id = now?.hold_id else return true
+    was?.hold_id == id or (after.history.has((id, number)) and not before.history.has((id, number)))
+  })
+}
+
+pub fn held_work_stands_still(before: State, after: State) -> Bool {
+  after.requests.all_changes(before.requests, (_, old_row, new_row) => {
+    (some(was), some(now)) = (old_row, new_row) else return true
+    if was.hold_id is none { return true }
+    match (was.stage, now.stage) {
+      (:waiting, :started(_)) | (:waiting | :started(_), :finished(_, _)) => false
+      (:waiting, _) => now.rank == was.rank and now.estimate == was.estimate
+      else => true
+    }
+  })
+}
+
+pub fn only_open_requests_are_held(before: State, after: State) -> Bool {
+  after.requests.all_new_values(
+    before.requests,
+    it => it.hold_id is not none and it.stage is not :waiting | :started(_),
+    has_stray_hold => not has_stray_hold,
+  )
+}
+
 // These are the ways in which a job that has started could drop out of its department's count.
 pub fn jobs_stay_counted(before: State, after: State) -> Bool {
   after.requests.all_changes(before.requests, (_, old_row, new_row) => {
@@ -241,22 +288,29 @@ pub fn requests_last(before: State, after: State) -> Bool {
     and after.history.all_old_rows(before.history, _ => false)
 }
 
-pub fn is_true_line(before: State, after: State, tx: Tx, number: Int, event: Event) -> Bool {
+pub fn is_true_line(
+  before: State,
+  after: State,
+  tx: Tx,
+  event_key: EventKey,
+  event: Event,
+) -> Bool {
+  (id, number) = event_key
   now = after.requests.get(number) else return false
   if event.actor_id != tx.user_id or event.at != tx.now { return false }
   if not (is_on_team(tx) or leads(before, tx, now.department_id)) { return false }
 
   was = before.requests.get(number) else return event.deed is :asked
+  if now.hold_id == id and was.hold_id != id { return event.deed is :held }
   match (event.deed, was.stage, now.stage) {
     (:commented, _, _) => true
-    (:held, _, _) => was.hold_id is none and now.hold_id is not none
     (:ended_hold, _, _) => was.hold_id is not none and now.hold_id is none
     (:edited, :waiting, :waiting) => not is_on_team(tx)
     (:estimated(hours), :waiting, :waiting) => is_on_team(tx) and now.estimate == hours
     (:estimated(hours), :started(_), :started(_)) => works_on(tx, was) and now.estimate == hours
     (:corrected(hours), _, _) => now.spent == hours and was.spent != hours
-    (:handed_over(name), :started(_), :started(id)) =>
-      works_on(tx, was) and name == (after.names.get(id) else "Someone")
+    (:handed_over(name), :started(_), :started(analyst_id)) =>
+      works_on(tx, was) and name == (after.names.get(analyst_id) else "Someone")
     (:finished(hours), :started(_), :finished(_, _)) => now.spent == hours
     (:called_off(hours), :started(_), :called_off(_, _)) => now.spent == hours
     (:started, :waiting, :started(_))

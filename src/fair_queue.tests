@@ -70,10 +70,11 @@ test "a job counts at its estimate until it's finished, and then at its hours, f
 // The ranges are small so that ties are common.
 type Few = Int where 1 <= it <= 3
 
-data Drawn { department_id: Few, estimate: Few?, rank: Few }
+data Drawn { department_id: Few, estimate: Few?, rank: Few, is_held: Bool }
 
 fn drawn_request(drawn: Drawn) -> Request {
-  waiting(drawn.department_id, Effort.of(Hours(drawn.estimate else 0)), rank: drawn.rank)
+  request = waiting(drawn.department_id, Effort.of(Hours(drawn.estimate else 0)), rank: drawn.rank)
+  if drawn.is_held { Request { ..request, hold_id: "any" } } else { request }
 }
 
 test "the queue is the order in which taking the next job, again and again, starts them all" (
@@ -89,7 +90,7 @@ test "the queue is the order in which taking the next job, again and again, star
   }
 
   expect taken == promised
-  expect taken.size == drawn.count(it => it.estimate is not none)
+  expect taken.size == drawn.count(it => it.estimate is not none and not it.is_held)
 }
 
 test "piling more requests onto a list doesn't move up any that it had" (

@@ -235,6 +235,24 @@ pub State is saved_state.Stored {
     )
     proved require kept_calling_off
 
+    kept_holders = tx.keeps_rule(
+      "only those who may do so start or end a hold, and that changes nothing else on the request",
+      desk_rules.only_those_entitled_hold(before, after, tx),
+    )
+    proved require kept_holders
+
+    kept_questions = tx.keeps_rule(
+      "a new hold has its own line of history",
+      desk_rules.holds_have_their_lines(before, after),
+    )
+    proved require kept_questions
+
+    kept_still = tx.keeps_rule(
+      "nothing on hold is started or finished, or is moved or estimated before it starts",
+      desk_rules.held_work_stands_still(before, after),
+    )
+    proved require kept_still
+
     kept_records = tx.keeps_rule(
       "a request is never erased, moved or reopened, and its history is never rewritten",
       desk_rules.requests_last(before, after),
@@ -246,7 +264,7 @@ pub State is saved_state.Stored {
     has_true_lines = after.history.all_changes(before.history, (event_key, _, new_row) => {
       stored = new_row else return true
       event = stored.read(private_rows.read_as(stored.owner)) else return false
-      desk_rules.is_true_line(before, after, tx, event_key.1, event)
+      desk_rules.is_true_line(before, after, tx, event_key, event)
     })
 
     kept_truth = tx.keeps_rule(
@@ -287,6 +305,12 @@ pub State is saved_state.Stored {
       desk_rules.only_jobs_have_hours(before, after),
     )
     proved require kept_unstarted
+
+    kept_open = checks.keeps_rule(
+      "only an open request is on hold",
+      desk_rules.only_open_requests_are_held(before, after),
+    )
+    proved require kept_open
 
     // `rules` has this proved of every call, as part of `is_valid`.
     checks.guard_rule(

@@ -249,7 +249,7 @@ test "a line of history is in the caller's own name, on a request that they may 
 test "a line of history doesn't tell of something that didn't happen" {
   deeds: List<Deed> = [
     :asked, :estimated(3), :started, :finished(8), :corrected(8), :handed_over("Bo"), :put_back,
-    :withdrew, :declined, :called_off(8),
+    :withdrew, :declined, :called_off(8), :held, :ended_hold,
   ]
 
   number = each(1, 4, 5, 6)
@@ -397,6 +397,104 @@ test "a called-off job stays closed, keeps some hours, and has them final after 
   expect who_may_in(before, db => record(edit db, (7, "new"), "ana", 1)) == [:ana]
   before.period.number = 2
   expect who_may_in(before, db => record(edit db, (7, "new"), "ana", 1)) == []
+}
+
+// The sample, with one more request for Finance, 8, that has no estimate.
+fn sample_with_unestimated() -> State {
+  var db = sample_state()
+  add_request(edit db, finance)
+  db
+}
+
+fn hold(edit db: State, number: Int, actor: Actor, deed: Deed = :held) {
+  log(edit db, number, actor, deed)
+  _ = db.requests.update(number, it => { it.hold_id = "new" })
+}
+
+fn sample_holding(number: Int) -> State {
+  var db = sample_with_unestimated()
+  _ = db.requests.update(number, it => { it.hold_id = "earlier" })
+  db
+}
+
+// Each tries it in their own name.
+fn who_may_hold(before: State, number: Int) -> List<Actor> {
+  Actor.all.filter(actor => who_may_in(before, db => hold(edit db, number, actor)).has(actor))
+}
+
+fn who_may_change_held(number: Int, change: fn(edit Request)) -> List<Actor> {
+  who_may_in(sample_holding(number), db => {
+    _ = db.requests.update(number, it => change(edit it))
+  })
+}
+
+test "who may start a hold depends on how far the request has got" {
+  before = sample_with_unestimated()
+  expect who_may_hold(before, 8) == [:fay, :ana, :bo, :meg]
+  expect who_may_hold(before, 1) == [:fay, :meg]
+  expect who_may_hold(before, 5) == [:ana, :meg]
+  expect who_may_hold(before, each(4, 6)) == []
+  expect who_may_add(it => it.hold_id = "new") == []
+}
+
+test "a request has one hold at a time" {
+  number = each(1, 5, 8)
+  expect who_may_hold(sample_holding(number), number) == []
+}
+
+test "a hold's id is that of the new line that tells of it" {
+  expect who_may_change(1, it => it.hold_id = each("new", "first")) == []
+  expect who_may(db => hold(edit db, 1, :fay, deed: :commented)) == []
+}
+
+test "a hold is ended by its department's lead, a manager or the job's analyst" {
+  expect who_may_change_held(each(1, 8), it => it.hold_id = none) == [:fay, :meg]
+  expect who_may_change_held(5, it => it.hold_id = none) == [:fay, :ana, :meg]
+}
+
+test "starting or ending a hold changes nothing else on the request" {
+  expect who_may(db => {
+    hold(edit db, 5, :meg)
+    _ = db.requests.update(5, it => { it.estimate = 1 })
+  }) == []
+
+  stage = each(rows.Stage.waiting, rows.Stage.started("bo"))
+  expect who_may_change_held(5, it => {
+    it.hold_id = none
+    it.stage = stage
+  }) == []
+
+  expect who_may_change_held(5, it => it.stage = stage).has(:meg)
+  expect who_may_change_held(5, it => it.estimate = 1) == [:ana, :meg]
+}
+
+test "nothing on hold is started or finished, or is moved or estimated before it starts" {
+  left: Text? = each(some("earlier"), none)
+  expect who_may_change_held(3, it => {
+    it.stage = :started("meg")
+    it.hold_id = left
+  }) == []
+
+  expect who_may_change_held(7, it => {
+    it.stage = :finished("ana", 1)
+    it.hold_id = left
+  }) == []
+
+  expect who_may_in(sample_holding(1), db => swap_ranks(edit db, 1, 2)) == []
+  expect who_may_change_held(each(1, 8), it => it.estimate = 3) == []
+}
+
+test "closing a request has to end its hold" {
+  (number, stage, closer) = each(
+    (1, rows.Stage.withdrawn, Actor.fay),
+    (1, rows.Stage.declined, Actor.meg),
+    (7, rows.Stage.called_off("ana", 1), Actor.meg),
+  )
+  expect who_may_change_held(number, it => it.stage = stage) == []
+  expect who_may_change_held(number, it => {
+    it.stage = stage
+    it.hold_id = none
+  }) == [closer]
 }
 
 test "every request has a department" {

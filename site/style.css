@@ -105,6 +105,14 @@ tr:has(.own) { --row-background: var(--muted) }
 .unsized .grow { flex-basis: 20rem }
 .unsized .prose { margin-top: 0.25rem; max-width: 44rem }
 
+/* Holds */
+.holds h2 { font-size: 1.125rem }
+.hold { display: grid; grid-template-columns: minmax(0, 1fr); gap: 0.375rem }
+.hold + .hold { padding-top: 1rem; border-top: 1px solid var(--border) }
+.hold form { margin-top: 0.375rem; gap: 0.5rem }
+.hold textarea { min-height: 2.5rem }
+.gone .question { color: var(--muted-foreground) }
+
 /* History */
 .timeline { display: grid; gap: 1rem; margin: 0; padding: 0; list-style: none }
 .timeline > li { display: flex; align-items: start; gap: 0.75rem }

@@ -1,5 +1,6 @@
 import calls { Edit, Seen }
-import server/scenarios { TestClient }
+import test_tabs { css }
+import server/scenarios { TestClient, becomes_true }
 import ./board
 import ./cast {
   Cast, ask, cast, estimate, finance, hours_used, queue_numbers, queue_up, reword, summary, waits,
@@ -106,7 +107,7 @@ test "an analyst holds a request that has no estimate, and can't end that hold" 
   play(() => {
     Cast { manager, ana, fay, .. } = even_desk()
     ask(fay, "Budget")
-    hold(ana, 1)
+    hold(ana, 1, "?".repeat(5_000))
     expect to_estimate(ana) == (List<Int>(), 0, 0)
     expect estimate(ana, 1, 2) fails e and e.message == "That request is on hold."
     expect end_hold(ana, 1) fails e
@@ -217,5 +218,58 @@ test "a hold lasts through a new period, and ends when its job is called off" wi
     expect hours_used(fay, finance) == 0 and summary(fay, 1).spent == 7
     expect ana.send(Server.timesheet.record(1, 1)) fails e
       and e.message.contains("its hours are final")
+  })
+}
+
+test "a hold is started, shown and answered on its request's page" with scenarios, test_tabs {
+  play(() => {
+    Cast { ana, fay, .. } = even_desk()
+    ask(fay, "Budget")
+    analyst = ana.open_tab("/requests/1")
+    analyst.click("Put on hold")
+    analyst.type("Your question or reason", " ")
+    analyst.click("Put it on hold")
+    expect analyst.is_visible("Write something, in up to 5,000 characters.")
+    analyst.type("Your question or reason", "Which year?")
+    analyst.click("Put it on hold")
+    expect analyst.texts(css(".facts .badge")) == ["On hold"]
+    expect analyst.texts(css(".question")) == ["Which year?"] and analyst.is_visible("Asked by ana")
+    expect analyst.texts(css("main button")) == ["Comment"]
+
+    lead = fay.open_tab("/requests/1")
+    lead.type("Your answer on request #1", "2026")
+    lead.click("End the hold on request #1")
+    expect lead.count(css(".holds")) == 0
+    expect lead.texts(css(".facts .badge")) == ["Needs an estimate"]
+    expect lead.texts(css(".deed"))[1..] == ["ana put it on hold", "fay ended the hold"]
+    expect lead.texts(css(".note")) == ["Which year?", "2026"]
+
+    analyst.visit("/work")
+    expect becomes_true(
+      5s,
+      () => analyst.texts(css(".latest .excerpt")) == ["“2026”", "“Which year?”"],
+    )
+  })
+}
+
+test "an answer stays under its own question when that hold ends while it's being typed"
+    with scenarios, test_tabs {
+  play(() => {
+    Cast { ana, fay, .. } = long_job()
+    hold(ana, 1, "Which ledger?")
+    tab = fay.open_tab("/requests/1")
+    tab.type("Your answer on request #1", "The UK one")
+    end_hold(ana, 1)
+    expect becomes_true(5s, () => tab.is_visible("This hold has ended. Here's what you typed."))
+    expect tab.texts(css(".holds h2")) == ["Your unsent answer"]
+    tab.click("End the hold on request #1")
+    expect tab.is_visible("That request isn't on hold any more.")
+
+    hold(ana, 1, "Which year?")
+    expect becomes_true(5s, () => tab.texts(css(".question")) == ["Which ledger?", "Which year?"])
+    expect tab.value(css(".gone textarea")) == "The UK one"
+    expect tab.value(css(".hold:not(.gone) textarea")) == ""
+    tab.click("Discard my answer")
+    expect tab.texts(css(".question")) == ["Which year?"]
   })
 }

@@ -131,7 +131,8 @@ test "an analyst who holds three jobs can't put one back, and a manager can"
     for number in 1..=3 { ana.send(Server.jobs.take_next(number)) }
     expect ana.send(Server.jobs.put_back(progress(ana, 1))) fails e
       and e.message == "Only a manager can do that."
-    expect ana.open_tab("/requests/1").texts(css(".actions button")) == ["Hand over", "Finish"]
+    expect ana.open_tab("/requests/1").texts(css(".actions button"))
+      == ["Put on hold", "Hand over", "Finish"]
     expect hours_used(ana, finance) == 16
 
     manager.open_tab("/requests/1").click("Put back")

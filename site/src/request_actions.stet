@@ -3,6 +3,7 @@ import calls
 import icons { Icon }
 import widgets/dialog
 import ../../src/access { Action }
+import ../../src/holds
 import ../../src/jobs
 import ../../src/lists
 import ../../src/requests { Detail }
@@ -11,6 +12,9 @@ import ./brief_forms { WordingEditor }
 import ./job_controls { FinishButton, progress_of }
 import ./layout { FormButtons, FormDialog }
 import ./words
+
+const unstarted_hold_effect = "It leaves its department's list until a lead or a manager ends the hold, and then has its old place."
+const job_hold_effect = "It still counts at its estimate, but isn't in anyone's wait, and can't be finished until the hold ends."
 
 pub view RequestActions(detail: Detail) {
   live decision = calls.deciding_on(detail.as_read)
@@ -48,6 +52,9 @@ pub view RequestActions(detail: Detail) {
     if detail.allowed.has(:call_off) {
       <button class="ghost" on.click={@chosen = :call_off}>"Call off"</button>
     }
+    if detail.allowed.has(:hold) {
+      <button on.click={@chosen = :hold}><Icon name={icons.pause}/>"Put on hold"</button>
+    }
     if detail.allowed.has(:hand_over) {
       <button on.click={@chosen = :hand_over}>"Hand over"</button>
     }
@@ -68,6 +75,14 @@ pub view RequestActions(detail: Detail) {
       on.send={await Server.jobs.call_off(@job.seen, value)}
       on.close={@chosen = none}
     />
+    some(:hold) => <ReasonDialog
+      title="Put this on hold?"
+      effect={if detail.summary.analyst is none { unstarted_hold_effect } else { job_hold_effect }}
+      label="Your question or reason"
+      submit="Put it on hold"
+      on.send={await Server.holds.start(detail.summary.number, value)}
+      on.close={@chosen = none}
+    />
     some(:hand_over) => <HandOverDialog
       on.choose={await Server.jobs.hand_over(@job.seen, value)}
       on.close={@chosen = none}
@@ -76,7 +91,14 @@ pub view RequestActions(detail: Detail) {
   }
 }
 
-view ReasonDialog(title: Str, effect: Str = "", submit: Str, on.send: Comment, on.close) {
+view ReasonDialog(
+  title: Str,
+  effect: Str = "",
+  label: Str = "Tell the lead why",
+  submit: Str,
+  on.send: Comment,
+  on.close,
+) {
   fn send(reason: Comment) { await on.send(reason) }
 
   <FormDialog title={title} on.close={on.close()}>
@@ -87,7 +109,7 @@ view ReasonDialog(title: Str, effect: Str = "", submit: Str, on.send: Comment, o
       }
     >
       if not effect.is_empty() { <p>{effect}</p> }
-      <div><label>"Tell the lead why" <textarea name="reason" required></textarea></label></div>
+      <div><label>{label} <textarea name="reason" required></textarea></label></div>
       <FormButtons submit={submit} on.cancel={on.close()}/>
     </form>
   </FormDialog>

@@ -3,6 +3,7 @@ import locale
 import ../../src/history
 import ../../src/requests { Detail }
 import ./estimate_form { EstimateForm }
+import ./hold_list { HoldList }
 import ./job_controls { Timesheet }
 import ./labels { DepartmentTag, EditedBadge, StatusBadge }
 import ./layout { Shell }
@@ -27,6 +28,7 @@ view RequestScreen(number: Int, edit page: Int? = none) at "/requests/{number}" 
   </header>
   <div class="with-aside">
     <div class="stack">
+      <HoldList holds={[@detail.hold].filter_map(it => it)}/>
       if not @wording.details.is_blank() { <p class="card prose">{@wording.details}</p> }
       <Timeline number={number} happenings={@happenings} page={edit @page}/>
     </div>

@@ -52,6 +52,8 @@ test "a lead learns nothing of another department's titles, details or comments"
     own = queue_up(sam, ana, "Pipeline", 4)
     sam.send(Server.lists.move(own, none))
     sam.send(Server.history.comment(own, "Hello"))
+    hold(sam, own)
+    end_hold(sam, own)
     _ = sam.send(
       Server.lists.rewrite(own, Edit.of(Wording { title: "Pipeline" }, Wording { title: "Churn" }))
     )
@@ -64,6 +66,37 @@ fn write_about(lead: TestClient, secret: Str) -> Reply {
   }
 
   lead.post_call(Server.history.comment(1, secret))
+}
+
+test "a lead learns nothing of the words that hold another department's work, or call it off"
+    with scenarios {
+  set_time_limit(5m)
+  two_worlds.run(play, worlds => {
+    Cast { manager, ana, fay, sam } = cast()
+    for _ in 1..=2 {
+      ana.send(Server.jobs.take_next(queue_up(fay, ana, "Budget", 4)))
+    }
+
+    ana.send(Server.timesheet.record(2, 1))
+    _ = worlds.secretly_either(
+      owner: manager,
+      outsiders: [sam, anonymous()],
+      () => stall_over(manager, "Redundancies"),
+      () => stall_over(manager, "A merger"),
+    )
+
+    own = queue_up(sam, ana, "Pipeline", 4)
+    hold(sam, own)
+    end_hold(sam, own)
+    hold(sam, own)
+  })
+}
+
+fn stall_over(manager: TestClient, secret: Str) -> Reply {
+  hold(manager, 1, secret)
+  end_hold(manager, 1, secret)
+  hold(manager, 1, secret)
+  manager.post_call(Server.jobs.call_off(progress(manager, 2), secret))
 }
 
 test "only a manager can tell what someone's email address is" with scenarios {
@@ -83,6 +116,7 @@ test "only a manager can tell what someone's email address is" with scenarios {
 
 const only_for_team = """
   /_calls/estimates/* /_calls/jobs/* /_calls/timesheet/* /_calls/history/latest_anywhere
+  /_calls/holds/anywhere
   """
 
 const only_for_managers = """

@@ -5,6 +5,7 @@ import server/backend { Tx, User }
 import ./access { Viewer }
 import ./account
 import ./history
+import ./paging { Page }
 import ./rows { Comment, Details, Event, Request }
 import ./state { State }
 import ./summaries { Summary, summarize }
@@ -16,6 +17,31 @@ pub data Hold {
   asked_by: Text,
   asked_at: Moment,
   may_end: Bool,
+}
+
+export query in_department(user: User, db: State, id: Int, page: Int = 1) -> Page<Hold> {
+  viewer = access.viewer(db, user)
+  longest_first(db, viewer, held_in(db, viewer, id), page)
+}
+
+export query count_in(user: User, db: State, id: Int) -> Int {
+  held_in(db, access.viewer(db, user), id).size
+}
+
+export query anywhere(user: User, db: State, page: Int = 1) -> Page<Hold> {
+  viewer = access.teammate(db, user)
+  longest_first(db, viewer, access.requests(db, viewer).filter(it => it.is_on_hold()), page)
+}
+
+fn held_in(db: State, viewer: Viewer, department_id: Int) -> List<Request> {
+  _ = access.open_department(db, viewer, department_id)
+  access.requests(db, viewer).filter(it => it.department_id == department_id and it.is_on_hold())
+}
+
+// Ids sort in the order that they were made, whatever the clock said.
+fn longest_first(db: State, viewer: Viewer, held: [Request], page: Int) -> Page<Hold> {
+  shown = paging.page_of(held.sorted_by(it => it.hold_id else ""), page)
+  shown.with_items(shown.items.map(it => hold_on(db, viewer, it) else panic("it's on hold")))
 }
 
 export mutation start(user: User, edit db: State, edit tx: Tx, number: Int, question: Comment) {

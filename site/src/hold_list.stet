@@ -1,31 +1,52 @@
 // Holds, each with its question and a place to answer it.
+import calls
 import widgets/relative_time { RelativeTime }
 import ../../src/holds { Hold }
+import ../../src/paging { Page }
+import ./labels { DepartmentTag, RequestTitle }
+import ./layout { Pager }
+
+// Only the team may see these, so the queue's screen can't await them.
+pub view DeskHolds() {
+  var page = 1
+  live fetched = Server.holds.anywhere(@page)
+  live latest = calls.keep_previous(@fetched)
+
+  if @latest.value is some(found) { <PagedHolds holds={found} on.turn={@page = value}/> }
+}
+
+pub view PagedHolds(holds: Page<Hold>, on.turn: Int) {
+  <HoldList holds={holds.items} names_requests={true} has_other_pages={holds.page_count > 1}/>
+  <Pager
+    label="Holds"
+    page={holds.number}
+    page_count={holds.page_count}
+    on.change={on.turn(value)}
+  />
+}
 
 // Draw this even when there are no holds. One may end while it's being answered, and it then stays
 // here with what was typed, so that the answer is neither lost nor given to a later question.
-pub view HoldList(holds: List<Hold>) {
+pub view HoldList(holds: List<Hold>, names_requests: Bool = false, has_other_pages: Bool = false) {
   var begun: List<Hold> = []
   live gone = @begun.filter(kept => not holds.any(it => it.id == kept.id))
   live shown = (holds + @gone).sorted_by(it => it.id)
+  live fate = if has_other_pages { "has ended, or is on another page" } else { "has ended" }
 
   if not @shown.is_empty() {
     <div class="card stack holds">
       <h2>
-        if holds.is_empty() { "Your unsent answer" } else { "On hold" }
+        {if holds.is_empty() { "Your unsent answer" } else { "On hold" }}
       </h2>
       for hold in @shown {
-        is_gone = @gone.has(hold)
+        (is_begun, is_gone) = (@begun.any(it => it.id == hold.id), @gone.has(hold))
         <div class="hold" class.gone={is_gone}>
-          <p class="prose note question">{hold.question}</p>
-          <p class="meta">
-            <span class="asker">"Asked by {hold.asked_by}"</span>
-            <RelativeTime at={hold.asked_at} is_past={true}/>
-          </p>
+          if names_requests { <RequestTitle request={hold.request}/> }
+          <Question hold={hold} names_request={names_requests}/>
           if is_gone {
-            <p class="alert warning">"This hold has ended. Here's what you typed."</p>
+            <p class="alert warning">"This hold {@fate}. Here's what you typed."</p>
           }
-          if hold.may_end or @begun.any(it => it.id == hold.id) {
+          if hold.may_end or is_begun {
             <AnswerForm
               hold={hold}
               may_discard={is_gone}
@@ -37,6 +58,24 @@ pub view HoldList(holds: List<Hold>) {
       }
     </div>
   }
+}
+
+view Question(hold: Hold, names_request: Bool) {
+  <p class="prose note question">{hold.question}</p>
+  <p class="meta">
+    <span class="asker">"Asked by {hold.asked_by}"</span>
+    <RelativeTime at={hold.asked_at} is_past={true}/>
+    if names_request {
+      <DepartmentTag department={hold.request.department}/>
+      <span class="stage">
+        if hold.request.analyst is some(analyst) {
+          "In progress with {analyst}"
+        } else {
+          "Not started"
+        }
+      </span>
+    }
+  </p>
 }
 
 view AnswerForm(hold: Hold, may_discard: Bool, on.begin, on.done) {

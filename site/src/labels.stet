@@ -65,6 +65,7 @@ pub view JobList(jobs: [Summary]) {
           <DepartmentTag department={job.department}/>
           <span>{job.analyst else ""}</span>
           <span class="progress">"{words.hours(job.spent)} of {words.hours(job.estimate)}"</span>
+          if job.status is :on_hold { <StatusBadge status={job.status}/> }
           <EditedBadge request={job}/>
         </p>
       </div>

@@ -9,6 +9,7 @@ import widgets/toasts
 import widgets/tooltips
 import ../../src/account { Me }
 import ../../src/estimates
+import ../../src/holds
 import ./sign_in { SignInAgain }
 
 // Goes around every screen.
@@ -48,11 +49,7 @@ pub view Shell(children: view()) in Layout {
 view Navigation(me: Me) {
   <nav>
     <a href="/" aria-current={current_if("")}><Icon name={icons.layers}/>"Queue"</a>
-    if me.department_id is some(id) {
-      <a href="/departments/{id}" aria-current={current_if("departments")}>
-        <Icon name={icons.list_ordered}/>"Our list"
-      </a>
-    }
+    if me.department_id is some(id) { <ListLink department_id={id}/> }
     if me.role is not :lead { <WorkLink/> }
     <a href="/requests" aria-current={current_if("requests")}>
       <Icon name={icons.search}/>"Requests"
@@ -62,6 +59,18 @@ view Navigation(me: Me) {
       <a href="/people" aria-current={current_if("people")}><Icon name={icons.users}/>"People"</a>
     }
   </nav>
+}
+
+view ListLink(department_id: Int) {
+  live held = Server.holds.count_in(department_id)
+
+  <a href="/departments/{department_id}" aria-current={current_if("departments")}>
+    <Icon name={icons.list_ordered}/>
+    "Our list"
+    if @held is some(count) and count > 0 {
+      <span class="badge warning" data-tip="{count} on hold">"{count}"</span>
+    }
+  </a>
 }
 
 view WorkLink() {

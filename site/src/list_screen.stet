@@ -4,18 +4,21 @@ import icons { Icon }
 import ../../src/account
 import ../../src/board
 import ../../src/history
+import ../../src/holds
 import ../../src/lists { DepartmentList }
 import ./brief_forms { NewRequestDialog }
 import ./charts { Ribbon }
+import ./hold_list { PagedHolds }
 import ./labels { JobList, RetiredNotice, tint }
 import ./layout { Shell }
 import ./ranked_list { OwnList, ReadOnlyList }
 import ./timeline { Latest }
 import ./words
 
-view ListScreen(id: Int) at "/departments/{id}" in Shell {
+view ListScreen(id: Int, edit page: Int = 1) at "/departments/{id}" in Shell {
   live me = await Server.account.me()
   live list = await Server.lists.of_department(id)
+  live held = await Server.holds.in_department(id, @page)
   live desk = await Server.board.get()
   live latest = await Server.history.latest_in(id)
   live name = @list.standing.department.name
@@ -44,6 +47,7 @@ view ListScreen(id: Int) at "/departments/{id}" in Shell {
   <Outlook list={@list}/>
   <div class="with-aside">
     <div class="stack tint-{tint(id)}">
+      <PagedHolds holds={@held} on.turn={@page = value}/>
       if not @desk.queue.is_empty() { <Ribbon queue={@desk.queue} own_id={id}/> }
       if @list.waiting.is_empty() {
         <p class="empty">"Nothing is waiting."</p>

@@ -4,6 +4,7 @@ import ../../src/account { Me }
 import ../../src/board { Board }
 import ../../src/summaries { Summary }
 import ./charts { Ribbon, UsageBars }
+import ./hold_list { DeskHolds }
 import ./labels { DepartmentTag, JobList, RequestTitle, RetiredNotice, tint }
 import ./layout { Shell }
 import ./next_job { NextJob }
@@ -45,6 +46,7 @@ view Overview(desk: Board, me: Me) {
         <Ribbon queue={desk.queue} own_id={me.department_id}/>
         <QueueTable queue={desk.queue} own_id={me.department_id}/>
       }
+      if me.role is not :lead { <DeskHolds/> }
     </div>
     <aside class="stack">
       <UsageBars standings={desk.standings}/>

@@ -106,7 +106,7 @@ tr:has(.own) { --row-background: var(--muted) }
 .unsized .prose { margin-top: 0.25rem; max-width: 44rem }
 
 /* Holds */
-.holds h2 { font-size: 1.125rem }
+.holds h2, .held-jobs > h2 { font-size: 1.125rem }
 .hold { display: grid; grid-template-columns: minmax(0, 1fr); gap: 0.375rem }
 .hold + .hold { padding-top: 1rem; border-top: 1px solid var(--border) }
 .hold form { margin-top: 0.375rem; gap: 0.5rem }

@@ -415,3 +415,42 @@ test "of calls that arrive at once and can't all stand, just one goes through" w
     })
   })
 }
+
+test "My work has held jobs apart, and offers the next job when there are no others"
+    with scenarios, test_tabs {
+  play(() => {
+    Cast { ana, fay, .. } = long_job()
+    ana.send(Server.jobs.take_next(2))
+    hold(ana, 1)
+    hold(ana, ask(fay, "Tax"))
+    tab = ana.open_tab("/work")
+    expect tab.texts(css(".my-job .title")) == ["A report", "Ledger"]
+    expect tab.texts(css(".held-jobs .title")) == ["Ledger"]
+    expect tab.is_visible("Finish A report") and not tab.is_visible("Finish Ledger")
+    expect tab.count(css(".next-job, nav .badge")) == 0
+    expect tab.is_visible("Every request has an estimate, or is on hold.")
+
+    tab.type("Hours spent on Ledger", "1")
+    tab.click("Record hours on Ledger")
+    expect tab.texts(css(".held-jobs .progress")) == ["3 h of 40 h"]
+    hold(ana, 2)
+    expect becomes_true(5s, () => tab.is_visible("Take this job"))
+    expect tab.texts(css(".held-jobs .title")) == ["Ledger", "A report"]
+  })
+}
+
+test "a late ending with no answer is also told why it's refused" with scenarios, test_tabs {
+  play(() => {
+    Cast { ana, fay, .. } = long_job()
+    hold(ana, 1, "Which ledger?")
+    tab = fay.open_tab("/departments/1")
+    tab.set_network(:late_request(5s))
+    tab.click("End the hold on request #1")
+    tab.set_network(:ok)
+    end_hold(ana, 1)
+    hold(ana, 1, "Which year?")
+    expect becomes_true(15s, () => tab.has_text(css("body"), "That hold has already ended"))
+    wait(1m)
+    expect tab.texts(css(".question")) == ["Which year?"]
+  })
+}

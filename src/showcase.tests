@@ -8,6 +8,7 @@ import ./board
 import ./cast { Cast, estimate }
 import ./departments { add_department }
 import ./history
+import ./holds { hold }
 import ./jobs { finish_in }
 import ./lists { Wording }
 import ./people { invited }
@@ -71,6 +72,9 @@ pub fn showcase() -> Cast {
   leads[1].send(
     Server.history.comment(6, "Yes, if they were signed by midnight. Thanks for checking!")
   )
+  hold(ana, 16, "Is that gross margin, or margin after freight and returns?")
+  wait(3h)
+  hold(ana, 6, "The CRM export has no rows for March. Can someone send it again?")
   Cast { manager, ana, fay: leads[0], sam: leads[1] }
 }
 

@@ -84,7 +84,7 @@ view QueueTable(queue: List<Summary>, own_id: Int?) {
     </data_table.Table>
     if queue.size > 10 { <data_table.Footer table={@table}/> }
     <small class="muted">
-      "This is the order if nothing changes. New requests, new estimates and finished jobs can move it."
+      "This is the order if nothing changes. New requests, new estimates, holds and finished jobs can move it."
     </small>
   </div>
 }

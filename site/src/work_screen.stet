@@ -1,4 +1,5 @@
-// An analyst's jobs, or the next one if they have none, and the requests that need an estimate.
+// An analyst's jobs, or the next one if they have none to get on with, and the requests that need
+// an estimate.
 import ../../src/board
 import ../../src/estimates { Unsized }
 import ../../src/history
@@ -19,13 +20,21 @@ view WorkScreen(edit page: Int = 1) at "/work" in Shell {
   live desk = await Server.board.get()
   live unsized = await Server.estimates.needed(@page)
   live latest = await Server.history.latest_anywhere()
+  live active = @my_jobs.filter(it => it.status is not :on_hold)
+  live held = @my_jobs.filter(it => it.status is :on_hold)
 
   <title>"My work"</title>
   <h1>"My work"</h1>
   <div class="with-aside">
     <div class="stack">
-      if @my_jobs.is_empty() { <NextJob desk={@desk} may_take={true}/> }
-      for job in @my_jobs { <JobCard job={job}/> }
+      if @active.is_empty() { <NextJob desk={@desk} may_take={true}/> }
+      for job in @active { <JobCard job={job}/> }
+      if not @held.is_empty() {
+        <div class="stack held-jobs">
+          <h2>"On hold"</h2>
+          for job in @held { <JobCard job={job}/> }
+        </div>
+      }
       <ToEstimate unsized={@unsized} on.turn={@page = value}/>
     </div>
     <aside><Latest happenings={@latest}/></aside>
@@ -48,7 +57,14 @@ view JobCard(job: Summary) {
     <div class="bar">
       <span class="solid" style.width="{min(100, words.percent(job.spent, @estimate))}%"></span>
     </div>
-    <div class="row spread"><HoursForm job={job}/><FinishButton job={job}/></div>
+    <div class="row spread">
+      <HoursForm job={job}/>
+      if job.status is :on_hold {
+        <a class="button" href="/requests/{job.number}">"See the hold"</a>
+      } else {
+        <FinishButton job={job}/>
+      }
+    </div>
   </div>
 }
 
@@ -61,7 +77,7 @@ view ToEstimate(unsized: Page<Unsized>, on.turn: Int) {
       </p>
     </hgroup>
     if unsized.items.is_empty() {
-      <p class="empty">"Every request has an estimate."</p>
+      <p class="empty">"Every request has an estimate, or is on hold."</p>
     } else {
       <ul class="list unsized">
         for request in unsized.items key request.summary.number { <UnsizedRow request={request}/> }

@@ -2,7 +2,7 @@
 """One lead writes a great deal, and the screens that others depend on have to stay small.
 
 This finds each query by itself. A reply may grow by a short row for each request, but not by its
-details or its comments.
+details, its comments or the question that it's on hold for.
 """
 import json
 import re
@@ -13,6 +13,7 @@ from support.served import Person, add_department, running_server
 SOURCE = Path(__file__).parent.parent / "src"
 LONGEST = "\x01" * 5000  # JSON takes six bytes for each of these.
 BATCH = 200
+REQUESTS_A_BATCH = 2 * BATCH  # Half of them are put on hold.
 MOST_BYTES_A_ROW = 500
 MOST_BYTES_A_REPLY = 2_000_000
 
@@ -21,6 +22,8 @@ def write_batch(lead):
     for _ in range(BATCH):
         lead.call("lists/add", wording={"title": "t" * 120, "details": LONGEST})
         lead.call("history/comment", number=1, text=LONGEST)
+        stalled = lead.call("lists/add", wording={"title": "t" * 120})
+        lead.call("holds/start", number=stalled, question=LONGEST)
 
 
 def reply_sizes(manager):
@@ -41,10 +44,10 @@ with running_server() as log:
     write_batch(lead)
     after = reply_sizes(manager)
 
-assert {"estimates/needed", "history/of_request"} <= after.keys()
+assert {"estimates/needed", "history/of_request", "holds/anywhere"} <= after.keys()
 swollen = {
     route: (before[route], size)
     for route, size in after.items()
-    if size > min(before[route] + BATCH * MOST_BYTES_A_ROW, MOST_BYTES_A_REPLY)
+    if size > min(before[route] + REQUESTS_A_BATCH * MOST_BYTES_A_ROW, MOST_BYTES_A_REPLY)
 }
 assert not swollen, swollen

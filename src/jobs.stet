@@ -32,11 +32,12 @@ export mutation take_next(user: User, edit db: State, edit tx: Tx, number: Int) 
   claim if succeeds { db.requests.row(number)?.stage == some(:started(user.id)) }
 
   viewer = access.teammate(db, user)
+  front = db.desk().next_job()
   if db.requests.get(number)?.is_on_hold() == true {
     fail calls.invalid("That request is on hold, so it can't be taken.")
   }
 
-  next = db.desk().next_job() else fail calls.invalid("There's no job left to take.")
+  next = front else fail calls.invalid("There's no job left to take.")
   if next.number != number {
     fail calls.invalid("The queue has just changed, and that job is no longer next.")
   }

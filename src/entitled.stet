@@ -6,6 +6,10 @@ import ./state { State }
 
 pub spec fn is_on_team(user: User) -> Bool { user.role >= Role.analyst.rank() }
 
+pub spec fn is_manager(user: User) -> Bool { user.role >= Role.manager.rank() }
+
+pub spec fn is_analyst(user: User) -> Bool { is_on_team(user) and not is_manager(user) }
+
 pub spec fn department_of(db: State, user: User) -> Int? {
   if is_on_team(user) { none } else { db.leads.row(user.id) }
 }
@@ -36,6 +40,27 @@ pub spec fn to_record(db: State, user: User, number: Int) -> Bool {
   }
 }
 
+pub spec fn to_hold(db: State, user: User, number: Int) -> Bool {
+  request = db.requests.row(number) else return false
+  request.hold_id is none and match request.stage {
+    :waiting => is_manager(user)
+      or department_of(db, user) == request.department_id
+      or (is_analyst(user) and request.estimate is none)
+    :started(analyst_id) => to_work_for(user, analyst_id)
+    else => false
+  }
+}
+
+pub spec fn to_end_hold(db: State, user: User, number: Int) -> Bool {
+  request = db.requests.row(number) else return false
+  is_lead = department_of(db, user) == request.department_id
+  request.hold_id is not none and match request.stage {
+    :waiting => is_lead or is_manager(user)
+    :started(analyst_id) => is_lead or to_work_for(user, analyst_id)
+    else => false
+  }
+}
+
 spec fn to_work_for(user: User, analyst_id: Str) -> Bool {
-  user.role >= Role.manager.rank() or (is_on_team(user) and analyst_id == user.id)
+  is_manager(user) or (is_on_team(user) and analyst_id == user.id)
 }

@@ -33,6 +33,11 @@ pub fn log(
   id
 }
 
+pub spec fn saved_note(db: State, id: Text, number: Int) -> Text? {
+  stored = try db.history.row((id, number))
+  stored.read(private_rows.read_as(stored.owner))?.note
+}
+
 export mutation comment(user: User, edit db: State, edit tx: Tx, number: Int, text: Comment) {
   request = access.request(db, access.viewer(db, user), number, :read)
   log(edit db, edit tx, request, :commented, note: text)

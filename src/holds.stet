@@ -4,11 +4,13 @@ import calls
 import server/backend { Tx, User }
 import ./access { Viewer }
 import ./account
+import ./entitled
 import ./history
 import ./paging { Page }
 import ./rows { Comment, Details, Event, Request }
 import ./state { State }
 import ./summaries { Summary, summarize }
+import ./turns
 
 pub data Hold {
   key id: Text,
@@ -45,9 +47,20 @@ fn longest_first(db: State, viewer: Viewer, held: [Request], page: Int) -> Page<
 }
 
 export mutation start(user: User, edit db: State, edit tx: Tx, number: Int, question: Comment) {
+  claim succeeds == entitled.to_hold(old db, user, number)
+  claim if succeeds {
+    db.requests.row(number)?.hold_id is some(id) and history.saved_note(db, id, number) == question
+  }
+
+  claim if succeeds { turns.keeps_used_hours(old db, db) }
+  claim if succeeds and (old db).is_valid() and entitled.is_analyst(user) {
+    turns.keeps_queue(old db, db)
+  }
+
   request = access.request(db, access.viewer(db, user), number, :hold)
   hold_id = history.log(edit db, edit tx, request, :held, note: question)
   db.requests.put(number, Request { ..request, hold_id })
+  proof turns.hold_moves_nothing(old db, db, number)
 }
 
 // A hold is never edited, so its id is enough to say which question is being answered.
@@ -59,6 +72,20 @@ export mutation end(
   hold_id: Text,
   answer: Details = "",
 ) {
+  claim succeeds
+    == (entitled.to_end_hold(old db, user, number)
+      and (old db).requests.row(number)?.hold_id == hold_id)
+  claim if succeeds {
+    db.requests.row(number)?.hold_id is none and any id: Text {
+      (old db).history.row((id, number)) is none and history.saved_note(db, id, number) == answer
+    }
+  }
+
+  claim if succeeds { turns.keeps_used_hours(old db, db) }
+  claim if succeeds and (old db).is_valid() and entitled.is_analyst(user) {
+    turns.keeps_queue(old db, db)
+  }
+
   request = access.request(db, access.viewer(db, user), number, :end_hold)
   if request.hold_id != hold_id {
     fail calls.invalid("That hold has already ended, and there's now a new one. Read that first.")
@@ -66,6 +93,7 @@ export mutation end(
 
   db.requests.put(number, Request { ..request, hold_id: none })
   history.log(edit db, edit tx, request, :ended_hold, note: answer)
+  proof turns.hold_moves_nothing(old db, db, number)
 }
 
 // `request` has to be one that access.stet gave this viewer.

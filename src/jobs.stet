@@ -12,6 +12,7 @@ import ./rows { Comment, Details, Effort, Hours, Request }
 import ./state { State, database }
 import ./summaries { Summary, summarize }
 import ./timesheet
+import ./turns
 
 // A job as someone saw it when they made a decision about it. Two analysts can have one name, and a
 // job can come back to the same one, so it's `stage_since` that shows a change of hands.
@@ -94,6 +95,15 @@ export mutation call_off(
   seen: Seen<Progress>,
   reason: Comment,
 ) {
+  // The job's recorded hours take its estimate's place in its department's count.
+  claim if succeeds and (old db).requests.row(seen.value.number) is some(was) {
+    db.requests.row(seen.value.number) is some(now)
+      and now.stage is :called_off(_, _)
+      and now.spent == was.spent
+      and turns.used(db, was.department_id)
+        == turns.used(old db, was.department_id) - (was.estimate?.units else 0) + was.spent.units
+  }
+
   _ = access.manager(db, user)
   job = unchanged_job(db, user, seen, :call_off)
   if job.spent <= 0 {
@@ -109,6 +119,7 @@ export mutation call_off(
   })
 
   history.log(edit db, edit tx, job, :called_off(job.spent), note: reason)
+  proof turns.desk_has_it_replaced(old db, db, seen.value.number)
 }
 
 // Undoes taking a job. It goes back to the place in its department's list that it had.

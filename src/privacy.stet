@@ -5,6 +5,7 @@ import server/private_rows { Private }
 import ./board
 import ./estimates
 import ./history
+import ./holds
 import ./jobs
 import ./lists
 import ./requests
@@ -43,6 +44,16 @@ pub fn list_opens_just_for_its_readers(db: State, user: User, id: Int) -> Bool f
   is_reader = db.departments.has(id) and may_read(db, user, id)
   (outcome(() => lists.of_department(user, db, id)) is :replied(_)) == is_reader
     and (outcome(() => history.latest_in(user, db, id)) is :replied(_)) == is_reader
+}
+
+pub fn holds_open_just_for_their_readers(db: State, user: User, id: Int, page: Int) -> Bool
+    fails nothing {
+  claim result
+
+  is_reader = db.departments.has(id) and may_read(db, user, id)
+  (outcome(() => holds.in_department(user, db, id, page: page)) is :replied(_)) == is_reader
+    and (outcome(() => holds.count_in(user, db, id)) is :replied(_)) == is_reader
+    and (outcome(() => holds.anywhere(user, db, page: page)) is :replied(_)) == is_on_team(user)
 }
 
 pub fn work_lists_open_just_for_the_team(db: State, user: User, page: Int) -> Bool fails nothing {
@@ -109,6 +120,13 @@ pub fn latest_hides_words(db: State, user: User, change: Rewording, id: Int) -> 
   claim result
 
   goes_unseen(db, user, change, it => history.latest_in(user, it, id))
+}
+
+pub fn holds_hide_words(db: State, user: User, change: Rewording, id: Int, page: Int) -> Fact
+    fails nothing {
+  claim result
+
+  goes_unseen(db, user, change, it => holds.in_department(user, it, id, page: page))
 }
 
 fn goes_unseen<T, E>(

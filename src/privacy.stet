@@ -10,7 +10,7 @@ import ./jobs
 import ./lists
 import ./requests
 import ./roles { Role }
-import ./rows { Brief }
+import ./rows { Brief, Event }
 import ./state { State }
 
 // These two don't use access.stet, or a slip there would change the rule along with the code.
@@ -73,9 +73,11 @@ pub fn archive_has_just_the_readable_requests(db: State, user: User) -> Bool fai
     and listed.size == db.requests.all().values().count(it => may_read(db, user, it.department_id))
 }
 
-// ## Another department's title and details make no difference to any reply or refusal
+// ## Another department's words make no difference to any reply or refusal
 
-pub data Rewording { number: Int, brief: Brief }
+// `line` replaces the line of history with that id, such as a comment, or a hold's question or
+// answer.
+pub data Rewording { number: Int, brief: Brief, line: (Text, Event)? }
 
 pub type Fact = ProofOnly<Bool>
 
@@ -104,6 +106,7 @@ pub fn request_hides_words(db: State, user: User, change: Rewording, number: Int
   goes_unseen(db, user, change, it => requests.one(user, it, number))
 }
 
+// The next two queries find their lines by an index, so these cover just the title and details.
 pub fn history_hides_words(
   db: State,
   user: User,
@@ -113,13 +116,18 @@ pub fn history_hides_words(
 ) -> Fact fails nothing {
   claim result
 
-  goes_unseen(db, user, change, it => history.of_request(user, it, number, page: page))
+  goes_unseen(
+    db,
+    user,
+    Rewording { ..change, line: none },
+    it => history.of_request(user, it, number, page: page),
+  )
 }
 
 pub fn latest_hides_words(db: State, user: User, change: Rewording, id: Int) -> Fact fails nothing {
   claim result
 
-  goes_unseen(db, user, change, it => history.latest_in(user, it, id))
+  goes_unseen(db, user, Rewording { ..change, line: none }, it => history.latest_in(user, it, id))
 }
 
 pub fn holds_hide_words(db: State, user: User, change: Rewording, id: Int, page: Int) -> Fact
@@ -151,5 +159,10 @@ fn secretly_reworded(db: State, user: User, change: Rewording) -> State? {
 
   var other = copy db
   other.briefs.put(change.number, Private("{department_id}", change.brief))
+  if change.line is some((id, event))
+      and db.history.get((id, change.number))?.owner == "{department_id}" {
+    other.history.put((id, change.number), Private("{department_id}", event))
+  }
+
   other
 }

@@ -135,6 +135,7 @@ pub fn only_its_analyst_works(before: State, after: State, tx: Tx) -> Bool {
   after.requests.all_changes(before.requests, (_, old_row, now) => {
     was = old_row else return true
     is_answered_by_lead = leads(before, tx, was.department_id)
+      and was.hold_id is not none
       and now == Request { ..was, hold_id: none }
     was.analyst_id() is none or works_on(tx, was) or is_answered_by_lead
   })
@@ -228,8 +229,10 @@ pub fn periods_go_forward(before: State, after: State) -> Bool {
 // `hours_add_up` then keeps the job's total from changing too.
 pub fn past_hours_are_final(before: State, after: State) -> Bool {
   after.time_entries.all_changes(before.time_entries, (entry_key, _, _) => {
-    period = before.requests.get(entry_key.0)?.closing_period() else return true
-    period >= before.period.number
+    match before.requests.get(entry_key.0)?.stage {
+      some(:finished(_, period) | :called_off(_, period)) => period >= before.period.number
+      else => true
+    }
   })
 }
 
@@ -238,7 +241,7 @@ pub fn past_hours_are_final(before: State, after: State) -> Bool {
 pub fn no_job_is_free(before: State, after: State) -> Bool {
   after.requests.all_new_values(
     before.requests,
-    it => it.closing_period() is not none and it.spent <= 0,
+    it => it.stage is :finished(_, _) | :called_off(_, _) and it.spent <= 0,
     is_free => not is_free,
   )
 }

@@ -1,6 +1,6 @@
 # Top Request
 
-A service desk for a reporting team that answers a whole company. Each department's lead puts their own requests in order. Analysts estimate them, take the next job and record their hours, and their manager gives each department a share. The app weaves the lists into one queue by hours used per share, and shows each lead where their requests fall in it. NOTES.md has the rules, and the questions that the brief left open.
+A service desk for a reporting team that answers a whole company. Each department's lead puts their own requests in order. Analysts estimate them, take the next job and record their hours, and their manager gives each department a share. The app weaves the lists into one queue by hours used per share, and shows each lead where their requests fall in it. Work that stalls on a question can be put on hold, and a manager can call off a job that's no longer wanted. NOTES.md has the rules.
 
 ## Starting it
 
@@ -13,37 +13,43 @@ That needs Node 22.15 or later. Open http://127.0.0.1:8080 and sign in with thos
 
 ## Limits
 
-There's no limit on how many requests or comments one person adds, and enough of them would fill the server's memory. Everyone is invited, and a manager can disable them.
+There's no limit on how many requests, comments or holds one person adds, and enough of them would fill the server's memory. Everyone is invited, and a manager can disable them.
 
 A new or edited title needs a letter, number, punctuation mark or symbol that Unicode doesn't list as ignorable. That goes by Unicode 17's tables, and not by what a font draws. So a symbol that's drawn blank, such as the empty Braille pattern U+2800, still passes, and a title of just accents, private-use characters or newer ones doesn't.
 
 ## What's proved
 
-- **The next job** is the top estimated request of the waiting department with the lowest hours per share, counting work in progress at its estimate, and a tie goes to the request that was saved first. There always is one while a department is waiting. src/fairness.stet states this, and it covers every saved request.
-- **The whole queue** is the order in which taking the next job, again and again, would start them all. Every estimated request that's waiting is in it once, and each department's are in its lead's order.
-- **A place in the queue,** as the server sends it for the queue, a department's list or one request, has the right position, hours ahead and working days (src/places.stet).
-- **A department's list,** as the server sends it, has just its waiting requests, in the order that the queue goes by.
+- **The next job** is the top estimated request of the waiting department with the lowest hours per share, counting work in progress at its estimate, and a tie goes to the request that was saved first. Requests on hold are left out. There always is one while a department is waiting. src/fairness.stet states this, and it covers every saved request.
+- **The whole queue** is the order in which taking the next job, again and again, would start them all. Every estimated request that's waiting, and isn't on hold, is in it once, and each department's are in its lead's order.
+- **A place in the queue,** as the server sends it for the queue, a department's list or one request, has the right position, hours ahead and working days, which leave out jobs on hold (src/places.stet).
+- **A department's list,** as the server sends it, has just its waiting requests that aren't on hold, in the order that the queue goes by.
 - **No call to the server can** do any of these. Each is also checked at every save.
   - Start any job but the next one, or let a lead start one.
   - Start a job that's marked as edited since its estimate.
+  - Start or finish anything that's on hold, or move or estimate an unstarted request that is.
+  - Let anyone start or end a hold whom NOTES.md doesn't allow to, replace one hold with another, or start one without its line of history.
+  - Leave a closed request on hold, or end a hold along with any other change to its stage, analyst, estimate or hours, except by closing it.
   - Change a request's rank, unless it hasn't started and the caller leads its department.
   - Add, edit or withdraw a request, except on those same terms.
   - Give a new request a lower number or rank than an older one, give two requests the same rank, or misstate who asked and when.
-  - Let a lead set an estimate, or anyone but a manager decline a request or put a job back.
+  - Let a lead set an estimate, or anyone but a manager decline a request, put a job back or call one off.
   - Change a started job's stage, estimate or entries, unless the caller is its analyst or a manager.
   - Change an estimate to less than the hours that are recorded.
   - Record hours under someone else's account, or on a request that hasn't started.
   - Leave a job's hours different from the sum of its entries.
-  - Clear an estimate, put back a job that has hours, finish one into any period but the current one, or go back to an earlier period.
-  - Finish a job with no hours, or remove all of a finished job's hours.
-  - Add or remove hours on a job that was finished in an earlier period.
+  - Clear an estimate, put back a job that has hours, finish or call off one into any period but the current one, or go back to an earlier period.
+  - Finish or call off a job with no hours, or remove all of its hours afterwards.
+  - Add or remove hours on a job that was finished or called off in an earlier period.
   - Change a name, a department, a share, the period, the pace or who leads what, unless the caller is a manager.
   - Erase a request, move it to another department, reopen a closed one, or edit or remove a line of its history.
   - Add a line of history under someone else's account, with another time, or to a request that the caller may not read. Nor can the line give a stage, an estimate or hours that the request doesn't have.
   - Save a request for a department that doesn't exist, or file its words under another department.
-- **Nothing is done behind a lead's back.** A call that changes a request's words, estimate, stage or analyst, removes hours or corrects a finished job's, adds a line of that kind to its history (src/harms.stet). This one isn't also checked at a save.
-- **A request, its history and its department's list open just for the team and that department's leads** (src/privacy.stet). Changing another department's title or details makes no difference to what a lead gets from the queries that read requests, not even to a refusal.
-- **Only one function can hand out a request's saved words,** including its comments, and it does so just for those same people. `State.rules` also reads a new line of history, to accept or refuse it.
+- **Nothing is done behind a lead's back.** A call that changes a request's words, estimate, stage, analyst or hold, removes hours or corrects a closed job's, adds a line of that kind to its history (src/harms.stet). If closing it ends a hold, that's just the closing's line. This one isn't also checked at a save.
+- **Starting or ending a hold changes no department's used hours,** and when an analyst does it, the queue stays the same (src/turns.stet). That's proved of the two calls that do so. Closing a request is another matter.
+- **Calling off a job** puts exactly its recorded hours in place of its estimate, in its department's used hours.
+- **A hold is started or ended just when the caller may do so** (src/entitled.stet), and an answer is accepted only for the hold that it names. The question and the answer are saved as they were sent.
+- **A request, its history and its department's list and holds open just for the team and that department's leads** (src/privacy.stet). Changing another department's title or details makes no difference to what a lead gets from the queries that read requests, not even to a refusal. Nor does changing a line of its history, such as a hold's question, to the queue, a list, the holds or a request.
+- **Only one function can hand out a request's saved words,** including its comments, questions and answers, and it does so just for those same people. `State.rules` also reads a new line of history, to accept or refuse it.
 - **A valid call isn't refused** if it adds or moves a request, takes the next job when that isn't marked as edited, or records hours that aren't final (src/entitled.stet). Taking a job gives it to the caller, and estimating, recording and finishing save the hours that were sent.
 - **A move is saved as it was dropped,** and the rest of the list keeps its order (src/numbering.stet).
 - **The words of a new or edited request, a department's share and a changed name are saved as they were sent.**
@@ -55,7 +61,7 @@ A new or edited title needs a letter, number, punctuation mark or symbol that Un
 
 - They take Stet's libraries, such as its store and sign-in, on trust, and so the caller's id and role too.
 - They go by accounts. The name that's shown beside a line or an entry is that person's present one, which a colleague may share.
-- Each rule is about one call. Several allowed calls can add up to a running job that counts for less than its hours, as the top of NOTES.md describes. A manager can still start a job out of turn, by taking those ahead of it and putting them back.
+- Each rule is about one call. Several allowed calls can add up to a running job that counts for less than its hours, as NOTES.md describes. A manager can still start a job out of turn, by holding those ahead of it, or by taking them and putting them back.
 - They say nothing of a call that panics, which saves nothing, or that a library turns away, as when the disk is full.
 - Those about the queue and about moves rest on the saved numbers, ranks and departments being in order. It's proved that no call upsets them, and the server checks rows that another release saved before it starts.
 - The rules about calls don't cover what an earlier release saved, such as a finished job with no hours.
@@ -65,26 +71,29 @@ A new or edited title needs a letter, number, punctuation mark or symbol that Un
 
 - That the other valid calls are accepted, and the rest of what an allowed call does.
 - The figures that stand beside each share, what's in the list to estimate, and that the team is shown an edited request's mark.
+- Which holds are listed and counted, and in what order, and each request's status.
+- That calling off is refused once the job has changed, and that its reason is saved.
 - Which characters make a title visible.
-- That a reply holds at most a page of details or comments.
-- That another department's comments make no difference to a lead's replies, that no mutation copies its words elsewhere, and that only a manager is sent an email address.
+- That a reply holds at most a page of details, comments or questions.
+- That another department's comments, questions and answers make no difference to a lead's histories or Latest, that no mutation copies its words elsewhere, and that only a manager is sent an email address.
 - Races, lost replies, crashes, screens that are out of date, and accounts.
 - Everything on the page.
 
-The team is trusted with its estimates and hours, which move the queue, and managers with putting a job back. The department's lead can see each of those on the request.
+The team is trusted with its estimates and hours, which move the queue, and managers with putting a job back, holding a request and calling off a job. The department's lead can see each of those on the request.
 
 ## Where things are
 
 - src/rows.stet and src/state.stet have the saved data, and src/desk_rules.stet the rules for changing it.
 - src/fair_queue.stet weaves the queue, and src/access.stet says who may see and do what. The files listed in src/routes.stet export what the page calls.
-- src/fairness.stet, numbering.stet, harms.stet, entitled.stet and privacy.stet say what's proved, and never run. src/proofs/ has the steps of the queue's proof, and `stet prove` keeps its longer searches in proofs/.
+- src/fairness.stet, numbering.stet, harms.stet, entitled.stet, turns.stet and privacy.stet say what's proved, and never run. src/proofs/ has the steps of the proofs about the queue, and `stet prove` keeps its longer searches in proofs/.
 - site/ is the page, which starts in site/src/app.stet. src/showcase.tests fills a desk for screenshots.
-- test/old_desk/ has files that an earlier release saved, and src/old_desk.tests starts a scene on them.
+- src/holds.stet starts, ends and lists holds. A hold's words are those of its line of history.
+- test/old_desk/ and test/desk_before_holds/ have files that earlier releases saved, and src/old_desk.tests starts scenes on them.
 
 The page uses Stet's look, data_table, sortable, dialog, menus, toasts, tooltips, relative_time, avatar and icons. It leaves out combobox, since a select holds a company's departments or a small team; tabs, since each screen has its own address; and shortcuts, since no action is frequent enough to need a key.
 
 ## Putting it online
-Stet's pages are experimental. After changing a saved type, run `stet accept` and commit saved/.
+Stet's pages are experimental. After changing a saved type, run `stet accept` and commit saved/. A release from before holds refuses this one's data, so take a backup before you upgrade from one.
 
 For a hosting service, run `stet release --verify --target x86_64-linux-gnu` and then `stet deploy docker`, which adds a Dockerfile and out/backup. Ship everything in out/, and give it these settings. `stet doc DEPLOY BACKUPS` has the rest.
 - HOST=0.0.0.0 serves other machines, and PORT is 8080 by default. HOSTS lists the names that people call it by, separated by commas, such as notes.example.com or a router's nas.lan or nas.fritz.box. The server refuses any other, apart from an address or a local name such as localhost.

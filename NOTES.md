@@ -2,7 +2,9 @@
 
 ## Open questions for the owner
 
-None.
+- Should a lead get more than plain text for a mention of another department's request? The ticket for
+  mentions asks for a link with the title for "any request", but rule 11 keeps that title from them, and
+  the page wouldn't open. So for them it stays as it was typed.
 
 ## Rules that always hold
 
@@ -48,6 +50,9 @@ Everyone has one role. "The team" is the analysts and the managers.
     one. Closing the request ends it too, and nothing else does.
 16. Starting or ending a hold never changes any department's used hours, and when an analyst does it,
     the queue's order stays the same. Calling off a held job does change them, as rule 2 says.
+17. Text that mentions a request is saved, and comes back for editing, exactly as it was typed.
+18. A link never names or opens any request but the one whose number was typed.
+19. Mentioning a request changes nothing about it.
 
 ## Other rules that people will notice
 
@@ -118,3 +123,17 @@ Everyone has one role. "The team" is the analysts and the managers.
 - It's refused if the job has changed hands, or its total hours have changed, since it was shown.
 - The job's status is "Called off". Its hours count, are corrected and become final as a finished job's
   do, and are among the "Finished" hours beside each share.
+
+### Mentions
+
+- A mention is "#" and a run of the digits 0 to 9 that doesn't begin with 0. It isn't one if a digit or a
+  letter from A to Z, in either case, comes just before the "#" or just after the run.
+- It's shown as a link to that request, open or not, which reads as the number and its present title, as
+  in "#12 Cash forecast". A title there is plain text, and one with nothing visible is left out.
+- That's so in the details, the hold's question and the history's typed words on a request's page, and in
+  the questions in the lists of holds. Everywhere else the text is as it was typed, which includes titles,
+  Latest, and the details beside the next job and in the list to estimate.
+- A number stays plain text while no request has it, or if the reader may not open that request. That
+  goes by who is reading, and not by who wrote it.
+- Nothing is refused because of a mention, and limits on length count only what was typed.
+- Editing a title changes the links to it, but isn't an edit of the requests that mention it.

@@ -9,6 +9,7 @@ import ./departments { add_department }
 import ./history
 import ./holds { end_hold, hold }
 import ./jobs { finish_in, progress }
+import ./links
 import ./lists { Wording }
 import ./main { play }
 import ./people { Post, id_of, invited, lead_of }
@@ -51,7 +52,8 @@ test "a lead learns nothing of another department's titles, details or comments"
 
     own = queue_up(sam, ana, "Pipeline", 4)
     sam.send(Server.lists.move(own, none))
-    sam.send(Server.history.comment(own, "Hello"))
+    sam.send(Server.history.comment(own, "Hello, is this like #1 or #2?"))
+    _ = sam.send(Server.links.to_requests(Set.of([1, 2, own])))
     hold(sam, own)
     end_hold(sam, own)
     _ = sam.send(

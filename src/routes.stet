@@ -9,6 +9,7 @@ import ./estimates
 import ./history
 import ./holds
 import ./jobs
+import ./links
 import ./lists
 import ./people
 import ./planning
@@ -33,6 +34,7 @@ pub fn add(edit router: backend.Router) {
   history.add_routes(edit router)
   holds.add_routes(edit router)
   jobs.add_routes(edit router)
+  links.add_routes(edit router)
   lists.add_routes(edit router)
   people.add_routes(edit router)
   planning.add_routes(edit router)

@@ -14,6 +14,7 @@ SOURCE = Path(__file__).parent.parent / "src"
 LONGEST = "\x01" * 5000  # JSON takes six bytes for each of these.
 BATCH = 200
 REQUESTS_A_BATCH = 2 * BATCH  # Half of them are put on hold.
+EVERY_NUMBER = list(range(1, 2 * REQUESTS_A_BATCH + 1))
 MOST_BYTES_A_ROW = 500
 MOST_BYTES_A_REPLY = 2_000_000
 
@@ -32,6 +33,7 @@ def reply_sizes(manager):
         for name, parameters in re.findall(r"export query (\w+)\(([^)]*)\)", file.read_text()):
             route = f"{file.stem}/{name}"
             arguments = dict.fromkeys(re.findall(r"(\w+): Int", parameters), 1)
+            arguments |= dict.fromkeys(re.findall(r"(\w+): Set<Int>", parameters), EVERY_NUMBER)
             sizes[route] = len(json.dumps(manager.call(route, **arguments)))
     return sizes
 
@@ -43,6 +45,9 @@ with running_server() as log:
     before = reply_sizes(manager)
     write_batch(lead)
     after = reply_sizes(manager)
+
+    # Nobody can have one title sent over and over.
+    lead.call("links/to_requests", status=400, numbers=[1, 1])
 
 assert {"estimates/needed", "history/of_request", "holds/anywhere"} <= after.keys()
 swollen = {

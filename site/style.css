@@ -37,6 +37,8 @@ a:has(> .department):not(:hover) { text-decoration: none }
 /* Requests */
 .title { font-weight: 550; color: var(--foreground); text-decoration: none; overflow-wrap: anywhere }
 a.title:hover { text-decoration: underline }
+/* A title that runs right to left mustn't reorder the words around its link. */
+.mention { unicode-bidi: isolate; white-space: normal }
 .sealed { display: inline-flex; align-items: center; gap: 0.4em; font-weight: 400; color: var(--muted-foreground) }
 .sealed svg { width: 0.9em; height: 0.9em }
 .facts { display: grid; gap: 0.75rem }

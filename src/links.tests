@@ -1,6 +1,11 @@
-import server/scenarios { TestClient, anonymous }
-import ./cast { Cast, cast, queue_up }
+import test_tabs { BrowserTab, css }
+import server/scenarios { TestClient, anonymous, becomes_true, wait }
+import ./cast { Cast, ask, cast, estimate, finance, queue_up, reword, summary }
+import ./history
+import ./holds { end_hold, hold }
+import ./lists { Wording }
 import ./main { play }
+import ./requests
 
 // The desk that the ticket's cases start on.
 fn three_requests() -> Cast {
@@ -26,5 +31,129 @@ test "the team can look up any request, and a lead just their own department's" 
     expect looked_up(fay, numbers) == ["1 Month-end pack"]
     expect looked_up(sam, numbers) == ["3 Pipeline by region"]
     expect looked_up(anonymous(), numbers) fails e and e.kind is :signed_out
+  })
+}
+
+fn comment(writer: TestClient, number: Int, text: Str) {
+  writer.send(Server.history.comment(number, text))
+}
+
+// What the links read as, in the parts of the screen that `within` selects.
+fn mentions(tab: BrowserTab, within: Str = "main") -> List<Text> {
+  tab.texts(css("{within} a.mention"))
+}
+
+fn expect_opens(tab: BrowserTab, link: Str, number: Int) {
+  tab.click(link)
+  expect tab.address() == "/requests/{number}"
+}
+
+test "a mention in a comment is a link, and changes nothing else" with scenarios, test_tabs {
+  play(() => {
+    Cast { ana, fay, .. } = three_requests()
+    before = (ana.send(Server.requests.one(1)), ana.send(Server.history.of_request(1)))
+    (lead, analyst) = (fay.open_tab("/requests/2"), ana.open_tab("/requests/2"))
+    lead.type("Your comment", "Use the figures from #1, please.")
+    lead.click("Comment")
+    wait(1s)
+    for tab in [lead, analyst] {
+      expect tab.texts(css(".note")) == ["Use the figures from #1 Month-end pack, please."]
+      expect_opens(tab, "#1 Month-end pack", 1)
+      expect tab.texts(css("h1")) == ["Month-end pack"]
+    }
+
+    expect (ana.send(Server.requests.one(1)), ana.send(Server.history.of_request(1))) == before
+    lead.visit("/departments/1")
+    expect lead.texts(css(".excerpt")) == ["“Use the figures from #1, please.”"]
+    expect mentions(lead).is_empty()
+  })
+}
+
+test "a hold's question has its links in the lists, the hold and the history"
+    with scenarios, test_tabs {
+  play(() => {
+    Cast { manager, ana, .. } = three_requests()
+    hold(manager, 3, "Waiting on #1 and #2")
+    both: List<Text> = ["#1 Month-end pack", "#2 Cash forecast"]
+    tab = ana.open_tab(each("/", "/departments/2"))
+    expect mentions(tab, ".question") == both
+    expect_opens(tab, "#2 Cash forecast", 2)
+
+    tab.visit("/requests/3")
+    expect mentions(tab, ".hold") == both and mentions(tab, ".timeline") == both
+  })
+}
+
+test "a link follows its title, and the details that have it aren't edited"
+    with scenarios, test_tabs {
+  play(() => {
+    Cast { ana, fay, .. } = three_requests()
+    reword(fay, 2, Wording { title: "Cash forecast", details: "Same layout as #1" })
+    estimate(ana, 2, 8)
+    before = (ana.send(Server.requests.one(2)), ana.send(Server.history.of_request(2)))
+    tab = fay.open_tab("/requests/2")
+    expect mentions(tab) == ["#1 Month-end pack"]
+
+    reword(fay, 1, Wording { title: "Year-end pack, like #2" })
+    wait(1s)
+    expect mentions(tab) == ["#1 Year-end pack, like #2"]
+    expect (ana.send(Server.requests.one(2)), ana.send(Server.history.of_request(2))) == before
+    expect not summary(ana, 2).needs_another_look
+
+    tab.click("Edit")
+    expect tab.value("Details") == "Same layout as #1"
+    tab.click("Cancel")
+    expect_opens(tab, "#1 Year-end pack, like #2", 1)
+    expect tab.texts(css("h1")) == ["Year-end pack, like #2"] and mentions(tab).is_empty()
+  })
+}
+
+test "what isn't a mention of a request stays as it was typed" with scenarios, test_tabs {
+  play(() => {
+    fay = three_requests().fay
+    comment(fay, 2, "PO#1 #1a #01 # 1 #0 #12 #99999999999999999999 (#1) #2.")
+
+    // These are 1 more than 2^32, 2^53 and 2^64, and then the largest Int.
+    long = "#4294967297 #9007199254740993 #18446744073709551617 #9223372036854775807"
+    for text in [long, "#{"1".repeat(4_999)}"] { comment(fay, 2, text) }
+    tab = fay.open_tab("/requests/2")
+    expect mentions(tab) == ["#1 Month-end pack", "#2 Cash forecast"]
+    expect tab.texts(css(".note")) == [
+      "PO#1 #1a #01 # 1 #0 #12 #99999999999999999999 (#1 Month-end pack) #2 Cash forecast.",
+      long,
+      "#{"1".repeat(4_999)}",
+    ]
+  })
+}
+
+test "a number becomes a link once it's a request's, and stays one when that's closed"
+    with scenarios, test_tabs {
+  play(() => {
+    Cast { manager, fay, .. } = three_requests()
+    comment(fay, 1, "See #4")
+    tab = fay.open_tab("/requests/1")
+    expect tab.texts(css(".note")) == ["See #4"] and mentions(tab).is_empty()
+
+    ask(fay, "Aged debtors")
+    expect becomes_true(5s, () => mentions(tab) == ["#4 Aged debtors"])
+    manager.send(Server.requests.decline(lists.as_worded(4, "Aged debtors"), "Same as #2"))
+    wait(1s)
+    expect_opens(tab, "#4 Aged debtors", 4)
+    expect tab.is_visible("Declined") and tab.texts(css(".note")) == ["Same as #2 Cash forecast"]
+    expect_opens(tab, "#2 Cash forecast", 2)
+  })
+}
+
+test "the longest comment can be all links, and a title in one is plain text"
+    with scenarios, test_tabs {
+  set_time_limit(120s)
+  play(() => {
+    fay = three_requests().fay
+    reword(fay, 1, Wording { title: "<b>Pack</b> & more" })
+    tab = fay.open_tab("/requests/2")
+    tab.type("Your comment", "#1 ".repeat(1_666) + "#1")
+    tab.click("Comment")
+    expect mentions(tab) == List.filled(1_667, Text("#1 <b>Pack</b> & more"))
+    expect tab.count(css(".note b")) == 0
   })
 }

@@ -5,6 +5,7 @@ import ../../src/holds { Hold }
 import ../../src/paging { Page }
 import ./labels { DepartmentTag, RequestTitle }
 import ./layout { Pager }
+import ./linked_text { LinkedText, links_in }
 
 // Only the team may see these, so the queue's screen can't await them.
 pub view DeskHolds() {
@@ -31,6 +32,7 @@ pub view HoldList(holds: List<Hold>, names_requests: Bool = false, has_other_pag
   var begun: List<Hold> = []
   live gone = @begun.filter(kept => not holds.any(it => it.id == kept.id))
   live shown = (holds + @gone).sorted_by(it => it.id)
+  live links = links_in(@shown.map(it => it.question))
   live fate = if has_other_pages { "has ended, or is on another page" } else { "has ended" }
 
   if not @shown.is_empty() {
@@ -42,7 +44,7 @@ pub view HoldList(holds: List<Hold>, names_requests: Bool = false, has_other_pag
         (is_begun, is_gone) = (@begun.any(it => it.id == hold.id), @gone.has(hold))
         <div class="hold" class.gone={is_gone}>
           if names_requests { <RequestTitle request={hold.request}/> }
-          <Question hold={hold} names_request={names_requests}/>
+          <Question hold={hold} links={@links} names_request={names_requests}/>
           if is_gone {
             <p class="alert warning">"This hold {@fate}. Here's what you typed."</p>
           }
@@ -60,8 +62,8 @@ pub view HoldList(holds: List<Hold>, names_requests: Bool = false, has_other_pag
   }
 }
 
-view Question(hold: Hold, names_request: Bool) {
-  <p class="prose note question">{hold.question}</p>
+view Question(hold: Hold, links: links_in, names_request: Bool) {
+  <p class="prose note question"><LinkedText text={hold.question} links={links}/></p>
   <p class="meta">
     <span class="asker">"Asked by {hold.asked_by}"</span>
     <RelativeTime at={hold.asked_at} is_past={true}/>

@@ -7,6 +7,7 @@ import ./hold_list { HoldList }
 import ./job_controls { Timesheet }
 import ./labels { DepartmentTag, EditedBadge, StatusBadge }
 import ./layout { Shell }
+import ./linked_text { LinkedText, links_in }
 import ./request_actions { RequestActions }
 import ./timeline { Timeline }
 import ./words
@@ -15,6 +16,7 @@ view RequestScreen(number: Int, edit page: Int? = none) at "/requests/{number}" 
   live detail = await Server.requests.one(number)
   live happenings = await Server.history.of_request(number, @page)
   live wording = @detail.as_read.wording
+  live links = links_in([@wording.details])
 
   <title>{@wording.title}</title>
   <header>
@@ -29,7 +31,7 @@ view RequestScreen(number: Int, edit page: Int? = none) at "/requests/{number}" 
   <div class="with-aside">
     <div class="stack">
       <HoldList holds={[@detail.hold].filter_map(it => it)}/>
-      if not @wording.details.is_blank() { <p class="card prose">{@wording.details}</p> }
+      if not @wording.details.is_blank() { <p class="card prose"><LinkedText text={@wording.details} links={@links}/></p> }
       <Timeline number={number} happenings={@happenings} page={edit @page}/>
     </div>
     <aside class="stack">

@@ -5,10 +5,13 @@ import ../../src/history { Happening }
 import ../../src/paging { Page }
 import ../../src/rows { Deed }
 import ./layout { Pager }
+import ./linked_text { LinkedText, links_in }
 import ./words
 
 // `page` is none for the latest lines.
 pub view Timeline(number: Int, happenings: Page<Happening>, edit page: Int?) {
+  live links = links_in(happenings.items.map(it => it.note))
+
   <Pager
     label="History"
     page={happenings.number}
@@ -21,7 +24,7 @@ pub view Timeline(number: Int, happenings: Page<Happening>, edit page: Int?) {
         <Avatar name={happening.actor}/>
         <div class="grow">
           <DeedLine happening={happening}/>
-          if not happening.note.is_blank() { <p class="prose note">{happening.note}</p> }
+          if not happening.note.is_blank() { <p class="prose note"><LinkedText text={happening.note} links={@links}/></p> }
         </div>
       </li>
     }

@@ -1,11 +1,15 @@
 import test_tabs { BrowserTab, css }
 import server/scenarios { TestClient, anonymous, becomes_true, wait }
-import ./cast { Cast, ask, cast, estimate, finance, queue_up, reword, summary }
+import ./account { signed_in }
+import ./cast { Cast, ask, cast, estimate, queue_up, reword, summary }
 import ./history
 import ./holds { end_hold, hold }
+import ./jobs { progress }
 import ./lists { Wording }
 import ./main { play }
+import ./old_desk { play_on_old_desk }
 import ./requests
+import ./timesheet
 
 // The desk that the ticket's cases start on.
 fn three_requests() -> Cast {
@@ -155,5 +159,84 @@ test "the longest comment can be all links, and a title in one is plain text"
     tab.click("Comment")
     expect mentions(tab) == List.filled(1_667, Text("#1 <b>Pack</b> & more"))
     expect tab.count(css(".note b")) == 0
+  })
+}
+
+test "to a lead, another department's number is like one that no request has"
+    with scenarios, test_tabs {
+  play(() => {
+    Cast { manager, ana, fay, .. } = three_requests()
+    typed = "Like #3, #2 or #9"
+    reword(fay, 1, Wording { title: "Month-end pack", details: typed })
+    hold(manager, 1, typed)
+    expect ana.open_tab("/requests/1").texts(css(".prose"))
+      == List.filled(3, Text("Like #3 Pipeline by region, #2 Cash forecast or #9"))
+
+    tab = fay.open_tab("/requests/1")
+    expect tab.texts(css(".prose")) == List.filled(3, Text("Like #3, #2 Cash forecast or #9"))
+    expect mentions(tab) == List.filled(3, Text("#2 Cash forecast"))
+    tab.visit("/departments/1")
+    expect mentions(tab) == ["#2 Cash forecast"]
+    expect tab.received_text().contains("Cash") and not tab.received_text().contains("Pipeline")
+  })
+}
+
+test "a link to an old title that has nothing visible is just the number"
+    with scenarios, test_tabs {
+  play_on_old_desk(() => {
+    fay = signed_in("fay")
+    comment(fay, 1, "After #1, do #2.")
+    tab = fay.open_tab("/requests/1")
+    expect tab.texts(css(".note")).last() == "After #1 Ten budgets, do #2."
+    expect_opens(tab, "#2", 2)
+  })
+}
+
+test "answers and closing notes have links, and details on other screens don't"
+    with scenarios, test_tabs {
+  play(() => {
+    Cast { ana, fay, .. } = three_requests()
+    _ = fay.send(Server.lists.add(Wording { title: "After #1", details: "Like #2" }))
+    reword(fay, 1, Wording { title: "Month-end pack", details: "Like #3" })
+    tab = ana.open_tab("/work")
+    expect tab.is_visible("After #1") and tab.is_visible("Like #2") and mentions(tab).is_empty()
+    tab.visit("/")
+    expect tab.is_visible("Like #3") and mentions(tab).is_empty()
+
+    estimate(ana, 1, 8)
+    ana.send(Server.jobs.take_next(1))
+    hold(fay, 2)
+    hold(ana, 1)
+    end_hold(fay, 1, "Use #2")
+    ana.send(Server.timesheet.record(1, 1))
+    ana.send(Server.jobs.finish(progress(ana, 1), "The rest of #1 is in #4"))
+    tab.visit("/requests/1")
+    expect mentions(tab, ".note") == ["#2 Cash forecast", "#1 Month-end pack", "#4 After #1"]
+  })
+}
+
+test "an ended hold that's kept for its answer keeps its links" with scenarios, test_tabs {
+  play(() => {
+    Cast { manager, fay, .. } = three_requests()
+    hold(manager, 2, "Waiting on #1")
+    tab = fay.open_tab("/departments/1")
+    tab.type("Your answer on request #2", "Not #1")
+    end_hold(manager, 2)
+    reword(fay, 1, Wording { title: "Year-end pack" })
+    expect becomes_true(5s, () => mentions(tab, ".gone") == ["#1 Year-end pack"])
+    expect tab.value(css(".gone textarea")) == "Not #1"
+  })
+}
+
+test "each page of a history has its own links" with scenarios, test_tabs {
+  play(() => {
+    fay = three_requests().fay
+    comment(fay, 1, "See #1")
+    for _ in 1..=47 { comment(fay, 1, "Any news?") }
+    comment(fay, 1, "See #2")
+    tab = fay.open_tab("/requests/1")
+    expect mentions(tab) == ["#2 Cash forecast"]
+    tab.click("Previous page")
+    expect mentions(tab) == ["#1 Month-end pack"]
   })
 }

@@ -74,7 +74,7 @@ pub fn showcase() -> Cast {
   )
   hold(ana, 16, "Is that gross margin, or margin after freight and returns?")
   wait(3h)
-  hold(ana, 6, "The CRM export has no rows for March. Can someone send it again?")
+  hold(ana, 6, "The CRM export has no rows for March. Is it the same one that #2 used?")
   Cast { manager, ana, fay: leads[0], sam: leads[1] }
 }
 

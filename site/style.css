@@ -39,6 +39,8 @@ a:has(> .department):not(:hover) { text-decoration: none }
 a.title:hover { text-decoration: underline }
 /* A title that runs right to left mustn't reorder the words around its link. */
 .mention { unicode-bidi: isolate; white-space: normal }
+/* A page can have 80,000 links, so a text that has very many is laid out only when it's in view. */
+.prose:has(> .mention:nth-of-type(100)) { content-visibility: auto; contain-intrinsic-block-size: auto 100vh }
 .sealed { display: inline-flex; align-items: center; gap: 0.4em; font-weight: 400; color: var(--muted-foreground) }
 .sealed svg { width: 0.9em; height: 0.9em }
 .facts { display: grid; gap: 0.75rem }

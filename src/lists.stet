@@ -211,7 +211,7 @@ fn save_wording(edit db: State, request: Request, wording: Wording) {
   db.briefs.put(request.number, Private(rows.owner(request.department_id), brief))
 }
 
-spec fn saved_wording(db: State, number: Int) -> Wording? {
+pub spec fn saved_wording(db: State, number: Int) -> Wording? {
   stored = try db.briefs.row(number)
   brief = try stored.read(private_rows.read_as(stored.owner))
   Wording { title: brief.title, details: brief.details }

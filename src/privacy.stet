@@ -7,6 +7,7 @@ import ./estimates
 import ./history
 import ./holds
 import ./jobs
+import ./links
 import ./lists
 import ./requests
 import ./roles { Role }
@@ -73,6 +74,20 @@ pub fn archive_has_just_the_readable_requests(db: State, user: User) -> Bool fai
     and listed.size == db.requests.all().values().count(it => may_read(db, user, it.department_id))
 }
 
+// So to a lead, another department's number is like one that no request has.
+pub fn links_are_just_for_readers(db: State, user: User, numbers: Set<Int>, number: Int) -> Bool
+    fails nothing {
+  claim result
+
+  // `State.invariants` has it proved that words are filed under their own department.
+  (owner, department_id) = (db.briefs.get(number)?.owner, db.requests.get(number)?.department_id)
+  if owner is not none and owner != department_id.map(id => "{id}") { return true }
+
+  is_reader = owner is not none and department_id is some(id) and may_read(db, user, id)
+  outcome(() => links.to_requests(user, db, numbers)) is :replied(found)
+    and found.any(it => it.number == number) == (numbers.has(number) and is_reader)
+}
+
 // ## Another department's words make no difference to any reply or refusal
 
 // `line` replaces the line of history with that id, such as a comment, or a hold's question or
@@ -135,6 +150,13 @@ pub fn holds_hide_words(db: State, user: User, change: Rewording, id: Int, page:
   claim result
 
   goes_unseen(db, user, change, it => holds.in_department(user, it, id, page: page))
+}
+
+pub fn links_hide_words(db: State, user: User, change: Rewording, numbers: Set<Int>) -> Fact
+    fails nothing {
+  claim result
+
+  goes_unseen(db, user, change, it => links.to_requests(user, it, numbers))
 }
 
 fn goes_unseen<T, E>(

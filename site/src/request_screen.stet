@@ -31,7 +31,9 @@ view RequestScreen(number: Int, edit page: Int? = none) at "/requests/{number}" 
   <div class="with-aside">
     <div class="stack">
       <HoldList holds={[@detail.hold].filter_map(it => it)}/>
-      if not @wording.details.is_blank() { <p class="card prose"><LinkedText text={@wording.details} links={@links}/></p> }
+      if not @wording.details.is_blank() {
+        <p class="card prose"><LinkedText text={@wording.details} links={@links}/></p>
+      }
       <Timeline number={number} happenings={@happenings} page={edit @page}/>
     </div>
     <aside class="stack">

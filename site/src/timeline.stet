@@ -24,7 +24,9 @@ pub view Timeline(number: Int, happenings: Page<Happening>, edit page: Int?) {
         <Avatar name={happening.actor}/>
         <div class="grow">
           <DeedLine happening={happening}/>
-          if not happening.note.is_blank() { <p class="prose note"><LinkedText text={happening.note} links={@links}/></p> }
+          if not happening.note.is_blank() {
+            <p class="prose note"><LinkedText text={happening.note} links={@links}/></p>
+          }
         </div>
       </li>
     }

@@ -1,6 +1,6 @@
 # Top Request
 
-A service desk for a reporting team that answers a whole company. Each department's lead puts their own requests in order. Analysts estimate them, take the next job and record their hours, and their manager gives each department a share. The app weaves the lists into one queue by hours used per share, and shows each lead where their requests fall in it. Work that stalls on a question can be put on hold, and a manager can call off a job that's no longer wanted. NOTES.md has the rules.
+A service desk for a reporting team that answers a whole company. Each department's lead puts their own requests in order. Analysts estimate them, take the next job and record their hours, and their manager gives each department a share. The app weaves the lists into one queue by hours used per share, and shows each lead where their requests fall in it. Work that stalls on a question can be put on hold, and a manager can call off a job that's no longer wanted. A mention such as "#12" is shown as a link to that request, for those who may open it. NOTES.md has the rules.
 
 ## Starting it
 
@@ -14,6 +14,8 @@ That needs Node 22.15 or later. Open http://127.0.0.1:8080 and sign in with thos
 ## Limits
 
 There's no limit on how many requests, comments or holds one person adds, and enough of them would fill the server's memory. Everyone is invited, and a manager can disable them.
+
+Nor is there a limit on links. A comment can have 1,667, which takes a browser about a second to show, and a page of 50 such comments or holds takes about ten.
 
 A new or edited title needs a letter, number, punctuation mark or symbol that Unicode doesn't list as ignorable. That goes by Unicode 17's tables, and not by what a font draws. So a symbol that's drawn blank, such as the empty Braille pattern U+2800, still passes, and a title of just accents, private-use characters or newer ones doesn't.
 
@@ -49,6 +51,8 @@ A new or edited title needs a letter, number, punctuation mark or symbol that Un
 - **Calling off a job** puts exactly its recorded hours in place of its estimate, in its department's used hours.
 - **A hold is started or ended just when the caller may do so** (src/entitled.stet), and an answer is accepted only for the hold that it names. The question and the answer are saved as they were sent.
 - **A request, its history and its department's list and holds open just for the team and that department's leads** (src/privacy.stet). Changing another department's title or details makes no difference to what a lead gets from the queries that read requests, not even to a refusal. Nor does changing a line of its history, such as a hold's question, to the queue, a list, the holds or a request.
+- **A link is sent with the present title of the request that has its number,** or with none if that has nothing visible. It's sent just to the team and that department's leads, and looking one up is never refused for anyone who is signed in (src/links.stet, src/privacy.stet).
+- **Cutting a text into its mentions loses and adds nothing, and each has just the number that was typed** (site/src/mentions.stet). Which parts of a text count as mentions, and drawing them as links, is only tested.
 - **Only one function can hand out a request's saved words,** including its comments, questions and answers, and it does so just for those same people. `State.rules` also reads a new line of history, to accept or refuse it.
 - **A valid call isn't refused** if it adds or moves a request, takes the next job when that isn't marked as edited, or records hours that aren't final (src/entitled.stet). Taking a job gives it to the caller, and estimating, recording and finishing save the hours that were sent.
 - **A move is saved as it was dropped,** and the rest of the list keeps its order (src/numbering.stet).
@@ -73,6 +77,7 @@ A new or edited title needs a letter, number, punctuation mark or symbol that Un
 - The figures that stand beside each share, what's in the list to estimate, and that the team is shown an edited request's mark.
 - Which holds are listed and counted, and in what order, and each request's status.
 - That calling off is refused once the job has changed, and that its reason is saved.
+- That a comment is saved as it was typed, and that mentioning a request changes nothing about it. Links are never saved, and no mutation looks for mentions.
 - Which characters make a title visible.
 - That a reply holds at most a page of details, comments or questions.
 - That another department's comments, questions and answers make no difference to a lead's histories or Latest, that no mutation copies its words elsewhere, and that only a manager is sent an email address.
@@ -88,6 +93,7 @@ The team is trusted with its estimates and hours, which move the queue, and mana
 - src/fairness.stet, numbering.stet, harms.stet, entitled.stet, turns.stet and privacy.stet say what's proved, and never run. src/proofs/ has the steps of the proofs about the queue, and `stet prove` keeps its longer searches in proofs/.
 - site/ is the page, which starts in site/src/app.stet. src/showcase.tests fills a desk for screenshots.
 - src/holds.stet starts, ends and lists holds. A hold's words are those of its line of history.
+- site/src/mentions.stet finds the mentions in a text, src/links.stet looks up their titles, and site/src/linked_text.stet draws them.
 - test/old_desk/ and test/desk_before_holds/ have files that earlier releases saved, and src/old_desk.tests starts scenes on them.
 
 The page uses Stet's look, data_table, sortable, dialog, menus, toasts, tooltips, relative_time, avatar and icons. It leaves out combobox, since a select holds a company's departments or a small team; tabs, since each screen has its own address; and shortcuts, since no action is frequent enough to need a key.

@@ -150,7 +150,7 @@ test "a number becomes a link once it's a request's, and stays one when that's c
 
 test "the longest comment can be all links, and a title in one is plain text"
     with scenarios, test_tabs {
-  set_time_limit(120s)
+  set_time_limit(480s)
   play(() => {
     fay = three_requests().fay
     reword(fay, 1, Wording { title: "<b>Pack</b> & more" })

@@ -155,7 +155,7 @@ test "the longest comment can be all links, and a title in one is plain text"
     fay = three_requests().fay
     reword(fay, 1, Wording { title: "<b>Pack</b> & more" })
     tab = fay.open_tab("/requests/2")
-    tab.type("Your comment", "#1 ".repeat(1_666) + "#1")
+    tab.paste("Your comment", "#1 ".repeat(1_666) + "#1")
     tab.click("Comment")
     expect mentions(tab) == List.filled(1_667, Text("#1 <b>Pack</b> & more"))
     expect tab.count(css(".note b")) == 0

@@ -21,49 +21,76 @@ A new or edited title needs a letter, number, punctuation mark or symbol that Un
 
 ## What's proved
 
-- **The next job** is the top estimated request of the waiting department with the lowest hours per share, counting work in progress at its estimate, and a tie goes to the request that was saved first. Requests on hold are left out. There always is one while a department is waiting. src/fairness.stet states this, and it covers every saved request.
+"The team" is the analysts and the managers. A "call" is anything that a page, or any other program, asks of the server.
+
+### The queue
+
+- **The next job** is the top estimated request of the waiting department with the lowest hours per share, and a tie goes to the request that was saved first. Requests on hold are left out. There's always a next job while a department is waiting. src/fairness.stet states this, and it covers every saved request.
+- **A department's hours,** for that rule, are the estimates of its jobs in progress, plus the recorded hours of those that were finished or called off in this period.
 - **The whole queue** is the order in which taking the next job, again and again, would start them all. Every estimated request that's waiting, and isn't on hold, is in it once, and each department's are in its lead's order.
-- **A place in the queue,** as the server sends it for the queue, a department's list or one request, has the right position, hours ahead and working days, which leave out jobs on hold (src/places.stet).
-- **A department's list,** as the server sends it, has just its waiting requests that aren't on hold, in the order that the queue goes by.
-- **No call to the server can** do any of these. Each is also checked at every save.
-  - Start any job but the next one, or let a lead start one.
-  - Start a job that's marked as edited since its estimate.
-  - Start or finish anything that's on hold, or move or estimate an unstarted request that is.
-  - Let anyone start or end a hold whom NOTES.md doesn't allow to, replace one hold with another, or start one without its line of history.
-  - Leave a closed request on hold, or end a hold along with any other change to its stage, analyst, estimate or hours, except by closing it.
-  - Change a request's rank, unless it hasn't started and the caller leads its department.
-  - Add, edit or withdraw a request, except on those same terms.
-  - Give a new request a lower number or rank than an older one, give two requests the same rank, or misstate who asked and when.
-  - Let a lead set an estimate, or anyone but a manager decline a request, put a job back or call one off.
-  - Change a started job's stage, estimate or entries, unless the caller is its analyst or a manager.
-  - Change an estimate to less than the hours that are recorded.
-  - Record hours under someone else's account, or on a request that hasn't started.
-  - Leave a job's hours different from the sum of its entries.
-  - Clear an estimate, put back a job that has hours, finish or call off one into any period but the current one, or go back to an earlier period.
-  - Finish or call off a job with no hours, or remove all of its hours afterwards.
-  - Add or remove hours on a job that was finished or called off in an earlier period.
-  - Change a name, a department, a share, the period, the pace or who leads what, unless the caller is a manager.
-  - Erase a request, move it to another department, reopen a closed one, or edit or remove a line of its history.
-  - Add a line of history under someone else's account, with another time, or to a request that the caller may not read. Nor can the line give a stage, an estimate or hours that the request doesn't have.
-  - Save a request for a department that doesn't exist, or file its words under another department.
-- **Nothing is done behind a lead's back.** A call that changes a request's words, estimate, stage, analyst or hold, removes hours or corrects a closed job's, adds a line of that kind to its history (src/harms.stet). If closing it ends a hold, that's just the closing's line. This one isn't also checked at a save.
-- **Starting or ending a hold changes no department's used hours,** and when an analyst does it, the queue stays the same (src/turns.stet). That's proved of the two calls that do so. Closing a request is another matter.
-- **Calling off a job** puts exactly its recorded hours in place of its estimate, in its department's used hours.
-- **A hold is started or ended just when the caller may do so** (src/entitled.stet), and an answer is accepted only for the hold that it names. The question and the answer are saved as they were sent.
-- **A request, its history and its department's list and holds open just for the team and that department's leads** (src/privacy.stet). Changing another department's title or details makes no difference to what a lead gets from the queries that read requests, not even to a refusal. Nor does changing a line of its history, such as a hold's question, to the queue, a list, the holds or a request.
-- **A link is sent with the present title of the request that has its number,** or with none if that has nothing visible. It's sent just to the team and that department's leads, and looking one up is never refused for anyone who is signed in (src/links.stet, src/privacy.stet).
-- **Cutting a text into its mentions loses and adds nothing, and each has just the number that was typed** (site/src/mentions.stet). Which parts of a text count as mentions, and drawing them as links, is only tested.
-- **Only one function can hand out a request's saved words,** including its comments, questions and answers, and it does so just for those same people. `State.rules` also reads a new line of history, to accept or refuse it.
-- **A valid call isn't refused** if it adds or moves a request, takes the next job when that isn't marked as edited, or records hours that aren't final (src/entitled.stet). Taking a job gives it to the caller, and estimating, recording and finishing save the hours that were sent.
-- **A move is saved as it was dropped,** and the rest of the list keeps its order (src/numbering.stet).
-- **The words of a new or edited request, a department's share and a changed name are saved as they were sent.**
-- **A job that's handed over** goes to the person who was chosen, who is on the team, has joined and isn't disabled.
-- **No job starts on an estimate that's older than its words.** A call that changes the words marks the estimate, only estimating it again takes the mark off, and no marked job starts.
-- **No call** changes hours that no period will count, saves a new title that fails the test in src/visibility.stet, gives a retired department an open request or retires one that has any, or changes a request's stage or analyst without saving when (src/harms.stet). These aren't also checked at a save.
+- **A place in the queue** is sent with the right position, hours ahead and working days, whether for the queue, a department's list or one request. Jobs on hold aren't counted as ahead (src/places.stet).
+- **A department's list** is sent with just its waiting requests that aren't on hold, in the order that the queue goes by.
+- **A move is saved as it was dropped,** and the rest of the list keeps its order (src/numbering.stet). Requests on hold aren't in the list, so one may come back above a request that it used to be below.
+- **Starting or ending a hold changes no department's hours.** When an analyst does it, the queue stays the same too (src/turns.stet). This doesn't cover closing a request that's on hold.
+- **Calling off a job** puts exactly its recorded hours in place of its estimate, in its department's hours.
+
+### What no call can do
+
+Each of these is also checked at every save.
+
+- Start any job but the next one, or let a lead start one.
+- Start a job that's marked as edited since its estimate.
+- Start or finish anything that's on hold, or move or estimate an unstarted request that is.
+- Start or end a hold for a caller whom NOTES.md doesn't allow to.
+- Replace one hold with another, or start one without its line of history.
+- Leave a closed request on hold.
+- Change a request's stage, analyst, estimate or hours while ending its hold, unless the call closes the request.
+- Add, move, edit or withdraw a request, unless it hasn't started and the caller leads its department.
+- Give a new request a lower number than an older one, put it anywhere but last in its list, or misstate who asked and when.
+- Give two requests the same rank.
+- Let a lead set an estimate, or anyone but a manager decline a request, put a job back or call one off.
+- Change a started job's stage, estimate or entries, unless the caller is its analyst or a manager.
+- Change an estimate to less than the hours that are recorded.
+- Record hours under someone else's account, or on a request that hasn't started.
+- Leave a job's hours different from the sum of its entries.
+- Clear an estimate, or put back a job that has hours.
+- Finish or call off a job into any period but the current one, or go back to an earlier period.
+- Finish or call off a job with no hours, or remove all of its hours afterwards.
+- Add or remove hours on a job that was finished or called off in an earlier period.
+- Change a name, a department, a share, the period, the team's weekly hours or which department a lead has, unless the caller is a manager.
+- Erase a request, move it to another department, reopen a closed one, or edit or remove a line of its history.
+- Add a line of history under someone else's account, with another time, or to a request that the caller may not read. Nor can the line give a stage, an estimate or hours that the request doesn't have.
+- Save a request for a department that doesn't exist, or file its words under another department.
+
+These are proved too, but aren't checked at a save (src/harms.stet). No call can:
+
+- Change a request's words, estimate, stage, analyst or hold without adding a line of that kind to its history. The same goes for removing hours, or correcting a closed job's. If closing a request ends its hold, only the closing needs a line.
+- Edit an estimated request without marking it as edited, or take that mark off except by estimating it again. So an edited request can't start until it has been estimated again. That the estimate is for the latest words, and not those on an old screen, is only tested.
+- Change hours that no period will count.
+- Save a new title that has nothing visible. Which characters are visible is only tested.
+- Give a retired department an open request, or retire one that has any.
+- Change a request's stage or analyst without saving when.
+
+### What's accepted and saved
+
+- **A valid call isn't refused** if it adds or moves a request, takes the next job when that isn't marked as edited, or records hours that aren't final (src/entitled.stet).
+- **A hold is started or ended just when the caller may do so,** and an answer is accepted only for the hold that it names.
+- **These are saved as they were sent:** a request's title and details, a hold's question and answer, an estimate, recorded hours, a department's share and a changed name.
+- **A job goes to whoever takes it.** One that's handed over goes to the person who was chosen, who is on the team, has joined and isn't disabled.
+
+### Who can read what
+
+- **Only the team and a department's own leads can open** its requests, their histories, its list and its holds, and they always can (src/privacy.stet).
+- **A lead learns nothing of another department's titles or details** from the queue, a department's list, its holds, the table of all requests, a request, a history, Latest or a link, not even from a refusal. The same goes for its comments, questions and answers in the queue, a department's list, its holds and a request.
+- **Only one function can hand out a request's saved words,** including its comments, questions and answers, and it gives them just to the team and that department's leads. The check at each save also reads a new line of history, to accept or refuse it.
+- **A link is sent with the present title of the request that has its number,** or with none if that has nothing visible. It's sent just to those who can open that request, and looking one up is never refused for anyone who is signed in (src/links.stet).
+- **Finding the mentions in a text loses and adds nothing, and each has just the number that was typed** (site/src/mentions.stet). Which parts of a text count as mentions, and drawing them as links, is only tested.
 
 ### Where the proofs stop
 
 - They take Stet's libraries, such as its store and sign-in, on trust, and so the caller's id and role too.
+- They take each person's role and department as they're saved. That only a manager invites someone, changes a role or disables an account is only tested, and so is saving the role and department that were chosen.
+- They're mostly about what's saved, and who may read it. That a screen is sent the saved words, estimates and hours, and every line of a history, is only tested.
 - They go by accounts. The name that's shown beside a line or an entry is that person's present one, which a colleague may share.
 - Each rule is about one call. Several allowed calls can add up to a running job that counts for less than its hours, as NOTES.md describes. A manager can still start a job out of turn, by holding those ahead of it, or by taking them and putting them back.
 - They say nothing of a call that panics, which saves nothing, or that a library turns away, as when the disk is full.
@@ -78,11 +105,10 @@ A new or edited title needs a letter, number, punctuation mark or symbol that Un
 - Which holds are listed and counted, and in what order, and each request's status.
 - That calling off is refused once the job has changed, and that its reason is saved.
 - That a comment is saved as it was typed, and that mentioning a request changes nothing about it. Links are never saved, and no mutation looks for mentions.
-- Which characters make a title visible.
 - That a reply holds at most a page of details, comments or questions.
 - That another department's comments, questions and answers make no difference to a lead's histories or Latest, that no mutation copies its words elsewhere, and that only a manager is sent an email address.
 - Races, lost replies, crashes, screens that are out of date, and accounts.
-- Everything on the page.
+- Everything else on the page.
 
 The team is trusted with its estimates and hours, which move the queue, and managers with putting a job back, holding a request and calling off a job. The department's lead can see each of those on the request.
 

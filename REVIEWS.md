@@ -32,3 +32,35 @@ README.md or NOTES.md allows each of these. I tried them, and they could hurt so
 - **A title of just U+2800 is accepted,** and its link in the list is blank.
 - **One lead can slow the team's screens.** Fifty holds of 1,667 mentions each made the queue take 5 seconds to open. Nothing stopped one lead from adding 3,000 of the longest requests in 5 seconds, all of which stay in memory.
 - **A lead gets no link for another department's request,** though the ticket says "any request". That's the open question in NOTES.md.
+
+## 2027-01-08, again, at 672751d
+
+The code is the same as above, so I looked elsewhere, mostly in a release build. I found no wrong turn, wrong hours, lost data or leak.
+
+- **The server:** about 11,000 random calls by six people, with kills and restarts, against a model of NOTES.md that I wrote apart. Every acceptance, refusal, queue, status, used hours, list of holds and list to estimate agreed. With 60 departments and 12,000 requests, each screen that I timed opened in under 0.2 seconds.
+- **Mail and accounts:** an SMTP relay that refuses, defers, hangs, or is down across a kill; odd addresses; 120 invitations in a row; links that were used or disabled; and restarts with an ADMIN_EMAIL that's disabled, taken or new.
+- **In Chromium:** unsent text and open dialogs across links, Back, a replaced hold and someone else's sign-in; two editors of one request; double clicks on a slow network; dragging while the list changes; ten windows at once; sorting, filters and odd addresses; odd spaces in a request's words; a history with 35,000 different mentions; and narrow screens, dark mode and another time zone.
+- **Not tried:** backups and the Dockerfile, since `stet deploy` can't make them with this copy of Stet, which also lacks the tool for `--verify`. Nor a relay with TLS or a login, or a proxy.
+
+### Bugs, worst first
+
+Both are in dragging a request, and were seen in Chromium.
+
+1. **If someone puts a request on hold during a lead's drag, the dragged one is saved in a place that the lead didn't choose.**
+   - Input: Finance's list is A, B, C, D, E, F, and all but F are estimated. In a window of 1280 by 1100, Fay drags E up one place, to between C and D. While her button is down, Ana holds F with "Which year?". Fay lets go 0.15 seconds after the hold appears, without moving the mouse.
+   - Right answer: A, B, C, E, D, or else no move and a message. The order is the lead's to choose, and she aimed E at fourth place.
+   - What it did: the list jumped down the screen, and E, A, B, C, D was saved with no warning. Her fifth request became the desk's next job. She can see that and move it back, unless an analyst takes it first. It needs the hold to arrive during the drag, so it will be rare.
+2. **During a drag, the list's numbers are wrong.**
+   - Input: the same list and drag, with no hold. Look before letting go.
+   - Right answer: 1 to 6, with 4 on E, since that's the rank that she's choosing.
+   - What it did: from the top, the rows read 1, 2, 3, 6, 5, 7. E shows 6, and a list of six has a seventh. They're right again after the drop.
+
+### For the owner to decide
+
+- **A manager's hold doesn't free a queue that an edit has stopped, if the lead objects.** NOTES.md offers it as a remedy, but the lead ended it at once, with no answer, and again nobody could take any job.
+- **Retiring a department takes its hours out of "Part of all hours".** Finance had used 10 of this period's 100 hours. Once Sales was retired, Shares said "100% used" for Finance. No turn changes.
+- **Two people with one name can't be told apart in "Hand over".** It offered "ana" and "ana".
+- **Nothing marks the job of an analyst who is disabled.** It still reads as in progress with them, and stays in everyone's wait, until a manager thinks to hand it over.
+- **A manager isn't told that an invitation was refused by the relay.** The person stays "Invited", and only the server's log says why.
+- **Inviting an address that's already invited replaces its name and role without asking.** An invited manager became a lead of Sales.
+- **A department with nothing estimated reads "Nothing is in the queue"** under "Next turn", just above "10 requests in the queue". It means nothing of theirs.

@@ -1,10 +1,13 @@
-// A lead drags a request while the desk changes around them. These all run in Chromium.
+// A lead drags a request while the desk changes around them.
 import test_tabs { BrowserTab, css, role }
 import server/scenarios { TestClient, wait }
-import ./cast { Cast, ask, cast, finance, queue_numbers, queue_up }
+import ./cast { Cast, ask, cast, finance, queue_numbers, queue_up, reword }
 import ./holds { end_hold, hold }
-import ./lists
+import ./history
+import ./jobs
+import ./lists { Wording }
 import ./main { play }
+import ./people { lead_of }
 
 const try_again = "Your list changed during that move, so nothing moved. Please try again."
 
@@ -63,5 +66,112 @@ test "nor does the end of a hold" with scenarios, test_tabs {
     wait(each(150ms, 500ms, 3s))
     let_go(tab)
     expect saved(fay) == if tab.is_visible(try_again) { "ABCDEF" } else { "ACBDEF" }
+  })
+}
+
+fn saved_numbers(lead: TestClient) -> List<Int> {
+  lead.send(Server.lists.of_department(finance)).waiting.map(it => it.number)
+}
+
+fn is_told(tab: BrowserTab) -> Bool { tab.is_visible(try_again) or tab.is_visible(role(:alert)) }
+
+// Fay has aimed E just below A, B and C. Either it lands there, or nothing moves and she's told.
+fn expect_her_choice_or_nothing(fay: TestClient, tab: BrowserTab, drop: fn()) {
+  before = saved_numbers(fay)
+  drop()
+  chosen = before.filter(it => it <= 3) + [5] + before.filter(it => it == 4 or it > 5)
+  expect saved_numbers(fay) == if is_told(tab) { before } else { chosen }
+}
+
+type Change = hold(Int) | take_next | move(Int, Int?) | lengthen(Int) | add
+
+// Flo is Finance's other lead.
+fn make(change: Change, manager: TestClient, flo: TestClient) {
+  match change {
+    :hold(number) => hold(manager, number)
+    :take_next => manager.send(Server.jobs.take_next(1))
+    :move(number, above) => flo.send(Server.lists.move(number, above))
+    :lengthen(number) => reword(flo, number, Wording { title: "WWWWW ".repeat(20) })
+    :add => ask(flo, "G")
+  }
+}
+
+test "whatever someone else does to the list during a drag, it saves the lead's choice or nothing"
+    with scenarios, test_tabs {
+  set_time_limit(240s)
+  play(() => {
+    Cast { manager, fay, .. } = list_of_six()
+    (flo, tab) = (lead_of(finance, "flo"), open_list(fay))
+    drag(tab, "E", 4)
+    make(each(:hold(4), :hold(5), :take_next, :move(4, 1), :lengthen(1), :add), manager, flo)
+    wait(1s)
+    expect_her_choice_or_nothing(fay, tab, () => let_go(tab))
+  })
+}
+
+test "that's so even if the page hasn't heard of it yet" with scenarios, test_tabs {
+  set_time_limit(240s)
+  play(() => {
+    Cast { manager, fay, .. } = list_of_six()
+    (flo, tab) = (lead_of(finance, "flo"), open_list(fay))
+    drag(tab, "E", 4)
+    tab.set_network(:late_request(3s))
+    tab.pointer_up()
+    make(each(:move(4, 1), :move(1, none), :hold(4), :hold(5), :take_next), manager, flo)
+    expect_her_choice_or_nothing(fay, tab, () => wait(4s))
+  })
+}
+
+test "and for a move by the keys" with scenarios, test_tabs {
+  play(() => {
+    Cast { manager, fay, .. } = list_of_six()
+    (flo, tab) = (lead_of(finance, "flo"), open_list(fay))
+    tab.press_in("Move E", "space")
+    tab.press("up")
+    make(each(:take_next, :move(4, 1)), manager, flo)
+    wait(1s)
+    expect_her_choice_or_nothing(fay, tab, () => {
+      tab.press("space")
+      wait(500ms)
+    })
+  })
+}
+
+test "and if a link in a hold pushes the list down, though no row changes"
+    with scenarios, test_tabs {
+  play(() => {
+    Cast { manager, fay, .. } = list_of_six()
+    hold(manager, 6, "#6 #6 #6")
+    tab = open_list(fay)
+    drag(tab, "E", 4)
+    make(:lengthen(6), manager, lead_of(finance, "flo"))
+    wait(1s)
+    expect_her_choice_or_nothing(fay, tab, () => let_go(tab))
+  })
+}
+
+test "a change that leaves the list where it is doesn't stop a drag" with scenarios, test_tabs {
+  play(() => {
+    Cast { ana, fay, sam, .. } = list_of_six()
+    tab = open_list(fay)
+    drag(tab, "E", 4)
+    queue_up(sam, ana, "Pipeline", 4)
+    ana.send(Server.history.comment(1, "Which year?"))
+    wait(1s)
+    let_go(tab)
+    expect saved(fay) == "ABCEDF" and not is_told(tab)
+  })
+}
+
+test "a move to the top goes nowhere else, though the page is out of date"
+    with scenarios, test_tabs {
+  play(() => {
+    fay = list_of_six().fay
+    (flo, tab) = (lead_of(finance, "flo"), open_list(fay))
+    tab.set_network(:late_request(3s))
+    tab.click("Move E to the top")
+    flo.send(Server.lists.move(1, 4))
+    wait(4s)
+    expect saved(fay) == if is_told(tab) { "BCADEF" } else { "EBCADF" }
   })
 }

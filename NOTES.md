@@ -53,6 +53,7 @@ Everyone has one role. "The team" is the analysts and the managers.
 17. Text that mentions a request is saved, and comes back for editing, exactly as it was typed.
 18. A link never names or opens any request but the one whose number was typed.
 19. Mentioning a request changes nothing about it.
+20. A drag saves the place that the lead chose, or saves nothing and says so. So does any other move.
 
 ## Other rules that people will notice
 
@@ -71,6 +72,10 @@ Everyone has one role. "The team" is the analysts and the managers.
 - Of another department's job, a lead sees the department, the hours, the analyst and whether it's on
   hold.
 - A request with no estimate is passed over, and keeps its place in its list.
+- If a list changes, or shifts on the screen, while one of its requests is lifted, nothing moves. Its
+  lead is told to try again when they let go. Other changes at the desk don't stop a move.
+- If the page hadn't yet heard of a change, the move is saved only if, of the requests that are in the
+  list by then, it lands below just those that the lead saw above it.
 - A job that runs over its estimate counts at that estimate until it's finished.
 - A new estimate can't be less than the hours already recorded, even if it's the same figure. So a
   job that's past 1,000 hours keeps the estimate that it has.

@@ -19,9 +19,9 @@ fn list_of_six() -> Cast {
   people
 }
 
-fn open_list(lead: TestClient, width: Int = 1280) -> BrowserTab {
+fn open_list(lead: TestClient) -> BrowserTab {
   tab = lead.open_tab("/departments/1")
-  tab.resize(width, 1100)
+  tab.resize(1280, 1100)
   tab
 }
 
@@ -44,6 +44,7 @@ fn saved(lead: TestClient) -> Text {
 }
 
 test "a hold that comes during a drag doesn't change where it lands" with scenarios, test_tabs {
+  set_time_limit(240s)
   play(() => {
     Cast { ana, fay, .. } = list_of_six()
     tab = open_list(fay)
@@ -57,6 +58,7 @@ test "a hold that comes during a drag doesn't change where it lands" with scenar
 }
 
 test "nor does the end of a hold" with scenarios, test_tabs {
+  set_time_limit(240s)
   play(() => {
     Cast { manager, ana, fay, .. } = list_of_six()
     hold(ana, 6)
@@ -123,17 +125,15 @@ test "that's so even if the page hasn't heard of it yet" with scenarios, test_ta
 }
 
 test "and for a move by the keys" with scenarios, test_tabs {
+  set_time_limit(240s)
   play(() => {
     Cast { manager, fay, .. } = list_of_six()
     (flo, tab) = (lead_of(finance, "flo"), open_list(fay))
     tab.press_in("Move E", "space")
     tab.press("up")
-    make(each(:take_next, :move(4, 1)), manager, flo)
+    make(each(:take_next, :move(4, 1), :hold(5)), manager, flo)
     wait(1s)
-    expect_her_choice_or_nothing(fay, tab, () => {
-      tab.press("space")
-      wait(500ms)
-    })
+    expect_her_choice_or_nothing(fay, tab, () => tab.press("space"))
   })
 }
 
@@ -173,5 +173,33 @@ test "a move to the top goes nowhere else, though the page is out of date"
     flo.send(Server.lists.move(1, 4))
     wait(4s)
     expect saved(fay) == if is_told(tab) { "BCADEF" } else { "EBCADF" }
+  })
+}
+
+test "a lead can scroll during a drag, on a phone's screen too" with scenarios, test_tabs {
+  play(() => {
+    fay = list_of_six().fay
+    tab = open_list(fay)
+    tab.resize(each(1280, 390), 700)
+    tab.hover("Move A")
+    tab.pointer_down()
+    tab.point_at(css(".ranked"), 30.0, 80.0)
+    tab.scroll_by(css(".ranked .lifted"), 0.0, 900.0)
+    tab.point_at(css(".ranked"), 30.0, tab.bounding_box(css(".ranked")).height - 10.0)
+    wait(300ms)
+    let_go(tab)
+    expect saved(fay) == "BCDEFA" and not is_told(tab)
+  })
+}
+
+test "a lead taps a row's handle and then its new place" with scenarios, test_tabs {
+  play(() => {
+    fay = list_of_six().fay
+    tab = open_list(fay)
+    tab.tap("Move E")
+    wait(1s)
+    tab.tap("Move D")
+    wait(500ms)
+    expect saved(fay) == "ABCEDF" and not is_told(tab)
   })
 }

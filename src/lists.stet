@@ -106,15 +106,32 @@ export mutation add(user: User, edit db: State, edit tx: Tx, wording: Wording) -
   number
 }
 
-// Puts a request just above another, or at the bottom if `above` is none. Naming a neighbor, and
-// not a position, keeps the move's meaning even if the list has changed since the lead saw it.
-export mutation move(user: User, edit db: State, number: Int, above: Int?) {
+const list_changed = "Your list has just changed. Please try that move again."
+
+// Puts a request just above another, or at the bottom if `above` is none. `ahead` has those that
+// the lead saw above that place. The list may have changed since, and the move is refused if it
+// would now pass one of them, or end up below any other.
+export mutation move(
+  user: User,
+  edit db: State,
+  number: Int,
+  above: Int?,
+  ahead: Set<Int>? = none,
+) {
   spec is_allowed = entitled.to_reorder(old db, user, number)
     and (above is none
       or (above is some(other) and other != number and entitled.to_reorder(old db, user, other)))
-  claim if (old db).is_valid() { succeeds == is_allowed }
+  spec is_as_seen = if ahead is some(seen) {
+    numbering.would_follow_just(old db.requests, number, above, seen)
+  }
+
+  claim if (old db).is_valid() { succeeds == (is_allowed and is_as_seen) }
   claim if (old db).is_valid() and succeeds {
     numbering.is_moved(old db.requests, db.requests, number, above)
+  }
+
+  claim if (old db).is_valid() and succeeds and ahead is some(seen) {
+    numbering.follows_just(db.requests, number, seen)
   }
 
   viewer = access.viewer(db, user)
@@ -123,8 +140,11 @@ export mutation move(user: User, edit db: State, number: Int, above: Int?) {
   list = waiting_in_order(db, viewer, moved.department_id)
   numbers = list.map(it => it.number)
   prove every it in list { numbers.has(it.number) }
-  order = ranking.moved(numbers, number, above)
-    else fail calls.invalid("Your list has just changed. Please try that move again.")
+  order = ranking.moved(numbers, number, above) else fail calls.invalid(list_changed)
+  prove if db.is_valid() { numbering.is_list_of(list, db.requests, number) }
+  if ahead is some(seen) and not is_place_as_seen(db.requests, list, number, above, seen) {
+    fail calls.invalid(list_changed)
+  }
 
   // The requests trade ranks among themselves, so no two ever have the same one.
   give_ranks(edit db.requests, moved.department_id, order, list)
@@ -137,6 +157,24 @@ export mutation move(user: User, edit db: State, number: Int, above: Int?) {
   } by {
     numbering.trading_ranks_moves(old db.requests, db.requests, number, above, numbers, order, list)
   }
+}
+
+fn is_place_as_seen(
+  requests: Requests,
+  list: [Request],
+  number: Int,
+  above: Int?,
+  ahead: Set<Int>,
+) -> Bool {
+  claim if numbering.is_list_of(list, requests, number) {
+    result == numbering.would_follow_just(requests, number, above, ahead)
+  }
+
+  next_rank = above.map(it => requests.get(it)?.rank else panic("it was just listed"))
+  list.all(it => {
+    is_ahead = if next_rank is some(rank) { it.rank < rank } else { true }
+    it.number == number or ahead.has(it.number) == is_ahead
+  })
 }
 
 // Each request in `order` takes the rank of the one that has its place in `list`.

@@ -208,3 +208,23 @@ test "a lead drags a request to the top" with scenarios, test_tabs {
     expect titles(fay) == ["Cash", "Budget", "Audit"]
   })
 }
+
+test "a move is refused unless it lands below just the requests that the lead saw above it"
+    with scenarios {
+  play(() => {
+    fay = cast().fay
+    for title in ["Budget", "Audit", "Cash", "Tax"] { ask(fay, title) }
+    for unlike in [Set<Int>(), Set.of([1]), Set.of([1, 2, 3])] {
+      expect fay.send(Server.lists.move(4, 3, unlike)) fails e and e.message == list_changed
+    }
+
+    expect fay.send(Server.lists.move(1, none, Set.of([2, 3]))) fails e
+      and e.message == list_changed
+    expect titles(fay) == ["Budget", "Audit", "Cash", "Tax"]
+
+    // One that has left the list makes no difference.
+    fay.send(Server.lists.withdraw(as_worded(1, "Budget")))
+    fay.send(Server.lists.move(4, 3, Set.of([1, 2])))
+    expect titles(fay) == ["Audit", "Tax", "Cash"]
+  })
+}

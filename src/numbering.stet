@@ -65,6 +65,41 @@ pub spec fn is_moved(before: Requests, after: Requests, number: Int, above: Int?
   has_landed and are_others_in_order
 }
 
+// Of the rest of its list, just those in `ahead` are above the request.
+pub spec fn follows_just(requests: Requests, number: Int, ahead: Set<Int>) -> Bool {
+  every other: Int {
+    if is_beside(requests, number, other) { ahead.has(other) == is_above(requests, other, number) }
+  }
+}
+
+// That would be so if it were moved to just above `above`, or to the bottom if that's none.
+pub spec fn would_follow_just(
+  requests: Requests,
+  number: Int,
+  above: Int?,
+  ahead: Set<Int>,
+) -> Bool {
+  every other: Int {
+    if is_beside(requests, number, other) {
+      ahead.has(other) == if above is some(next) { is_above(requests, other, next) } else { true }
+    }
+  }
+}
+
+// Apart from the request itself, `list` has just the saved rows of the others in its list.
+pub spec fn is_list_of(list: [Request], requests: Requests, number: Int) -> Bool {
+  are_all_beside = every it in list {
+    requests.row(it.number) == it
+      and (it.number == number or is_beside(requests, number, it.number))
+  }
+
+  are_all_beside and every other: Int {
+    if is_beside(requests, number, other) {
+      any it in list { it.number == other }
+    }
+  }
+}
+
 // `other` is another request in the same department's list.
 spec fn is_beside(requests: Requests, number: Int, other: Int) -> Bool {
   other != number

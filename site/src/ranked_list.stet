@@ -1,24 +1,36 @@
 // A department's unstarted requests, in its lead's order.
 import icons { Icon }
-import extra/sortable { Sortable }
+import extra/sortable
 import ../../share/ranking
 import ../../src/lists
 import ../../src/summaries { Summary }
 import ./labels { RequestTitle, StatusBadge }
+import ./list_watch { watch_list }
 import ./words
 
 pub view OwnList(waiting: List<Summary>) {
   // Moves that are still being saved are drawn too, so a row stays where it was dropped.
   live moves = Server.lists.move.pending.map(it => (it.args.number, it.args.above))
   live shown = with_moves(waiting, @moves)
+  live order = @shown.map(it => it.number)
+  live board = sortable.board(
+    [@shown],
+    it => it.number,
+    it => it.title else "",
+    on.move: if @watch.accept_drop() { move(value.id, value.before, value.to.index) },
+  )
+  live watch = watch_list(@order, is_pressed: @board.is_pressed, lifted: @board.planned?.id)
 
-  <Sortable
+  fn move(number: Int, above: Int?, index: Size) {
+    others = @order.filter(it => it != number)
+    Server.lists.move(number, above, Set.of(others[..index]))
+  }
+
+  <sortable.Column
     class="ranked"
-    items={@shown}
-    id={it => it.number}
-    name={it => it.title else ""}
+    board={@board}
+    index={0}
     label="Your requests, most important first"
-    on.move={Server.lists.move(value.id, value.before)}
   >
     view row(request) {
       <WaitingRow request={request}/>
@@ -27,12 +39,12 @@ pub view OwnList(waiting: List<Summary>) {
         aria-label="Move {request.title else ""} to the top"
         data-tip="Move to the top"
         disabled={@shown.first()?.number == request.number}
-        on.click={Server.lists.move(request.number, @shown.first()?.number)}
+        on.click={move(request.number, @order.first(), 0)}
       >
         <Icon name={icons.arrow_up_to_line}/>
       </button>
     }
-  </Sortable>
+  </sortable.Column>
 }
 
 fn with_moves(waiting: [Summary], moves: [(Int, Int?)]) -> List<Summary> {
@@ -48,7 +60,7 @@ pub view ReadOnlyList(waiting: [Summary]) {
 }
 
 view WaitingRow(request: Summary) {
-  <div class="waiting-row">
+  <div class="waiting-row" id="waiting-{request.number}">
     <div class="grow">
       <RequestTitle request={request}/>
       <p class="meta">

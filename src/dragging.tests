@@ -203,3 +203,25 @@ test "a lead taps a row's handle and then its new place" with scenarios, test_ta
     expect saved(fay) == "ABCEDF" and not is_told(tab)
   })
 }
+
+// Each row's title and rank, from the top of the screen down. That isn't the page's own order,
+// since the lifted row floats.
+fn ranks(tab: BrowserTab) -> Text {
+  (titles, numbers) = (tab.texts(css(".ranked .title")), tab.texts(css(".ranked .rank")))
+  tops = tab.bounding_boxes(css(".ranked .title")).map(it => it.y.to_int_clamped(0, 9_999))
+  rows = List.filled_by(titles.size, i => (tops[i], "{titles[i]}{numbers.get(i) else "?"}"))
+  rows.sorted().map(it => it.1).join(" ")
+}
+
+test "during a drag, the ranks are those that letting go would give" with scenarios, test_tabs {
+  play(() => {
+    fay = list_of_six().fay
+    tab = open_list(fay)
+    (title, rank, expected) = each(("E", 4, "A1 B2 C3 E4 D5 F6"), ("A", 3, "B1 C2 A3 D4 E5 F6"))
+    drag(tab, title, rank)
+    expect ranks(tab) == expected
+    let_go(tab)
+    expect ranks(tab) == expected and not is_told(tab)
+    expect saved(fay) == expected.split(' ').list().map(it => it[..1]).join("")
+  })
+}

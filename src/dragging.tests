@@ -27,10 +27,15 @@ fn open_list(lead: TestClient) -> BrowserTab {
 
 // Drags a row over the one that has this rank, and keeps the button down.
 fn drag(tab: BrowserTab, title: Str, rank: Int) {
-  (list, rows) = (tab.bounding_box(css(".ranked")), tab.bounding_boxes(css(".ranked > li")))
   tab.hover("Move {title}")
   tab.pointer_down()
-  tab.point_at(css(".ranked"), 30.0, rows[rank - 1].y + rows[rank - 1].height / 2.0 - list.y)
+  aim(tab, rank)
+}
+
+// The rows are all as high as each other, and 8 pixels apart.
+fn aim(tab: BrowserTab, rank: Int) {
+  pitch = tab.bounding_boxes(css(".ranked > li"))[0].height + 8.0
+  tab.point_at(css(".ranked"), 30.0, pitch * (F64(rank) - 0.5))
   wait(300ms)
 }
 
@@ -223,5 +228,36 @@ test "during a drag, the ranks are those that letting go would give" with scenar
     let_go(tab)
     expect ranks(tab) == expected and not is_told(tab)
     expect saved(fay) == expected.split(' ').list().map(it => it[..1]).join("")
+  })
+}
+
+// What `ranks` should give, with this one of A to F at that rank.
+fn ranks_with(title: Str, rank: Int) -> Text {
+  var titles = ["A", "B", "C", "D", "E", "F"].filter(it => it != title)
+  titles.insert(rank - 1, title)
+  List.filled_by(6, i => "{titles[i]}{i + 1}").join(" ")
+}
+
+test "wherever a row is held, by the pointer or the keys, the ranks count from the top"
+    with scenarios, test_tabs {
+  set_time_limit(240s)
+  play(() => {
+    Cast { ana, fay, .. } = list_of_six()
+    (tab, (title, start)) = (open_list(fay), each(("A", 1), ("D", 4), ("F", 6)))
+    drag(tab, title, if start == 1 { 2 } else { 1 })
+    for rank in [1, 2, 3, 4, 5, 6, start] {
+      aim(tab, rank)
+      expect ranks(tab) == ranks_with(title, rank)
+    }
+
+    let_go(tab)
+    tab.press_in("Move {title}", "space")
+    for rank in start + 1..=6 {
+      tab.press("down")
+      expect ranks(tab) == ranks_with(title, rank)
+    }
+
+    tab.press("escape")
+    for reader in [tab, open_list(ana)] { expect ranks(reader) == ranks_with("A", 1) }
   })
 }

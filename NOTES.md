@@ -72,6 +72,7 @@ Everyone has one role. "The team" is the analysts and the managers.
 - Of another department's job, a lead sees the department, the hours, the analyst and whether it's on
   hold.
 - A request with no estimate is passed over, and keeps its place in its list.
+- While a request is lifted, its list's ranks are those that a drop there would give.
 - If a list changes, or shifts on the screen, while one of its requests is lifted, nothing moves. Its
   lead is told to try again when they let go. Other changes at the desk don't stop a move.
 - If the page hadn't yet heard of a change, the move is saved only if, of the requests that are in the

@@ -71,10 +71,10 @@ aside h2, .planning h2 { font-size: 1rem }
 tr:has(.own) { --row-background: var(--muted) }
 
 /* A department's list */
-.ranked { display: grid; gap: 0.5rem; margin: 0; padding: 0; list-style: none; counter-reset: rank }
-.ranked > li { display: flex; align-items: center; gap: 0.5rem; padding: 0.75rem; border: 1px solid var(--border); border-radius: var(--radius); background: var(--card); counter-increment: rank }
+.ranked { display: grid; gap: 0.5rem; margin: 0; padding: 0; list-style: none }
+.ranked > li { display: flex; align-items: center; gap: 0.5rem; padding: 0.75rem; border: 1px solid var(--border); border-radius: var(--radius); background: var(--card) }
 .waiting-row { position: relative; flex: 1; min-width: 0; display: flex; flex-wrap: wrap; align-items: center; gap: 0.375rem 1rem; padding-inline-start: 2rem }
-.waiting-row::before { content: counter(rank); position: absolute; inset-inline-start: 0.25rem; font-size: 1.125rem; font-weight: 650; color: var(--muted-foreground) }
+.rank { position: absolute; inset-inline-start: 0.25rem; font-size: 1.125rem; font-weight: 650; color: var(--muted-foreground) }
 .waiting-row .grow { flex-basis: 14rem }
 .badge.place { color: var(--foreground); background: color-mix(in oklab, var(--tint) 22%, var(--card)) }
 

@@ -20,6 +20,7 @@ pub view OwnList(waiting: List<Summary>) {
     on.move: if @watch.accept_drop() { move(value.id, value.before, value.to.index) },
   )
   live watch = watch_list(@order, is_pressed: @board.is_pressed, lifted: @board.planned?.id)
+  live ranks = ranks_after(@order, @board.planned)
 
   fn move(number: Int, above: Int?, index: Size) {
     others = @order.filter(it => it != number)
@@ -33,7 +34,7 @@ pub view OwnList(waiting: List<Summary>) {
     label="Your requests, most important first"
   >
     view row(request) {
-      <WaitingRow request={request}/>
+      <WaitingRow request={request} rank={@ranks[request.number]}/>
       <button
         class="ghost icon"
         aria-label="Move {request.title else ""} to the top"
@@ -53,14 +54,23 @@ fn with_moves(waiting: [Summary], moves: [(Int, Int?)]) -> List<Summary> {
   waiting.sorted_by(it => order.find(it.number) else 0)
 }
 
+// Each request's rank, as it would be if the row that's lifted were dropped now.
+fn ranks_after(take order: List<Int>, planned: sortable.Move<Int>?) -> Map<Int, Int> {
+  if planned is some(move) { move.apply(edit order, it => it) }
+  var ranks = Map<Int, Int>()
+  for index, number in order { ranks[number] = index + 1 }
+  ranks
+}
+
 pub view ReadOnlyList(waiting: [Summary]) {
   <ol class="ranked">
-    for request in waiting { <li><WaitingRow request={request}/></li> }
+    for index, request in waiting { <li><WaitingRow request={request} rank={index + 1}/></li> }
   </ol>
 }
 
-view WaitingRow(request: Summary) {
+view WaitingRow(request: Summary, rank: Int) {
   <div class="waiting-row" id="waiting-{request.number}">
+    <span class="rank">"{rank}"</span>
     <div class="grow">
       <RequestTitle request={request}/>
       <p class="meta">

@@ -1,8 +1,11 @@
 // How a request is named on the screens, whatever its title has in it.
 import test_tabs { BrowserTab, css }
-import server/scenarios { wait }
-import ./cast { Cast, ask, cast }
+import server/scenarios { TestClient, wait }
+import ./cast { Cast, ask, cast, estimate, queue_up, reword, summary }
+import ./history
 import ./holds { hold }
+import ./jobs
+import ./lists { Wording }
 import ./main { play }
 
 // U+2069 ends the stretch of text that a title is kept in, and U+202E reverses what follows.
@@ -32,5 +35,116 @@ test "a title doesn't reverse the words after a link to it, and is kept as it wa
     wait(1s)
     expect tab.texts(css("{part} .mention")).first() == "#1 דוח חודשי"
     expect lefts(tab, "{part} .mention") is [a, b, c] and a < b < c
+  })
+}
+
+// One or more of each kind of character that Unicode's rules of direction treat specially.
+const steering: [Str] = [
+  "", "א", "ع", "\u{200f}",                        // Those that run right to left
+  "\u{2066}", "\u{2067}", "\u{2068}", "\u{2069}",  // Those that start or end an isolate
+  "\u{202b}", "\u{202c}", "\u{202e}",              // Embeddings and overrides
+  "\n", "\u{1c}", "\u{85}", "\u{2029}", "\u{1f}",  // Ends of paragraphs and segments
+]
+
+test "no title changes the order of the words around it, whichever way they run"
+    with scenarios, test_tabs {
+  set_time_limit(240s)
+  play(() => {
+    Cast { ana, fay, .. } = cast()
+    ask(fay, "Cash")
+    var numbers: List<Int> = [ask(fay, "T" + "\u{2067}".repeat(119))]
+    for first in steering {
+      for second in steering { numbers.push(ask(fay, "{first}T{second}\u{202e}")) }
+    }
+
+    (word, runs_left) = each(("a", false), ("ש", true))
+    lines = numbers.map(it => "{word} #1 {word} #{it} {word} #1 {word} #1 {word}")
+    for some_lines in lines.chunks(100) {
+      ana.send(Server.history.comment(1, some_lines.join("\n")))
+    }
+
+    links = ana.open_tab("/requests/1").bounding_boxes(css(".mention"))
+    expect links.size == numbers.size * 4
+    for line in links.chunks(4) {
+      places = line.map(it => it.x)
+      expect (if runs_left { places.reversed() } else { places }) is [a, b, c, d] and a < b < c < d
+    }
+  })
+}
+
+test "a title that runs right to left is kept apart from the rest of a tooltip"
+    with scenarios, test_tabs {
+  play(() => {
+    Cast { ana, fay, .. } = cast()
+    queue_up(fay, ana, "דוח חודשי", 8)
+    tab = ana.open_tab("/")
+    expect tab.attribute(css(".strand"), "data-tip") == "1st: \u{2068}דוח חודשי\u{2069}, 8 h"
+  })
+}
+
+// Takes a new request through its stages, and gives all that each screen says at each of them,
+// including its name in the browser's tab, its tooltips and what a screen reader calls its
+// controls.
+fn every_screen(manager: TestClient, lead: TestClient, number: Int) -> List<Text> {
+  var screens = read_screens(manager, lead, number)
+  estimate(manager, number, 8)
+  screens.extend(read_screens(manager, lead, number))
+  manager.send(Server.jobs.take_next(number))
+  screens.extend(read_screens(manager, lead, number))
+  hold(manager, number, "Is this #{number}?")
+  screens + read_screens(manager, lead, number)
+}
+
+fn read_screens(manager: TestClient, lead: TestClient, number: Int) -> List<Text> {
+  var screens = List<Text>()
+  for (reader, address) in [
+    (lead, "/departments/1"),
+    (manager, "/departments/1"),
+    (manager, "/"),
+    (manager, "/work"),
+    (manager, "/requests"),
+    (manager, "/requests/{number}"),
+  ] {
+    tab = reader.open_tab(address)
+    tip = if tab.count(css(".strand")) > 0 {
+      tab.attribute(css(".strand"), "data-tip")
+    } else {
+      none
+    }
+
+    screens.push("{tab.screen()}\n{tab.title()}\n{tip else ""}")
+    tab.close()
+  }
+
+  screens
+}
+
+test "no screen puts such a title among other words as it was typed" with scenarios, test_tabs {
+  set_time_limit(240s)
+  play(() => {
+    Cast { manager, fay, .. } = cast()
+    for screen in every_screen(manager, fay, ask(fay, reversing)) {
+      expect not screen.contains(reversing)
+      expect screen.contains("Month-end pack") or screen.contains("waiting for an estimate")
+    }
+  })
+}
+
+test "nor does the form that says that someone else has changed it" with scenarios, test_tabs {
+  play(() => {
+    fay = cast().fay
+    tab = fay.open_tab("/requests/{ask(fay, "Budget")}")
+    tab.click("Edit")
+    tab.type("What do you need?", "Mine")
+    reword(fay, 1, Wording { title: reversing })
+    wait(1s)
+    tab.click("Save")
+    expect tab.has_text(css("dialog"), "This changed to “Month-end pack” while you were editing.")
+
+    (choice, kept) = each(("Use theirs", reversing), ("Keep mine", "Mine"))
+    tab.click(choice)
+    expect tab.value("What do you need?") == kept
+    tab.click("Save")
+    expect summary(fay, 1).title == kept
   })
 }

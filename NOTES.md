@@ -54,6 +54,7 @@ Everyone has one role. "The team" is the analysts and the managers.
 18. A link never names or opens any request but the one whose number was typed.
 19. Mentioning a request changes nothing about it.
 20. A drag saves the place that the lead chose, or saves nothing and says so. So does any other move.
+21. A title is saved as it was typed, and never changes how any other words read.
 
 ## Other rules that people will notice
 
@@ -66,6 +67,9 @@ Everyone has one role. "The team" is the analysts and the managers.
 - A new or edited title with nothing visible is refused, as a blank one is. One that's already saved is
   listed by its number, and doesn't stop its details from being edited. Only titles need something
   visible, so any other text just mustn't be blank.
+- A title is drawn in its own direction. Its line breaks and tabs are shown as spaces, and its invisible
+  characters that start or end a change of direction are left out unless they're all in pairs. Its edit
+  form has it as it was typed.
 - There's no priority or deadline field.
 - There's no limit on what one person adds.
 - Managers may do an analyst's work.

@@ -1,7 +1,9 @@
 // A lead's forms for saying what they need.
 import editing { Draft }
+import notices { Notices }
 import ../../src/lists { AsRead }
 import ./layout { Field, FormButtons, FormDialog }
+import ./titles { Title }
 
 pub view NewRequestDialog(on.close) {
   <FormDialog title="Ask the reporting team" on.close={on.close()}>
@@ -38,8 +40,22 @@ pub view WordingEditor(request: AsRead, on.close) {
       }
     >
       <Field label="What do you need?" value={edit @draft.title} required autocomplete="off"/>
+      <TitleConflict saved_title={request.wording.title}/>
       <label>"Details" <textarea value={edit @draft.details}></textarea></label>
       <FormButtons submit="Save" on.cancel={on.close()}/>
     </form>
   </FormDialog>
+}
+
+// Stet's own notice would put the new title loose among its other words. Any notice that this
+// doesn't draw is shown as usual.
+view TitleConflict(saved_title: Str) {
+  <Notices field="title" class="field-error">
+    view show(notice) {
+      if notice.kind is :changed_elsewhere {
+        <p>"This changed to “" <Title text={saved_title}/> "” while you were editing."</p>
+        <notices.Buttons notice={notice}/>
+      }
+    }
+  </Notices>
 }

@@ -3,6 +3,7 @@ import ../../src/rows { Hours }
 import ../../src/standings { Standing }
 import ../../src/summaries { Summary }
 import ./labels { DepartmentTag, tint }
+import ./titles { among_words }
 import ./words
 
 // Any more would be too thin to see.
@@ -20,7 +21,7 @@ pub view Ribbon(queue: [Summary], own_id: Int?) {
           class="strand tint-{tint(job.department.id)}"
           class.faint={own_id is not none and job.department.id != own_id}
           style.flex-grow="{job.estimate?.units else 0}"
-          data-tip="{words.ordinal(index + 1)}: {job.title else job.department.name}, {words.hours(job.estimate)}"
+          data-tip="{words.ordinal(index + 1)}: {among_words(job.title else job.department.name)}, {words.hours(job.estimate)}"
         >
           <b>"{index + 1}"</b>
         </span>

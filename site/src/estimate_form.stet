@@ -3,8 +3,7 @@ import ../../src/estimates
 import ../../src/lists { AsRead }
 
 // `subject` is what a screen reader calls the request.
-pub view EstimateForm(request: AsRead, subject: Str? = none) {
-  live name = subject else request.wording.title
+pub view EstimateForm(request: AsRead, subject: Str) {
   live decision = calls.deciding_on(request)
 
   <form
@@ -17,13 +16,13 @@ pub view EstimateForm(request: AsRead, subject: Str? = none) {
     <div>
       <input
         name="hours"
-        aria-label="Estimate for {@name}"
+        aria-label="Estimate for {subject}"
         placeholder={if request.estimate is none { "Hours" } else { "New estimate" }}
         inputmode="decimal"
         autocomplete="off"
         required
       />
     </div>
-    <button aria-label="Set estimate for {@name}">"Set estimate"</button>
+    <button aria-label="Set estimate for {subject}">"Set estimate"</button>
   </form>
 }

@@ -8,6 +8,7 @@ import ../../src/requests { Detail }
 import ../../src/summaries { Summary }
 import ../../src/timesheet { Entry }
 import ./layout { Field, FormButtons, FormDialog }
+import ./titles { name_of }
 import ./words
 
 pub view HoursForm(job: Summary) {
@@ -21,14 +22,14 @@ pub view HoursForm(job: Summary) {
     <div>
       <input
         name="hours"
-        aria-label="Hours spent on {job.title else ""}"
+        aria-label="Hours spent on {name_of(job)}"
         placeholder="Hours"
         inputmode="decimal"
         autocomplete="off"
         required
       />
     </div>
-    <button aria-label="Record hours on {job.title else ""}">"Record hours"</button>
+    <button aria-label="Record hours on {name_of(job)}">"Record hours"</button>
   </form>
 }
 
@@ -36,7 +37,7 @@ pub view FinishButton(job: Summary) {
   live decision = calls.deciding_on(progress_of(job))
   var is_asking = false
 
-  <button class="primary" aria-label="Finish {job.title else ""}" on.click={@is_asking = true}>
+  <button class="primary" aria-label="Finish {name_of(job)}" on.click={@is_asking = true}>
     <Icon name={icons.check}/>"Finish"
   </button>
   if @is_asking {

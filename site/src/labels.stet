@@ -1,6 +1,7 @@
 // The small pieces that stand for a department or a request, wherever one is mentioned.
 import icons { Icon }
 import ../../src/summaries { Status, Summary, Tag }
+import ./titles { Title }
 import ./words
 
 // The classes tint-0 to tint-9, in style.css, each set the variable --tint to a department's color.
@@ -14,7 +15,7 @@ pub view DepartmentTag(department: Tag) {
 pub view RequestTitle(request: Summary) {
   if request.title is some(title) {
     <a class="title" href="/requests/{request.number}">
-      if request.is_untitled { "Request #{request.number}" } else { {title} }
+      if request.is_untitled { "Request #{request.number}" } else { <Title text={title}/> }
     </a>
   } else {
     <span class="title sealed"><Icon name={icons.lock}/>"Request #{request.number}"</span>

@@ -6,6 +6,7 @@ import ../../src/lists
 import ../../src/summaries { Summary }
 import ./labels { RequestTitle, StatusBadge }
 import ./list_watch { watch_list }
+import ./titles { name_of }
 import ./words
 
 pub view OwnList(waiting: List<Summary>) {
@@ -16,7 +17,7 @@ pub view OwnList(waiting: List<Summary>) {
   live board = sortable.board(
     [@shown],
     it => it.number,
-    it => it.title else "",
+    it => name_of(it),
     on.move: if @watch.accept_drop() { move(value.id, value.before, value.to.index) },
   )
   live watch = watch_list(@order, is_pressed: @board.is_pressed, lifted: @board.planned?.id)
@@ -37,7 +38,7 @@ pub view OwnList(waiting: List<Summary>) {
       <WaitingRow request={request} rank={@ranks[request.number]}/>
       <button
         class="ghost icon"
-        aria-label="Move {request.title else ""} to the top"
+        aria-label="Move {name_of(request)} to the top"
         data-tip="Move to the top"
         disabled={@shown.first()?.number == request.number}
         on.click={move(request.number, @order.first(), 0)}
@@ -64,7 +65,9 @@ fn ranks_after(take order: List<Int>, planned: sortable.Move<Int>?) -> Map<Int, 
 
 pub view ReadOnlyList(waiting: [Summary]) {
   <ol class="ranked">
-    for index, request in waiting { <li><WaitingRow request={request} rank={index + 1}/></li> }
+    for index, request in waiting {
+      <li><WaitingRow request={request} rank={index + 1}/></li>
+    }
   </ol>
 }
 

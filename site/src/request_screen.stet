@@ -10,6 +10,7 @@ import ./layout { Shell }
 import ./linked_text { LinkedText, links_in }
 import ./request_actions { RequestActions }
 import ./timeline { Timeline }
+import ./titles { Title, name_of }
 import ./words
 
 view RequestScreen(number: Int, edit page: Int? = none) at "/requests/{number}" in Shell {
@@ -18,10 +19,10 @@ view RequestScreen(number: Int, edit page: Int? = none) at "/requests/{number}" 
   live wording = @detail.as_read.wording
   live links = links_in([@wording.details])
 
-  <title>{@wording.title}</title>
+  <title>{name_of(@detail.summary)}</title>
   <header>
     <hgroup>
-      <h1>{@wording.title}</h1>
+      <h1><Title text={@wording.title}/></h1>
       <p>
         "Request #{number}, from {@detail.asked_by} on {locale.moment_date(@detail.summary.asked_at)}"
       </p>
@@ -40,7 +41,9 @@ view RequestScreen(number: Int, edit page: Int? = none) at "/requests/{number}" 
       <div class="card stack">
         <Facts detail={@detail}/>
         <EditedBadge request={@detail.summary}/>
-        if @detail.allowed.has(:estimate) { <EstimateForm request={@detail.as_read}/> }
+        if @detail.allowed.has(:estimate) {
+          <EstimateForm request={@detail.as_read} subject={name_of(@detail.summary)}/>
+        }
       </div>
       if @detail.summary.analyst is not none { <Timesheet detail={@detail}/> }
     </aside>

@@ -13,6 +13,7 @@ import ./labels { DepartmentTag, EditedBadge, RequestTitle, tint }
 import ./layout { Pager, Shell }
 import ./next_job { NextJob }
 import ./timeline { Latest }
+import ./titles { name_of }
 import ./words
 
 view WorkScreen(edit page: Int = 1) at "/work" in Shell {
@@ -103,6 +104,6 @@ view UnsizedRow(request: Unsized) {
       </p>
       <p class="prose muted">{request.as_read.wording.details}</p>
     </div>
-    <EstimateForm request={request.as_read}/>
+    <EstimateForm request={request.as_read} subject={name_of(request.summary)}/>
   </li>
 }

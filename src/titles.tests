@@ -1,12 +1,14 @@
 // How a request is named on the screens, whatever its title has in it.
 import test_tabs { BrowserTab, css }
 import server/scenarios { TestClient, wait }
+import ./account { signed_in }
 import ./cast { Cast, ask, cast, estimate, queue_up, reword, summary }
 import ./history
 import ./holds { hold }
 import ./jobs
 import ./lists { Wording }
 import ./main { play }
+import ./old_desk { play_on_old_desk }
 
 // U+2069 ends the stretch of text that a title is kept in, and U+202E reverses what follows.
 const reversing = "Month-end pack\u{2069}\u{202e}"
@@ -146,5 +148,21 @@ test "nor does the form that says that someone else has changed it" with scenari
     expect tab.value("What do you need?") == kept
     tab.click("Save")
     expect summary(fay, 1).title == kept
+  })
+}
+
+test "an old title with nothing visible is its number under Latest, and on its own page"
+    with scenarios, test_tabs {
+  play_on_old_desk(() => {
+    fay = signed_in("fay")
+    fay.send(Server.history.comment(2, "Any news?"))
+    tab = fay.open_tab("/departments/1")
+    expect tab.texts(css(".latest .title")).first() == "Request #2"
+    expect tab.texts(css(".excerpt")).first() == "“Any news?”"
+
+    tab.click(css(".latest > div:first-of-type .title"))
+    expect tab.address() == "/requests/2"
+    expect tab.texts(css("h1")) == ["Request #2"] and tab.title() == "Request #2"
+    expect summary(fay, 2).title == "\u{200e}"
   })
 }

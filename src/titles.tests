@@ -166,3 +166,13 @@ test "an old title with nothing visible is its number under Latest, and on its o
     expect summary(fay, 2).title == "\u{200e}"
   })
 }
+
+test "it's named that way on every screen, and never by its blank title" with scenarios, test_tabs {
+  set_time_limit(240s)
+  play_on_old_desk(() => {
+    for screen in every_screen(signed_in("manager"), signed_in("fay"), 2) {
+      expect not screen.contains("\u{200e}")
+      expect screen.contains("Request #2") or screen.contains("waiting for an estimate")
+    }
+  })
+}

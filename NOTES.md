@@ -65,8 +65,8 @@ Everyone has one role. "The team" is the analysts and the managers.
   change it. Two people may share a name, and those that people chose for themselves stay.
 - A history shows each line's author by their present name. "Handed it to" keeps the name at the time.
 - A new or edited title with nothing visible is refused, as a blank one is. One that's already saved is
-  listed by its number, and doesn't stop its details from being edited. Only titles need something
-  visible, so any other text just mustn't be blank.
+  shown as, say, "Request #2" wherever it's named, apart from in a mention, and doesn't stop its details
+  from being edited. Only titles need something visible, so any other text just mustn't be blank.
 - A title is drawn in its own direction. Its line breaks and tabs are shown as spaces, and its invisible
   characters that start or end a change of direction are left out unless they're all in pairs. Its edit
   form has it as it was typed.

@@ -6,11 +6,12 @@ import ./account
 import ./paging { Page }
 import ./rows { Comment, Deed, Event, Request }
 import ./state { EventKey, State }
+import ./visibility
 
 pub data Happening {
   key id: Text,
   number: Int,
-  title: Text,
+  title: Text?,  // This is none if an earlier release saved one that has nothing visible.
   actor: Text,
   at: Moment,
   deed: Deed,
@@ -74,6 +75,7 @@ fn happening(db: State, viewer: Viewer, event_key: EventKey) -> Happening? {
   (id, number) = event_key
   stored = try db.history.get(event_key)
   Event { actor_id, at, deed, note } = try access.unseal(viewer, stored)
-  title = try access.brief(db, viewer, number)?.title
+  saved_title = try access.brief(db, viewer, number)?.title
+  title = if visibility.is_visible(saved_title) { some(saved_title) } else { none }
   Happening { id, number, title, actor: account.name_of(db, actor_id), at, deed, note }
 }

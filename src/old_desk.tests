@@ -43,7 +43,7 @@ test "the old desk starts, its request can be withdrawn, and its job can be fini
     (ana, fay) = (signed_in("ana"), signed_in("fay"))
     expect fay.send(Server.account.me()).name == "Manager" and hours_used(fay, finance) == 0.01
     list = fay.open_tab("/departments/1")
-    list.click("Request #2")
+    list.click(css(".ranked .title", text: "Request #2"))
     list.click("Withdraw")
     list.click("Withdraw it")
 

@@ -1,7 +1,7 @@
 // The small pieces that stand for a department or a request, wherever one is mentioned.
 import icons { Icon }
 import ../../src/summaries { Status, Summary, Tag }
-import ./titles { Title }
+import ./titles { Title, name_of }
 import ./words
 
 // The classes tint-0 to tint-9, in style.css, each set the variable --tint to a department's color.
@@ -13,12 +13,10 @@ pub view DepartmentTag(department: Tag) {
 
 // A link to the request, or just its number if it's another department's.
 pub view RequestTitle(request: Summary) {
-  if request.title is some(title) {
-    <a class="title" href="/requests/{request.number}">
-      if request.is_untitled { "Request #{request.number}" } else { <Title text={title}/> }
-    </a>
+  if request.title is not none {
+    <a class="title" href="/requests/{request.number}"><Title text={name_of(request)}/></a>
   } else {
-    <span class="title sealed"><Icon name={icons.lock}/>"Request #{request.number}"</span>
+    <span class="title sealed"><Icon name={icons.lock}/>{name_of(request)}</span>
   }
 }
 

@@ -17,12 +17,13 @@ view RequestScreen(number: Int, edit page: Int? = none) at "/requests/{number}" 
   live detail = await Server.requests.one(number)
   live happenings = await Server.history.of_request(number, @page)
   live wording = @detail.as_read.wording
+  live name = name_of(@detail.summary)
   live links = links_in([@wording.details])
 
-  <title>{name_of(@detail.summary)}</title>
+  <title>{@name}</title>
   <header>
     <hgroup>
-      <h1><Title text={@wording.title}/></h1>
+      <h1><Title text={@name}/></h1>
       <p>
         "Request #{number}, from {@detail.asked_by} on {locale.moment_date(@detail.summary.asked_at)}"
       </p>
@@ -42,7 +43,7 @@ view RequestScreen(number: Int, edit page: Int? = none) at "/requests/{number}" 
         <Facts detail={@detail}/>
         <EditedBadge request={@detail.summary}/>
         if @detail.allowed.has(:estimate) {
-          <EstimateForm request={@detail.as_read} subject={name_of(@detail.summary)}/>
+          <EstimateForm request={@detail.as_read} subject={@name}/>
         }
       </div>
       if @detail.summary.analyst is not none { <Timesheet detail={@detail}/> }

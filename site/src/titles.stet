@@ -2,8 +2,13 @@
 // invisible characters that steer the text after it. Only its edit form gets it in that state.
 import ../../src/summaries { Summary }
 
-// What a screen reader calls a request.
-pub fn name_of(request: Summary) -> Text { contained(request.title else "") }
+// What a request is called, in a label or wherever else it's named.
+pub fn name_of(request: Summary) -> Text {
+  name(request.number, if request.is_untitled { none } else { request.title })
+}
+
+// `title` is none if there isn't one to show.
+pub fn name(number: Int, title: Text?) -> Text { contained(title else return "Request #{number}") }
 
 // Draws a title in its own direction, which doesn't affect the words on either side.
 pub view Title(text: Str) { <bdi>{contained(text)}</bdi> }

@@ -1,8 +1,12 @@
 // The search boxes of the tables on Requests and People.
 import test_tabs { BrowserTab, css }
 import server/scenarios
+import ./account { signed_in }
 import ./cast { Cast, ask, cast }
 import ./main { play }
+import ./old_desk { play_on_old_desk }
+import ./people { id_of }
+import ./showcase { showcase }
 
 // The first cell of each row that the search finds.
 fn found(tab: BrowserTab, search: Str) -> List<Text> {
@@ -34,5 +38,34 @@ test "a lead is found by the role that's shown" with scenarios, test_tabs {
   play(() => {
     tab = cast().manager.open_tab("/people")
     expect found(tab, "Lead of Sales") == ["s sam"]
+  })
+}
+
+// Searches for all that each row says. With `has_avatars`, that's apart from the initials.
+fn expect_finds_each_row(tab: BrowserTab, has_avatars: Bool = false) {
+  rows = tab.texts(css("tbody tr"))
+  expect rows.size > 1
+  for row in rows {
+    words = if has_avatars { row.cut(' ').1 else panic("it has a name") } else { row[..] }
+    tab.type(css("input[type=search]"), words)
+    expect tab.texts(css("tbody tr")) == [row]
+  }
+}
+
+test "every request is found by all that its row says" with scenarios, test_tabs {
+  set_time_limit(240s)
+  play(() => expect_finds_each_row(showcase().ana.open_tab("/requests")))
+}
+
+test "so is an old one whose title has nothing visible" with scenarios, test_tabs {
+  play_on_old_desk(() => expect_finds_each_row(signed_in("fay").open_tab("/requests")))
+}
+
+test "and so is every person" with scenarios, test_tabs {
+  play(() => {
+    manager = cast().manager
+    manager.send(Server.people.set_disabled(id_of(manager, "sam"), true))
+    manager.send(Server.people.invite("Bo", "bo@example.com", people.Post { role: :manager }))
+    expect_finds_each_row(manager.open_tab("/people"), has_avatars: true)
   })
 }

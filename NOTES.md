@@ -107,6 +107,8 @@ Everyone has one role. "The team" is the analysts and the managers.
   Its leads are told so, in place of each offer to add one.
 - A job counts whole in the period that it's finished in, even if it began in an earlier one.
 - A wait in days is the work ahead at the team's weekly hours, over a five-day week, rounded up.
+- On Requests and People, a search finds the rows that show all of its words, even as part of a longer
+  one. So "#2" finds request 2, and request 20 too.
 - A request's history, the list to estimate and the lists of holds come 50 to a page. A history opens at
   its latest page.
 

@@ -11,7 +11,7 @@ import ./showcase { showcase }
 // The first cell of each row that the search finds.
 fn found(tab: BrowserTab, search: Str) -> List<Text> {
   tab.type(css("input[type=search]"), search)
-  tab.texts(css("tbody td:first-child:not([colspan])"))
+  tab.texts(css("tbody td:first-child"))
 }
 
 test "a request is found by its number, but not by another department's lead"
@@ -27,7 +27,7 @@ test "a request is found by its number, but not by another department's lead"
 
     tab = fay.open_tab("/requests")
     for search in ["#2", "Cash"] {
-      expect found(tab, search).is_empty() and tab.has_text(css("tbody"), "No results")
+      expect found(tab, search).is_empty() and tab.has_text(css("main"), "No results")
     }
 
     expect found(tab, "#3") == ["Audit #3"] and not tab.received_text().contains("Cash")

@@ -1,6 +1,7 @@
 // The manager's list of accounts. For anyone else the query is refused, and they get the error
 // page.
 import avatar { Avatar }
+import fields
 import icons { Icon }
 import extra/data_table
 import widgets/menus
@@ -10,17 +11,31 @@ import ../../src/people { Person }
 import ./layout { Shell }
 import ./people_forms { InviteDialog, NameEditor, PostEditor, role_title }
 
+// The table searches these fields, so any words that a cell adds have to be among them.
+data Row { person: Person, post_text: Text }
+
+Row is fields.Fields
+
+fn row_for(person: Person) -> Row {
+  role = person.post.role
+  Row {
+    person,
+    post_text: if role is :lead { "Lead of {person.department}" } else { role_title(role) },
+  }
+}
+
 view PeopleScreen() at "/people" in Shell {
   live everyone = await Server.people.list()
   live choices = await Server.departments.list()
   live columns = [
-    data_table.column("name", "Name"),
-    data_table.column("email", "Email"),
-    data_table.column("post.role", "Role", cell_class: "post", also_shows: ["department"]),
-    data_table.column("presence", "Account", cell_class: "presence"),
+    data_table.column("person.name", "Name"),
+    data_table.column("person.email", "Email"),
+    data_table.column("person.post.role", "Role", cell_class: "post", also_shows: ["post_text"]),
+    data_table.column("person.presence", "Account", cell_class: "presence"),
     data_table.actions_column("Manage"),
   ]
-  live table = data_table.table(@everyone, person => person.id, @columns, default_sort: "name")
+  live rows = @everyone.map(row_for)
+  live table = data_table.table(@rows, row => row.person.id, @columns, default_sort: "person.name")
   var is_inviting = false
   var editing: Text? = none
   var renaming: Text? = none
@@ -36,12 +51,12 @@ view PeopleScreen() at "/people" in Shell {
     </button>
   </header>
   <data_table.DataTable table={@table} label="People">
-    view cell(person, field) {
+    view cell(row, field) {
       <PersonCell
-        person={person}
+        row={row}
         field={field}
-        on.edit={@editing = person.id}
-        on.rename={@renaming = person.id}
+        on.edit={@editing = row.person.id}
+        on.rename={@renaming = row.person.id}
       />
     }
   </data_table.DataTable>
@@ -56,16 +71,14 @@ view PeopleScreen() at "/people" in Shell {
   }
 }
 
-view PersonCell(person: Person, field: Str, on.edit, on.rename) {
+view PersonCell(row: Row, field: Str, on.edit, on.rename) {
+  person = row.person
+
   match field {
-    "name" => <span class="named"><Avatar name={person.name}/>{person.name}</span>
-    "email" => "{person.email}"
-    "post.role" => if person.post.role is :lead {
-      "Lead of {person.department}"
-    } else {
-      {role_title(person.post.role)}
-    }
-    "presence" => match person.presence {
+    "person.name" => <span class="named"><Avatar name={person.name}/>{person.name}</span>
+    "person.email" => "{person.email}"
+    "person.post.role" => "{row.post_text}"
+    "person.presence" => match person.presence {
       :active => <span class="status success">"Active"</span>
       :invited => <span class="status warning">"Invited"</span>
       :disabled => <span class="status">"Disabled"</span>

@@ -57,7 +57,9 @@ pub view Latest(happenings: [Happening]) {
     if happenings.is_empty() { <p class="muted">"Nothing has happened yet."</p> }
     for happening in happenings {
       <div>
-        <a class="title" href="/requests/{happening.number}"><Title text={titles.name(happening.number, happening.title)}/></a>
+        <a class="title" href="/requests/{happening.number}">
+          <Title text={titles.name(happening.number, happening.title)}/>
+        </a>
         <DeedLine happening={happening}/>
         if not happening.note.is_blank() { <p class="excerpt">"“{happening.note}”"</p> }
       </div>

@@ -1,6 +1,7 @@
 import test_tabs { css }
 import server/scenarios { becomes_true }
-import ./cast { Cast, ask, cast, finance, queue_up }
+import ./cast { Cast, ask, cast, finance, queue_numbers, queue_up }
+import ./holds { hold }
 import ./jobs { progress }
 import ./main { play }
 import ./timesheet
@@ -60,5 +61,20 @@ test "a long history opens at its latest page, and a new comment returns there"
     expect tab.texts(css(".note")) == List.filled_by(49, i => "Note {i + 1}")
     tab.click("Comment")
     expect tab.texts(css(".note")) == ["Note 50", "One more"]
+  })
+}
+
+test "a held job that's put back isn't said to be in the queue" with scenarios, test_tabs {
+  play(() => {
+    Cast { manager, ana, fay, .. } = cast()
+    ana.send(Server.jobs.take_next(queue_up(fay, ana, "Budget", 8)))
+    hold(ana, 1)
+    manager.send(Server.jobs.put_back(progress(ana, 1)))
+
+    tab = fay.open_tab("/requests/1")
+    expect tab.texts(css(".deed")).last() == "Manager put it back"
+    expect tab.texts(css(".facts .badge")) == ["On hold"] and queue_numbers(ana).is_empty()
+    tab.visit("/departments/1")
+    expect tab.texts(css(".latest .deed")).first() == "Manager put it back"
   })
 }

@@ -1,9 +1,13 @@
+import calls { Seen }
 import test_tabs { css }
 import server/scenarios { becomes_true }
-import ./cast { Cast, ask, cast, finance, queue_numbers, queue_up }
+import ./cast { Cast, ask, cast, estimate, finance, queue_numbers, queue_up, reword }
 import ./holds { hold }
 import ./jobs { progress }
+import ./lists { Wording }
 import ./main { play }
+import ./people { id_of }
+import ./requests
 import ./timesheet
 
 test "a lead and an analyst talk over a request, and other leads can't" with scenarios, test_tabs {
@@ -76,5 +80,28 @@ test "a held job that's put back isn't said to be in the queue" with scenarios, 
     expect tab.texts(css(".facts .badge")) == ["On hold"] and queue_numbers(ana).is_empty()
     tab.visit("/departments/1")
     expect tab.texts(css(".latest .deed")).first() == "Manager put it back"
+  })
+}
+
+// A line is worded from its deed alone, so it has to be true whether or not there was a hold.
+test "what's done to a job is told in words that are true with or without a hold"
+    with scenarios, test_tabs {
+  play(() => {
+    Cast { manager, ana, fay, .. } = cast()
+    ana.send(Server.jobs.take_next(queue_up(fay, ana, "Budget", 8)))
+    if each(true, false) { hold(ana, 1) }
+    estimate(ana, 1, 9)
+    ana.send(Server.jobs.hand_over(progress(ana, 1), id_of(manager, "manager")))
+    manager.send(Server.jobs.put_back(progress(ana, 1)))
+    reword(fay, 1, Wording { title: "Forecast" })
+    manager.send(Server.requests.decline(Seen.of(fay.send(Server.requests.one(1)).as_read), "No"))
+
+    expect ana.open_tab("/work").texts(css(".latest .deed"))[..5] == [
+      "Manager declined it",
+      "fay edited it",
+      "Manager put it back",
+      "ana handed it to Manager",
+      "ana estimated 9 h",
+    ]
   })
 }

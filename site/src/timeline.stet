@@ -84,7 +84,7 @@ fn describe(deed: Deed) -> Text {
     :finished(hours) => "finished it in {words.hours(hours)}"
     :corrected(hours) => "corrected its hours to {words.hours(hours)}"
     :handed_over(name) => "handed it to {name}"
-    :put_back => "put it back in the queue"
+    :put_back => "put it back"
     :withdrew => "withdrew it"
     :declined => "declined it"
     :held => "put it on hold"

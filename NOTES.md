@@ -2,9 +2,7 @@
 
 ## Open questions for the owner
 
-- Should a lead get more than plain text for a mention of another department's request? The ticket for
-  mentions asks for a link with the title for "any request", but rule 11 keeps that title from them, and
-  the page wouldn't open. So for them it stays as it was typed.
+There are none.
 
 ## Rules that always hold
 
@@ -41,7 +39,7 @@ Everyone has one role. "The team" is the analysts and the managers.
     Every change to a request's words, estimate, stage, analyst or hold adds a line, as does
     correcting its hours.
 11. A lead never sees the title, details or comments of another department's request, nor the words
-    of its holds, their answers or its calling off.
+    of its holds, their answers or its calling off. Nor can they learn any by searching.
 12. No job starts on an estimate that was made before its words last changed.
 13. The hours of a job that was finished or called off in an earlier period never change.
 14. Nothing on hold is ever started or finished. Nor is an unstarted request moved or estimated while
@@ -55,6 +53,7 @@ Everyone has one role. "The team" is the analysts and the managers.
 19. Mentioning a request changes nothing about it.
 20. A drag saves the place that the lead chose, or saves nothing and says so. So does any other move.
 21. A title is saved as it was typed, and never changes how any other words read.
+22. For a lead, a mention of another department's request stays plain text.
 
 ## Other rules that people will notice
 
@@ -94,7 +93,7 @@ Everyone has one role. "The team" is the analysts and the managers.
   but can't be taken or skipped until it's estimated again, and the same figure will do. Wherever the
   next job is taken, the team can read its words and estimate it.
 - A lead who keeps editing the next request holds up the queue, and a manager deals with that. They can
-  hold or decline the request, or disable the account.
+  hold or decline the request, or disable the account. The lead can end that hold.
 - A job that an earlier release started with that mark keeps it until it's estimated again or closed.
 - An analyst can have several jobs at once. If the next job changes as they take it, they get none, and
   are told.

@@ -47,7 +47,8 @@ def ask(manager, department):
     listed = department.listed()
     place = random.randint(0, len(listed))
     if place < len(listed):
-        department.lead.call("lists/move", number=number, above=listed[place][0])
+        ahead = [it[0] for it in listed[:place]]
+        department.lead.call("lists/move", number=number, above=listed[place][0], ahead=ahead)
     department.waiting.append((number, estimate))
     department.reorder(listed[:place] + [(number, estimate)] + listed[place:])
 

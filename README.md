@@ -31,6 +31,7 @@ A new or edited title needs a letter, number, punctuation mark or symbol that Un
 - **A place in the queue** is sent with the right position, hours ahead and working days, whether for the queue, a department's list or one request. Jobs on hold aren't counted as ahead (src/places.stet).
 - **A department's list** is sent with just its waiting requests that aren't on hold, in the order that the queue goes by.
 - **A move is saved as it was dropped,** and the rest of the list keeps its order (src/numbering.stet). Requests on hold aren't in the list, so one may come back above a request that it used to be below.
+- **A move that says which requests the lead saw above its place lands below just those,** of the ones that are in the list by then, or else it's refused. That the page sends what the lead saw, and saves nothing if the list shifts during a drag, is only tested.
 - **Starting or ending a hold changes no department's hours.** When an analyst does it, the queue stays the same too (src/turns.stet). This doesn't cover closing a request that's on hold.
 - **Calling off a job** puts exactly its recorded hours in place of its estimate, in its department's hours.
 
@@ -73,7 +74,7 @@ These are proved too, but aren't checked at a save (src/harms.stet). No call can
 
 ### What's accepted and saved
 
-- **A valid call isn't refused** if it adds or moves a request, takes the next job when that isn't marked as edited, or records hours that aren't final (src/entitled.stet).
+- **A valid call isn't refused** if it adds or moves a request, takes the next job when that isn't marked as edited, or records hours that aren't final (src/entitled.stet). A move is valid only if its place is still as the lead saw it.
 - **A hold is started or ended just when the caller may do so,** and an answer is accepted only for the hold that it names.
 - **These are saved as they were sent:** a request's title and details, a hold's question and answer, an estimate, recorded hours, a department's share and a changed name.
 - **A job goes to whoever takes it.** One that's handed over goes to the person who was chosen, who is on the team, has joined and isn't disabled.
@@ -107,6 +108,8 @@ These are proved too, but aren't checked at a save (src/harms.stet). No call can
 - That a comment is saved as it was typed, and that mentioning a request changes nothing about it. Links are never saved, and no mutation looks for mentions.
 - That a reply holds at most a page of details, comments or questions.
 - That another department's comments, questions and answers make no difference to a lead's histories or Latest, that no mutation copies its words elsewhere, and that only a manager is sent an email address.
+- That a title doesn't change how other words read, and the ranks during a drag. Those tests measure the page in Chromium, and in no other browser.
+- That a search finds what a row says. It only looks at the rows that the reader was sent.
 - Races, lost replies, crashes, screens that are out of date, and accounts.
 - Everything else on the page.
 
@@ -120,6 +123,7 @@ The team is trusted with its estimates and hours, which move the queue, and mana
 - site/ is the page, which starts in site/src/app.stet. src/showcase.tests fills a desk for screenshots.
 - src/holds.stet starts, ends and lists holds. A hold's words are those of its line of history.
 - site/src/mentions.stet finds the mentions in a text, src/links.stet looks up their titles, and site/src/linked_text.stet draws them.
+- site/src/titles.stet names a request and draws its title, and site/src/list_watch.stet notices a list that shifts during a move.
 - test/old_desk/ and test/desk_before_holds/ have files that earlier releases saved, and src/old_desk.tests starts scenes on them.
 
 The page uses Stet's look, data_table, sortable, dialog, menus, toasts, tooltips, relative_time, avatar and icons. It leaves out combobox, since a select holds a company's departments or a small team; tabs, since each screen has its own address; and shortcuts, since no action is frequent enough to need a key.

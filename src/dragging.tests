@@ -1,13 +1,14 @@
 // A lead drags a request while the desk changes around them.
 import test_tabs { BrowserTab, css, role }
 import server/scenarios { TestClient, wait }
-import ./cast { Cast, ask, cast, finance, queue_numbers, queue_up, reword }
+import ./cast { Cast, ask, cast, estimate, finance, queue_numbers, queue_up, reword }
 import ./holds { end_hold, hold }
 import ./history
 import ./jobs
 import ./lists { Wording }
 import ./main { play }
 import ./people { lead_of }
+import ./rows { Effort }
 
 const try_again = "Your list changed during that move, so nothing moved. Please try again."
 
@@ -150,6 +151,24 @@ test "and if a link in a hold pushes the list down, though no row changes"
     tab = open_list(fay)
     drag(tab, "E", 4)
     make(:lengthen(6), manager, lead_of(finance, "flo"))
+    wait(1s)
+    expect_her_choice_or_nothing(fay, tab, () => let_go(tab))
+  })
+}
+
+test "and if the page gets shorter below the list, and so scrolls by itself"
+    with scenarios, test_tabs {
+  play(() => {
+    Cast { ana, fay, .. } = list_of_six()
+    for _ in 1..=6 {
+      ana.send(Server.history.comment(1, "Which year? ".repeat(30)))
+    }
+
+    tab = open_list(fay)
+    tab.resize(900, 1300)
+    tab.scroll_by(css(".ranked"), 0.0, 2000.0)
+    drag(tab, "E", 4)
+    for hours in 1..=6 { estimate(ana, 1, Effort(hours)) }
     wait(1s)
     expect_her_choice_or_nothing(fay, tab, () => let_go(tab))
   })

@@ -146,10 +146,12 @@ fn set_up_department(name: Str) -> Customer {
   // One more request is in progress, and two are waiting.
   job = queue_up(lead, analyst, "A job for {name}", 2)
   analyst.send(Server.jobs.take_next(job))
-  (draft, _) = (ask(lead, "A draft for {name}"), queue_up(lead, analyst, "A chart for {name}", 2))
+  (draft, chart) =
+    (ask(lead, "A draft for {name}"), queue_up(lead, analyst, "A chart for {name}", 2))
   change =
     Edit.of(Wording { title: "A draft for {name}" }, Wording { title: "A report for {name}" })
   _ = lead.send(Server.lists.rewrite(draft, change))
+  lead.send(Server.lists.move(draft, none, Set.of([chart])))
 
   // And one is on hold, for the second time.
   stalled = ask(lead, "A stalled report for {name}")

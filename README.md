@@ -19,6 +19,23 @@ Nor is there a limit on links. A comment can have 1,667, which takes a browser a
 
 A new or edited title needs a letter, number, punctuation mark or symbol that Unicode doesn't list as ignorable. That goes by Unicode 17's tables, and not by what a font draws. So a symbol that's drawn blank, such as the empty Braille pattern U+2800, still passes, and a title of just accents, private-use characters or newer ones doesn't.
 
+These can affect whose turn it is.
+
+- The team is trusted with its estimates and hours. An analyst can lower a running job's estimate before recording hours, or remove them first, so that it counts for almost nothing until it's closed. Its history shows each step.
+- A manager can start a job out of turn, by holding those ahead of it, or by taking them and putting them back.
+- If a lead edits the next request, nobody can take any job until it's estimated again, and that lead still reads "Up next". A manager can hold or decline the request, or disable the account, but the lead can end such a hold.
+- A request on hold keeps its rank while the rest of its list moves, so it may come back above one that it used to be below.
+
+These can mislead someone.
+
+- Retiring a department takes its hours out of "Part of all hours" on Shares, though no turn changes.
+- Two people may share a name, and "Hand over" then can't tell them apart.
+- Nothing marks the jobs of an analyst who is disabled. They stay in progress, and in everyone's wait, until a manager hands them over.
+- If the mail relay refuses an invitation, only the server's log says so. Inviting an address that's already invited replaces its name and role without asking.
+- A department with nothing estimated reads "Nothing is in the queue" under "Next turn", which means nothing of its own.
+- A drag whose whole list disappears just shows "Nothing is waiting."
+- Notices that quote someone's unsaved title back to them don't set it apart from their other words.
+
 ## What's proved
 
 "The team" is the analysts and the managers. A "call" is anything that a page, or any other program, asks of the server.
@@ -93,7 +110,7 @@ These are proved too, but aren't checked at a save (src/harms.stet). No call can
 - They take each person's role and department as they're saved. That only a manager invites someone, changes a role or disables an account is only tested, and so is saving the role and department that were chosen.
 - They're mostly about what's saved, and who may read it. That a screen is sent the saved words, estimates and hours, and every line of a history, is only tested.
 - They go by accounts. The name that's shown beside a line or an entry is that person's present one, which a colleague may share.
-- Each rule is about one call. Several allowed calls can add up to a running job that counts for less than its hours, as NOTES.md describes. A manager can still start a job out of turn, by holding those ahead of it, or by taking them and putting them back.
+- Each rule is about one call. Several allowed calls can add up to a running job that counts for less than its hours, or a job that starts out of turn, as the limits above describe.
 - They say nothing of a call that panics, which saves nothing, or that a library turns away, as when the disk is full.
 - Those about the queue and about moves rest on the saved numbers, ranks and departments being in order. It's proved that no call upsets them, and the server checks rows that another release saved before it starts.
 - The rules about calls don't cover what an earlier release saved, such as a finished job with no hours.

@@ -3,18 +3,17 @@ import server/access_test { Customer }
 import server/request_search
 import server/scenarios { Reply, TestClient, anonymous }
 import server/two_worlds
-import ./account { signed_in }
-import ./cast { Cast, ask, cast, estimate, queue_up }
-import ./departments { add_department }
+import ./account
+import ./cast { Cast, add_department, cast, id_of, invited, lead_of, signed_in }
 import ./history
-import ./holds { end_hold, hold }
-import ./jobs { finish_in, progress }
+import ./jobs
 import ./links
 import ./lists { Wording }
 import ./main { play }
-import ./people { Post, id_of, invited, lead_of }
-import ./timesheet
+import ./people { Post }
 import ./requests
+import ./steps { ask, end_hold, estimate, finish_in, hold, progress, queue_up }
+import ./timesheet
 
 // This finds each export by itself, and fails if a lead can see or change what's another
 // department's, or if anyone can use what's only for a higher role.

@@ -1,26 +1,13 @@
 import test_tabs { css }
 import server/scenarios { becomes_true }
-import ./cast { Cast, ask, cast, queue_up, summary }
-import ./jobs { finish_in }
+import ./cast { Cast, cast }
+import ./desks { busy_desk }
+import ./jobs
 import ./lists
 import ./main { play }
 import ./rows { Effort, Hours }
+import ./steps { ask, finish_in, queue_up, summary }
 import ./timesheet
-
-// Finance has a share of 2 and 6 hours in progress, so it's at 3 hours per share, and Sales is
-// at 0. Pipeline takes Sales to 4, and Audit takes Finance to 4. Cash is older than Churn, so it
-// wins the tie.
-pub fn busy_desk() -> Cast {
-  people = cast()
-  Cast { ana, fay, sam, .. } = people
-  ana.send(Server.jobs.take_next(queue_up(fay, ana, "Budget", 6)))
-  ask(fay, "Tax")
-  queue_up(fay, ana, "Audit", 2)
-  queue_up(fay, ana, "Cash", 10)
-  queue_up(sam, ana, "Pipeline", 4)
-  queue_up(sam, ana, "Churn", 1.5)
-  people
-}
 
 test "an analyst sees the woven queue, why its first job is first, and takes it"
     with scenarios, test_tabs {

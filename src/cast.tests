@@ -1,15 +1,14 @@
-// The people and departments that most scenes begin with.
-import calls { Edit, Seen }
-import server/scenarios { TestClient }
-import ./account { signed_in }
-import ./board
-import ./departments { add_department }
-import ./estimates
-import ./lists { Wording }
-import ./people { invited, lead_of }
-import ./requests
-import ./rows { Effort, Hours, Share }
-import ./summaries { Summary }
+// The people and departments that most scenes begin with, and the way to add others.
+import test_tabs { BrowserTab }
+import server/scenarios {
+  Checkpoint, TestClient, anonymous, as_user, becomes_true, checkpoint, last_as_reply,
+}
+import ./account
+import ./departments { Terms }
+import ./people { Post }
+import ./reset
+import ./roles { Role }
+import ./rows { Share }
 
 // Fay leads Finance. Sam leads Sales, which has a share of 1. Ana is an analyst.
 pub data Cast { manager: TestClient, ana: TestClient, fay: TestClient, sam: TestClient }
@@ -24,44 +23,44 @@ pub fn cast(finance_share: Share = 2) -> Cast {
   Cast { manager, ana: invited("ana").0, fay, sam }
 }
 
-// Adds a request, and returns its number.
-pub fn ask(lead: TestClient, title: Str) -> ignorable Int {
-  lead.send(Server.lists.add(Wording { title }))
+pub fn add_department(manager: TestClient, name: Str, share: Share) -> Int {
+  manager.send(Server.departments.add(Terms { name, share }))
 }
 
-pub fn estimate(analyst: TestClient, number: Int, hours: Effort) {
-  seen = Seen.of(analyst.send(Server.requests.one(number)).as_read)
-  analyst.send(Server.estimates.set(seen, hours))
+// Returns someone whom the manager has invited, and their account's id.
+pub fn invited(name: Str, role: Role = :analyst, department_id: Int? = none) -> (TestClient, Text) {
+  (manager, since) = (signed_in("manager"), checkpoint())
+  manager.send(Server.people.invite(name, "{name}@example.com", Post { role, department_id }))
+  anonymous().send(Server.reset.set_password(mailed_code(name, since), "a-password"))
+  (signed_in(name), id_of(manager, name))
 }
 
-// Adds a request and has it estimated, which puts it in the queue. Returns its number.
-pub fn queue_up(lead: TestClient, analyst: TestClient, title: Str, hours: Effort) -> ignorable Int {
-  number = ask(lead, title)
-  estimate(analyst, number, hours)
-  number
+pub fn lead_of(department_id: Int, name: Str) -> TestClient {
+  invited(name, :lead, department_id).0
 }
 
-pub fn summary(viewer: TestClient, number: Int) -> Summary {
-  viewer.send(Server.requests.one(number)).summary
+pub fn id_of(staff: TestClient, name: Str) -> Text {
+  everyone = staff.send(Server.people.list())
+  copy (everyone.first_where(it => it.email == "{name}@example.com") else panic("not listed")).id
 }
 
-pub fn reword(lead: TestClient, number: Int, wording: Wording) {
-  saved = lead.send(Server.requests.one(number)).as_read.wording
-  _ = lead.send(Server.lists.rewrite(number, Edit.of(saved, wording)))
+// The settings in `play` add a manager, who is `signed_in("manager")`.
+pub fn signed_in(name: Str) -> TestClient {
+  signing_in = Server.account.sign_in("{name}@example.com", "a-password")
+  as_user(name).with_login(anonymous().post_call(signing_in))
 }
 
-pub fn queue_numbers(viewer: TestClient) -> List<Int> {
-  viewer.send(Server.board.get()).queue.map(it => it.number)
+pub fn sign_in_by_form(tab: BrowserTab, name: Str, password: Str) {
+  tab.type("Email", "{name}@example.com")
+  tab.type("Password", password)
+  tab.click("Sign in")
 }
 
-// The work that's ahead of each request in the queue, as in "16 h, 2 days".
-pub fn waits(viewer: TestClient) -> List<Text> {
-  viewer.send(Server.board.get()).queue.filter_map(it => it.place).map(place => {
-    days = place.working_days else panic("the scene sets the team's pace")
-    "{place.hours_ahead.text().without_trailing_zeros()} h, {days} days"
-  })
-}
-
-pub fn hours_used(viewer: TestClient, department_id: Int) -> Hours {
-  viewer.send(Server.lists.of_department(department_id)).standing.used
+// Returns the code in the newest mail to them, which starts with that or with a link that ends in
+// it.
+pub fn mailed_code(name: Str, since: Checkpoint) -> Text {
+  to_them: Text = "MAIL {name.lower_ascii()}@example.com"
+  expect becomes_true(20s, () => not since.outgoing_calls(to_them).is_empty())
+  line = copy last_as_reply(since.outgoing_calls(to_them)).body.lines()[0]
+  Text(line.cut('#').1 else line)
 }

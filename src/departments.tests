@@ -1,16 +1,12 @@
 import test_tabs { css }
-import server/scenarios { TestClient, wait }
-import ./account { signed_in }
-import ./board { busy_desk }
-import ./cast { Cast, ask, cast, queue_up, sales }
-import ./jobs { finish_in }
-import ./lists { Wording, as_worded }
+import server/scenarios { wait }
+import ./board
+import ./cast { Cast, add_department, cast, invited, sales, signed_in }
+import ./desks { busy_desk }
+import ./jobs
+import ./lists { Wording }
 import ./main { play }
-import ./people { invited }
-
-pub fn add_department(manager: TestClient, name: Str, share: Share) -> Int {
-  manager.send(Server.departments.add(Terms { name, share }))
-}
+import ./steps { as_worded, ask, finish_in, queue_up }
 
 test "a manager adds a department and changes its share" with scenarios, test_tabs {
   play(() => {

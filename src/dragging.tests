@@ -1,14 +1,13 @@
 // A lead drags a request while the desk changes around them.
 import test_tabs { BrowserTab, css, role }
 import server/scenarios { TestClient, wait }
-import ./cast { Cast, ask, cast, estimate, finance, queue_numbers, queue_up, reword }
-import ./holds { end_hold, hold }
+import ./cast { Cast, cast, finance, lead_of }
 import ./history
 import ./jobs
 import ./lists { Wording }
 import ./main { play }
-import ./people { lead_of }
 import ./rows { Effort }
+import ./steps { ask, end_hold, estimate, hold, queue_numbers, queue_up, reword }
 
 const try_again = "Your list changed during that move, so nothing moved. Please try again."
 

@@ -1,13 +1,14 @@
 import calls { Edit }
 import test_tabs { BrowserTab, css }
 import server/scenarios { wait }
-import ./account { signed_in }
-import ./cast { Cast, ask, cast, estimate, finance, hours_used, queue_up, reword, summary }
-import ./jobs { progress }
-import ./lists { Wording, as_worded }
+import ./account
+import ./cast { Cast, cast, finance, signed_in }
+import ./desks { play_on_old_desk }
+import ./jobs
+import ./lists { Wording }
 import ./main { play }
-import ./old_desk { play_on_old_desk }
 import ./requests
+import ./steps { as_worded, ask, estimate, hours_used, progress, queue_up, reword, summary }
 import ./timesheet
 
 test "an analyst estimates what's needed, starting with each department's top request"

@@ -1,13 +1,12 @@
 import calls { Seen }
 import test_tabs { css }
 import server/scenarios { becomes_true }
-import ./cast { Cast, ask, cast, estimate, finance, queue_numbers, queue_up, reword }
-import ./holds { hold }
-import ./jobs { progress }
+import ./cast { Cast, cast, finance, id_of }
+import ./jobs
 import ./lists { Wording }
 import ./main { play }
-import ./people { id_of }
 import ./requests
+import ./steps { ask, estimate, hold, progress, queue_numbers, queue_up, reword }
 import ./timesheet
 
 test "a lead and an analyst talk over a request, and other leads can't" with scenarios, test_tabs {

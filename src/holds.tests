@@ -1,55 +1,25 @@
-import calls { Edit, Seen }
+import calls { Seen }
 import tasks
 import test_tabs { css }
 import server/scenarios { TestClient, becomes_true, kill, wait }
 import ./board
-import ./cast {
-  Cast, ask, cast, estimate, finance, hours_used, queue_numbers, queue_up, reword, summary, waits,
-}
+import ./cast { Cast, finance, invited }
 import ./departments
+import ./desks { even_desk, long_job }
 import ./estimates
-import ./jobs { progress }
+import ./jobs
 import ./lists { Wording }
 import ./main { play }
-import ./people { invited }
-import ./planning { Pace }
+import ./planning
 import ./requests
+import ./steps {
+  ask, end_hold, estimate, hold, hold_id, hours_used, progress, queue_numbers, queue_up, reword,
+  summary, waits,
+}
 import ./timesheet
-
-pub fn hold(person: TestClient, number: Int, question: Str = "Which year?") {
-  person.send(Server.holds.start(number, question))
-}
-
-pub fn hold_id(viewer: TestClient, number: Int) -> Text {
-  viewer.send(Server.requests.one(number)).hold?.id else panic("the scene has put it on hold")
-}
-
-pub fn end_hold(person: TestClient, number: Int, answer: Str = "") {
-  person.send(Server.holds.end(number, hold_id(person, number), answer))
-}
-
-// Both shares are 1, and the team's pace is 40 hours a week.
-fn even_desk() -> Cast {
-  people = cast(finance_share: 1)
-  pace = Edit.of(Pace { weekly_hours: none }, Pace { weekly_hours: 40 })
-  _ = people.manager.send(Server.planning.set_pace(pace))
-  people
-}
 
 fn list_numbers(lead: TestClient) -> List<Int> {
   lead.send(Server.lists.of_department(finance)).waiting.map(it => it.number)
-}
-
-// Ana is 2 hours into Finance's 1, of 40. Sales's 2 and 4 and Finance's 3 are waiting, 8 hours
-// each.
-fn long_job() -> Cast {
-  people = even_desk()
-  Cast { ana, fay, sam, .. } = people
-  queue_up(fay, ana, "Ledger", 40)
-  for lead in [sam, fay, sam] { queue_up(lead, ana, "A report", 8) }
-  ana.send(Server.jobs.take_next(1))
-  ana.send(Server.timesheet.record(1, 2))
-  people
 }
 
 test "a job on hold still counts at its estimate, but isn't in anyone's wait" with scenarios {

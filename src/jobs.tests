@@ -1,28 +1,16 @@
 import calls { Edit }
 import tasks
 import test_tabs { css }
-import server/scenarios { TestClient }
+import server/scenarios
 import ./board
-import ./cast {
-  Cast, ask, cast, estimate, finance, hours_used, queue_numbers, queue_up, reword, summary,
-}
+import ./cast { Cast, cast, finance, invited }
+import ./departments
 import ./lists { Wording }
 import ./main { play }
-import ./people { invited }
+import ./people
 import ./requests
-import ./rows { Effort }
+import ./steps { ask, estimate, hours_used, progress, queue_numbers, queue_up, reword, summary }
 import ./timesheet
-import ./departments
-
-pub fn progress(viewer: TestClient, number: Int) -> Seen<Progress> {
-  Summary { analyst, stage_since, spent, .. } = summary(viewer, number)
-  Seen.of(Progress { number, analyst, stage_since, spent })
-}
-
-pub fn finish_in(analyst: TestClient, number: Int, hours: Effort) {
-  analyst.send(Server.timesheet.record(number, hours))
-  analyst.send(Server.jobs.finish(progress(analyst, number)))
-}
 
 test "only the next job can be taken, and only by the team" with scenarios {
   play(() => {

@@ -1,14 +1,13 @@
 import test_tabs { BrowserTab, css }
 import server/scenarios { TestClient, anonymous, becomes_true, wait }
-import ./account { signed_in }
-import ./cast { Cast, ask, cast, estimate, queue_up, reword, summary }
+import ./cast { Cast, cast, signed_in }
+import ./desks { play_on_old_desk }
 import ./history
-import ./holds { end_hold, hold }
-import ./jobs { progress }
+import ./jobs
 import ./lists { Wording }
 import ./main { play }
-import ./old_desk { play_on_old_desk }
 import ./requests
+import ./steps { as_worded, ask, end_hold, estimate, hold, progress, queue_up, reword, summary }
 import ./timesheet
 
 // The desk that the ticket's cases start on.
@@ -140,7 +139,7 @@ test "a number becomes a link once it's a request's, and stays one when that's c
 
     ask(fay, "Aged debtors")
     expect becomes_true(5s, () => mentions(tab) == ["#4 Aged debtors"])
-    manager.send(Server.requests.decline(lists.as_worded(4, "Aged debtors"), "Same as #2"))
+    manager.send(Server.requests.decline(as_worded(4, "Aged debtors"), "Same as #2"))
     wait(1s)
     expect_opens(tab, "#4 Aged debtors", 4)
     expect tab.is_visible("Declined") and tab.texts(css(".note")) == ["Same as #2 Cash forecast"]

@@ -1,17 +1,12 @@
 import test_tabs { css }
 import server/scenarios { TestClient, anonymous, kill, start, wait }
-import ./account { signed_in }
-import ./board { busy_desk }
-import ./cast { Cast, ask, cast, finance, reword }
+import ./cast { Cast, cast, finance, signed_in }
+import ./desks { busy_desk, play_on_old_desk }
 import ./main { play }
-import ./old_desk { play_on_old_desk }
+import ./steps { as_worded, ask, reword }
 
 fn titles(viewer: TestClient) -> List<Text> {
   viewer.send(Server.lists.of_department(finance)).waiting.map(it => it.title else "hidden")
-}
-
-pub fn as_worded(number: Int, title: Str) -> Seen<AsRead> {
-  Seen.of(AsRead { number, wording: Wording { title } })
 }
 
 test "a lead's new requests go to the bottom of their list" with scenarios, test_tabs {

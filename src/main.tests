@@ -1,8 +1,8 @@
 // Scenes run the real main on a simulated network, disk and clock.
 import test_tabs { open_tab }
 import server/scenarios { anonymous, kill, start }
-import ./account { signed_in }  // so that stet eval has it
 import ./board
+import ./cast { signed_in }  // so that stet eval has it
 import ./showcase { showcase }
 
 // Starts the server and runs a scene.

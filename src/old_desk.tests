@@ -1,41 +1,13 @@
-// Desks that earlier releases saved.
+// What earlier releases saved still opens, and can be worked on.
 import test_tabs { css }
-import server/scenarios { anonymous, checkpoint }
-import ./account { mailed_code, signed_in }
-import ./cast { finance, hours_used, queue_numbers, sales, waits }
-import ./holds { hold }
-import ./jobs { progress }
-import ./main { play_on }
-import ./reset
+import server/scenarios
+import ./account
+import ./cast { finance, sales, signed_in }
+import ./desks { play_on_desk_before_holds, play_on_old_desk }
+import ./jobs
 import ./requests
+import ./steps { hold, hours_used, progress, queue_numbers, waits }
 import ./timesheet
-
-// The release at commit 7af6503 saved this, with rows that no call can make now.
-// - Ana's job 1, "Ten budgets", has the edited mark, 40 hours and an estimate of 0.01.
-// - Request 2 is waiting, and its title is just U+200E.
-// - Fay leads Finance, and has named herself "Manager".
-const old_desk = embed "../test/old_desk/"
-
-// The release at commit 193aad6 saved this. Both shares are 1, and the pace is 40 hours a week.
-// - Ana finished Finance's 1 in 5 hours, and has started Sales's 2 (16 hours) but recorded none.
-// - Finance's list is 5 (12 hours), 3 (8 hours) and 6 (no estimate). Sales's is 4 (4 hours).
-const desk_before_holds = embed "../test/desk_before_holds/"
-
-pub fn play_on_old_desk(scene: fn()) { play_on_saved(old_desk, scene) }
-
-fn play_on_saved(saved_files: [(Str, [u8])], scene: fn()) {
-  paths = saved_files.map(((name, _)) => "data/{name}")
-  play_on(List.filled_by(paths.size, i => (paths[i][..], saved_files[i].1)), () => {
-    // A scene can't check a real password hash, so each of them chooses their password again.
-    for name in ["manager", "ana", "fay"] {
-      since = checkpoint()
-      anonymous().send(Server.reset.send_link("{name}@example.com"))
-      anonymous().send(Server.reset.set_password(mailed_code(name, since), "a-password"))
-    }
-
-    scene()
-  })
-}
 
 test "the old desk starts, its request can be withdrawn, and its job can be finished"
     with scenarios, test_tabs {
@@ -57,7 +29,7 @@ test "the old desk starts, its request can be withdrawn, and its job can be fini
 }
 
 test "a desk from before holds opens with the same queue, waits and used hours" with scenarios {
-  play_on_saved(desk_before_holds, () => {
+  play_on_desk_before_holds(() => {
     ana = signed_in("ana")
     expect queue_numbers(ana) == [5, 4, 3]
     expect waits(ana) == ["16 h, 2 days", "28 h, 4 days", "32 h, 4 days"]
@@ -68,7 +40,7 @@ test "a desk from before holds opens with the same queue, waits and used hours" 
 }
 
 test "its running job can be held, and then called off once it has hours" with scenarios {
-  play_on_saved(desk_before_holds, () => {
+  play_on_desk_before_holds(() => {
     (manager, ana) = (signed_in("manager"), signed_in("ana"))
     hold(ana, 2)
     expect waits(ana) == ["0 h, 0 days", "12 h, 2 days", "16 h, 2 days"]

@@ -1,31 +1,13 @@
 import test_tabs { css }
-import server/scenarios { TestClient, anonymous, checkpoint, wait }
-import ./account { mailed_code, signed_in }
-import ./cast { Cast, ask, cast, finance, summary }
-import ./departments { add_department }
+import server/scenarios { anonymous, checkpoint, wait }
+import ./account
+import ./cast { Cast, add_department, cast, finance, id_of, invited, mailed_code, signed_in }
 import ./history
 import ./lists
 import ./main { play }
 import ./people
 import ./reset
-import ./roles { Role }
-
-// Returns someone whom the manager has invited, and their account's id.
-pub fn invited(name: Str, role: Role = :analyst, department_id: Int? = none) -> (TestClient, Text) {
-  (manager, since) = (signed_in("manager"), checkpoint())
-  manager.send(Server.people.invite(name, "{name}@example.com", Post { role, department_id }))
-  anonymous().send(Server.reset.set_password(mailed_code(name, since), "a-password"))
-  (signed_in(name), id_of(manager, name))
-}
-
-pub fn lead_of(department_id: Int, name: Str) -> TestClient {
-  invited(name, :lead, department_id).0
-}
-
-pub fn id_of(staff: TestClient, name: Str) -> Text {
-  everyone = staff.send(Server.people.list())
-  copy (everyone.first_where(it => it.email == "{name}@example.com") else panic("not listed")).id
-}
+import ./steps { ask, summary }
 
 test "a manager invites a lead, makes them an analyst, and disables them"
     with scenarios, test_tabs {

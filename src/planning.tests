@@ -1,9 +1,10 @@
 import test_tabs { css }
 import server/scenarios { kill, start }
-import ./board { busy_desk }
 import ./cast { Cast }
-import ./jobs { finish_in }
+import ./desks { busy_desk }
+import ./jobs
 import ./main { play }
+import ./steps { finish_in }
 import ./timesheet
 
 test "a new period forgets finished jobs, and keeps those in progress" with scenarios, test_tabs {

@@ -1,10 +1,9 @@
 import test_tabs { css }
 import server/scenarios
-import ./board { busy_desk }
-import ./cast { Cast, ask, cast }
-import ./jobs { finish_in }
-import ./lists { as_worded }
+import ./cast { Cast, cast }
+import ./desks { busy_desk }
 import ./main { play }
+import ./steps { as_worded, ask, finish_in }
 
 test "a lead opens a request, edits it and withdraws it" with scenarios, test_tabs {
   play(() => {

@@ -1,12 +1,12 @@
 // The search boxes of the tables on Requests and People.
 import test_tabs { BrowserTab, css }
 import server/scenarios
-import ./account { signed_in }
-import ./cast { Cast, ask, cast }
+import ./cast { Cast, cast, id_of, signed_in }
+import ./desks { play_on_old_desk }
 import ./main { play }
-import ./old_desk { play_on_old_desk }
-import ./people { id_of }
+import ./people
 import ./showcase { showcase }
+import ./steps { ask }
 
 // The first cell of each row that the search finds.
 fn found(tab: BrowserTab, search: Str) -> List<Text> {

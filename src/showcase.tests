@@ -3,17 +3,16 @@
 //     echo 'showcase().fay.open_tab("/").screenshot("queue")' | stet eval src/main.stet
 import calls { Edit }
 import server/scenarios { TestClient, wait }
-import ./account { signed_in }
+import ./account
 import ./board
-import ./cast { Cast, estimate }
-import ./departments { add_department }
+import ./cast { Cast, add_department, invited, signed_in }
 import ./history
-import ./holds { hold }
-import ./jobs { finish_in }
+import ./jobs
 import ./lists { Wording }
-import ./people { invited }
+import ./people
 import ./roles { Role }
 import ./rows { Effort, Share }
+import ./steps { estimate, finish_in, hold }
 import ./timesheet
 
 const company: [(Str, Share, Str)] = [

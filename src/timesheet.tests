@@ -2,13 +2,14 @@ import calls { Seen }
 import tasks
 import test_tabs { css }
 import server/scenarios { TestClient, wait }
-import ./board { busy_desk }
-import ./cast { Cast, cast, finance, hours_used, queue_up, sales, summary }
-import ./jobs { finish_in, progress }
+import ./board
+import ./cast { Cast, cast, finance, invited, sales }
+import ./desks { busy_desk }
+import ./jobs
 import ./main { play }
-import ./people { invited }
 import ./planning
 import ./requests
+import ./steps { finish_in, hours_used, progress, queue_up, summary }
 
 const budget = 1  // In `busy_desk`, Ana has started this, at an estimate of 6 hours.
 

@@ -1,14 +1,13 @@
 // How a request is named on the screens, whatever its title has in it.
 import test_tabs { BrowserTab, css }
 import server/scenarios { TestClient, wait }
-import ./account { signed_in }
-import ./cast { Cast, ask, cast, estimate, queue_up, reword, summary }
+import ./cast { Cast, cast, signed_in }
+import ./desks { play_on_old_desk }
 import ./history
-import ./holds { hold }
 import ./jobs
 import ./lists { Wording }
 import ./main { play }
-import ./old_desk { play_on_old_desk }
+import ./steps { ask, estimate, hold, queue_up, reword, summary }
 
 // U+2069 ends the stretch of text that a title is kept in, and U+202E reverses what follows.
 const reversing = "Month-end pack\u{2069}\u{202e}"

@@ -12,7 +12,9 @@ import ./lists { Wording }
 import ./main { play }
 import ./people { Post }
 import ./requests
-import ./steps { ask, end_hold, estimate, finish_in, hold, progress, queue_up }
+import ./steps {
+  ask, comment_on, end_hold, estimate, finish_in, hold, progress, queue_up, start_job,
+}
 import ./timesheet
 
 // This finds each export by itself, and fails if a lead can see or change what's another
@@ -51,7 +53,7 @@ test "a lead learns nothing of another department's titles, details or comments"
 
     own = queue_up(sam, ana, "Pipeline", 4)
     sam.send(Server.lists.move(own, none))
-    sam.send(Server.history.comment(own, "Hello, is this like #1 or #2?"))
+    comment_on(sam, own, "Hello, is this like #1 or #2?")
     _ = sam.send(Server.links.to_requests(Set.of([1, 2, own])))
     hold(sam, own)
     end_hold(sam, own)
@@ -74,9 +76,7 @@ test "a lead learns nothing of the words that hold another department's work, or
   set_time_limit(5m)
   two_worlds.run(play, worlds => {
     Cast { manager, ana, fay, sam } = cast()
-    for _ in 1..=2 {
-      ana.send(Server.jobs.take_next(queue_up(fay, ana, "Budget", 4)))
-    }
+    for _ in 1..=2 { start_job(fay, ana, "Budget", 4) }
 
     ana.send(Server.timesheet.record(2, 1))
     _ = worlds.secretly_either(
@@ -111,7 +111,7 @@ test "only a manager can tell what someone's email address is" with scenarios {
       () => manager.post_call(Server.people.invite("Ann", "ann@example.com", post)),
       () => manager.post_call(Server.people.invite("Ann", "amy@example.com", post)),
     )
-    ana.send(Server.jobs.take_next(queue_up(fay, ana, "Budget", 4)))
+    start_job(fay, ana, "Budget", 4)
   })
 }
 
@@ -137,14 +137,12 @@ fn set_up_department(name: Str) -> Customer {
 
   work_through(boss, analyst, queue_up(lead, analyst, "A first job for {name}", 2))
 
-  dropped = queue_up(lead, analyst, "A dropped job for {name}", 2)
-  analyst.send(Server.jobs.take_next(dropped))
+  dropped = start_job(lead, analyst, "A dropped job for {name}", 2)
   analyst.send(Server.timesheet.record(dropped, 1))
   boss.send(Server.jobs.call_off(progress(boss, dropped), "Not for {name} after all"))
 
   // One more request is in progress, and two are waiting.
-  job = queue_up(lead, analyst, "A job for {name}", 2)
-  analyst.send(Server.jobs.take_next(job))
+  job = start_job(lead, analyst, "A job for {name}", 2)
   (draft, chart) =
     (ask(lead, "A draft for {name}"), queue_up(lead, analyst, "A chart for {name}", 2))
   change =

@@ -6,7 +6,7 @@ import ./jobs
 import ./lists
 import ./main { play }
 import ./rows { Effort, Hours }
-import ./steps { ask, finish_in, queue_up, summary }
+import ./steps { ask, finish_in, queue_up, start_job, summary }
 import ./timesheet
 
 test "an analyst sees the woven queue, why its first job is first, and takes it"
@@ -128,8 +128,8 @@ test "a close call is explained by figures that differ" with scenarios, test_tab
 // Both departments are waiting, and have these hours in progress.
 fn reason_after(finance_hours: Effort, sales_hours: Effort) -> List<Text> {
   Cast { ana, fay, sam, .. } = cast()
-  ana.send(Server.jobs.take_next(queue_up(fay, ana, "Budget", finance_hours)))
-  ana.send(Server.jobs.take_next(queue_up(sam, ana, "Pipeline", sales_hours)))
+  start_job(fay, ana, "Budget", finance_hours)
+  start_job(sam, ana, "Pipeline", sales_hours)
   for lead in [sam, fay] { queue_up(lead, ana, "Another", 1) }
   sam.open_tab("/").texts(css(".reason"))
 }

@@ -1,12 +1,11 @@
 import test_tabs { css }
 import server/scenarios { wait }
-import ./board
 import ./cast { Cast, add_department, cast, invited, sales, signed_in }
 import ./desks { busy_desk }
 import ./jobs
 import ./lists { Wording }
 import ./main { play }
-import ./steps { as_worded, ask, finish_in, queue_up }
+import ./steps { as_worded, ask, finish_in, queue_numbers, queue_up }
 
 test "a manager adds a department and changes its share" with scenarios, test_tabs {
   play(() => {
@@ -75,7 +74,7 @@ test "a new share reorders the queue at once" with scenarios {
   play(() => {
     (manager, was) = (busy_desk().manager, Terms { name: "Sales", share: 1 })
     _ = manager.send(Server.departments.update(2, Edit.of(was, Terms { ..was, share: 2 })))
-    expect manager.send(Server.board.get()).queue.map(it => it.number) == [5, 6, 3, 4]
+    expect queue_numbers(manager) == [5, 6, 3, 4]
   })
 }
 

@@ -6,7 +6,7 @@ import ./jobs
 import ./main { play_on }
 import ./planning { Pace }
 import ./reset
-import ./steps { ask, queue_up }
+import ./steps { ask, queue_up, start_job }
 import ./timesheet
 
 // Finance has a share of 2 and 6 hours in progress, so it's at 3 hours per share, and Sales is
@@ -15,7 +15,7 @@ import ./timesheet
 pub fn busy_desk() -> Cast {
   people = cast()
   Cast { ana, fay, sam, .. } = people
-  ana.send(Server.jobs.take_next(queue_up(fay, ana, "Budget", 6)))
+  start_job(fay, ana, "Budget", 6)
   ask(fay, "Tax")
   queue_up(fay, ana, "Audit", 2)
   queue_up(fay, ana, "Cash", 10)

@@ -2,12 +2,14 @@
 import test_tabs { BrowserTab, css, role }
 import server/scenarios { TestClient, wait }
 import ./cast { Cast, cast, finance, lead_of }
-import ./history
 import ./jobs
 import ./lists { Wording }
 import ./main { play }
 import ./rows { Effort }
-import ./steps { ask, end_hold, estimate, hold, queue_numbers, queue_up, reword }
+import ./steps {
+  ask, comment_on, end_hold, estimate, hold, list_numbers, list_titles, queue_numbers, queue_up,
+  reword,
+}
 
 const try_again = "Your list changed during that move, so nothing moved. Please try again."
 
@@ -44,10 +46,6 @@ fn let_go(tab: BrowserTab) {
   wait(500ms)
 }
 
-fn saved(lead: TestClient) -> Text {
-  lead.send(Server.lists.of_department(finance)).waiting.filter_map(it => it.title).join("")
-}
-
 test "a hold that comes during a drag doesn't change where it lands" with scenarios, test_tabs {
   set_time_limit(240s)
   play(() => {
@@ -57,7 +55,7 @@ test "a hold that comes during a drag doesn't change where it lands" with scenar
     hold(ana, 6, "Which year?")
     wait(each(150ms, 500ms, 3s))
     let_go(tab)
-    expect saved(fay) == if tab.is_visible(try_again) { "ABCDE" } else { "ABCED" }
+    expect list_titles(fay).join("") == if tab.is_visible(try_again) { "ABCDE" } else { "ABCED" }
     expect queue_numbers(ana).first() == 1 and tab.texts(css(".question")) == ["Which year?"]
   })
 }
@@ -72,22 +70,18 @@ test "nor does the end of a hold" with scenarios, test_tabs {
     end_hold(manager, 6)
     wait(each(150ms, 500ms, 3s))
     let_go(tab)
-    expect saved(fay) == if tab.is_visible(try_again) { "ABCDEF" } else { "ACBDEF" }
+    expect list_titles(fay).join("") == if tab.is_visible(try_again) { "ABCDEF" } else { "ACBDEF" }
   })
-}
-
-fn saved_numbers(lead: TestClient) -> List<Int> {
-  lead.send(Server.lists.of_department(finance)).waiting.map(it => it.number)
 }
 
 fn is_told(tab: BrowserTab) -> Bool { tab.is_visible(try_again) or tab.is_visible(role(:alert)) }
 
 // Fay has aimed E just below A, B and C. Either it lands there, or nothing moves and she's told.
 fn expect_her_choice_or_nothing(fay: TestClient, tab: BrowserTab, drop: fn()) {
-  before = saved_numbers(fay)
+  before = list_numbers(fay)
   drop()
   chosen = before.filter(it => it <= 3) + [5] + before.filter(it => it == 4 or it > 5)
-  expect saved_numbers(fay) == if is_told(tab) { before } else { chosen }
+  expect list_numbers(fay) == if is_told(tab) { before } else { chosen }
 }
 
 type Change = hold(Int) | take_next | move(Int, Int?) | lengthen(Int) | add
@@ -159,9 +153,7 @@ test "and if the page gets shorter below the list, and so scrolls by itself"
     with scenarios, test_tabs {
   play(() => {
     Cast { ana, fay, .. } = list_of_six()
-    for _ in 1..=6 {
-      ana.send(Server.history.comment(1, "Which year? ".repeat(30)))
-    }
+    for _ in 1..=6 { comment_on(ana, 1, "Which year? ".repeat(30)) }
 
     tab = open_list(fay)
     tab.resize(900, 1300)
@@ -179,10 +171,10 @@ test "a change that leaves the list where it is doesn't stop a drag" with scenar
     tab = open_list(fay)
     drag(tab, "E", 4)
     queue_up(sam, ana, "Pipeline", 4)
-    ana.send(Server.history.comment(1, "Which year?"))
+    comment_on(ana, 1, "Which year?")
     wait(1s)
     let_go(tab)
-    expect saved(fay) == "ABCEDF" and not is_told(tab)
+    expect list_titles(fay).join("") == "ABCEDF" and not is_told(tab)
   })
 }
 
@@ -195,7 +187,7 @@ test "a move to the top goes nowhere else, though the page is out of date"
     tab.click("Move E to the top")
     flo.send(Server.lists.move(1, 4))
     wait(4s)
-    expect saved(fay) == if is_told(tab) { "BCADEF" } else { "EBCADF" }
+    expect list_titles(fay).join("") == if is_told(tab) { "BCADEF" } else { "EBCADF" }
   })
 }
 
@@ -211,7 +203,7 @@ test "a lead can scroll during a drag, on a phone's screen too" with scenarios, 
     tab.point_at(css(".ranked"), 30.0, tab.bounding_box(css(".ranked")).height - 10.0)
     wait(300ms)
     let_go(tab)
-    expect saved(fay) == "BCDEFA" and not is_told(tab)
+    expect list_titles(fay).join("") == "BCDEFA" and not is_told(tab)
   })
 }
 
@@ -223,7 +215,7 @@ test "a lead taps a row's handle and then its new place" with scenarios, test_ta
     wait(1s)
     tab.tap("Move D")
     wait(500ms)
-    expect saved(fay) == "ABCEDF" and not is_told(tab)
+    expect list_titles(fay).join("") == "ABCEDF" and not is_told(tab)
   })
 }
 
@@ -245,7 +237,7 @@ test "during a drag, the ranks are those that letting go would give" with scenar
     expect ranks(tab) == expected
     let_go(tab)
     expect ranks(tab) == expected and not is_told(tab)
-    expect saved(fay) == expected.split(' ').list().map(it => it[..1]).join("")
+    expect list_titles(fay).join("") == expected.split(' ').list().map(it => it[..1]).join("")
   })
 }
 

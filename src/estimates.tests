@@ -1,4 +1,3 @@
-import calls { Edit }
 import test_tabs { BrowserTab, css }
 import server/scenarios { wait }
 import ./account
@@ -8,7 +7,9 @@ import ./jobs
 import ./lists { Wording }
 import ./main { play }
 import ./requests
-import ./steps { as_worded, ask, estimate, hours_used, progress, queue_up, reword, summary }
+import ./steps {
+  as_worded, ask, estimate, hours_used, progress, queue_up, reword, start_job, summary,
+}
 import ./timesheet
 
 test "an analyst estimates what's needed, starting with each department's top request"
@@ -38,12 +39,11 @@ test "a request that's edited keeps its estimate, and is listed for another look
     with scenarios, test_tabs {
   play(() => {
     Cast { ana, fay, .. } = cast()
-    (number, first) = (ask(fay, "Budget"), Wording { title: "Budget" })
-    estimate(ana, number, 2)
-    _ = fay.send(Server.lists.rewrite(number, Edit.of(first, first)))
+    number = queue_up(fay, ana, "Budget", 2)
+    reword(fay, number, Wording { title: "Budget" })
     expect ana.send(Server.estimates.needed()).items.is_empty()
 
-    _ = fay.send(Server.lists.rewrite(number, Edit.of(first, Wording { title: "Ten budgets" })))
+    reword(fay, number, Wording { title: "Ten budgets" })
     expect ana.open_tab("/work").is_visible("Edited since it was put at 2 h")
     estimate(ana, number, 2)
     expect ana.send(Server.estimates.needed()).items.is_empty()
@@ -59,8 +59,7 @@ test "an estimate is refused from a lead, or from a screen that's out of date" w
     if each(true, false) {
       estimate(manager, number, 8)
     } else {
-      change = Edit.of(Wording { title: "Budget" }, Wording { title: "Ten budgets" })
-      _ = fay.send(Server.lists.rewrite(number, change))
+      reword(fay, number, Wording { title: "Ten budgets" })
     }
 
     expect ana.send(estimating) fails e and e.code == "changed_elsewhere"
@@ -71,7 +70,7 @@ test "an estimate can't be less than the hours recorded, though the hours may th
     with scenarios, test_tabs {
   play(() => {
     Cast { manager, ana, fay, .. } = cast(finance_share: 1)
-    ana.send(Server.jobs.take_next(queue_up(fay, ana, "Budget", 50)))
+    start_job(fay, ana, "Budget", 50)
     ana.send(Server.timesheet.record(1, 40))
     too_low = "An estimate can't be less than the 40 h already recorded."
     for teammate in [ana, manager] {

@@ -1,4 +1,3 @@
-import calls { Seen }
 import test_tabs { css }
 import server/scenarios { becomes_true }
 import ./cast { Cast, cast, finance, id_of }
@@ -6,7 +5,9 @@ import ./jobs
 import ./lists { Wording }
 import ./main { play }
 import ./requests
-import ./steps { ask, estimate, hold, progress, queue_numbers, queue_up, reword }
+import ./steps {
+  as_shown, ask, comment_on, estimate, hold, progress, queue_numbers, queue_up, reword, start_job,
+}
 import ./timesheet
 
 test "a lead and an analyst talk over a request, and other leads can't" with scenarios, test_tabs {
@@ -55,7 +56,7 @@ test "a long history opens at its latest page, and a new comment returns there"
   play(() => {
     fay = cast().fay
     number = ask(fay, "Budget")
-    for n in 1..=50 { fay.send(Server.history.comment(number, "Note {n}")) }
+    for n in 1..=50 { comment_on(fay, number, "Note {n}") }
     tab = fay.open_tab("/requests/1")
     expect tab.texts(css(".note")) == ["Note 50"]
 
@@ -70,7 +71,7 @@ test "a long history opens at its latest page, and a new comment returns there"
 test "a held job that's put back isn't said to be in the queue" with scenarios, test_tabs {
   play(() => {
     Cast { manager, ana, fay, .. } = cast()
-    ana.send(Server.jobs.take_next(queue_up(fay, ana, "Budget", 8)))
+    start_job(fay, ana, "Budget", 8)
     hold(ana, 1)
     manager.send(Server.jobs.put_back(progress(ana, 1)))
 
@@ -87,13 +88,13 @@ test "what's done to a job is told in words that are true with or without a hold
     with scenarios, test_tabs {
   play(() => {
     Cast { manager, ana, fay, .. } = cast()
-    ana.send(Server.jobs.take_next(queue_up(fay, ana, "Budget", 8)))
+    start_job(fay, ana, "Budget", 8)
     if each(true, false) { hold(ana, 1) }
     estimate(ana, 1, 9)
     ana.send(Server.jobs.hand_over(progress(ana, 1), id_of(manager, "manager")))
     manager.send(Server.jobs.put_back(progress(ana, 1)))
     reword(fay, 1, Wording { title: "Forecast" })
-    manager.send(Server.requests.decline(Seen.of(fay.send(Server.requests.one(1)).as_read), "No"))
+    manager.send(Server.requests.decline(as_shown(fay, 1), "No"))
 
     expect ana.open_tab("/work").texts(css(".latest .deed"))[..5] == [
       "Manager declined it",

@@ -13,14 +13,10 @@ import ./main { play }
 import ./planning
 import ./requests
 import ./steps {
-  ask, end_hold, estimate, hold, hold_id, hours_used, progress, queue_numbers, queue_up, reword,
-  summary, waits,
+  as_shown, ask, comment_on, end_hold, estimate, hold, hold_id, hours_used, list_numbers, progress,
+  queue_numbers, queue_up, reword, start_job, summary, waits,
 }
 import ./timesheet
-
-fn list_numbers(lead: TestClient) -> List<Int> {
-  lead.send(Server.lists.of_department(finance)).waiting.map(it => it.number)
-}
 
 test "a job on hold still counts at its estimate, but isn't in anyone's wait" with scenarios {
   play(() => {
@@ -33,7 +29,7 @@ test "a job on hold still counts at its estimate, but isn't in anyone's wait" wi
     expect hours_used(fay, finance) == 40 and queue_numbers(sam) == [2, 4, 3]
     expect waits(sam) == ["0 h, 0 days", "8 h, 1 days", "16 h, 2 days"]
 
-    fay.send(Server.history.comment(1, "I'll find out."))
+    comment_on(fay, 1, "I'll find out.")
     expect summary(fay, 1).status is :on_hold
     end_hold(fay, 1, "The UK one")
     expect sam.send(Server.board.get()) == before
@@ -123,7 +119,7 @@ test "a job on hold can't be finished, and stays on hold when it's handed over o
   play(() => {
     Cast { manager, ana, fay, .. } = even_desk()
     (bo, bo_id) = invited("bo")
-    ana.send(Server.jobs.take_next(queue_up(fay, ana, "Budget", 8)))
+    start_job(fay, ana, "Budget", 8)
     expect hold(bo, 1) fails e and e.message == "That's another analyst's job."
     expect hold(fay, 1) fails e and e.message.contains("only its analyst or a manager")
     hold(ana, 1)
@@ -145,12 +141,11 @@ test "a job on hold can't be finished, and stays on hold when it's handed over o
     expect manager.send(Server.departments.set_retired(finance, true)) fails e
       and e.message.contains("still has open requests")
 
-    (seen, ending) =
-      (fay.send(Server.requests.one(1)).as_read, Server.holds.end(1, hold_id(fay, 1)))
+    (seen, ending) = (as_shown(fay, 1), Server.holds.end(1, hold_id(fay, 1)))
     if each(true, false) {
-      fay.send(Server.lists.withdraw(Seen.of(seen)))
+      fay.send(Server.lists.withdraw(seen))
     } else {
-      manager.send(Server.requests.decline(Seen.of(seen), "No answer"))
+      manager.send(Server.requests.decline(seen, "No answer"))
     }
 
     expect fay.send(Server.requests.one(1)).hold is none
@@ -161,7 +156,7 @@ test "a job on hold can't be finished, and stays on hold when it's handed over o
 test "a hold lasts through a new period, and ends when its job is called off" with scenarios {
   play(() => {
     Cast { manager, ana, fay, .. } = even_desk()
-    ana.send(Server.jobs.take_next(queue_up(fay, ana, "Budget", 40)))
+    start_job(fay, ana, "Budget", 40)
     expect manager.send(Server.jobs.call_off(progress(ana, 1), "Project dropped")) fails e
       and e.message.contains("put it back and decline it")
     hold(ana, 1)

@@ -9,7 +9,10 @@ import ./lists { Wording }
 import ./main { play }
 import ./people
 import ./requests
-import ./steps { ask, estimate, hours_used, progress, queue_numbers, queue_up, reword, summary }
+import ./steps {
+  ask, estimate, hours_used, list_numbers, progress, queue_numbers, queue_up, reword, start_job,
+  summary,
+}
 import ./timesheet
 
 test "only the next job can be taken, and only by the team" with scenarios {
@@ -179,16 +182,14 @@ test "a job that's put back keeps its place through a move that was made meanwhi
     ana.send(Server.jobs.take_next(budget))
     fay.send(Server.lists.move(audit, tax))
     manager.send(Server.jobs.put_back(progress(ana, budget)))
-    expect fay.send(Server.lists.of_department(1)).waiting.map(it => it.number)
-      == [audit, budget, tax]
+    expect list_numbers(fay) == [audit, budget, tax]
   })
 }
 
 test "no lead can finish, hand over or put back a job" with scenarios {
   play(() => {
     Cast { ana, fay, sam, .. } = cast()
-    budget = queue_up(fay, ana, "Budget", 4)
-    ana.send(Server.jobs.take_next(budget))
+    budget = start_job(fay, ana, "Budget", 4)
     (seen, ana_id) = (progress(ana, budget), ana.send(Server.account.me()).id)
     for lead in [fay, sam] {
       expect lead.send(Server.jobs.finish(seen, "", 1)) fails e and e.kind is :forbidden
@@ -218,8 +219,7 @@ test "no decision about a job stands once it has changed hands, even if it came 
   play(() => {
     Cast { manager, ana, fay, .. } = cast()
     ((bo, bo_id), ana_id) = (invited("bo"), ana.send(Server.account.me()).id)
-    budget = queue_up(fay, ana, "Budget", 4)
-    ana.send(Server.jobs.take_next(budget))
+    budget = start_job(fay, ana, "Budget", 4)
     seen = progress(manager, budget)
 
     detour = each(Detour.all)
@@ -250,7 +250,7 @@ test "no decision about a job stands once it has changed hands, even if it came 
 test "a manager calls off a job, with a reason, once it has hours" with scenarios, test_tabs {
   play(() => {
     Cast { manager, ana, fay, .. } = cast()
-    ana.send(Server.jobs.take_next(queue_up(fay, ana, "Budget", 40)))
+    start_job(fay, ana, "Budget", 40)
     office = manager.open_tab("/requests/1")
     office.click("Call off")
     office.type("Tell the lead why", "Project dropped")

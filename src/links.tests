@@ -7,7 +7,9 @@ import ./jobs
 import ./lists { Wording }
 import ./main { play }
 import ./requests
-import ./steps { as_worded, ask, end_hold, estimate, hold, progress, queue_up, reword, summary }
+import ./steps {
+  as_worded, ask, comment_on, end_hold, estimate, hold, progress, queue_up, reword, summary,
+}
 import ./timesheet
 
 // The desk that the ticket's cases start on.
@@ -35,10 +37,6 @@ test "the team can look up any request, and a lead just their own department's" 
     expect looked_up(sam, numbers) == ["3 Pipeline by region"]
     expect looked_up(anonymous(), numbers) fails e and e.kind is :signed_out
   })
-}
-
-fn comment(writer: TestClient, number: Int, text: Str) {
-  writer.send(Server.history.comment(number, text))
 }
 
 // What the links read as, in the parts of the screen that `within` selects.
@@ -114,11 +112,11 @@ test "a link follows its title, and the details that have it aren't edited"
 test "what isn't a mention of a request stays as it was typed" with scenarios, test_tabs {
   play(() => {
     fay = three_requests().fay
-    comment(fay, 2, "PO#1 #1a #01 # 1 #0 #12 #99999999999999999999 (#1) #2.")
+    comment_on(fay, 2, "PO#1 #1a #01 # 1 #0 #12 #99999999999999999999 (#1) #2.")
 
     // These are 1 more than 2^32, 2^53 and 2^64, and then the largest Int.
     long = "#4294967297 #9007199254740993 #18446744073709551617 #9223372036854775807"
-    for text in [long, "#{"1".repeat(4_999)}"] { comment(fay, 2, text) }
+    for text in [long, "#{"1".repeat(4_999)}"] { comment_on(fay, 2, text) }
     tab = fay.open_tab("/requests/2")
     expect mentions(tab) == ["#1 Month-end pack", "#2 Cash forecast"]
     expect tab.texts(css(".note")) == [
@@ -133,7 +131,7 @@ test "a number becomes a link once it's a request's, and stays one when that's c
     with scenarios, test_tabs {
   play(() => {
     Cast { manager, fay, .. } = three_requests()
-    comment(fay, 1, "See #4")
+    comment_on(fay, 1, "See #4")
     tab = fay.open_tab("/requests/1")
     expect tab.texts(css(".note")) == ["See #4"] and mentions(tab).is_empty()
 
@@ -184,7 +182,7 @@ test "a link to an old title that has nothing visible is just the number"
     with scenarios, test_tabs {
   play_on_old_desk(() => {
     fay = signed_in("fay")
-    comment(fay, 1, "After #1, do #2.")
+    comment_on(fay, 1, "After #1, do #2.")
     tab = fay.open_tab("/requests/1")
     expect tab.texts(css(".note")).last() == "After #1 Ten budgets, do #2."
     expect_opens(tab, "#2", 2)
@@ -230,9 +228,9 @@ test "an ended hold that's kept for its answer keeps its links" with scenarios, 
 test "each page of a history has its own links" with scenarios, test_tabs {
   play(() => {
     fay = three_requests().fay
-    comment(fay, 1, "See #1")
-    for _ in 1..=47 { comment(fay, 1, "Any news?") }
-    comment(fay, 1, "See #2")
+    comment_on(fay, 1, "See #1")
+    for _ in 1..=47 { comment_on(fay, 1, "Any news?") }
+    comment_on(fay, 1, "See #2")
     tab = fay.open_tab("/requests/1")
     expect mentions(tab) == ["#2 Cash forecast"]
     tab.click("Previous page")

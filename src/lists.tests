@@ -1,13 +1,9 @@
 import test_tabs { css }
-import server/scenarios { TestClient, anonymous, kill, start, wait }
-import ./cast { Cast, cast, finance, signed_in }
+import server/scenarios { anonymous, kill, start, wait }
+import ./cast { Cast, cast, signed_in }
 import ./desks { busy_desk, play_on_old_desk }
 import ./main { play }
-import ./steps { as_worded, ask, reword }
-
-fn titles(viewer: TestClient) -> List<Text> {
-  viewer.send(Server.lists.of_department(finance)).waiting.map(it => it.title else "hidden")
-}
+import ./steps { as_worded, ask, list_titles, reword }
 
 test "a lead's new requests go to the bottom of their list" with scenarios, test_tabs {
   play(() => {
@@ -42,13 +38,13 @@ test "a title with nothing visible is refused, in a new request and in an edit" 
       expect reword(fay, 1, Wording { title }) fails e and e.message == as_blank
     }
 
-    expect titles(fay) == ["Budget"]
+    expect list_titles(fay) == ["Budget"]
     for title in ["Q3", "売上"] {
       ask(fay, title)
       reword(fay, 1, Wording { title })
     }
 
-    expect titles(fay) == ["売上", "Q3", "売上"]
+    expect list_titles(fay) == ["売上", "Q3", "売上"]
   })
 }
 
@@ -64,7 +60,7 @@ test "a saved title with nothing visible can be kept or replaced, but not by ano
     expect tab.has_text(css("dialog .field"), "Say what you need, in up to 120 characters.")
     tab.type("What do you need?", "Audit")
     tab.click("Save")
-    expect titles(fay) == ["Audit"]
+    expect list_titles(fay) == ["Audit"]
   })
 }
 
@@ -80,7 +76,7 @@ test "a request is added once whatever the network does, and outlasts a restart"
     wait(45s)
     kill()
     start([])
-    expect titles(fay) == ["Budget"]
+    expect list_titles(fay) == ["Budget"]
   })
 }
 
@@ -102,10 +98,10 @@ test "only its own lead can edit or withdraw a request" with scenarios {
     }
 
     _ = fay.send(rewriting)
-    expect titles(fay) == ["Forecast"]
+    expect list_titles(fay) == ["Forecast"]
     expect fay.send(withdrawing) fails e and e.code == "changed_elsewhere"
     fay.send(Server.lists.withdraw(as_worded(number, "Forecast")))
-    expect titles(fay).is_empty()
+    expect list_titles(fay).is_empty()
     expect fay.send(rewriting) fails e and e.message == "That request has been withdrawn."
   })
 }
@@ -114,9 +110,9 @@ test "a list is read by its lead and the team, and by nobody else" with scenario
   play(() => {
     Cast { ana, fay, sam, .. } = cast()
     ask(fay, "Budget")
-    expect titles(ana) == ["Budget"]
-    expect titles(sam) fails e and e.message == "That's another department's list."
-    expect titles(anonymous()) fails e and e.kind is :signed_out
+    expect list_titles(ana) == ["Budget"]
+    expect list_titles(sam) fails e and e.message == "That's another department's list."
+    expect list_titles(anonymous()) fails e and e.kind is :signed_out
   })
 }
 
@@ -133,7 +129,7 @@ test "a lead reorders their list by its buttons and by the keys" with scenarios,
     tab.press("space")
     expect tab.texts(css(".ranked .title")) == ["Cash", "Audit", "Budget"]
     ask(fay, "Tax")
-    expect titles(fay) == ["Cash", "Audit", "Budget", "Tax"]
+    expect list_titles(fay) == ["Cash", "Audit", "Budget", "Tax"]
   })
 }
 
@@ -161,7 +157,7 @@ test "nobody else can reorder a list, and a lead can't reach into another" with 
     }
 
     expect fay.send(Server.lists.move(audit, pipeline)) fails e and e.kind is :invalid
-    expect titles(fay) == ["Budget", "Audit"]
+    expect list_titles(fay) == ["Budget", "Audit"]
   })
 }
 
@@ -200,7 +196,7 @@ test "a lead drags a request to the top" with scenarios, test_tabs {
     fay = cast().fay
     for title in ["Budget", "Audit", "Cash"] { ask(fay, title) }
     fay.open_tab("/departments/1").drag("Move Cash", "Move Budget")
-    expect titles(fay) == ["Cash", "Budget", "Audit"]
+    expect list_titles(fay) == ["Cash", "Budget", "Audit"]
   })
 }
 
@@ -215,11 +211,11 @@ test "a move is refused unless it lands below just the requests that the lead sa
 
     expect fay.send(Server.lists.move(1, none, Set.of([2, 3]))) fails e
       and e.message == list_changed
-    expect titles(fay) == ["Budget", "Audit", "Cash", "Tax"]
+    expect list_titles(fay) == ["Budget", "Audit", "Cash", "Tax"]
 
     // One that has left the list makes no difference.
     fay.send(Server.lists.withdraw(as_worded(1, "Budget")))
     fay.send(Server.lists.move(4, 3, Set.of([1, 2])))
-    expect titles(fay) == ["Audit", "Tax", "Cash"]
+    expect list_titles(fay) == ["Audit", "Tax", "Cash"]
   })
 }

@@ -2,12 +2,11 @@ import test_tabs { css }
 import server/scenarios { anonymous, checkpoint, wait }
 import ./account
 import ./cast { Cast, add_department, cast, finance, id_of, invited, mailed_code, signed_in }
-import ./history
 import ./lists
 import ./main { play }
 import ./people
 import ./reset
-import ./steps { ask, summary }
+import ./steps { ask, comment_on, summary }
 
 test "a manager invites a lead, makes them an analyst, and disables them"
     with scenarios, test_tabs {
@@ -60,7 +59,7 @@ test "only a manager can invite someone, give them a role or disable them" with 
 test "a manager renames a lead, whose account is otherwise as it was" with scenarios, test_tabs {
   play(() => {
     Cast { manager, ana, fay, .. } = cast()
-    fay.send(Server.history.comment(ask(fay, "Budget"), "Soon, please."))
+    comment_on(fay, ask(fay, "Budget"), "Soon, please.")
     var expected = manager.send(Server.people.list())
     for person in expected {
       for other in [fay, ana] {

@@ -6,13 +6,12 @@ import server/scenarios { TestClient, wait }
 import ./account
 import ./board
 import ./cast { Cast, add_department, invited, signed_in }
-import ./history
 import ./jobs
 import ./lists { Wording }
 import ./people
 import ./roles { Role }
 import ./rows { Effort, Share }
-import ./steps { estimate, finish_in, hold }
+import ./steps { comment_on, estimate, finish_in, hold }
 import ./timesheet
 
 const company: [(Str, Share, Str)] = [
@@ -65,12 +64,8 @@ pub fn showcase() -> Cast {
 
   ana.send(Server.timesheet.record(take_next(ana), 3.5))
   _ = take_next(bo)
-  ana.send(
-    Server.history.comment(6, "Should deals that closed on the last day count in this quarter?")
-  )
-  leads[1].send(
-    Server.history.comment(6, "Yes, if they were signed by midnight. Thanks for checking!")
-  )
+  comment_on(ana, 6, "Should deals that closed on the last day count in this quarter?")
+  comment_on(leads[1], 6, "Yes, if they were signed by midnight. Thanks for checking!")
   hold(ana, 16, "Is that gross margin, or margin after freight and returns?")
   wait(3h)
   hold(ana, 6, "The CRM export has no rows for March. Is it the same one that #2 used?")

@@ -2,7 +2,9 @@
 import calls { Edit, Seen }
 import server/scenarios { TestClient }
 import ./board
+import ./cast { finance }
 import ./estimates
+import ./history
 import ./holds
 import ./jobs { Progress }
 import ./lists { AsRead, Wording }
@@ -19,8 +21,7 @@ pub fn ask(lead: TestClient, title: Str) -> ignorable Int {
 }
 
 pub fn estimate(analyst: TestClient, number: Int, hours: Effort) {
-  seen = Seen.of(analyst.send(Server.requests.one(number)).as_read)
-  analyst.send(Server.estimates.set(seen, hours))
+  analyst.send(Server.estimates.set(as_shown(analyst, number), hours))
 }
 
 // Adds a request and has it estimated, which puts it in the queue. Returns its number.
@@ -30,9 +31,25 @@ pub fn queue_up(lead: TestClient, analyst: TestClient, title: Str, hours: Effort
   number
 }
 
+// Queues a request that's then next, and has the analyst take it. Returns its number.
+pub fn start_job(
+  lead: TestClient,
+  analyst: TestClient,
+  title: Str,
+  hours: Effort,
+) -> ignorable Int {
+  number = queue_up(lead, analyst, title, hours)
+  analyst.send(Server.jobs.take_next(number))
+  number
+}
+
 pub fn reword(lead: TestClient, number: Int, wording: Wording) {
   saved = lead.send(Server.requests.one(number)).as_read.wording
   _ = lead.send(Server.lists.rewrite(number, Edit.of(saved, wording)))
+}
+
+pub fn comment_on(writer: TestClient, number: Int, text: Str) {
+  writer.send(Server.history.comment(number, text))
 }
 
 pub fn finish_in(analyst: TestClient, number: Int, hours: Effort) {
@@ -50,6 +67,11 @@ pub fn end_hold(person: TestClient, number: Int, answer: Str = "") {
 
 // ## What someone saw, for a call that decides on it
 
+pub fn as_shown(viewer: TestClient, number: Int) -> Seen<AsRead> {
+  Seen.of(viewer.send(Server.requests.one(number)).as_read)
+}
+
+// The same without looking, for a request that has no details or estimate.
 pub fn as_worded(number: Int, title: Str) -> Seen<AsRead> {
   Seen.of(AsRead { number, wording: Wording { title } })
 }
@@ -67,6 +89,15 @@ pub fn hold_id(viewer: TestClient, number: Int) -> Text {
 
 pub fn summary(viewer: TestClient, number: Int) -> Summary {
   viewer.send(Server.requests.one(number)).summary
+}
+
+// These two give Finance's list, from the top.
+pub fn list_numbers(viewer: TestClient) -> List<Int> {
+  viewer.send(Server.lists.of_department(finance)).waiting.map(it => it.number)
+}
+
+pub fn list_titles(viewer: TestClient) -> List<Text> {
+  viewer.send(Server.lists.of_department(finance)).waiting.map(it => it.title else "hidden")
 }
 
 pub fn queue_numbers(viewer: TestClient) -> List<Int> {

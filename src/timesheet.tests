@@ -9,7 +9,7 @@ import ./jobs
 import ./main { play }
 import ./planning
 import ./requests
-import ./steps { finish_in, hours_used, progress, queue_up, summary }
+import ./steps { finish_in, hours_used, progress, start_job, summary }
 
 const budget = 1  // In `busy_desk`, Ana has started this, at an estimate of 6 hours.
 
@@ -145,9 +145,7 @@ test "a new period makes a finished job's hours final, but not those of one in p
     with scenarios {
   play(() => {
     Cast { manager, ana, fay, sam } = cast(finance_share: 1)
-    for lead in [fay, sam] {
-      ana.send(Server.jobs.take_next(queue_up(lead, ana, "A report", 8)))
-    }
+    for lead in [fay, sam] { start_job(lead, ana, "A report", 8) }
 
     ana.send(Server.timesheet.record(1, 5))
     finish_in(ana, 1, 3)

@@ -3,11 +3,10 @@ import test_tabs { BrowserTab, css }
 import server/scenarios { TestClient, wait }
 import ./cast { Cast, cast, signed_in }
 import ./desks { play_on_old_desk }
-import ./history
 import ./jobs
 import ./lists { Wording }
 import ./main { play }
-import ./steps { ask, estimate, hold, queue_up, reword, summary }
+import ./steps { ask, comment_on, estimate, hold, queue_up, reword, summary }
 
 // U+2069 ends the stretch of text that a title is kept in, and U+202E reverses what follows.
 const reversing = "Month-end pack\u{2069}\u{202e}"
@@ -60,9 +59,7 @@ test "no title changes the order of the words around it, whichever way they run"
 
     (word, runs_left) = each(("a", false), ("ש", true))
     lines = numbers.map(it => "{word} #1 {word} #{it} {word} #1 {word} #1 {word}")
-    for some_lines in lines.chunks(100) {
-      ana.send(Server.history.comment(1, some_lines.join("\n")))
-    }
+    for some_lines in lines.chunks(100) { comment_on(ana, 1, some_lines.join("\n")) }
 
     links = ana.open_tab("/requests/1").bounding_boxes(css(".mention"))
     expect links.size == numbers.size * 4
@@ -154,7 +151,7 @@ test "an old title with nothing visible is its number under Latest, and on its o
     with scenarios, test_tabs {
   play_on_old_desk(() => {
     fay = signed_in("fay")
-    fay.send(Server.history.comment(2, "Any news?"))
+    comment_on(fay, 2, "Any news?")
     tab = fay.open_tab("/departments/1")
     expect tab.texts(css(".latest .title")).first() == "Request #2"
     expect tab.texts(css(".excerpt")).first() == "“Any news?”"

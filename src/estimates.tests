@@ -141,7 +141,7 @@ test "wherever an edited request is taken, it's marked for the team until it's e
   })
 }
 
-test "a job that was taken with the mark keeps it until it's estimated or finished"
+test "an old job that's marked as edited keeps the mark until it's estimated or finished"
     with scenarios, test_tabs {
   set_time_limit(120s)
   play_on_old_desk(() => {
@@ -162,7 +162,7 @@ test "a job that was taken with the mark keeps it until it's estimated or finish
   })
 }
 
-test "a job that was taken with the mark, and is put back, can't be taken again as it is"
+test "an old job that's marked as edited, and is put back, can't be taken again as it is"
     with scenarios, test_tabs {
   play_on_old_desk(() => {
     manager = signed_in("manager")

@@ -352,7 +352,8 @@ test "holds come 50 to a page, and turning it keeps what was typed" with scenari
   })
 }
 
-test "of calls that arrive at once and can't all stand, just one goes through" with scenarios {
+test "of two calls about a hold that arrive at once and can't both stand, just one goes through"
+    with scenarios {
   set_time_limit(120s)
   play(() => {
     Cast { manager, ana, fay, sam } = long_job()
@@ -404,7 +405,8 @@ test "My work has held jobs apart, and offers the next job when there are no oth
   })
 }
 
-test "a late ending with no answer is also told why it's refused" with scenarios, test_tabs {
+test "a lead who ends a hold too late, with no answer, is told why it's refused"
+    with scenarios, test_tabs {
   play(() => {
     Cast { ana, fay, .. } = long_job()
     hold(ana, 1, "Which ledger?")

@@ -114,7 +114,7 @@ test "a lead can't reorder, edit or withdraw a request once it has started" with
   })
 }
 
-test "an analyst who holds three jobs can't put one back, and a manager can"
+test "an analyst who has taken three jobs can't put one back, and a manager can"
     with scenarios, test_tabs {
   play(() => {
     Cast { manager, ana, fay, sam } = cast(finance_share: 1)

@@ -12,7 +12,7 @@ import ./steps {
 }
 import ./timesheet
 
-// The desk that the ticket's cases start on.
+// Finance has requests 1 and 2, and Sales has 3. All are in the queue.
 fn three_requests() -> Cast {
   people = cast()
   queue_up(people.fay, people.ana, "Month-end pack", 8)

@@ -116,51 +116,6 @@ test "a list is read by its lead and the team, and by nobody else" with scenario
   })
 }
 
-test "a lead reorders their list by its buttons and by the keys" with scenarios, test_tabs {
-  play(() => {
-    fay = cast().fay
-    for title in ["Budget", "Audit", "Cash"] { ask(fay, title) }
-    tab = fay.open_tab("/departments/1")
-    tab.click("Move Cash to the top")
-    expect tab.texts(css(".ranked .title")) == ["Cash", "Budget", "Audit"]
-
-    tab.press_in("Move Budget", "space")
-    tab.press("down")
-    tab.press("space")
-    expect tab.texts(css(".ranked .title")) == ["Cash", "Audit", "Budget"]
-    ask(fay, "Tax")
-    expect list_titles(fay) == ["Cash", "Audit", "Budget", "Tax"]
-  })
-}
-
-test "a move shows at once, and goes back if it can't be saved" with scenarios, test_tabs {
-  play(() => {
-    fay = cast().fay
-    for title in ["Budget", "Audit"] { ask(fay, title) }
-    tab = fay.open_tab("/departments/1")
-    tab.set_network(:offline)
-    tab.click("Move Audit to the top")
-    expect tab.texts(css(".ranked .title")) == ["Audit", "Budget"]
-    wait(1m)
-    expect tab.texts(css(".ranked .title")) == ["Budget", "Audit"]
-  })
-}
-
-test "nobody else can reorder a list, and a lead can't reach into another" with scenarios {
-  play(() => {
-    Cast { manager, ana, fay, sam } = cast()
-    (pipeline, budget, audit) = (ask(sam, "Pipeline"), ask(fay, "Budget"), ask(fay, "Audit"))
-    expect sam.send(Server.lists.move(audit, budget)) fails e and e.kind is :not_found
-    for teammate in [manager, ana] {
-      expect teammate.send(Server.lists.move(audit, budget)) fails e
-        and e.message == "Only the department's lead can do that."
-    }
-
-    expect fay.send(Server.lists.move(audit, pipeline)) fails e and e.kind is :invalid
-    expect list_titles(fay) == ["Budget", "Audit"]
-  })
-}
-
 test "a lead sees where each request falls in the queue, before and after a move"
     with scenarios, test_tabs {
   play(() => {
@@ -188,34 +143,5 @@ test "the team reads a list with nothing to change it by" with scenarios, test_t
     tab = busy_desk().manager.open_tab("/departments/2")
     expect tab.texts(css(".ranked .badge")) == ["Up next", "4th in the queue"]
     expect tab.is_visible("Nothing is being worked on.") and tab.count(css("main button")) == 0
-  })
-}
-
-test "a lead drags a request to the top" with scenarios, test_tabs {
-  play(() => {
-    fay = cast().fay
-    for title in ["Budget", "Audit", "Cash"] { ask(fay, title) }
-    fay.open_tab("/departments/1").drag("Move Cash", "Move Budget")
-    expect list_titles(fay) == ["Cash", "Budget", "Audit"]
-  })
-}
-
-test "a move is refused unless it lands below just the requests that the lead saw above it"
-    with scenarios {
-  play(() => {
-    fay = cast().fay
-    for title in ["Budget", "Audit", "Cash", "Tax"] { ask(fay, title) }
-    for unlike in [Set<Int>(), Set.of([1]), Set.of([1, 2, 3])] {
-      expect fay.send(Server.lists.move(4, 3, unlike)) fails e and e.message == list_changed
-    }
-
-    expect fay.send(Server.lists.move(1, none, Set.of([2, 3]))) fails e
-      and e.message == list_changed
-    expect list_titles(fay) == ["Budget", "Audit", "Cash", "Tax"]
-
-    // One that has left the list makes no difference.
-    fay.send(Server.lists.withdraw(as_worded(1, "Budget")))
-    fay.send(Server.lists.move(4, 3, Set.of([1, 2])))
-    expect list_titles(fay) == ["Audit", "Tax", "Cash"]
   })
 }

@@ -39,7 +39,8 @@ test "a desk from before holds opens with the same queue, waits and used hours" 
   })
 }
 
-test "its running job can be held, and then called off once it has hours" with scenarios {
+test "a job that an earlier release started can be held, and called off once it has hours"
+    with scenarios {
   play_on_desk_before_holds(() => {
     (manager, ana) = (signed_in("manager"), signed_in("ana"))
     hold(ana, 2)

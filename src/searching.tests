@@ -57,11 +57,12 @@ test "every request is found by all that its row says" with scenarios, test_tabs
   play(() => expect_finds_each_row(showcase().ana.open_tab("/requests")))
 }
 
-test "so is an old one whose title has nothing visible" with scenarios, test_tabs {
+test "an old request whose title has nothing visible is found by all that its row says"
+    with scenarios, test_tabs {
   play_on_old_desk(() => expect_finds_each_row(signed_in("fay").open_tab("/requests")))
 }
 
-test "and so is every person" with scenarios, test_tabs {
+test "every person is found by all that their row says" with scenarios, test_tabs {
   play(() => {
     manager = cast().manager
     manager.send(Server.people.set_disabled(id_of(manager, "sam"), true))

@@ -117,7 +117,8 @@ fn read_screens(manager: TestClient, lead: TestClient, number: Int) -> List<Text
   screens
 }
 
-test "no screen puts such a title among other words as it was typed" with scenarios, test_tabs {
+test "no screen puts a title that reverses text among other words as it was typed"
+    with scenarios, test_tabs {
   set_time_limit(240s)
   play(() => {
     Cast { manager, fay, .. } = cast()
@@ -128,7 +129,8 @@ test "no screen puts such a title among other words as it was typed" with scenar
   })
 }
 
-test "nor does the form that says that someone else has changed it" with scenarios, test_tabs {
+test "the notice that someone else has changed a title doesn't let it reverse other words"
+    with scenarios, test_tabs {
   play(() => {
     fay = cast().fay
     tab = fay.open_tab("/requests/{ask(fay, "Budget")}")
@@ -163,7 +165,8 @@ test "an old title with nothing visible is its number under Latest, and on its o
   })
 }
 
-test "it's named that way on every screen, and never by its blank title" with scenarios, test_tabs {
+test "an old title with nothing visible is replaced by its request's number on every screen"
+    with scenarios, test_tabs {
   set_time_limit(240s)
   play_on_old_desk(() => {
     for screen in every_screen(signed_in("manager"), signed_in("fay"), 2) {

@@ -21,7 +21,7 @@ test "a long number is never taken for a shorter one" {
   expect marked("#{"1".repeat(4_999)}") == "#{"1".repeat(4_999)}"
 }
 
-// The ticket's rule, tried on every stretch of the text. It shares nothing with `pieces`.
+// The rule in NOTES.md, tried on every stretch of the text. It shares nothing with `pieces`.
 fn slowly_marked(text: [Char]) -> Text {
   for from in 0..text.size {
     for to in from + 2..=text.size {

@@ -1,4 +1,5 @@
-// A lead drags a request while the desk changes around them.
+// A lead moves a request on the page, by dragging, tapping, the keys or a button. moves.tests has
+// the calls by themselves.
 import test_tabs { BrowserTab, css, role }
 import server/scenarios { TestClient, wait }
 import ./cast { Cast, cast, finance, lead_of }
@@ -46,6 +47,79 @@ fn let_go(tab: BrowserTab) {
   wait(500ms)
 }
 
+fn is_told(tab: BrowserTab) -> Bool { tab.is_visible(try_again) or tab.is_visible(role(:alert)) }
+
+// ## Ways to move a request
+
+test "a lead reorders their list by its buttons and by the keys" with scenarios, test_tabs {
+  play(() => {
+    fay = cast().fay
+    for title in ["Budget", "Audit", "Cash"] { ask(fay, title) }
+    tab = fay.open_tab("/departments/1")
+    tab.click("Move Cash to the top")
+    expect tab.texts(css(".ranked .title")) == ["Cash", "Budget", "Audit"]
+
+    tab.press_in("Move Budget", "space")
+    tab.press("down")
+    tab.press("space")
+    expect tab.texts(css(".ranked .title")) == ["Cash", "Audit", "Budget"]
+    ask(fay, "Tax")
+    expect list_titles(fay) == ["Cash", "Audit", "Budget", "Tax"]
+  })
+}
+
+test "a lead drags a request to the top" with scenarios, test_tabs {
+  play(() => {
+    fay = cast().fay
+    for title in ["Budget", "Audit", "Cash"] { ask(fay, title) }
+    fay.open_tab("/departments/1").drag("Move Cash", "Move Budget")
+    expect list_titles(fay) == ["Cash", "Budget", "Audit"]
+  })
+}
+
+test "a lead taps a row's handle and then its new place" with scenarios, test_tabs {
+  play(() => {
+    fay = list_of_six().fay
+    tab = open_list(fay)
+    tab.tap("Move E")
+    wait(1s)
+    tab.tap("Move D")
+    wait(500ms)
+    expect list_titles(fay).join("") == "ABCEDF" and not is_told(tab)
+  })
+}
+
+test "a lead can scroll during a drag, on a phone's screen too" with scenarios, test_tabs {
+  play(() => {
+    fay = list_of_six().fay
+    tab = open_list(fay)
+    tab.resize(each(1280, 390), 700)
+    tab.hover("Move A")
+    tab.pointer_down()
+    tab.point_at(css(".ranked"), 30.0, 80.0)
+    tab.scroll_by(css(".ranked .lifted"), 0.0, 900.0)
+    tab.point_at(css(".ranked"), 30.0, tab.bounding_box(css(".ranked")).height - 10.0)
+    wait(300ms)
+    let_go(tab)
+    expect list_titles(fay).join("") == "BCDEFA" and not is_told(tab)
+  })
+}
+
+test "a move shows at once, and goes back if it can't be saved" with scenarios, test_tabs {
+  play(() => {
+    fay = cast().fay
+    for title in ["Budget", "Audit"] { ask(fay, title) }
+    tab = fay.open_tab("/departments/1")
+    tab.set_network(:offline)
+    tab.click("Move Audit to the top")
+    expect tab.texts(css(".ranked .title")) == ["Audit", "Budget"]
+    wait(1m)
+    expect tab.texts(css(".ranked .title")) == ["Budget", "Audit"]
+  })
+}
+
+// ## When the desk changes during a move
+
 test "a hold that comes during a drag doesn't change where it lands" with scenarios, test_tabs {
   set_time_limit(240s)
   play(() => {
@@ -60,7 +134,7 @@ test "a hold that comes during a drag doesn't change where it lands" with scenar
   })
 }
 
-test "nor does the end of a hold" with scenarios, test_tabs {
+test "a hold that ends during a drag doesn't change where it lands" with scenarios, test_tabs {
   set_time_limit(240s)
   play(() => {
     Cast { manager, ana, fay, .. } = list_of_six()
@@ -73,8 +147,6 @@ test "nor does the end of a hold" with scenarios, test_tabs {
     expect list_titles(fay).join("") == if tab.is_visible(try_again) { "ABCDEF" } else { "ACBDEF" }
   })
 }
-
-fn is_told(tab: BrowserTab) -> Bool { tab.is_visible(try_again) or tab.is_visible(role(:alert)) }
 
 // Fay has aimed E just below A, B and C. Either it lands there, or nothing moves and she's told.
 fn expect_her_choice_or_nothing(fay: TestClient, tab: BrowserTab, drop: fn()) {
@@ -110,7 +182,8 @@ test "whatever someone else does to the list during a drag, it saves the lead's 
   })
 }
 
-test "that's so even if the page hasn't heard of it yet" with scenarios, test_tabs {
+test "a drag saves the lead's choice or nothing, after a change that the page hasn't heard of"
+    with scenarios, test_tabs {
   set_time_limit(240s)
   play(() => {
     Cast { manager, fay, .. } = list_of_six()
@@ -123,7 +196,8 @@ test "that's so even if the page hasn't heard of it yet" with scenarios, test_ta
   })
 }
 
-test "and for a move by the keys" with scenarios, test_tabs {
+test "a move by the keys saves the lead's choice or nothing, if the list changes meanwhile"
+    with scenarios, test_tabs {
   set_time_limit(240s)
   play(() => {
     Cast { manager, fay, .. } = list_of_six()
@@ -136,7 +210,7 @@ test "and for a move by the keys" with scenarios, test_tabs {
   })
 }
 
-test "and if a link in a hold pushes the list down, though no row changes"
+test "a drag saves the lead's choice or nothing, if a link in a hold pushes the list down"
     with scenarios, test_tabs {
   play(() => {
     Cast { manager, fay, .. } = list_of_six()
@@ -149,7 +223,7 @@ test "and if a link in a hold pushes the list down, though no row changes"
   })
 }
 
-test "and if the page gets shorter below the list, and so scrolls by itself"
+test "a drag saves the lead's choice or nothing, if the page gets shorter and scrolls by itself"
     with scenarios, test_tabs {
   play(() => {
     Cast { ana, fay, .. } = list_of_six()
@@ -191,33 +265,7 @@ test "a move to the top goes nowhere else, though the page is out of date"
   })
 }
 
-test "a lead can scroll during a drag, on a phone's screen too" with scenarios, test_tabs {
-  play(() => {
-    fay = list_of_six().fay
-    tab = open_list(fay)
-    tab.resize(each(1280, 390), 700)
-    tab.hover("Move A")
-    tab.pointer_down()
-    tab.point_at(css(".ranked"), 30.0, 80.0)
-    tab.scroll_by(css(".ranked .lifted"), 0.0, 900.0)
-    tab.point_at(css(".ranked"), 30.0, tab.bounding_box(css(".ranked")).height - 10.0)
-    wait(300ms)
-    let_go(tab)
-    expect list_titles(fay).join("") == "BCDEFA" and not is_told(tab)
-  })
-}
-
-test "a lead taps a row's handle and then its new place" with scenarios, test_tabs {
-  play(() => {
-    fay = list_of_six().fay
-    tab = open_list(fay)
-    tab.tap("Move E")
-    wait(1s)
-    tab.tap("Move D")
-    wait(500ms)
-    expect list_titles(fay).join("") == "ABCEDF" and not is_told(tab)
-  })
-}
+// ## The ranks during a move
 
 // Each row's title and rank, from the top of the screen down. That isn't the page's own order,
 // since the lifted row floats.

@@ -1,7 +1,6 @@
+// What a hold does, and who may start or end one. See also hold_screens.tests and hold_races.tests.
 import calls { Seen }
-import tasks
-import test_tabs { css }
-import server/scenarios { TestClient, becomes_true, kill, wait }
+import server/scenarios { TestClient }
 import ./board
 import ./cast { Cast, finance, invited }
 import ./departments
@@ -184,240 +183,5 @@ test "a hold lasts through a new period, and ends when its job is called off" wi
     expect hours_used(fay, finance) == 0 and summary(fay, 1).spent == 7
     expect ana.send(Server.timesheet.record(1, 1)) fails e
       and e.message.contains("its hours are final")
-  })
-}
-
-test "a hold is started, shown and answered on its request's page" with scenarios, test_tabs {
-  play(() => {
-    Cast { ana, fay, .. } = even_desk()
-    ask(fay, "Budget")
-    analyst = ana.open_tab("/requests/1")
-    analyst.click("Put on hold")
-    analyst.type("Your question or reason", " ")
-    analyst.click("Put it on hold")
-    expect analyst.is_visible("Write something, in up to 5,000 characters.")
-    analyst.paste("Your question or reason", "?".repeat(5_001))
-    analyst.click("Put it on hold")
-    expect analyst.is_visible("Write something, in up to 5,000 characters.")
-    analyst.type("Your question or reason", "Which year?")
-    analyst.click("Put it on hold")
-    expect analyst.texts(css(".facts .badge")) == ["On hold"]
-    expect analyst.texts(css(".question")) == ["Which year?"] and analyst.is_visible("Asked by ana")
-    expect analyst.texts(css("main button")) == ["Comment"]
-
-    lead = fay.open_tab("/requests/1")
-    lead.paste("Your answer on request #1", "!".repeat(5_001))
-    lead.click("End the hold on request #1")
-    expect lead.is_visible("Keep this to 5,000 characters.")
-    lead.type("Your answer on request #1", "2026")
-    lead.click("End the hold on request #1")
-    expect lead.count(css(".holds")) == 0
-    expect lead.texts(css(".facts .badge")) == ["Needs an estimate"]
-    expect lead.texts(css(".deed"))[1..] == ["ana put it on hold", "fay ended the hold"]
-    expect lead.texts(css(".note")) == ["Which year?", "2026"]
-
-    analyst.visit("/work")
-    expect becomes_true(
-      5s,
-      () => analyst.texts(css(".latest .excerpt")) == ["“2026”", "“Which year?”"],
-    )
-  })
-}
-
-test "an answer stays under its own question when that hold ends while it's being typed"
-    with scenarios, test_tabs {
-  play(() => {
-    Cast { ana, fay, .. } = long_job()
-    hold(ana, 1, "Which ledger?")
-    tab = fay.open_tab("/requests/1")
-    tab.type("Your answer on request #1", "The UK one")
-    end_hold(ana, 1)
-    expect becomes_true(5s, () => tab.is_visible("This hold has ended. Here's what you typed."))
-    expect tab.texts(css(".holds h2")) == ["Your unsent answer"]
-    tab.click("End the hold on request #1")
-    expect tab.is_visible("That request isn't on hold any more.")
-
-    hold(ana, 1, "Which year?")
-    expect becomes_true(5s, () => tab.texts(css(".question")) == ["Which ledger?", "Which year?"])
-    expect tab.value(css(".gone textarea")) == "The UK one"
-    expect tab.value(css(".hold:not(.gone) textarea")) == ""
-    tab.click("Discard my answer")
-    expect tab.texts(css(".question")) == ["Which year?"]
-  })
-}
-
-test "a lead answers from their list, and another's sees only that the job is on hold"
-    with scenarios, test_tabs {
-  play(() => {
-    Cast { ana, fay, sam, .. } = long_job()
-    tab = fay.open_tab("/departments/1")
-    expect tab.count(css(".holds, nav .badge")) == 0
-    hold(ana, 1, "Which ledger?")
-    expect becomes_true(5s, () => tab.texts(css("nav .badge")) == ["1"])
-    expect tab.texts(css(".hold .title")) == ["Ledger"]
-    expect tab.texts(css(".question")) == ["Which ledger?"]
-    expect tab.texts(css(".hold .meta > *"))
-      == ["Asked by ana", "now", "Finance", "In progress with ana"]
-
-    outsider = sam.open_tab("/")
-    expect outsider.texts(css(".jobs .title")) == ["Request #1"]
-    expect outsider.texts(css(".jobs .badge")) == ["On hold"]
-    expect outsider.texts(css("td.ahead")) == ["0 h", "8 h", "16 h"]
-    expect outsider.count(css(".holds, nav .badge")) == 0
-    expect sam.send(Server.holds.in_department(finance)) fails e and e.kind is :forbidden
-    expect sam.send(Server.holds.count_in(finance)) fails e and e.kind is :forbidden
-    expect sam.send(Server.holds.anywhere()) fails e and e.kind is :forbidden
-
-    tab.type("Your answer on request #1", "The UK one")
-    tab.click("End the hold on request #1")
-    expect tab.count(css(".holds, nav .badge, .jobs .badge")) == 0
-    expect tab.texts(css(".latest .excerpt")) == ["“The UK one”", "“Which ledger?”"]
-  })
-}
-
-test "holds are listed longest held first, a department's on its list and all for the team"
-    with scenarios, test_tabs {
-  play(() => {
-    Cast { manager, ana, fay, sam } = long_job()
-    hold(ana, 1, "Ended")
-    hold(sam, 4, "First")
-    hold(manager, 3, "Second")
-    end_hold(fay, 1)
-    wait(2h)
-    hold(ana, 1, "Third")
-
-    list = fay.open_tab("/departments/1")
-    expect list.texts(css(".question")) == ["Second", "Third"]
-    expect list.texts(css(".hold time")) == ["2 hours ago", "now"]
-    expect list.texts(css("nav .badge")) == ["2"] and list.is_visible("Nothing is waiting.")
-
-    (analyst, office) = (ana.open_tab("/"), manager.open_tab("/"))
-    expect analyst.texts(css(".question")) == ["First", "Second", "Third"]
-    expect analyst.texts(css(".asker")) == ["Asked by sam", "Asked by Manager", "Asked by ana"]
-    expect analyst.texts(css(".hold .stage"))
-      == ["Not started", "Not started", "In progress with ana"]
-    expect analyst.count(css(".hold form")) == 1 and office.count(css(".hold form")) == 3
-    expect analyst.is_visible("Sales is the only department with an estimated request waiting.")
-
-    office.click("End the hold on request #3")
-    expect office.texts(css(".question")) == ["First", "Third"]
-    office.visit("/requests")
-    expect office.texts(css("td .badge")) == ["On hold", "In the queue", "In the queue", "On hold"]
-  })
-}
-
-test "an answer that arrives after its hold was replaced is refused, and isn't lost"
-    with scenarios, test_tabs {
-  play(() => {
-    Cast { ana, fay, .. } = long_job()
-    hold(ana, 1, "Which ledger?")
-    tab = fay.open_tab(each("/departments/1", "/requests/1"))
-    tab.type("Your answer on request #1", "The UK one")
-    tab.set_network(:late_request(5s))
-    tab.click("End the hold on request #1")
-    tab.set_network(:ok)
-    end_hold(ana, 1)
-    wait(each(0s, 2s))
-    hold(ana, 1, "Which year?")
-    wait(15s)
-    expect tab.is_visible(
-      "That hold has already ended, and there's now a new one. Read that first."
-    )
-    expect tab.texts(css(".question")) == ["Which ledger?", "Which year?"]
-    expect tab.value(css(".gone textarea")) == "The UK one"
-
-    kill()
-    scenarios.start([])
-    expect fay.send(Server.holds.in_department(finance)).items.map(it => it.question)
-      == ["Which year?"]
-    expect fay.send(Server.history.of_request(1)).items.all(it => it.note != "The UK one")
-  })
-}
-
-test "holds come 50 to a page, and turning it keeps what was typed" with scenarios, test_tabs {
-  set_time_limit(120s)
-  play(() => {
-    Cast { manager, fay, .. } = even_desk()
-    for n in 1..=51 { hold(fay, ask(fay, "Budget"), "Question {n}") }
-    tab = if each(true, false) { fay.open_tab("/departments/1") } else { manager.open_tab("/") }
-    expect tab.texts(css(".question")) == List.filled_by(50, i => "Question {i + 1}")
-    expect fay.send(Server.holds.count_in(finance)) == 51
-
-    tab.type("Your answer on request #2", "Yes")
-    tab.click("Next page")
-    expect tab.texts(css(".question")) == ["Question 2", "Question 51"]
-    expect tab.is_visible("This hold has ended, or is on another page. Here's what you typed.")
-    tab.click("End the hold on request #2")
-    expect tab.count(css(".hold")) == 50 and tab.count(css(".gone")) == 0
-  })
-}
-
-test "of two calls about a hold that arrive at once and can't both stand, just one goes through"
-    with scenarios {
-  set_time_limit(120s)
-  play(() => {
-    Cast { manager, ana, fay, sam } = long_job()
-    race = each(0..4)
-    if race == 3 { hold(ana, 1) }
-    racing = match race {
-      0 => [sam.new_call(Server.holds.start(2, "Why?")), ana.new_call(Server.jobs.take_next(2))]
-      1 => [
-        manager.new_call(Server.holds.start(1, "Why?")),
-        ana.new_call(Server.jobs.finish(progress(ana, 1))),
-      ]
-      2 => [
-        fay.new_call(Server.holds.start(3, "Why?")),
-        manager.new_call(Server.holds.start(3, "How?")),
-      ]
-      else => [
-        fay.new_call(Server.holds.end(1, hold_id(fay, 1))),
-        ana.new_call(Server.holds.end(1, hold_id(ana, 1))),
-      ]
-    }
-
-    simulate(only: [], () => {
-      statuses = tasks.map_index(racing.size, i => racing[i].send().status()).sorted()
-      expect statuses[0] == 200 and statuses[1] is 400 | 403
-    })
-  })
-}
-
-test "My work has held jobs apart, and offers the next job when there are no others"
-    with scenarios, test_tabs {
-  play(() => {
-    Cast { ana, fay, .. } = long_job()
-    ana.send(Server.jobs.take_next(2))
-    hold(ana, 1)
-    hold(ana, ask(fay, "Tax"))
-    tab = ana.open_tab("/work")
-    expect tab.texts(css(".my-job .title")) == ["A report", "Ledger"]
-    expect tab.texts(css(".held-jobs .title")) == ["Ledger"]
-    expect tab.is_visible("Finish A report") and not tab.is_visible("Finish Ledger")
-    expect tab.count(css(".next-job, nav .badge")) == 0
-    expect tab.is_visible("Every request has an estimate, or is on hold.")
-
-    tab.type("Hours spent on Ledger", "1")
-    tab.click("Record hours on Ledger")
-    expect tab.texts(css(".held-jobs .progress")) == ["3 h of 40 h"]
-    hold(ana, 2)
-    expect becomes_true(5s, () => tab.is_visible("Take this job"))
-    expect tab.texts(css(".held-jobs .title")) == ["Ledger", "A report"]
-  })
-}
-
-test "a lead who ends a hold too late, with no answer, is told why it's refused"
-    with scenarios, test_tabs {
-  play(() => {
-    Cast { ana, fay, .. } = long_job()
-    hold(ana, 1, "Which ledger?")
-    tab = fay.open_tab("/departments/1")
-    tab.set_network(:late_request(5s))
-    tab.click("End the hold on request #1")
-    tab.set_network(:ok)
-    end_hold(ana, 1)
-    hold(ana, 1, "Which year?")
-    expect becomes_true(15s, () => tab.has_text(css("body"), "That hold has already ended"))
-    wait(1m)
-    expect tab.texts(css(".question")) == ["Which year?"]
   })
 }

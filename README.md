@@ -141,7 +141,7 @@ The team is trusted with its estimates and hours, which move the queue, and mana
 - src/holds.stet starts, ends and lists holds. A hold's words are those of its line of history.
 - site/src/mentions.stet finds the mentions in a text, src/links.stet looks up their titles, and site/src/linked_text.stet draws them.
 - site/src/titles.stet names a request and draws its title, and site/src/list_watch.stet notices a list that shifts during a move.
-- test/old_desk/ and test/desk_before_holds/ have files that earlier releases saved, and src/old_desk.tests starts scenes on them.
+- test/desk_with_odd_rows/ and test/desk_with_queue/ have files that earlier releases saved, and src/desks.tests starts scenes on them.
 
 The page uses Stet's look, data_table, sortable, dialog, menus, toasts, tooltips, relative_time, avatar and icons. It leaves out combobox, since a select holds a company's departments or a small team; tabs, since each screen has its own address; and shortcuts, since no action is frequent enough to need a key.
 

@@ -45,21 +45,22 @@ pub fn long_job() -> Cast {
 }
 
 // ## Desks that earlier releases saved
+// Both are from before holds.
 
 // The release at commit 7af6503 saved this, with rows that no call can make now.
 // - Ana's job 1, "Ten budgets", has the edited mark, 40 hours and an estimate of 0.01.
 // - Request 2 is waiting, and its title is just U+200E.
 // - Fay leads Finance, and has named herself "Manager".
-const old_desk = embed "../test/old_desk/"
+const desk_with_odd_rows = embed "../test/desk_with_odd_rows/"
 
 // The release at commit 193aad6 saved this. Both shares are 1, and the pace is 40 hours a week.
 // - Ana finished Finance's 1 in 5 hours, and has started Sales's 2 (16 hours) but recorded none.
 // - Finance's list is 5 (12 hours), 3 (8 hours) and 6 (no estimate). Sales's is 4 (4 hours).
-const desk_before_holds = embed "../test/desk_before_holds/"
+const desk_with_queue = embed "../test/desk_with_queue/"
 
-pub fn play_on_old_desk(scene: fn()) { play_on_saved(old_desk, scene) }
+pub fn play_on_desk_with_odd_rows(scene: fn()) { play_on_saved(desk_with_odd_rows, scene) }
 
-pub fn play_on_desk_before_holds(scene: fn()) { play_on_saved(desk_before_holds, scene) }
+pub fn play_on_desk_with_queue(scene: fn()) { play_on_saved(desk_with_queue, scene) }
 
 fn play_on_saved(saved_files: [(Str, [u8])], scene: fn()) {
   paths = saved_files.map(((name, _)) => "data/{name}")

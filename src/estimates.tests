@@ -2,14 +2,12 @@ import test_tabs { BrowserTab, css }
 import server/scenarios { wait }
 import ./account
 import ./cast { Cast, cast, finance, signed_in }
-import ./desks { play_on_old_desk }
+import ./desks { play_on_desk_with_odd_rows }
 import ./jobs
 import ./lists { Wording }
 import ./main { play }
 import ./requests
-import ./steps {
-  as_worded, ask, estimate, hours_used, progress, queue_up, reword, start_job, summary,
-}
+import ./steps { as_worded, ask, estimate, hours_used, progress, queue_up, reword, start_job, summary }
 import ./timesheet
 
 test "an analyst estimates what's needed, starting with each department's top request"
@@ -144,7 +142,7 @@ test "wherever an edited request is taken, it's marked for the team until it's e
 test "an old job that's marked as edited keeps the mark until it's estimated or finished"
     with scenarios, test_tabs {
   set_time_limit(120s)
-  play_on_old_desk(() => {
+  play_on_desk_with_odd_rows(() => {
     (manager, ana) = (signed_in("manager"), signed_in("ana"))
     expect marked_screens(ana.open_tab("/"), "0.01 h") == everywhere
     ana.send(Server.jobs.hand_over(progress(ana, 1), manager.send(Server.account.me()).id))
@@ -164,7 +162,7 @@ test "an old job that's marked as edited keeps the mark until it's estimated or 
 
 test "an old job that's marked as edited, and is put back, can't be taken again as it is"
     with scenarios, test_tabs {
-  play_on_old_desk(() => {
+  play_on_desk_with_odd_rows(() => {
     manager = signed_in("manager")
     manager.send(Server.timesheet.remove(1, manager.send(Server.requests.one(1)).entries[0].id))
     manager.send(Server.jobs.put_back(progress(manager, 1)))

@@ -9,10 +9,7 @@ import ./lists { Wording }
 import ./main { play }
 import ./people
 import ./requests
-import ./steps {
-  ask, estimate, hours_used, list_numbers, progress, queue_numbers, queue_up, reword, start_job,
-  summary,
-}
+import ./steps { ask, estimate, hours_used, list_numbers, progress, queue_numbers, queue_up, reword, start_job, summary }
 import ./timesheet
 
 test "only the next job can be taken, and only by the team" with scenarios {

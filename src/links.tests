@@ -1,15 +1,13 @@
 import test_tabs { BrowserTab, css }
 import server/scenarios { TestClient, anonymous, becomes_true, wait }
 import ./cast { Cast, cast, signed_in }
-import ./desks { play_on_old_desk }
+import ./desks { play_on_desk_with_odd_rows }
 import ./history
 import ./jobs
 import ./lists { Wording }
 import ./main { play }
 import ./requests
-import ./steps {
-  as_worded, ask, comment_on, end_hold, estimate, hold, progress, queue_up, reword, summary,
-}
+import ./steps { as_worded, ask, comment_on, end_hold, estimate, hold, progress, queue_up, reword, summary }
 import ./timesheet
 
 // Finance has requests 1 and 2, and Sales has 3. All are in the queue.
@@ -180,7 +178,7 @@ test "to a lead, another department's number is like one that no request has"
 
 test "a link to an old title that has nothing visible is just the number"
     with scenarios, test_tabs {
-  play_on_old_desk(() => {
+  play_on_desk_with_odd_rows(() => {
     fay = signed_in("fay")
     comment_on(fay, 1, "After #1, do #2.")
     tab = fay.open_tab("/requests/1")

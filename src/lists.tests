@@ -1,7 +1,7 @@
 import test_tabs { css }
 import server/scenarios { anonymous, kill, start, wait }
 import ./cast { Cast, cast, signed_in }
-import ./desks { busy_desk, play_on_old_desk }
+import ./desks { busy_desk, play_on_desk_with_odd_rows }
 import ./main { play }
 import ./steps { as_worded, ask, list_titles, reword }
 
@@ -50,7 +50,7 @@ test "a title with nothing visible is refused, in a new request and in an edit" 
 
 test "a saved title with nothing visible can be kept or replaced, but not by another like it"
     with scenarios, test_tabs {
-  play_on_old_desk(() => {
+  play_on_desk_with_odd_rows(() => {
     fay = signed_in("fay")
     reword(fay, 2, Wording { title: "\u{200e}", details: "By month." })
     tab = fay.open_tab("/requests/2")

@@ -7,10 +7,7 @@ import ./jobs
 import ./lists { Wording }
 import ./main { play }
 import ./rows { Effort }
-import ./steps {
-  ask, comment_on, end_hold, estimate, hold, list_numbers, list_titles, queue_numbers, queue_up,
-  reword,
-}
+import ./steps { ask, comment_on, end_hold, estimate, hold, list_numbers, list_titles, queue_numbers, queue_up, reword }
 
 const try_again = "Your list changed during that move, so nothing moved. Please try again."
 

@@ -2,7 +2,7 @@
 import test_tabs { BrowserTab, css }
 import server/scenarios
 import ./cast { Cast, cast, id_of, signed_in }
-import ./desks { play_on_old_desk }
+import ./desks { play_on_desk_with_odd_rows }
 import ./main { play }
 import ./people
 import ./showcase { showcase }
@@ -59,7 +59,7 @@ test "every request is found by all that its row says" with scenarios, test_tabs
 
 test "an old request whose title has nothing visible is found by all that its row says"
     with scenarios, test_tabs {
-  play_on_old_desk(() => expect_finds_each_row(signed_in("fay").open_tab("/requests")))
+  play_on_desk_with_odd_rows(() => expect_finds_each_row(signed_in("fay").open_tab("/requests")))
 }
 
 test "every person is found by all that their row says" with scenarios, test_tabs {

@@ -2,7 +2,7 @@
 import test_tabs { BrowserTab, css }
 import server/scenarios { TestClient, wait }
 import ./cast { Cast, cast, signed_in }
-import ./desks { play_on_old_desk }
+import ./desks { play_on_desk_with_odd_rows }
 import ./jobs
 import ./lists { Wording }
 import ./main { play }
@@ -151,7 +151,7 @@ test "the notice that someone else has changed a title doesn't let it reverse ot
 
 test "an old title with nothing visible is its number under Latest, and on its own page"
     with scenarios, test_tabs {
-  play_on_old_desk(() => {
+  play_on_desk_with_odd_rows(() => {
     fay = signed_in("fay")
     comment_on(fay, 2, "Any news?")
     tab = fay.open_tab("/departments/1")
@@ -168,7 +168,7 @@ test "an old title with nothing visible is its number under Latest, and on its o
 test "an old title with nothing visible is replaced by its request's number on every screen"
     with scenarios, test_tabs {
   set_time_limit(240s)
-  play_on_old_desk(() => {
+  play_on_desk_with_odd_rows(() => {
     for screen in every_screen(signed_in("manager"), signed_in("fay"), 2) {
       expect not screen.contains("\u{200e}")
       expect screen.contains("Request #2") or screen.contains("waiting for an estimate")

@@ -3,15 +3,15 @@ import test_tabs { css }
 import server/scenarios
 import ./account
 import ./cast { finance, sales, signed_in }
-import ./desks { play_on_desk_before_holds, play_on_old_desk }
+import ./desks { play_on_desk_with_odd_rows, play_on_desk_with_queue }
 import ./jobs
 import ./requests
 import ./steps { hold, hours_used, progress, queue_numbers, waits }
 import ./timesheet
 
-test "the old desk starts, its request can be withdrawn, and its job can be finished"
+test "a desk with rows that no call can make now opens, and its open requests can be closed"
     with scenarios, test_tabs {
-  play_on_old_desk(() => {
+  play_on_desk_with_odd_rows(() => {
     (ana, fay) = (signed_in("ana"), signed_in("fay"))
     expect fay.send(Server.account.me()).name == "Manager" and hours_used(fay, finance) == 0.01
     list = fay.open_tab("/departments/1")
@@ -29,7 +29,7 @@ test "the old desk starts, its request can be withdrawn, and its job can be fini
 }
 
 test "a desk from before holds opens with the same queue, waits and used hours" with scenarios {
-  play_on_desk_before_holds(() => {
+  play_on_desk_with_queue(() => {
     ana = signed_in("ana")
     expect queue_numbers(ana) == [5, 4, 3]
     expect waits(ana) == ["16 h, 2 days", "28 h, 4 days", "32 h, 4 days"]
@@ -41,7 +41,7 @@ test "a desk from before holds opens with the same queue, waits and used hours" 
 
 test "a job that an earlier release started can be held, and called off once it has hours"
     with scenarios {
-  play_on_desk_before_holds(() => {
+  play_on_desk_with_queue(() => {
     (manager, ana) = (signed_in("manager"), signed_in("ana"))
     hold(ana, 2)
     expect waits(ana) == ["0 h, 0 days", "12 h, 2 days", "16 h, 2 days"]

@@ -12,7 +12,9 @@ import ./lists { Wording }
 import ./main { play }
 import ./people { Post }
 import ./requests
-import ./steps { ask, comment_on, end_hold, estimate, finish_in, hold, progress, queue_up, start_job }
+import ./steps {
+  ask, comment_on, end_hold, estimate, finish_in, hold, progress, queue_up, start_job,
+}
 import ./timesheet
 
 // This finds each export by itself, and fails if a lead can see or change what's another

@@ -5,7 +5,7 @@ import ./desks { busy_desk }
 import ./jobs
 import ./lists { Wording }
 import ./main { play }
-import ./steps { as_worded, ask, finish_in, queue_numbers, queue_up }
+import ./steps { as_worded, ask, finish_in, queue_numbers, queue_up, start_job }
 
 test "a manager adds a department and changes its share" with scenarios, test_tabs {
   play(() => {
@@ -96,6 +96,26 @@ test "a department is retired only once nothing is open, and can be brought back
     expect ask(sam, "Churn") fails e and e.message.contains("has been retired")
     tab.click("Bring back Sales")
     expect ask(sam, "Churn") == 2
+  })
+}
+
+test "a retired department's hours leave Shares, and count again when it's brought back"
+    with scenarios, test_tabs {
+  play(() => {
+    Cast { manager, ana, fay, sam } = cast(finance_share: 1)
+    finish_in(ana, start_job(fay, ana, "Budget", 8), 10)
+    finish_in(ana, start_job(sam, ana, "Pipeline", 8), 30)
+    tab = manager.open_tab("/shares")
+    both: List<Text> = ["25% used, 50% due", "75% used, 50% due"]
+    expect tab.texts(css("td.split-cell")) == both
+    tab.click("Manage Sales")
+    tab.click("Retire")
+    expect tab.texts(css("td.split-cell")) == ["100% used, 100% due"]
+    tab.click("Bring back Sales")
+    expect tab.texts(css("td.split-cell")) == both
+
+    (churn, audit) = (queue_up(sam, ana, "Churn", 8), queue_up(fay, ana, "Audit", 8))
+    expect queue_numbers(ana) == [audit, churn]
   })
 }
 

@@ -7,7 +7,9 @@ import ./jobs
 import ./lists { Wording }
 import ./main { play }
 import ./requests
-import ./steps { as_worded, ask, estimate, hours_used, progress, queue_up, reword, start_job, summary }
+import ./steps {
+  as_worded, ask, estimate, hours_used, progress, queue_up, reword, start_job, summary,
+}
 import ./timesheet
 
 test "an analyst estimates what's needed, starting with each department's top request"

@@ -5,7 +5,9 @@ import ./jobs
 import ./lists { Wording }
 import ./main { play }
 import ./requests
-import ./steps { as_shown, ask, comment_on, estimate, hold, progress, queue_numbers, queue_up, reword, start_job }
+import ./steps {
+  as_shown, ask, comment_on, estimate, hold, progress, queue_numbers, queue_up, reword, start_job,
+}
 import ./timesheet
 
 test "a lead and an analyst talk over a request, and other leads can't" with scenarios, test_tabs {

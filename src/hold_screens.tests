@@ -1,12 +1,14 @@
 // Where holds are shown, started and answered on the page.
 import test_tabs { css }
 import server/scenarios { becomes_true, wait }
-import ./cast { Cast, finance }
+import ./cast { Cast, cast, finance }
 import ./desks { even_desk, long_job }
 import ./holds
 import ./jobs
+import ./lists
 import ./main { play }
-import ./steps { ask, end_hold, hold }
+import ./steps { as_shown, ask, end_hold, hold, hours_used, progress, start_job }
+import ./timesheet
 
 test "a hold is started, shown and answered on its request's page" with scenarios, test_tabs {
   play(() => {
@@ -143,5 +145,26 @@ test "My work has held jobs apart, and offers the next job when there are no oth
     hold(ana, 2)
     expect becomes_true(5s, () => tab.is_visible("Take this job"))
     expect tab.texts(css(".held-jobs .title")) == ["Ledger", "A report"]
+  })
+}
+
+test "closing a request takes its hold off the list, and only the closing is told"
+    with scenarios, test_tabs {
+  play(() => {
+    Cast { manager, ana, fay, .. } = cast(finance_share: 1)
+    ana.send(Server.timesheet.record(start_job(fay, ana, "Budget", 8), 3))
+    hold(ana, 1)
+    hold(ana, ask(fay, "Audit"))
+    tab = fay.open_tab("/departments/1")
+    expect tab.texts(css("nav .badge")) == ["2"]
+
+    manager.send(Server.jobs.call_off(progress(ana, 1), "Project dropped"))
+    fay.send(Server.lists.withdraw(as_shown(fay, 2)))
+    expect becomes_true(5s, () => tab.count(css(".holds, nav .badge")) == 0)
+    expect hours_used(fay, finance) == 3
+    tab.visit("/requests/1")
+    expect tab.texts(css(".deed"))[3..] == ["ana put it on hold", "Manager called it off after 3 h"]
+    tab.visit("/requests/2")
+    expect tab.texts(css(".deed"))[1..] == ["ana put it on hold", "fay withdrew it"]
   })
 }

@@ -11,7 +11,10 @@ import ./lists { Wording }
 import ./main { play }
 import ./planning
 import ./requests
-import ./steps { as_shown, ask, comment_on, end_hold, estimate, hold, hold_id, hours_used, list_numbers, progress, queue_numbers, queue_up, reword, start_job, summary, waits }
+import ./steps {
+  as_shown, ask, comment_on, end_hold, estimate, hold, hold_id, hours_used, list_numbers, progress,
+  queue_numbers, queue_up, reword, start_job, summary, waits,
+}
 import ./timesheet
 
 test "a job on hold still counts at its estimate, but isn't in anyone's wait" with scenarios {

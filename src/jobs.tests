@@ -9,7 +9,10 @@ import ./lists { Wording }
 import ./main { play }
 import ./people
 import ./requests
-import ./steps { ask, estimate, hours_used, list_numbers, progress, queue_numbers, queue_up, reword, start_job, summary }
+import ./steps {
+  ask, end_hold, estimate, hold, hours_used, list_numbers, progress, queue_numbers, queue_up,
+  reword, start_job, summary,
+}
 import ./timesheet
 
 test "only the next job can be taken, and only by the team" with scenarios {
@@ -193,6 +196,25 @@ test "no lead can finish, hand over or put back a job" with scenarios {
       expect lead.send(Server.jobs.hand_over(seen, ana_id)) fails e and e.kind is :forbidden
       expect lead.send(Server.jobs.put_back(seen)) fails e and e.kind is :forbidden
     }
+  })
+}
+
+test "a refusal to take, put back or call off a job gives the reason that comes first"
+    with scenarios {
+  play(() => {
+    Cast { ana, fay, sam, .. } = cast(finance_share: 1)
+    hold(fay, queue_up(fay, ana, "Budget", 8))
+    (taking, only_team) = (Server.jobs.take_next(1), "Only the reporting team can do that.")
+    expect ana.send(taking) fails e
+      and e.message == "That request is on hold, so it can't be taken."
+    for lead in [fay, sam] { expect lead.send(taking) fails e and e.message == only_team }
+
+    end_hold(fay, 1)
+    ana.send(taking)
+    seen = progress(fay, 1)
+    expect fay.send(Server.jobs.put_back(seen)) fails e and e.message == only_team
+    expect fay.send(Server.jobs.call_off(seen, "No")) fails e
+      and e.message == "Only a manager can do that."
   })
 }
 

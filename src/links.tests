@@ -7,7 +7,9 @@ import ./jobs
 import ./lists { Wording }
 import ./main { play }
 import ./requests
-import ./steps { as_worded, ask, comment_on, end_hold, estimate, hold, progress, queue_up, reword, summary }
+import ./steps {
+  as_worded, ask, comment_on, end_hold, estimate, hold, progress, queue_up, reword, summary,
+}
 import ./timesheet
 
 // Finance has requests 1 and 2, and Sales has 3. All are in the queue.

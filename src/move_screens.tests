@@ -7,7 +7,10 @@ import ./jobs
 import ./lists { Wording }
 import ./main { play }
 import ./rows { Effort }
-import ./steps { ask, comment_on, end_hold, estimate, hold, list_numbers, list_titles, queue_numbers, queue_up, reword }
+import ./steps {
+  ask, comment_on, end_hold, estimate, hold, list_numbers, list_titles, queue_numbers, queue_up,
+  reword,
+}
 
 const try_again = "Your list changed during that move, so nothing moved. Please try again."
 
@@ -112,6 +115,24 @@ test "a move shows at once, and goes back if it can't be saved" with scenarios, 
     expect tab.texts(css(".ranked .title")) == ["Audit", "Budget"]
     wait(1m)
     expect tab.texts(css(".ranked .title")) == ["Budget", "Audit"]
+  })
+}
+
+test "a second move that's made before the first is saved shows at once, and both are saved"
+    with scenarios, test_tabs {
+  play(() => {
+    fay = cast(finance_share: 1).fay
+    for title in ["A", "B", "C", "D"] { ask(fay, title) }
+    tab = open_list(fay)
+    tab.set_network(:late_request(3s))
+    tab.click("Move D to the top")
+    tab.press_in("Move A", "space")
+    tab.press("down")
+    tab.press("space")
+    expect tab.texts(css(".ranked .title")) == ["D", "B", "A", "C"]
+    expect list_titles(fay) == ["A", "B", "C", "D"]
+    wait(10s)
+    expect list_titles(fay) == ["D", "B", "A", "C"] and not is_told(tab)
   })
 }
 

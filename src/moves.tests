@@ -3,7 +3,7 @@ import server/scenarios
 import ./cast { Cast, cast }
 import ./lists
 import ./main { play }
-import ./steps { as_worded, ask, list_titles }
+import ./steps { as_worded, ask, end_hold, hold, list_titles, queue_numbers, queue_up }
 
 const list_changed = "Your list has just changed. Please try that move again."
 
@@ -39,5 +39,17 @@ test "a move is refused unless it lands below just the requests that the lead sa
     fay.send(Server.lists.withdraw(as_worded(1, "Budget")))
     fay.send(Server.lists.move(4, 3, Set.of([1, 2])))
     expect list_titles(fay) == ["Audit", "Tax", "Cash"]
+  })
+}
+
+test "a request that's on hold during a move comes back to the rank that it had" with scenarios {
+  play(() => {
+    Cast { ana, fay, .. } = cast(finance_share: 1)
+    for title in ["A", "B", "C", "D"] { queue_up(fay, ana, title, 8) }
+    hold(fay, 3)
+    fay.send(Server.lists.move(4, 1, Set<Int>()))
+    expect list_titles(fay) == ["D", "A", "B"]
+    end_hold(fay, 3)
+    expect list_titles(fay) == ["D", "A", "C", "B"] and queue_numbers(ana) == [4, 1, 3, 2]
   })
 }

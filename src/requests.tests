@@ -1,9 +1,11 @@
 import test_tabs { css }
-import server/scenarios
+import server/scenarios { wait }
 import ./cast { Cast, cast }
 import ./desks { busy_desk }
+import ./lists { Wording }
 import ./main { play }
-import ./steps { as_worded, ask, finish_in }
+import ./rows { Effort }
+import ./steps { as_worded, ask, finish_in, queue_up, reword, summary }
 
 test "a lead opens a request, edits it and withdraws it" with scenarios, test_tabs {
   play(() => {
@@ -47,6 +49,28 @@ test "a manager declines a request with a reason, and nobody else can" with scen
   })
 }
 
+test "a request that's retitled as it's being declined stays open, and the reason isn't lost"
+    with scenarios, test_tabs {
+  play(() => {
+    Cast { manager, fay, .. } = cast(finance_share: 1)
+    office = manager.open_tab("/requests/{ask(fay, "Budget")}")
+    office.click("Decline")
+    office.type("Tell the lead why", "In the pack")
+    reword(fay, 1, Wording { title: "Forecast" })
+
+    // The server refuses it, or else the page does, once it has heard of the change.
+    (delay, told) = each(
+      (0s, "That didn't go through, because this has changed since you saw it."),
+      (5s, "That wasn't saved, because this has changed since you opened it."),
+    )
+    wait(delay)
+    office.click("Decline it")
+    expect office.texts(css("dialog .form-error")) == ["{told} Please check it and try again."]
+    expect summary(fay, 1).status is :unestimated
+    expect office.value("Tell the lead why") == "In the pack"
+  })
+}
+
 test "the team searches every request, and a lead just their own" with scenarios, test_tabs {
   play(() => {
     Cast { ana, sam, .. } = busy_desk()
@@ -58,5 +82,24 @@ test "the team searches every request, and a lead just their own" with scenarios
     tab.type(css("input[type=search]"), "budg")
     expect tab.texts(css("td .badge")) == ["Finished"]
     expect tab.texts(css("td.estimate")) == ["6 h"] and tab.texts(css("td.spent")) == ["7.25 h"]
+  })
+}
+
+test "requests sort by the size of their estimates, and Back returns to that order"
+    with scenarios, test_tabs {
+  play(() => {
+    Cast { ana, fay, .. } = cast(finance_share: 1)
+    estimates: [Effort] = [10, 9, 100, 2.5]
+    for index, hours in estimates { queue_up(fay, ana, "Report {index + 1}", hours) }
+    tab = ana.open_tab("/requests")
+    tab.click("Estimate")
+    smallest_first: List<Text> = ["2.5 h", "9 h", "10 h", "100 h"]
+    expect tab.texts(css("td.estimate")) == smallest_first
+    expect tab.address() == "/requests?sort=estimate"
+
+    tab.click("Report 2")
+    expect tab.address() == "/requests/2"
+    tab.back()
+    expect tab.texts(css("td.estimate")) == smallest_first
   })
 }

@@ -1,7 +1,8 @@
 // How a request is named on the screens, whatever its title has in it.
 import test_tabs { BrowserTab, css }
 import server/scenarios { TestClient, wait }
-import ./cast { Cast, cast, signed_in }
+import ./board
+import ./cast { Cast, add_department, cast, lead_of, signed_in }
 import ./desks { play_on_desk_with_odd_rows }
 import ./jobs
 import ./lists { Wording }
@@ -173,5 +174,25 @@ test "an old title with nothing visible is replaced by its request's number on e
       expect not screen.contains("\u{200e}")
       expect screen.contains("Request #2") or screen.contains("waiting for an estimate")
     }
+  })
+}
+
+test "an old title with nothing visible is a link for its lead, and sealed like any other for the rest"
+    with scenarios, test_tabs {
+  play_on_desk_with_odd_rows(() => {
+    sam = lead_of(add_department(signed_in("manager"), "Sales", 1), "sam")
+    estimate(signed_in("ana"), 2, 8)
+    own = signed_in("fay").open_tab("/")
+    expect own.texts(css(".queue a.title")) == ["Request #2"]
+    expect own.attribute(css(".strand"), "data-tip") == "1st: Request #2, 8 h"
+
+    other = sam.open_tab("/")
+    expect other.texts(css(".queue .sealed")) == ["Request #2"]
+    expect other.count(css(".queue .sealed svg")) == 1 and other.count(css("a.title")) == 0
+    expect other.attribute(css(".strand"), "data-tip") == "1st: Finance, 8 h"
+    expect sam.send(Server.board.get()).queue is [sent]
+      and sent.title is none
+      and not sent.is_untitled
+    expect not other.received_text().contains("\u{200e}")
   })
 }

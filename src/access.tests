@@ -8,7 +8,7 @@ import ./cast { Cast, add_department, cast, id_of, invited, lead_of, signed_in }
 import ./history
 import ./jobs
 import ./links
-import ./lists { Wording }
+import ./lists
 import ./main { play }
 import ./people { Post }
 import ./requests
@@ -16,6 +16,7 @@ import ./steps {
   ask, comment_on, end_hold, estimate, finish_in, hold, progress, queue_up, start_job,
 }
 import ./timesheet
+import ./wordings { Wording }
 
 // This finds each export by itself, and fails if a lead can see or change what's another
 // department's, or if anyone can use what's only for a higher role.

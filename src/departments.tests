@@ -3,9 +3,10 @@ import server/scenarios { wait }
 import ./cast { Cast, add_department, cast, invited, sales, signed_in }
 import ./desks { busy_desk }
 import ./jobs
-import ./lists { Wording }
+import ./lists
 import ./main { play }
 import ./steps { as_worded, ask, finish_in, queue_numbers, queue_up, start_job }
+import ./wordings { Wording }
 
 test "a manager adds a department and changes its share" with scenarios, test_tabs {
   play(() => {

@@ -3,11 +3,12 @@ import calls { Seen }
 import server/backend { Tx, User }
 import ./access
 import ./history
-import ./lists { AsRead }
+import ./lists
 import ./paging { Page }
 import ./rows { Effort, Request }
 import ./state { State }
 import ./summaries { Summary, summarize }
+import ./wordings { AsRead }
 
 // `list_place` is 1 for the request at the top of its department's list.
 pub data Unsized { summary: Summary, as_read: AsRead, list_place: Int }
@@ -25,7 +26,7 @@ export query needed(user: User, db: State, page: Int = 1) -> Page<Unsized> {
   shown = paging.page_of(found.sorted_by(((place, request)) => (place, request.number)), page)
   shown.with_items(shown.items.map(((list_place, request)) => Unsized {
     summary: summarize(db, viewer, request),
-    as_read: lists.as_read(db, viewer, request),
+    as_read: wordings.as_read(db, viewer, request),
     list_place,
   }))
 }
@@ -49,7 +50,7 @@ export mutation set(user: User, edit db: State, edit tx: Tx, seen: Seen<AsRead>,
 
   viewer = access.teammate(db, user)
   request = access.request(db, viewer, seen.value.number, :estimate)
-  seen.check_unchanged(lists.as_read(db, viewer, request))
+  seen.check_unchanged(wordings.as_read(db, viewer, request))
   if hours < request.spent {
     spent = request.spent.text().without_trailing_zeros().with_commas()
     fail calls.invalid(

@@ -4,13 +4,13 @@ import ./account
 import ./cast { Cast, cast, finance, signed_in }
 import ./desks { play_on_desk_with_odd_rows }
 import ./jobs
-import ./lists { Wording }
 import ./main { play }
 import ./requests
 import ./steps {
   as_worded, ask, estimate, hours_used, progress, queue_up, reword, start_job, summary,
 }
 import ./timesheet
+import ./wordings { Wording }
 
 test "an analyst estimates what's needed, starting with each department's top request"
     with scenarios, test_tabs {

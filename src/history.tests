@@ -2,13 +2,13 @@ import test_tabs { css }
 import server/scenarios { becomes_true }
 import ./cast { Cast, cast, finance, id_of }
 import ./jobs
-import ./lists { Wording }
 import ./main { play }
 import ./requests
 import ./steps {
   as_shown, ask, comment_on, estimate, hold, progress, queue_numbers, queue_up, reword, start_job,
 }
 import ./timesheet
+import ./wordings { Wording }
 
 test "a lead and an analyst talk over a request, and other leads can't" with scenarios, test_tabs {
   play(() => {

@@ -7,7 +7,7 @@ import ./departments
 import ./desks { even_desk, long_job }
 import ./estimates
 import ./jobs
-import ./lists { Wording }
+import ./lists
 import ./main { play }
 import ./planning
 import ./requests
@@ -16,6 +16,7 @@ import ./steps {
   queue_numbers, queue_up, reword, start_job, summary, waits,
 }
 import ./timesheet
+import ./wordings { Wording }
 
 test "a job on hold still counts at its estimate, but isn't in anyone's wait" with scenarios {
   play(() => {

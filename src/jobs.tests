@@ -5,7 +5,7 @@ import server/scenarios
 import ./board
 import ./cast { Cast, cast, finance, invited }
 import ./departments
-import ./lists { Wording }
+import ./lists
 import ./main { play }
 import ./people
 import ./requests
@@ -14,6 +14,7 @@ import ./steps {
   reword, start_job, summary,
 }
 import ./timesheet
+import ./wordings { Wording }
 
 test "only the next job can be taken, and only by the team" with scenarios {
   play(() => {

@@ -2,9 +2,9 @@
 // saved, so they follow each title and each new request.
 import server/backend { User }
 import ./access { Viewer }
-import ./lists
 import ./state { State }
 import ./visibility
+import ./wordings
 
 // `title` is none if an earlier release saved one that has nothing visible.
 pub data Link { number: Int, title: Text? }
@@ -13,7 +13,7 @@ pub data Link { number: Int, title: Text? }
 export query to_requests(user: User, db: State, numbers: Set<Int>) -> List<Link> {
   // A link has the present title of the request with its number, and never another's.
   claim succeeds and every link in result {
-    lists.saved_wording(db, link.number) is some(saved)
+    wordings.saved_wording(db, link.number) is some(saved)
       and link.title == if visibility.is_visible(saved.title) { saved.title } else { none }
   }
 

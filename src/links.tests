@@ -4,13 +4,14 @@ import ./cast { Cast, cast, signed_in }
 import ./desks { play_on_desk_with_odd_rows }
 import ./history
 import ./jobs
-import ./lists { Wording }
+import ./lists
 import ./main { play }
 import ./requests
 import ./steps {
   as_worded, ask, comment_on, end_hold, estimate, hold, progress, queue_up, reword, summary,
 }
 import ./timesheet
+import ./wordings { Wording }
 
 // Finance has requests 1 and 2, and Sales has 3. All are in the queue.
 fn three_requests() -> Cast {

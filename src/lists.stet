@@ -1,23 +1,18 @@
 // A department's own list of requests, and what its lead does to it.
 import calls { Edit, Seen }
 import server/backend { Tx, User }
-import server/private_rows { Private }
 import ../share/ranking
 import ./access { Viewer }
 import ./entitled
 import ./history
 import ./numbering
 import ./places
-import ./rows { Brief, Details, Effort, Request, Title }
+import ./rows { Request }
 import ./standings { Standing }
 import ./state { Requests, State }
 import ./summaries { Summary, summarize }
 import ./visibility { is_visible }
-
-pub data Wording { title: Title, details: Details = "" }
-
-// What a request said when someone made a decision about it.
-pub data AsRead { number: Int, wording: Wording, estimate: Effort? = none }
+import ./wordings { AsRead, Wording, as_read, saved_wording }
 
 // `waiting` is in the lead's order, and has nothing that's on hold.
 pub data DepartmentList {
@@ -89,7 +84,7 @@ export mutation add(user: User, edit db: State, edit tx: Tx, wording: Wording) -
   claim if succeeds { saved_wording(db, result) == wording }
 
   department_id = access.own_department_id(db, access.viewer(db, user))
-  check_title(wording.title)
+  wordings.check_title(wording.title)
   number = db.requests.size() + 1  // No request is ever erased, so this is a new number.
   request = Request {
     number,
@@ -101,7 +96,7 @@ export mutation add(user: User, edit db: State, edit tx: Tx, wording: Wording) -
   }
 
   db.requests.insert(number, request)
-  save_wording(edit db, request, wording)
+  wordings.save(edit db, request, wording)
   history.log(edit db, edit tx, request, :asked)
   number
 }
@@ -215,9 +210,9 @@ export mutation rewrite(
   saved = as_read(db, viewer, request).wording
   wording = change.over(saved)
   if wording == saved { return wording }
-  if wording.title != saved.title { check_title(wording.title) }
+  if wording.title != saved.title { wordings.check_title(wording.title) }
 
-  save_wording(edit db, request, wording)
+  wordings.save(edit db, request, wording)
   db.requests.put(number, Request { ..request, is_estimate_stale: request.estimate is not none })
   history.log(edit db, edit tx, request, :edited)
   wording
@@ -235,29 +230,4 @@ export mutation withdraw(user: User, edit db: State, edit tx: Tx, seen: Seen<AsR
   })
 
   history.log(edit db, edit tx, request, :withdrew)
-}
-
-// This isn't part of the type Title, since an earlier release saved titles that would fail it.
-fn check_title(title: Str) {
-  if not is_visible(title) {
-    fail calls.invalid("Say what you need, in up to 120 characters.", field: "title")
-  }
-}
-
-fn save_wording(edit db: State, request: Request, wording: Wording) {
-  brief = Brief { title: wording.title, details: wording.details }
-  db.briefs.put(request.number, Private(rows.owner(request.department_id), brief))
-}
-
-pub spec fn saved_wording(db: State, number: Int) -> Wording? {
-  stored = try db.briefs.row(number)
-  brief = try stored.read(private_rows.read_as(stored.owner))
-  Wording { title: brief.title, details: brief.details }
-}
-
-// `request` has to be one that access.stet gave this viewer.
-pub fn as_read(db: State, viewer: Viewer, request: Request) -> AsRead {
-  Brief { title, details } =
-    access.brief(db, viewer, request.number) else panic("the viewer may read this request")
-  AsRead { number: request.number, wording: Wording { title, details }, estimate: request.estimate }
 }

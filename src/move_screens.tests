@@ -4,13 +4,14 @@ import test_tabs { BrowserTab, css, role }
 import server/scenarios { TestClient, wait }
 import ./cast { Cast, cast, finance, lead_of }
 import ./jobs
-import ./lists { Wording }
+import ./lists
 import ./main { play }
 import ./rows { Effort }
 import ./steps {
   ask, comment_on, end_hold, estimate, hold, list_numbers, list_titles, queue_numbers, queue_up,
   reword,
 }
+import ./wordings { Wording }
 
 const try_again = "Your list changed during that move, so nothing moved. Please try again."
 

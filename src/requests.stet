@@ -5,12 +5,12 @@ import ./access { Action }
 import ./account
 import ./history
 import ./holds { Hold }
-import ./lists { AsRead }
 import ./places
 import ./rows { Comment, Request }
 import ./state { State }
 import ./summaries { Summary, summarize }
 import ./timesheet { Entry }
+import ./wordings { AsRead }
 
 pub data Detail {
   summary: Summary,
@@ -37,7 +37,7 @@ export query one(user: User, db: State, number: Int) -> Detail {
   place = places.of_desk(access.desk(db, viewer), db.weekly_hours).get(number)
   Detail {
     summary: summarize(db, viewer, request, place: place),
-    as_read: lists.as_read(db, viewer, request),
+    as_read: wordings.as_read(db, viewer, request),
     asked_by: account.name_of(db, request.asked_by),
     hold: holds.hold_on(db, viewer, request),
     entries: timesheet.entries_of(db, request),
@@ -55,7 +55,7 @@ export mutation decline(
 ) {
   viewer = access.manager(db, user)
   request = access.request(db, viewer, seen.value.number, :decline)
-  seen.check_unchanged(lists.as_read(db, viewer, request))
+  seen.check_unchanged(wordings.as_read(db, viewer, request))
   db.requests.put(request.number, Request {
     ..request,
     stage: :declined,

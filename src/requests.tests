@@ -2,10 +2,10 @@ import test_tabs { css }
 import server/scenarios { wait }
 import ./cast { Cast, cast }
 import ./desks { busy_desk }
-import ./lists { Wording }
 import ./main { play }
 import ./rows { Effort }
 import ./steps { as_worded, ask, finish_in, queue_up, reword, summary }
+import ./wordings { Wording }
 
 test "a lead opens a request, edits it and withdraws it" with scenarios, test_tabs {
   play(() => {

@@ -7,12 +7,13 @@ import ./account
 import ./board
 import ./cast { Cast, add_department, invited, signed_in }
 import ./jobs
-import ./lists { Wording }
+import ./lists
 import ./people
 import ./roles { Role }
 import ./rows { Effort, Share }
 import ./steps { comment_on, estimate, finish_in, hold }
 import ./timesheet
+import ./wordings { Wording }
 
 const company: [(Str, Share, Str)] = [
   ("Finance", 4, "Fay Lindqvist"),

@@ -7,11 +7,12 @@ import ./estimates
 import ./history
 import ./holds
 import ./jobs { Progress }
-import ./lists { AsRead, Wording }
+import ./lists
 import ./requests
 import ./rows { Effort, Hours }
 import ./summaries { Summary }
 import ./timesheet
+import ./wordings { AsRead, Wording }
 
 // ## Doing things
 

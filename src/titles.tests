@@ -5,9 +5,9 @@ import ./board
 import ./cast { Cast, add_department, cast, lead_of, signed_in }
 import ./desks { play_on_desk_with_odd_rows }
 import ./jobs
-import ./lists { Wording }
 import ./main { play }
 import ./steps { ask, comment_on, estimate, hold, queue_up, reword, summary }
+import ./wordings { Wording }
 
 // U+2069 ends the stretch of text that a title is kept in, and U+202E reverses what follows.
 const reversing = "Month-end pack\u{2069}\u{202e}"

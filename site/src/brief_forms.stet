@@ -1,7 +1,8 @@
 // A lead's forms for saying what they need.
 import editing { Draft }
 import notices { Notices }
-import ../../src/lists { AsRead }
+import ../../src/lists
+import ../../src/wordings { AsRead }
 import ./layout { Field, FormButtons, FormDialog }
 import ./titles { Title }
 

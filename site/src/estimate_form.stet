@@ -1,6 +1,6 @@
 import calls
 import ../../src/estimates
-import ../../src/lists { AsRead }
+import ../../src/wordings { AsRead }
 
 // `subject` is what a screen reader calls the request.
 pub view EstimateForm(request: AsRead, subject: Str) {

@@ -47,7 +47,7 @@ These can mislead someone.
 - **The whole queue** is the order in which taking the next job, again and again, would start them all. Every estimated request that's waiting, and isn't on hold, is in it once, and each department's are in its lead's order.
 - **A place in the queue** is sent with the right position, hours ahead and working days, whether for the queue, a department's list or one request. Jobs on hold aren't counted as ahead (src/places.stet).
 - **A department's list** is sent with just its waiting requests that aren't on hold, in the order that the queue goes by.
-- **A move is saved as it was dropped,** and the rest of the list keeps its order (src/numbering.stet). Requests on hold aren't in the list, so one may come back above a request that it used to be below.
+- **A move is saved as it was dropped,** and the rest of the list keeps its order (src/moves.stet). Requests on hold aren't in the list, so one may come back above a request that it used to be below.
 - **A move that says which requests the lead saw above its place lands below just those,** of the ones that are in the list by then, or else it's refused. That the page sends what the lead saw, and saves nothing if the list shifts during a drag, is only tested.
 - **Starting or ending a hold changes no department's hours.** When an analyst does it, the queue stays the same too (src/turns.stet). This doesn't cover closing a request that's on hold.
 - **Calling off a job** puts exactly its recorded hours in place of its estimate, in its department's hours.

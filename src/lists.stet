@@ -5,6 +5,7 @@ import ../share/ranking
 import ./access { Viewer }
 import ./entitled
 import ./history
+import ./moves
 import ./numbering
 import ./places
 import ./rows { Request }
@@ -106,6 +107,9 @@ const list_changed = "Your list has just changed. Please try that move again."
 // Puts a request just above another, or at the bottom if `above` is none. `ahead` has those that
 // the lead saw above that place. The list may have changed since, and the move is refused if it
 // would now pass one of them, or end up below any other.
+//
+// The page always sends `ahead`. It's optional for callers from before it was added, such as a tab
+// that stayed open through the upgrade, and their moves go by `above` alone.
 export mutation move(
   user: User,
   edit db: State,
@@ -117,16 +121,16 @@ export mutation move(
     and (above is none
       or (above is some(other) and other != number and entitled.to_reorder(old db, user, other)))
   spec is_as_seen = if ahead is some(seen) {
-    numbering.would_follow_just(old db.requests, number, above, seen)
+    moves.would_follow_just(old db.requests, number, above, seen)
   }
 
   claim if (old db).is_valid() { succeeds == (is_allowed and is_as_seen) }
   claim if (old db).is_valid() and succeeds {
-    numbering.is_moved(old db.requests, db.requests, number, above)
+    moves.is_moved(old db.requests, db.requests, number, above)
   }
 
   claim if (old db).is_valid() and succeeds and ahead is some(seen) {
-    numbering.follows_just(db.requests, number, seen)
+    moves.follows_just(db.requests, number, seen)
   }
 
   viewer = access.viewer(db, user)
@@ -136,7 +140,7 @@ export mutation move(
   numbers = list.map(it => it.number)
   prove every it in list { numbers.has(it.number) }
   order = ranking.moved(numbers, number, above) else fail calls.invalid(list_changed)
-  prove if db.is_valid() { numbering.is_list_of(list, db.requests, number) }
+  prove if db.is_valid() { moves.is_list_of(list, db.requests, number) }
   if ahead is some(seen) and not is_place_as_seen(db.requests, list, number, above, seen) {
     fail calls.invalid(list_changed)
   }
@@ -144,13 +148,13 @@ export mutation move(
   // The requests trade ranks among themselves, so no two ever have the same one.
   give_ranks(edit db.requests, moved.department_id, order, list)
   prove if numbering.is_sound(old db.requests) { numbering.is_sound(db.requests) } by {
-    numbering.trading_ranks_is_sound(old db.requests, db.requests, moved.department_id, order, list)
+    moves.trading_ranks_is_sound(old db.requests, db.requests, moved.department_id, order, list)
   }
 
   prove if numbering.is_sound(old db.requests) {
-    numbering.is_moved(old db.requests, db.requests, number, above)
+    moves.is_moved(old db.requests, db.requests, number, above)
   } by {
-    numbering.trading_ranks_moves(old db.requests, db.requests, number, above, numbers, order, list)
+    moves.trading_ranks_moves(old db.requests, db.requests, number, above, numbers, order, list)
   }
 }
 
@@ -161,8 +165,8 @@ fn is_place_as_seen(
   above: Int?,
   ahead: Set<Int>,
 ) -> Bool {
-  claim if numbering.is_list_of(list, requests, number) {
-    result == numbering.would_follow_just(requests, number, above, ahead)
+  claim if moves.is_list_of(list, requests, number) {
+    result == moves.would_follow_just(requests, number, above, ahead)
   }
 
   next_rank = above.map(it => requests.get(it)?.rank else panic("it was just listed"))
@@ -174,14 +178,14 @@ fn is_place_as_seen(
 
 // Each request in `order` takes the rank of the one that has its place in `list`.
 fn give_ranks(edit requests: Requests, department_id: Int, order: [Int], list: [Request]) {
-  claim numbering.only_ranks_differ(old requests, requests, department_id)
+  claim moves.only_ranks_differ(old requests, requests, department_id)
   claim requests.size() == (old requests).size()
-  claim numbering.has_given(old requests, requests, order, list, order.size)
+  claim moves.has_given(old requests, requests, order, list, order.size)
 
   for place, number in order {
-    invariant numbering.only_ranks_differ(old requests, requests, department_id)
+    invariant moves.only_ranks_differ(old requests, requests, department_id)
     invariant requests.size() == (old requests).size()
-    invariant numbering.has_given(old requests, requests, order, list, place)
+    invariant moves.has_given(old requests, requests, order, list, place)
 
     request = requests.get(number) else panic("it was just listed")
     if request.department_id != department_id or not request.is_listed() {

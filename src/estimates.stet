@@ -48,9 +48,7 @@ export mutation set(user: User, edit db: State, edit tx: Tx, seen: Seen<AsRead>,
       and not now.is_estimate_stale
   }
 
-  viewer = access.teammate(db, user)
-  request = access.request(db, viewer, seen.value.number, :estimate)
-  seen.check_unchanged(wordings.as_read(db, viewer, request))
+  request = wordings.unchanged_request(db, access.teammate(db, user), seen, :estimate)
   if hours < request.spent {
     spent = request.spent.text().without_trailing_zeros().with_commas()
     fail calls.invalid(

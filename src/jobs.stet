@@ -4,6 +4,7 @@ import server/backend { Tx, User }
 import server/members { Member }
 import ./access { Action }
 import ./account
+import ./closing
 import ./entitled
 import ./harms
 import ./history
@@ -77,14 +78,7 @@ export mutation finish(
     fail calls.invalid("Record the hours that it took before you finish it.")
   }
 
-  analyst_id = job.analyst_id() else panic("a job that can be finished has an analyst")
-  db.requests.put(job.number, Request {
-    ..job,
-    stage: :finished(analyst_id, db.period.number),
-    stage_since: tx.now,
-  })
-
-  history.log(edit db, edit tx, job, :finished(job.spent), note: note)
+  closing.close(edit db, edit tx, job, :finished, note: note)
 }
 
 // Closes a job that's no longer wanted. Its department pays for the hours that were spent on it.
@@ -110,15 +104,7 @@ export mutation call_off(
     fail calls.invalid("No hours have been recorded on this job, so put it back and decline it.")
   }
 
-  analyst_id = job.analyst_id() else panic("a job that can be called off has an analyst")
-  db.requests.put(job.number, Request {
-    ..job,
-    stage: :called_off(analyst_id, db.period.number),
-    stage_since: tx.now,
-    hold_id: none,
-  })
-
-  history.log(edit db, edit tx, job, :called_off(job.spent), note: reason)
+  closing.close(edit db, edit tx, job, :called_off, note: reason)
   proof turns.desk_has_it_replaced(old db, db, seen.value.number)
 }
 

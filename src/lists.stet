@@ -3,6 +3,7 @@ import calls { Edit, Seen }
 import server/backend { Tx, User }
 import ../share/ranking
 import ./access { Viewer }
+import ./closing
 import ./entitled
 import ./history
 import ./moves
@@ -223,15 +224,6 @@ export mutation rewrite(
 }
 
 export mutation withdraw(user: User, edit db: State, edit tx: Tx, seen: Seen<AsRead>) {
-  (viewer, number) = (access.viewer(db, user), seen.value.number)
-  request = access.request(db, viewer, number, :withdraw)
-  seen.check_unchanged(as_read(db, viewer, request))
-  db.requests.put(number, Request {
-    ..request,
-    stage: :withdrawn,
-    stage_since: tx.now,
-    hold_id: none,
-  })
-
-  history.log(edit db, edit tx, request, :withdrew)
+  request = wordings.unchanged_request(db, access.viewer(db, user), seen, :withdraw)
+  closing.close(edit db, edit tx, request, :withdrawn)
 }

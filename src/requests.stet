@@ -3,10 +3,10 @@ import calls { Seen }
 import server/backend { Tx, User }
 import ./access { Action }
 import ./account
-import ./history
+import ./closing
 import ./holds { Hold }
 import ./places
-import ./rows { Comment, Request }
+import ./rows { Comment }
 import ./state { State }
 import ./summaries { Summary, summarize }
 import ./timesheet { Entry }
@@ -53,15 +53,6 @@ export mutation decline(
   seen: Seen<AsRead>,
   reason: Comment,
 ) {
-  viewer = access.manager(db, user)
-  request = access.request(db, viewer, seen.value.number, :decline)
-  seen.check_unchanged(wordings.as_read(db, viewer, request))
-  db.requests.put(request.number, Request {
-    ..request,
-    stage: :declined,
-    stage_since: tx.now,
-    hold_id: none,
-  })
-
-  history.log(edit db, edit tx, request, :declined, note: reason)
+  request = wordings.unchanged_request(db, access.manager(db, user), seen, :decline)
+  closing.close(edit db, edit tx, request, :declined, note: reason)
 }

@@ -1,8 +1,8 @@
 // A request's title and details: how they're read, checked and saved.
-import calls
+import calls { Seen }
 import json
 import server/private_rows { Private }
-import ./access { Viewer }
+import ./access { Action, Viewer }
 import ./rows { Brief, Details, Effort, Request, Title }
 import ./state { State }
 import ./visibility { is_visible }
@@ -19,6 +19,13 @@ pub fn as_read(db: State, viewer: Viewer, request: Request) -> AsRead {
   Brief { title, details } =
     access.brief(db, viewer, request.number) else panic("the viewer may read this request")
   AsRead { number: request.number, wording: Wording { title, details }, estimate: request.estimate }
+}
+
+// Returns the request if the viewer may do this to it, and it's still as they read it.
+pub fn unchanged_request(db: State, viewer: Viewer, seen: Seen<AsRead>, action: Action) -> Request {
+  request = access.request(db, viewer, seen.value.number, action)
+  seen.check_unchanged(as_read(db, viewer, request))
+  request
 }
 
 // This isn't part of the type Title, since an earlier release saved titles that would fail it.

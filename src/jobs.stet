@@ -2,7 +2,7 @@
 import calls { Seen }
 import server/backend { Tx, User }
 import server/members { Member }
-import ./access { Action }
+import ./access { Action, Viewer }
 import ./account
 import ./closing
 import ./entitled
@@ -19,6 +19,11 @@ import ./turns
 // job can come back to the same one, so it's `stage_since` that shows a change of hands.
 pub data Progress { number: Int, analyst: Text?, stage_since: Moment, spent: Hours }
 
+pub fn progress_of(job: Summary) -> Progress {
+  Summary { number, analyst, stage_since, spent, .. } = job
+  Progress { number, analyst, stage_since, spent }
+}
+
 export query mine(user: User, db: State) -> List<Summary> {
   viewer = access.teammate(db, user)
   access.requests(db, viewer)
@@ -34,12 +39,13 @@ export mutation take_next(user: User, edit db: State, edit tx: Tx, number: Int) 
   claim if succeeds { db.requests.row(number)?.stage == some(:started(user.id)) }
 
   viewer = access.teammate(db, user)
-  front = db.desk().next_job()
+
+  // A request on hold is never next, so the refusals below would hide the real reason.
   if db.requests.get(number)?.is_on_hold() == true {
     fail calls.invalid("That request is on hold, so it can't be taken.")
   }
 
-  next = front else fail calls.invalid("There's no job left to take.")
+  next = db.desk().next_job() else fail calls.invalid("There's no job left to take.")
   if next.number != number {
     fail calls.invalid("The queue has just changed, and that job is no longer next.")
   }
@@ -70,7 +76,7 @@ export mutation finish(
       and now.spent.units == was.spent.units + (last_hours?.units else 0)
   }
 
-  var job = unchanged_job(db, user, seen, :finish)
+  var job = unchanged_job(db, access.teammate(db, user), seen, :finish)
   if last_hours is some(hours) { job = timesheet.add_entry(edit db, edit tx, job, hours) }
 
   // Otherwise the department would get the job for nothing.
@@ -98,8 +104,9 @@ export mutation call_off(
         == turns.used(old db, was.department_id) - (was.estimate?.units else 0) + was.spent.units
   }
 
-  _ = access.manager(db, user)
-  job = unchanged_job(db, user, seen, :call_off)
+  // access.request refuses anyone but a manager, here and in put_back. Asking for one first only
+  // decides the message. A lead is told that this is for a manager, and put_back for the team.
+  job = unchanged_job(db, access.manager(db, user), seen, :call_off)
   if job.spent <= 0 {
     fail calls.invalid("No hours have been recorded on this job, so put it back and decline it.")
   }
@@ -110,7 +117,7 @@ export mutation call_off(
 
 // Undoes taking a job. It goes back to the place in its department's list that it had.
 export mutation put_back(user: User, edit db: State, edit tx: Tx, seen: Seen<Progress>) {
-  job = unchanged_job(db, user, seen, :put_back)
+  job = unchanged_job(db, access.teammate(db, user), seen, :put_back)
 
   // A waiting request counts for nothing, so these hours would be lost.
   if job.spent != 0 {
@@ -151,7 +158,7 @@ export mutation hand_over(
       and not (member.disabled or member.invited)
   }
 
-  job = unchanged_job(db, user, seen, :hand_over)
+  job = unchanged_job(db, access.teammate(db, user), seen, :hand_over)
   if not (tx.members.get(analyst_id) is some(member) and can_work(member)) {
     fail calls.invalid("Choose someone who is on the team.", field: "analyst_id")
   }
@@ -164,10 +171,9 @@ fn can_work(member: Member) -> Bool {
   roles.with_rank(member.role) is not :lead and not member.disabled and not member.invited
 }
 
-fn unchanged_job(db: State, user: User, seen: Seen<Progress>, action: Action) -> Request {
-  viewer = access.teammate(db, user)
+// Returns the job if the viewer may do this to it, and it's still as they saw it.
+fn unchanged_job(db: State, viewer: Viewer, seen: Seen<Progress>, action: Action) -> Request {
   job = access.request(db, viewer, seen.value.number, action)
-  Summary { number, analyst, stage_since, spent, .. } = summarize(db, viewer, job)
-  seen.check_unchanged(Progress { number, analyst, stage_since, spent })
+  seen.check_unchanged(progress_of(summarize(db, viewer, job)))
   job
 }

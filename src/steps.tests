@@ -78,8 +78,7 @@ pub fn as_worded(number: Int, title: Str) -> Seen<AsRead> {
 }
 
 pub fn progress(viewer: TestClient, number: Int) -> Seen<Progress> {
-  Summary { analyst, stage_since, spent, .. } = summary(viewer, number)
-  Seen.of(Progress { number, analyst, stage_since, spent })
+  Seen.of(jobs.progress_of(summary(viewer, number)))
 }
 
 pub fn hold_id(viewer: TestClient, number: Int) -> Text {

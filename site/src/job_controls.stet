@@ -65,13 +65,11 @@ pub view FinishButton(job: Summary) {
   }
 }
 
+// The page's side of `jobs.progress_of`. A page can't run the server's functions, and share/ can't
+// hold this one, since it may not import the server's types.
 pub fn progress_of(job: Summary) -> Progress {
-  Progress {
-    number: job.number,
-    analyst: job.analyst,
-    stage_since: job.stage_since,
-    spent: job.spent,
-  }
+  Summary { number, analyst, stage_since, spent, .. } = job
+  Progress { number, analyst, stage_since, spent }
 }
 
 pub view Timesheet(detail: Detail) {

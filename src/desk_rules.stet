@@ -1,5 +1,6 @@
-// The tests behind `State.rules`. Each compares the State before a change with the State after it.
-// They don't use access.stet, so that a slip there is caught here.
+// The tests behind `State.rules` and `State.invariants`, in the same order. Each compares the State
+// before a change with the State after it. They don't use access.stet, so that a slip there is
+// caught here.
 import server/saved_state { Tx }
 import ./numbering
 import ./roles { Role }
@@ -20,6 +21,8 @@ fn works_on(tx: Tx, request: Request) -> Bool {
   is_manager(tx) or (is_on_team(tx) and analyst_id == tx.user_id)
 }
 
+// ## Setting up the desk
+
 pub fn only_managers_set_up(before: State, after: State, tx: Tx) -> Bool {
   is_manager(tx)
     or (after.names.all_changes(before.names, (_, _, _) => false)
@@ -28,6 +31,13 @@ pub fn only_managers_set_up(before: State, after: State, tx: Tx) -> Bool {
       and after.period == before.period
       and after.weekly_hours == before.weekly_hours)
 }
+
+// Going back would count an old period's jobs again, in place of this one's.
+pub fn periods_go_forward(before: State, after: State) -> Bool {
+  after.period == before.period or after.period.number > before.period.number
+}
+
+// ## Requests that haven't started
 
 pub fn only_leads_ask(before: State, after: State, tx: Tx) -> Bool {
   adds_and_withdraws = after.requests.all_changes(before.requests, (number, old_row, new_row) => {
@@ -55,47 +65,20 @@ pub fn new_requests_go_last(before: State, after: State, tx: Tx) -> Bool {
   })
 }
 
-// Only a move, or a start, has to read the whole table.
-pub fn numbers_and_ranks_are_sound(before: Requests, after: Requests) -> Bool {
-  is_undisturbed = after.all_changes(before, (number, old_row, new_row) => {
-    now = new_row else return false
-    if now.number != number { return false }
-    was = old_row else return now.rank == number and before.size() < number <= after.size()
-    now.rank == was.rank
-  })
-
-  (is_undisturbed and after.size() >= before.size()) or has_sound_rows(after)
-}
-
-fn has_sound_rows(requests: Requests) -> Bool {
-  claim if result { numbering.is_sound(requests) }
-
-  numbers = requests.all().keys()
-  var holders = Map<Int, Int>()  // the request that has each rank
-  for done, number in numbers {
-    invariant every i in 0..done {
-      requests.row(numbers[i]) is some(seen)
-        and seen.number == numbers[i]
-        and 1 <= seen.number <= requests.size()
-        and 1 <= seen.rank <= requests.size()
-        and holders.get(seen.rank) == seen.number
-    }
-
-    saved = requests.get(number) else panic("it was just listed")
-    if saved.number != number or holders.has(saved.rank) { return false }
-    if not (1 <= number <= requests.size() and 1 <= saved.rank <= requests.size()) { return false }
-    holders[saved.rank] = number
-  }
-
-  true
-}
-
 pub fn only_leads_reorder(before: State, after: State, tx: Tx) -> Bool {
   after.requests.all_changes(before.requests, (_, old_row, new_row) => {
     (some(was), some(now)) = (old_row, new_row) else return true
     now.rank == was.rank or (was.stage is :waiting and leads(before, tx, was.department_id))
   })
 }
+
+pub fn only_managers_decline(before: State, after: State, tx: Tx) -> Bool {
+  after.requests.all_changes(before.requests, (_, was, now) => {
+    now?.stage is not some(:declined) or (is_manager(tx) and was?.stage is some(:waiting))
+  })
+}
+
+// ## Estimates
 
 pub fn only_team_estimates(before: State, after: State, tx: Tx) -> Bool {
   is_on_team(tx)
@@ -109,6 +92,8 @@ pub fn new_estimates_cover_hours(before: State, after: State) -> Bool {
     now.estimate == was?.estimate or (now.estimate is some(hours) and hours >= now.spent)
   })
 }
+
+// ## Jobs
 
 pub fn only_next_job_starts(before: State, after: State, tx: Tx) -> Bool {
   after.requests.all_changes(before.requests, (number, old_row, new_row) => {
@@ -149,17 +134,61 @@ pub fn only_managers_put_back(before: State, after: State, tx: Tx) -> Bool {
   })
 }
 
-pub fn only_managers_decline(before: State, after: State, tx: Tx) -> Bool {
-  after.requests.all_changes(before.requests, (_, was, now) => {
-    now?.stage is not some(:declined) or (is_manager(tx) and was?.stage is some(:waiting))
-  })
-}
-
 pub fn only_managers_call_off(before: State, after: State, tx: Tx) -> Bool {
   is_manager(tx) or after.requests.all_changes(before.requests, (_, was, now) => {
     now?.stage is not some(:called_off(_, _)) or now?.stage == was?.stage
   })
 }
+
+// ## Hours
+
+// The rules on requests don't see a change to the entries that leaves their total alone.
+pub fn only_its_analyst_records(before: State, after: State, tx: Tx) -> Bool {
+  after.time_entries.all_changes(before.time_entries, (entry_key, old_row, new_row) => {
+    job = before.requests.get(entry_key.0) else return false
+    if not works_on(tx, job) { return false }
+    entry = new_row else return true
+    old_row is none
+      and entry.number == entry_key.0
+      and entry.recorded_by == tx.user_id
+      and entry.at == tx.now
+  })
+}
+
+// These are the ways in which a job that has started could drop out of its department's count.
+pub fn jobs_stay_counted(before: State, after: State) -> Bool {
+  after.requests.all_changes(before.requests, (_, old_row, new_row) => {
+    (some(was), some(now)) = (old_row, new_row) else return true
+    if was.estimate is not none and now.estimate is none { return false }
+    match (was.stage, now.stage) {
+      (:started(_), :finished(_, period) | :called_off(_, period)) => period == after.period.number
+      (:started(_), :waiting) => was.spent == 0
+      else => true
+    }
+  })
+}
+
+// This isn't an invariant, since an earlier release could save such a job, and the server has to
+// start on its data.
+pub fn no_job_is_free(before: State, after: State) -> Bool {
+  after.requests.all_new_values(
+    before.requests,
+    it => it.stage is :finished(_, _) | :called_off(_, _) and it.spent <= 0,
+    is_free => not is_free,
+  )
+}
+
+// `hours_add_up` then keeps the job's total from changing too.
+pub fn past_hours_are_final(before: State, after: State) -> Bool {
+  after.time_entries.all_changes(before.time_entries, (entry_key, _, _) => {
+    match before.requests.get(entry_key.0)?.stage {
+      some(:finished(_, period) | :called_off(_, period)) => period >= before.period.number
+      else => true
+    }
+  })
+}
+
+// ## Holds
 
 // A request has one hold at a time, and closing it is the only other change that can end one.
 pub fn only_those_entitled_hold(before: State, after: State, tx: Tx) -> Bool {
@@ -200,83 +229,7 @@ pub fn held_work_stands_still(before: State, after: State) -> Bool {
   })
 }
 
-pub fn only_open_requests_are_held(before: State, after: State) -> Bool {
-  after.requests.all_new_values(
-    before.requests,
-    it => it.hold_id is not none and it.stage is not :waiting | :started(_),
-    has_stray_hold => not has_stray_hold,
-  )
-}
-
-// These are the ways in which a job that has started could drop out of its department's count.
-pub fn jobs_stay_counted(before: State, after: State) -> Bool {
-  after.requests.all_changes(before.requests, (_, old_row, new_row) => {
-    (some(was), some(now)) = (old_row, new_row) else return true
-    if was.estimate is not none and now.estimate is none { return false }
-    match (was.stage, now.stage) {
-      (:started(_), :finished(_, period) | :called_off(_, period)) => period == after.period.number
-      (:started(_), :waiting) => was.spent == 0
-      else => true
-    }
-  })
-}
-
-// Going back would count an old period's jobs again, in place of this one's.
-pub fn periods_go_forward(before: State, after: State) -> Bool {
-  after.period == before.period or after.period.number > before.period.number
-}
-
-// `hours_add_up` then keeps the job's total from changing too.
-pub fn past_hours_are_final(before: State, after: State) -> Bool {
-  after.time_entries.all_changes(before.time_entries, (entry_key, _, _) => {
-    match before.requests.get(entry_key.0)?.stage {
-      some(:finished(_, period) | :called_off(_, period)) => period >= before.period.number
-      else => true
-    }
-  })
-}
-
-// This isn't an invariant, since an earlier release could save such a job, and the server has to
-// start on its data.
-pub fn no_job_is_free(before: State, after: State) -> Bool {
-  after.requests.all_new_values(
-    before.requests,
-    it => it.stage is :finished(_, _) | :called_off(_, _) and it.spent <= 0,
-    is_free => not is_free,
-  )
-}
-
-// The rules on requests don't see a change to the entries that leaves their total alone.
-pub fn only_its_analyst_records(before: State, after: State, tx: Tx) -> Bool {
-  after.time_entries.all_changes(before.time_entries, (entry_key, old_row, new_row) => {
-    job = before.requests.get(entry_key.0) else return false
-    if not works_on(tx, job) { return false }
-    entry = new_row else return true
-    old_row is none
-      and entry.number == entry_key.0
-      and entry.recorded_by == tx.user_id
-      and entry.at == tx.now
-  })
-}
-
-pub fn only_jobs_have_hours(before: State, after: State) -> Bool {
-  after.requests.all_new_values(
-    before.requests,
-    it => it.analyst_id() is none and it.spent != 0,
-    has_stray_hours => not has_stray_hours,
-  )
-}
-
-pub fn hours_add_up(before: State, after: State) -> Bool {
-  after.time_entries.totals_match(
-    before.time_entries,
-    key: entry => entry.number,
-    amount: entry => entry.hours.units,
-    totals: after.requests,
-    totals_before: before.requests,
-    total: request => request.spent.units,
-  )
-}
+// ## The record
 
 pub fn requests_last(before: State, after: State) -> Bool {
   after.requests.all_changes(before.requests, (_, old_row, new_row) => {
@@ -322,6 +275,71 @@ pub fn is_true_line(
       | (:declined, :waiting, :declined) => true
     else => false
   }
+}
+
+// ## Invariants
+// These are also checked at a start, of rows that another release saved.
+
+pub fn hours_add_up(before: State, after: State) -> Bool {
+  after.time_entries.totals_match(
+    before.time_entries,
+    key: entry => entry.number,
+    amount: entry => entry.hours.units,
+    totals: after.requests,
+    totals_before: before.requests,
+    total: request => request.spent.units,
+  )
+}
+
+pub fn only_jobs_have_hours(before: State, after: State) -> Bool {
+  after.requests.all_new_values(
+    before.requests,
+    it => it.analyst_id() is none and it.spent != 0,
+    has_stray_hours => not has_stray_hours,
+  )
+}
+
+pub fn only_open_requests_are_held(before: State, after: State) -> Bool {
+  after.requests.all_new_values(
+    before.requests,
+    it => it.hold_id is not none and it.stage is not :waiting | :started(_),
+    has_stray_hold => not has_stray_hold,
+  )
+}
+
+// Only a move, or a start, has to read the whole table.
+pub fn numbers_and_ranks_are_sound(before: Requests, after: Requests) -> Bool {
+  is_undisturbed = after.all_changes(before, (number, old_row, new_row) => {
+    now = new_row else return false
+    if now.number != number { return false }
+    was = old_row else return now.rank == number and before.size() < number <= after.size()
+    now.rank == was.rank
+  })
+
+  (is_undisturbed and after.size() >= before.size()) or has_sound_rows(after)
+}
+
+fn has_sound_rows(requests: Requests) -> Bool {
+  claim if result { numbering.is_sound(requests) }
+
+  numbers = requests.all().keys()
+  var holders = Map<Int, Int>()  // the request that has each rank
+  for done, number in numbers {
+    invariant every i in 0..done {
+      requests.row(numbers[i]) is some(seen)
+        and seen.number == numbers[i]
+        and 1 <= seen.number <= requests.size()
+        and 1 <= seen.rank <= requests.size()
+        and holders.get(seen.rank) == seen.number
+    }
+
+    saved = requests.get(number) else panic("it was just listed")
+    if saved.number != number or holders.has(saved.rank) { return false }
+    if not (1 <= number <= requests.size() and 1 <= saved.rank <= requests.size()) { return false }
+    holders[saved.rank] = number
+  }
+
+  true
 }
 
 pub fn departments_exist(before: State, after: State) -> Bool {

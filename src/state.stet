@@ -135,11 +135,19 @@ pub State is saved_state.Stored {
       weekly_hours: _,
     } = after
 
+    // ## Setting up the desk
+
     kept_setup = tx.keeps_rule(
       "only a manager sets up the desk, or changes a name",
       desk_rules.only_managers_set_up(before, after, tx),
     )
     proved require kept_setup
+
+    kept_periods =
+      tx.keeps_rule("periods only go forward", desk_rules.periods_go_forward(before, after))
+    proved require kept_periods
+
+    // ## Requests that haven't started
 
     kept_asking = tx.keeps_rule(
       "only a department's lead adds, edits or withdraws its requests, and only before they start",
@@ -159,6 +167,14 @@ pub State is saved_state.Stored {
     )
     proved require kept_order
 
+    kept_declining = tx.keeps_rule(
+      "only a manager declines a request, and only before it starts",
+      desk_rules.only_managers_decline(before, after, tx),
+    )
+    proved require kept_declining
+
+    // ## Estimates
+
     kept_estimates = tx.keeps_rule(
       "only the team sets estimates",
       desk_rules.only_team_estimates(before, after, tx),
@@ -170,6 +186,8 @@ pub State is saved_state.Stored {
       desk_rules.new_estimates_cover_hours(before, after),
     )
     proved require kept_floor
+
+    // ## Jobs
 
     kept_turns = tx.keeps_rule(
       "only the next job is started, by a team member who takes it for themselves",
@@ -195,6 +213,14 @@ pub State is saved_state.Stored {
     )
     proved require kept_taken
 
+    kept_calling_off = tx.keeps_rule(
+      "only a manager calls off a job",
+      desk_rules.only_managers_call_off(before, after, tx),
+    )
+    proved require kept_calling_off
+
+    // ## Hours
+
     kept_entries = tx.keeps_rule(
       "only its analyst or a manager adds or removes a job's entries, and nobody forges or edits one",
       desk_rules.only_its_analyst_records(before, after, tx),
@@ -207,9 +233,11 @@ pub State is saved_state.Stored {
     )
     proved require kept_count
 
-    kept_periods =
-      tx.keeps_rule("periods only go forward", desk_rules.periods_go_forward(before, after))
-    proved require kept_periods
+    kept_cost = tx.keeps_rule(
+      "a job that's finished or called off is never left with no hours",
+      desk_rules.no_job_is_free(before, after),
+    )
+    proved require kept_cost
 
     kept_past = tx.keeps_rule(
       "the hours of a job that was closed in an earlier period never change",
@@ -217,23 +245,7 @@ pub State is saved_state.Stored {
     )
     proved require kept_past
 
-    kept_cost = tx.keeps_rule(
-      "a job that's finished or called off is never left with no hours",
-      desk_rules.no_job_is_free(before, after),
-    )
-    proved require kept_cost
-
-    kept_declining = tx.keeps_rule(
-      "only a manager declines a request, and only before it starts",
-      desk_rules.only_managers_decline(before, after, tx),
-    )
-    proved require kept_declining
-
-    kept_calling_off = tx.keeps_rule(
-      "only a manager calls off a job",
-      desk_rules.only_managers_call_off(before, after, tx),
-    )
-    proved require kept_calling_off
+    // ## Holds
 
     kept_holders = tx.keeps_rule(
       "only those who may do so start or end a hold, and that changes nothing else on the request",
@@ -252,6 +264,8 @@ pub State is saved_state.Stored {
       desk_rules.held_work_stands_still(before, after),
     )
     proved require kept_still
+
+    // ## The record
 
     kept_records = tx.keeps_rule(
       "a request is never erased, moved or reopened, and its history is never rewritten",
@@ -272,6 +286,8 @@ pub State is saved_state.Stored {
       has_true_lines,
     )
     proved require kept_truth
+
+    // ## Harms that no call does
 
     // These are proved, and never run. Only a test skips a proof, as package.stet says.
     if not tx.skips_proof {

@@ -139,8 +139,8 @@ test "a job that's put back has its old place, but not once it has hours"
     (budget, _) = (queue_up(fay, ana, "Budget", 4), queue_up(fay, ana, "Audit", 4))
     ana.send(Server.jobs.take_next(budget))
     manager.open_tab("/requests/1").click("Put back")
-    desk = ana.send(Server.board.get())
-    expect desk.queue.map(it => it.number) == [1, 2] and desk.standings.all(it => it.used == 0)
+    shown = ana.send(Server.board.get())
+    expect shown.queue.map(it => it.number) == [1, 2] and shown.standings.all(it => it.used == 0)
 
     ana.send(Server.jobs.take_next(budget))
     ana.send(Server.timesheet.record(budget, 1))

@@ -25,7 +25,8 @@ export mutation set_pace(user: User, edit db: State, change: Edit<Pace>) -> Pace
   pace
 }
 
-// Finished jobs stop counting. Those in progress count in the period that they're finished in.
+// Jobs that were finished or called off stop counting, and their hours become final. Those in
+// progress go on counting, and belong to the period that they're closed in.
 export mutation start_period(user: User, edit db: State, edit tx: Tx, ending: Seen<Int>) {
   _ = access.manager(db, user)
   ending.check_unchanged(db.period.number, message: "A new period has already been started.")

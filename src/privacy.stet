@@ -66,7 +66,7 @@ pub fn work_lists_open_just_for_the_team(db: State, user: User, page: Int) -> Bo
     and (outcome(() => history.latest_anywhere(user, db)) is :replied(_)) == is_on_team(user)
 }
 
-pub fn archive_has_just_the_readable_requests(db: State, user: User) -> Bool fails nothing {
+pub fn all_requests_are_just_the_readable_ones(db: State, user: User) -> Bool fails nothing {
   claim result
 
   outcome(() => requests.all(user, db)) is :replied(listed)
@@ -102,7 +102,7 @@ pub fn board_hides_words(db: State, user: User, change: Rewording) -> Fact fails
   goes_unseen(db, user, change, it => board.get(user, it))
 }
 
-pub fn archive_hides_words(db: State, user: User, change: Rewording) -> Fact fails nothing {
+pub fn all_requests_hide_words(db: State, user: User, change: Rewording) -> Fact fails nothing {
   claim result
 
   goes_unseen(db, user, change, it => requests.all(user, it))

@@ -1,9 +1,9 @@
 // The page. Each screen is a view with an address, in one of the files that's imported here.
 import calls { CallError }
 import site
-import ./archive_screen
-import ./layout { Layout }
 import ./account_screen
+import ./all_requests_screen
+import ./layout { Layout }
 import ./list_screen
 import ./people_screen
 import ./queue_screen

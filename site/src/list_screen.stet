@@ -19,7 +19,7 @@ view ListScreen(id: Int, edit page: Int = 1) at "/departments/{id}" in Shell {
   live me = await Server.account.me()
   live list = await Server.lists.of_department(id)
   live held = await Server.holds.in_department(id, @page)
-  live desk = await Server.board.get()
+  live board = await Server.board.get()
   live latest = await Server.history.latest_in(id)
   live name = @list.standing.department.name
   var is_adding = false
@@ -48,7 +48,7 @@ view ListScreen(id: Int, edit page: Int = 1) at "/departments/{id}" in Shell {
   <div class="with-aside">
     <div class="stack tint-{tint(id)}">
       <PagedHolds holds={@held} on.turn={@page = value}/>
-      if not @desk.queue.is_empty() { <Ribbon queue={@desk.queue} own_id={id}/> }
+      if not @board.queue.is_empty() { <Ribbon queue={@board.queue} own_id={id}/> }
       if @list.waiting.is_empty() {
         <p class="empty">"Nothing is waiting."</p>
       } else if @list.is_mine {

@@ -10,10 +10,10 @@ import ./estimate_form { EstimateForm }
 import ./labels { DepartmentTag, EditedBadge, RequestTitle, tint }
 import ./words
 
-pub view NextJob(desk: Board, may_take: Bool) {
-  live unestimated = desk.standings.sum(it => it.unestimated)
+pub view NextJob(board: Board, may_take: Bool) {
+  live unestimated = board.standings.sum(it => it.unestimated)
 
-  if desk.queue.first() is some(job) {
+  if board.queue.first() is some(job) {
     <div class="card next-job tint-{tint(job.department.id)}">
       <div class="grow">
         <p class="eyebrow">"Up next"</p>
@@ -31,7 +31,7 @@ pub view NextJob(desk: Board, may_take: Bool) {
           <Icon name={icons.play}/>"Take this job"
         </button>
       }
-      <p class="reason">{reason(job, desk.standings)}</p>
+      <p class="reason">{reason(job, board.standings)}</p>
     </div>
   } else {
     <div class="empty">

@@ -13,7 +13,7 @@ import ./welcome { FirstSteps }
 
 view QueueScreen() at "/" in Shell {
   live me = await Server.account.me()
-  live desk = await Server.board.get()
+  live board = await Server.board.get()
 
   <title>"The queue"</title>
   <header>
@@ -31,26 +31,26 @@ view QueueScreen() at "/" in Shell {
       }
     }
   </header>
-  if @desk.standings.is_empty() and @me.role is :manager {
+  if @board.standings.is_empty() and @me.role is :manager {
     <FirstSteps/>
   } else {
-    <Overview desk={@desk} me={@me}/>
+    <Overview board={@board} me={@me}/>
   }
 }
 
-view Overview(desk: Board, me: Me) {
+view Overview(board: Board, me: Me) {
   <div class="with-aside">
     <div class="stack">
-      <NextJob desk={desk} may_take={me.role is not :lead}/>
-      if not desk.queue.is_empty() {
-        <Ribbon queue={desk.queue} own_id={me.department_id}/>
-        <QueueTable queue={desk.queue} own_id={me.department_id}/>
+      <NextJob board={board} may_take={me.role is not :lead}/>
+      if not board.queue.is_empty() {
+        <Ribbon queue={board.queue} own_id={me.department_id}/>
+        <QueueTable queue={board.queue} own_id={me.department_id}/>
       }
       if me.role is not :lead { <DeskHolds/> }
     </div>
     <aside class="stack">
-      <UsageBars standings={desk.standings}/>
-      <JobList jobs={desk.in_progress}/>
+      <UsageBars standings={board.standings}/>
+      <JobList jobs={board.in_progress}/>
     </aside>
   </div>
 }

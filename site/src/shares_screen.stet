@@ -12,7 +12,7 @@ import ./shares_table { SharesTable }
 
 view SharesScreen() at "/shares" in Shell {
   live me = await Server.account.me()
-  live desk = await Server.board.get()
+  live board = await Server.board.get()
   live listed = await Server.departments.list()
   live plan = await Server.planning.get()
   live is_manager = @me.role is :manager
@@ -31,7 +31,7 @@ view SharesScreen() at "/shares" in Shell {
       </button>
     }
   </header>
-  <SharesTable standings={@desk.standings} me={@me} on.edit={@editing = value}/>
+  <SharesTable standings={@board.standings} me={@me} on.edit={@editing = value}/>
   if @is_manager { <Retired retired={@listed.filter(it => it.is_retired)}/> }
   <div class="columns planning">
     <PeriodCard plan={@plan} may_restart={@is_manager}/>

@@ -18,7 +18,7 @@ import ./words
 
 view WorkScreen(edit page: Int = 1) at "/work" in Shell {
   live my_jobs = await Server.jobs.mine()
-  live desk = await Server.board.get()
+  live board = await Server.board.get()
   live unsized = await Server.estimates.needed(@page)
   live latest = await Server.history.latest_anywhere()
   live active = @my_jobs.filter(it => it.status is not :on_hold)
@@ -28,7 +28,7 @@ view WorkScreen(edit page: Int = 1) at "/work" in Shell {
   <h1>"My work"</h1>
   <div class="with-aside">
     <div class="stack">
-      if @active.is_empty() { <NextJob desk={@desk} may_take={true}/> }
+      if @active.is_empty() { <NextJob board={@board} may_take={true}/> }
       for job in @active { <JobCard job={job}/> }
       if not @held.is_empty() {
         <div class="stack held-jobs">

@@ -1,4 +1,5 @@
-// Every request that this person may read, open or closed, to search and filter.
+// The Requests screen, to search and filter every request that this person may read, open or
+// closed.
 import fields
 import locale
 import extra/data_table { FilterOption, Query }
@@ -45,7 +46,7 @@ fn row_for(request: Summary) -> Row {
 }
 
 // The search is kept in the address, so that Back returns to the same rows.
-view ArchiveScreen(
+view AllRequestsScreen(
   edit search: Text = "",
   edit filter: Text = "",
   edit sort: Text = "",

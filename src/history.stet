@@ -75,7 +75,6 @@ fn happening(db: State, viewer: Viewer, event_key: EventKey) -> Happening? {
   (id, number) = event_key
   stored = try db.history.get(event_key)
   Event { actor_id, at, deed, note } = try access.unseal(viewer, stored)
-  saved_title = try access.brief(db, viewer, number)?.title
-  title = if visibility.is_visible(saved_title) { some(saved_title) } else { none }
+  title = visibility.shown(try access.brief(db, viewer, number)?.title)
   Happening { id, number, title, actor: account.name_of(db, actor_id), at, deed, note }
 }

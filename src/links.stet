@@ -22,6 +22,5 @@ export query to_requests(user: User, db: State, numbers: Set<Int>) -> List<Link>
 }
 
 fn link_to(db: State, viewer: Viewer, number: Int) -> Link? {
-  title = try access.brief(db, viewer, number)?.title
-  Link { number, title: if visibility.is_visible(title) { title } else { none } }
+  Link { number, title: visibility.shown(try access.brief(db, viewer, number)?.title) }
 }

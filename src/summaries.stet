@@ -48,7 +48,7 @@ pub fn summarize(db: State, viewer: Viewer, request: Request, place: Place? = no
   Summary {
     number: request.number,
     title,
-    is_untitled: title is some(text) and not visibility.is_visible(text),
+    is_untitled: title is some(text) and visibility.shown(text) is none,
     department: tag(db, request.department_id),
     status: status_of(request.stage, request.estimate is not none, request.is_on_hold()),
     asked_at: request.asked_at,

@@ -1,4 +1,12 @@
+// Which titles can be shown. A new one has to have something visible, but an earlier release could
+// save one that doesn't. A Happening or a Link is then sent with no title. A Summary is marked
+// `is_untitled` instead, since there no title means that the viewer may not read it.
 import unicode
+
+// Returns none if the title has nothing to show.
+pub fn shown(title: Str) -> Str? {
+  if is_visible(title) { title } else { none }
+}
 
 // Returns true if it has a letter, a number, punctuation or a symbol, other than those that Unicode
 // says to draw as nothing.

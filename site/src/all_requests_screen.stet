@@ -6,9 +6,9 @@ import extra/data_table { FilterOption, Query }
 import ../../src/requests
 import ../../src/rows { Effort, Hours }
 import ../../src/summaries { Status, Summary, Tag }
-import ./labels { DepartmentTag, RequestTitle, StatusBadge, status_label }
+import ./labels { DepartmentTag, StatusBadge, status_label }
 import ./layout { Shell }
-import ./titles { name_of }
+import ./titles { RequestTitle, name_of }
 import ./words
 
 // The table searches these fields, so any words that a cell adds have to be among them. The
@@ -32,7 +32,7 @@ Row is fields.Fields
 fn row_for(request: Summary) -> Row {
   Row {
     request,
-    title: name_of(request),
+    title: name_of(request).text,
     number_text: "#{request.number}",
     department: request.department,
     status: request.status,
@@ -90,7 +90,8 @@ view AllRequestsScreen(
     view cell(row, field) {
       match field {
         "title" => <span>
-          <RequestTitle request={row.request}/><small class="muted">" {row.number_text}"</small>
+          <RequestTitle name={name_of(row.request)}/>
+          <small class="muted">" {row.number_text}"</small>
         </span>
         "department.name" => <DepartmentTag department={row.department}/>
         "status" => <StatusBadge status={row.status}/>

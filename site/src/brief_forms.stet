@@ -4,7 +4,7 @@ import notices { Notices }
 import ../../src/lists
 import ../../src/wordings { AsRead }
 import ./layout { Field, FormButtons, FormDialog }
-import ./titles { Title }
+import ./titles { Name, Title }
 
 pub view NewRequestDialog(on.close) {
   <FormDialog title="Ask the reporting team" on.close={on.close()}>
@@ -41,7 +41,7 @@ pub view WordingEditor(request: AsRead, on.close) {
       }
     >
       <Field label="What do you need?" value={edit @draft.title} required autocomplete="off"/>
-      <TitleConflict saved_title={request.wording.title}/>
+      <TitleConflict saved={Name(request.number, request.wording.title)}/>
       <label>"Details" <textarea value={edit @draft.details}></textarea></label>
       <FormButtons submit="Save" on.cancel={on.close()}/>
     </form>
@@ -50,11 +50,11 @@ pub view WordingEditor(request: AsRead, on.close) {
 
 // Stet's own notice would put the new title loose among its other words. Any notice that this
 // doesn't draw is shown as usual.
-view TitleConflict(saved_title: Str) {
+view TitleConflict(saved: Name) {
   <Notices field="title" class="field-error">
     view show(notice) {
       if notice.kind is :changed_elsewhere {
-        <p>"This changed to “" <Title text={saved_title}/> "” while you were editing."</p>
+        <p>"This changed to “" <Title name={saved}/> "” while you were editing."</p>
         <notices.Buttons notice={notice}/>
       }
     }

@@ -3,7 +3,7 @@ import ../../src/rows { Hours }
 import ../../src/standings { Standing }
 import ../../src/summaries { Summary }
 import ./labels { DepartmentTag, tint }
-import ./titles { among_words, name_of }
+import ./titles
 import ./words
 
 // Any more would be too thin to see.
@@ -17,12 +17,11 @@ pub view Ribbon(queue: [Summary], own_id: Int?) {
   <figure class="ribbon">
     <div aria-hidden="true">
       for index, job in queue if index < most_strands {
-        name = if job.title is none { job.department.name } else { name_of(job) }
         <span
           class="strand tint-{tint(job.department.id)}"
           class.faint={own_id is not none and job.department.id != own_id}
           style.flex-grow="{job.estimate?.units else 0}"
-          data-tip="{words.ordinal(index + 1)}: {among_words(name)}, {words.hours(job.estimate)}"
+          data-tip="{words.ordinal(index + 1)}: {titles.in_tooltip(job)}, {words.hours(job.estimate)}"
         >
           <b>"{index + 1}"</b>
         </span>

@@ -3,9 +3,10 @@ import calls
 import widgets/relative_time { RelativeTime }
 import ../../src/holds { Hold }
 import ../../src/paging { Page }
-import ./labels { DepartmentTag, RequestTitle }
+import ./labels { DepartmentTag }
 import ./layout { Pager }
 import ./linked_text { LinkedText, links_in }
+import ./titles { RequestTitle, name_of }
 
 // Only the team may see these, so the queue's screen can't await them.
 pub view DeskHolds() {
@@ -43,7 +44,7 @@ pub view HoldList(holds: List<Hold>, names_requests: Bool = false, has_other_pag
       for hold in @shown {
         (is_begun, is_gone) = (@begun.any(it => it.id == hold.id), @gone.has(hold))
         <div class="hold" class.gone={is_gone}>
-          if names_requests { <RequestTitle request={hold.request}/> }
+          if names_requests { <RequestTitle name={name_of(hold.request)}/> }
           <Question hold={hold} links={@links} names_request={names_requests}/>
           if is_gone {
             <p class="alert warning">"This hold {@fate}. Here's what you typed."</p>

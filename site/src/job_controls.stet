@@ -22,14 +22,14 @@ pub view HoursForm(job: Summary) {
     <div>
       <input
         name="hours"
-        aria-label="Hours spent on {name_of(job)}"
+        aria-label="Hours spent on {name_of(job).text}"
         placeholder="Hours"
         inputmode="decimal"
         autocomplete="off"
         required
       />
     </div>
-    <button aria-label="Record hours on {name_of(job)}">"Record hours"</button>
+    <button aria-label="Record hours on {name_of(job).text}">"Record hours"</button>
   </form>
 }
 
@@ -37,7 +37,7 @@ pub view FinishButton(job: Summary) {
   live decision = calls.deciding_on(progress_of(job))
   var is_asking = false
 
-  <button class="primary" aria-label="Finish {name_of(job)}" on.click={@is_asking = true}>
+  <button class="primary" aria-label="Finish {name_of(job).text}" on.click={@is_asking = true}>
     <Icon name={icons.check}/>"Finish"
   </button>
   if @is_asking {

@@ -1,7 +1,6 @@
-// The small pieces that stand for a department or a request, wherever one is mentioned.
-import icons { Icon }
+// The small pieces that show a department, or where a request stands.
 import ../../src/summaries { Status, Summary, Tag }
-import ./titles { Title, name_of }
+import ./titles { RequestTitle, name_of }
 import ./words
 
 // The classes tint-0 to tint-9, in style.css, each set the variable --tint to a department's color.
@@ -9,15 +8,6 @@ pub fn tint(department_id: Int) -> Int { department_id.floor_mod(10) }
 
 pub view DepartmentTag(department: Tag) {
   <span class="department tint-{tint(department.id)}">{department.name}</span>
-}
-
-// A link to the request, or just its number if it's another department's.
-pub view RequestTitle(request: Summary) {
-  if request.title is not none {
-    <a class="title" href="/requests/{request.number}"><Title text={name_of(request)}/></a>
-  } else {
-    <span class="title sealed"><Icon name={icons.lock}/>{name_of(request)}</span>
-  }
 }
 
 pub table status_label(status: Status) -> Str {
@@ -59,7 +49,7 @@ pub view JobList(jobs: [Summary]) {
     if jobs.is_empty() { <p class="muted">"Nothing is being worked on."</p> }
     for job in jobs {
       <div>
-        <RequestTitle request={job}/>
+        <RequestTitle name={name_of(job)}/>
         <p class="meta">
           <DepartmentTag department={job.department}/>
           <span>{job.analyst else ""}</span>

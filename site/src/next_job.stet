@@ -7,7 +7,8 @@ import ../../src/requests
 import ../../src/standings { Standing }
 import ../../src/summaries { Summary }
 import ./estimate_form { EstimateForm }
-import ./labels { DepartmentTag, EditedBadge, RequestTitle, tint }
+import ./labels { DepartmentTag, EditedBadge, tint }
+import ./titles { RequestTitle, name_of }
 import ./words
 
 pub view NextJob(board: Board, may_take: Bool) {
@@ -17,7 +18,7 @@ pub view NextJob(board: Board, may_take: Bool) {
     <div class="card next-job tint-{tint(job.department.id)}">
       <div class="grow">
         <p class="eyebrow">"Up next"</p>
-        <h2><RequestTitle request={job}/></h2>
+        <h2><RequestTitle name={name_of(job)}/></h2>
         <p class="meta">
           <DepartmentTag department={job.department}/>
           <span>"Estimated at {words.hours(job.estimate)}"</span>

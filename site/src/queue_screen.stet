@@ -5,9 +5,10 @@ import ../../src/board { Board }
 import ../../src/summaries { Summary }
 import ./charts { Ribbon, UsageBars }
 import ./hold_list { DeskHolds }
-import ./labels { DepartmentTag, JobList, RequestTitle, RetiredNotice, tint }
+import ./labels { DepartmentTag, JobList, RetiredNotice, tint }
 import ./layout { Shell }
 import ./next_job { NextJob }
+import ./titles { RequestTitle, name_of }
 import ./words
 import ./welcome { FirstSteps }
 
@@ -74,7 +75,7 @@ view QueueTable(queue: List<Summary>, own_id: Int?) {
             class.own={request.department.id == own_id}
           >
             <span class="position">"{request.place?.position else 0}"</span>
-            <RequestTitle request={request}/>
+            <RequestTitle name={name_of(request)}/>
           </span>
           "department.name" => <DepartmentTag department={request.department}/>
           "estimate" => "{words.hours(request.estimate)}"

@@ -4,9 +4,9 @@ import extra/sortable
 import ../../share/ranking
 import ../../src/lists
 import ../../src/summaries { Summary }
-import ./labels { RequestTitle, StatusBadge }
+import ./labels { StatusBadge }
 import ./list_watch { watch_list }
-import ./titles { name_of }
+import ./titles { RequestTitle, name_of }
 import ./words
 
 pub view OwnList(waiting: List<Summary>) {
@@ -17,7 +17,7 @@ pub view OwnList(waiting: List<Summary>) {
   live board = sortable.board(
     [@shown],
     it => it.number,
-    it => name_of(it),
+    it => name_of(it).text,
     on.move: if @watch.accept_drop() { move(value.id, value.before, value.to.index) },
   )
   live watch = watch_list(@order, is_pressed: @board.is_pressed, lifted: @board.planned?.id)
@@ -38,7 +38,7 @@ pub view OwnList(waiting: List<Summary>) {
       <WaitingRow request={request} rank={@ranks[request.number]}/>
       <button
         class="ghost icon"
-        aria-label="Move {name_of(request)} to the top"
+        aria-label="Move {name_of(request).text} to the top"
         data-tip="Move to the top"
         disabled={@shown.first()?.number == request.number}
         on.click={move(request.number, @order.first(), 0)}
@@ -75,7 +75,7 @@ view WaitingRow(request: Summary, rank: Int) {
   <div class="waiting-row" id="waiting-{request.number}">
     <span class="rank">"{rank}"</span>
     <div class="grow">
-      <RequestTitle request={request}/>
+      <RequestTitle name={name_of(request)}/>
       <p class="meta">
         <span>"#{request.number}"</span>
         if request.place is some(place) {

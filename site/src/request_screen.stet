@@ -20,10 +20,10 @@ view RequestScreen(number: Int, edit page: Int? = none) at "/requests/{number}" 
   live name = name_of(@detail.summary)
   live links = links_in([@wording.details])
 
-  <title>{@name}</title>
+  <title>{@name.text}</title>
   <header>
     <hgroup>
-      <h1><Title text={@name}/></h1>
+      <h1><Title name={@name}/></h1>
       <p>
         "Request #{number}, from {@detail.asked_by} on {locale.moment_date(@detail.summary.asked_at)}"
       </p>
@@ -43,7 +43,7 @@ view RequestScreen(number: Int, edit page: Int? = none) at "/requests/{number}" 
         <Facts detail={@detail}/>
         <EditedBadge request={@detail.summary}/>
         if @detail.allowed.has(:estimate) {
-          <EstimateForm request={@detail.as_read} subject={@name}/>
+          <EstimateForm request={@detail.as_read} subject={@name.text}/>
         }
       </div>
       if @detail.summary.analyst is not none { <Timesheet detail={@detail}/> }

@@ -6,7 +6,7 @@ import ../../src/paging { Page }
 import ../../src/rows { Deed }
 import ./layout { Pager }
 import ./linked_text { LinkedText, links_in }
-import ./titles { Title }
+import ./titles { Name, RequestTitle }
 import ./words
 
 // `page` is none for the latest lines.
@@ -57,9 +57,7 @@ pub view Latest(happenings: [Happening]) {
     if happenings.is_empty() { <p class="muted">"Nothing has happened yet."</p> }
     for happening in happenings {
       <div>
-        <a class="title" href="/requests/{happening.number}">
-          <Title text={titles.name(happening.number, happening.title)}/>
-        </a>
+        <RequestTitle name={Name(happening.number, happening.title)}/>
         <DeedLine happening={happening}/>
         if not happening.note.is_blank() { <p class="excerpt">"“{happening.note}”"</p> }
       </div>

@@ -9,11 +9,11 @@ import ../../src/rows { Hours }
 import ../../src/summaries { Summary }
 import ./estimate_form { EstimateForm }
 import ./job_controls { FinishButton, HoursForm }
-import ./labels { DepartmentTag, EditedBadge, RequestTitle, tint }
+import ./labels { DepartmentTag, EditedBadge, tint }
 import ./layout { Pager, Shell }
 import ./next_job { NextJob }
 import ./timeline { Latest }
-import ./titles { name_of }
+import ./titles { RequestTitle, name_of }
 import ./words
 
 view WorkScreen(edit page: Int = 1) at "/work" in Shell {
@@ -47,7 +47,7 @@ view JobCard(job: Summary) {
 
   <div class="card stack my-job tint-{tint(job.department.id)}">
     <div>
-      <h2><RequestTitle request={job}/></h2>
+      <h2><RequestTitle name={name_of(job)}/></h2>
       <p class="meta">
         <DepartmentTag department={job.department}/>
         <span class="progress">"{words.hours(job.spent)} of {words.hours(job.estimate)}"</span>
@@ -96,7 +96,7 @@ view ToEstimate(unsized: Page<Unsized>, on.turn: Int) {
 view UnsizedRow(request: Unsized) {
   <li>
     <div class="grow">
-      <RequestTitle request={request.summary}/>
+      <RequestTitle name={name_of(request.summary)}/>
       <p class="meta">
         <DepartmentTag department={request.summary.department}/>
         <span class="list-place">"{words.ordinal(request.list_place)} on their list"</span>
@@ -104,6 +104,6 @@ view UnsizedRow(request: Unsized) {
       </p>
       <p class="prose muted">{request.as_read.wording.details}</p>
     </div>
-    <EstimateForm request={request.as_read} subject={name_of(request.summary)}/>
+    <EstimateForm request={request.as_read} subject={name_of(request.summary).text}/>
   </li>
 }

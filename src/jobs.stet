@@ -39,16 +39,8 @@ export mutation take_next(user: User, edit db: State, edit tx: Tx, number: Int) 
   claim if succeeds { db.requests.row(number)?.stage == some(:started(user.id)) }
 
   viewer = access.teammate(db, user)
-
-  // A request on hold is never next, so the refusals below would hide the real reason.
-  if db.requests.get(number)?.is_on_hold() == true {
-    fail calls.invalid("That request is on hold, so it can't be taken.")
-  }
-
-  next = db.desk().next_job() else fail calls.invalid("There's no job left to take.")
-  if next.number != number {
-    fail calls.invalid("The queue has just changed, and that job is no longer next.")
-  }
+  next = db.desk().next_job()
+  if next?.number != number { fail calls.invalid(why_not_next(db, number, next)) }
 
   job = access.request(db, viewer, number, :start)
   if job.is_estimate_stale {
@@ -60,6 +52,17 @@ export mutation take_next(user: User, edit db: State, edit tx: Tx, number: Int) 
   db.requests.put(number, Request { ..job, stage: :started(user.id), stage_since: tx.now })
   history.log(edit db, edit tx, job, :started)
   prove harms.nothing_goes_untold(old db, db)
+}
+
+// A hold takes a request out of the queue, so it comes first, or the other reasons would hide it.
+fn why_not_next(db: State, number: Int, next: Request?) -> Str {
+  if db.requests.get(number)?.is_on_hold() == true {
+    "That request is on hold, so it can't be taken."
+  } else if next is none {
+    "There's no job left to take."
+  } else {
+    "The queue has just changed, and that job is no longer next."
+  }
 }
 
 export mutation finish(

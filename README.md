@@ -42,19 +42,19 @@ The prover checks these for every desk and every call, which is anything that a 
     stet prove              # proves the claims
     stet test --scripts     # runs the tests, some of which need Chromium and Python 3
 
-**The queue is fair.** The next job is the top estimated request of the waiting department with the lowest hours per share, leaving out what's on hold, and a tie goes to the request that was saved first. A job in progress counts at its estimate, and one that was finished or called off in this period counts at its hours. The queue is the order in which taking the next job, again and again, would start them all, and each place in it is sent with the right position, hours ahead and working days. No call starts any other job, or one that was edited after it was last estimated.
+**The queue follows its rule.** The next job is the top estimated request of the waiting department with the lowest hours per share, leaving out what's on hold, and a tie goes to the request that was saved first. A job in progress counts at its estimate, and one that was finished or called off in this period counts at its hours. The queue is the order in which taking the next job, again and again, would start them all, and each place in it is sent with the right position, hours ahead and working days. No call starts any other job, or one that was edited after it was last estimated.
 
 **A lead's order is kept.** Only a department's leads can add, move, edit or withdraw its requests, and only before they start. A new request goes last. A move is saved where it was dropped, and the rest of the list keeps its order. If a move says which requests the lead saw above its place, it lands below just those of them that are still listed, or else it's refused.
 
-**Hours aren't lost.** Only the team sets estimates, and only a job's analyst or a manager changes its estimate or its hours once it has started. Its hours are the sum of its entries. No call closes a job with no hours, puts back one that has some, or changes the hours of one that was closed in an earlier period. Only a manager can decline a request, put a job back or call it off, or change names, departments, shares or the period.
+**Hours add up.** Only the team sets estimates, and only a job's analyst or a manager changes its estimate or its hours once it has started. Its hours are the sum of its entries. No call closes a job with no hours, puts back one that has some, or changes the hours of one that was closed in an earlier period. Only a manager can decline a request, put a job back or call it off, or change names, departments, shares or the period.
 
-**A hold stops work, and costs nothing.** It's started or ended just when NOTES.md lets the caller do so. Nothing on hold is started or finished. Starting a hold, or ending one without closing its request, changes no department's hours, and if an analyst does it, the queue stays the same too.
+**Holds are kept to.** A hold is started or ended just when NOTES.md lets the caller do so. Nothing on hold is started or finished. Starting a hold, or ending one without closing its request, changes no department's hours, and if an analyst does it, the queue stays the same too.
 
 **The record is kept.** No call erases or reopens a request, or changes a line of its history. Every change to a request's words, estimate, stage, analyst or hold adds a line, under the caller's account.
 
 **A department's words are private.** Only the team and a department's own leads can open its requests, histories, list and holds. Another department's titles and details make no difference to what a lead is sent for the queue, a list, its holds, the table of requests, a request, a history, Latest or a link, even in a refusal. The same goes for its comments, questions and answers in the queue, a list, its holds and a request. A link is sent with the present title of the request that has its number, unless that has nothing visible.
 
-**The main calls work.** A valid call isn't refused if it adds or moves a request, takes the next job or records hours. Titles, details, estimates, hours, shares, and a hold's question and answer are saved as they were sent.
+**The main calls work.** A valid call isn't refused if it adds or moves a request, takes the next job when that isn't marked as edited, or records hours that aren't final. Titles, details, estimates, hours, shares, and a hold's question and answer are saved as they were sent.
 
 Many of the rules about what a call may change are also checked at every save.
 
@@ -66,7 +66,7 @@ The proofs take Stet's libraries on trust, including its store and its sign-in, 
 
 Nearly everything on the page is only tested. That includes whether a drag sends the place that the lead saw, what a search finds, and which parts of a text count as mentions. The tests that measure the page, such as those that a title doesn't change how other words read, run in Chromium and no other browser.
 
-On the server, it's only tested that the other valid calls are accepted, and that a decision from an out-of-date screen is refused, such as an estimate of words that have since changed. So are each request's status, the figures beside each share, the lists of holds and of requests to estimate, paging, and that a screen is sent the saved words, estimates, hours and history.
+On the server, it's only tested that the other valid calls are accepted and do the rest of their work, such as saving a comment as it was typed, and that a decision from an out-of-date screen is refused, such as an estimate of words that have since changed. So are each request's status, the figures beside each share, the lists of holds and of requests to estimate, paging, which characters count as visible, and that a screen is sent the saved words, estimates, hours and history.
 
 Accounts are only tested too, including that only a manager invites people, gives roles, disables accounts or sees email addresses. So is the rest of privacy: that another department's comments stay out of a lead's histories and Latest, and that no call copies its words elsewhere. Other tests try races, lost replies, crashes, and data that earlier releases saved.
 
